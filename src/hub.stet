@@ -1,0 +1,30 @@
+// The links that all connections share. Only a token names a link, so callers can't add more.
+import ./link { Goodbye, Link, Side }
+
+// One side of one link, which is what a token gives its holder.
+pub data Seat { side: Side, link: Text }
+
+// Reads a token's name, such as "tool/combine-7".
+pub fn Seat.parse(name: Str) -> Seat? {
+  (side, rest) = name.cut('/')
+  link_name = try rest
+  if link_name.is_empty() { return none }
+  Seat { side: try Side.from_name(side), link: link_name }
+}
+
+// These are edited in place, since a draft would copy a buffered reply for each of its frames.
+pub shared port Hub = Links { join, leave }
+
+pub type Links { by_name: Map<Text, Link> = Map() }
+
+pub fn new() -> Links { Links {} }
+
+fn Links.link(self, seat: Seat) -> edit Link {
+  @by_name.get(seat.link) else panic("a link is kept from its first join on")
+}
+
+pub fn Links.join(edit self, seat: Seat) -> Goodbye? {
+  @by_name.get_or_insert(seat.link, Link.new()).join(seat.side)
+}
+
+pub fn Links.leave(edit self, seat: Seat) { @link(seat).leave(seat.side) }

@@ -1,0 +1,39 @@
+// TOKENS=tool/LINK:TOKEN,tractor/LINK:TOKEN relay --listen HOST:PORT
+//
+// Relays diagnostic messages between a service tool and a tractor. README.md has the protocol.
+
+// The links are edited in place, where a panic would end all of them.
+must only panic explicitly
+
+import cli
+import net
+import tasks
+import server/config
+import server/listener
+import ./hub { Hub, Seat }
+import ./talk
+
+data Options is cli.Cli {
+  listen: net.Address,  // where tools and tractors dial in
+}
+
+// The exit code is 2 for a bad option or bad tokens, and 1 for any other failure.
+fn main() {
+  Options { listen: address } = cli.read<Options>("relay")
+  tokens = config.tokens_from_env("TOKENS")
+  if tokens.names().any(name => Seat.parse(name) is none) {
+    fail config.exit_error(2, "each name in TOKENS has to be tool/LINK or tractor/LINK")
+  }
+
+  with Hub = hub.new() {
+    has_listened = listener.serve(
+      address.host,
+      address.port,
+      talk.options,
+      port => Console.line("listening on {address.line_with_port(port)}"),
+      connection => talk.handle_connection(edit connection, tokens),
+      talk.send_goodbye,
+    )
+    if not has_listened { tasks.quit(1) }
+  }
+}

@@ -1,0 +1,65 @@
+// These tests run the real main on a simulated network and clock.
+import tasks
+import server/scenarios { checkpoint, close, run_command, send_sigterm, wait, write_bytes }
+
+with scenarios
+
+const tokens = "TOKENS=tool/a:token-of-the-tool-a,tractor/a:token-of-the-tractor-a,"
+  + "tool/b:token-of-the-tool-b,tractor/b:token-of-the-tractor-b"
+
+fn with_relay(scenario: fn()) {
+  scenarios.run(main, settings: [tokens, "--listen", "127.0.0.1:8090"], scenario)
+}
+
+// Sends a line on the named connection, which stays open, and returns the first line in reply.
+fn first_reply(connection: Str, line: Str) -> Text {
+  write_bytes(connection, "{line}\n", 1s).bytes().utf8_lossy().cut('\n').0
+}
+
+const tool_hello = "tool token-of-the-tool-a"
+const tractor_hello = "tractor token-of-the-tractor-a"
+
+test "a token only opens its own side" {
+  with_relay(() => {
+    expect first_reply("guess", tool_hello.replace("token-of", "guess-at")) == "bye denied"
+    expect first_reply("impostor", tractor_hello.replace("-tractor-", "-tool-")) == "bye denied"
+    expect first_reply("stranger", "hello") == "bye bad"
+    expect first_reply("tool", tool_hello) == "welcome"
+    expect first_reply("tractor", tractor_hello) == "welcome"
+  })
+}
+
+test "of the tools that dial in at once, one gets the seat" {
+  with_relay(() => {
+    replies = simulate(only: [], () => tasks.map_index(3, i => first_reply("tool-{i}", tool_hello)))
+    expect replies.sorted() == ["bye taken", "bye taken", "welcome"]
+  })
+}
+
+test "a seat is free again once its connection has ended" {
+  with_relay(() => {
+    expect first_reply("first", tool_hello) == "welcome"
+    expect first_reply("second", tool_hello) == "bye taken"
+    expect first_reply("third", tool_hello) == "bye taken"
+    close("first")
+    wait(10ms)
+    expect first_reply("fourth", tool_hello) == "welcome"
+  })
+}
+
+test "a shutdown says goodbye, and doesn't wait for the sides" {
+  with_relay(() => {
+    expect first_reply("tool", tool_hello) == "welcome"
+    since = checkpoint()
+    send_sigterm()
+    expect since.exit_codes() == [0] and checkpoint().at - since.at < 1000
+    expect write_bytes("tool", "", 1s).bytes() == "bye shutdown\n"
+  })
+}
+
+test "the relay doesn't start with a token that names no seat" {
+  setting = each("TOKENS=dealer:a-long-enough-token", "TOKENS=tool/:a-long-enough-token")
+  scenarios.run(main, autostart: false, settings: [setting], () => {
+    expect run_command("--listen 127.0.0.1:8090").exit_code == 2
+  })
+}

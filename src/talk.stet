@@ -1,0 +1,58 @@
+// Handles one connection: it signs a side in, and then carries lines to and from its link.
+import net
+import server/auth_throttle
+import server/config
+import server/listener { Connection }
+import ./hub { Hub, Seat }
+import ./link { Goodbye, Side }
+
+const max_line_size = 1024
+
+pub const options: listener.Options = listener.Options {
+  shutdown_timeout: 4s,
+  files_per_connection: 0,
+}
+
+// Frees the seat however the connection ends.
+unique type Occupant { seat: Seat } cleanup Hub.leave(seat)
+
+pub fn handle_connection(edit connection: Connection, tokens: config.Tokens) {
+  connection.mark_idle()
+  line = connection.read_line(max_line_size).utf8_lossy()
+  [side_name, token] = line.words().list() else return hang_up(edit connection, :bad)
+  side = Side.from_name(side_name) else return hang_up(edit connection, :bad)
+  seat = match auth_throttle.verify_token_text(connection.socket, token, tokens) {
+    :valid(name) => Seat.parse(name) else panic("main has checked the tokens' names")
+    :invalid => return hang_up(edit connection, :denied)
+    :try_later => return hang_up(edit connection, :later)
+  }
+
+  if seat.side != side { return hang_up(edit connection, :denied) }
+  if Hub.join(seat) is some(reason) { return hang_up(edit connection, reason) }
+  occupant = Occupant { seat }
+  connection.send("welcome\n")
+  hang_up(edit connection, converse(edit connection, occupant.seat))
+}
+
+// Serves a side until the relay has a reason to hang up.
+fn converse(edit connection: Connection, _seat: Seat) -> Goodbye {
+  connection.mark_idle()
+  _ = connection.read_line(max_line_size)
+  :bad
+}
+
+fn hang_up(edit connection: Connection, reason: Goodbye) { connection.send(goodbye_line(reason)) }
+
+fn goodbye_line(reason: Goodbye) -> Text { "bye {reason.name}\n" }
+
+pub fn send_goodbye(socket: net.Conn, reason: listener.EndReason) {
+  goodbye: Goodbye = match reason {
+    :full => :full
+    :draining => :shutdown
+    :idle => :silent
+    :too_long => :bad
+    :stopped(_) | :closed | :aborted => return
+  }
+
+  _ = Net.write(socket, goodbye_line(goodbye))
+}
