@@ -1,5 +1,6 @@
 // The links that all connections share. Only a token names a link, so callers can't add more.
-import ./link { Goodbye, Link, Side }
+import ./description { Hello, Side }
+import ./link { Goodbye, Link }
 
 // One side of one link, which is what a token gives its holder.
 pub data Seat { side: Side, link: Text }
@@ -23,8 +24,9 @@ fn Links.link(self, seat: Seat) -> edit Link {
   @by_name.get(seat.link) else panic("a link is kept from its first join on")
 }
 
-pub fn Links.join(edit self, seat: Seat) -> Goodbye? {
-  @by_name.get_or_insert(seat.link, Link.new()).join(seat.side)
+pub fn Links.join(edit self, seat: Seat, hello: Hello) -> Goodbye? {
+  if hello.side() != seat.side { return :denied }
+  @by_name.get_or_insert(seat.link, Link.new()).join(hello)
 }
 
 pub fn Links.leave(edit self, seat: Seat) { @link(seat).leave(seat.side) }

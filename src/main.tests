@@ -16,16 +16,32 @@ fn first_reply(connection: Str, line: Str) -> Text {
   write_bytes(connection, "{line}\n", 1s).bytes().utf8_lossy().cut('\n').0
 }
 
-const tool_hello = "tool token-of-the-tool-a"
-const tractor_hello = "tractor token-of-the-tractor-a"
+const vocabulary = "wait=7fss78 tool-here=3e80 tractor-here=7e00"
+const tool_hello = "tool token-of-the-tool-a answer=50 patience=500 silence=4000 {vocabulary}"
+const tractor_hello = "tractor token-of-the-tractor-a idle=2000 silence=5000 {vocabulary}"
 
 test "a token only opens its own side" {
   with_relay(() => {
     expect first_reply("guess", tool_hello.replace("token-of", "guess-at")) == "bye denied"
     expect first_reply("impostor", tractor_hello.replace("-tractor-", "-tool-")) == "bye denied"
-    expect first_reply("stranger", "hello") == "bye bad"
+    expect first_reply("stranger", "hello") == "bye bad command"
     expect first_reply("tool", tool_hello) == "welcome"
     expect first_reply("tractor", tractor_hello) == "welcome"
+  })
+}
+
+test "a tool that calls a success \"please wait\" isn't linked to the tractor" {
+  with_relay(() => {
+    expect first_reply("tractor", tractor_hello) == "welcome"
+    expect first_reply("tool", tool_hello.replace("7fss78", "5003")) == "bye disagree"
+    expect first_reply("hasty", tool_hello.replace("answer=50", "answer=0")) == "bye bad answer"
+  })
+}
+
+test "a tractor has to agree with the tool that's waiting for it" {
+  with_relay(() => {
+    expect first_reply("tool", tool_hello) == "welcome"
+    expect first_reply("tractor", tractor_hello.replace("3e80", "1101")) == "bye disagree"
   })
 }
 

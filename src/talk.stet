@@ -3,10 +3,10 @@ import net
 import server/auth_throttle
 import server/config
 import server/listener { Connection }
+import ./fields { Malformed }
 import ./hub { Hub, Seat }
-import ./link { Goodbye, Side }
-
-const max_line_size = 1024
+import ./link { Goodbye }
+import ./protocol { max_line_size }
 
 pub const options: listener.Options = listener.Options {
   shutdown_timeout: 4s,
@@ -18,17 +18,17 @@ unique type Occupant { seat: Seat } cleanup Hub.leave(seat)
 
 pub fn handle_connection(edit connection: Connection, tokens: config.Tokens) {
   connection.mark_idle()
-  line = connection.read_line(max_line_size).utf8_lossy()
-  [side_name, token] = line.words().list() else return hang_up(edit connection, :bad)
-  side = Side.from_name(side_name) else return hang_up(edit connection, :bad)
+  (token, hello) = protocol.parse_hello(connection.read_line(max_line_size)) catch Malformed(e) {
+    return hang_up(edit connection, :bad(e.part))
+  }
+
   seat = match auth_throttle.verify_token_text(connection.socket, token, tokens) {
     :valid(name) => Seat.parse(name) else panic("main has checked the tokens' names")
     :invalid => return hang_up(edit connection, :denied)
     :try_later => return hang_up(edit connection, :later)
   }
 
-  if seat.side != side { return hang_up(edit connection, :denied) }
-  if Hub.join(seat) is some(reason) { return hang_up(edit connection, reason) }
+  if Hub.join(seat, hello) is some(reason) { return hang_up(edit connection, reason) }
   occupant = Occupant { seat }
   connection.send("welcome\n")
   hang_up(edit connection, converse(edit connection, occupant.seat))
@@ -38,21 +38,21 @@ pub fn handle_connection(edit connection: Connection, tokens: config.Tokens) {
 fn converse(edit connection: Connection, _seat: Seat) -> Goodbye {
   connection.mark_idle()
   _ = connection.read_line(max_line_size)
-  :bad
+  :bad("command")
 }
 
-fn hang_up(edit connection: Connection, reason: Goodbye) { connection.send(goodbye_line(reason)) }
-
-fn goodbye_line(reason: Goodbye) -> Text { "bye {reason.name}\n" }
+fn hang_up(edit connection: Connection, reason: Goodbye) {
+  connection.send(protocol.goodbye_line(reason))
+}
 
 pub fn send_goodbye(socket: net.Conn, reason: listener.EndReason) {
   goodbye: Goodbye = match reason {
     :full => :full
     :draining => :shutdown
     :idle => :silent
-    :too_long => :bad
+    :too_long => :bad("length")
     :stopped(_) | :closed | :aborted => return
   }
 
-  _ = Net.write(socket, goodbye_line(goodbye))
+  _ = Net.write(socket, protocol.goodbye_line(goodbye))
 }

@@ -1,0 +1,86 @@
+// What a side says about itself when it dials in.
+import ./fields { Bytes, Fields, Malformed, parse_bytes }
+
+const shortest_timer = 20ms
+const shortest_silence = 1s
+const max_pattern_size = 64
+
+pub type Side = tool | tractor
+
+// In a pattern, `ss` stands for the request's first byte, which names its service.
+pub type PatternByte = fixed(u8) | service
+
+// The messages that carry no result. These are all that the relay may ever make up.
+pub data Vocabulary { please_wait: List<PatternByte>, tool_here: Bytes, tractor_here: Bytes }
+
+// The "please wait" that answers `request`.
+pub fn Vocabulary.wait_for(self, request: Bytes) -> List<u8> {
+  @please_wait.map(byte => match byte {
+    :fixed(value) => value
+    :service => request[0]
+  })
+}
+
+// What both sides describe.
+pub data Description {
+  vocabulary: Vocabulary,
+  idle: Duration?,    // It drops its session if it gets no message for this long.
+  silence: Duration,  // A side that's silent for this long is no longer covered for.
+}
+
+// What only a tool describes.
+pub data Expectations {
+  answer: Duration,    // How long it waits after a request.
+  patience: Duration,  // How long it waits after each "please wait".
+}
+
+pub type Hello = tool(Description, Expectations) | tractor(Description)
+
+pub fn Hello.side(self) -> Side {
+  match self {
+    :tool(_, _) => :tool
+    :tractor(_) => :tractor
+  }
+}
+
+pub fn Hello.parse(side: Side, words: [Str]) -> Hello {
+  var given = Fields.parse(words)
+  hello: Hello = match side {
+    :tool => :tool(read_description(edit given), read_expectations(edit given))
+    :tractor => :tractor(read_description(edit given))
+  }
+
+  given.finish()
+  hello
+}
+
+fn read_description(edit given: Fields) -> Description {
+  Description {
+    vocabulary: Vocabulary {
+      please_wait: parse_pattern(given.text("wait")),
+      tool_here: given.bytes("tool-here"),
+      tractor_here: given.bytes("tractor-here"),
+    },
+    idle: if given.has("idle") { given.duration("idle", shortest_timer) } else { none },
+    silence: given.duration("silence", shortest_silence),
+  }
+}
+
+fn read_expectations(edit given: Fields) -> Expectations {
+  Expectations {
+    answer: given.duration("answer", shortest_timer),
+    patience: given.duration("patience", shortest_timer),
+  }
+}
+
+fn parse_pattern(text: Str) -> List<PatternByte> {
+  if text.is_empty() or text.size > 2 * max_pattern_size { fail Malformed { part: "wait" } }
+  var pattern = List<PatternByte>()
+  for pair in text.bytes.chunks(2) {
+    pattern.push(
+      if pair == "ss" { :service } else { :fixed(parse_bytes(pair.utf8_lossy(), "wait")[0]) }
+    )
+  }
+
+  pattern
+}
