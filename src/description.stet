@@ -43,6 +43,12 @@ pub fn Hello.side(self) -> Side {
   }
 }
 
+pub fn Hello.description(self) -> read Description {
+  match self {
+    :tool(description, _) | :tractor(description) => description
+  }
+}
+
 pub fn Hello.parse(side: Side, words: [Str]) -> Hello {
   var given = Fields.parse(words)
   hello: Hello = match side {

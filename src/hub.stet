@@ -1,6 +1,10 @@
 // The links that all connections share. Only a token names a link, so callers can't add more.
+import tasks
 import ./description { Hello, Side }
-import ./link { Goodbye, Link }
+import ./link { Link }
+import ./protocol { Command, Goodbye, Notice }
+
+const link_changed = tasks.Notify.new()
 
 // One side of one link, which is what a token gives its holder.
 pub data Seat { side: Side, link: Text }
@@ -13,8 +17,11 @@ pub fn Seat.parse(name: Str) -> Seat? {
   Seat { side: try Side.from_name(side), link: link_name }
 }
 
+// Wakes both of a link's connections whenever one of them may have something new to send.
+pub fn Seat.changed(self) -> tasks.Notify { link_changed.derive_from_text(@link) }
+
 // These are edited in place, since a draft would copy a buffered reply for each of its frames.
-pub shared port Hub = Links { join, leave }
+pub shared port Hub = Links { join, leave, receive, take_notices, wake_time }
 
 pub type Links { by_name: Map<Text, Link> = Map() }
 
@@ -29,4 +36,18 @@ pub fn Links.join(edit self, seat: Seat, hello: Hello) -> Goodbye? {
   @by_name.get_or_insert(seat.link, Link.new()).join(hello)
 }
 
-pub fn Links.leave(edit self, seat: Seat) { @link(seat).leave(seat.side) }
+pub fn Links.leave(edit self, seat: Seat) {
+  @link(seat).leave(seat.side)
+  seat.changed().wake_all()
+}
+
+pub fn Links.receive(edit self, seat: Seat, command: Command, now: MonotonicTime) {
+  @link(seat).receive(seat.side, command, now)
+  seat.changed().wake_all()
+}
+
+pub fn Links.take_notices(edit self, seat: Seat, now: MonotonicTime) -> List<Notice> {
+  @link(seat).take_notices(seat.side, now)
+}
+
+pub fn Links.wake_time(self, seat: Seat) -> MonotonicTime { @link(seat).wake_time(seat.side) }

@@ -1,6 +1,7 @@
 // These tests run the real main on a simulated network and clock.
 import tasks
 import server/scenarios { checkpoint, close, run_command, send_sigterm, wait, write_bytes }
+import ./device { Device }
 
 with scenarios
 
@@ -77,5 +78,38 @@ test "the relay doesn't start with a token that names no seat" {
   setting = each("TOKENS=dealer:a-long-enough-token", "TOKENS=tool/:a-long-enough-token")
   scenarios.run(main, autostart: false, settings: [setting], () => {
     expect run_command("--listen 127.0.0.1:8090").exit_code == 2
+  })
+}
+
+test "a line that isn't a command ends the connection" {
+  with_relay(() => {
+    expect first_reply("tool", tool_hello) == "welcome"
+    (line, goodbye) = each(
+      ("dance", "bye bad command"),
+      ("pong -1", "bye bad number"),
+      ("a".repeat(9000), "bye bad length"),
+    )
+    expect first_reply("tool", line) == goodbye
+  })
+}
+
+test "both sides learn the delay of each leg, and that the other has left" {
+  with_relay(() => {
+    (tool, _) = tasks.all(
+      () => Device.dial(tool_hello, 10ms).listen_for(4s),
+      () => Device.dial(tractor_hello, 600ms).listen_for(3s),
+    )
+
+    // The simulated network and its timers add 2 ms to each round trip.
+    expect tool == ["welcome", "linked 12 602", "unlinked"]
+  })
+}
+
+test "a side that sends no whole line for its silence limit is hung up on" {
+  with_relay(() => {
+    expect first_reply("tool", tool_hello) == "welcome"
+    wait(3700ms)
+    expect write_bytes("tool", each("", "pon"), 100ms).bytes() == ""
+    expect write_bytes("tool", "", 200ms).bytes() == "bye silent\n"
   })
 }

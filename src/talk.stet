@@ -5,8 +5,7 @@ import server/config
 import server/listener { Connection }
 import ./fields { Malformed }
 import ./hub { Hub, Seat }
-import ./link { Goodbye }
-import ./protocol { max_line_size }
+import ./protocol { Command, Goodbye, max_line_size }
 
 pub const options: listener.Options = listener.Options {
   shutdown_timeout: 4s,
@@ -30,20 +29,51 @@ pub fn handle_connection(edit connection: Connection, tokens: config.Tokens) {
 
   if Hub.join(seat, hello) is some(reason) { return hang_up(edit connection, reason) }
   occupant = Occupant { seat }
-  connection.send("welcome\n")
-  hang_up(edit connection, converse(edit connection, occupant.seat))
+  converse(edit connection, occupant.seat, hello.description().silence) catch Malformed(e) {
+    hang_up(edit connection, :bad(e.part))
+  }
 }
 
-// Serves a side until the relay has a reason to hang up.
-fn converse(edit connection: Connection, _seat: Seat) -> Goodbye {
-  connection.mark_idle()
-  _ = connection.read_line(max_line_size)
-  :bad("command")
+// Serves a side until its connection ends. Only this task writes to it, and it takes each line from
+// the link just as it's sent, so nothing piles up or goes stale behind a side that reads slowly.
+fn converse(edit connection: Connection, seat: Seat, silence: Duration) {
+  connection.read_timeout = silence
+  connection.write_timeout = silence
+  var hang_up_time = Clock.monotonic() + silence
+  loop {
+    send_what_is_due(edit connection, seat)
+    connection.mark_idle()
+    if listener.is_draining() { fail listener.EndReason.draining }
+    wake_time = min(Hub.wake_time(seat), hang_up_time)
+    event = connection.wait_for_more_input_or(
+      seat.changed(),
+      wake_time - Clock.monotonic(),
+      () => Hub.wake_time(seat) < wake_time,
+    )
+    if event is :input and take_command(edit connection) is some(command) {
+      Hub.receive(seat, command, Clock.monotonic())
+      hang_up_time = Clock.monotonic() + silence
+    }
+
+    if Clock.monotonic() >= hang_up_time { fail listener.EndReason.idle }
+  }
 }
 
-fn hang_up(edit connection: Connection, reason: Goodbye) {
-  connection.send(protocol.goodbye_line(reason))
+fn send_what_is_due(edit connection: Connection, seat: Seat) {
+  connection.send(Hub.take_notices(seat, Clock.monotonic()).map(notice => notice.line()).join(""))
+  connection.flush()
 }
+
+// Returns none if only part of a line has arrived, since waiting for the rest would miss timers.
+fn take_command(edit connection: Connection) -> Command? {
+  if not connection.buffered().has('\n') and connection.buffered_size() <= max_line_size {
+    return none
+  }
+
+  Command.parse(connection.read_line(max_line_size))
+}
+
+fn hang_up(edit connection: Connection, reason: Goodbye) { connection.send(reason.line()) }
 
 pub fn send_goodbye(socket: net.Conn, reason: listener.EndReason) {
   goodbye: Goodbye = match reason {
@@ -54,5 +84,5 @@ pub fn send_goodbye(socket: net.Conn, reason: listener.EndReason) {
     :stopped(_) | :closed | :aborted => return
   }
 
-  _ = Net.write(socket, protocol.goodbye_line(goodbye))
+  _ = Net.write(socket, goodbye.line())
 }

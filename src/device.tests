@@ -1,0 +1,54 @@
+// Plays a tool or a tractor in a test of the whole relay. It answers pings by itself.
+import net
+import tasks
+
+// A line from the relay, and when it arrived.
+pub data Heard { line: Text, at: MonotonicTime }
+
+// All of its leg's delay is on the way to the relay.
+pub type Device {
+  socket: net.Conn,
+  pub delay: Duration,
+  in_flight: Deque<(MonotonicTime, Text)> = Deque(),
+  unread: List<u8> = [],
+}
+
+pub fn Device.dial(hello: Str, delay: Duration) -> Device {
+  var device = Device { socket: net.connect("127.0.0.1", 8090), delay }
+  device.say(hello)
+  device
+}
+
+pub fn Device.say(edit self, line: Str) {
+  @in_flight.push_back((Clock.monotonic() + @delay, "{line}\n"))
+}
+
+// Returns the next line that isn't a ping, or none if there's none by `deadline`.
+pub fn Device.hear_by(edit self, deadline: MonotonicTime) -> Heard? {
+  loop {
+    while @unread.find('\n') is some(end) {
+      line = @unread[..end].utf8_lossy()
+      @unread.remove_range(0, end + 1)
+      number = line.strip_prefix("ping ") else return Heard { line, at: Clock.monotonic() }
+      @say("pong {number}")
+    }
+
+    while @in_flight.first() is some((arrival, line)) and arrival <= Clock.monotonic() {
+      _ = Net.write(@socket, line)
+      @in_flight.pop_front()
+    }
+
+    if Clock.monotonic() >= deadline { return none }
+    until = min(deadline, @in_flight.first()?.0 else deadline)
+    outcome =
+      tasks.limit_waits(until - Clock.monotonic(), () => Net.read(@socket, edit @unread, 65536))
+    if outcome is :closed { return none }
+  }
+}
+
+pub fn Device.listen_for(edit self, time: Duration) -> List<Text> {
+  deadline = Clock.monotonic() + time
+  var lines = List<Text>()
+  while @hear_by(deadline) is some(heard) { lines.push(heard.line) }
+  lines
+}
