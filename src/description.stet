@@ -28,6 +28,11 @@ pub data Description {
   silence: Duration,  // A side that's silent for this long is no longer covered for.
 }
 
+// How long either side of a link may be silent and still be covered for.
+pub fn Description.silence_with(self, other: Description) -> Duration {
+  min(@silence, other.silence)
+}
+
 // What only a tool describes.
 pub data Expectations {
   answer: Duration,    // How long it waits after a request.

@@ -52,3 +52,15 @@ pub fn Device.listen_for(edit self, time: Duration) -> List<Text> {
   while @hear_by(deadline) is some(heard) { lines.push(heard.line) }
   lines
 }
+
+// Dials in, and waits until the other side has too and both legs are measured.
+pub fn Device.dial_and_link(hello: Str, delay: Duration) -> Device {
+  var device = Device.dial(hello, delay)
+  expect device.hear() == "welcome"
+  expect device.hear().starts_with("linked ")
+  device
+}
+
+pub fn Device.hear(edit self) -> Text {
+  (@hear_by(Clock.monotonic() + 10s) else panic("the relay said nothing")).line
+}

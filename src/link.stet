@@ -1,9 +1,24 @@
 // One tool, one tractor, and all that passes between them. Nothing here waits or reads the clock.
 import ./description { Expectations, Hello, Side }
 import ./end { End }
+import ./procedure { Conditions, Step }
 import ./protocol { Command, Goodbye, Notice }
 
-type Tool { end: End, expectations: Expectations }
+type Tool {
+  end: End,
+  expectations: Expectations,
+  procedure: List<Step>? = none,  // the one that's running
+}
+
+fn Tool.conditions(self, tractor: End, now: MonotonicTime) -> Conditions {
+  Conditions {
+    tool: @end.description,
+    expectations: @expectations,
+    tool_delay: @end.leg.delay(now),
+    tractor: tractor.description,
+    tractor_delay: tractor.leg.delay(now),
+  }
+}
 
 pub type Link {
   tool: Tool? = none,
@@ -52,7 +67,10 @@ pub fn Link.join(edit self, hello: Hello) -> Goodbye? {
 pub fn Link.leave(edit self, side: Side) {
   match side {
     :tool => @tool = none
-    :tractor => @tractor = none
+    :tractor => {
+      @tractor = none
+      @end_procedure()  // The next tractor comes over a leg that this wasn't judged for.
+    }
   }
 
   if @is_linked { @tell_both(:unlinked) }
@@ -75,7 +93,28 @@ pub fn Link.receive(edit self, side: Side, command: Command, now: MonotonicTime)
       if edit @end(side) is some(end) { end.leg.pong(number, now) }
       @link_if_measured()
     }
+    :start(steps) => @start_procedure(steps, now)
+    :end => @end_procedure()
   }
+}
+
+// The last procedure ends even if this one is refused, or its requests would pass as the last
+// one's.
+fn Link.start_procedure(edit self, steps: [Step], now: MonotonicTime) {
+  edit tool = @tool else return
+  tool.procedure = none
+  tractor = @tractor else return tool.end.tell(:not_started(:unlinked))
+  if not @is_linked { return tool.end.tell(:not_started(:unlinked)) }
+
+  shortfalls = tool.conditions(tractor, now).shortfalls(steps)
+  for shortfall in shortfalls { tool.end.tell(:too_slow(shortfall)) }
+  if not shortfalls.is_empty() { return tool.end.tell(:not_started(:slow)) }
+  tool.procedure = copy steps
+  tool.end.tell(:started)
+}
+
+fn Link.end_procedure(edit self) {
+  if edit @tool is some(tool) { tool.procedure = none }
 }
 
 // ## To a side

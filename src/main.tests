@@ -105,6 +105,33 @@ test "both sides learn the delay of each leg, and that the other has left" {
   })
 }
 
+// Runs a tool on a 10 ms leg beside a tractor on a 600 ms leg, from the moment that each is linked.
+fn with_pair(tool: concurrent fn(edit Device), tractor: concurrent fn(edit Device)) {
+  with_relay(() => {
+    _ = tasks.all(
+      () => {
+        var device = Device.dial_and_link(tool_hello, 10ms)
+        tool(edit device)
+      },
+      () => {
+        var device = Device.dial_and_link(tractor_hello, 600ms)
+        tractor(edit device)
+      },
+    )
+  })
+}
+
+test "a procedure is refused with each step that's too tight, and one that fits starts" {
+  with_pair(
+    tool => {
+      tool.say("start seed key,deadline=500,work=20 erase,deadline=5000")
+      tool.say("start seed erase,deadline=5000")
+      expect tool.listen_for(1s) == ["too-slow step key 788 500", "not-started slow", "started"]
+    },
+    tractor => { expect tractor.listen_for(1s).is_empty() },
+  )
+}
+
 test "a side that sends no whole line for its silence limit is hung up on" {
   with_relay(() => {
     expect first_reply("tool", tool_hello) == "welcome"

@@ -3,6 +3,7 @@ import net
 import server/auth_throttle
 import server/config
 import server/listener { Connection }
+import ./description { Side }
 import ./fields { Malformed }
 import ./hub { Hub, Seat }
 import ./protocol { Command, Goodbye, max_line_size }
@@ -50,7 +51,7 @@ fn converse(edit connection: Connection, seat: Seat, silence: Duration) {
       wake_time - Clock.monotonic(),
       () => Hub.wake_time(seat) < wake_time,
     )
-    if event is :input and take_command(edit connection) is some(command) {
+    if event is :input and take_command(edit connection, seat.side) is some(command) {
       Hub.receive(seat, command, Clock.monotonic())
       hang_up_time = Clock.monotonic() + silence
     }
@@ -65,12 +66,12 @@ fn send_what_is_due(edit connection: Connection, seat: Seat) {
 }
 
 // Returns none if only part of a line has arrived, since waiting for the rest would miss timers.
-fn take_command(edit connection: Connection) -> Command? {
+fn take_command(edit connection: Connection, side: Side) -> Command? {
   if not connection.buffered().has('\n') and connection.buffered_size() <= max_line_size {
     return none
   }
 
-  Command.parse(connection.read_line(max_line_size))
+  Command.parse(side, connection.read_line(max_line_size))
 }
 
 fn hang_up(edit connection: Connection, reason: Goodbye) { connection.send(reason.line()) }

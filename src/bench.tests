@@ -1,0 +1,77 @@
+// Drives one link through its lines, with no network and a clock that the test moves.
+import ./description { Hello, Side }
+import ./link { Link }
+import ./protocol { Command }
+
+const vocabulary = "wait=7fss78 tool-here=3e80 tractor-here=7e00"
+
+// Both legs answer pings at once, unless a test stalls them.
+pub type Bench {
+  link: Link = Link.new(),
+  began: MonotonicTime,
+  now: MonotonicTime,
+  heard: List<(Side, MonotonicTime, Text)> = [],
+  pub stalled: Side? = none,
+}
+
+pub fn Bench.new() -> Bench { Bench { began: Clock.monotonic(), now: Clock.monotonic() } }
+
+// Returns a bench whose sides are linked.
+pub fn Bench.linked(tool: Str = "", tractor: Str = "") -> Bench {
+  var bench = Bench.new()
+  bench.join(:tool, tool)
+  bench.join(:tractor, tractor)
+  bench.wait(1s)
+  bench.forget()
+  bench
+}
+
+// Drops what has been heard, and counts times from now.
+pub fn Bench.forget(edit self) {
+  @heard.clear()
+  @began = @now
+}
+
+pub fn Bench.join(edit self, side: Side, more_fields: Str = "") {
+  own = if side is :tool { "answer=50 patience=2000 silence=4000" } else { "silence=5000" }
+  expect @link.join(Hello.parse(side, "{own} {vocabulary} {more_fields}".words().list())) is none
+  @wait(0s)
+}
+
+pub fn Bench.leave(edit self, side: Side) {
+  @link.leave(side)
+  @wait(0s)
+}
+
+pub fn Bench.say(edit self, side: Side, line: Str) {
+  @link.receive(side, Command.parse(side, line), @now)
+  @wait(0s)
+}
+
+// Lets time pass, and serves each side only when the link asks to be woken for it.
+pub fn Bench.wait(edit self, time: Duration) {
+  until = @now + time
+  while Side.all.min_by(side => @link.wake_time(side)) is some(side)
+      and @link.wake_time(side) <= until {
+    @now = max(@now, @link.wake_time(side))
+    @serve(side)
+  }
+
+  @now = until
+}
+
+fn Bench.serve(edit self, side: Side) {
+  for notice in @link.take_notices(side, @now) {
+    match notice {
+      :ping(number) => if @stalled != side { @link.receive(side, :pong(number), @now) }
+      else => @heard.push((side, @now, notice.line().trim()))
+    }
+  }
+}
+
+// Returns what a side has heard since the last look.
+pub fn Bench.lines(edit self, side: Side) -> List<Text> {
+  lines = @heard.filter(each => each.0 == side).map(each => each.2)
+  @heard.retain(each => each.0 != side)
+  lines
+}

@@ -1,0 +1,86 @@
+// Decides whether a procedure can meet its deadlines over the link as it was measured.
+import ./description { Description, Expectations }
+import ./fields { Fields, Malformed }
+
+const max_name_size = 32
+const name_chars = ascii_set_where(c => c is 'a'..='z' | 'A'..='Z' | '0'..='9' | '-' | '_')
+
+// One exchange between the tool and the tractor.
+pub data Step {
+  name: Text,
+  deadline: Duration?,  // for the whole exchange. No "please wait" extends it.
+  work: Duration,       // how much of that the devices themselves take
+}
+
+// Reads a step such as "unlock,deadline=500,work=20".
+pub fn Step.parse(word: Str) -> Step {
+  parts = word.split(',').list()
+  [name, ..] = parts else fail Malformed { part: "step" }
+  if not 1 <= name.size <= max_name_size or not name.bytes.all(c => name_chars.has(c)) {
+    fail Malformed { part: "step" }
+  }
+
+  var given = Fields.parse(parts[1..])
+  step = Step {
+    name,
+    deadline: if given.has("deadline") { given.duration("deadline", 1ms) } else { none },
+    work: if given.has("work") { given.duration("work", 0s) } else { 0s },
+  }
+
+  given.finish()
+  step
+}
+
+// The two sides, and the round trip that was measured to each.
+pub data Conditions {
+  tool: read Description,
+  expectations: Expectations,
+  tool_delay: Duration,
+  tractor: read Description,
+  tractor_delay: Duration,
+}
+
+pub type Subject = step(name: Text) | timer(name: Text)
+
+pub Subject is Shown {
+  fn text(self) -> Text {
+    match self {
+      :step(name) => "step {name}"
+      :timer(name) => "timer {name}"
+    }
+  }
+}
+
+// A limit that the link is too slow for.
+pub data Shortfall { subject: Subject, needed: Duration, allowed: Duration }
+
+// Adds a quarter, since the next round trip may be slower than any that was measured.
+pub fn with_margin(delay: Duration) -> Duration { delay + delay / 4 }
+
+pub fn Conditions.time_for(self, step: Step) -> Duration {
+  with_margin(@tool_delay) + with_margin(@tractor_delay) + step.work
+}
+
+// Returns each limit that a procedure would miss. It may start if there are none.
+pub fn Conditions.shortfalls(self, steps: [Step]) -> List<Shortfall> {
+  @timer_shortfalls()
+    + steps.filter_map(step => shortfall(:step(step.name), @time_for(step), step.deadline))
+}
+
+// The relay keeps a side's timers itself, so each of them only has to outlast that side's leg.
+fn Conditions.timer_shortfalls(self) -> List<Shortfall> {
+  tool_trip = with_margin(@tool_delay)
+  tractor_trip = with_margin(@tractor_delay)
+  [
+    shortfall(:timer("answer"), tool_trip, @expectations.answer),
+    shortfall(:timer("patience"), tool_trip, @expectations.patience),
+    shortfall(:timer("tool-idle"), tool_trip, @tool.idle),
+    shortfall(:timer("tractor-idle"), tractor_trip, @tractor.idle),
+    shortfall(:timer("silence"), max(tool_trip, tractor_trip), @tool.silence_with(@tractor)),
+  ].filter_map(found => found)
+}
+
+fn shortfall(take subject: Subject, needed: Duration, limit: Duration?) -> Shortfall? {
+  allowed = try limit
+  if needed > allowed { Shortfall { subject, needed, allowed } } else { none }
+}

@@ -1,0 +1,43 @@
+import ./description { Hello }
+
+const vocabulary = "wait=7fss78 tool-here=3e80 tractor-here=7e00"
+
+// Returns what a procedure would miss, as "SUBJECT NEEDED ALLOWED".
+fn missed(tool_delay: Duration, tractor_delay: Duration, steps: Str) -> List<Text> {
+  tool_fields = "answer=50 patience=500 idle=1000 silence=4000 {vocabulary}"
+  :tool(tool, expectations) = Hello.parse(:tool, tool_fields.words().list()) else panic("no tool")
+  tractor = Hello.parse(:tractor, "idle=2000 silence=5000 {vocabulary}".words().list())
+  conditions = Conditions {
+    tool,
+    expectations,
+    tool_delay,
+    tractor: tractor.description(),
+    tractor_delay,
+  }
+
+  conditions.shortfalls(steps.words().list().map(word => Step.parse(word)))
+    .map(each => "{each.subject} {each.needed} {each.allowed}")
+}
+
+test "a step needs both legs, with a margin, and its own work" {
+  expect missed(8ms, 400ms, "key,deadline=530,work=20").is_empty()
+  expect missed(8ms, 400ms, "read key,deadline=529,work=20 jog,deadline=100 erase,deadline=9000")
+    == ["step key 530ms 529ms", "step jog 510ms 100ms"]
+}
+
+test "a procedure with no deadlines still needs every timer to be kept" {
+  expect missed(40ms, 1600ms, "read").is_empty()
+  expect missed(44ms, 1604ms, "read") == ["timer answer 55ms 50ms", "timer tractor-idle 2.005s 2s"]
+  expect missed(4s, 0s, "read") == [
+    "timer answer 5s 50ms",
+    "timer patience 5s 500ms",
+    "timer tool-idle 5s 1s",
+    "timer silence 5s 4s",
+  ]
+}
+
+test "a step whose deadline can't be read is never taken for one without any" {
+  word =
+    each("deadline=5", ",deadline=5", "a,dedline=5", "a,deadline=0", "a,deadline=", "a,", "a\x1b")
+  expect Step.parse(word) fails Malformed { .. }
+}
