@@ -26,6 +26,15 @@ pub fn Bench.linked(tool: Str = "", tractor: Str = "") -> Bench {
   bench
 }
 
+// Returns a bench on which a procedure is running.
+pub fn Bench.started(tool: Str = "", tractor: Str = "") -> Bench {
+  var bench = Bench.linked(tool, tractor)
+  bench.say(:tool, "start read")
+  expect bench.lines(:tool).has("started")
+  bench.forget()
+  bench
+}
+
 // Drops what has been heard, and counts times from now.
 pub fn Bench.forget(edit self) {
   @heard.clear()
@@ -66,6 +75,10 @@ fn Bench.serve(edit self, side: Side) {
       :ping(number) => if @stalled != side { @link.receive(side, :pong(number), @now) }
       else => @heard.push((side, @now, notice.line().trim()))
     }
+  }
+
+  while @link.next_message(side) is some(message) {
+    @heard.push((side, @now, message.line().trim()))
   }
 }
 

@@ -2,7 +2,7 @@
 import tasks
 import ./description { Hello, Side }
 import ./link { Link }
-import ./protocol { Command, Goodbye, Notice }
+import ./protocol { Command, Goodbye, Message, Notice }
 
 const link_changed = tasks.Notify.new()
 
@@ -21,7 +21,7 @@ pub fn Seat.parse(name: Str) -> Seat? {
 pub fn Seat.changed(self) -> tasks.Notify { link_changed.derive_from_text(@link) }
 
 // These are edited in place, since a draft would copy a buffered reply for each of its frames.
-pub shared port Hub = Links { join, leave, receive, take_notices, wake_time }
+pub shared port Hub = Links { join, leave, receive, take_notices, next_message, wake_time }
 
 pub type Links { by_name: Map<Text, Link> = Map() }
 
@@ -49,5 +49,7 @@ pub fn Links.receive(edit self, seat: Seat, command: Command, now: MonotonicTime
 pub fn Links.take_notices(edit self, seat: Seat, now: MonotonicTime) -> List<Notice> {
   @link(seat).take_notices(seat.side, now)
 }
+
+pub fn Links.next_message(edit self, seat: Seat) -> Message? { @link(seat).next_message(seat.side) }
 
 pub fn Links.wake_time(self, seat: Seat) -> MonotonicTime { @link(seat).wake_time(seat.side) }

@@ -1,29 +1,15 @@
 // One tool, one tractor, and all that passes between them. Nothing here waits or reads the clock.
-import ./description { Expectations, Hello, Side }
+import ./description { Hello, Side }
 import ./end { End }
-import ./procedure { Conditions, Step }
-import ./protocol { Command, Goodbye, Notice }
-
-type Tool {
-  end: End,
-  expectations: Expectations,
-  procedure: List<Step>? = none,  // the one that's running
-}
-
-fn Tool.conditions(self, tractor: End, now: MonotonicTime) -> Conditions {
-  Conditions {
-    tool: @end.description,
-    expectations: @expectations,
-    tool_delay: @end.leg.delay(now),
-    tractor: tractor.description,
-    tractor_delay: tractor.leg.delay(now),
-  }
-}
+import ./procedure { Step }
+import ./protocol { Command, Goodbye, Message, Notice }
+import ./tool { Tool }
 
 pub type Link {
   tool: Tool? = none,
   tractor: End? = none,
   is_linked: Bool = false,  // Both sides are here, and have been told that both legs are measured.
+  request_count: Int = 0,
 }
   // Both sides mean the same by each message that the relay may make up.
   claim if @tool is some(tool) and @tractor is some(tractor) {
@@ -52,7 +38,7 @@ pub fn Link.join(edit self, hello: Hello) -> Goodbye? {
     :tool(description, expectations) => {
       if @tool is not none { return :taken }
       if @tractor is some(tractor) and not tractor.agrees_with(description) { return :disagree }
-      @tool = Tool { end: End.new(description), expectations }
+      @tool = Tool.new(description, expectations)
     }
     :tractor(description) => {
       if @tractor is not none { return :taken }
@@ -69,7 +55,7 @@ pub fn Link.leave(edit self, side: Side) {
     :tool => @tool = none
     :tractor => {
       @tractor = none
-      @end_procedure()  // The next tractor comes over a leg that this wasn't judged for.
+      if edit @tool is some(tool) { tool.lose_tractor() }
     }
   }
 
@@ -94,27 +80,23 @@ pub fn Link.receive(edit self, side: Side, command: Command, now: MonotonicTime)
       @link_if_measured()
     }
     :start(steps) => @start_procedure(steps, now)
-    :end => @end_procedure()
+    :end => if edit @tool is some(tool) { tool.end_procedure() }
+    :request(tag, bytes) => {
+      @request_count += 1
+      if edit @tool is some(tool) { tool.ask(tag, @request_count, bytes) }
+    }
+    :cancel(tag) => if edit @tool is some(tool) { tool.cancel(tag) }
+    :reply(number, piece) => if edit @tool is some(tool) { tool.buffer_reply(number, piece) }
   }
 }
 
-// The last procedure ends even if this one is refused, or its requests would pass as the last
-// one's.
 fn Link.start_procedure(edit self, steps: [Step], now: MonotonicTime) {
   edit tool = @tool else return
-  tool.procedure = none
-  tractor = @tractor else return tool.end.tell(:not_started(:unlinked))
-  if not @is_linked { return tool.end.tell(:not_started(:unlinked)) }
-
-  shortfalls = tool.conditions(tractor, now).shortfalls(steps)
-  for shortfall in shortfalls { tool.end.tell(:too_slow(shortfall)) }
-  if not shortfalls.is_empty() { return tool.end.tell(:not_started(:slow)) }
-  tool.procedure = copy steps
-  tool.end.tell(:started)
-}
-
-fn Link.end_procedure(edit self) {
-  if edit @tool is some(tool) { tool.procedure = none }
+  if @is_linked and @tractor is some(tractor) {
+    tool.start_procedure(steps, tractor, now)
+  } else {
+    tool.end.tell(:not_started(:unlinked))
+  }
 }
 
 // ## To a side
@@ -124,7 +106,24 @@ pub fn Link.take_notices(edit self, side: Side, now: MonotonicTime) -> List<Noti
   end.take_notices(now)
 }
 
+// Returns the next diagnostic message that's due to `side`.
+pub fn Link.next_message(edit self, side: Side) -> Message? {
+  edit tool = @tool else return none
+  match side {
+    :tool => tool.next_answer()
+    :tractor => tool.forward_request()
+  }
+}
+
 // When there's next something to do for `side`, unless a command changes that.
 pub fn Link.wake_time(self, side: Side) -> MonotonicTime {
-  @end(side)?.notice_time() else MonotonicTime.distant_future()
+  end = @end(side) else return MonotonicTime.distant_future()
+  tool = @tool else return end.notice_time()
+  exchange_time = match side {
+    :tool => tool.answer_time()
+    :tractor if tool.has_request_to_forward() => MonotonicTime.distant_past()
+    :tractor => MonotonicTime.distant_future()
+  }
+
+  min(end.notice_time(), exchange_time)
 }

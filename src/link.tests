@@ -30,3 +30,67 @@ test "a tractor that dials in again is measured afresh" {
   bench.wait(1s)
   expect bench.lines(:tool) == ["unlinked", "not-started unlinked", "linked 0 0"]
 }
+
+test "no request reaches the tractor without a procedure that was accepted" {
+  var bench = Bench.started()
+  bench.say(:tool, each("end", "start key,deadline=10,work=11"))
+  bench.say(:tool, "request 7 2702")
+  expect bench.lines(:tool).last() == "refused 7 no-procedure"
+  expect bench.lines(:tractor).is_empty()
+}
+
+test "a reply is held until it's whole, and one request is open at a time" {
+  var bench = Bench.started()
+  bench.say(:tool, "request 7 22f190")
+  bench.say(:tractor, "reply 1 5 62f1")
+  bench.say(:tool, "request 8 1101")
+  bench.say(:tractor, "part 1 90")
+  expect bench.lines(:tool) == ["refused 8 busy"]
+  bench.say(:tractor, "part 1 4142")
+  bench.say(:tractor, "reply 1 1 51")
+  expect bench.lines(:tool) == ["reply 7 5 62f1904142"]
+  expect bench.lines(:tractor) == ["request 1 22f190"]
+}
+
+test "a late reply is never taken for the next request's, even under the same tag" {
+  var bench = Bench.started()
+  bench.say(:tool, "request 7 3101")
+  if each(true, false) {
+    bench.say(:tool, "cancel 6")
+    bench.say(:tool, "cancel 7")
+    expect bench.lines(:tool) == ["failed 7 canceled"]
+  } else {
+    bench.leave(:tool)
+    bench.join(:tool)
+    bench.wait(1s)
+    bench.say(:tool, "start read")
+  }
+
+  bench.forget()
+  bench.say(:tool, "request 7 3102")
+  bench.say(:tractor, "reply 1 2 7101")
+  bench.say(:tractor, "reply 2 3 7f3122")
+  expect bench.lines(:tool) == ["reply 7 3 7f3122"]
+}
+
+test "a reply whose pieces don't add up fails, and none of it is passed on" {
+  var bench = Bench.started()
+  bench.say(:tool, "request 7 22f190")
+  pieces =
+    each("part 1 62", "reply 1 1 62f1", "reply 1 3 62f1,part 1 9041", "reply 1 3 62,reply 1 1 62")
+  for line in pieces.split(',') { bench.say(:tractor, line) }
+  expect bench.lines(:tool) == ["failed 7 garbled"]
+}
+
+test "a tractor that leaves fails the open request and ends the procedure" {
+  var bench = Bench.started()
+  bench.say(:tool, "request 7 22f190")
+  bench.say(:tractor, "reply 1 5 62f1")
+  bench.leave(:tractor)
+  bench.join(:tractor)
+  bench.wait(1s)
+  bench.say(:tractor, "part 1 904142")
+  bench.say(:tool, "request 8 22f190")
+  expect bench.lines(:tool)
+    == ["failed 7 unlinked", "unlinked", "linked 0 0", "refused 8 no-procedure"]
+}

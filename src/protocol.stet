@@ -1,13 +1,33 @@
 // The lines on the wire. README.md describes each of them.
+import codec
 import ./description { Hello, Side }
-import ./fields { Malformed, max_message_size, parse_number }
+import ./fields { Bytes, Malformed, max_message_size, parse_bytes, parse_number }
 import ./procedure { Shortfall, Step }
 
 pub const max_line_size = 2 * max_message_size + 64
+pub const max_reply_size = 1 << 20
+
+pub type ReplySize = Int where 1 <= it <= max_reply_size
+pub type Reply = List<u8> where 1 <= it.size <= max_reply_size
+
+// A reply travels in pieces, and the first says how long the whole is.
+pub type Piece = first(size: ReplySize, bytes: Bytes) | next(bytes: Bytes)
+
+pub fn Piece.bytes(self) -> [u8] {
+  match self {
+    :first(_, bytes) | :next(bytes) => bytes
+  }
+}
 
 // ## From a side
 
-pub type Command = pong(number: Int) | start(List<Step>) | end
+pub type Command =
+  | pong(number: Int)
+  | start(List<Step>)
+  | end
+  | request(tag: Int, bytes: Bytes)
+  | cancel(tag: Int)
+  | reply(number: Int, piece: Piece)
 
 // Returns the token and the description in a connection's first line.
 pub fn parse_hello(line: [u8]) -> (Text, Hello) {
@@ -23,6 +43,16 @@ pub fn Command.parse(side: Side, line: [u8]) -> Command {
     ["pong", number] => :pong(parse_id(number))
     ["start", _, ..] if side is :tool => :start(words[1..].map(word => Step.parse(word)))
     ["end"] if side is :tool => :end
+    ["request", tag, hex] if side is :tool => :request(parse_id(tag), parse_bytes(hex, "bytes"))
+    ["cancel", tag] if side is :tool => :cancel(parse_id(tag))
+    ["reply", number, size, hex] if side is :tractor => {
+      :reply(
+        parse_id(number),
+        :first(parse_number(size, "size", 1, max_reply_size), parse_bytes(hex, "bytes")),
+      )
+    }
+    ["part", number, hex] if side is :tractor =>
+      :reply(parse_id(number), :next(parse_bytes(hex, "bytes")))
     else => fail Malformed { part: "command" }
   }
 }
@@ -35,7 +65,27 @@ fn parse_id(digits: Str) -> Int { parse_number(digits, "number", 0, Int.max_valu
 
 // ## To a side
 
+// A diagnostic message, which the side's adapter hands to its device.
+pub type Message = request(number: Int, bytes: Bytes) | reply(tag: Int, piece: Piece)
+
+pub fn Message.line(self) -> Text {
+  match self {
+    :request(number, bytes) => "request {number} {codec.hex(bytes)}\n"
+    :reply(tag, :first(size, bytes)) => "reply {tag} {size} {codec.hex(bytes)}\n"
+    :reply(tag, :next(bytes)) => "part {tag} {codec.hex(bytes)}\n"
+  }
+}
+
 pub type StartRefusal = unlinked | slow
+
+// Why a request wasn't taken. The tractor never sees it.
+pub table Refusal | word: Str {
+  no_procedure    | "no-procedure"
+  busy            | "busy"
+}
+
+// Why a request gets no whole reply. The tractor may or may not have acted on it.
+pub type Failure = canceled | unlinked | garbled
 
 // What the relay says in its own name. None of these can hold a diagnostic message.
 pub type Notice =
@@ -46,6 +96,8 @@ pub type Notice =
   | too_slow(Shortfall)
   | started
   | not_started(StartRefusal)
+  | refused(tag: Int, reason: Refusal)
+  | failed(tag: Int, reason: Failure)
 
 pub fn Notice.line(self) -> Text {
   match self {
@@ -58,6 +110,8 @@ pub fn Notice.line(self) -> Text {
       "too-slow {subject} {whole_ms(needed)} {whole_ms(allowed)}\n"
     :started => "started\n"
     :not_started(reason) => "not-started {reason}\n"
+    :refused(tag, reason) => "refused {tag} {reason.word}\n"
+    :failed(tag, reason) => "failed {tag} {reason}\n"
   }
 }
 

@@ -8,6 +8,9 @@ import ./fields { Malformed }
 import ./hub { Hub, Seat }
 import ./protocol { Command, Goodbye, max_line_size }
 
+// A long reply goes out in writes of about this size, and the side's own lines are read in between.
+const batch_size = 4096
+
 pub const options: listener.Options = listener.Options {
   shutdown_timeout: 4s,
   files_per_connection: 0,
@@ -61,7 +64,13 @@ fn converse(edit connection: Connection, seat: Seat, silence: Duration) {
 }
 
 fn send_what_is_due(edit connection: Connection, seat: Seat) {
-  connection.send(Hub.take_notices(seat, Clock.monotonic()).map(notice => notice.line()).join(""))
+  now = Clock.monotonic()
+  var lines = Hub.take_notices(seat, now).map(notice => notice.line()).join("")
+  while lines.size < batch_size and Hub.next_message(seat) is some(message) {
+    lines.add(message.line())
+  }
+
+  connection.send(lines)
   connection.flush()
 }
 

@@ -1,0 +1,123 @@
+// The tool's side of a link: its procedure, and the one request that it may have open.
+import ./description { Description, Expectations }
+import ./end { End }
+import ./fields { Bytes }
+import ./pending { Pending }
+import ./playback { Playback }
+import ./procedure { Conditions, Step }
+import ./protocol { Failure, Message, Piece }
+
+pub type Exchange = idle | awaiting(Pending) | playing(Playback)
+
+pub type Tool {
+  pub end: End,
+  pub readonly expectations: Expectations,
+  pub readonly procedure: List<Step>? = none,  // the one that's running
+  pub readonly exchange: Exchange = :idle,
+}
+
+pub fn Tool.new(description: Description, expectations: Expectations) -> Tool {
+  Tool { end: End.new(description), expectations }
+}
+
+// ## Procedures
+
+pub fn Tool.conditions(self, tractor: End, now: MonotonicTime) -> Conditions {
+  Conditions {
+    tool: @end.description,
+    expectations: @expectations,
+    tool_delay: @end.leg.delay(now),
+    tractor: tractor.description,
+    tractor_delay: tractor.leg.delay(now),
+  }
+}
+
+// The last procedure ends even if this one is refused, or this one's requests would pass as its.
+pub fn Tool.start_procedure(edit self, steps: [Step], tractor: End, now: MonotonicTime) {
+  @procedure = none
+  shortfalls = @conditions(tractor, now).shortfalls(steps)
+  for shortfall in shortfalls { @end.tell(:too_slow(shortfall)) }
+  if not shortfalls.is_empty() { return @end.tell(:not_started(:slow)) }
+  @procedure = copy steps
+  @end.tell(:started)
+}
+
+pub fn Tool.end_procedure(edit self) { @procedure = none }
+
+// A reply that has arrived whole is still delivered. The procedure ends, since the next tractor
+// comes over a leg that it wasn't judged for.
+pub fn Tool.lose_tractor(edit self) {
+  @procedure = none
+  @fail_request(:unlinked)
+}
+
+// ## Requests
+
+pub fn Tool.ask(edit self, tag: Int, number: Int, request: Bytes) {
+  if @procedure is none { return @end.tell(:refused(tag, :no_procedure)) }
+  if @exchange is not :idle { return @end.tell(:refused(tag, :busy)) }
+  @exchange = :awaiting(Pending.new(tag, number, request))
+}
+
+pub fn Tool.cancel(edit self, tag: Int) {
+  open_tag = match @exchange {
+    :idle => return
+    :awaiting(pending) => pending.tag
+    :playing(playback) => playback.tag
+  }
+
+  if tag != open_tag { return }
+  @exchange = :idle
+  @end.tell(:failed(tag, :canceled))
+}
+
+fn Tool.fail_request(edit self, failure: Failure) {
+  :awaiting(pending) = @exchange else return
+  @end.tell(:failed(pending.tag, failure))
+  @exchange = :idle
+}
+
+pub fn Tool.has_request_to_forward(self) -> Bool {
+  @exchange is :awaiting(pending) and not pending.is_forwarded
+}
+
+pub fn Tool.forward_request(edit self) -> Message? {
+  if edit @exchange is :awaiting(pending) and not pending.is_forwarded {
+    pending.mark_forwarded()
+    return :request(pending.number, pending.request)
+  }
+
+  none
+}
+
+// ## Replies
+
+// Drops a piece that answers anything but the open request, such as one that was canceled.
+pub fn Tool.buffer_reply(edit self, number: Int, piece: Piece) {
+  if edit @exchange is :awaiting(pending) and pending.is_answered_by(number) {
+    match pending.add(piece) {
+      :incomplete => {}
+      :complete => @exchange = :playing(Playback.new(pending.tag, pending.received))
+      :garbled => @fail_request(:garbled)
+    }
+  }
+}
+
+// Returns what's due to the tool about its open request.
+pub fn Tool.next_answer(edit self) -> Message? {
+  if edit @exchange is :playing(playback) {
+    message = Message.reply(playback.tag, try playback.next_frame())
+    if playback.is_done() { @exchange = :idle }
+    return message
+  }
+
+  none
+}
+
+// When `next_answer` next has something to return.
+pub fn Tool.answer_time(self) -> MonotonicTime {
+  match @exchange {
+    :idle | :awaiting(_) => MonotonicTime.distant_future()
+    :playing(_) => MonotonicTime.distant_past()
+  }
+}
