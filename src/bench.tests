@@ -77,14 +77,19 @@ fn Bench.serve(edit self, side: Side) {
     }
   }
 
-  while @link.next_message(side) is some(message) {
+  while @link.next_message(side, @now) is some(message) {
     @heard.push((side, @now, message.line().trim()))
   }
 }
 
 // Returns what a side has heard since the last look.
 pub fn Bench.lines(edit self, side: Side) -> List<Text> {
-  lines = @heard.filter(each => each.0 == side).map(each => each.2)
+  @timed_lines(side).map(line => line[line.find_or_end(' ') + 1..])
+}
+
+// The same, with each line's time before it.
+pub fn Bench.timed_lines(edit self, side: Side) -> List<Text> {
+  lines = @heard.filter(each => each.0 == side).map(each => "{each.1 - @began} {each.2}")
   @heard.retain(each => each.0 != side)
   lines
 }

@@ -1,8 +1,9 @@
 // What a side says about itself when it dials in.
-import ./fields { Bytes, Fields, Malformed, parse_bytes }
+import ./fields { Bytes, Fields, Malformed, max_message_size, parse_bytes }
 
 const shortest_timer = 20ms
 const shortest_silence = 1s
+const max_block = 65_535
 const max_pattern_size = 64
 
 pub type Side = tool | tractor
@@ -33,10 +34,21 @@ pub fn Description.silence_with(self, other: Description) -> Duration {
   min(@silence, other.silence)
 }
 
+pub type FrameSize = Int where 1 <= it <= max_message_size
+pub type BlockSize = Int where 1 <= it <= max_block
+
+// How fast a tool can take a reply.
+pub data Pace {
+  frame: FrameSize,   // the most bytes in one frame
+  gap: Duration,      // the least time between two frames
+  block: BlockSize?,  // After this many frames, the relay waits for `next`.
+}
+
 // What only a tool describes.
 pub data Expectations {
   answer: Duration,    // How long it waits after a request.
   patience: Duration,  // How long it waits after each "please wait".
+  pace: Pace,
 }
 
 pub type Hello = tool(Description, Expectations) | tractor(Description)
@@ -81,6 +93,15 @@ fn read_expectations(edit given: Fields) -> Expectations {
   Expectations {
     answer: given.duration("answer", shortest_timer),
     patience: given.duration("patience", shortest_timer),
+    pace: Pace {
+      frame: if given.has("frame") {
+        given.number("frame", 1, max_message_size)
+      } else {
+        max_message_size
+      },
+      gap: if given.has("gap") { given.duration("gap", 0s) } else { 0s },
+      block: if given.has("block") { given.number("block", 1, max_block) } else { none },
+    },
   }
 }
 

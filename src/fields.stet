@@ -5,10 +5,14 @@ import codec
 pub data Malformed { part: Text }
 
 pub const max_message_size = 4096
+pub const max_reply_size = 1 << 20
 const max_ms = 600_000
 
 // A diagnostic message, or a piece of a long one.
 pub type Bytes = List<u8> where 1 <= it.size <= max_message_size
+
+pub type ReplySize = Int where 1 <= it <= max_reply_size
+pub type Reply = List<u8> where 1 <= it.size <= max_reply_size
 
 pub fn parse_bytes(hex: Str, part: Str) -> Bytes {
   bytes = codec.from_hex(hex) else fail Malformed { part }

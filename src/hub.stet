@@ -50,6 +50,8 @@ pub fn Links.take_notices(edit self, seat: Seat, now: MonotonicTime) -> List<Not
   @link(seat).take_notices(seat.side, now)
 }
 
-pub fn Links.next_message(edit self, seat: Seat) -> Message? { @link(seat).next_message(seat.side) }
+pub fn Links.next_message(edit self, seat: Seat, now: MonotonicTime) -> Message? {
+  @link(seat).next_message(seat.side, now)
+}
 
 pub fn Links.wake_time(self, seat: Seat) -> MonotonicTime { @link(seat).wake_time(seat.side) }

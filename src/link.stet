@@ -85,6 +85,7 @@ pub fn Link.receive(edit self, side: Side, command: Command, now: MonotonicTime)
       @request_count += 1
       if edit @tool is some(tool) { tool.ask(tag, @request_count, bytes) }
     }
+    :next(tag) => if edit @tool is some(tool) { tool.resume(tag) }
     :cancel(tag) => if edit @tool is some(tool) { tool.cancel(tag) }
     :reply(number, piece) => if edit @tool is some(tool) { tool.buffer_reply(number, piece) }
   }
@@ -107,10 +108,10 @@ pub fn Link.take_notices(edit self, side: Side, now: MonotonicTime) -> List<Noti
 }
 
 // Returns the next diagnostic message that's due to `side`.
-pub fn Link.next_message(edit self, side: Side) -> Message? {
+pub fn Link.next_message(edit self, side: Side, now: MonotonicTime) -> Message? {
   edit tool = @tool else return none
   match side {
-    :tool => tool.next_answer()
+    :tool => tool.next_answer(now)
     :tractor => tool.forward_request()
   }
 }

@@ -94,3 +94,39 @@ test "a tractor that leaves fails the open request and ends the procedure" {
   expect bench.lines(:tool)
     == ["failed 7 unlinked", "unlinked", "linked 0 0", "refused 8 no-procedure"]
 }
+
+test "a long reply goes out in the tool's frames, gaps and blocks" {
+  var bench = Bench.started(tool: "frame=2 gap=20 block=2")
+  bench.say(:tool, "request 7 22f190")
+  bench.say(:tractor, "reply 1 9 010203040506070809")
+  bench.say(:tool, "next 7")  // This is too early to count.
+  bench.wait(100ms)
+  bench.say(:tool, "next 6")
+  bench.wait(100ms)
+  bench.say(:tool, "next 7")
+  bench.wait(21ms)
+  bench.say(:tool, "next 7")
+  bench.wait(1s)
+  expect bench.timed_lines(:tool) == [
+    "0s reply 7 9 0102",
+    "20ms part 7 0304",
+    "200ms part 7 0506",
+    "220ms part 7 0708",
+    "240ms part 7 09",
+  ]
+}
+
+test "a reply that's whole is still delivered after the tractor has left" {
+  var bench = Bench.started(tool: "frame=2 gap=20")
+  bench.say(:tool, "request 7 22f190")
+  bench.say(:tractor, "reply 1 3 010203")
+  bench.leave(:tractor)
+  bench.wait(1s)
+  expect bench.lines(:tool) == ["reply 7 3 0102", "unlinked", "part 7 03"]
+}
+
+test "the time to play a reply counts against its step's deadline" {
+  var bench = Bench.linked(tool: "frame=7 gap=20")
+  bench.say(:tool, "start fits,deadline=100,bytes=42 dump,deadline=100,bytes=43")
+  expect bench.lines(:tool) == ["too-slow step dump 120 100", "not-started slow"]
+}

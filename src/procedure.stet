@@ -1,6 +1,6 @@
 // Decides whether a procedure can meet its deadlines over the link as it was measured.
 import ./description { Description, Expectations }
-import ./fields { Fields, Malformed }
+import ./fields { Fields, Malformed, ReplySize, max_reply_size }
 
 const max_name_size = 32
 const name_chars = ascii_set_where(c => c is 'a'..='z' | 'A'..='Z' | '0'..='9' | '-' | '_')
@@ -10,6 +10,7 @@ pub data Step {
   name: Text,
   deadline: Duration?,  // for the whole exchange. No "please wait" extends it.
   work: Duration,       // how much of that the devices themselves take
+  reply_size: ReplySize,
 }
 
 // Reads a step such as "unlock,deadline=500,work=20".
@@ -25,6 +26,7 @@ pub fn Step.parse(word: Str) -> Step {
     name,
     deadline: if given.has("deadline") { given.duration("deadline", 1ms) } else { none },
     work: if given.has("work") { given.duration("work", 0s) } else { 0s },
+    reply_size: if given.has("bytes") { given.number("bytes", 1, max_reply_size) } else { 1 },
   }
 
   given.finish()
@@ -57,8 +59,13 @@ pub data Shortfall { subject: Subject, needed: Duration, allowed: Duration }
 // Adds a quarter, since the next round trip may be slower than any that was measured.
 pub fn with_margin(delay: Duration) -> Duration { delay + delay / 4 }
 
+// A step takes a round trip on each leg, its own work, and the playing of its reply.
 pub fn Conditions.time_for(self, step: Step) -> Duration {
-  with_margin(@tool_delay) + with_margin(@tractor_delay) + step.work
+  tool_trip = with_margin(@tool_delay)
+  pace = @expectations.pace
+  gaps = (step.reply_size - 1) / pace.frame
+  pauses = if pace.block is some(block) { gaps / block } else { 0 }
+  tool_trip + with_margin(@tractor_delay) + step.work + pace.gap * gaps + tool_trip * pauses
 }
 
 // Returns each limit that a procedure would miss. It may start if there are none.

@@ -4,7 +4,7 @@ const vocabulary = "wait=7fss78 tool-here=3e80 tractor-here=7e00"
 
 // Returns what a procedure would miss, as "SUBJECT NEEDED ALLOWED".
 fn missed(tool_delay: Duration, tractor_delay: Duration, steps: Str) -> List<Text> {
-  tool_fields = "answer=50 patience=500 idle=1000 silence=4000 {vocabulary}"
+  tool_fields = "answer=50 patience=500 idle=1000 frame=8 gap=5 block=4 silence=4000 {vocabulary}"
   :tool(tool, expectations) = Hello.parse(:tool, tool_fields.words().list()) else panic("no tool")
   tractor = Hello.parse(:tractor, "idle=2000 silence=5000 {vocabulary}".words().list())
   conditions = Conditions {
@@ -23,6 +23,11 @@ test "a step needs both legs, with a margin, and its own work" {
   expect missed(8ms, 400ms, "key,deadline=530,work=20").is_empty()
   expect missed(8ms, 400ms, "read key,deadline=529,work=20 jog,deadline=100 erase,deadline=9000")
     == ["step key 530ms 529ms", "step jog 510ms 100ms"]
+}
+
+test "each pause between blocks costs another round trip to the tool" {
+  expect missed(8ms, 0s, "one,deadline=1,bytes=32 two,deadline=1,bytes=33")
+    == ["step one 25ms 1ms", "step two 40ms 1ms"]
 }
 
 test "a procedure with no deadlines still needs every timer to be kept" {

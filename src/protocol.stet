@@ -1,14 +1,12 @@
 // The lines on the wire. README.md describes each of them.
 import codec
 import ./description { Hello, Side }
-import ./fields { Bytes, Malformed, max_message_size, parse_bytes, parse_number }
+import ./fields {
+  Bytes, Malformed, ReplySize, max_message_size, max_reply_size, parse_bytes, parse_number,
+}
 import ./procedure { Shortfall, Step }
 
 pub const max_line_size = 2 * max_message_size + 64
-pub const max_reply_size = 1 << 20
-
-pub type ReplySize = Int where 1 <= it <= max_reply_size
-pub type Reply = List<u8> where 1 <= it.size <= max_reply_size
 
 // A reply travels in pieces, and the first says how long the whole is.
 pub type Piece = first(size: ReplySize, bytes: Bytes) | next(bytes: Bytes)
@@ -26,6 +24,7 @@ pub type Command =
   | start(List<Step>)
   | end
   | request(tag: Int, bytes: Bytes)
+  | next(tag: Int)
   | cancel(tag: Int)
   | reply(number: Int, piece: Piece)
 
@@ -44,6 +43,7 @@ pub fn Command.parse(side: Side, line: [u8]) -> Command {
     ["start", _, ..] if side is :tool => :start(words[1..].map(word => Step.parse(word)))
     ["end"] if side is :tool => :end
     ["request", tag, hex] if side is :tool => :request(parse_id(tag), parse_bytes(hex, "bytes"))
+    ["next", tag] if side is :tool => :next(parse_id(tag))
     ["cancel", tag] if side is :tool => :cancel(parse_id(tag))
     ["reply", number, size, hex] if side is :tractor => {
       :reply(

@@ -66,7 +66,7 @@ fn converse(edit connection: Connection, seat: Seat, silence: Duration) {
 fn send_what_is_due(edit connection: Connection, seat: Seat) {
   now = Clock.monotonic()
   var lines = Hub.take_notices(seat, now).map(notice => notice.line()).join("")
-  while lines.size < batch_size and Hub.next_message(seat) is some(message) {
+  while lines.size < batch_size and Hub.next_message(seat, now) is some(message) {
     lines.add(message.line())
   }
 

@@ -97,16 +97,21 @@ pub fn Tool.buffer_reply(edit self, number: Int, piece: Piece) {
   if edit @exchange is :awaiting(pending) and pending.is_answered_by(number) {
     match pending.add(piece) {
       :incomplete => {}
-      :complete => @exchange = :playing(Playback.new(pending.tag, pending.received))
+      :complete =>
+        @exchange = :playing(Playback.new(pending.tag, pending.received, @expectations.pace))
       :garbled => @fail_request(:garbled)
     }
   }
 }
 
+pub fn Tool.resume(edit self, tag: Int) {
+  if edit @exchange is :playing(playback) and playback.tag == tag { playback.resume() }
+}
+
 // Returns what's due to the tool about its open request.
-pub fn Tool.next_answer(edit self) -> Message? {
+pub fn Tool.next_answer(edit self, now: MonotonicTime) -> Message? {
   if edit @exchange is :playing(playback) {
-    message = Message.reply(playback.tag, try playback.next_frame())
+    message = Message.reply(playback.tag, try playback.next_frame(now))
     if playback.is_done() { @exchange = :idle }
     return message
   }
@@ -118,6 +123,6 @@ pub fn Tool.next_answer(edit self) -> Message? {
 pub fn Tool.answer_time(self) -> MonotonicTime {
   match @exchange {
     :idle | :awaiting(_) => MonotonicTime.distant_future()
-    :playing(_) => MonotonicTime.distant_past()
+    :playing(playback) => playback.frame_time() else MonotonicTime.distant_future()
   }
 }
