@@ -1,6 +1,7 @@
 // One tool, one tractor, and all that passes between them. Nothing here waits or reads the clock.
 import ./description { Hello, Side }
 import ./end { End }
+import ./fields { Bytes }
 import ./procedure { Step }
 import ./protocol { Command, Goodbye, Message, Notice }
 import ./tool { Tool }
@@ -81,13 +82,10 @@ pub fn Link.receive(edit self, side: Side, command: Command, now: MonotonicTime)
     }
     :start(steps) => @start_procedure(steps, now)
     :end => if edit @tool is some(tool) { tool.end_procedure() }
-    :request(tag, bytes) => {
-      @request_count += 1
-      if edit @tool is some(tool) { tool.ask(tag, @request_count, bytes) }
-    }
+    :request(tag, bytes) => @ask(tag, bytes, now)
     :next(tag) => if edit @tool is some(tool) { tool.resume(tag) }
     :cancel(tag) => if edit @tool is some(tool) { tool.cancel(tag) }
-    :reply(number, piece) => if edit @tool is some(tool) { tool.buffer_reply(number, piece) }
+    :reply(number, piece) => if edit @tool is some(tool) { tool.buffer_reply(number, piece, now) }
   }
 }
 
@@ -100,9 +98,23 @@ fn Link.start_procedure(edit self, steps: [Step], now: MonotonicTime) {
   }
 }
 
+fn Link.ask(edit self, tag: Int, request: Bytes, now: MonotonicTime) {
+  edit tool = @tool else return
+  tractor = @tractor else return tool.end.tell(:refused(tag, :no_procedure))
+  @request_count += 1
+  tool.ask(
+    tag,
+    @request_count,
+    request,
+    tool.end.description.silence_with(tractor.description),
+    now,
+  )
+}
+
 // ## To a side
 
 pub fn Link.take_notices(edit self, side: Side, now: MonotonicTime) -> List<Notice> {
+  if edit @tool is some(tool) { tool.give_up_if_silent(now) }
   edit end = @end(side) else return []
   end.take_notices(now)
 }

@@ -130,3 +130,52 @@ test "the time to play a reply counts against its step's deadline" {
   bench.say(:tool, "start fits,deadline=100,bytes=42 dump,deadline=100,bytes=43")
   expect bench.lines(:tool) == ["too-slow step dump 120 100", "not-started slow"]
 }
+
+test "the tool is told to wait until the tractor has been silent for the shorter limit" {
+  var bench = Bench.started()
+  bench.say(:tool, "request 7 22f190")
+  bench.wait(10s)
+  bench.say(:tractor, "reply 1 1 62")
+  expect bench.timed_lines(:tool) == [
+    "25ms wait 7 7f2278",
+    "1.025s wait 7 7f2278",
+    "2.025s wait 7 7f2278",
+    "3.025s wait 7 7f2278",
+    "4s failed 7 silent",
+  ]
+}
+
+test "a quick reply needs no cover" {
+  var bench = Bench.started()
+  bench.say(:tool, "request 7 22f190")
+  bench.wait(24ms)
+  bench.say(:tractor, "reply 1 1 62")
+  bench.wait(10s)
+  expect bench.lines(:tool) == ["reply 7 1 62"]
+}
+
+test "only what the tractor says about the open request extends its cover" {
+  (line, ending) = each(
+    ("reply 1 3 7f3178", "7s failed 7 silent"),
+    ("reply 1 9 71", "7s failed 7 silent"),
+    ("reply 0 3 7f3178", "4s failed 7 silent"),
+  )
+  var bench = Bench.started()
+  bench.say(:tool, "request 7 3101")
+  bench.wait(3s)
+  bench.say(:tractor, line)
+  bench.wait(10s)
+  lines = bench.timed_lines(:tool)
+  expect lines.last() == ending
+  expect lines[..lines.size - 1].all(each => each.ends_with(" wait 7 7f3178"))
+}
+
+test "a piece of a reading that looks like \"please wait\" is kept" {
+  var bench = Bench.started()
+  bench.say(:tool, "request 7 22f190")
+  for line in ["reply 1 3 7f2278", "reply 1 6 7f2278", "part 1 7f2278"] {
+    bench.say(:tractor, line)
+  }
+
+  expect bench.lines(:tool) == ["reply 7 6 7f22787f2278"]
+}

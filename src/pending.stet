@@ -1,6 +1,8 @@
 // A request that the tractor hasn't finished answering.
+import ./description { Expectations }
 import ./fields { Bytes }
 import ./protocol { Piece }
+import ./timing { cover_interval }
 
 pub type Pending {
   pub readonly tag: Int,     // the tool's name for it, which the tool may reuse
@@ -9,22 +11,46 @@ pub type Pending {
   pub readonly is_forwarded: Bool = false,
   pub readonly reply_size: Int? = none,  // as the tractor announced it
   pub readonly received: List<u8> = [],
+  pub readonly silence: Duration,
+
+  // When it was asked, or when the tractor last said something about it. Other signs of life don't
+  // count, or a tractor that has lost the request would keep the tool waiting forever.
+  pub readonly progress_at: MonotonicTime,
+  pub readonly asked_at: MonotonicTime,
+  pub readonly covered_at: MonotonicTime? = none,  // the relay's latest "please wait"
 }
 
-pub fn Pending.new(tag: Int, number: Int, request: Bytes) -> Pending {
-  Pending { tag, number, request }
+pub fn Pending.new(
+  tag: Int,
+  number: Int,
+  request: Bytes,
+  silence: Duration,
+  now: MonotonicTime,
+) -> Pending {
+  Pending { tag, number, request, silence, progress_at: now, asked_at: now }
 }
 
 pub fn Pending.mark_forwarded(edit self) { @is_forwarded = true }
 
 pub fn Pending.is_answered_by(self, number: Int) -> Bool { @is_forwarded and number == @number }
 
-pub type Progress = incomplete | complete | garbled
+pub fn Pending.give_up_time(self) -> MonotonicTime { @progress_at + @silence }
+
+// When the tool next has to be told to wait.
+pub fn Pending.cover_time(self, tool: Expectations, delay: Duration) -> MonotonicTime {
+  covered_at = @covered_at else return @asked_at + cover_interval(tool.answer, delay)
+  covered_at + cover_interval(tool.patience, delay)
+}
+
+pub fn Pending.mark_covered(edit self, now: MonotonicTime) { @covered_at = now }
+
+pub type Progress = incomplete | complete | asked_to_wait | garbled
 
 // Buffers a piece of the reply. It's garbled if it's out of order or runs past the announced size.
-pub fn Pending.add(edit self, piece: Piece) -> Progress {
-  claim if result is not :garbled { @received == old @received + piece.bytes() }
-  claim if result is :complete { @reply_size == @received.size }
+// Only a whole message can be `please_wait`, since a piece of a reading may have the same bytes.
+pub fn Pending.add(edit self, piece: Piece, please_wait: [u8], now: MonotonicTime) -> Progress {
+  claim if result is :incomplete | :complete { @received == old @received + piece.bytes() }
+  claim if result is :complete { @reply_size == @received.size and @received != please_wait }
 
   size = match piece {
     :first(announced, _) if @reply_size is none => announced
@@ -33,7 +59,12 @@ pub fn Pending.add(edit self, piece: Piece) -> Progress {
   }
 
   if @received.size + piece.bytes().size > size { return :garbled }
+  @progress_at = now
   @reply_size = size
   @received.extend(piece.bytes())
-  if @received.size == size { :complete } else { :incomplete }
+  if @received.size < size { return :incomplete }
+  if @received != please_wait { return :complete }
+  @reply_size = none
+  @received.clear()
+  :asked_to_wait
 }

@@ -1,6 +1,7 @@
 // Decides whether a procedure can meet its deadlines over the link as it was measured.
 import ./description { Description, Expectations }
 import ./fields { Fields, Malformed, ReplySize, max_reply_size }
+import ./timing { with_margin }
 
 const max_name_size = 32
 const name_chars = ascii_set_where(c => c is 'a'..='z' | 'A'..='Z' | '0'..='9' | '-' | '_')
@@ -55,9 +56,6 @@ pub Subject is Shown {
 
 // A limit that the link is too slow for.
 pub data Shortfall { subject: Subject, needed: Duration, allowed: Duration }
-
-// Adds a quarter, since the next round trip may be slower than any that was measured.
-pub fn with_margin(delay: Duration) -> Duration { delay + delay / 4 }
 
 // A step takes a round trip on each leg, its own work, and the playing of its reply.
 pub fn Conditions.time_for(self, step: Step) -> Duration {

@@ -66,13 +66,17 @@ fn parse_id(digits: Str) -> Int { parse_number(digits, "number", 0, Int.max_valu
 // ## To a side
 
 // A diagnostic message, which the side's adapter hands to its device.
-pub type Message = request(number: Int, bytes: Bytes) | reply(tag: Int, piece: Piece)
+pub type Message =
+  | request(number: Int, bytes: Bytes)
+  | reply(tag: Int, piece: Piece)
+  | wait(tag: Int, bytes: List<u8>)  // made up by the relay
 
 pub fn Message.line(self) -> Text {
   match self {
     :request(number, bytes) => "request {number} {codec.hex(bytes)}\n"
     :reply(tag, :first(size, bytes)) => "reply {tag} {size} {codec.hex(bytes)}\n"
     :reply(tag, :next(bytes)) => "part {tag} {codec.hex(bytes)}\n"
+    :wait(tag, bytes) => "wait {tag} {codec.hex(bytes)}\n"
   }
 }
 
@@ -85,7 +89,7 @@ pub table Refusal | word: Str {
 }
 
 // Why a request gets no whole reply. The tractor may or may not have acted on it.
-pub type Failure = canceled | unlinked | garbled
+pub type Failure = canceled | unlinked | garbled | silent
 
 // What the relay says in its own name. None of these can hold a diagnostic message.
 pub type Notice =

@@ -53,10 +53,17 @@ pub fn Tool.lose_tractor(edit self) {
 
 // ## Requests
 
-pub fn Tool.ask(edit self, tag: Int, number: Int, request: Bytes) {
+pub fn Tool.ask(
+  edit self,
+  tag: Int,
+  number: Int,
+  request: Bytes,
+  silence: Duration,
+  now: MonotonicTime,
+) {
   if @procedure is none { return @end.tell(:refused(tag, :no_procedure)) }
   if @exchange is not :idle { return @end.tell(:refused(tag, :busy)) }
-  @exchange = :awaiting(Pending.new(tag, number, request))
+  @exchange = :awaiting(Pending.new(tag, number, request, silence, now))
 }
 
 pub fn Tool.cancel(edit self, tag: Int) {
@@ -77,6 +84,10 @@ fn Tool.fail_request(edit self, failure: Failure) {
   @exchange = :idle
 }
 
+pub fn Tool.give_up_if_silent(edit self, now: MonotonicTime) {
+  if @exchange is :awaiting(pending) and now >= pending.give_up_time() { @fail_request(:silent) }
+}
+
 pub fn Tool.has_request_to_forward(self) -> Bool {
   @exchange is :awaiting(pending) and not pending.is_forwarded
 }
@@ -93,10 +104,10 @@ pub fn Tool.forward_request(edit self) -> Message? {
 // ## Replies
 
 // Drops a piece that answers anything but the open request, such as one that was canceled.
-pub fn Tool.buffer_reply(edit self, number: Int, piece: Piece) {
+pub fn Tool.buffer_reply(edit self, number: Int, piece: Piece, now: MonotonicTime) {
   if edit @exchange is :awaiting(pending) and pending.is_answered_by(number) {
-    match pending.add(piece) {
-      :incomplete => {}
+    match pending.add(piece, @end.description.vocabulary.wait_for(pending.request), now) {
+      :incomplete | :asked_to_wait => {}
       :complete =>
         @exchange = :playing(Playback.new(pending.tag, pending.received, @expectations.pace))
       :garbled => @fail_request(:garbled)
@@ -110,19 +121,30 @@ pub fn Tool.resume(edit self, tag: Int) {
 
 // Returns what's due to the tool about its open request.
 pub fn Tool.next_answer(edit self, now: MonotonicTime) -> Message? {
-  if edit @exchange is :playing(playback) {
-    message = Message.reply(playback.tag, try playback.next_frame(now))
-    if playback.is_done() { @exchange = :idle }
-    return message
-  }
+  match edit @exchange {
+    :idle => none
+    :awaiting(pending) => {
+      if not pending.cover_time(@expectations, @end.leg.slowest()) <= now < pending.give_up_time() {
+        return none
+      }
 
-  none
+      pending.mark_covered(now)
+      :wait(pending.tag, @end.description.vocabulary.wait_for(pending.request))
+    }
+    :playing(playback) => {
+      message = Message.reply(playback.tag, try playback.next_frame(now))
+      if playback.is_done() { @exchange = :idle }
+      message
+    }
+  }
 }
 
-// When `next_answer` next has something to return.
+// When the tool is next due something about its open request.
 pub fn Tool.answer_time(self) -> MonotonicTime {
   match @exchange {
-    :idle | :awaiting(_) => MonotonicTime.distant_future()
+    :idle => MonotonicTime.distant_future()
+    :awaiting(pending) =>
+      min(pending.cover_time(@expectations, @end.leg.slowest()), pending.give_up_time())
     :playing(playback) => playback.frame_time() else MonotonicTime.distant_future()
   }
 }
