@@ -43,7 +43,8 @@ pub fn Bench.forget(edit self) {
 
 pub fn Bench.join(edit self, side: Side, more_fields: Str = "") {
   own = if side is :tool { "answer=50 patience=2000 silence=4000" } else { "silence=5000" }
-  expect @link.join(Hello.parse(side, "{own} {vocabulary} {more_fields}".words().list())) is none
+  expect @link.join(Hello.parse(side, "{own} {vocabulary} {more_fields}".words().list()), @now)
+    is none
   @wait(0s)
 }
 

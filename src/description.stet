@@ -8,6 +8,10 @@ const max_pattern_size = 64
 
 pub type Side = tool | tractor
 
+pub fn Side.other(self) -> Side {
+  if self is :tool { :tractor } else { :tool }
+}
+
 // In a pattern, `ss` stands for the request's first byte, which names its service.
 pub type PatternByte = fixed(u8) | service
 
@@ -20,6 +24,10 @@ pub fn Vocabulary.wait_for(self, request: Bytes) -> List<u8> {
     :fixed(value) => value
     :service => request[0]
   })
+}
+
+pub fn Vocabulary.here_from(self, side: Side) -> read Bytes {
+  if side is :tool { @tool_here } else { @tractor_here }
 }
 
 // What both sides describe.

@@ -2,14 +2,22 @@
 import ./description { Description }
 import ./leg { Leg }
 import ./protocol { Notice }
+import ./timing { cover_interval }
 
 pub type End {
   pub readonly description: Description,
   pub leg: Leg = Leg.new(),
   notices: List<Notice> = [:welcome],  // not sent yet
+
+  // Its latest line other than a pong, since an adapter answers pings even if its device has hung.
+  pub spoke_at: MonotonicTime,
+  pub messaged_at: MonotonicTime = MonotonicTime.distant_past(),  // the latest message to it
+  pub is_uncovered: Bool = false,  // It has been told that the other side is silent.
 }
 
-pub fn End.new(description: Description) -> End { End { description } }
+pub fn End.new(description: Description, now: MonotonicTime) -> End {
+  End { description, spoke_at: now }
+}
 
 pub fn End.agrees_with(self, other: Description) -> Bool {
   @description.vocabulary == other.vocabulary
@@ -26,4 +34,9 @@ pub fn End.take_notices(edit self, now: MonotonicTime) -> List<Notice> {
 // When `take_notices` next has something to return.
 pub fn End.notice_time(self) -> MonotonicTime {
   if @notices.is_empty() { @leg.ping_time() } else { MonotonicTime.distant_past() }
+}
+
+// When its idle timer next needs a message, or none if it has no such timer.
+pub fn End.keep_alive_time(self) -> MonotonicTime? {
+  @messaged_at + cover_interval(try @description.idle, @leg.slowest())
 }

@@ -31,9 +31,9 @@ fn Links.link(self, seat: Seat) -> edit Link {
   @by_name.get(seat.link) else panic("a link is kept from its first join on")
 }
 
-pub fn Links.join(edit self, seat: Seat, hello: Hello) -> Goodbye? {
+pub fn Links.join(edit self, seat: Seat, hello: Hello, now: MonotonicTime) -> Goodbye? {
   if hello.side() != seat.side { return :denied }
-  @by_name.get_or_insert(seat.link, Link.new()).join(hello)
+  @by_name.get_or_insert(seat.link, Link.new()).join(hello, now)
 }
 
 pub fn Links.leave(edit self, seat: Seat) {
@@ -47,7 +47,9 @@ pub fn Links.receive(edit self, seat: Seat, command: Command, now: MonotonicTime
 }
 
 pub fn Links.take_notices(edit self, seat: Seat, now: MonotonicTime) -> List<Notice> {
-  @link(seat).take_notices(seat.side, now)
+  notices = @link(seat).take_notices(seat.side, now)
+  seat.changed().wake_all()
+  notices
 }
 
 pub fn Links.next_message(edit self, seat: Seat, now: MonotonicTime) -> Message? {

@@ -34,17 +34,17 @@ fn Link.tell_both(edit self, notice: Notice) {
 // ## Coming and going
 
 // Seats a side that has dialed in, or returns why it can't.
-pub fn Link.join(edit self, hello: Hello) -> Goodbye? {
+pub fn Link.join(edit self, hello: Hello, now: MonotonicTime) -> Goodbye? {
   match hello {
     :tool(description, expectations) => {
       if @tool is not none { return :taken }
       if @tractor is some(tractor) and not tractor.agrees_with(description) { return :disagree }
-      @tool = Tool.new(description, expectations)
+      @tool = Tool.new(description, expectations, now)
     }
     :tractor(description) => {
       if @tractor is not none { return :taken }
       if @tool is some(tool) and not tool.end.agrees_with(description) { return :disagree }
-      @tractor = End.new(description)
+      @tractor = End.new(description, now)
     }
   }
 
@@ -62,6 +62,7 @@ pub fn Link.leave(edit self, side: Side) {
 
   if @is_linked { @tell_both(:unlinked) }
   @is_linked = false
+  if edit @end(side.other()) is some(other) { other.is_uncovered = false }
 }
 
 fn Link.link_if_measured(edit self) {
@@ -75,7 +76,13 @@ fn Link.link_if_measured(edit self) {
 // ## From a side
 
 pub fn Link.receive(edit self, side: Side, command: Command, now: MonotonicTime) {
+  if command is not :pong(_) {
+    if edit @end(side) is some(end) { end.spoke_at = now }
+    if edit @end(side.other()) is some(other) { other.is_uncovered = false }
+  }
+
   match command {
+    :here => {}
     :pong(number) => {
       if edit @end(side) is some(end) { end.leg.pong(number, now) }
       @link_if_measured()
@@ -100,6 +107,7 @@ fn Link.start_procedure(edit self, steps: [Step], now: MonotonicTime) {
 
 fn Link.ask(edit self, tag: Int, request: Bytes, now: MonotonicTime) {
   edit tool = @tool else return
+  if request == tool.end.description.vocabulary.tool_here { return }  // It only means `here`.
   tractor = @tractor else return tool.end.tell(:refused(tag, :no_procedure))
   @request_count += 1
   tool.ask(
@@ -111,21 +119,52 @@ fn Link.ask(edit self, tag: Int, request: Bytes, now: MonotonicTime) {
   )
 }
 
+// ## Keeping a session alive
+
+// When the relay stops keeping `side` alive for the other. It's none if it isn't doing that.
+fn Link.cover_end(self, side: Side) -> MonotonicTime? {
+  end = try @end(side)
+  other = try @end(side.other())
+  if not @is_linked or end.description.idle is none or end.is_uncovered { return none }
+  other.spoke_at + end.description.silence_with(other.description)
+}
+
+fn Link.uncover_if_silent(edit self, side: Side, now: MonotonicTime) {
+  if now < (@cover_end(side) else return) { return }
+  if edit @end(side) is some(end) { end.is_uncovered = true }
+  @tell_both(:silent(side.other()))
+}
+
+fn Link.keep_alive(self, side: Side, now: MonotonicTime) -> Message? {
+  end = try @end(side)
+  if not (try end.keep_alive_time()) <= now < (try @cover_end(side)) { return none }
+  :here(end.description.vocabulary.here_from(side.other()))
+}
+
+fn Link.keep_alive_wake_time(self, side: Side) -> MonotonicTime? {
+  min(try (try @end(side)).keep_alive_time(), try @cover_end(side))
+}
+
 // ## To a side
 
 pub fn Link.take_notices(edit self, side: Side, now: MonotonicTime) -> List<Notice> {
   if edit @tool is some(tool) { tool.give_up_if_silent(now) }
+  @uncover_if_silent(side, now)
   edit end = @end(side) else return []
   end.take_notices(now)
 }
 
 // Returns the next diagnostic message that's due to `side`.
 pub fn Link.next_message(edit self, side: Side, now: MonotonicTime) -> Message? {
-  edit tool = @tool else return none
-  match side {
+  edit tool = try @tool
+  relayed = match side {
     :tool => tool.next_answer(now)
     :tractor => tool.forward_request()
   }
+
+  message = try (relayed else @keep_alive(side, now))
+  if edit @end(side) is some(end) { end.messaged_at = now }
+  message
 }
 
 // When there's next something to do for `side`, unless a command changes that.
@@ -138,5 +177,6 @@ pub fn Link.wake_time(self, side: Side) -> MonotonicTime {
     :tractor => MonotonicTime.distant_future()
   }
 
-  min(end.notice_time(), exchange_time)
+  keep_alive_time = @keep_alive_wake_time(side) else MonotonicTime.distant_future()
+  min(end.notice_time(), min(exchange_time, keep_alive_time))
 }

@@ -179,3 +179,51 @@ test "a piece of a reading that looks like \"please wait\" is kept" {
 
   expect bench.lines(:tool) == ["reply 7 6 7f22787f2278"]
 }
+
+test "a tractor's session is kept alive until the tool has been silent too long, pongs or not" {
+  var bench = Bench.started(tractor: "idle=3000")
+  bench.wait(10s)
+  expect bench.timed_lines(:tractor) == ["1.5s here 3e80", "3s here 3e80", "4s silent tool"]
+  expect bench.timed_lines(:tool) == ["4s silent tool"]
+
+  bench.say(:tool, each("here", "request 7 3e80"))
+  bench.wait(10s)
+  expect bench.timed_lines(:tractor)
+    == ["10s here 3e80", "11.5s here 3e80", "13s here 3e80", "14s silent tool"]
+  expect bench.timed_lines(:tool) == ["14s silent tool"]
+}
+
+test "a tool's session is kept alive in the same way" {
+  var bench = Bench.started(tool: "idle=3000")
+  bench.wait(1s)
+  bench.say(:tractor, "here")
+  bench.wait(10s)
+  expect bench.timed_lines(:tool)
+    == ["1.5s here 7e00", "3s here 7e00", "4.5s here 7e00", "5s silent tractor"]
+}
+
+test "a real request stands in for a keep-alive" {
+  var bench = Bench.started(tractor: "idle=3000")
+  bench.wait(1s)
+  bench.say(:tool, "request 7 3e00")
+  bench.wait(2s)
+  expect bench.timed_lines(:tractor) == ["1s request 1 3e00", "2.5s here 3e80"]
+}
+
+test "keep-alives stop as soon as the tool leaves" {
+  var bench = Bench.started(tractor: "idle=3000")
+  bench.leave(:tool)
+  bench.wait(10s)
+  expect bench.lines(:tractor) == ["unlinked"]
+}
+
+test "a tractor that only says that it's here doesn't keep a request open" {
+  var bench = Bench.started()
+  bench.say(:tool, "request 7 3101")
+  for _ in 0..5 {
+    bench.wait(1s)
+    bench.say(:tractor, "here")
+  }
+
+  expect bench.timed_lines(:tool).last() == "4s failed 7 silent"
+}

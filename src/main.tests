@@ -130,7 +130,7 @@ test "a procedure is refused with each step that's too tight, and one that fits 
       tool.say("start seed erase,deadline=5000")
       expect tool.listen_for(1s) == ["too-slow step key 788 500", "not-started slow", "started"]
     },
-    tractor => { expect tractor.listen_for(1s).is_empty() },
+    tractor => { expect tractor.listen_for(1s) == ["here 3e80", "here 3e80"] },
   )
 }
 

@@ -21,6 +21,7 @@ pub fn Piece.bytes(self) -> [u8] {
 
 pub type Command =
   | pong(number: Int)
+  | here
   | start(List<Step>)
   | end
   | request(tag: Int, bytes: Bytes)
@@ -40,6 +41,7 @@ pub fn Command.parse(side: Side, line: [u8]) -> Command {
   words = words_of(line)
   match words {
     ["pong", number] => :pong(parse_id(number))
+    ["here"] => :here
     ["start", _, ..] if side is :tool => :start(words[1..].map(word => Step.parse(word)))
     ["end"] if side is :tool => :end
     ["request", tag, hex] if side is :tool => :request(parse_id(tag), parse_bytes(hex, "bytes"))
@@ -70,12 +72,14 @@ pub type Message =
   | request(number: Int, bytes: Bytes)
   | reply(tag: Int, piece: Piece)
   | wait(tag: Int, bytes: List<u8>)  // made up by the relay
+  | here(bytes: Bytes)               // made up by the relay
 
 pub fn Message.line(self) -> Text {
   match self {
     :request(number, bytes) => "request {number} {codec.hex(bytes)}\n"
     :reply(tag, :first(size, bytes)) => "reply {tag} {size} {codec.hex(bytes)}\n"
     :reply(tag, :next(bytes)) => "part {tag} {codec.hex(bytes)}\n"
+    :here(bytes) => "here {codec.hex(bytes)}\n"
     :wait(tag, bytes) => "wait {tag} {codec.hex(bytes)}\n"
   }
 }
@@ -97,6 +101,7 @@ pub type Notice =
   | ping(number: Int)
   | linked(tool_delay: Duration, tractor_delay: Duration)
   | unlinked
+  | silent(Side)
   | too_slow(Shortfall)
   | started
   | not_started(StartRefusal)
@@ -110,6 +115,7 @@ pub fn Notice.line(self) -> Text {
     :linked(tool_delay, tractor_delay) =>
       "linked {whole_ms(tool_delay)} {whole_ms(tractor_delay)}\n"
     :unlinked => "unlinked\n"
+    :silent(side) => "silent {side}\n"
     :too_slow(Shortfall { subject, needed, allowed }) =>
       "too-slow {subject} {whole_ms(needed)} {whole_ms(allowed)}\n"
     :started => "started\n"

@@ -31,7 +31,10 @@ pub fn handle_connection(edit connection: Connection, tokens: config.Tokens) {
     :try_later => return hang_up(edit connection, :later)
   }
 
-  if Hub.join(seat, hello) is some(reason) { return hang_up(edit connection, reason) }
+  if Hub.join(seat, hello, Clock.monotonic()) is some(reason) {
+    return hang_up(edit connection, reason)
+  }
+
   occupant = Occupant { seat }
   converse(edit connection, occupant.seat, hello.description().silence) catch Malformed(e) {
     hang_up(edit connection, :bad(e.part))

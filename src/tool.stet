@@ -16,8 +16,8 @@ pub type Tool {
   pub readonly exchange: Exchange = :idle,
 }
 
-pub fn Tool.new(description: Description, expectations: Expectations) -> Tool {
-  Tool { end: End.new(description), expectations }
+pub fn Tool.new(description: Description, expectations: Expectations, now: MonotonicTime) -> Tool {
+  Tool { end: End.new(description, now), expectations }
 }
 
 // ## Procedures
