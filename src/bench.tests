@@ -12,6 +12,7 @@ pub type Bench {
   now: MonotonicTime,
   heard: List<(Side, MonotonicTime, Text)> = [],
   pub stalled: Side? = none,
+  owed_pong: Int = 0,
 }
 
 pub fn Bench.new() -> Bench { Bench { began: Clock.monotonic(), now: Clock.monotonic() } }
@@ -58,6 +59,11 @@ pub fn Bench.say(edit self, side: Side, line: Str) {
   @wait(0s)
 }
 
+// Has the stalled side answer its ping at last.
+pub fn Bench.end_stall(edit self) {
+  @say(@stalled.take() else panic("no side is stalled"), "pong {@owed_pong}")
+}
+
 // Lets time pass, and serves each side only when the link asks to be woken for it.
 pub fn Bench.wait(edit self, time: Duration) {
   until = @now + time
@@ -73,7 +79,11 @@ pub fn Bench.wait(edit self, time: Duration) {
 fn Bench.serve(edit self, side: Side) {
   for notice in @link.take_notices(side, @now) {
     match notice {
-      :ping(number) => if @stalled != side { @link.receive(side, :pong(number), @now) }
+      :ping(number) => if @stalled == side {
+        @owed_pong = number
+      } else {
+        @link.receive(side, :pong(number), @now)
+      }
       else => @heard.push((side, @now, notice.line().trim()))
     }
   }

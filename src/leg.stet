@@ -26,12 +26,14 @@ pub fn Leg.ping(edit self, now: MonotonicTime) -> Int? {
   @ping_count
 }
 
-// Ignores a pong that doesn't answer the ping in flight, as it would make the leg look faster.
-pub fn Leg.pong(edit self, number: Int, now: MonotonicTime) {
-  if not @awaits_pong or number != @ping_count { return }
+// Returns false for a pong that doesn't answer the ping in flight. It would make the leg look
+// faster.
+pub fn Leg.pong(edit self, number: Int, now: MonotonicTime) -> Bool {
+  if not @awaits_pong or number != @ping_count { return false }
   @awaits_pong = false
   if @samples.size >= max_samples { _ = @samples.remove(0) }
   @samples.push(now - @pinged_at)
+  true
 }
 
 pub fn Leg.is_measured(self) -> Bool { @samples.size >= min_samples }

@@ -83,10 +83,7 @@ pub fn Link.receive(edit self, side: Side, command: Command, now: MonotonicTime)
 
   match command {
     :here => {}
-    :pong(number) => {
-      if edit @end(side) is some(end) { end.leg.pong(number, now) }
-      @link_if_measured()
-    }
+    :pong(number) => @measure(side, number, now)
     :start(steps) => @start_procedure(steps, now)
     :end => if edit @tool is some(tool) { tool.end_procedure() }
     :request(tag, bytes) => @ask(tag, bytes, now)
@@ -94,6 +91,13 @@ pub fn Link.receive(edit self, side: Side, command: Command, now: MonotonicTime)
     :cancel(tag) => if edit @tool is some(tool) { tool.cancel(tag) }
     :reply(number, piece) => if edit @tool is some(tool) { tool.buffer_reply(number, piece, now) }
   }
+}
+
+fn Link.measure(edit self, side: Side, number: Int, now: MonotonicTime) {
+  edit end = @end(side) else return
+  if not end.leg.pong(number, now) { return }
+  @link_if_measured()
+  if edit @tool is some(tool) and @tractor is some(tractor) { tool.review_procedure(tractor, now) }
 }
 
 fn Link.start_procedure(edit self, steps: [Step], now: MonotonicTime) {

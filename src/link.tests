@@ -227,3 +227,21 @@ test "a tractor that only says that it's here doesn't keep a request open" {
 
   expect bench.timed_lines(:tool).last() == "4s failed 7 silent"
 }
+
+test "a running procedure is warned when the link slows down, and isn't cut off" {
+  var bench = Bench.linked()
+  bench.say(:tool, "start jog,deadline=900")
+  bench.stalled = :tractor
+  bench.wait(2s)
+  bench.say(:tool, "request 7 2f00")
+  bench.say(:tractor, "reply 1 1 6f")
+  bench.end_stall()
+  bench.wait(10s)
+  expect bench.timed_lines(:tool) == [
+    "0s started",
+    "1.5s too-slow step jog 1250 900",
+    "1.5s slow",
+    "2s reply 7 1 6f",
+    "9.5s recovered",
+  ]
+}

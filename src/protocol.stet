@@ -105,6 +105,8 @@ pub type Notice =
   | too_slow(Shortfall)
   | started
   | not_started(StartRefusal)
+  | slow
+  | recovered
   | refused(tag: Int, reason: Refusal)
   | failed(tag: Int, reason: Failure)
 
@@ -120,6 +122,8 @@ pub fn Notice.line(self) -> Text {
       "too-slow {subject} {whole_ms(needed)} {whole_ms(allowed)}\n"
     :started => "started\n"
     :not_started(reason) => "not-started {reason}\n"
+    :slow => "slow\n"
+    :recovered => "recovered\n"
     :refused(tag, reason) => "refused {tag} {reason.word}\n"
     :failed(tag, reason) => "failed {tag} {reason}\n"
   }

@@ -13,6 +13,7 @@ pub type Tool {
   pub end: End,
   pub readonly expectations: Expectations,
   pub readonly procedure: List<Step>? = none,  // the one that's running
+  is_slow: Bool = false,                       // The tool has been warned that it no longer fits.
   pub readonly exchange: Exchange = :idle,
 }
 
@@ -39,7 +40,19 @@ pub fn Tool.start_procedure(edit self, steps: [Step], tractor: End, now: Monoton
   for shortfall in shortfalls { @end.tell(:too_slow(shortfall)) }
   if not shortfalls.is_empty() { return @end.tell(:not_started(:slow)) }
   @procedure = copy steps
+  @is_slow = false
   @end.tell(:started)
+}
+
+// Tells the tool when the running procedure stops fitting the link, and when it fits again. It
+// isn't cut off, since its next request may be the one that makes the machine safe.
+pub fn Tool.review_procedure(edit self, tractor: End, now: MonotonicTime) {
+  shortfalls = @conditions(tractor, now).shortfalls(@procedure else return)
+  is_slow = not shortfalls.is_empty()
+  if is_slow == @is_slow { return }
+  @is_slow = is_slow
+  for shortfall in shortfalls { @end.tell(:too_slow(shortfall)) }
+  @end.tell(if is_slow { :slow } else { :recovered })
 }
 
 pub fn Tool.end_procedure(edit self) { @procedure = none }
