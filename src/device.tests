@@ -11,6 +11,7 @@ pub type Device {
   pub delay: Duration,
   in_flight: Deque<(MonotonicTime, Text)> = Deque(),
   unread: List<u8> = [],
+  pub readonly measured_ms: Int = 0,  // both legs together, as the relay reported them
 }
 
 pub fn Device.dial(hello: Str, delay: Duration) -> Device {
@@ -57,8 +58,15 @@ pub fn Device.listen_for(edit self, time: Duration) -> List<Text> {
 pub fn Device.dial_and_link(hello: Str, delay: Duration) -> Device {
   var device = Device.dial(hello, delay)
   expect device.hear() == "welcome"
-  expect device.hear().starts_with("linked ")
-  device
+  for _ in 0..10 {
+    device.say("here")
+    heard = device.hear_by(Clock.monotonic() + 1s) else continue
+    ["linked", tool, tractor] = heard.line.words().list() else panic("not linked: {heard.line}")
+    device.measured_ms = [tool, tractor].sum(ms => ms.to_int() else panic("no delay"))
+    return device
+  }
+
+  panic("the sides weren't linked")
 }
 
 pub fn Device.hear(edit self) -> Text {

@@ -202,6 +202,15 @@ test "a tool's session is kept alive in the same way" {
     == ["1.5s here 7e00", "3s here 7e00", "4.5s here 7e00", "5s silent tractor"]
 }
 
+test "a tool that fell silent before the tractor dialed in is never covered for" {
+  var bench = Bench.new()
+  bench.join(:tool)
+  bench.wait(1m)
+  bench.join(:tractor, "idle=3000")
+  bench.wait(1m)
+  expect bench.lines(:tractor) == ["welcome", "linked 0 0", "silent tool"]
+}
+
 test "a real request stands in for a keep-alive" {
   var bench = Bench.started(tractor: "idle=3000")
   bench.wait(1s)

@@ -1,4 +1,5 @@
 // These tests run the real main on a simulated network and clock.
+import codec
 import tasks
 import server/scenarios { checkpoint, close, run_command, send_sigterm, wait, write_bytes }
 import ./device { Device }
@@ -107,20 +108,29 @@ test "both sides learn the delay of each leg, and that the other has left" {
   })
 }
 
-// Runs a tool on a 10 ms leg beside a tractor on a 600 ms leg, from the moment that each is linked.
+// Runs a tool beside a tractor, from the moment that each is linked.
+fn run_pair(
+  link: Str,
+  delays: (Duration, Duration),
+  tool: concurrent fn(edit Device),
+  tractor: concurrent fn(edit Device),
+) {
+  _ = tasks.all(
+    () => {
+      hello = tool_hello.replace("-tool-a", "-tool-{link} frame=7 gap=20 block=4")
+      var device = Device.dial_and_link(hello, delays.0)
+      tool(edit device)
+    },
+    () => {
+      var device =
+        Device.dial_and_link(tractor_hello.replace("-tractor-a", "-tractor-{link}"), delays.1)
+      tractor(edit device)
+    },
+  )
+}
+
 fn with_pair(tool: concurrent fn(edit Device), tractor: concurrent fn(edit Device)) {
-  with_relay(() => {
-    _ = tasks.all(
-      () => {
-        var device = Device.dial_and_link(tool_hello, 10ms)
-        tool(edit device)
-      },
-      () => {
-        var device = Device.dial_and_link(tractor_hello, 600ms)
-        tractor(edit device)
-      },
-    )
-  })
+  with_relay(() => run_pair("a", (10ms, 600ms), tool, tractor))
 }
 
 test "a procedure is refused with each step that's too tight, and one that fits starts" {
@@ -128,7 +138,9 @@ test "a procedure is refused with each step that's too tight, and one that fits 
     tool => {
       tool.say("start seed key,deadline=500,work=20 erase,deadline=5000")
       tool.say("start seed erase,deadline=5000")
-      expect tool.listen_for(1s) == ["too-slow step key 788 500", "not-started slow", "started"]
+      needed = (tool.measured_ms * 5).ceil_div(4) + 20
+      expect tool.listen_for(1s)
+        == ["too-slow step key {needed} 500", "not-started slow", "started"]
     },
     tractor => { expect tractor.listen_for(1s) == ["here 3e80", "here 3e80"] },
   )
@@ -141,4 +153,117 @@ test "a side that sends no whole line for its silence limit is hung up on" {
     expect write_bytes("tool", each("", "pon"), 100ms).bytes() == ""
     expect write_bytes("tool", "", 200ms).bytes() == "bye silent\n"
   })
+}
+
+// Asks as a real tool does, which gives up the moment that one of its timers runs out. It returns
+// the reply in hex, or the line that says why there's none.
+fn Device.ask_strictly(edit self, request: Str) -> Text {
+  @say("request 1 {request}")
+  var deadline = Clock.monotonic() + 50ms, reply = "", size = 0, frame_count = 0
+  var frame_at = MonotonicTime.distant_past()
+  loop {
+    heard = @hear_by(deadline) else panic("the tool's timer ran out")
+    if heard.line.cut(' ').0 is "too-slow" | "slow" | "recovered" { continue }
+    deadline = heard.at + 500ms
+    frame: Text = match heard.line.words().list() {
+      ["wait", "1", hex] => {
+        expect hex == "7f{request[..2]}78"
+        @say("here")
+        continue
+      }
+      ["reply", "1", total, hex] => {
+        size = total.to_int() else panic("no size")
+        hex
+      }
+      ["part", "1", hex] => hex
+      else => return heard.line
+    }
+
+    // The simulated network delays each line by 0 or 1 ms. link.tests has the exact gaps.
+    expect frame.size <= 14 and heard.at - frame_at >= 20ms - 1ms
+    frame_at = heard.at
+    frame_count += 1
+    reply.add(frame)
+    if reply.size == 2 * size { return reply }
+    if frame_count % 4 == 0 { @say("next 1") }
+  }
+}
+
+// Answers one request as a slow tractor does: "please wait" twice, and then `reply` in two halves.
+// It returns the longest time for which it got no message.
+fn Device.answer_slowly(edit self, reply: Str) -> Duration {
+  var heard_at = Clock.monotonic(), longest_gap = 0s
+  half = reply.size / 4 * 2
+  script = [
+    "reply 1 3 7f2278",
+    "reply 1 3 7f2278",
+    "reply 1 {reply.size / 2} {reply[..half]}",
+    "part 1 {reply[half..]}",
+    "here",
+  ]
+  for line in script {
+    until = Clock.monotonic() + 2s
+    while @hear_by(until) is some(heard) {
+      expect heard.line is "here 3e80" | "request 1 22f190" | "unlinked"
+      longest_gap = max(longest_gap, heard.at - heard_at)
+      heard_at = heard.at
+    }
+
+    @say(line)
+  }
+
+  longest_gap
+}
+
+fn read_slowly(link: Str, delays: (Duration, Duration)) {
+  reading = codec.hex("a long reading from the tractor on link {link}, in several blocks")
+  run_pair(
+    link,
+    delays,
+    tool => {
+      tool.say("start read")
+      expect tool.hear() == "started"
+      expect tool.ask_strictly("22f190") == reading
+    },
+    tractor => { expect tractor.answer_slowly(reading) + delays.1 <= 2s },
+  )
+}
+
+test "no timer runs out in a long exchange, up to the slowest legs that are accepted" {
+  with_relay(() => read_slowly("a", (each(1ms, 38ms), each(1ms, 600ms, 1598ms))))
+}
+
+test "two links at once each get their own tractor's reading" {
+  with_relay(() => {
+    _ = tasks.map(["a", "b"], link => read_slowly(link, (10ms, 600ms)))
+  })
+}
+
+test "a tractor whose connection hangs is covered for until the limit, and then dropped" {
+  with_pair(
+    tool => {
+      tool.say("start read")
+      expect tool.hear() == "started"
+      asked_at = Clock.monotonic()
+      expect tool.ask_strictly("22f190") == "failed 1 silent"
+      expect 4s <= Clock.monotonic() - asked_at <= 4020ms
+      expect tool.listen_for(2s).last() == "unlinked"
+    },
+    _ => { _ = tasks.sleep(10s) },
+  )
+}
+
+test "a reply that's followed at once by a hang-up still arrives" {
+  with_pair(
+    tool => {
+      tool.say("start reset")
+      tool.say("request 1 1101")
+      expect tool.listen_for(2s).has("reply 1 2 5101")
+    },
+    tractor => {
+      while tractor.hear() != "request 1 1101" {}
+      tractor.say("reply 1 2 51\npart 1 01")
+      _ = tractor.listen_for(tractor.delay)
+    },
+  )
 }

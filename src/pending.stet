@@ -1,6 +1,6 @@
 // A request that the tractor hasn't finished answering.
 import ./description { Expectations }
-import ./fields { Bytes }
+import ./fields { Bytes, ReplySize }
 import ./protocol { Piece }
 import ./timing { cover_interval }
 
@@ -9,7 +9,7 @@ pub type Pending {
   pub readonly number: Int,  // the relay's name for it, which is all that the tractor sees
   pub readonly request: Bytes,
   pub readonly is_forwarded: Bool = false,
-  pub readonly reply_size: Int? = none,  // as the tractor announced it
+  pub readonly reply_size: ReplySize? = none,  // as the tractor announced it
   pub readonly received: List<u8> = [],
   pub readonly silence: Duration,
 
