@@ -9,8 +9,8 @@ const vocabulary = "wait=7fss78 tool-here=3e80 tractor-here=7e00"
 pub type Bench {
   link: Link = Link.new(),
   began: MonotonicTime,
-  now: MonotonicTime,
-  heard: List<(Side, MonotonicTime, Text)> = [],
+  pub readonly now: MonotonicTime,
+  pub heard: List<(Side, MonotonicTime, Text)> = [],
   pub stalled: Side? = none,
   owed_pong: Int = 0,
 }
