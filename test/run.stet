@@ -1,0 +1,100 @@
+// Runs the built relay over real sockets, with the largest messages and many links at once.
+import codec
+import exec
+import net
+import settings
+import tasks
+import server/listener { Connection }
+
+const link_count = 100
+const description = "silence=60000 wait=7fss78 tool-here=3e80 tractor-here=7e00"
+const longest_request = 4096
+const longest_reply = 1 << 20
+
+// Returns the next line that isn't a ping or a "please wait".
+fn hear(edit connection: Connection) -> Text {
+  loop {
+    line = connection.read_line(10_000).utf8_lossy()
+    if line.strip_prefix("ping ") is some(number) {
+      connection.send("pong {number}\n")
+    } else if not line.starts_with("wait ") {
+      return line
+    }
+  }
+}
+
+fn expect_line(edit connection: Connection, start: Str) -> Text {
+  line = hear(edit connection)
+  line.strip_prefix(start) else panic("expected {start}, and got {line.first_bytes(80)}")
+}
+
+fn sign_in(socket: net.Conn, side: Str, link: Int, own_fields: Str) -> Connection {
+  var connection = listener.wrap_outgoing(socket.id(), 60s)
+  connection.send("{side} the-token-of-{side}-{link} {description} {own_fields}\n")
+  _ = expect_line(edit connection, "welcome")
+  _ = expect_line(edit connection, "linked ")
+  connection
+}
+
+// Bytes that differ from link to link, and along their length.
+fn sample(link: Int, size: Int) -> List<u8> { List.filled_by(size, i => u8((link + i) % 251)) }
+
+fn play_tool(port: net.Port, link: Int, frame: Int) {
+  socket = net.connect("127.0.0.1", port)
+  var tool = sign_in(socket, "tool", link, "answer=30000 patience=30000 frame={frame} block=1000")
+  tool.send("start dump\nrequest 9 {codec.hex(sample(link, longest_request))}\n")
+  _ = expect_line(edit tool, "started")
+  var hex = expect_line(edit tool, "reply 9 {longest_reply} ")
+  for frame_count in 1..longest_reply.ceil_div(frame) {
+    if frame_count % 1000 == 0 { tool.send("next 9\n") }
+    hex.add(expect_line(edit tool, "part 9 "))
+  }
+
+  if hex != codec.hex(sample(link, longest_reply)) { panic("link {link} got the wrong reply") }
+}
+
+fn play_tractor(port: net.Port, link: Int) {
+  socket = net.connect("127.0.0.1", port)
+  var tractor = sign_in(socket, "tractor", link, "")
+  request = expect_line(edit tractor, "request 1 ")
+  if request != codec.hex(sample(link, longest_request)) {
+    panic("link {link} got the wrong request")
+  }
+
+  var start = "reply 1 {longest_reply}"
+  reply = sample(link, longest_reply)
+  for piece in reply.chunks(4096) {
+    tractor.send("{start} {codec.hex(piece)}\n")
+    start = "part 1"
+  }
+
+  _ = expect_line(edit tractor, "unlinked")
+}
+
+fn main() {
+  program = Env.get("PROGRAM") else panic("PROGRAM isn't set")
+  port = settings.port("PORT") else panic("PORT isn't set")
+  tokens = List.filled_by(
+    link_count,
+    link => "tool/{link}:the-token-of-tool-{link},tractor/{link}:the-token-of-tractor-{link}",
+  )
+  command = exec.any_program(program, ["--listen", "127.0.0.1:{port}"])
+  start = exec.Start {
+    output: :pipe,
+    error: :inherit,
+    env: [exec.Variable { name: "TOKENS", value: tokens.join(",") }],
+  }
+
+  :started(relay) = exec.start(command, start) else panic("the relay didn't start")
+  if Exec.stream(relay, :output)?.next() is none { panic("the relay didn't start") }
+
+  // One link takes the longest reply a byte at a time, while the others take it in large frames.
+  tasks.each_index(link_count, link => {
+    _ = tasks.all(
+      () => play_tool(port, link, if link == 0 { 1 } else { 4096 }),
+      () => play_tractor(port, link),
+    )
+  })
+
+  if exec.stop(relay, :term, 10s) is not :exited(0) { panic("the relay didn't stop cleanly") }
+}
