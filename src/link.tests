@@ -127,8 +127,8 @@ test "a reply that's whole is still delivered after the tractor has left" {
 
 test "the time to play a reply counts against its step's deadline" {
   var bench = Bench.linked(tool: "frame=7 gap=20")
-  bench.say(:tool, "start fits,deadline=100,bytes=42 dump,deadline=100,bytes=43")
-  expect bench.lines(:tool) == ["too-slow step dump 120 100", "not-started slow"]
+  bench.say(:tool, "start fits,deadline=125,bytes=42 dump,deadline=125,bytes=43")
+  expect bench.lines(:tool) == ["too-slow step dump 150 125", "not-started slow"]
 }
 
 test "the tool is told to wait until the tractor has been silent for the shorter limit" {

@@ -57,13 +57,18 @@ pub Subject is Shown {
 // A limit that the link is too slow for.
 pub data Shortfall { subject: Subject, needed: Duration, allowed: Duration }
 
-// A step takes a round trip on each leg, its own work, and the playing of its reply.
+// A step takes a round trip on each leg, its own work, and the playing of its reply. The gaps get a
+// margin too, since the relay never cuts one short and so each runs a little over.
 pub fn Conditions.time_for(self, step: Step) -> Duration {
   tool_trip = with_margin(@tool_delay)
   pace = @expectations.pace
   gaps = (step.reply_size - 1) / pace.frame
   pauses = if pace.block is some(block) { gaps / block } else { 0 }
-  tool_trip + with_margin(@tractor_delay) + step.work + pace.gap * gaps + tool_trip * pauses
+  tool_trip
+    + with_margin(@tractor_delay)
+    + step.work
+    + with_margin(pace.gap) * gaps
+    + tool_trip * pauses
 }
 
 // Returns each limit that a procedure would miss. It may start if there are none.

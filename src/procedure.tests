@@ -27,7 +27,7 @@ test "a step needs both legs, with a margin, and its own work" {
 
 test "each pause between blocks costs another round trip to the tool" {
   expect missed(8ms, 0s, "one,deadline=1,bytes=32 two,deadline=1,bytes=33")
-    == ["step one 25ms 1ms", "step two 40ms 1ms"]
+    == ["step one 28.75ms 1ms", "step two 45ms 1ms"]
 }
 
 test "a procedure with no deadlines still needs every timer to be kept" {
