@@ -267,3 +267,29 @@ test "a reply that's followed at once by a hang-up still arrives" {
     },
   )
 }
+
+// Has the tractor answer with the longest reply, which is more than the network will hold.
+fn Device.answer_at_length(edit self) {
+  while @hear() != "request 1 23" {}
+  piece = "00".repeat(4096)
+  @say("reply 1 1048576 {piece}" + "\npart 1 {piece}".repeat(255))
+}
+
+test "a tool that stops reading is dropped, so that its seat is free again" {
+  with_relay(() => {
+    _ = tasks.all(
+      () => {
+        var tool = Device.dial_and_link(tool_hello, 0s)
+        tool.say("start dump\nrequest 1 23")
+        expect tool.hear() == "started"
+        _ = tasks.sleep(10s)
+      },
+      () => {
+        var tractor = Device.dial_and_link(tractor_hello, 0s)
+        tractor.answer_at_length()
+        expect tractor.listen_for(6s).last() == "unlinked"
+        expect first_reply("again", tool_hello) == "welcome"
+      },
+    )
+  })
+}
