@@ -20,6 +20,11 @@ pub data Vocabulary { please_wait: List<PatternByte>, tool_here: Bytes, tractor_
 
 // The "please wait" that answers `request`.
 pub fn Vocabulary.wait_for(self, request: Bytes) -> List<u8> {
+  claim result.size == @please_wait.size
+  claim every i, byte in @please_wait {
+    if byte is :fixed(value) { result[i] == value } else { result[i] == request[0] }
+  }
+
   @please_wait.map(byte => match byte {
     :fixed(value) => value
     :service => request[0]

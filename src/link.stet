@@ -1,4 +1,6 @@
 // One tool, one tractor, and all that passes between them. Nothing here waits or reads the clock.
+part link_rules
+
 import ./description { Hello, Side }
 import ./end { End }
 import ./fields { Bytes }
@@ -15,6 +17,14 @@ pub type Link {
   // Both sides mean the same by each message that the relay may make up.
   claim if @tool is some(tool) and @tractor is some(tractor) {
     tool.end.description.vocabulary == tractor.description.vocabulary
+  }
+
+  // A request is only open while there's a tractor to answer it, and neither side's limit is
+  // exceeded.
+  claim if @tool is some(tool) and tool.exchange is :awaiting(pending) {
+    @tractor is some(tractor)
+      and pending.silence <= tool.end.description.silence
+      and pending.silence <= tractor.description.silence
   }
 
 pub fn Link.new() -> Link { Link {} }
@@ -76,6 +86,11 @@ fn Link.link_if_measured(edit self) {
 // ## From a side
 
 pub fn Link.receive(edit self, side: Side, command: Command, now: MonotonicTime) {
+  // Only a side's own line shows that it's there, and a pong doesn't.
+  claim every speaker: Side {
+    if speaker != side or command is :pong(_) { @spoke_at(speaker) == (old self).spoke_at(speaker) }
+  }
+
   if command is not :pong(_) {
     if edit @end(side) is some(end) { end.spoke_at = now }
     if edit @end(side.other()) is some(other) { other.is_uncovered = false }
@@ -160,6 +175,11 @@ pub fn Link.take_notices(edit self, side: Side, now: MonotonicTime) -> List<Noti
 
 // Returns the next diagnostic message that's due to `side`.
 pub fn Link.next_message(edit self, side: Side, now: MonotonicTime) -> Message? {
+  claim if result is some(:here(bytes)) { (old self).may_say_here(side, bytes, now) }
+  claim if result is some(:wait(tag, bytes)) {
+    side is :tool and (old self).may_say_wait(tag, bytes, now)
+  }
+
   edit tool = try @tool
   relayed = match side {
     :tool => tool.next_answer(now)
