@@ -3,9 +3,11 @@ part link_rules
 
 import ./description { Hello, Side }
 import ./end { End }
-import ./fields { Bytes }
+import ./fields { Bytes, ReplySize }
+import ./pending { Pending }
+import ./playback { Playback }
 import ./procedure { Step }
-import ./protocol { Command, Goodbye, Message, Notice }
+import ./protocol { Command, Goodbye, Message, Notice, Piece }
 import ./tool { Tool }
 
 pub type Link {
@@ -26,6 +28,13 @@ pub type Link {
       and pending.silence <= tool.end.description.silence
       and pending.silence <= tractor.description.silence
   }
+
+  // No two requests get the same number.
+  claim if @pending() is some(pending) { pending.number <= @request_count }
+  claim every method except [end] { @request_count >= old @request_count }
+
+  // Only a side's command opens a request or adds to its reply.
+  claim every method except [receive, ask, end] { @adds_nothing_to(old self) }
 
 pub fn Link.new() -> Link { Link {} }
 
@@ -89,6 +98,12 @@ pub fn Link.receive(edit self, side: Side, command: Command, now: MonotonicTime)
   // Only a side's own line shows that it's there, and a pong doesn't.
   claim every speaker: Side {
     if speaker != side or command is :pong(_) { @spoke_at(speaker) == (old self).spoke_at(speaker) }
+  }
+
+  claim match command {
+    :request(tag, bytes) => @adds_nothing_to(old self) or @has_opened(old self, tag, bytes, now)
+    :reply(number, piece) => @adds_nothing_to(old self) or @has_buffered(old self, number, piece)
+    else => @adds_nothing_to(old self)
   }
 
   if command is not :pong(_) {
@@ -178,6 +193,21 @@ pub fn Link.next_message(edit self, side: Side, now: MonotonicTime) -> Message? 
   claim if result is some(:here(bytes)) { (old self).may_say_here(side, bytes, now) }
   claim if result is some(:wait(tag, bytes)) {
     side is :tool and (old self).may_say_wait(tag, bytes, now)
+  }
+
+  claim if result is some(:reply(tag, piece)) {
+    side is :tool and (old self).may_play(tag, piece, now)
+  }
+
+  claim if result is some(:reply(_, piece)) { @has_played(old self, piece, now) }
+  claim if result is some(:request(number, bytes)) {
+    side is :tractor
+      and (old self).pending() is some(asked)
+      and not asked.is_forwarded
+      and number == asked.number
+      and bytes == asked.request
+      and @pending() is some(pending)
+      and pending.is_forwarded
   }
 
   edit tool = try @tool

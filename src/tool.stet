@@ -16,6 +16,7 @@ pub type Tool {
   is_slow: Bool = false,                       // The tool has been warned that it no longer fits.
   pub readonly exchange: Exchange = :idle,
 }
+  claim if @exchange is :playing(playback) { playback.pace == @expectations.pace }
 
 pub fn Tool.new(description: Description, expectations: Expectations, now: MonotonicTime) -> Tool {
   Tool { end: End.new(description, now), expectations }
