@@ -1,5 +1,5 @@
 // What a side says about itself when it dials in.
-import ./fields { Bytes, Fields, Malformed, max_message_size, parse_bytes }
+import ./fields { Bytes, Fields, Malformed, Span, max_message_size, parse_bytes }
 
 const shortest_timer = 20ms
 const shortest_silence = 1s
@@ -38,8 +38,8 @@ pub fn Vocabulary.here_from(self, side: Side) -> read Bytes {
 // What both sides describe.
 pub data Description {
   vocabulary: Vocabulary,
-  idle: Duration?,    // It drops its session if it gets no message for this long.
-  silence: Duration,  // A side that's silent for this long is no longer covered for.
+  idle: Span?,    // It drops its session if it gets no message for this long.
+  silence: Span,  // A side that's silent for this long is no longer covered for.
 }
 
 // How long either side of a link may be silent and still be covered for.
@@ -53,14 +53,14 @@ pub type BlockSize = Int where 1 <= it <= max_block
 // How fast a tool can take a reply.
 pub data Pace {
   frame: FrameSize,   // the most bytes in one frame
-  gap: Duration,      // the least time between two frames
+  gap: Span,          // the least time between two frames
   block: BlockSize?,  // After this many frames, the relay waits for `next`.
 }
 
 // What only a tool describes.
 pub data Expectations {
-  answer: Duration,    // How long it waits after a request.
-  patience: Duration,  // How long it waits after each "please wait".
+  answer: Span,    // How long it waits after a request.
+  patience: Span,  // How long it waits after each "please wait".
   pace: Pace,
 }
 
@@ -97,22 +97,22 @@ fn read_description(edit given: Fields) -> Description {
       tool_here: given.bytes("tool-here"),
       tractor_here: given.bytes("tractor-here"),
     },
-    idle: if given.has("idle") { given.duration("idle", shortest_timer) } else { none },
-    silence: given.duration("silence", shortest_silence),
+    idle: if given.has("idle") { given.span("idle", shortest_timer) } else { none },
+    silence: given.span("silence", shortest_silence),
   }
 }
 
 fn read_expectations(edit given: Fields) -> Expectations {
   Expectations {
-    answer: given.duration("answer", shortest_timer),
-    patience: given.duration("patience", shortest_timer),
+    answer: given.span("answer", shortest_timer),
+    patience: given.span("patience", shortest_timer),
     pace: Pace {
       frame: if given.has("frame") {
         given.number("frame", 1, max_message_size)
       } else {
         max_message_size
       },
-      gap: if given.has("gap") { given.duration("gap", 0s) } else { 0s },
+      gap: if given.has("gap") { given.span("gap", 0s) } else { 0s },
       block: if given.has("block") { given.number("block", 1, max_block) } else { none },
     },
   }

@@ -11,6 +11,9 @@ const max_ms = 600_000
 // A diagnostic message, or a piece of a long one.
 pub type Bytes = List<u8> where 1 <= it.size <= max_message_size
 
+// A length of time that a side gave.
+pub type Span = Duration where 0s <= it <= Duration.from_ms(max_ms)
+
 pub type ReplySize = Int where 1 <= it <= max_reply_size
 pub type Reply = List<u8> where 1 <= it.size <= max_reply_size
 
@@ -56,7 +59,7 @@ pub fn Fields.number(edit self, key: Str, low: Int, high: Int) -> Int {
   parse_number(@text(key), key, low, high)
 }
 
-pub fn Fields.duration(edit self, key: Str, shortest: Duration) -> Duration {
+pub fn Fields.span(edit self, key: Str, shortest: Span) -> Span {
   Duration.from_ms(@number(key, shortest.ms(), max_ms))
 }
 

@@ -5,7 +5,7 @@ const min_samples = 3
 const max_samples = 16
 
 pub type Leg {
-  samples: List<Duration> = [],  // the latest round trips, oldest first
+  pub readonly samples: List<Duration> = [],  // the latest round trips, oldest first
   ping_count: Int = 0,
   pinged_at: MonotonicTime = MonotonicTime.distant_past(),
   awaits_pong: Bool = false,

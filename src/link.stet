@@ -29,6 +29,18 @@ pub type Link {
       and pending.silence <= tractor.description.silence
   }
 
+  // A procedure only runs between two sides whose legs are measured, and only `start` begins one.
+  claim if @is_linked {
+    @tool is some(tool)
+      and @tractor is some(tractor)
+      and tool.end.leg.is_measured()
+      and tractor.leg.is_measured()
+  }
+  claim if @tool?.procedure is not none { @is_linked }
+  claim every method except [receive, start_procedure, end] {
+    if @tool?.procedure is not none { old @tool?.procedure is not none }
+  }
+
   // No two requests get the same number.
   claim if @pending() is some(pending) { pending.number <= @request_count }
   claim every method except [end] { @request_count >= old @request_count }
@@ -71,6 +83,9 @@ pub fn Link.join(edit self, hello: Hello, now: MonotonicTime) -> Goodbye? {
 }
 
 pub fn Link.leave(edit self, side: Side) {
+  if @is_linked { @tell_both(:unlinked) }
+  if edit @end(side.other()) is some(other) { other.is_uncovered = false }
+  @is_linked = false
   match side {
     :tool => @tool = none
     :tractor => {
@@ -78,10 +93,6 @@ pub fn Link.leave(edit self, side: Side) {
       if edit @tool is some(tool) { tool.lose_tractor() }
     }
   }
-
-  if @is_linked { @tell_both(:unlinked) }
-  @is_linked = false
-  if edit @end(side.other()) is some(other) { other.is_uncovered = false }
 }
 
 fn Link.link_if_measured(edit self) {
@@ -98,6 +109,12 @@ pub fn Link.receive(edit self, side: Side, command: Command, now: MonotonicTime)
   // Only a side's own line shows that it's there, and a pong doesn't.
   claim every speaker: Side {
     if speaker != side or command is :pong(_) { @spoke_at(speaker) == (old self).spoke_at(speaker) }
+  }
+
+  claim if command is :start(steps) {
+    (@tool?.procedure is not none) == (old self).allows(steps, now)
+  } else {
+    @tool?.procedure is none or old @tool?.procedure is not none
   }
 
   claim match command {

@@ -92,7 +92,7 @@ test "a tractor that leaves fails the open request and ends the procedure" {
   bench.say(:tractor, "part 1 904142")
   bench.say(:tool, "request 8 22f190")
   expect bench.lines(:tool)
-    == ["failed 7 unlinked", "unlinked", "linked 0 0", "refused 8 no-procedure"]
+    == ["unlinked", "failed 7 unlinked", "linked 0 0", "refused 8 no-procedure"]
 }
 
 test "a long reply goes out in the tool's frames, gaps and blocks" {

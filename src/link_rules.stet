@@ -30,6 +30,12 @@ spec fn Link.may_say_wait(self, tag: Int, bytes: [u8], now: MonotonicTime) -> Bo
   }
 }
 
+spec fn Link.allows(self, steps: [Step], now: MonotonicTime) -> Bool {
+  tool = @tool else return false
+  tractor = @tractor else return false
+  @is_linked and tool.conditions(tractor, now).allow(steps)
+}
+
 // ## Requests and replies
 
 spec fn Link.pending(self) -> Pending? {

@@ -1,6 +1,6 @@
 // Decides whether a procedure can meet its deadlines over the link as it was measured.
 import ./description { Description, Expectations }
-import ./fields { Fields, Malformed, ReplySize, max_reply_size }
+import ./fields { Fields, Malformed, ReplySize, Span, max_reply_size }
 import ./timing { with_margin }
 
 const max_name_size = 32
@@ -9,8 +9,8 @@ const name_chars = ascii_set_where(c => c is 'a'..='z' | 'A'..='Z' | '0'..='9' |
 // One exchange between the tool and the tractor.
 pub data Step {
   name: Text,
-  deadline: Duration?,  // for the whole exchange. No "please wait" extends it.
-  work: Duration,       // how much of that the devices themselves take
+  deadline: Span?,  // for the whole exchange. No "please wait" extends it.
+  work: Span,       // how much of that the devices themselves take
   reply_size: ReplySize,
 }
 
@@ -25,8 +25,8 @@ pub fn Step.parse(word: Str) -> Step {
   var given = Fields.parse(parts[1..])
   step = Step {
     name,
-    deadline: if given.has("deadline") { given.duration("deadline", 1ms) } else { none },
-    work: if given.has("work") { given.duration("work", 0s) } else { 0s },
+    deadline: if given.has("deadline") { given.span("deadline", 1ms) } else { none },
+    work: if given.has("work") { given.span("work", 0s) } else { 0s },
     reply_size: if given.has("bytes") { given.number("bytes", 1, max_reply_size) } else { 1 },
   }
 
@@ -60,6 +60,10 @@ pub data Shortfall { subject: Subject, needed: Duration, allowed: Duration }
 // A step takes a round trip on each leg, its own work, and the playing of its reply. The gaps get a
 // margin too, since the relay never cuts one short and so each runs a little over.
 pub fn Conditions.time_for(self, step: Step) -> Duration {
+  claim if 0s <= @tool_delay and 0s <= @tractor_delay {
+    result >= @tool_delay + @tractor_delay + step.work
+  }
+
   tool_trip = with_margin(@tool_delay)
   pace = @expectations.pace
   gaps = (step.reply_size - 1) / pace.frame
@@ -71,8 +75,23 @@ pub fn Conditions.time_for(self, step: Step) -> Duration {
     + tool_trip * pauses
 }
 
+pub spec fn Conditions.allow(self, steps: [Step]) -> Bool {
+  tool_trip = with_margin(@tool_delay)
+  tractor_trip = with_margin(@tractor_delay)
+  tool_trip <= @expectations.answer
+    and tool_trip <= @expectations.patience
+    and (if @tool.idle is some(idle) { tool_trip <= idle })
+    and (if @tractor.idle is some(idle) { tractor_trip <= idle })
+    and max(tool_trip, tractor_trip) <= min(@tool.silence, @tractor.silence)
+    and every step in steps {
+      if step.deadline is some(deadline) { @time_for(step) <= deadline }
+    }
+}
+
 // Returns each limit that a procedure would miss. It may start if there are none.
 pub fn Conditions.shortfalls(self, steps: [Step]) -> List<Shortfall> {
+  claim result.is_empty() == @allow(steps)
+
   @timer_shortfalls()
     + steps.filter_map(step => shortfall(:step(step.name), @time_for(step), step.deadline))
 }

@@ -36,6 +36,21 @@ pub fn Tool.conditions(self, tractor: End, now: MonotonicTime) -> Conditions {
 
 // The last procedure ends even if this one is refused, or this one's requests would pass as its.
 pub fn Tool.start_procedure(edit self, steps: [Step], tractor: End, now: MonotonicTime) {
+  claim (@procedure is not none) == (old self).conditions(tractor, now).allow(steps)
+
+  // The harm: a step that some recent pair of round trips would have made late.
+  claim if @procedure is not none {
+    every step in steps {
+      every near in @end.leg.samples {
+        every far in tractor.leg.samples {
+          if step.deadline is some(deadline) and near >= 0s and far >= 0s {
+            near + far + step.work <= deadline
+          }
+        }
+      }
+    }
+  }
+
   @procedure = none
   shortfalls = @conditions(tractor, now).shortfalls(steps)
   for shortfall in shortfalls { @end.tell(:too_slow(shortfall)) }
