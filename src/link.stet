@@ -4,6 +4,7 @@ part link_rules
 import ./description { Hello, Side }
 import ./end { End }
 import ./fields { Bytes, ReplySize }
+import ./leg { Leg }
 import ./pending { Pending }
 import ./playback { Playback }
 import ./procedure { Step }
@@ -21,8 +22,7 @@ pub type Link {
     tool.end.description.vocabulary == tractor.description.vocabulary
   }
 
-  // A request is only open while there's a tractor to answer it, and neither side's limit is
-  // exceeded.
+  // A request only waits while there's a tractor to answer it, and by the shorter silence limit.
   claim if @tool is some(tool) and tool.exchange is :awaiting(pending) {
     @tractor is some(tractor)
       and pending.silence <= tool.end.description.silence
@@ -47,6 +47,16 @@ pub type Link {
 
   // Only a side's command opens a request or adds to its reply.
   claim every method except [receive, ask, end] { @adds_nothing_to(old self) }
+
+  // Nothing else moves a reply along, or makes a side seem to have spoken.
+  claim every method except [receive, next_message, end] {
+    @playback() is none or @playback() == old @playback()
+  }
+  claim every method except [receive, join, end] {
+    every side: Side {
+      @spoke_at(side) is none or @spoke_at(side) == (old self).spoke_at(side)
+    }
+  }
 
 pub fn Link.new() -> Link { Link {} }
 
@@ -108,7 +118,11 @@ fn Link.link_if_measured(edit self) {
 pub fn Link.receive(edit self, side: Side, command: Command, now: MonotonicTime) {
   // Only a side's own line shows that it's there, and a pong doesn't.
   claim every speaker: Side {
-    if speaker != side or command is :pong(_) { @spoke_at(speaker) == (old self).spoke_at(speaker) }
+    if speaker != side or command is :pong(_) {
+      @spoke_at(speaker) == (old self).spoke_at(speaker)
+    } else {
+      @spoke_at(speaker) is none or @spoke_at(speaker) == now
+    }
   }
 
   claim if command is :start(steps) {
@@ -117,9 +131,17 @@ pub fn Link.receive(edit self, side: Side, command: Command, now: MonotonicTime)
     @tool?.procedure is none or old @tool?.procedure is not none
   }
 
+  // Only `next` lets more of a reply go.
+  claim if @playback() is some(playback) and old @playback() is some(earlier) {
+    playback.sent == earlier.sent
+      and playback.sent_at == earlier.sent_at
+      and (playback.frames_in_block == earlier.frames_in_block or command == :next(playback.tag))
+  }
+
   claim match command {
     :request(tag, bytes) => @adds_nothing_to(old self) or @has_opened(old self, tag, bytes, now)
-    :reply(number, piece) => @adds_nothing_to(old self) or @has_buffered(old self, number, piece)
+    :reply(number, piece) =>
+      @adds_nothing_to(old self) or @has_buffered(old self, number, piece, now)
     else => @adds_nothing_to(old self)
   }
 
@@ -227,6 +249,22 @@ pub fn Link.next_message(edit self, side: Side, now: MonotonicTime) -> Message? 
       and pending.is_forwarded
   }
 
+  // A timer is counted from the message that restarted it.
+  claim if result is some(:wait(_, _)) { @pending()?.covered_at == now }
+  claim if result is not none { @end(side) is some(end) and end.messaged_at == now }
+
+  // It never holds back a message that a timer can't wait any longer for.
+  claim if result is none
+      and side is :tool
+      and @pending() is some(pending)
+      and now < pending.progress_at + pending.silence {
+    if @last_moment_to_wait() is some(moment) { now < moment }
+  }
+
+  claim if result is none and @cover_end(side) is some(cover_end) and now < cover_end {
+    if @last_moment_to_keep_alive(side) is some(moment) { now < moment }
+  }
+
   edit tool = try @tool
   relayed = match side {
     :tool => tool.next_answer(now)
@@ -240,6 +278,9 @@ pub fn Link.next_message(edit self, side: Side, now: MonotonicTime) -> Message? 
 
 // When there's next something to do for `side`, unless a command changes that.
 pub fn Link.wake_time(self, side: Side) -> MonotonicTime {
+  claim if side is :tool and @last_moment_to_wait() is some(moment) { result <= moment }
+  claim if @last_moment_to_keep_alive(side) is some(moment) { result <= moment }
+
   end = @end(side) else return MonotonicTime.distant_future()
   tool = @tool else return end.notice_time()
   exchange_time = match side {

@@ -36,6 +36,39 @@ spec fn Link.allows(self, steps: [Step], now: MonotonicTime) -> Bool {
   @is_linked and tool.conditions(tractor, now).allow(steps)
 }
 
+// ## Timers
+
+// The last moment to restart a timer that began at `start`. It's none if the leg is too slow for
+// it.
+spec fn last_moment(start: MonotonicTime, timer: Duration, leg: Leg) -> MonotonicTime? {
+  delay = leg.slowest()
+  if 0s <= delay and 20ms <= timer and delay + delay / 4 <= timer {
+    start + (timer - delay)
+  } else {
+    none
+  }
+}
+
+spec fn Link.last_moment_to_wait(self) -> MonotonicTime? {
+  tool = @tool else return none
+  pending = @pending() else return none
+  if pending.covered_at is some(covered_at) {
+    last_moment(covered_at, tool.expectations.patience, tool.end.leg)
+  } else {
+    last_moment(pending.asked_at, tool.expectations.answer, tool.end.leg)
+  }
+}
+
+spec fn Link.last_moment_to_keep_alive(self, side: Side) -> MonotonicTime? {
+  end = @end(side) else return none
+  idle = end.description.idle else return none
+  if @is_linked and not end.is_uncovered {
+    last_moment(end.messaged_at, idle, end.leg)
+  } else {
+    none
+  }
+}
+
 // ## Requests and replies
 
 spec fn Link.pending(self) -> Pending? {
@@ -78,18 +111,28 @@ spec fn Link.has_opened(self, before: Link, tag: Int, bytes: [u8], now: Monotoni
     and pending.request == bytes
     and pending.number > before.request_count
     and pending.received.is_empty()
+    and pending.reply_size is none
     and pending.progress_at == now
+    and pending.asked_at == now
+    and pending.covered_at is none
 }
 
 // The piece answers the open request, and has been added to its reply. Playing begins only when
 // that has the size that the tractor announced. A "please wait" leaves nothing in the buffer.
-spec fn Link.has_buffered(self, before: Link, number: Int, piece: Piece) -> Bool {
+spec fn Link.has_buffered(
+  self,
+  before: Link,
+  number: Int,
+  piece: Piece,
+  now: MonotonicTime,
+) -> Bool {
   earlier = before.pending() else return false
   if number != earlier.number or not earlier.is_forwarded { return false }
   so_far = earlier.received + piece.bytes()
   announced: ReplySize? = if piece is :first(size, _) { size } else { earlier.reply_size }
   if @pending() is some(pending) {
     is_same_request(pending, earlier)
+      and pending.progress_at == now
       and if pending.reply_size is some(size) {
         size == announced and pending.received == so_far
       } else {
