@@ -23,3 +23,25 @@ SPEC.md is a brief, so these are my decisions, for the owner to confirm.
 5. While the other side is there and the link is as measured, none of my timers runs out.
 6. A long reply never comes faster than my tool asked for.
 7. Only someone with the token for my tractor's link can talk to it, or answer in its name.
+
+## Other rules
+- A side that redials gets `bye taken` until its old connection has ended, or has run out its `silence`.
+- Of two sides that disagree, the later one is turned away.
+- The sides are linked once each has answered three pings. A pong with the wrong number is ignored.
+- Keep-alives begin when the sides are linked, procedure or not. A side that's already silent by then
+  is reported as `silent` at once.
+- A "please wait" or a keep-alive goes when half of its timer's slack is used, but never sooner than a
+  tenth of the timer. Any other message to a side puts its keep-alive off.
+- A side's own "still here" and the tractor's own "please wait" aren't passed on, since the relay sends
+  its own. A request that is the tool's "still here" counts as `here`, and gets no answer.
+- A `start` ends the running procedure even if it's refused, and so does either side leaving. An open
+  request outlives `start` and `end`.
+- Steps are only judged, and not matched to requests or timed as they run. A step's name has up to 32
+  letters, digits, hyphens and underscores.
+- A reply to anything but the open request is dropped, and the tractor isn't told of a `cancel`. Request
+  numbers start again when the relay does, so an adapter mustn't answer one from an earlier connection.
+- A reply that has arrived whole is still played after `unlinked`, and waits for `next` for as long as
+  the tool stays.
+- A `next` before the block has ended, and a `next` or `cancel` for a tag that isn't open, do nothing.
+- An unknown or repeated field, or a line that isn't one of that side's commands, ends the connection.
+- A side that reads nothing for its `silence` while the relay is writing to it is dropped.

@@ -1,3 +1,98 @@
 # Patient Link to a Tractor
 
 A diagnostic relay that satisfies a tractor's and a service tool's tight timers across a slow link, without ever inventing a result.
+
+Both sides dial in and describe their timers. The relay measures each leg, refuses a procedure that the link is too slow for, supplies "please wait" and "still here" in time, and plays long replies at the tool's pace. It stops covering for a side that has been silent too long.
+
+## Running it
+
+    stet build
+    TOKENS=tool/combine-7:demo-token-for-the-tool,tractor/combine-7:demo-token-for-the-tractor \
+      tmp/main --listen 127.0.0.1:7400
+
+Each token opens one side of one link, so list a pair for each tractor, made from 16 random bytes each. Lines aren't encrypted, so carry them over a VPN or a TLS tunnel. Run the relay near the tool, since even a "please wait" has to cross the tool's own leg in time. It saves nothing.
+
+In a second terminal, this plays a tool with a 50 ms timer and a tractor that's 600 ms away:
+
+    ./demo.py 7400 demo-token-for-the-tool demo-token-for-the-tractor
+
+It prints what the tool sends and hears:
+
+    0.000 > here
+    0.000 < welcome
+    2.407 < linked 1 602
+    2.407 > start seed key,deadline=500,work=20
+    2.407 < too-slow step key 774 500
+    2.407 < not-started slow
+    2.407 > start read-vin,deadline=2000,bytes=20
+    2.407 < started
+    2.407 > request 1 22f190
+    2.433 < wait 1 7f2278
+    2.683 < wait 1 7f2278
+    2.933 < wait 1 7f2278
+    3.008 < reply 1 20 62f19031525738
+    3.028 < part 1 34303052434c44
+    3.049 < part 1 313233343536
+
+## The protocol
+
+Each side has an adapter that speaks lines over TCP. Times are in milliseconds, up to 600,000. Diagnostic messages are in hex, up to 4,096 bytes on a line, and a reply may have 1 MiB in all.
+
+The first line is `tool TOKEN FIELDS` or `tractor TOKEN FIELDS`, as in:
+
+    tractor TOKEN idle=2000 silence=5000 wait=7fss78 tool-here=3e80 tractor-here=7e00
+
+| Field | From | Meaning |
+|-|-|-|
+| `wait` | both | The "please wait" message, up to 64 bytes. `ss` stands for the request's first byte |
+| `tool-here`, `tractor-here` | both | Each side's "still here" message. The sides have to agree on these and on `wait` |
+| `silence` | both | How long a silent side may be covered for, from 1,000. The shorter of the two applies |
+| `idle` | both, optional | It drops its session if it gets no message for this long, from 20 |
+| `answer`, `patience` | tool | How long it waits after a request, and after each "please wait", from 20 |
+| `frame`, `gap`, `block` | tool, optional | The most bytes in a frame (4,096), the least time between frames (0), and how many frames it takes before each `next` (all) |
+
+| A side sends | Meaning |
+|-|-|
+| `pong N` | Answers `ping N`, at once. A side that sends no line for its own `silence` is hung up on |
+| `here` | Its device is still here. While the other side has an `idle` timer, send this or any line but `pong` within every `silence`, even during a long reply |
+| tool: `start STEP…` | Starts a procedure if the link allows it. A step is `NAME[,deadline=MS][,work=MS][,bytes=N]`: a hard limit on the whole exchange, the time that the devices take, and the reply's size |
+| tool: `end` | Ends the procedure |
+| tool: `request TAG HEX` | Asks the tractor, within a procedure and one at a time. TAG is any number |
+| tool: `next TAG`, `cancel TAG` | Asks for the next block of a reply, or drops the request |
+| tractor: `reply N SIZE HEX`, `part N HEX` | Answers request N with SIZE bytes, in as many pieces as it likes. Its own "please wait" is sent this way too |
+
+| The relay sends | Meaning |
+|-|-|
+| `welcome`, `ping N` | The side is signed in, and its leg is being measured |
+| `linked TOOL_MS TRACTOR_MS`, `unlinked` | Both sides are here, with these round trips. The other side has left |
+| `started`, `not-started slow`, `not-started unlinked` | The verdict on a procedure |
+| `slow`, `recovered` | The running procedure no longer fits the link, or fits again |
+| `too-slow step NAME NEEDED ALLOWED`, `too-slow timer …` | One for each limit that would be missed, before `not-started slow` or `slow` |
+| `request N HEX` | The tool's request |
+| `reply TAG SIZE HEX`, `part TAG HEX` | The tractor's reply, in frames |
+| `wait TAG HEX`, `here HEX` | The only messages that the relay makes up. The adapter hands them to its device |
+| `refused TAG no-procedure`, `… busy` | The request wasn't taken, and the tractor never sees it |
+| `failed TAG silent`, `… unlinked`, `… garbled`, `… canceled` | No whole reply will come. **The tractor may still have acted on the request** |
+| `silent tool`, `silent tractor` | The relay has stopped sending `here` for that side, until it speaks again |
+| `bye REASON` | The relay hangs up: `bad PART`, `denied`, `later`, `taken`, `disagree`, `silent`, `full` or `shutdown` |
+
+A leg's delay is the slowest of its last 16 pings, which go twice a second, or the age of an unanswered one. The relay adds a quarter to it. Each of a side's timers has to outlast that side's leg. A step needs both legs, its `work`, its reply's gaps plus a quarter, and the tool's leg again for each pause between blocks.
+
+## What's proved
+
+These hold for the rules of a link, in src/link.stet, for any order of commands and any times.
+
+- A reply's frames are the bytes that were sent in answer to that request's number, in order, and begin only once all of the announced size has arrived. A link never uses a number twice.
+- The relay only makes up the "please wait" and "still here" that both sides described.
+- It sends no "still here" once the side that it speaks for has sent only pongs, or nothing, for either side's `silence`. It sends no "please wait" once that long has passed with nothing from the tractor about that request.
+- A procedure starts exactly when the sides are linked, every timer outlasts its leg, and each step's estimate is within its deadline. The estimate is never less than the step's work plus any of the kept round trips on each leg. The rest of its formula is only tested. A request is only taken within a procedure, and is forwarded at most once.
+- Frames are never released larger or closer together than the tool asked, or beyond a block without `next`.
+- While the relay is covering for a side, it asks to be woken early enough for the next message to cross the measured leg in time, if that leg is fast enough for the timer, and never holds that message back until it's too late.
+
+No index, sum or range check in the relay's own code can fail, short of a 64-bit count running out.
+
+The rest is only tested: tokens and seats, reading and writing lines, measuring a leg, that cover lasts until the limit, that each request ends in a reply or a failure, the notices, and that a connection really wakes on time. The tests include generated orders of events, devices with strict timers on a simulated network, and the largest messages on 100 real links. Nothing can promise that the network stays as it was measured.
+
+## The code
+
+src/talk.stet runs each connection and src/hub.stet holds the links. link.stet has the rules between two sides, built on tool.stet and end.stet. A request is in pending.stet until its reply is whole, and then in playback.stet. leg.stet, timing.stet and procedure.stet measure and judge delay. protocol.stet, description.stet and fields.stet have the lines.
