@@ -1,6 +1,7 @@
 // The links that all connections share. Only a token names a link, so callers can't add more.
 import tasks
 import ./description { Hello, Side }
+import ./fields { Malformed }
 import ./link { Link }
 import ./protocol { Command, Goodbye, Message, Notice }
 
@@ -41,7 +42,9 @@ pub fn Links.leave(edit self, seat: Seat) {
   seat.changed().wake_all()
 }
 
-pub fn Links.receive(edit self, seat: Seat, command: Command, now: MonotonicTime) {
+// The line is read here, so that it can only be a command of the seat's own side.
+pub fn Links.receive(edit self, seat: Seat, line: [u8], now: MonotonicTime) fails Malformed {
+  command = Command.parse(seat.side, line)
   @link(seat).receive(seat.side, command, now)
   seat.changed().wake_all()
 }

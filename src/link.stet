@@ -116,6 +116,19 @@ fn Link.link_if_measured(edit self) {
 // ## From a side
 
 pub fn Link.receive(edit self, side: Side, command: Command, now: MonotonicTime) {
+  proved require command.may_come_from(side)
+
+  // The harm: a tool that writes its own reading, or a tractor that acts as the tool.
+  claim if side is :tool {
+    @adds_nothing_to(old self) or (@pending() is some(pending) and pending.received.is_empty())
+  }
+
+  claim if side is :tractor {
+    @tool?.procedure == old @tool?.procedure
+      and @request_count == old @request_count
+      and (old @playback() is none or @playback() == old @playback())
+  }
+
   // Only a side's own line shows that it's there, and a pong doesn't.
   claim every speaker: Side {
     if speaker != side or command is :pong(_) {

@@ -88,6 +88,7 @@ test "a line that isn't a command ends the connection" {
     (line, goodbye) = each(
       ("dance", "bye bad command"),
       ("reply 1 1 50", "bye bad command"),
+      ("part 1 50", "bye bad command"),
       ("request 1 5", "bye bad bytes"),
       ("pong -1", "bye bad number"),
       ("a".repeat(9000), "bye bad length"),

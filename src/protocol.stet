@@ -29,6 +29,15 @@ pub type Command =
   | cancel(tag: Int)
   | reply(number: Int, piece: Piece)
 
+// Only a tractor answers, and only a tool asks or sets the pace.
+pub spec fn Command.may_come_from(self, side: Side) -> Bool {
+  match self {
+    :pong(_) | :here => true
+    :start(_) | :end | :request(_, _) | :next(_) | :cancel(_) => side is :tool
+    :reply(_, _) => side is :tractor
+  }
+}
+
 // Returns the token and the description in a connection's first line.
 pub fn parse_hello(line: [u8]) -> (Text, Hello) {
   words = words_of(line)
@@ -38,6 +47,8 @@ pub fn parse_hello(line: [u8]) -> (Text, Hello) {
 }
 
 pub fn Command.parse(side: Side, line: [u8]) -> Command {
+  claim if succeeds { result.may_come_from(side) }
+
   words = words_of(line)
   match words {
     ["pong", number] => :pong(parse_id(number))

@@ -3,10 +3,9 @@ import net
 import server/auth_throttle
 import server/config
 import server/listener { Connection }
-import ./description { Side }
 import ./fields { Malformed }
 import ./hub { Hub, Seat }
-import ./protocol { Command, Goodbye, max_line_size }
+import ./protocol { Goodbye, max_line_size }
 
 // A long reply goes out in writes of about this size, and the side's own lines are read in between.
 const batch_size = 4096
@@ -57,8 +56,8 @@ fn converse(edit connection: Connection, seat: Seat, silence: Duration) {
       wake_time - Clock.monotonic(),
       () => Hub.wake_time(seat) < wake_time,
     )
-    if event is :input and take_command(edit connection, seat.side) is some(command) {
-      Hub.receive(seat, command, Clock.monotonic())
+    if event is :input and take_line(edit connection) is some(line) {
+      Hub.receive(seat, line, Clock.monotonic())
       hang_up_time = Clock.monotonic() + silence
     }
 
@@ -78,12 +77,12 @@ fn send_what_is_due(edit connection: Connection, seat: Seat) {
 }
 
 // Returns none if only part of a line has arrived, since waiting for the rest would miss timers.
-fn take_command(edit connection: Connection, side: Side) -> Command? {
+fn take_line(edit connection: Connection) -> List<u8>? {
   if not connection.buffered().has('\n') and connection.buffered_size() <= max_line_size {
     return none
   }
 
-  Command.parse(side, connection.read_line(max_line_size))
+  connection.read_line(max_line_size)
 }
 
 fn hang_up(edit connection: Connection, reason: Goodbye) { connection.send(reason.line()) }
