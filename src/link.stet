@@ -58,6 +58,12 @@ pub type Link {
     }
   }
 
+  // A timer is the one that its side described, and only a message to that side restarts it.
+  claim every method except [join, end] { @keeps_descriptions(old self) }
+  claim every method except [next_message, end] {
+    @keeps_request_timer(old self) and every side: Side { @keeps_idle_timer(old self, side) }
+  }
+
 pub fn Link.new() -> Link { Link {} }
 
 fn Link.end(self, side: Side) -> edit End? {
@@ -76,6 +82,8 @@ fn Link.tell_both(edit self, notice: Notice) {
 
 // Seats a side that has dialed in, or returns why it can't.
 pub fn Link.join(edit self, hello: Hello, now: MonotonicTime) -> Goodbye? {
+  claim if result is none { @has_seated(old self, hello, now) } else { identical(self, old self) }
+
   match hello {
     :tool(description, expectations) => {
       if @tool is not none { return :taken }
@@ -262,9 +270,20 @@ pub fn Link.next_message(edit self, side: Side, now: MonotonicTime) -> Message? 
       and pending.is_forwarded
   }
 
-  // A timer is counted from the message that restarted it.
-  claim if result is some(:wait(_, _)) { @pending()?.covered_at == now }
-  claim if result is not none { @end(side) is some(end) and end.messaged_at == now }
+  // A timer is counted from the message that restarted it, and from nothing else.
+  claim if result is some(:wait(_, _)) {
+    @pending()?.covered_at == now
+  } else {
+    @keeps_request_timer(old self)
+  }
+
+  claim every to: Side {
+    if to == side and result is not none {
+      @end(to) is some(end) and end.messaged_at == now
+    } else {
+      @keeps_idle_timer(old self, to)
+    }
+  }
 
   // It never holds back a message that a timer can't wait any longer for.
   claim if result is none

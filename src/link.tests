@@ -170,6 +170,23 @@ test "only what the tractor says about the open request extends its cover" {
   expect lines[..lines.size - 1].all(each => each.ends_with(" wait 7 7f3178"))
 }
 
+test "nothing that the tool doesn't hear puts off its next \"please wait\"" {
+  (side, line) = each(
+    (Side.tractor, "reply 1 3 7f2278"),
+    (Side.tractor, "reply 1 9 62"),
+    (Side.tractor, "here"),
+    (Side.tool, "here"),
+    (Side.tool, "next 7"),
+  )
+  var bench = Bench.started()
+  bench.say(:tool, "request 7 22f190")
+  delay = each(20ms, 1s)
+  bench.wait(delay)
+  bench.say(side, line)
+  bench.wait(1500ms - delay)
+  expect bench.timed_lines(:tool) == ["25ms wait 7 7f2278", "1.025s wait 7 7f2278"]
+}
+
 test "a piece of a reading that looks like \"please wait\" is kept" {
   var bench = Bench.started()
   bench.say(:tool, "request 7 22f190")
@@ -217,6 +234,14 @@ test "a real request stands in for a keep-alive" {
   bench.say(:tool, "request 7 3e00")
   bench.wait(2s)
   expect bench.timed_lines(:tractor) == ["1s request 1 3e00", "2.5s here 3e80"]
+}
+
+test "a notice doesn't stand in for a keep-alive, since the device never sees it" {
+  var bench = Bench.started(tool: "idle=3000")
+  bench.wait(1s)
+  bench.say(:tool, "start read")
+  bench.wait(1s)
+  expect bench.timed_lines(:tool) == ["1s started", "1.5s here 7e00"]
 }
 
 test "keep-alives stop as soon as the tool leaves" {

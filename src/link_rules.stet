@@ -36,7 +36,44 @@ spec fn Link.allows(self, steps: [Step], now: MonotonicTime) -> Bool {
   @is_linked and tool.conditions(tractor, now).allow(steps)
 }
 
+// The side's seat was free, and now has what the side described. The other seat is as it was.
+spec fn Link.has_seated(self, before: Link, hello: Hello, now: MonotonicTime) -> Bool {
+  match hello {
+    :tool(description, expectations) => before.tool is none
+      and identical(@tractor, before.tractor)
+      and @tool is some(tool)
+      and tool.end.description == description
+      and tool.end.spoke_at == now
+      and tool.expectations == expectations
+    :tractor(description) => before.tractor is none
+      and identical(@tool, before.tool)
+      and @tractor is some(tractor)
+      and tractor.description == description
+      and tractor.spoke_at == now
+  }
+}
+
 // ## Timers
+
+spec fn Link.keeps_descriptions(self, before: Link) -> Bool {
+  (@tool is none or @tool?.expectations == before.tool?.expectations)
+    and (@tool is none or @tool?.end.description == before.tool?.end.description)
+    and (@tractor is none or @tractor?.description == before.tractor?.description)
+}
+
+// The tool's wait for an answer is counted from the same moment as before.
+spec fn Link.keeps_request_timer(self, before: Link) -> Bool {
+  if @pending() is some(pending) and before.pending() is some(earlier) {
+    pending.asked_at == earlier.asked_at and pending.covered_at == earlier.covered_at
+  }
+}
+
+// The same, of a side's idle timer. A side that has just dialed in is due a message at once.
+spec fn Link.keeps_idle_timer(self, before: Link, side: Side) -> Bool {
+  if @end(side) is some(end) {
+    end.messaged_at == (before.end(side)?.messaged_at else MonotonicTime.distant_past())
+  }
+}
 
 // The last moment to restart a timer that began at `start`. It's none if the leg is too slow for
 // it.
