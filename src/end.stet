@@ -7,7 +7,7 @@ import ./timing { cover_interval }
 pub type End {
   pub readonly description: Description,
   pub leg: Leg = Leg.new(),
-  notices: List<Notice> = [:welcome],  // not sent yet
+  pub readonly notices: List<Notice> = [:welcome],  // not sent yet
 
   // Its latest line other than a pong, since an adapter answers pings even if its device has hung.
   pub spoke_at: MonotonicTime,
@@ -24,6 +24,11 @@ pub fn End.agrees_with(self, other: Description) -> Bool {
 }
 
 pub fn End.tell(edit self, take notice: Notice) { @notices.push(notice) }
+
+// The notices that have been added since `before`.
+pub spec fn End.told_since(self, before: End) -> [Notice] {
+  @notices[min(before.notices.size, @notices.size)..]
+}
 
 // Returns the notices to send now. A ping is made here, so that it's timed from when it's sent.
 pub fn End.take_notices(edit self, now: MonotonicTime) -> List<Notice> {

@@ -26,6 +26,8 @@ pub fn Leg.ping(edit self, now: MonotonicTime) -> Int? {
   @ping_count
 }
 
+pub spec fn Leg.awaits(self, number: Int) -> Bool { @awaits_pong and number == @ping_count }
+
 // Returns false for a pong that doesn't answer the ping in flight. It would make the leg look
 // faster.
 pub fn Leg.pong(edit self, number: Int, now: MonotonicTime) -> Bool {

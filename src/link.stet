@@ -152,6 +152,15 @@ pub fn Link.receive(edit self, side: Side, command: Command, now: MonotonicTime)
     @tool?.procedure is none or old @tool?.procedure is not none
   }
 
+  // A running procedure is judged again at each new measurement, and only `end` or `start` ends it.
+  claim if command is not :start(_) | :end { @tool?.procedure == old @tool?.procedure }
+  claim if command is :pong(number)
+      and (old self).end(side) is some(end)
+      and end.leg.awaits(number)
+      and @tool?.procedure is some(steps) {
+    @tool?.is_slow == not @allows(steps, now)
+  }
+
   // Only `next` lets more of a reply go.
   claim if @playback() is some(playback) and old @playback() is some(earlier) {
     playback.sent == earlier.sent

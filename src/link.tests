@@ -279,3 +279,22 @@ test "a running procedure is warned when the link slows down, and isn't cut off"
     "9.5s recovered",
   ]
 }
+
+test "a warning about one procedure doesn't carry over to the next" {
+  var bench = Bench.linked()
+  bench.say(:tool, "start jog,deadline=900")
+  bench.stalled = :tractor
+  bench.wait(2s)
+  bench.end_stall()
+  expect bench.lines(:tool).last() == "slow"
+
+  // This one fits the slower link from the start, so it has nothing to recover from.
+  if each(true, false) { bench.say(:tool, "end") }
+  bench.say(:tool, "start read,deadline=2500")
+  bench.wait(1s)
+  expect bench.lines(:tool) == ["started"]
+
+  bench.stalled = :tractor
+  bench.wait(3s)
+  expect bench.lines(:tool) == ["too-slow step read 3125 2500", "slow"]
+}

@@ -5,7 +5,7 @@ import ./fields { Bytes }
 import ./pending { Pending }
 import ./playback { Playback }
 import ./procedure { Conditions, Step }
-import ./protocol { Failure, Message, Piece }
+import ./protocol { Failure, Message, Notice, Piece }
 
 pub type Exchange = idle | awaiting(Pending) | playing(Playback)
 
@@ -13,10 +13,11 @@ pub type Tool {
   pub end: End,
   pub readonly expectations: Expectations,
   pub readonly procedure: List<Step>? = none,  // the one that's running
-  is_slow: Bool = false,                       // The tool has been warned that it no longer fits.
+  pub readonly is_slow: Bool = false,          // The tool has been warned that it no longer fits.
   pub readonly exchange: Exchange = :idle,
 }
   claim if @exchange is :playing(playback) { playback.pace == @expectations.pace }
+  claim every method except [start_procedure, review_procedure] { @is_slow == old @is_slow }
 
 pub fn Tool.new(description: Description, expectations: Expectations, now: MonotonicTime) -> Tool {
   Tool { end: End.new(description, now), expectations }
@@ -37,6 +38,13 @@ pub fn Tool.conditions(self, tractor: End, now: MonotonicTime) -> Conditions {
 // The last procedure ends even if this one is refused, or this one's requests would pass as its.
 pub fn Tool.start_procedure(edit self, steps: [Step], tractor: End, now: MonotonicTime) {
   claim (@procedure is not none) == (old self).conditions(tractor, now).allow(steps)
+
+  // The tool is told the verdict, and a warning about the last procedure doesn't carry over.
+  claim if @procedure is some(running) {
+    running == steps and not @is_slow and @end.notices == old @end.notices + [:started]
+  } else {
+    @has_listed_limits(old self, :not_started(:slow))
+  }
 
   // The harm: a step that some recent pair of round trips would have made late.
   claim if @procedure is not none {
@@ -63,12 +71,30 @@ pub fn Tool.start_procedure(edit self, steps: [Step], tractor: End, now: Monoton
 // Tells the tool when the running procedure stops fitting the link, and when it fits again. It
 // isn't cut off, since its next request may be the one that makes the machine safe.
 pub fn Tool.review_procedure(edit self, tractor: End, now: MonotonicTime) {
+  claim if @procedure is some(steps) { @is_slow == not @conditions(tractor, now).allow(steps) }
+  claim if @is_slow == old @is_slow {
+    @end.notices == old @end.notices
+  } else if @is_slow {
+    @has_listed_limits(old self, :slow)
+  } else {
+    @end.notices == old @end.notices + [:recovered]
+  }
+
   shortfalls = @conditions(tractor, now).shortfalls(@procedure else return)
   is_slow = not shortfalls.is_empty()
   if is_slow == @is_slow { return }
   @is_slow = is_slow
   for shortfall in shortfalls { @end.tell(:too_slow(shortfall)) }
   @end.tell(if is_slow { :slow } else { :recovered })
+}
+
+// The tool has been told of at least one limit that would be missed, and then `verdict`.
+spec fn Tool.has_listed_limits(self, before: Tool, verdict: Notice) -> Bool {
+  told = @end.told_since(before.end)
+  before.end.notices.is_prefix_of(@end.notices)
+    and told.size >= 2
+    and told.last() == verdict
+    and every i in 0..told.size - 1 { told[i] is :too_slow(_) }
 }
 
 pub fn Tool.end_procedure(edit self) { @procedure = none }
