@@ -12,6 +12,7 @@ pub type Bench {
   pub readonly now: MonotonicTime,
   pub heard: List<(Side, MonotonicTime, Text)> = [],
   pub stalled: Side? = none,
+  pub tractor_silence: Duration = 5s,  // The tool's is 4 s.
   owed_pong: Int = 0,
 }
 
@@ -43,7 +44,12 @@ pub fn Bench.forget(edit self) {
 }
 
 pub fn Bench.join(edit self, side: Side, more_fields: Str = "") {
-  own = if side is :tool { "answer=50 patience=2000 silence=4000" } else { "silence=5000" }
+  own = if side is :tool {
+    "answer=50 patience=2000 silence=4000"
+  } else {
+    "silence={@tractor_silence.ms()}"
+  }
+
   expect @link.join(Hello.parse(side, "{own} {vocabulary} {more_fields}".words().list()), @now)
     is none
   @wait(0s)

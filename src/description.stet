@@ -9,6 +9,8 @@ const max_pattern_size = 64
 pub type Side = tool | tractor
 
 pub fn Side.other(self) -> Side {
+  claim result != self
+
   if self is :tool { :tractor } else { :tool }
 }
 

@@ -25,8 +25,7 @@ pub type Link {
   // A request only waits while there's a tractor to answer it, and by the shorter silence limit.
   claim if @tool is some(tool) and tool.exchange is :awaiting(pending) {
     @tractor is some(tractor)
-      and pending.silence <= tool.end.description.silence
-      and pending.silence <= tractor.description.silence
+      and pending.silence == min(tool.end.description.silence, tractor.description.silence)
   }
 
   // A procedure only runs between two sides whose legs are measured, and only `start` begins one.
@@ -62,6 +61,16 @@ pub type Link {
   claim every method except [join, end] { @keeps_descriptions(old self) }
   claim every method except [next_message, end] {
     @keeps_request_timer(old self) and every side: Side { @keeps_idle_timer(old self, side) }
+  }
+
+  // Cover only stops when a side leaves, or when its silence is announced.
+  claim every pub method except [leave] {
+    if old @is_linked { @is_linked }
+  }
+  claim every pub method except [take_notices] {
+    every side: Side {
+      if @is_uncovered(side) { (old self).is_uncovered(side) }
+    }
   }
 
 pub fn Link.new() -> Link { Link {} }
@@ -101,6 +110,15 @@ pub fn Link.join(edit self, hello: Hello, now: MonotonicTime) -> Goodbye? {
 }
 
 pub fn Link.leave(edit self, side: Side) {
+  claim @end(side) is none and not @is_linked
+
+  // The other side keeps its seat, is told, and will be covered for again once it's linked.
+  claim if (old self).end(side.other()) is some(earlier) {
+    @end(side.other()) is some(other)
+      and other.told_since(earlier).has(:unlinked) == old @is_linked
+      and not other.is_uncovered
+  }
+
   if @is_linked { @tell_both(:unlinked) }
   if edit @end(side.other()) is some(other) { other.is_uncovered = false }
   @is_linked = false
@@ -146,6 +164,10 @@ pub fn Link.receive(edit self, side: Side, command: Command, now: MonotonicTime)
     }
   }
 
+  // Cover begins once both legs are measured, and begins again when a silent side speaks.
+  claim if (old self).is_measured_by(side, command) and @has_measured_legs() { @is_linked }
+  claim if command is not :pong(_) { not @is_uncovered(side.other()) }
+
   claim if command is :start(steps) {
     (@tool?.procedure is not none) == (old self).allows(steps, now)
   } else {
@@ -154,10 +176,7 @@ pub fn Link.receive(edit self, side: Side, command: Command, now: MonotonicTime)
 
   // A running procedure is judged again at each new measurement, and only `end` or `start` ends it.
   claim if command is not :start(_) | :end { @tool?.procedure == old @tool?.procedure }
-  claim if command is :pong(number)
-      and (old self).end(side) is some(end)
-      and end.leg.awaits(number)
-      and @tool?.procedure is some(steps) {
+  claim if (old self).is_measured_by(side, command) and @tool?.procedure is some(steps) {
     @tool?.is_slow == not @allows(steps, now)
   }
 
@@ -251,6 +270,23 @@ fn Link.keep_alive_wake_time(self, side: Side) -> MonotonicTime? {
 // ## To a side
 
 pub fn Link.take_notices(edit self, side: Side, now: MonotonicTime) -> List<Notice> {
+  // Cover stops at the limit and no sooner, and that's announced.
+  claim @is_uncovered(side) == ((old self).is_uncovered(side) or (old self).loses_cover(side, now))
+  claim @is_uncovered(side.other()) == (old self).is_uncovered(side.other())
+  claim (@pending() is none) == (old @pending() is none or (old self).is_overdue(now))
+
+  // Each notice is handed over once and in order, and only a ping is added to them.
+  claim if @end(side) is some(end) {
+    due = (old self).notices_for(side, side, now)
+    end.notices.is_empty()
+      and (result == due
+        or (result.last() is some(:ping(number)) and result == due + [:ping(number)]))
+  }
+
+  claim if @end(side.other()) is some(other) {
+    other.notices == (old self).notices_for(side.other(), side, now)
+  }
+
   if edit @tool is some(tool) { tool.give_up_if_silent(now) }
   @uncover_if_silent(side, now)
   edit end = @end(side) else return []
@@ -302,7 +338,7 @@ pub fn Link.next_message(edit self, side: Side, now: MonotonicTime) -> Message? 
     if @last_moment_to_wait() is some(moment) { now < moment }
   }
 
-  claim if result is none and @cover_end(side) is some(cover_end) and now < cover_end {
+  claim if result is none and @cover_limit(side) is some(limit) and now < limit {
     if @last_moment_to_keep_alive(side) is some(moment) { now < moment }
   }
 
@@ -321,6 +357,16 @@ pub fn Link.next_message(edit self, side: Side, now: MonotonicTime) -> Message? 
 pub fn Link.wake_time(self, side: Side) -> MonotonicTime {
   claim if side is :tool and @last_moment_to_wait() is some(moment) { result <= moment }
   claim if @last_moment_to_keep_alive(side) is some(moment) { result <= moment }
+
+  // It's also woken to announce a silence, and for any notice that's waiting.
+  claim if @cover_limit(side) is some(limit) { result <= limit }
+  claim if side is :tool and @pending() is some(pending) {
+    result <= pending.progress_at + pending.silence
+  }
+
+  claim if @end(side) is some(end) and not end.notices.is_empty() {
+    result == MonotonicTime.distant_past()
+  }
 
   end = @end(side) else return MonotonicTime.distant_future()
   tool = @tool else return end.notice_time()

@@ -219,6 +219,32 @@ test "a tool's session is kept alive in the same way" {
     == ["1.5s here 7e00", "3s here 7e00", "4.5s here 7e00", "5s silent tractor"]
 }
 
+test "cover lasts for the shorter silence limit, whichever side named it" {
+  (tractor_silence, limit) = each((3s, 3s), (4s, 4s), (5s, 4s))
+  var bench = Bench.new()
+  bench.tractor_silence = tractor_silence
+  bench.join(:tool)
+  bench.join(:tractor, "idle=3000")
+  bench.wait(1s)
+  bench.say(:tool, "start read")
+  bench.say(:tool, "request 7 22f190")
+  bench.wait(limit - 1us)
+  expect bench.lines(:tool).last() == "wait 7 7f2278"
+  expect bench.lines(:tractor).last() == "here 3e80"
+  bench.wait(1us)
+  expect bench.lines(:tool) == ["failed 7 silent", "silent tool"]
+  expect bench.lines(:tractor) == ["silent tool"]
+}
+
+test "a request to a tractor that was called silent still gets one limit's cover" {
+  var bench = Bench.started(tool: "idle=3000")
+  bench.wait(5s)
+  expect bench.lines(:tool).last() == "silent tractor"
+  bench.say(:tool, "request 7 22f190")
+  bench.wait(1m)
+  expect bench.lines(:tool) == List.filled(4, Text("wait 7 7f2278")) + ["failed 7 silent"]
+}
+
 test "a tool that fell silent before the tractor dialed in is never covered for" {
   var bench = Bench.new()
   bench.join(:tool)

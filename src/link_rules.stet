@@ -106,6 +106,53 @@ spec fn Link.last_moment_to_keep_alive(self, side: Side) -> MonotonicTime? {
   }
 }
 
+// ## Silence
+
+spec fn Link.has_measured_legs(self) -> Bool {
+  every side in [Side.tool, Side.tractor] { @end(side) is some(end) and end.leg.samples.size >= 3 }
+}
+
+// The command is the pong that the side's leg is waiting for.
+spec fn Link.is_measured_by(self, side: Side, command: Command) -> Bool {
+  command is :pong(number) and @end(side) is some(end) and end.leg.awaits(number)
+}
+
+spec fn Link.is_uncovered(self, side: Side) -> Bool { @end(side) is some(end) and end.is_uncovered }
+
+// When the other side will have been silent too long, if `side` is being kept alive in its name.
+spec fn Link.cover_limit(self, side: Side) -> MonotonicTime? {
+  tool = @tool else return none
+  tractor = @tractor else return none
+  (listener, speaker) = if side is :tool { (tool.end, tractor) } else { (tractor, tool.end) }
+  if @is_linked and listener.description.idle is not none and not listener.is_uncovered {
+    speaker.spoke_at + min(listener.description.silence, speaker.description.silence)
+  } else {
+    none
+  }
+}
+
+spec fn Link.loses_cover(self, side: Side, now: MonotonicTime) -> Bool {
+  @cover_limit(side) is some(limit) and now >= limit
+}
+
+// The tractor has said nothing about the open request for too long.
+spec fn Link.is_overdue(self, now: MonotonicTime) -> Bool {
+  @pending() is some(pending) and now >= pending.progress_at + pending.silence
+}
+
+// What `to` has to be told, once the relay has turned to the side `served`.
+spec fn Link.notices_for(self, to: Side, served: Side, now: MonotonicTime) -> [Notice] {
+  end = @end(to) else return []
+  failure: [Notice] = if to is :tool and @is_overdue(now) and @pending() is some(pending) {
+    [:failed(pending.tag, :silent)]
+  } else {
+    []
+  }
+
+  silence: [Notice] = if @loses_cover(served, now) { [:silent(served.other())] } else { [] }
+  end.notices + failure + silence
+}
+
 // ## Requests and replies
 
 spec fn Link.pending(self) -> Pending? {
