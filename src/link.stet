@@ -1,5 +1,5 @@
 // One tool, one tractor, and all that passes between them. Nothing here waits or reads the clock.
-part link_rules
+part link_rules, request_rules
 
 import ./description { Hello, Side }
 import ./end { End }
