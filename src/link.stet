@@ -8,7 +8,7 @@ import ./leg { Leg }
 import ./pending { Pending }
 import ./playback { Playback }
 import ./procedure { Step }
-import ./protocol { Command, Goodbye, Message, Notice, Piece }
+import ./protocol { Command, Failure, Goodbye, Message, Notice, Piece }
 import ./tool { Tool }
 
 pub type Link {
@@ -35,7 +35,7 @@ pub type Link {
       and tool.end.leg.is_measured()
       and tractor.leg.is_measured()
   }
-  claim if @tool?.procedure is not none { @is_linked }
+  claim if @tool?.procedure is not none or @pending() is not none { @is_linked }
   claim every method except [receive, start_procedure, end] {
     if @tool?.procedure is not none { old @tool?.procedure is not none }
   }
@@ -47,9 +47,9 @@ pub type Link {
   // Only a side's command opens a request or adds to its reply.
   claim every method except [receive, ask, end] { @adds_nothing_to(old self) }
 
-  // Nothing else moves a reply along, or makes a side seem to have spoken.
-  claim every method except [receive, next_message, end] {
-    @playback() is none or @playback() == old @playback()
+  // Nothing else moves a reply along or drops it, or makes a side seem to have spoken.
+  claim every pub method except [receive, next_message] {
+    @tool is none or @playback() == old @playback()
   }
   claim every method except [receive, join, end] {
     every side: Side {
@@ -71,6 +71,12 @@ pub type Link {
     every side: Side {
       if @is_uncovered(side) { (old self).is_uncovered(side) }
     }
+  }
+
+  // No request counts as forwarded until it has been, and no notice is lost before it's sent.
+  claim every pub method except [next_message] { @forwards_nothing(old self) }
+  claim every pub method except [take_notices] {
+    every side: Side { @keeps_notices(old self, side) }
   }
 
 pub fn Link.new() -> Link { Link {} }
@@ -117,6 +123,10 @@ pub fn Link.leave(edit self, side: Side) {
     @end(side.other()) is some(other)
       and other.told_since(earlier).has(:unlinked) == old @is_linked
       and not other.is_uncovered
+  }
+
+  claim if side is :tractor and old @pending() is some(pending) {
+    @told_tool(old self) == [:unlinked, :failed(pending.tag, :unlinked)]
   }
 
   if @is_linked { @tell_both(:unlinked) }
@@ -180,18 +190,13 @@ pub fn Link.receive(edit self, side: Side, command: Command, now: MonotonicTime)
     @tool?.is_slow == not @allows(steps, now)
   }
 
-  // Only `next` lets more of a reply go.
-  claim if @playback() is some(playback) and old @playback() is some(earlier) {
-    playback.sent == earlier.sent
-      and playback.sent_at == earlier.sent_at
-      and (playback.frames_in_block == earlier.frames_in_block or command == :next(playback.tag))
-  }
-
+  // A request is opened or refused, and no command ends one without the tool being told.
   claim match command {
-    :request(tag, bytes) => @adds_nothing_to(old self) or @has_opened(old self, tag, bytes, now)
-    :reply(number, piece) =>
-      @adds_nothing_to(old self) or @has_buffered(old self, number, piece, now)
-    else => @adds_nothing_to(old self)
+    :request(tag, bytes) => @has_taken_request(old self, tag, bytes, now)
+    :reply(number, piece) => @has_taken_piece(old self, number, piece, now)
+    :next(tag) => @has_taken_next(old self, tag)
+    :cancel(tag) if (old self).open_tag() == tag => @has_failed(old self, :canceled)
+    else => @keeps_exchange(old self)
   }
 
   if command is not :pong(_) {
@@ -315,6 +320,18 @@ pub fn Link.next_message(edit self, side: Side, now: MonotonicTime) -> Message? 
       and pending.is_forwarded
   }
 
+  // A request goes out at once, and so does each frame that the tool is ready for.
+  claim if side is :tractor and (old self).has_unsent_request() { result is some(:request(_, _)) }
+  claim if side is :tool and (old self).next_frame_time() is some(time) and now >= time {
+    result is some(:reply(_, _))
+  }
+
+  // Only the last frame of its reply ends a request here.
+  claim if result is not some(:request(_, _)) { @forwards_nothing(old self) }
+  claim if result is not some(:reply(_, _)) {
+    @open_tag() == old @open_tag() and @playback() == old @playback()
+  }
+
   // A timer is counted from the message that restarted it, and from nothing else.
   claim if result is some(:wait(_, _)) {
     @pending()?.covered_at == now
@@ -357,6 +374,10 @@ pub fn Link.next_message(edit self, side: Side, now: MonotonicTime) -> Message? 
 pub fn Link.wake_time(self, side: Side) -> MonotonicTime {
   claim if side is :tool and @last_moment_to_wait() is some(moment) { result <= moment }
   claim if @last_moment_to_keep_alive(side) is some(moment) { result <= moment }
+
+  // It's woken as soon as a request or a frame can go.
+  claim if side is :tractor and @has_unsent_request() { result == MonotonicTime.distant_past() }
+  claim if side is :tool and @next_frame_time() is some(time) { result <= time }
 
   // It's also woken to announce a silence, and for any notice that's waiting.
   claim if @cover_limit(side) is some(limit) { result <= limit }

@@ -39,6 +39,30 @@ test "no request reaches the tractor without a procedure that was accepted" {
   expect bench.lines(:tractor).is_empty()
 }
 
+test "a request is refused while there's no tractor" {
+  var bench = Bench.started()
+  bench.leave(:tractor)
+  bench.say(:tool, "request 7 22f190")
+  expect bench.lines(:tool) == ["unlinked", "refused 7 no-procedure"]
+}
+
+test "an open request outlives its procedure" {
+  var bench = Bench.started()
+  bench.say(:tool, "request 7 22f190")
+  bench.say(:tool, each("end", "start read", "start key,deadline=10,work=11"))
+  bench.say(:tractor, "reply 1 1 62")
+  expect bench.lines(:tool).last() == "reply 7 1 62"
+}
+
+test "a reply that's canceled partway fails, and the rest of it is never played" {
+  var bench = Bench.started(tool: "frame=2 gap=20")
+  bench.say(:tool, "request 7 22f190")
+  bench.say(:tractor, "reply 1 3 010203")
+  bench.say(:tool, "cancel 7")
+  bench.wait(1s)
+  expect bench.lines(:tool) == ["reply 7 3 0102", "failed 7 canceled"]
+}
+
 test "a reply is held until it's whole, and one request is open at a time" {
   var bench = Bench.started()
   bench.say(:tool, "request 7 22f190")

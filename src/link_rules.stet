@@ -140,6 +140,12 @@ spec fn Link.is_overdue(self, now: MonotonicTime) -> Bool {
   @pending() is some(pending) and now >= pending.progress_at + pending.silence
 }
 
+spec fn Link.keeps_notices(self, before: Link, side: Side) -> Bool {
+  if @end(side) is some(end) and before.end(side) is some(earlier) {
+    earlier.notices.is_prefix_of(end.notices)
+  }
+}
+
 // What `to` has to be told, once the relay has turned to the side `served`.
 spec fn Link.notices_for(self, to: Side, served: Side, now: MonotonicTime) -> [Notice] {
   end = @end(to) else return []

@@ -9,6 +9,8 @@ spec fn Link.playback(self) -> Playback? {
   if @tool is some(tool) and tool.exchange is :playing(playback) { playback } else { none }
 }
 
+spec fn Link.open_tag(self) -> Int? { @pending()?.tag else @playback()?.tag }
+
 // Any request that's open was open before, with the same reply so far and no more time to run.
 spec fn Link.adds_nothing_to(self, before: Link) -> Bool {
   if @pending() is some(pending) {
@@ -33,11 +35,57 @@ spec fn is_same_request(pending: Pending, earlier: Pending) -> Bool {
     and (pending.is_forwarded or not earlier.is_forwarded)
 }
 
-// The request has been opened, within a procedure and under a new number.
+spec fn Link.has_unsent_request(self) -> Bool {
+  @pending() is some(pending) and not pending.is_forwarded
+}
+
+spec fn Link.forwards_nothing(self, before: Link) -> Bool {
+  if @pending() is some(pending) and pending.is_forwarded { before.pending()?.is_forwarded == true }
+}
+
+// ## What a command does to the open request
+
+spec fn Link.told_tool(self, before: Link) -> [Notice] {
+  tool = @tool else return []
+  earlier = before.tool else return []
+  tool.end.told_since(earlier.end)
+}
+
+spec fn Link.keeps_exchange(self, before: Link) -> Bool { @tool?.exchange == before.tool?.exchange }
+
+spec fn Link.has_ignored_command(self, before: Link) -> Bool {
+  @keeps_exchange(before) and @told_tool(before).is_empty()
+}
+
+spec fn Link.has_failed(self, before: Link, reason: Failure) -> Bool {
+  before.open_tag() is some(tag)
+    and @open_tag() is none
+    and @told_tool(before) == [:failed(tag, reason)]
+}
+
+spec fn Link.has_taken_request(
+  self,
+  before: Link,
+  tag: Int,
+  bytes: [u8],
+  now: MonotonicTime,
+) -> Bool {
+  tool = before.tool else return @tool is none
+  if bytes == tool.end.description.vocabulary.tool_here {
+    @has_ignored_command(before)
+  } else if tool.procedure is none {
+    @keeps_exchange(before) and @told_tool(before) == [:refused(tag, :no_procedure)]
+  } else if before.open_tag() is not none {
+    @keeps_exchange(before) and @told_tool(before) == [:refused(tag, :busy)]
+  } else {
+    @has_opened(before, tag, bytes, now) and @told_tool(before).is_empty()
+  }
+}
+
+// The request has been opened, under a new number.
 spec fn Link.has_opened(self, before: Link, tag: Int, bytes: [u8], now: MonotonicTime) -> Bool {
   pending = @pending() else return false
-  before.tool?.procedure is not none
-    and pending.tag == tag
+  pending.tag == tag
     and pending.request == bytes
     and pending.number > before.request_count
     and pending.received.is_empty()
@@ -47,34 +95,75 @@ spec fn Link.has_opened(self, before: Link, tag: Int, bytes: [u8], now: Monotoni
     and pending.covered_at is none
 }
 
-// The piece answers the open request, and has been added to its reply. Playing begins only when
-// that has the size that the tractor announced. A "please wait" leaves nothing in the buffer.
-spec fn Link.has_buffered(
+// A piece that answers the open request is added to its reply, unless it's out of order or too
+// long. Playing begins just when that has the announced size, and only a "please wait" is dropped.
+spec fn Link.has_taken_piece(
   self,
   before: Link,
   number: Int,
   piece: Piece,
   now: MonotonicTime,
 ) -> Bool {
-  earlier = before.pending() else return false
-  if number != earlier.number or not earlier.is_forwarded { return false }
+  tool = before.tool else return @tool is none
+  earlier = before.pending() else return @has_ignored_command(before)
+  if number != earlier.number or not earlier.is_forwarded { return @has_ignored_command(before) }
   so_far = earlier.received + piece.bytes()
   announced: ReplySize? = if piece is :first(size, _) { size } else { earlier.reply_size }
-  if @pending() is some(pending) {
-    is_same_request(pending, earlier)
-      and pending.progress_at == now
-      and if pending.reply_size is some(size) {
-        size == announced and pending.received == so_far
-      } else {
-        pending.received.is_empty()
-      }
-  } else {
-    @playback() is some(playback)
-      and playback.tag == earlier.tag
-      and playback.sent == 0
-      and playback.reply == so_far
-      and so_far.size == announced
+  is_in_order = (piece is :first(_, _)) == (earlier.reply_size is none)
+  size = announced else return @has_failed(before, :garbled)
+  if not is_in_order or so_far.size > size { return @has_failed(before, :garbled) }
+  @told_tool(before).is_empty()
+    and if so_far.size < size {
+      @still_awaits(earlier, size, so_far, now)
+    } else if so_far == tool.end.description.vocabulary.wait_for(earlier.request) {
+      @still_awaits(earlier, none, [], now)
+    } else {
+      @playback() is some(playback)
+        and playback.tag == earlier.tag
+        and playback.reply == so_far
+        and playback.sent == 0
+        and playback.sent_at is none
+    }
+}
+
+spec fn Link.still_awaits(
+  self,
+  earlier: Pending,
+  size: ReplySize?,
+  received: [u8],
+  now: MonotonicTime,
+) -> Bool {
+  pending = @pending() else return false
+  is_same_request(pending, earlier)
+    and pending.reply_size == size
+    and pending.received == received
+    and pending.progress_at == now
+}
+
+// A `next` lets another block go if the last one has ended, and does nothing else.
+spec fn Link.has_taken_next(self, before: Link, tag: Int) -> Bool {
+  earlier = before.playback() else return @has_ignored_command(before)
+  if tag != earlier.tag or before.next_frame_time() is not none {
+    return @has_ignored_command(before)
   }
+
+  playback = @playback() else return false
+  playback.tag == tag
+    and playback.reply == earlier.reply
+    and playback.sent == earlier.sent
+    and playback.sent_at == earlier.sent_at
+    and playback.frames_in_block == 0
+}
+
+// ## Playing a reply
+
+// When the tool is ready for another frame. It's none at the end of a block.
+spec fn Link.next_frame_time(self) -> MonotonicTime? {
+  tool = @tool else return none
+  playback = @playback() else return none
+  pace = tool.expectations.pace
+  if pace.block is some(block) and playback.frames_in_block >= block { return none }
+  if playback.sent_at is some(sent_at) { sent_at + pace.gap } else { MonotonicTime.distant_past() }
 }
 
 // The piece is the next part of the buffered reply, and keeps to the tool's frame, gap and block.
@@ -89,7 +178,7 @@ spec fn Link.may_play(self, tag: Int, piece: Piece, now: MonotonicTime) -> Bool 
     } else {
       playback.sent > 0
     })
-    and piece.bytes().size <= pace.frame
+    and piece.bytes().size == min(pace.frame, playback.reply.size - playback.sent)
     and (if playback.sent_at is some(sent_at) { now >= sent_at + pace.gap })
     and (if pace.block is some(block) { playback.frames_in_block < block })
 }

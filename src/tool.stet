@@ -16,7 +16,10 @@ pub type Tool {
   pub readonly is_slow: Bool = false,          // The tool has been warned that it no longer fits.
   pub readonly exchange: Exchange = :idle,
 }
-  claim if @exchange is :playing(playback) { playback.pace == @expectations.pace }
+  claim if @exchange is :playing(playback) {
+    playback.pace == @expectations.pace and playback.sent < playback.reply.size
+  }
+
   claim every method except [start_procedure, review_procedure] { @is_slow == old @is_slow }
 
 pub fn Tool.new(description: Description, expectations: Expectations, now: MonotonicTime) -> Tool {
