@@ -79,6 +79,11 @@ pub type Link {
     every side: Side { @keeps_notices(old self, side) }
   }
 
+  // Only a ping and its pong change what's known of a leg.
+  claim every pub method except [receive, take_notices] {
+    every side: Side { @keeps_leg(old self, side) }
+  }
+
 pub fn Link.new() -> Link { Link {} }
 
 fn Link.end(self, side: Side) -> edit End? {
@@ -171,6 +176,16 @@ pub fn Link.receive(edit self, side: Side, command: Command, now: MonotonicTime)
       @spoke_at(speaker) == (old self).spoke_at(speaker)
     } else {
       @spoke_at(speaker) is none or @spoke_at(speaker) == now
+    }
+  }
+
+  claim every each_side: Side {
+    if each_side == side and (old self).is_measured_by(side, command) {
+      @end(side) is some(end)
+        and (old self).end(side) is some(earlier)
+        and end.leg.has_measured(earlier.leg, now)
+    } else {
+      @keeps_leg(old self, each_side)
     }
   }
 
@@ -292,6 +307,19 @@ pub fn Link.take_notices(edit self, side: Side, now: MonotonicTime) -> List<Noti
     other.notices == (old self).notices_for(side.other(), side, now)
   }
 
+  // A ping is timed from when it's handed over.
+  claim @keeps_leg(old self, side.other())
+  claim if @end(side) is some(end) and (old self).end(side) is some(earlier) {
+    if not earlier.leg.awaits_pong and now >= earlier.leg.pinged_at + 500ms {
+      result.last() is some(:ping(number))
+        and end.leg.awaits(number)
+        and end.leg.pinged_at == now
+        and end.leg.samples == earlier.leg.samples
+    } else {
+      end.leg == earlier.leg
+    }
+  }
+
   if edit @tool is some(tool) { tool.give_up_if_silent(now) }
   @uncover_if_silent(side, now)
   edit end = @end(side) else return []
@@ -387,6 +415,10 @@ pub fn Link.wake_time(self, side: Side) -> MonotonicTime {
 
   claim if @end(side) is some(end) and not end.notices.is_empty() {
     result == MonotonicTime.distant_past()
+  }
+
+  claim if @end(side) is some(end) and not end.leg.awaits_pong {
+    result <= end.leg.pinged_at + 500ms
   }
 
   end = @end(side) else return MonotonicTime.distant_future()

@@ -22,6 +22,18 @@ test "a leg that has just stalled is judged by the ping that it still owes" {
   expect bench.lines(:tool) == ["too-slow step key 1000 900", "not-started slow"]
 }
 
+test "a pong with the wrong number doesn't end a stall" {
+  var bench = Bench.linked()
+  bench.stalled = :tractor
+  bench.wait(600ms)
+  bench.say(:tractor, each("pong 3", "pong 5"))
+  bench.say(:tool, "pong 4")
+  bench.wait(700ms)
+  bench.say(:tool, "start key,deadline=999")
+  bench.say(:tool, "start key,deadline=1000")
+  expect bench.lines(:tool) == ["too-slow step key 1000 999", "not-started slow", "started"]
+}
+
 test "a tractor that dials in again is measured afresh" {
   var bench = Bench.linked()
   bench.leave(:tractor)

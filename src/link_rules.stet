@@ -36,6 +36,13 @@ spec fn Link.allows(self, steps: [Step], now: MonotonicTime) -> Bool {
   @is_linked and tool.conditions(tractor, now).allow(steps)
 }
 
+// Nothing is known of the leg of a side that has just dialed in.
+spec fn Link.keeps_leg(self, before: Link, side: Side) -> Bool {
+  end = @end(side) else return true
+  earlier = before.end(side) else return end.leg.samples.is_empty() and not end.leg.awaits_pong
+  end.leg == earlier.leg
+}
+
 // The side's seat was free, and now has what the side described. The other seat is as it was.
 spec fn Link.has_seated(self, before: Link, hello: Hello, now: MonotonicTime) -> Bool {
   match hello {

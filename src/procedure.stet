@@ -64,6 +64,21 @@ pub fn Conditions.time_for(self, step: Step) -> Duration {
     result >= @tool_delay + @tractor_delay + step.work
   }
 
+  claim if @has_real_delays() {
+    result.micros() == @micros_for(
+      step,
+      with_margin(@tool_delay),
+      with_margin(@tractor_delay),
+      with_margin(@expectations.pace.gap),
+    )
+  }
+
+  // The harms: a step that starts and is late, and one that's refused with a quarter to spare.
+  claim if @has_real_delays() {
+    bare = @micros_for(step, @tool_delay, @tractor_delay, @expectations.pace.gap)
+    bare <= result.micros() and 4 * result.micros() <= 5 * bare
+  }
+
   tool_trip = with_margin(@tool_delay)
   pace = @expectations.pace
   gaps = (step.reply_size - 1) / pace.frame
@@ -73,6 +88,28 @@ pub fn Conditions.time_for(self, step: Step) -> Duration {
     + step.work
     + with_margin(pace.gap) * gaps
     + tool_trip * pauses
+}
+
+// Durations stop growing at 36,000 years. No step reaches that with round trips of up to a day.
+spec fn Conditions.has_real_delays(self) -> Bool {
+  0s <= @tool_delay <= 24h and 0s <= @tractor_delay <= 24h
+}
+
+// A step takes a trip to the tractor, a trip to the tool for each block, and a gap between frames.
+spec fn Conditions.micros_for(
+  self,
+  step: Step,
+  tool_trip: Duration,
+  tractor_trip: Duration,
+  gap: Duration,
+) -> Int {
+  pace = @expectations.pace
+  frames = step.reply_size.ceil_div(pace.frame)
+  blocks = if pace.block is some(block) { frames.ceil_div(block) } else { 1 }
+  tractor_trip.micros()
+    + step.work.micros()
+    + tool_trip.micros() * blocks
+    + gap.micros() * (frames - 1)
 }
 
 pub spec fn Conditions.allow(self, steps: [Step]) -> Bool {

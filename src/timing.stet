@@ -1,7 +1,11 @@
 // How a measured round trip bears on a side's timer.
 
 // Adds a quarter, since the next round trip may be slower than any that was measured.
-pub fn with_margin(delay: Duration) -> Duration { delay + delay / 4 }
+pub fn with_margin(delay: Duration) -> Duration {
+  claim if 0s <= delay <= 24h { result.micros() == delay.micros() * 5 / 4 }
+
+  delay + delay / 4
+}
 
 // How long the relay lets a timer run before it sends a message to restart it. It leaves half of
 // the slack in reserve. On a leg that's too slow for the timer, it doesn't make things worse by a

@@ -29,6 +29,10 @@ pub fn Tool.new(description: Description, expectations: Expectations, now: Monot
 // ## Procedures
 
 pub fn Tool.conditions(self, tractor: End, now: MonotonicTime) -> Conditions {
+  claim result.tool == @end.description and result.tool_delay == @end.leg.delay(now)
+  claim result.tractor == tractor.description and result.tractor_delay == tractor.leg.delay(now)
+  claim result.expectations == @expectations
+
   Conditions {
     tool: @end.description,
     expectations: @expectations,
