@@ -103,6 +103,7 @@ fn Link.tell_both(edit self, notice: Notice) {
 // Seats a side that has dialed in, or returns why it can't.
 pub fn Link.join(edit self, hello: Hello, now: MonotonicTime) -> Goodbye? {
   claim if result is none { @has_seated(old self, hello, now) } else { identical(self, old self) }
+  claim result == (old self).reason_to_refuse(hello)
 
   match hello {
     :tool(description, expectations) => {

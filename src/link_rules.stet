@@ -43,6 +43,17 @@ spec fn Link.keeps_leg(self, before: Link, side: Side) -> Bool {
   end.leg == earlier.leg
 }
 
+// A side is only turned away if its seat is taken, or if the other side has different words.
+spec fn Link.reason_to_refuse(self, hello: Hello) -> Goodbye? {
+  (own, other, words) = match hello {
+    :tool(description, _) => (@tool?.end, @tractor, description.vocabulary)
+    :tractor(description) => (@tractor, @tool?.end, description.vocabulary)
+  }
+
+  if own is not none { return :taken }
+  if other is some(end) and end.description.vocabulary != words { :disagree } else { none }
+}
+
 // The side's seat was free, and now has what the side described. The other seat is as it was.
 spec fn Link.has_seated(self, before: Link, hello: Hello, now: MonotonicTime) -> Bool {
   match hello {

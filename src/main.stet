@@ -13,6 +13,9 @@ import server/listener
 import ./hub { Hub, Seat }
 import ./talk
 
+// Only a connection that has shown its token reaches a link.
+claim never uses Hub except [talk.handle_connection]
+
 data Options is cli.Cli {
   listen: net.Address,  // where tools and tractors dial in
 }

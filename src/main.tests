@@ -24,11 +24,33 @@ const tractor_hello = "tractor token-of-the-tractor-a idle=2000 silence=5000 {vo
 
 test "a token only opens its own side" {
   with_relay(() => {
+    expect first_reply("intruder", tool_hello.replace("-tool-", "-tractor-")) == "bye denied"
     expect first_reply("guess", tool_hello.replace("token-of", "guess-at")) == "bye denied"
     expect first_reply("impostor", tractor_hello.replace("-tractor-", "-tool-")) == "bye denied"
     expect first_reply("stranger", "hello") == "bye bad command"
     expect first_reply("tool", tool_hello) == "welcome"
     expect first_reply("tractor", tractor_hello) == "welcome"
+  })
+}
+
+test "nothing that's only like a token opens a seat" {
+  with_relay(() => {
+    guess = each("token-of-the-tool-", "token-of-the-tool-aa", "TOKEN-OF-THE-TOOL-A", "tool/a", "a")
+    expect first_reply("guess", tool_hello.replace("token-of-the-tool-a", guess)) == "bye denied"
+  })
+}
+
+test "a side that's turned away doesn't unseat the one that's there" {
+  with_relay(() => {
+    hello = each(tool_hello, tractor_hello)
+    expect first_reply("owner", hello) == "welcome"
+    (rival, goodbye) =
+      each((hello, "bye taken"), (hello.replace("token-of", "guess-at"), "bye denied"))
+    expect first_reply("rival", rival) == goodbye
+    close("rival")
+    wait(10ms)
+    expect first_reply("third", hello) == "bye taken"
+    expect first_reply("owner", "pong 1\ndance") == "bye bad command"
   })
 }
 
@@ -237,6 +259,39 @@ test "no timer runs out in a long exchange, up to the slowest legs that are acce
 test "two links at once each get their own tractor's reading" {
   with_relay(() => {
     _ = tasks.map(["a", "b"], link => read_slowly(link, (10ms, 600ms)))
+  })
+}
+
+// Returns all that strangers and link b's sides hear, while they try what they can.
+fn probe_from_outside() -> List<Text> {
+  _ = tasks.sleep(3s)
+  var heard = List<Text>()
+  for hello in [tool_hello, tractor_hello] {
+    heard.push(first_reply("guess {hello}", hello.replace("token-of", "guess-at")))
+  }
+
+  var tool = Device.dial(tool_hello.replace("-tool-a", "-tool-b").replace("7fss78", "7f"), 0s)
+  tool.say("start read\nrequest 1 1101\ncancel 1\nnext 1\nend")
+  heard.append(tool.listen_for(1s))
+  var tractor =
+    Device.dial(tractor_hello.replace("-tractor-a", "-tractor-b").replace("7fss78", "7f"), 0s)
+  tractor.say("reply 1 1 50")
+  heard + tractor.listen_for(400ms)
+}
+
+test "outsiders can't touch a link, or tell whether it's in use" {
+  is_in_use = each(false, true)
+  with_relay(() => {
+    (heard, _) =
+      tasks.all(probe_from_outside, () => if is_in_use { read_slowly("a", (10ms, 600ms)) })
+    expect heard == [
+      "bye denied",
+      "bye denied",
+      "welcome",
+      "not-started unlinked",
+      "refused 1 no-procedure",
+      "welcome",
+    ]
   })
 }
 

@@ -18,7 +18,35 @@ pub const options: listener.Options = listener.Options {
 // Frees the seat however the connection ends.
 unique type Occupant { seat: Seat } cleanup Hub.leave(seat)
 
+spec fn frees_its_seat() -> Bool {
+  after Hub.join(taken) returned none { Hub.leave(taken) called }
+    and Hub.leave.calls.size <= 1
+    and (Hub.leave never called or Hub.join returned none)
+}
+
 pub fn handle_connection(edit connection: Connection, tokens: config.Tokens) {
+  // It only takes the seat that's named by the token in its own first line.
+  claim before auth_throttle.verify_token_text(_, shown, known) {
+    identical(known, tokens) and last protocol.parse_hello returned greeting and greeting.0 == shown
+  }
+
+  claim before Hub.join(taken, described, _) {
+    last auth_throttle.verify_token_text returned :valid(name)
+      and Seat.parse(name) == taken
+      and last protocol.parse_hello returned greeting
+      and greeting.1 == described
+  }
+
+  // It only acts in the seat that it was given.
+  claim before Hub.receive(used, _, _) { Hub.join(used) returned none }
+  claim before Hub.take_notices(used, _) { Hub.join(used) returned none }
+  claim before Hub.next_message(used, _) { Hub.join(used) returned none }
+  claim before Hub.wake_time(used) { Hub.join(used) returned none }
+
+  // It frees that seat and no other, whether it hangs up or the connection fails.
+  claim if succeeds { frees_its_seat() }
+  claim if fails { frees_its_seat() }
+
   connection.mark_idle()
   (token, hello) = protocol.parse_hello(connection.read_line(max_line_size)) catch Malformed(e) {
     return hang_up(edit connection, :bad(e.part))
