@@ -49,8 +49,10 @@ spec fn Links.is_own(self, seat: Seat, link: Link, side: Side) -> Bool {
 
 pub fn Links.join(edit self, seat: Seat, hello: Hello, now: MonotonicTime) -> Goodbye? {
   claim @keeps_other_links(old self, seat)
-  claim before Link.join(link, described, _) {
-    described == hello and identical(link, old @by_name.get(seat.link) else Link.new())
+  claim before Link.join(link, described, at) {
+    described == hello
+      and at == now
+      and identical(link, old @by_name.get(seat.link) else Link.new())
   }
 
   claim if (hello is :tool(_, _)) == (seat.side is :tool) {
@@ -74,7 +76,10 @@ pub fn Links.leave(edit self, seat: Seat) {
 // The line is read here, so that it can only be a command of the seat's own side.
 pub fn Links.receive(edit self, seat: Seat, line: [u8], now: MonotonicTime) fails Malformed {
   claim @keeps_other_links(old self, seat)
-  claim before Link.receive(link, side, _, _) { (old self).is_own(seat, link, side) }
+  claim before Link.receive(link, side, _, at) { (old self).is_own(seat, link, side) and at == now }
+  claim if succeeds {
+    last Command.parse returned parsed and Link.receive(command: parsed) called
+  }
 
   command = Command.parse(seat.side, line)
   @link(seat).receive(seat.side, command, now)
@@ -83,7 +88,10 @@ pub fn Links.receive(edit self, seat: Seat, line: [u8], now: MonotonicTime) fail
 
 pub fn Links.take_notices(edit self, seat: Seat, now: MonotonicTime) -> List<Notice> {
   claim @keeps_other_links(old self, seat)
-  claim before Link.take_notices(link, side, _) { (old self).is_own(seat, link, side) }
+  claim before Link.take_notices(link, side, at) {
+    (old self).is_own(seat, link, side) and at == now
+  }
+
   claim last Link.take_notices returned taken and taken == result
 
   notices = @link(seat).take_notices(seat.side, now)
@@ -93,7 +101,10 @@ pub fn Links.take_notices(edit self, seat: Seat, now: MonotonicTime) -> List<Not
 
 pub fn Links.next_message(edit self, seat: Seat, now: MonotonicTime) -> Message? {
   claim @keeps_other_links(old self, seat)
-  claim before Link.next_message(link, side, _) { (old self).is_own(seat, link, side) }
+  claim before Link.next_message(link, side, at) {
+    (old self).is_own(seat, link, side) and at == now
+  }
+
   claim last Link.next_message returned taken and taken == result
 
   @link(seat).next_message(seat.side, now)

@@ -16,6 +16,18 @@ import ./talk
 // Only a connection that has shown its token reaches a link.
 claim never uses Hub except [talk.handle_connection]
 
+// Nothing is written to a side but what its link hands over, and a goodbye.
+claim never uses listener.Connection.send except [talk.send_what_is_due, talk.hang_up]
+
+claim never uses Net.write except [
+  listener.serve,
+  listener.Connection.send,
+  listener.Connection.flush,
+  listener.Connection.read_line,
+  listener.Connection.wait_for_more_input_or,
+  talk.send_goodbye,
+]
+
 data Options is cli.Cli {
   listen: net.Address,  // where tools and tractors dial in
 }

@@ -85,7 +85,14 @@ pub type Message =
   | wait(tag: Int, bytes: List<u8>)  // made up by the relay
   | here(bytes: Bytes)               // made up by the relay
 
+// An adapter takes these lines for the tractor's own words.
+spec fn reads_as_reply(line: [u8]) -> Bool {
+  line.starts_with("reply ") or line.starts_with("part ")
+}
+
 pub fn Message.line(self) -> Text {
+  claim reads_as_reply(result) == (self is :reply(_, _))
+
   match self {
     :request(number, bytes) => "request {number} {codec.hex(bytes)}\n"
     :reply(tag, :first(size, bytes)) => "reply {tag} {size} {codec.hex(bytes)}\n"
@@ -122,6 +129,8 @@ pub type Notice =
   | failed(tag: Int, reason: Failure)
 
 pub fn Notice.line(self) -> Text {
+  claim not reads_as_reply(result)
+
   match self {
     :welcome => "welcome\n"
     :ping(number) => "ping {number}\n"

@@ -17,3 +17,49 @@ test "either side may answer a ping, or say that it's here" {
   expect Command.parse(side, "pong 7") == :pong(7)
   expect Command.parse(side, "here") == :here
 }
+
+// The relay writes these as a side does, so its own reader can check them.
+test "a request or a reply is written with its own number and bytes" (
+  number: Size,
+  request: Bytes,
+  piece: Piece,
+) {
+  expect Command.parse(:tool, Message.request(number, request).line()) == :request(number, request)
+  expect Command.parse(:tractor, Message.reply(number, piece).line()) == :reply(number, piece)
+}
+
+test "the longest message fits on a line, with the largest numbers" {
+  piece = Piece.first(max_reply_size, List.filled(max_message_size, u8(0xff)))
+  line = Message.reply(Int.max_value(), piece).line()
+  expect line.size <= max_line_size
+  expect Command.parse(:tractor, line) == :reply(Int.max_value(), piece)
+}
+
+test "a piece that can't be read exactly is refused" {
+  (line, part) = each(
+    ("reply 1 0 62", "size"),
+    ("reply 1 1048577 62", "size"),
+    ("reply 1 2 62f", "bytes"),
+    ("reply 1 2 62fg", "bytes"),
+    ("reply 1 4097 {"00".repeat(4097)}", "bytes"),
+    ("reply 1 2 62 f1", "command"),
+    ("part 1", "command"),
+    ("part 18446744073709551617 62", "number"),
+    ("part -1 62", "number"),
+  )
+  expect Command.parse(:tractor, line) fails Malformed { part }
+}
+
+test "a line that isn't text, or names no side, is refused" {
+  expect Command.parse(:tool, concat(["here ", [0xff]])) fails Malformed { part: "command" }
+  expect parse_hello("dealer token") fails Malformed { part: "command" }
+}
+
+test Goodbye.line {
+  :later => "bye later\n"
+  :full  => "bye full\n"
+}
+
+test "a delay is never written as shorter than it is" {
+  expect Notice.linked(1001us, 600ms).line() == "linked 2 600\n"
+}

@@ -5,7 +5,7 @@ import server/config
 import server/listener { Connection }
 import ./fields { Malformed }
 import ./hub { Hub, Seat }
-import ./protocol { Goodbye, max_line_size }
+import ./protocol { Goodbye, Message, max_line_size }
 
 // A long reply goes out in writes of about this size, and the side's own lines are read in between.
 const batch_size = 4096
@@ -71,6 +71,18 @@ pub fn handle_connection(edit connection: Connection, tokens: config.Tokens) {
 // Serves a side until its connection ends. Only this task writes to it, and it takes each line from
 // the link just as it's sent, so nothing piles up or goes stale behind a side that reads slowly.
 fn converse(edit connection: Connection, seat: Seat, silence: Duration) {
+  // The link gets each line as it was read, with the time at which it was.
+  claim before Hub.receive(_, given, at) {
+    last Connection.read_line returned line and line == given and last Clock.monotonic returned at
+  }
+
+  // It never sleeps past the time that the link asked for.
+  claim before Connection.wait_for_more_input_or(_, _, timeout, _) {
+    last Hub.wake_time returned asked
+      and last Clock.monotonic returned now
+      and timeout <= asked - now
+  }
+
   connection.read_timeout = silence
   connection.write_timeout = silence
   var hang_up_time = Clock.monotonic() + silence
@@ -93,7 +105,30 @@ fn converse(edit connection: Connection, seat: Seat, silence: Duration) {
   }
 }
 
+spec fn message_lines(taken: [Message?]) -> [u8] {
+  taken.flat_map(each => if each is some(message) { message.line().bytes } else { [] })
+}
+
 fn send_what_is_due(edit connection: Connection, seat: Seat) {
+  // All that's taken from the link is sent, in order and with nothing added.
+  claim before Connection.send(_, bytes) {
+    last Hub.take_notices returned notices
+      and bytes
+        == notices.map(notice => notice.line()).join("")
+          + message_lines(Hub.next_message.calls.map(call => call.result else none))
+  }
+
+  claim if succeeds {
+    Connection.send.calls.size == 1 and Hub.take_notices.calls.size == 1
+  }
+
+  claim if succeeds {
+    after Connection.send returned _ { Connection.flush returned _ }
+  }
+
+  claim before Hub.take_notices(_, at) { last Clock.monotonic returned at }
+  claim before Hub.next_message(_, at) { last Clock.monotonic returned at }
+
   now = Clock.monotonic()
   var lines = Hub.take_notices(seat, now).map(notice => notice.line()).join("")
   while lines.size < batch_size and Hub.next_message(seat, now) is some(message) {
