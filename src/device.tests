@@ -11,6 +11,7 @@ pub type Device {
   pub delay: Duration,
   in_flight: Deque<(MonotonicTime, Text)> = Deque(),
   unread: List<u8> = [],
+  answers_pings: Bool = true,
   pub readonly measured_ms: Int = 0,  // both legs together, as the relay reported them
 }
 
@@ -20,8 +21,10 @@ pub fn Device.dial(hello: Str, delay: Duration) -> Device {
   device
 }
 
-pub fn Device.say(edit self, line: Str) {
-  @in_flight.push_back((Clock.monotonic() + @delay, "{line}\n"))
+pub fn Device.say(edit self, line: Str) { @send("{line}\n") }
+
+pub fn Device.send(edit self, text: Str) {
+  @in_flight.push_back((Clock.monotonic() + @delay, text))
 }
 
 // Returns the next line that isn't a ping, or none if there's none by `deadline`.
@@ -31,7 +34,7 @@ pub fn Device.hear_by(edit self, deadline: MonotonicTime) -> Heard? {
       line = @unread[..end].utf8_lossy()
       @unread.remove_range(0, end + 1)
       number = line.strip_prefix("ping ") else return Heard { line, at: Clock.monotonic() }
-      @say("pong {number}")
+      if @answers_pings { @say("pong {number}") }
     }
 
     while @in_flight.first() is some((arrival, line)) and arrival <= Clock.monotonic() {
@@ -51,6 +54,14 @@ pub fn Device.listen_for(edit self, time: Duration) -> List<Text> {
   deadline = Clock.monotonic() + time
   var lines = List<Text>()
   while @hear_by(deadline) is some(heard) { lines.push(heard.line) }
+  lines
+}
+
+// The same, but the pongs are dropped, since one can't be sent in the middle of another line.
+pub fn Device.listen_without_pongs(edit self, time: Duration) -> List<Text> {
+  @answers_pings = false
+  lines = @listen_for(time)
+  @answers_pings = true
   lines
 }
 

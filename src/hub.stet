@@ -68,6 +68,7 @@ pub fn Links.join(edit self, seat: Seat, hello: Hello, now: MonotonicTime) -> Go
 pub fn Links.leave(edit self, seat: Seat) {
   claim @keeps_other_links(old self, seat)
   claim before Link.leave(link, side) { (old self).is_own(seat, link, side) }
+  claim Link.leave called
 
   @link(seat).leave(seat.side)
   seat.changed().wake_all()

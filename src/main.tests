@@ -349,3 +349,84 @@ test "a tool that stops reading is dropped, so that its seat is free again" {
     )
   })
 }
+
+// Runs a tool beside a tractor with no delay on either leg. No ping is due for a while, and the
+// first "please wait" only after 5 s, so a connection that isn't woken by the other will be late.
+fn with_quiet_pair(tool: concurrent fn(edit Device), tractor: concurrent fn(edit Device)) {
+  with_relay(() => {
+    _ = tasks.all(
+      () => {
+        var device = Device.dial_and_link(tool_hello.replace("answer=50", "answer=10000"), 0s)
+        device.say("start read")
+        expect device.listen_for(100ms) == ["started"]
+        tool(edit device)
+      },
+      () => {
+        var device = Device.dial_and_link(tractor_hello, 0s)
+        expect device.listen_for(50ms) == ["here 3e80"]
+        tractor(edit device)
+      },
+    )
+  })
+}
+
+test "a request, its reply and a hang-up are each passed on at once" {
+  with_quiet_pair(
+    tool => {
+      tool.say("request 1 1101")
+      expect tool.listen_for(10ms) == ["reply 1 2 5101"]
+      expect tool.listen_for(80ms).is_empty()
+      expect tool.listen_for(20ms) == ["unlinked"]
+    },
+    tractor => {
+      expect tractor.hear() == "request 1 1101"
+      tractor.say("reply 1 2 5101")
+      _ = tractor.listen_for(100ms)
+    },
+  )
+}
+
+test "a tool that has fallen silent is told so as soon as the tractor is" {
+  with_quiet_pair(
+    tool => {
+      tool.say("here")
+      expect tool.listen_for(4s).is_empty()
+      expect tool.listen_for(10ms) == ["silent tool"]
+      expect tool.listen_for(1s) == ["unlinked"]
+    },
+    tractor => { expect tractor.listen_for(4200ms).last() == "silent tool" },
+  )
+}
+
+test "timers are kept while a line is only partly there, and it counts once it's whole" {
+  with_pair(
+    tool => {
+      tool.say("start read")
+      expect tool.hear() == "started"
+      expect tool.ask_strictly("22f190") == "62f190"
+    },
+    tractor => {
+      while tractor.hear() != "request 1 22f190" {}
+      tractor.send("reply 1 3 62")
+      expect tractor.listen_without_pongs(2s) == ["here 3e80", "here 3e80"]
+      tractor.say("f190")
+      _ = tractor.listen_for(1s)
+    },
+  )
+}
+
+test "a tool can cancel a reply that's going out at full speed" {
+  with_quiet_pair(
+    tool => {
+      tool.say("request 1 23")
+      expect tool.hear().starts_with("reply 1 1048576 ")
+      tool.say("cancel 1")
+      lines = tool.listen_for(200ms)
+      expect lines.last() == "failed 1 canceled" and lines.size < 255
+    },
+    tractor => {
+      tractor.answer_at_length()
+      _ = tractor.listen_for(1s)
+    },
+  )
+}
