@@ -1,3 +1,5 @@
+import codec
+
 const tractor_fields = "wait=7fss78 tool-here=3e80 tractor-here=7E00 silence=4000"
 
 fn parse(side: Side, text: Str) -> Hello { Hello.parse(side, text.words().list()) }
@@ -30,4 +32,79 @@ test "a description that's wrong is refused, with the part that's at fault" {
     ("3e80", "3e8", "tool-here"),
   )
   expect parse(:tractor, tractor_fields.replace(from, to)) fails Malformed { part }
+}
+
+test "a tool's fields are taken up to their limits, and no further" {
+  (key, least, most) = each(
+    ("answer", 20, 600_000),
+    ("patience", 20, 600_000),
+    ("idle", 20, 600_000),
+    ("silence", 1000, 600_000),
+    ("gap", 0, 600_000),
+    ("frame", 1, 4096),
+    ("block", 1, 65_535),
+  )
+  words = "answer=50 patience=2000 {tractor_fields}".words().list()
+  others = words.filter(word => not word.starts_with("{key}=")).join(" ")
+  expect parse(:tool, "{others} {key}={each(least, most)}") succeeds
+  expect parse(:tool, "{others} {key}={each(least - 1, most + 1)}") fails Malformed { part: key }
+}
+
+test "a \"please wait\" may have 64 bytes, and only `ss` stands for the service" {
+  hello = parse(:tractor, tractor_fields.replace("7fss78", "55ss".repeat(32)))
+  expect codec.hex(hello.description().vocabulary.wait_for([0x22])) == "5522".repeat(32)
+  expect parse(:tractor, tractor_fields.replace("7fss78", "55".repeat(65))) fails Malformed {
+    part: "wait",
+  }
+}
+
+type TimerMs = Int where 20 <= it <= 600_000
+type SilenceMs = Int where 1000 <= it <= 600_000
+type GapMs = Int where 0 <= it <= 600_000
+type Pattern = List<PatternByte> where 1 <= it.size <= 64
+
+// What a tool's adapter might put in its first line.
+data Given {
+  wait: Pattern,
+  tool_here: Bytes,
+  tractor_here: Bytes,
+  silence: SilenceMs,
+  idle: TimerMs?,
+  answer: TimerMs,
+  patience: TimerMs,
+  frame: FrameSize?,
+  gap: GapMs?,
+  block: BlockSize?,
+}
+
+fn Given.words(self) -> List<Text> {
+  wait = @wait.map(byte => if byte is :fixed(value) { codec.hex([value]) } else { "ss" }).join("")
+  var words: List<Text> = [
+    "wait={wait}",
+    "tool-here={codec.hex(@tool_here)}",
+    "tractor-here={codec.hex(@tractor_here)}",
+    "silence={@silence}",
+    "answer={@answer}",
+    "patience={@patience}",
+  ]
+  if @idle is some(idle) { words.push("idle={idle}") }
+  if @frame is some(frame) { words.push("frame={frame}") }
+  if @gap is some(gap) { words.push("gap={gap}") }
+  if @block is some(block) { words.push("block={block}") }
+  words
+}
+
+test "each field is read as it was given, in any order" (given: Given, is_reversed: Bool) {
+  words = if is_reversed { given.words().reversed() } else { given.words() }
+  :tool(description, expectations) = parse(:tool, words.join(" ")) else panic("not a tool")
+  expect description.vocabulary == Vocabulary {
+    please_wait: given.wait,
+    tool_here: given.tool_here,
+    tractor_here: given.tractor_here,
+  }
+
+  expect description.silence.ms() == given.silence and description.idle?.ms() == given.idle
+  expect expectations.answer.ms() == given.answer and expectations.patience.ms() == given.patience
+  expect expectations.pace.frame == (given.frame else 4096)
+  expect expectations.pace.gap.ms() == (given.gap else 0) and expectations.pace.block == given.block
 }

@@ -46,3 +46,9 @@ test "a step whose deadline can't be read is never taken for one without any" {
     each("deadline=5", ",deadline=5", "a,dedline=5", "a,deadline=0", "a,deadline=", "a,", "a\x1b")
   expect Step.parse(word) fails Malformed { .. }
 }
+
+test "a step's name has up to 32 letters, digits, hyphens and underscores" {
+  name = "Az09-_" + "a".repeat(26)
+  expect Step.parse(name) == Step { name, deadline: none, work: 0s, reply_size: 1 }
+  expect Step.parse(each(name + "a", "a.b", "é")) fails Malformed { part: "step" }
+}

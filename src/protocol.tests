@@ -63,3 +63,33 @@ test Goodbye.line {
 test "a delay is never written as shorter than it is" {
   expect Notice.linked(1001us, 600ms).line() == "linked 2 600\n"
 }
+
+test "a message that's made up is written whole" (tag: Size, bytes: Bytes) {
+  hex = bytes.map(byte => Int(byte).hex(2)).join("")
+  expect Message.wait(tag, bytes).line() == "wait {tag} {hex}\n"
+  expect Message.here(bytes).line() == "here {hex}\n"
+}
+
+type DeadlineMs = Int where 1 <= it <= 600_000
+type WorkMs = Int where 0 <= it <= 600_000
+
+data GivenStep { deadline: DeadlineMs?, work: WorkMs?, bytes: ReplySize? }
+
+fn GivenStep.word(self, name: Str) -> Text {
+  var word: Text = name
+  if @work is some(work) { word.add(",work={work}") }
+  if @bytes is some(bytes) { word.add(",bytes={bytes}") }
+  if @deadline is some(deadline) { word.add(",deadline={deadline}") }
+  word
+}
+
+test "no step of a procedure is lost or misread" (first: GivenStep, rest: List<GivenStep>) {
+  given = [first] + rest
+  words = List.filled_by(given.size, i => given[i].word("step-{i}"))
+  :start(steps) = Command.parse(:tool, "start {words.join(" ")}") else panic("not a start")
+  expect steps.size == given.size
+  for i, step in steps {
+    expect step.name == "step-{i}" and step.deadline?.ms() == given[i].deadline
+    expect step.work.ms() == (given[i].work else 0) and step.reply_size == (given[i].bytes else 1)
+  }
+}
