@@ -23,15 +23,40 @@ const silence = 4s
 type Run {
   bench: Bench,
   spoke_at: Map<Side, MonotonicTime>,
+  idle_ends: Map<Side, MonotonicTime>,  // when each side would drop its session
   may_ask: Bool = true,
   ask_count: Int = 0,
   forwarded: List<(Text, Text)> = [],  // each request's number and count
   open: OpenRequest? = none,
 }
 
-type OpenRequest { tag: Int, count: Text, progress_at: MonotonicTime, reading: Text = "" }
+type OpenRequest {
+  tag: Int,
+  count: Text,
+  progress_at: MonotonicTime,
+  wait_ends: MonotonicTime,  // when the tool would give up, if the reply hasn't begun
+  reading: Text = "",
+  frame_at: MonotonicTime = MonotonicTime.distant_past(),
+  frames_left: Int = 2,  // in this block
+}
+
+fn idle_limit(side: Side) -> Duration {
+  if side is :tool { 1s } else { 2s }
+}
+
+fn Run.silent_from(self, side: Side) -> MonotonicTime {
+  (@spoke_at.get(side) else panic("both have spoken")) + silence
+}
+
+fn Run.idle_end(self, side: Side) -> MonotonicTime {
+  @idle_ends.get(side) else panic("both have a timer")
+}
+
+// A session that was let go is owed a message as soon as the other side is back.
+fn Run.owe_message(edit self, side: Side) { @idle_ends[side] = max(@idle_end(side), @bench.now) }
 
 fn Run.say(edit self, side: Side, line: Str) {
+  if @bench.now >= @silent_from(side) { @owe_message(side.other()) }
   @spoke_at[side] = @bench.now
   @bench.say(side, line)
 }
@@ -47,11 +72,20 @@ fn Run.apply(edit self, event: Event) {
     :ask(tag) => {
       @ask_count += 1
       count = @ask_count.hex(4)
-      if @may_ask and @open is none { @open = OpenRequest { tag, count, progress_at: @bench.now } }
+      if @may_ask and @open is none {
+        @open = OpenRequest { tag, count, progress_at: @bench.now, wait_ends: @bench.now + 50ms }
+      }
+
       @say(:tool, "request {tag} 22{count}")
     }
     :cancel(tag) => @say(:tool, "cancel {tag}")
-    :next(tag) => @say(:tool, "next {tag}")
+    :next(tag) => {
+      if edit @open is some(open) and open.tag == tag and open.frames_left == 0 {
+        open.frames_left = 2
+      }
+
+      @say(:tool, "next {tag}")
+    }
     :answer(back, false) => @answer(back, (number, count) => "reply {number} 9 62{count.repeat(4)}")
     :answer(back, true) => @answer(back, (number, count) => "reply {number} 9 62{count}")
     :finish_answer(back) => @answer(back, (number, count) => "part {number} {count.repeat(3)}")
@@ -64,6 +98,7 @@ fn Run.apply(edit self, event: Event) {
       @spoke_at[side] = @bench.now
       @bench.join(side, if side is :tool { tool_fields } else { tractor_fields })
       @bench.wait(1s)
+      for each_side in Side.all { @owe_message(each_side) }
     }
     :start(fits) => {
       @may_ask = fits
@@ -75,11 +110,24 @@ fn Run.apply(edit self, event: Event) {
   }
 }
 
+// No timer has run out by `at`, unless the other side had fallen silent.
+fn Run.check_timers(self, side: Side, at: MonotonicTime) {
+  expect min(at, @silent_from(side.other())) <= @idle_end(side)
+  if side is :tool and @open is some(open) and open.reading.is_empty() {
+    expect at <= open.wait_ends
+  }
+}
+
 fn Run.check(edit self, side: Side, at: MonotonicTime, line: Str) {
+  @check_timers(side, at)
+  if line.cut(' ').0 is "here" | "request" | "wait" | "reply" | "part" {
+    @idle_ends[side] = max(@idle_end(side), at + idle_limit(side))
+  }
+
   match line.words().list() {
     ["here", hex] => {
       expect hex == if side is :tool { "7e00" } else { "3e80" }
-      expect at < (@spoke_at.get(side.other()) else panic("both have spoken")) + silence
+      expect at < @silent_from(side.other())
     }
     ["request", number, hex] => {
       expect hex == "22{@open?.count else "none"}"
@@ -87,16 +135,25 @@ fn Run.check(edit self, side: Side, at: MonotonicTime, line: Str) {
       @forwarded.push((number, hex[2..]))
     }
     ["wait", tag, hex] => {
-      open = @open else panic("nothing to wait for")
+      edit open = @open else panic("nothing to wait for")
+      open.wait_ends = at + 2s
       expect tag == "{open.tag}" and hex == "7f2278" and at < open.progress_at + silence
     }
     ["reply", tag, "9", hex] | ["part", tag, hex] => {
       edit open = @open else panic("nothing was asked")
+      expect hex.size <= 8 and at >= open.frame_at + 20ms and open.frames_left > 0
+      open.frame_at = at
+      open.frames_left -= 1
       open.reading.add(hex)
       expect tag == "{open.tag}" and "62{open.count.repeat(4)}".starts_with(open.reading)
       if open.reading.size == 18 { @open = none }
     }
-    ["failed", tag, _] => expect tag == "{@open.take()?.tag else -1}"
+    ["failed", tag, reason] => {
+      open = @open.take() else panic("nothing could fail")
+      expect tag == "{open.tag}"
+      if reason == "silent" { expect at == open.progress_at + silence }
+    }
+    ["silent", name] => expect at >= @silent_from(Side.from_name(name) else panic("no such side"))
     else => expect line.cut(' ').0 is not "reply"
   }
 }
@@ -104,11 +161,14 @@ fn Run.check(edit self, side: Side, at: MonotonicTime, line: Str) {
 const tool_fields = "idle=1000 frame=4 gap=20 block=2"
 const tractor_fields = "idle=2000"
 
-test "nothing is invented, misdelivered or covered for too long" (events: List<Event>) {
+test "nothing is invented, misdelivered, late, too fast or covered for too long" (
+  events: List<Event>,
+) {
   bench = Bench.started(tool_fields, tractor_fields)
   var run = Run {
     bench,
     spoke_at: Map.of_pairs([(Side.tool, bench.now), (Side.tractor, bench.now - 1s)]),
+    idle_ends: Map.of(Side.all, side => (side, bench.now + idle_limit(side))),
   }
 
   // At the end, the open request has to come to an end too, one way or the other.
@@ -116,6 +176,7 @@ test "nothing is invented, misdelivered or covered for too long" (events: List<E
   for event in events + ending {
     run.apply(event)
     for (side, at, line) in replace(edit run.bench.heard, []) { run.check(side, at, line) }
+    for side in Side.all { run.check_timers(side, run.bench.now) }
   }
 
   expect run.open is none
