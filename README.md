@@ -80,19 +80,29 @@ A leg's delay is the slowest of its last 16 pings, which go twice a second, or t
 
 ## What's proved
 
-These hold for the rules of a link, in src/link.stet, for any order of commands and any times.
+The numbers are those of the rules in NOTES.md. These hold for any order of commands and any times.
 
-- A reply's frames are the bytes that were sent in answer to that request's number, in order, and begin only once all of the announced size has arrived. A link never uses a number twice.
-- The relay only makes up the "please wait" and "still here" that both sides described.
-- It sends no "still here" once the side that it speaks for has sent only pongs, or nothing, for either side's `silence`. It sends no "please wait" once that long has passed with nothing from the tractor about that request.
-- A procedure starts exactly when the sides are linked, every timer outlasts its leg, and each step's estimate is within its deadline. The estimate is never less than the step's work plus any of the kept round trips on each leg. The rest of its formula is only tested. A request is only taken within a procedure, and is forwarded at most once.
-- Frames are never released larger or closer together than the tool asked, or beyond a block without `next`.
-- While the relay is covering for a side, it asks to be woken early enough for the next message to cross the measured leg in time, if that leg is fast enough for the timer, and never holds that message back until it's too late.
+1. **Replies.** A reply's frames are the bytes that the tractor's side sent in answer to that request's number, in order, and begin only once all of the announced size has arrived. A link never uses a number twice. Each request, other than the tool's "still here", is refused or opened, and is forwarded at most once. While the tool stays, an open one only ends with the last frame of its reply or with `failed`. The relay asks to be woken for each of those, except while it waits for `next`.
+2. **Made-up messages.** The relay only makes up the "please wait" and "still here" that both sides described, and never writes one as a `reply` or a `part`.
+3. **Silence.** It sends no "still here" once the side that it speaks for has sent only pongs, or nothing, for the shorter `silence`. It sends no "please wait" once that long has passed since the request, and since the tractor last said anything about it. It doesn't give up any sooner, and it asks to be woken then to say `silent` to both sides, or `failed` to the tool.
+4. **Procedures.** A procedure starts exactly when the sides are linked, every timer outlasts its leg, and each step's estimate is within its deadline. A leg's delay is what the protocol says above. So is the estimate, for round trips of up to a day, and it's between the step's time over those delays and a quarter more. A request is only taken within a procedure. At each new measurement, the tool is told if the running procedure has stopped fitting or fits again, and each procedure starts with no warning.
+5. **Timers.** Each timer is counted from the request or message that really restarted it. While the relay is covering for a side, it asks to be woken early enough for the next message to cross the measured leg in time, if that leg is fast enough for the timer, and never holds that message back until it's too late.
+6. **Pace.** A reply's frames are never released larger or closer together than the tool asked, or beyond a block without the tool's own `next`.
+7. **Tokens.** A connection only reaches a link once the library has accepted its token, and then only acts in the seat that the token names, if that was free. What it does changes no other link, and what it's handed comes from its own. It frees that seat, and no other, when it ends.
 
-No index, sum or range check in the relay's own code can fail, short of a 64-bit count running out.
+A connection writes what its link hands over, in order, and otherwise only a goodbye. It never asks to sleep past the time that the link asked for. No index, sum or range check in the relay's own code can fail, short of a 64-bit count running out.
 
-The rest is only tested: tokens and seats, reading and writing lines, measuring a leg, that cover lasts until the limit, that each request ends in a reply or a failure, the notices, and that a connection really wakes on time. The tests include generated orders of events, devices with strict timers on a simulated network, and the largest messages on 100 real links. Nothing can promise that the network stays as it was measured.
+### Where the proofs stop
+
+These are only tested:
+
+- **Reading and writing lines.** It's proved that a side can only give its own commands, but not that the numbers, bytes, fields and steps are read as they were written, or written as they were meant.
+- **Tokens.** The library compares them. That the right one is accepted is tested, and so is what a stranger's goodbye says.
+- **Waking.** That one side's line wakes the other's connection, that a connection really wakes on time and hands on every line, and that a side which sends or reads nothing is hung up on. So it's only tested that no timer runs out from end to end.
+- **Some notices.** `welcome`, `linked`, `not-started unlinked`, the names and numbers in `too-slow`, and that no notice comes without cause.
+
+The tests include generated orders of events, devices with strict timers on a simulated network, outsiders beside a link that's in use, and the largest messages on 100 real links. Two things are checked at run time: that a token's name is a seat, and that a seated connection's link exists. Nothing can promise that the network stays as it was measured, or that it keeps the gaps between frames.
 
 ## The code
 
-src/talk.stet runs each connection and src/hub.stet holds the links. link.stet has the rules between two sides, built on tool.stet and end.stet. A request is in pending.stet until its reply is whole, and then in playback.stet. leg.stet, timing.stet and procedure.stet measure and judge delay. protocol.stet, description.stet and fields.stet have the lines.
+src/talk.stet runs each connection and src/hub.stet holds the links. link.stet has the rules between two sides, built on tool.stet and end.stet, and its claims' terms are in link_rules.stet and request_rules.stet. A request is in pending.stet until its reply is whole, and then in playback.stet. leg.stet, timing.stet and procedure.stet measure and judge delay. protocol.stet, description.stet and fields.stet have the lines.

@@ -78,6 +78,8 @@ pub fn Links.leave(edit self, seat: Seat) {
 pub fn Links.receive(edit self, seat: Seat, line: [u8], now: MonotonicTime) fails Malformed {
   claim @keeps_other_links(old self, seat)
   claim before Link.receive(link, side, _, at) { (old self).is_own(seat, link, side) and at == now }
+  claim before Command.parse(_, given) { given == line }
+  claim Link.receive.calls.size <= 1
   claim if succeeds {
     last Command.parse returned parsed and Link.receive(command: parsed) called
   }
@@ -93,7 +95,9 @@ pub fn Links.take_notices(edit self, seat: Seat, now: MonotonicTime) -> List<Not
     (old self).is_own(seat, link, side) and at == now
   }
 
-  claim last Link.take_notices returned taken and taken == result
+  claim Link.take_notices.calls.size == 1
+    and last Link.take_notices returned taken
+    and taken == result
 
   notices = @link(seat).take_notices(seat.side, now)
   seat.changed().wake_all()
@@ -106,7 +110,9 @@ pub fn Links.next_message(edit self, seat: Seat, now: MonotonicTime) -> Message?
     (old self).is_own(seat, link, side) and at == now
   }
 
-  claim last Link.next_message returned taken and taken == result
+  claim Link.next_message.calls.size == 1
+    and last Link.next_message returned taken
+    and taken == result
 
   @link(seat).next_message(seat.side, now)
 }

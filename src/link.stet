@@ -84,6 +84,15 @@ pub type Link {
     every side: Side { @keeps_leg(old self, side) }
   }
 
+  // Nobody loses a seat but by leaving, and a procedure is never cut off.
+  claim every pub method except [leave] {
+    every side: Side {
+      if (old self).end(side) is not none { @end(side) is not none }
+    }
+  }
+
+  claim every pub method except [receive, leave] { @tool?.procedure == old @tool?.procedure }
+
 pub fn Link.new() -> Link { Link {} }
 
 fn Link.end(self, side: Side) -> edit End? {
@@ -180,6 +189,7 @@ pub fn Link.receive(edit self, side: Side, command: Command, now: MonotonicTime)
     }
   }
 
+  // Only the pong that a leg is waiting for measures it.
   claim every each_side: Side {
     if each_side == side and (old self).is_measured_by(side, command) {
       @end(side) is some(end)
@@ -201,6 +211,7 @@ pub fn Link.receive(edit self, side: Side, command: Command, now: MonotonicTime)
   }
 
   // A running procedure is judged again at each new measurement, and only `end` or `start` ends it.
+  claim if command is :end { @tool?.procedure is none }
   claim if command is not :start(_) | :end { @tool?.procedure == old @tool?.procedure }
   claim if (old self).is_measured_by(side, command) and @tool?.procedure is some(steps) {
     @tool?.is_slow == not @allows(steps, now)

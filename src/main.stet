@@ -16,6 +16,10 @@ import ./talk
 // Only a connection that has shown its token reaches a link.
 claim never uses Hub except [talk.handle_connection]
 
+// What's taken from a link is gone from it, so only the function that sends it may take it.
+claim never uses Hub.take_notices except [talk.send_what_is_due]
+claim never uses Hub.next_message except [talk.send_what_is_due]
+
 // Nothing is written to a side but what its link hands over, and a goodbye.
 claim never uses listener.Connection.send except [talk.send_what_is_due, talk.hang_up]
 
