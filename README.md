@@ -85,10 +85,10 @@ The numbers are those of the rules in NOTES.md. These hold for any order of comm
 1. **Replies.** A reply's frames are the bytes that the tractor's side sent in answer to that request's number, in order, and begin only once all of the announced size has arrived. A link never uses a number twice. Each request, other than the tool's "still here", is refused or opened, and is forwarded at most once. While the tool stays, an open one only ends with the last frame of its reply or with `failed`. The relay asks to be woken for each of those, except while it waits for `next`.
 2. **Made-up messages.** The relay only makes up the "please wait" and "still here" that both sides described, and never writes one as a `reply` or a `part`.
 3. **Silence.** It sends no "still here" once the side that it speaks for has sent only pongs, or nothing, for the shorter `silence`. It sends no "please wait" once that long has passed since the request, and since the tractor last said anything about it. It doesn't give up any sooner, and it asks to be woken then to say `silent` to both sides, or `failed` to the tool.
-4. **Procedures.** A procedure starts exactly when the sides are linked, every timer outlasts its leg, and each step's estimate is within its deadline. A leg's delay is what the protocol says above. So is the estimate, for round trips of up to a day, and it's between the step's time over those delays and a quarter more. A request is only taken within a procedure. At each new measurement, the tool is told if the running procedure has stopped fitting or fits again, and each procedure starts with no warning.
+4. **Procedures.** A procedure starts exactly when the sides are linked, every timer outlasts its leg, and each step's estimate is within its deadline. A leg's delay is what the protocol says above. So is the estimate, for round trips of up to a day, and it's between the step's time over those delays and a quarter more. A request is only taken within a procedure. At each new measurement, the tool is told if the running procedure has stopped fitting or fits again, and a warning never carries over to the next procedure.
 5. **Timers.** Each timer is counted from the request or message that really restarted it. While the relay is covering for a side, it asks to be woken early enough for the next message to cross the measured leg in time, if that leg is fast enough for the timer, and never holds that message back until it's too late.
 6. **Pace.** A reply's frames are never released larger or closer together than the tool asked, or beyond a block without the tool's own `next`.
-7. **Tokens.** A connection only reaches a link once the library has accepted its token, and then only acts in the seat that the token names, if that was free. What it does changes no other link, and what it's handed comes from its own. It frees that seat, and no other, when it ends.
+7. **Tokens.** A connection only reaches a link once the library has accepted its token, and then only acts in the seat that the token names, if that was free. What it does changes no other link, and what it's handed comes from its own. It frees that seat, and no other, when it hangs up or its connection fails.
 
 A connection writes what its link hands over, in order, and otherwise only a goodbye. It never asks to sleep past the time that the link asked for. No index, sum or range check in the relay's own code can fail, short of a 64-bit count running out.
 
@@ -98,7 +98,7 @@ These are only tested:
 
 - **Reading and writing lines.** It's proved that a side can only give its own commands, but not that the numbers, bytes, fields and steps are read as they were written, or written as they were meant.
 - **Tokens.** The library compares them. That the right one is accepted is tested, and so is what a stranger's goodbye says.
-- **Waking.** That one side's line wakes the other's connection, that a connection really wakes on time and hands on every line, and that a side which sends or reads nothing is hung up on. So it's only tested that no timer runs out from end to end.
+- **Waking.** That one side's line wakes the other's connection, that a connection really wakes on time, doesn't spin and hands on every line, and that a side which sends or reads nothing is hung up on. So it's only tested that no timer runs out from end to end.
 - **Some notices.** `welcome`, `linked`, `not-started unlinked`, the names and numbers in `too-slow`, and that no notice comes without cause.
 
 The tests include generated orders of events, devices with strict timers on a simulated network, outsiders beside a link that's in use, and the largest messages on 100 real links. Two things are checked at run time: that a token's name is a seat, and that a seated connection's link exists. Nothing can promise that the network stays as it was measured, or that it keeps the gaps between frames.

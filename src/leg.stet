@@ -60,7 +60,11 @@ pub fn Leg.pong(edit self, number: Int, now: MonotonicTime) -> Bool {
   true
 }
 
-pub fn Leg.is_measured(self) -> Bool { @samples.size >= min_samples }
+pub fn Leg.is_measured(self) -> Bool {
+  claim result == (@samples.size >= 3)
+
+  @samples.size >= min_samples
+}
 
 // The slowest recent round trip. A timer is missed by the slowest message, not the average one.
 pub fn Leg.slowest(self) -> Duration {

@@ -12,6 +12,9 @@ pub const max_line_size = 2 * max_message_size + 64
 pub type Piece = first(size: ReplySize, bytes: Bytes) | next(bytes: Bytes)
 
 pub fn Piece.bytes(self) -> [u8] {
+  // The claims about replies rely on this.
+  claim if self is :first(_, given) | :next(given) { result == given }
+
   match self {
     :first(_, bytes) | :next(bytes) => bytes
   }
