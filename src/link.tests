@@ -272,13 +272,45 @@ test "cover lasts for the shorter silence limit, whichever side named it" {
   expect bench.lines(:tractor) == ["silent tool"]
 }
 
-test "a request to a tractor that was called silent still gets one limit's cover" {
+test "a tractor that was called silent is still asked, but isn't covered for until it speaks" {
   var bench = Bench.started(tool: "idle=3000")
   bench.wait(5s)
   expect bench.lines(:tool).last() == "silent tractor"
   bench.say(:tool, "request 7 22f190")
+  expect bench.lines(:tractor) == ["silent tractor", "request 1 22f190"]
+  bench.wait(1s)
+  (line, heard) = each(
+    ("reply 1 1 62", "6s reply 7 1 62"),
+    ("reply 1 3 7f2278", "6s wait 7 7f2278"),
+    ("here", "6s wait 7 7f2278"),
+  )
+  bench.say(:tractor, line)
+  expect bench.timed_lines(:tool) == [heard]
+}
+
+test "asking again doesn't renew the cover for a tractor that has said nothing" {
+  var bench = Bench.started()
+  bench.wait(1m)  // It isn't silent for being quiet while nobody needs to hear from it.
+  bench.forget()
+  for tag in 1..=2 {
+    bench.say(:tool, "request {tag} 22f190")
+    bench.wait(2500ms)
+    bench.say(:tool, "cancel {tag}")
+  }
+
+  bench.say(:tool, "request 3 22f190")
   bench.wait(1m)
-  expect bench.lines(:tool) == List.filled(4, Text("wait 7 7f2278")) + ["failed 7 silent"]
+  expect bench.timed_lines(:tool) == [
+    "25ms wait 1 7f2278",
+    "1.025s wait 1 7f2278",
+    "2.025s wait 1 7f2278",
+    "2.5s failed 1 canceled",
+    "2.525s wait 2 7f2278",
+    "3.525s wait 2 7f2278",
+    "4s silent tractor",
+    "5s failed 2 canceled",
+    "9s failed 3 silent",
+  ]
 }
 
 test "a tool that fell silent before the tractor dialed in is never covered for" {
