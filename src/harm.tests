@@ -22,8 +22,10 @@ const silence = 4s
 // A request is 22 and a count, and the tractor's reading for it is 62 and that count four times.
 type Run {
   bench: Bench,
+  has_tool_idle: Bool,
   spoke_at: Map<Side, MonotonicTime>,
-  idle_ends: Map<Side, MonotonicTime>,  // when each side would drop its session
+  owes_since: MonotonicTime? = none,  // The tractor has left a request unanswered since then.
+  idle_ends: Map<Side, MonotonicTime> = Map(),  // when each side would drop its session
   may_ask: Bool = true,
   ask_count: Int = 0,
   forwarded: List<(Text, Text)> = [],  // each request's number and count
@@ -40,11 +42,16 @@ type OpenRequest {
   frames_left: Int = 2,  // in this block
 }
 
-fn idle_limit(side: Side) -> Duration {
-  if side is :tool { 1s } else { 2s }
+fn Run.idle_limit(self, side: Side) -> Duration {
+  if side is :tractor { 2s } else if @has_tool_idle { 1s } else { forever }
 }
 
+// If the tool has no session to keep alive, the tractor may be quiet until it's asked something.
 fn Run.silent_from(self, side: Side) -> MonotonicTime {
+  if side is :tractor and not @has_tool_idle {
+    return (@owes_since else return MonotonicTime.distant_future()) + silence
+  }
+
   (@spoke_at.get(side) else panic("both have spoken")) + silence
 }
 
@@ -52,13 +59,26 @@ fn Run.idle_end(self, side: Side) -> MonotonicTime {
   @idle_ends.get(side) else panic("both have a timer")
 }
 
-// A session that was let go is owed a message as soon as the other side is back.
-fn Run.owe_message(edit self, side: Side) { @idle_ends[side] = max(@idle_end(side), @bench.now) }
+// A timer that was let go is owed a message as soon as the other side is back.
+fn Run.owe_message(edit self, side: Side) {
+  @idle_ends[side] = max(@idle_end(side), @bench.now)
+  if side is :tool and edit @open is some(open) { open.wait_ends = max(open.wait_ends, @bench.now) }
+}
 
 fn Run.say(edit self, side: Side, line: Str) {
   if @bench.now >= @silent_from(side) { @owe_message(side.other()) }
   @spoke_at[side] = @bench.now
   @bench.say(side, line)
+  if side is :tractor {
+    @owes_since = if @is_reply_missing() { @bench.now } else { none }
+  }
+}
+
+// The tractor has yet to finish its reply to the open request, going by all that the tool was sent.
+fn Run.is_reply_missing(self) -> Bool {
+  @open is some(open)
+    and open.reading.is_empty()
+    and not @bench.heard.any(each => each.2.cut(' ').0 is "reply" | "failed")
 }
 
 fn Run.answer(edit self, requests_back: Int, line: fn(Str, Str) -> Text) {
@@ -93,10 +113,10 @@ fn Run.apply(edit self, event: Event) {
     :here(side) => @say(side, "here")
     :redial(side) => {
       @bench.leave(side)
-      if side is :tool { @open = none }
+      if side is :tool { @open = none } else { @owes_since = none }
       @may_ask = false
       @spoke_at[side] = @bench.now
-      @bench.join(side, if side is :tool { tool_fields } else { tractor_fields })
+      @bench.join(side, if side is :tool { tool_fields(@has_tool_idle) } else { tractor_fields })
       @bench.wait(1s)
       for each_side in Side.all { @owe_message(each_side) }
     }
@@ -114,14 +134,14 @@ fn Run.apply(edit self, event: Event) {
 fn Run.check_timers(self, side: Side, at: MonotonicTime) {
   expect min(at, @silent_from(side.other())) <= @idle_end(side)
   if side is :tool and @open is some(open) and open.reading.is_empty() {
-    expect at <= open.wait_ends
+    expect min(at, @silent_from(:tractor)) <= open.wait_ends
   }
 }
 
 fn Run.check(edit self, side: Side, at: MonotonicTime, line: Str) {
   @check_timers(side, at)
   if line.cut(' ').0 is "here" | "request" | "wait" | "reply" | "part" {
-    @idle_ends[side] = max(@idle_end(side), at + idle_limit(side))
+    @idle_ends[side] = max(@idle_end(side), at + @idle_limit(side))
   }
 
   match line.words().list() {
@@ -133,11 +153,13 @@ fn Run.check(edit self, side: Side, at: MonotonicTime, line: Str) {
       expect hex == "22{@open?.count else "none"}"
         and not @forwarded.any(each => each.1 == hex[2..])
       @forwarded.push((number, hex[2..]))
+      @owes_since = @owes_since else at
     }
     ["wait", tag, hex] => {
       edit open = @open else panic("nothing to wait for")
       open.wait_ends = at + 2s
       expect tag == "{open.tag}" and hex == "7f2278" and at < open.progress_at + silence
+      expect at < @silent_from(:tractor)
     }
     ["reply", tag, "9", hex] | ["part", tag, hex] => {
       edit open = @open else panic("nothing was asked")
@@ -158,18 +180,24 @@ fn Run.check(edit self, side: Side, at: MonotonicTime, line: Str) {
   }
 }
 
-const tool_fields = "idle=1000 frame=4 gap=20 block=2"
+fn tool_fields(has_idle: Bool) -> Text {
+  "frame=4 gap=20 block=2 {if has_idle { "idle=1000" } else { "" }}"
+}
+
 const tractor_fields = "idle=2000"
 
 test "nothing is invented, misdelivered, late, too fast or covered for too long" (
   events: List<Event>,
 ) {
-  bench = Bench.started(tool_fields, tractor_fields)
+  has_tool_idle = each(true, false)
+  bench = Bench.started(tool_fields(has_tool_idle), tractor_fields)
   var run = Run {
     bench,
+    has_tool_idle,
     spoke_at: Map.of_pairs([(Side.tool, bench.now), (Side.tractor, bench.now - 1s)]),
-    idle_ends: Map.of(Side.all, side => (side, bench.now + idle_limit(side))),
   }
+
+  run.idle_ends = Map.of(Side.all, side => (side, bench.now + run.idle_limit(side)))
 
   // At the end, the open request has to come to an end too, one way or the other.
   ending: List<Event> = [:pause(:blink), :next(0), :next(1), :next(2), :pause(:ages)]

@@ -345,6 +345,9 @@ pub fn Link.next_message(edit self, side: Side, now: MonotonicTime) -> Message? 
     side is :tool and (old self).may_say_wait(tag, bytes, now)
   }
 
+  // The harm: anything made up in the name of a side that's silent, or has been called so.
+  claim if result is some(:here(_) | :wait(_, _)) { (old self).is_covered(side, now) }
+
   claim if result is some(:reply(tag, piece)) {
     side is :tool and (old self).may_play(tag, piece, now)
   }

@@ -153,6 +153,10 @@ spec fn Link.loses_cover(self, side: Side, now: MonotonicTime) -> Bool {
   @cover_limit(side) is some(limit) and now >= limit
 }
 
+spec fn Link.is_covered(self, side: Side, now: MonotonicTime) -> Bool {
+  not @is_uncovered(side) and not @loses_cover(side, now)
+}
+
 // The tractor has said nothing about the open request for too long.
 spec fn Link.is_overdue(self, now: MonotonicTime) -> Bool {
   @pending() is some(pending) and now >= pending.progress_at + pending.silence
