@@ -8,9 +8,6 @@ SPEC.md is a brief, so these are my decisions, for the owner to confirm.
 - **Who says that a message is harmless?** Both sides have to, in the same words, or they aren't linked.
   If both call a real success "please wait", the relay can't know better.
 - **How long is "too long"?** Each side names a limit, and the shorter one applies.
-- **May a request to a silent tractor be covered for?** I kept it so: after `silent tractor`, a new request
-  is still forwarded, and gets "please wait" for one more limit, since a tractor mostly speaks when it's
-  asked. Read strictly, rule 3 forbids that. But without cover, no answer could reach the tool in time.
 - **What if the link slows down after a procedure has started?** The tool is warned, but its requests
   still go through, since the next one may be the one that stops an actuator or finishes a flash.
 - **Is bandwidth part of "the measured delay"?** Only round trips are measured. A step that moves a lot
@@ -33,6 +30,8 @@ SPEC.md is a brief, so these are my decisions, for the owner to confirm.
 - The sides are linked once each has answered three pings. A pong with the wrong number is ignored.
 - Keep-alives begin when the sides are linked, procedure or not. A side that's already silent by then
   is reported as `silent` at once.
+- A request to a silent tractor is still forwarded, and stays open for one limit. It gets no "please
+  wait" until the tractor speaks, so the tool's own timer may run out first.
 - A "please wait" or a keep-alive goes when half of its timer's slack is used, but never sooner than a
   tenth of the timer. Any other message to a side puts its keep-alive off.
 - A side's own "still here" and the tractor's own "please wait" aren't passed on, since the relay sends

@@ -54,7 +54,7 @@ The first line is `tool TOKEN FIELDS` or `tractor TOKEN FIELDS`, as in:
 | A side sends | Meaning |
 |-|-|
 | `pong N` | Answers `ping N`, at once. A side that sends no line for its own `silence` is hung up on |
-| `here` | Its device is still here. While the other side has an `idle` timer, send this or any line but `pong` within every `silence`, even during a long reply |
+| `here` | Its device is still here. Send this twice a second for as long as it is, even during a long reply, since a side isn't told the other's timers. Any line but `pong` counts as one |
 | tool: `start STEP…` | Starts a procedure if the link allows it. A step is `NAME[,deadline=MS][,work=MS][,bytes=N]`: a hard limit on the whole exchange, the time that the devices take, and the reply's size |
 | tool: `end` | Ends the procedure |
 | tool: `request TAG HEX` | Asks the tractor, within a procedure and one at a time. TAG is any number |
@@ -73,8 +73,10 @@ The first line is `tool TOKEN FIELDS` or `tractor TOKEN FIELDS`, as in:
 | `wait TAG HEX`, `here HEX` | The only messages that the relay makes up. The adapter hands them to its device |
 | `refused TAG no-procedure`, `… busy` | The request wasn't taken, and the tractor never sees it |
 | `failed TAG silent`, `… unlinked`, `… garbled`, `… canceled` | No whole reply will come. **The tractor may still have acted on the request** |
-| `silent tool`, `silent tractor` | The relay has stopped sending `here` for that side, until it speaks again |
+| `silent tool`, `silent tractor` | The relay makes up nothing more for that side, until it speaks again |
 | `bye REASON` | The relay hangs up: `bad PART`, `denied`, `later`, `taken`, `disagree`, `silent`, `full` or `shutdown` |
+
+A side is silent once it has sent only pongs, or nothing, for the shorter `silence`. If the other side has no `idle` timer, that time only counts for a tractor, and only from when it has a request to answer. A `cancel` or another request doesn't start the count again.
 
 A leg's delay is the slowest of its last 16 pings, which go twice a second, or the age of an unanswered one. The relay adds a quarter to it. Each of a side's timers has to outlast that side's leg. A step needs both legs, its `work`, its reply's gaps plus a quarter, and the tool's leg again for each pause between blocks.
 
@@ -84,7 +86,7 @@ The numbers are those of the rules in NOTES.md. These hold for any order of comm
 
 1. **Replies.** A reply's frames are the bytes that the tractor's side sent in answer to that request's number, in order, and begin only once all of the announced size has arrived. A link never uses a number twice. Each request, other than the tool's "still here", is refused or opened, and is forwarded at most once. While the tool stays, an open one only ends with the last frame of its reply or with `failed`. The relay asks to be woken for each of those, except while it waits for `next`.
 2. **Made-up messages.** The relay only makes up the "please wait" and "still here" that both sides described, and never writes one as a `reply` or a `part`.
-3. **Silence.** It sends no "still here" once the side that it speaks for has sent only pongs, or nothing, for the shorter `silence`. It sends no "please wait" once that long has passed since the request, and since the tractor last said anything about it. It doesn't give up any sooner, and it asks to be woken then to say `silent` to both sides, or `failed` to the tool.
+3. **Silence.** It makes up nothing for a side that's silent, as the protocol defines that above. Nor does it send "please wait" once the shorter `silence` has passed since the request, and since the tractor last said anything about it. It doesn't give up any sooner, and it asks to be woken then to say `silent` to both sides, or `failed` to the tool.
 4. **Procedures.** A procedure starts exactly when the sides are linked, every timer outlasts its leg, and each step's estimate is within its deadline. A leg's delay is what the protocol says above. So is the estimate, for round trips of up to a day, and it's between the step's time over those delays and a quarter more. A request is only taken within a procedure. At each new measurement, the tool is told if the running procedure has stopped fitting or fits again, and a warning never carries over to the next procedure.
 5. **Timers.** Each timer is counted from the request or message that really restarted it. While the relay is covering for a side, it asks to be woken early enough for the next message to cross the measured leg in time, if that leg is fast enough for the timer, and never holds that message back until it's too late.
 6. **Pace.** A reply's frames are never released larger or closer together than the tool asked, or beyond a block without the tool's own `next`.

@@ -11,6 +11,10 @@ pub type End {
 
   // Its latest line other than a pong, since an adapter answers pings even if its device has hung.
   pub spoke_at: MonotonicTime,
+
+  // Since when a tractor has had a request to answer, and has said nothing. Canceling the request
+  // doesn't clear it, or a tool that kept asking would be told to wait for a dead tractor forever.
+  pub owes_since: MonotonicTime? = none,
   pub messaged_at: MonotonicTime = MonotonicTime.distant_past(),  // the latest message to it
   pub is_uncovered: Bool = false,  // It has been told that the other side is silent.
 }

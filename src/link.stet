@@ -57,6 +57,11 @@ pub type Link {
     }
   }
 
+  // A tractor owes a word from when it's sent a request, and only its own line changes that.
+  claim @tool?.end.owes_since is none
+  claim if @pending() is some(pending) and pending.is_forwarded { @tractor?.owes_since is not none }
+  claim every pub method except [receive, next_message] { @keeps_debt(old self) }
+
   // A timer is the one that its side described, and only a message to that side restarts it.
   claim every method except [join, end] { @keeps_descriptions(old self) }
   claim every method except [next_message, end] {
@@ -189,6 +194,14 @@ pub fn Link.receive(edit self, side: Side, command: Command, now: MonotonicTime)
     }
   }
 
+  claim if side is :tool or command is :pong(_) {
+    @keeps_debt(old self)
+  } else if @pending() is some(pending) and pending.is_forwarded {
+    @tractor?.owes_since == now
+  } else {
+    @tractor?.owes_since is none
+  }
+
   // Only the pong that a leg is waiting for measures it.
   claim every each_side: Side {
     if each_side == side and (old self).is_measured_by(side, command) {
@@ -241,6 +254,10 @@ pub fn Link.receive(edit self, side: Side, command: Command, now: MonotonicTime)
     :cancel(tag) => if edit @tool is some(tool) { tool.cancel(tag) }
     :reply(number, piece) => if edit @tool is some(tool) { tool.buffer_reply(number, piece, now) }
   }
+
+  if side is :tractor and command is not :pong(_) and edit @tractor is some(tractor) {
+    tractor.owes_since = if @tool is some(tool) and tool.awaits_tractor() { now } else { none }
+  }
 }
 
 fn Link.measure(edit self, side: Side, number: Int, now: MonotonicTime) {
@@ -273,14 +290,16 @@ fn Link.ask(edit self, tag: Int, request: Bytes, now: MonotonicTime) {
   )
 }
 
-// ## Keeping a session alive
+// ## Covering for a side
 
-// When the relay stops keeping `side` alive for the other. It's none if it isn't doing that.
+// When `side` is to be told that the other is silent. It's none if it has been, or if it needs no
+// word from the other, because it has no session to keep alive and is owed no answer.
 fn Link.cover_end(self, side: Side) -> MonotonicTime? {
   end = try @end(side)
   other = try @end(side.other())
-  if not @is_linked or end.description.idle is none or end.is_uncovered { return none }
-  other.spoke_at + end.description.silence_with(other.description)
+  if not @is_linked or end.is_uncovered { return none }
+  quiet_since = if end.description.idle is none { try other.owes_since } else { other.spoke_at }
+  quiet_since + end.description.silence_with(other.description)
 }
 
 fn Link.uncover_if_silent(edit self, side: Side, now: MonotonicTime) {
@@ -295,8 +314,9 @@ fn Link.keep_alive(self, side: Side, now: MonotonicTime) -> Message? {
   :here(end.description.vocabulary.here_from(side.other()))
 }
 
-fn Link.keep_alive_wake_time(self, side: Side) -> MonotonicTime? {
-  min(try (try @end(side)).keep_alive_time(), try @cover_end(side))
+fn Link.cover_wake_time(self, side: Side) -> MonotonicTime? {
+  cover_end = try @cover_end(side)
+  min(cover_end, (try @end(side)).keep_alive_time() else cover_end)
 }
 
 // ## To a side
@@ -375,6 +395,12 @@ pub fn Link.next_message(edit self, side: Side, now: MonotonicTime) -> Message? 
     @open_tag() == old @open_tag() and @playback() == old @playback()
   }
 
+  claim if result is some(:request(_, _)) {
+    @tractor?.owes_since == (old @tractor?.owes_since else now)
+  } else {
+    @keeps_debt(old self)
+  }
+
   // A timer is counted from the message that restarted it, and from nothing else.
   claim if result is some(:wait(_, _)) {
     @pending()?.covered_at == now
@@ -393,6 +419,7 @@ pub fn Link.next_message(edit self, side: Side, now: MonotonicTime) -> Message? 
   // It never holds back a message that a timer can't wait any longer for.
   claim if result is none
       and side is :tool
+      and @is_covered(:tool, now)
       and @pending() is some(pending)
       and now < pending.progress_at + pending.silence {
     if @last_moment_to_wait() is some(moment) { now < moment }
@@ -402,14 +429,17 @@ pub fn Link.next_message(edit self, side: Side, now: MonotonicTime) -> Message? 
     if @last_moment_to_keep_alive(side) is some(moment) { now < moment }
   }
 
+  is_cover_over = @cover_end(:tool) is some(cover_end) and now >= cover_end
   edit tool = try @tool
   relayed = match side {
-    :tool => tool.next_answer(now)
+    :tool => tool.next_answer(is_cover_over or tool.end.is_uncovered, now)
     :tractor => tool.forward_request()
   }
 
   message = try (relayed else @keep_alive(side, now))
-  if edit @end(side) is some(end) { end.messaged_at = now }
+  edit end = @end(side) else return message
+  end.messaged_at = now
+  if message is :request(_, _) { end.owes_since = end.owes_since else now }
   message
 }
 
@@ -444,6 +474,6 @@ pub fn Link.wake_time(self, side: Side) -> MonotonicTime {
     :tractor => MonotonicTime.distant_future()
   }
 
-  keep_alive_time = @keep_alive_wake_time(side) else MonotonicTime.distant_future()
-  min(end.notice_time(), min(exchange_time, keep_alive_time))
+  cover_time = @cover_wake_time(side) else MonotonicTime.distant_future()
+  min(end.notice_time(), min(exchange_time, cover_time))
 }

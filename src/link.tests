@@ -178,6 +178,7 @@ test "the tool is told to wait until the tractor has been silent for the shorter
     "2.025s wait 7 7f2278",
     "3.025s wait 7 7f2278",
     "4s failed 7 silent",
+    "4s silent tractor",
   ]
 }
 
@@ -202,8 +203,8 @@ test "only what the tractor says about the open request extends its cover" {
   bench.say(:tractor, line)
   bench.wait(10s)
   lines = bench.timed_lines(:tool)
-  expect lines.last() == ending
-  expect lines[..lines.size - 1].all(each => each.ends_with(" wait 7 7f3178"))
+  expect lines.last_items(2) == [ending, "7s silent tractor"]
+  expect lines[..lines.size - 2].all(each => each.ends_with(" wait 7 7f3178"))
 }
 
 test "nothing that the tool doesn't hear puts off its next \"please wait\"" {
@@ -268,8 +269,8 @@ test "cover lasts for the shorter silence limit, whichever side named it" {
   expect bench.lines(:tool).last() == "wait 7 7f2278"
   expect bench.lines(:tractor).last() == "here 3e80"
   bench.wait(1us)
-  expect bench.lines(:tool) == ["failed 7 silent", "silent tool"]
-  expect bench.lines(:tractor) == ["silent tool"]
+  expect bench.lines(:tool) == ["failed 7 silent", "silent tractor", "silent tool"]
+  expect bench.lines(:tractor) == ["silent tractor", "silent tool"]
 }
 
 test "a tractor that was called silent is still asked, but isn't covered for until it speaks" {
@@ -311,6 +312,23 @@ test "asking again doesn't renew the cover for a tractor that has said nothing" 
     "5s failed 2 canceled",
     "9s failed 3 silent",
   ]
+}
+
+test "a tractor that has answered, or has spoken since a cancel, may be quiet until it's asked" {
+  var bench = Bench.started()
+  bench.say(:tool, "request 7 3101")
+  if each(true, false) {
+    bench.say(:tractor, "reply 1 1 71")
+  } else {
+    bench.say(:tool, "cancel 7")
+    bench.say(:tractor, "here")
+  }
+
+  bench.forget()
+  bench.wait(1m)
+  bench.say(:tool, "request 8 22f190")
+  bench.wait(50ms)
+  expect bench.lines(:tool) == ["wait 8 7f2278"]
 }
 
 test "a tool that fell silent before the tractor dialed in is never covered for" {

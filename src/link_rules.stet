@@ -107,6 +107,7 @@ spec fn last_moment(start: MonotonicTime, timer: Duration, leg: Leg) -> Monotoni
 spec fn Link.last_moment_to_wait(self) -> MonotonicTime? {
   tool = @tool else return none
   pending = @pending() else return none
+  if tool.end.is_uncovered { return none }
   if pending.covered_at is some(covered_at) {
     last_moment(covered_at, tool.expectations.patience, tool.end.leg)
   } else {
@@ -137,13 +138,24 @@ spec fn Link.is_measured_by(self, side: Side, command: Command) -> Bool {
 
 spec fn Link.is_uncovered(self, side: Side) -> Bool { @end(side) is some(end) and end.is_uncovered }
 
-// When the other side will have been silent too long, if `side` is being kept alive in its name.
+// A tractor that has just dialed in owes nothing.
+spec fn Link.keeps_debt(self, before: Link) -> Bool {
+  @tractor is none or @tractor?.owes_since == before.tractor?.owes_since
+}
+
+// When the other side will have been silent too long, if `side` needs a word from it: to keep its
+// session alive, or because the tractor has been sent a request.
 spec fn Link.cover_limit(self, side: Side) -> MonotonicTime? {
   tool = @tool else return none
   tractor = @tractor else return none
   (listener, speaker) = if side is :tool { (tool.end, tractor) } else { (tractor, tool.end) }
-  if @is_linked and listener.description.idle is not none and not listener.is_uncovered {
-    speaker.spoke_at + min(listener.description.silence, speaker.description.silence)
+  limit = min(listener.description.silence, speaker.description.silence)
+  if not @is_linked or listener.is_uncovered {
+    none
+  } else if listener.description.idle is not none {
+    speaker.spoke_at + limit
+  } else if side is :tool and tractor.owes_since is some(since) {
+    since + limit
   } else {
     none
   }

@@ -154,6 +154,10 @@ pub fn Tool.has_request_to_forward(self) -> Bool {
   @exchange is :awaiting(pending) and not pending.is_forwarded
 }
 
+pub fn Tool.awaits_tractor(self) -> Bool {
+  @exchange is :awaiting(pending) and pending.is_forwarded
+}
+
 pub fn Tool.forward_request(edit self) -> Message? {
   if edit @exchange is :awaiting(pending) and not pending.is_forwarded {
     pending.mark_forwarded()
@@ -182,9 +186,10 @@ pub fn Tool.resume(edit self, tag: Int) {
 }
 
 // Returns what's due to the tool about its open request.
-pub fn Tool.next_answer(edit self, now: MonotonicTime) -> Message? {
+pub fn Tool.next_answer(edit self, is_tractor_silent: Bool, now: MonotonicTime) -> Message? {
   match edit @exchange {
     :idle => none
+    :awaiting(_) if is_tractor_silent => none
     :awaiting(pending) => {
       if not pending.cover_time(@expectations, @end.leg.slowest()) <= now < pending.give_up_time() {
         return none
@@ -205,6 +210,7 @@ pub fn Tool.next_answer(edit self, now: MonotonicTime) -> Message? {
 pub fn Tool.answer_time(self) -> MonotonicTime {
   match @exchange {
     :idle => MonotonicTime.distant_future()
+    :awaiting(pending) if @end.is_uncovered => pending.give_up_time()
     :awaiting(pending) =>
       min(pending.cover_time(@expectations, @end.leg.slowest()), pending.give_up_time())
     :playing(playback) => playback.frame_time() else MonotonicTime.distant_future()
