@@ -27,6 +27,9 @@ pub fn Device.send(edit self, text: Str) {
   @in_flight.push_back((Clock.monotonic() + @delay, text))
 }
 
+// Says it without waiting for the device's next read.
+pub fn Device.say_at_once(edit self, line: Str) { _ = Net.write(@socket, "{line}\n") }
+
 // Returns the next line that isn't a ping, or none if there's none by `deadline`.
 pub fn Device.hear_by(edit self, deadline: MonotonicTime) -> Heard? {
   loop {

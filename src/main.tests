@@ -350,6 +350,42 @@ test "a tool that stops reading is dropped, so that its seat is free again" {
   })
 }
 
+// Reads nothing for `time`, as an adapter whose bus is busy does, but says that it's still here.
+fn Device.talk_without_reading(edit self, time: Duration) {
+  until = Clock.monotonic() + time
+  while Clock.monotonic() < until {
+    @say_at_once("here")
+    _ = tasks.sleep(min(500ms, until - Clock.monotonic()))
+  }
+}
+
+// Has the tool ask for the longest reply, and stop reading for each pause in turn as that arrives.
+fn read_with_pauses(pauses: [Duration]) {
+  with_quiet_pair(
+    tool => {
+      tool.say("request 1 23")
+      for frame in 0..256 {
+        var line = tool.hear()
+        while line.cut(' ').0 is "too-slow" | "slow" | "recovered" { line = tool.hear() }
+        expect line == "{if frame == 0 { "reply 1 1048576" } else { "part 1" }} {"00".repeat(4096)}"
+        if pauses.get(frame) is some(pause) { tool.talk_without_reading(pause) }
+      }
+    },
+    tractor => {
+      tractor.answer_at_length()
+      loop {
+        heard = tractor.hear_by(Clock.monotonic() + 2s) else panic("the tractor's session ran out")
+        if heard.line == "unlinked" { return }
+        expect heard.line == "here 3e80"
+      }
+    },
+  )
+}
+
+test "a tool that takes a long reply slowly isn't called silent, and gets all of it" {
+  read_with_pauses([each(3900ms, 10s)])
+}
+
 // Runs a tool beside a tractor with no delay on either leg. No ping is due for a while, and the
 // first "please wait" only after 5 s, so a connection that isn't woken by the other will be late.
 fn with_quiet_pair(tool: concurrent fn(edit Device), tractor: concurrent fn(edit Device)) {
