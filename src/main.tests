@@ -386,6 +386,14 @@ test "a tool that takes a long reply slowly isn't called silent, and gets all of
   read_with_pauses([each(3900ms, 10s)])
 }
 
+type PauseMs = Int where 0 <= it <= 12_000
+
+test "however a tool that's here spaces its reads, no timer runs out and no byte is lost" (
+  pauses: [PauseMs; 12],
+) {
+  read_with_pauses(pauses.map(ms => Duration.from_ms(ms)))
+}
+
 // Runs a tool beside a tractor with no delay on either leg. No ping is due for a while, and the
 // first "please wait" only after 5 s, so a connection that isn't woken by the other will be late.
 fn with_quiet_pair(tool: concurrent fn(edit Device), tractor: concurrent fn(edit Device)) {

@@ -76,6 +76,9 @@ fn converse(edit connection: Connection, seat: Seat, silence: Duration) {
     last Connection.read_line returned line and line == given and last Clock.monotonic returned at
   }
 
+  // It never waits for a write to finish, since it wouldn't hear the side meanwhile.
+  claim Connection.send never called and Connection.flush never called
+
   // It never sleeps past the time that the link asked for.
   claim before Connection.wait_for_more_input_or(_, _, timeout, _) {
     last Hub.wake_time returned asked
