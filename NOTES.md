@@ -46,4 +46,5 @@ SPEC.md is a brief, so these are my decisions, for the owner to confirm.
   the tool stays.
 - A `next` before the block has ended, and a `next` or `cancel` for a tag that isn't open, do nothing.
 - An unknown or repeated field, or a line that isn't one of that side's commands, ends the connection.
-- A side that reads nothing for its `silence` while the relay is writing to it is dropped.
+- A side may read as slowly as it likes while it keeps sending lines, but is dropped once 1 MiB of notices
+  is waiting for it. A connection that ends while the side is behind is reset, with no `bye`.

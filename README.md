@@ -92,7 +92,7 @@ The numbers are those of the rules in NOTES.md. These hold for any order of comm
 6. **Pace.** A reply's frames are never released larger or closer together than the tool asked, or beyond a block without the tool's own `next`.
 7. **Tokens.** A connection only reaches a link once the library has accepted its token, and then only acts in the seat that the token names, if that was free. What it does changes no other link, and what it's handed comes from its own. It frees that seat, and no other, when it hangs up or its connection fails.
 
-A connection writes what its link hands over, in order, and otherwise only a goodbye. It never asks to sleep past the time that the link asked for. No index, sum or range check in the relay's own code can fail, short of a 64-bit count running out.
+A connection writes what its link hands over, in order, and otherwise only a goodbye. It never waits for a write while it serves a side, and only asks to sleep past the time that the link asked for when the network has no room for more. No index, sum or range check in the relay's own code can fail, short of a 64-bit count running out.
 
 ### Where the proofs stop
 
@@ -100,11 +100,11 @@ These are only tested:
 
 - **Reading and writing lines.** It's proved that a side can only give its own commands, but not that the numbers, bytes, fields and steps are read as they were written, or written as they were meant.
 - **Tokens.** The library compares them. That the right one is accepted is tested, and so is what a stranger's goodbye says.
-- **Waking.** That one side's line wakes the other's connection, that a connection really wakes on time, doesn't spin and hands on every line, and that a side which sends or reads nothing is hung up on. So it's only tested that no timer runs out from end to end.
+- **Waking.** That one side's line wakes the other's connection, that a connection really wakes on time, doesn't spin and hands on every line, and that a side is hung up on just when it has sent nothing or is far behind. So it's only tested that no timer runs out from end to end.
 - **Some notices.** `welcome`, `linked`, `not-started unlinked`, the names and numbers in `too-slow`, and that no notice comes without cause.
 
 The tests include generated orders of events, devices with strict timers on a simulated network, outsiders beside a link that's in use, and the largest messages on 100 real links. Two things are checked at run time: that a token's name is a seat, and that a seated connection's link exists. Nothing can promise that the network stays as it was measured, or that it keeps the gaps between frames.
 
 ## The code
 
-src/talk.stet runs each connection and src/hub.stet holds the links. link.stet has the rules between two sides, built on tool.stet and end.stet, and its claims' terms are in link_rules.stet and request_rules.stet. A request is in pending.stet until its reply is whole, and then in playback.stet. leg.stet, timing.stet and procedure.stet measure and judge delay. protocol.stet, description.stet and fields.stet have the lines.
+src/talk.stet runs each connection, src/outbox.stet writes to it, and src/hub.stet holds the links. link.stet has the rules between two sides, built on tool.stet and end.stet, and its claims' terms are in link_rules.stet and request_rules.stet. A request is in pending.stet until its reply is whole, and then in playback.stet. leg.stet, timing.stet and procedure.stet measure and judge delay. protocol.stet, description.stet and fields.stet have the lines.

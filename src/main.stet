@@ -11,24 +11,25 @@ import tasks
 import server/config
 import server/listener
 import ./hub { Hub, Seat }
+import ./outbox { Outbox }
 import ./talk
 
 // Only a connection that has shown its token reaches a link.
 claim never uses Hub except [talk.handle_connection]
 
-// What's taken from a link is gone from it, so only the function that sends it may take it.
-claim never uses Hub.take_notices except [talk.send_what_is_due]
-claim never uses Hub.next_message except [talk.send_what_is_due]
+// What's taken from a link is gone from it, so only the outbox that sends it may take it.
+claim never uses Hub.take_notices except [Outbox.fill]
+claim never uses Hub.next_message except [Outbox.fill]
 
 // Nothing is written to a side but what its link hands over, and a goodbye.
-claim never uses listener.Connection.send except [talk.send_what_is_due, talk.hang_up]
+claim never uses listener.Connection.send except [talk.hang_up]
 
 claim never uses Net.write except [
   listener.serve,
   listener.Connection.send,
-  listener.Connection.flush,
   listener.Connection.read_line,
   listener.Connection.wait_for_more_input_or,
+  Outbox.send,
   talk.send_goodbye,
 ]
 

@@ -394,6 +394,36 @@ test "however a tool that's here spaces its reads, no timer runs out and no byte
   read_with_pauses(pauses.map(ms => Duration.from_ms(ms)))
 }
 
+test "a tool that keeps giving commands and reads nothing is dropped, and doesn't fill memory" {
+  with_quiet_pair(
+    tool => {
+      for _ in 0..200 {
+        tool.say_at_once("start" + " key,deadline=1,work=2".repeat(300))
+      }
+
+      _ = tasks.sleep(10s)
+    },
+    tractor => { expect tractor.listen_for(1s).last() == "unlinked" },
+  )
+}
+
+test "a side that's behind is cut off without a goodbye, which could land inside a line" {
+  with_quiet_pair(
+    tool => {
+      tool.say("request 1 23")
+      expect tool.hear().starts_with("reply 1 1048576 ")
+      tool.talk_without_reading(1s)
+      tool.say_at_once("dance")
+      _ = tasks.sleep(1s)
+      expect tool.listen_for(1s).all(line => line == "part 1 {"00".repeat(4096)}")
+    },
+    tractor => {
+      tractor.answer_at_length()
+      expect tractor.listen_for(1200ms).last() == "unlinked"
+    },
+  )
+}
+
 // Runs a tool beside a tractor with no delay on either leg. No ping is due for a while, and the
 // first "please wait" only after 5 s, so a connection that isn't woken by the other will be late.
 fn with_quiet_pair(tool: concurrent fn(edit Device), tractor: concurrent fn(edit Device)) {

@@ -1,14 +1,13 @@
 // Handles one connection: it signs a side in, and then carries lines to and from its link.
 import net
+import tasks
 import server/auth_throttle
 import server/config
 import server/listener { Connection }
 import ./fields { Malformed }
 import ./hub { Hub, Seat }
-import ./protocol { Goodbye, Message, max_line_size }
-
-// A long reply goes out in writes of about this size, and the side's own lines are read in between.
-const batch_size = 4096
+import ./outbox { Outbox }
+import ./protocol { Goodbye, max_line_size }
 
 pub const options: listener.Options = listener.Options {
   shutdown_timeout: 4s,
@@ -63,23 +62,39 @@ pub fn handle_connection(edit connection: Connection, tokens: config.Tokens) {
   }
 
   occupant = Occupant { seat }
-  converse(edit connection, occupant.seat, hello.description().silence) catch Malformed(e) {
-    hang_up(edit connection, :bad(e.part))
+  var outbox = Outbox.new()
+  converse(edit connection, edit outbox, occupant.seat, hello.description().silence) catch e {
+    // A goodbye could land in the middle of a line, and there's no room for one anyway.
+    if not outbox.is_empty() { fail listener.EndReason.aborted }
+    match e {
+      Malformed(malformed) => hang_up(edit connection, :bad(malformed.part))
+      listener.EndReason(reason) => fail reason
+    }
   }
 }
 
-// Serves a side until its connection ends. Only this task writes to it, and it takes each line from
-// the link just as it's sent, so nothing piles up or goes stale behind a side that reads slowly.
-fn converse(edit connection: Connection, seat: Seat, silence: Duration) {
+// Serves a side until its connection ends. Only this task writes to it, and it takes messages from
+// the link only as they're sent, so they don't pile up or go stale behind a side that reads slowly.
+fn converse(edit connection: Connection, edit outbox: Outbox, seat: Seat, silence: Duration) {
   // The link gets each line as it was read, with the time at which it was.
   claim before Hub.receive(_, given, at) {
     last Connection.read_line returned line and line == given and last Clock.monotonic returned at
   }
 
   // It never waits for a write to finish, since it wouldn't hear the side meanwhile.
-  claim Connection.send never called and Connection.flush never called
+  claim Connection.send never called
 
-  // It never sleeps past the time that the link asked for.
+  // The link is asked what's due at the time that it is, and that's written before any wait.
+  claim before Outbox.fill(_, _, at) { last Clock.monotonic returned at }
+  claim before Connection.wait_for_more_input_or(_, _, _, _) {
+    after Outbox.fill returned _ { Outbox.send returned _ }
+  }
+
+  // It never sleeps past the time that the link asked for, unless there's no room to write.
+  claim before Net.wait_for_any(_, _) {
+    last Net.write_some(_, bytes) returned :sent(count) and count < bytes.size
+  }
+
   claim before Connection.wait_for_more_input_or(_, _, timeout, _) {
     last Hub.wake_time returned asked
       and last Clock.monotonic returned now
@@ -90,16 +105,23 @@ fn converse(edit connection: Connection, seat: Seat, silence: Duration) {
   connection.write_timeout = silence
   var hang_up_time = Clock.monotonic() + silence
   loop {
-    send_what_is_due(edit connection, seat)
+    outbox.fill(seat, Clock.monotonic())
+    outbox.send(connection.socket)
     connection.mark_idle()
     if listener.is_draining() { fail listener.EndReason.draining }
-    wake_time = min(Hub.wake_time(seat), hang_up_time)
+    var wake_time = min(Hub.wake_time(seat), hang_up_time)
+    if not outbox.is_empty() {
+      wait_for_room_or_input(connection, hang_up_time)
+      wake_time = MonotonicTime.distant_past()
+    }
+
     event = connection.wait_for_more_input_or(
       seat.changed(),
       wake_time - Clock.monotonic(),
       () => Hub.wake_time(seat) < wake_time,
     )
-    if event is :input and take_line(edit connection) is some(line) {
+    if event is :input and has_line(connection) {
+      line = connection.read_line(max_line_size)
       Hub.receive(seat, line, Clock.monotonic())
       hang_up_time = Clock.monotonic() + silence
     }
@@ -108,47 +130,16 @@ fn converse(edit connection: Connection, seat: Seat, silence: Duration) {
   }
 }
 
-spec fn message_lines(taken: [Message?]) -> [u8] {
-  taken.flat_map(each => if each is some(message) { message.line().bytes } else { [] })
+// Waits until the side has taken some of what was written, or has sent something.
+fn wait_for_room_or_input(connection: Connection, deadline: MonotonicTime) {
+  if has_line(connection) { return }
+  sockets = [connection.socket]
+  _ = tasks.limit_waits(deadline - Clock.monotonic(), () => Net.wait_for_any(sockets, sockets))
 }
 
-fn send_what_is_due(edit connection: Connection, seat: Seat) {
-  // All that's taken from the link is sent, in order and with nothing added.
-  claim before Connection.send(_, bytes) {
-    last Hub.take_notices returned notices
-      and bytes
-        == notices.map(notice => notice.line()).join("")
-          + message_lines(Hub.next_message.calls.map(call => call.result else none))
-  }
-
-  claim if succeeds {
-    Connection.send.calls.size == 1 and Hub.take_notices.calls.size == 1
-  }
-
-  claim if succeeds {
-    after Connection.send returned _ { Connection.flush returned _ }
-  }
-
-  claim before Hub.take_notices(_, at) { last Clock.monotonic returned at }
-  claim before Hub.next_message(_, at) { last Clock.monotonic returned at }
-
-  now = Clock.monotonic()
-  var lines = Hub.take_notices(seat, now).map(notice => notice.line()).join("")
-  while lines.size < batch_size and Hub.next_message(seat, now) is some(message) {
-    lines.add(message.line())
-  }
-
-  connection.send(lines)
-  connection.flush()
-}
-
-// Returns none if only part of a line has arrived, since waiting for the rest would miss timers.
-fn take_line(edit connection: Connection) -> List<u8>? {
-  if not connection.buffered().has('\n') and connection.buffered_size() <= max_line_size {
-    return none
-  }
-
-  connection.read_line(max_line_size)
+// Returns false if only part of a line has arrived, since waiting for the rest would miss timers.
+fn has_line(connection: Connection) -> Bool {
+  connection.buffered().has('\n') or connection.buffered_size() > max_line_size
 }
 
 fn hang_up(edit connection: Connection, reason: Goodbye) { connection.send(reason.line()) }
