@@ -178,6 +178,22 @@ test "a side that sends no whole line for its silence limit is hung up on" {
   })
 }
 
+// Has a tractor with the shortest `silence` answer each ping, after each of `delays` in turn.
+fn answer_pings_after(delays: [Duration]) {
+  with_relay(() => {
+    var tractor = Device.dial(tractor_hello.replace("silence=5000", "silence=1000"), 0s)
+    expect tractor.hear() == "welcome"
+    for delay in delays {
+      tractor.delay = delay
+      expect tractor.listen_for(2s).is_empty()
+    }
+  })
+}
+
+test "a side that answers every ping isn't hung up on when a quick one is followed by a slow one" {
+  answer_pings_after([700ms, 0s, 700ms])
+}
+
 // Asks as a real tool does, which gives up the moment that one of its timers runs out. It returns
 // the reply in hex, or the line that says why there's none.
 fn Device.ask_strictly(edit self, request: Str) -> Text {
