@@ -194,6 +194,14 @@ test "a side that answers every ping isn't hung up on when a quick one is follow
   answer_pings_after([700ms, 0s, 700ms])
 }
 
+type TripMs = Int where 0 <= it <= 990
+
+test "a side isn't hung up on while each of its round trips is within its silence" (
+  trips: [TripMs; 8],
+) {
+  answer_pings_after(trips.map(ms => Duration.from_ms(ms)))
+}
+
 // Asks as a real tool does, which gives up the moment that one of its timers runs out. It returns
 // the reply in hex, or the line that says why there's none.
 fn Device.ask_strictly(edit self, request: Str) -> Text {
