@@ -53,7 +53,7 @@ The first line is `tool TOKEN FIELDS` or `tractor TOKEN FIELDS`, as in:
 
 | A side sends | Meaning |
 |-|-|
-| `pong N` | Answers `ping N`, at once. A side that sends no line for its own `silence` is hung up on |
+| `pong N` | Answers `ping N`, at once. A side is hung up on once its own `silence` has passed since its last line and since the last `ping` |
 | `here` | Its device is still here. Send this twice a second for as long as it is, even during a long reply, since a side isn't told the other's timers. Any line but `pong` counts as one |
 | tool: `start STEP…` | Starts a procedure if the link allows it. A step is `NAME[,deadline=MS][,work=MS][,bytes=N]`: a hard limit on the whole exchange, the time that the devices take, and the reply's size |
 | tool: `end` | Ends the procedure |

@@ -21,8 +21,8 @@ spec fn message_lines(taken: [Message?]) -> [u8] {
   taken.flat_map(each => if each is some(message) { message.line().bytes } else { [] })
 }
 
-// Takes what's due to the seat's side.
-pub fn Outbox.fill(edit self, seat: Seat, now: MonotonicTime) {
+// Takes what's due to the seat's side, and returns whether that included a ping.
+pub fn Outbox.fill(edit self, seat: Seat, now: MonotonicTime) -> Bool {
   // All that's taken from the link is kept, in order and with nothing added.
   claim Hub.take_notices.calls.size == 1
     and last Hub.take_notices returned notices
@@ -34,10 +34,13 @@ pub fn Outbox.fill(edit self, seat: Seat, now: MonotonicTime) {
   claim before Hub.take_notices(_, at) { at == now }
   claim before Hub.next_message(_, at) { at == now }
 
-  @unsent.extend(Hub.take_notices(seat, now).map(notice => notice.line()).join(""))
+  notices = Hub.take_notices(seat, now)
+  @unsent.extend(notices.map(notice => notice.line()).join(""))
   while @unsent.size < batch_size and Hub.next_message(seat, now) is some(message) {
     @unsent.extend(message.line())
   }
+
+  notices.any(notice => notice is :ping(_))
 }
 
 // Writes as much as there's room for.

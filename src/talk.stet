@@ -105,7 +105,8 @@ fn converse(edit connection: Connection, edit outbox: Outbox, seat: Seat, silenc
   connection.write_timeout = silence
   var hang_up_time = Clock.monotonic() + silence
   loop {
-    outbox.fill(seat, Clock.monotonic())
+    // The side has all of its silence to answer a ping, since the wait for one isn't its doing.
+    if outbox.fill(seat, Clock.monotonic()) { hang_up_time = Clock.monotonic() + silence }
     outbox.send(connection.socket)
     connection.mark_idle()
     if listener.is_draining() { fail listener.EndReason.draining }
