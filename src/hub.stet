@@ -29,6 +29,12 @@ pub fn Seat.changed(self) -> tasks.Notify { link_changed.derive_from_text(@link)
 pub shared port Hub = Links { join, leave, receive, take_notices, next_message, wake_time }
 
 pub type Links { by_name: Map<Text, Link> = Map() }
+  // No link is forgotten, which would unseat its sides and start its request numbers again.
+  claim every method except [link] {
+    every name: Text {
+      if (old @by_name).has(name) { @by_name.has(name) }
+    }
+  }
 
 pub fn new() -> Links { Links {} }
 

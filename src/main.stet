@@ -10,12 +10,22 @@ import net
 import tasks
 import server/config
 import server/listener
-import ./hub { Hub, Seat }
+import ./hub { Hub, Links, Seat }
+import ./link { Link }
 import ./outbox { Outbox }
 import ./talk
 
 // Only a connection that has shown its token reaches a link.
 claim never uses Hub except [talk.handle_connection]
+claim never uses Hub.join except [talk.take_seat]
+
+// Each of a link's methods has one caller, whose claims tie it to the seat and to the line.
+claim never uses Link.new except [Links.join]
+claim never uses Link.join except [Links.join]
+claim never uses Link.leave except [Links.leave]
+claim never uses Link.receive except [Links.receive]
+claim never uses Link.take_notices except [Links.take_notices]
+claim never uses Link.next_message except [Links.next_message]
 
 // What's taken from a link is gone from it, so only the outbox that sends it may take it.
 claim never uses Hub.take_notices except [Outbox.fill]

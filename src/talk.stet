@@ -4,6 +4,7 @@ import tasks
 import server/auth_throttle
 import server/config
 import server/listener { Connection }
+import ./description { Hello }
 import ./fields { Malformed }
 import ./hub { Hub, Seat }
 import ./outbox { Outbox }
@@ -57,10 +58,7 @@ pub fn handle_connection(edit connection: Connection, tokens: config.Tokens) {
     :try_later => return hang_up(edit connection, :later)
   }
 
-  if Hub.join(seat, hello, Clock.monotonic()) is some(reason) {
-    return hang_up(edit connection, reason)
-  }
-
+  if take_seat(seat, hello) is some(reason) { return hang_up(edit connection, reason) }
   occupant = Occupant { seat }
   var outbox = Outbox.new()
   converse(edit connection, edit outbox, occupant.seat, hello.description().silence) catch e {
@@ -71,6 +69,13 @@ pub fn handle_connection(edit connection: Connection, tokens: config.Tokens) {
       listener.EndReason(reason) => fail reason
     }
   }
+}
+
+// This claim can't be in `handle_connection`, where the token throttle reads the clock too.
+fn take_seat(seat: Seat, hello: Hello) -> Goodbye? {
+  claim before Hub.join(_, _, at) { last Clock.monotonic returned at }
+
+  Hub.join(seat, hello, Clock.monotonic())
 }
 
 // Serves a side until its connection ends. Only this task writes to it, and it takes messages from
