@@ -496,6 +496,48 @@ test "a tool that has fallen silent is told so as soon as the tractor is" {
   )
 }
 
+test "keep-alives resume in time when a silent tool speaks, however near the next ping is" {
+  phase = each(0..20) * 25ms
+  with_relay(() => {
+    _ = tasks.all(
+      () => {
+        var tool = Device.dial_and_link(tool_hello, 0s)
+        _ = tool.listen_for(phase)
+        tool.say("here")
+        expect tool.hear() == "silent tool"
+        tool.say("here")
+        _ = tool.listen_for(1s)
+      },
+      () => {
+        var tractor = Device.dial_and_link(tractor_hello.replace("idle=2000", "idle=60"), 0s)
+        var idle_end = Clock.monotonic() + 60ms
+        loop {
+          heard = tractor.hear_by(idle_end) else panic("the tractor's session ran out")
+          if heard.line == "unlinked" { return }
+          if heard.line == "here 3e80" { idle_end = heard.at + 60ms }
+        }
+      },
+    )
+  })
+}
+
+test "a shutdown doesn't wait for a tool that's behind with a reply and keeps talking" {
+  with_quiet_pair(
+    tool => {
+      tool.say("request 1 23")
+      expect tool.hear().starts_with("reply 1 1048576 ")
+      tool.talk_without_reading(10s)
+    },
+    tractor => {
+      tractor.answer_at_length()
+      _ = tractor.listen_for(1200ms)
+      since = checkpoint()
+      send_sigterm()
+      expect since.exit_codes() == [0] and checkpoint().at - since.at < 1000
+    },
+  )
+}
+
 test "timers are kept while a line is only partly there, and it counts once it's whole" {
   with_pair(
     tool => {
