@@ -11,7 +11,7 @@ const batch_size = 4096
 // Only a side that keeps giving commands, and doesn't read what they bring, gets this far behind.
 const max_unsent_size = 1 << 20
 
-pub type Outbox { unsent: List<u8> = [] }
+pub unique type Outbox { unsent: List<u8> = [] }
 
 pub fn Outbox.new() -> Outbox { Outbox {} }
 
@@ -47,7 +47,7 @@ pub fn Outbox.fill(edit self, seat: Seat, now: MonotonicTime) -> Bool {
 pub fn Outbox.send(edit self, socket: net.Conn) {
   // Each byte is written once and in order, and is only forgotten once it has been.
   claim before Net.write_some(_, bytes) { bytes == old @unsent }
-  claim Net.write_some.calls.size <= 1
+  claim Net.write_some.calls.size <= 1 and Net.write never called
   claim if succeeds and not (old @unsent).is_empty() {
     last Net.write_some returned :sent(count) and @unsent == (old @unsent)[count..]
   }

@@ -89,6 +89,9 @@ fn converse(edit connection: Connection, edit outbox: Outbox, seat: Seat, silenc
   // It never waits for a write to finish, since it wouldn't hear the side meanwhile.
   claim Connection.send never called
 
+  // It keeps one outbox, so that nothing in it is lost.
+  claim Outbox.new never called
+
   // The link is asked what's due at the time that it is, and that's written before any wait.
   claim before Outbox.fill(_, _, at) { last Clock.monotonic returned at }
   claim before Connection.wait_for_more_input_or(_, _, _, _) {
