@@ -7,11 +7,24 @@ SPEC.md is a brief, so these are my decisions, for the owner to confirm.
   treats the diagnostic messages as opaque bytes. It doesn't speak CAN, DoIP or J1939 itself.
 - **Who says that a message is harmless?** Both sides have to, in the same words, or they aren't linked.
   If both call a real success "please wait", the relay can't know better.
-- **How long is "too long"?** Each side names a limit, and the shorter one applies.
+- **How long is "too long"?** Each side names a limit, and the shorter one applies. Neither is told the
+  other's, so an adapter has to say `here` twice a second to be safe. `linked` could name the limit.
+- **Should a step be refused if its `work` and the tractor's leg are longer than that limit?** It starts,
+  since the tractor may say "please wait" as it works. If the tractor doesn't, even if it says `here`, the
+  request ends in `failed TAG silent`. Refusing it would rule out long erases that do work.
+- **Is "still here" ever a question or an answer?** A request that is the tool's "still here" gets no
+  answer, so a tool that describes `3e00` and expects `7e00` times out. And a `reply` that is the
+  tractor's "still here" is taken as the answer, since `7e00` is the real one to `3e00`. So an adapter has
+  to send a stray one as `here`, or the reading is lost. To decide these itself, the relay would need a
+  field that says which "still here" answers which.
+- **May a side that redials push out its old connection?** It gets `bye taken` until that has ended or run
+  out its `silence`, which delays a tractor after a dropout. Otherwise two holders of one token could
+  unseat each other in the middle of a flash.
 - **What if the link slows down after a procedure has started?** The tool is warned, but its requests
   still go through, since the next one may be the one that stops an actuator or finishes a flash.
 - **Is bandwidth part of "the measured delay"?** Only round trips are measured. A step that moves a lot
-  of data over a thin link has to count that time in its `work`.
+  of data over a thin link has to count that time in its `work`, or it's started and misses its deadline.
+  The tractor could describe its link's rate.
 
 ## Rules that must always hold
 1. Every reading or success that my tool gets is what the tractor said, whole, in answer to that very
@@ -25,7 +38,6 @@ SPEC.md is a brief, so these are my decisions, for the owner to confirm.
 7. Only someone with the token for my tractor's link can talk to it, or answer in its name.
 
 ## Other rules
-- A side that redials gets `bye taken` until its old connection has ended, or has run out its `silence`.
 - Of two sides that disagree, the later one is turned away.
 - The sides are linked once each has answered three pings. A pong with the wrong number is ignored.
 - Keep-alives begin when the sides are linked, procedure or not. A side that's already silent by then
@@ -34,8 +46,8 @@ SPEC.md is a brief, so these are my decisions, for the owner to confirm.
   wait" until the tractor speaks, so the tool's own timer may run out first.
 - A "please wait" or a keep-alive goes when half of its timer's slack is used, but never sooner than a
   tenth of the timer. Any other message to a side puts its keep-alive off.
-- A side's own "still here" and the tractor's own "please wait" aren't passed on, since the relay sends
-  its own. A request that is the tool's "still here" counts as `here`, and gets no answer.
+- A side's `here` and the tractor's own "please wait" aren't passed on, since the relay sends its own. A
+  request that is the tool's "still here" counts as `here`.
 - A `start` ends the running procedure even if it's refused, and so does either side leaving. An open
   request outlives `start` and `end`.
 - Steps are only judged, and not matched to requests or timed as they run. A step's name has up to 32
@@ -44,6 +56,7 @@ SPEC.md is a brief, so these are my decisions, for the owner to confirm.
   numbers start again when the relay does, so an adapter mustn't answer one from an earlier connection.
 - A reply that has arrived whole is still played after `unlinked`, and waits for `next` for as long as
   the tool stays.
+- The `gap` is kept between the frames of one reply, and not before its first.
 - A `next` before the block has ended, and a `next` or `cancel` for a tag that isn't open, do nothing.
 - An unknown or repeated field, or a line that isn't one of that side's commands, ends the connection.
 - A side may read as slowly as it likes while it keeps sending lines, but is dropped once 1 MiB of notices

@@ -57,7 +57,7 @@ The first line is `tool TOKEN FIELDS` or `tractor TOKEN FIELDS`, as in:
 | `here` | Its device is still here. Send this twice a second for as long as it is, even during a long reply, since a side isn't told the other's timers. Any line but `pong` counts as one |
 | tool: `start STEP…` | Starts a procedure if the link allows it. A step is `NAME[,deadline=MS][,work=MS][,bytes=N]`: a hard limit on the whole exchange, the time that the devices take, and the reply's size |
 | tool: `end` | Ends the procedure |
-| tool: `request TAG HEX` | Asks the tractor, within a procedure and one at a time. TAG is any number |
+| tool: `request TAG HEX` | Asks the tractor, within a procedure and one at a time. TAG is any number. Use another after a `cancel`, since the old reply may already be on its way |
 | tool: `next TAG`, `cancel TAG` | Asks for the next block of a reply, or drops the request |
 | tractor: `reply N SIZE HEX`, `part N HEX` | Answers request N with SIZE bytes, in as many pieces as it likes. Its own "please wait" is sent this way too |
 
@@ -100,7 +100,7 @@ These are only tested:
 
 - **Reading and writing lines.** It's proved that a side can only give its own commands, but not that the numbers, bytes, fields and steps are read as they were written, or written as they were meant.
 - **Tokens.** The library compares them. That the right one is accepted is tested, and so is what a stranger's goodbye says.
-- **Waking.** That one side's line wakes the other's connection, that a connection really wakes on time, doesn't spin and hands on every line, and that a side is hung up on just when it has sent nothing or is far behind. So it's only tested that no timer runs out from end to end.
+- **Waking.** That one side's line wakes the other's connection, that a connection really wakes on time, doesn't spin and hands on every line, even from a side that reads slowly, and that a side is hung up on just when it has sent nothing or is far behind. So it's only tested that no timer runs out from end to end.
 - **Some notices.** `welcome`, `linked`, `not-started unlinked`, the names and numbers in `too-slow`, and that no notice comes without cause.
 
 The tests include generated orders of events, devices with strict timers on a simulated network, outsiders beside a link that's in use, and the largest messages on 100 real links. Two things are checked at run time: that a token's name is a seat, and that a seated connection's link exists. Nothing can promise that the network stays as it was measured, or that it keeps the gaps between frames.

@@ -234,6 +234,15 @@ test "a piece of a reading that looks like \"please wait\" is kept" {
   expect bench.lines(:tool) == ["reply 7 6 7f22787f2278"]
 }
 
+test "a reply that's the tractor's \"still here\" is an answer, and its `here` isn't" {
+  var bench = Bench.started()
+  bench.say(:tool, "request 7 3e00")
+  bench.say(:tractor, "here")
+  expect bench.lines(:tool).is_empty()
+  bench.say(:tractor, "reply 1 2 7e00")
+  expect bench.lines(:tool) == ["reply 7 2 7e00"]
+}
+
 test "a tractor's session is kept alive until the tool has been silent too long, pongs or not" {
   var bench = Bench.started(tractor: "idle=3000")
   bench.wait(10s)
