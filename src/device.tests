@@ -12,6 +12,7 @@ pub type Device {
   in_flight: Deque<(MonotonicTime, Text)> = Deque(),
   unread: List<u8> = [],
   answers_pings: Bool = true,
+  pub next_here: MonotonicTime = MonotonicTime.distant_future(),  // and twice a second from then
   pub readonly measured_ms: Int = 0,  // both legs together, as the relay reported them
 }
 
@@ -40,13 +41,18 @@ pub fn Device.hear_by(edit self, deadline: MonotonicTime) -> Heard? {
       if @answers_pings { @say("pong {number}") }
     }
 
+    if Clock.monotonic() >= @next_here {
+      @say("here")
+      @next_here = Clock.monotonic() + 500ms
+    }
+
     while @in_flight.first() is some((arrival, line)) and arrival <= Clock.monotonic() {
       _ = Net.write(@socket, line)
       @in_flight.pop_front()
     }
 
     if Clock.monotonic() >= deadline { return none }
-    until = min(deadline, @in_flight.first()?.0 else deadline)
+    until = min(min(deadline, @next_here), @in_flight.first()?.0 else deadline)
     outcome =
       tasks.limit_waits(until - Clock.monotonic(), () => Net.read(@socket, edit @unread, 65536))
     if outcome is :closed { return none }

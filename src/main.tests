@@ -570,3 +570,99 @@ test "a tool can cancel a reply that's going out at full speed" {
     },
   )
 }
+
+// ## Sides that say `here` twice a second
+
+const talking_fields = "silence=5000 wait=7fss78 tool-here=3e00 tractor-here=7e00"
+const talking_tool = "tool token-of-the-tool-a answer=50 patience=5000 {talking_fields}"
+const talking_tractor = "tractor token-of-the-tractor-a {talking_fields}"
+
+// Returns a device that's linked, and says `here` twice a second.
+fn dial_and_talk(hello: Str, delay: Duration) -> Device {
+  var device = Device.dial_and_link(hello, delay)
+  device.next_here = Clock.monotonic()
+  device
+}
+
+// Runs a tool beside a tractor, from the moment that each is linked. The tool leaves first.
+fn with_talking_pair(
+  tool: concurrent fn(edit Device),
+  tractor: concurrent fn(edit Device),
+  hellos: (Str, Str) = (talking_tool, talking_tractor),
+  tractor_delay: Duration = 0s,
+) {
+  with_relay(() => {
+    _ = tasks.all(
+      () => {
+        var device = dial_and_talk(hellos.0, 0s)
+        tool(edit device)
+      },
+      () => {
+        var device = dial_and_talk(hellos.1, tractor_delay)
+        tractor(edit device)
+        expect device.hear() == "unlinked"
+      },
+    )
+  })
+}
+
+// Starts a procedure, asks, and returns the first line that isn't a "please wait".
+fn Device.start_and_ask(edit self, request: Str) -> Text {
+  @say("start step\n{request}")
+  expect @hear() == "started"
+  loop {
+    line = @hear()
+    if not line.starts_with("wait ") { return line }
+  }
+}
+
+test "a stray \"still here\", whole or in pieces, doesn't take the place of a failed erase" {
+  with_talking_pair(
+    tool => {
+      expect tool.start_and_ask("request 1 3101ff00") == "reply 1 3 7f3172"
+      expect tool.listen_for(1s).is_empty()
+    },
+    tractor => {
+      expect tractor.hear() == "request 1 3101ff00"
+      for line in ["reply 1 2 7e00", "reply 1 2 7e", "part 1 00", "reply 1 3 7f3172"] {
+        expect tractor.listen_for(100ms).is_empty()
+        tractor.say(line)
+      }
+    },
+  )
+}
+
+test "a stray \"still here\" doesn't spoil a reading, or keep a request open" {
+  with_talking_pair(
+    tool => {
+      expect tool.start_and_ask("request 1 22f190") == "reply 1 6 62f17e009041"
+      asked_at = Clock.monotonic()
+      expect tool.start_and_ask("request 2 22f190") == "failed 2 silent"
+      expect 5s <= Clock.monotonic() - asked_at <= 5005ms
+      expect tool.listen_for(2s).is_empty()
+    },
+    tractor => {
+      expect tractor.hear() == "request 1 22f190"
+      tractor.say("reply 1 6 62f1\nreply 1 2 7e00\npart 1 7e00\npart 1 9041")
+      tractor.next_here = MonotonicTime.distant_future()
+      expect tractor.hear() == "request 2 22f190"
+      for _ in 0..12 {
+        tractor.say("reply 2 2 7e00")
+        expect tractor.listen_for(500ms).is_empty()
+      }
+    },
+  )
+}
+
+test "the tractor's \"still here\" answers a request that begins as the tool's does" {
+  with_talking_pair(
+    tool => {
+      expect tool.start_and_ask("request 1 3e00") == "reply 1 2 7e00"
+    },
+    tractor => {
+      expect tractor.hear() == "request 1 3e00"
+      tractor.say("reply 1 2 7e00")
+    },
+    hellos: (talking_tool.replace("3e00", "3e80"), talking_tractor.replace("3e00", "3e80")),
+  )
+}
