@@ -12,6 +12,7 @@ type Event =
   | answer(requests_back: Few, is_split: Bool)
   | finish_answer(requests_back: Few)
   | ask_to_wait
+  | stray_here(is_split: Bool)
   | here(Side)
   | redial(Side)
   | start(fits: Bool)
@@ -110,6 +111,14 @@ fn Run.apply(edit self, event: Event) {
     :answer(back, true) => @answer(back, (number, count) => "reply {number} 9 62{count}")
     :finish_answer(back) => @answer(back, (number, count) => "part {number} {count.repeat(3)}")
     :ask_to_wait => @answer(0, (number, _) => "reply {number} 3 7f2278")
+    :stray_here(false) => {
+      @say(:tractor, "reply {@forwarded.last()?.0 else "0"} 2 7e00")
+      expect not @bench.heard.any(each => each.2.starts_with("failed "))
+    }
+    :stray_here(true) => {
+      @answer(0, (number, _) => "reply {number} 2 7e")
+      @answer(0, (number, _) => "part {number} 00")
+    }
     :here(side) => @say(side, "here")
     :redial(side) => {
       @bench.leave(side)

@@ -185,6 +185,13 @@ pub fn Link.receive(edit self, side: Side, command: Command, now: MonotonicTime)
       and (old @playback() is none or @playback() == old @playback())
   }
 
+  // The harms: a "still here" that's played as the answer to something else, or that costs the
+  // real answer. No other method adds to a reply.
+  claim if @playback() is some(playback) { not (old self).is_stray_here(playback.reply) }
+  claim if command is :reply(_, :first(size, bytes)) and size == bytes.size {
+    if (old self).is_stray_here(bytes) { @has_ignored_command(old self) }
+  }
+
   // Only a side's own line shows that it's there, and a pong doesn't.
   claim every speaker: Side {
     if speaker != side or command is :pong(_) {
