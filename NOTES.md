@@ -12,11 +12,11 @@ SPEC.md is a brief, so these are my decisions, for the owner to confirm.
 - **Should a step be refused if its `work` and the tractor's leg are longer than that limit?** It starts,
   since the tractor may say "please wait" as it works. If the tractor doesn't, even if it says `here`, the
   request ends in `failed TAG silent`. Refusing it would rule out long erases that do work.
-- **Is "still here" ever a question or an answer?** A request that is the tool's "still here" gets no
-  answer, so a tool that describes `3e00` and expects `7e00` times out. And a `reply` that is the
-  tractor's "still here" is taken as the answer, since `7e00` is the real one to `3e00`. So an adapter has
-  to send a stray one as `here`, or the reading is lost. To decide these itself, the relay would need a
-  field that says which "still here" answers which.
+- **Is "still here" ever a question?** A request that is the tool's "still here" gets no answer, so a
+  tool that describes `3e00` and expects `7e00` times out.
+- **May a "still here" in several pieces come in the middle of a reading?** The request ends in
+  `failed TAG garbled`, as for any two replies that overlap. A `part` doesn't say which of them it
+  belongs to, and a wrong guess would break rule 1. So an adapter has to send it on one line.
 - **May a side that redials push out its old connection?** It gets `bye taken` until that has ended or run
   out its `silence`, which delays a tractor after a dropout. Otherwise two holders of one token could
   unseat each other in the middle of a flash.
@@ -36,6 +36,8 @@ SPEC.md is a brief, so these are my decisions, for the owner to confirm.
 5. While the other side is there and the link is as measured, none of my timers runs out.
 6. A long reply never comes faster than my tool asked for.
 7. Only someone with the token for my tractor's link can talk to it, or answer in its name.
+8. A tractor's "still here" never reaches my tool as the answer to something else, and never costs me
+   the real answer.
 
 ## Other rules
 - Of two sides that disagree, the later one is turned away.
@@ -48,6 +50,8 @@ SPEC.md is a brief, so these are my decisions, for the owner to confirm.
   tenth of the timer. Any other message to a side puts its keep-alive off.
 - A side's `here` and the tractor's own "please wait" aren't passed on, since the relay sends its own. A
   request that is the tool's "still here" counts as `here`.
+- A stray "still here" in several pieces puts off the request's limit, since its first piece could begin
+  the answer. One on a single line doesn't, even if the same bytes are also the "please wait".
 - A `start` ends the running procedure even if it's refused, and so does either side leaving. An open
   request outlives `start` and `end`.
 - Steps are only judged, and not matched to requests or timed as they run. A step's name has up to 32

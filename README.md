@@ -78,6 +78,8 @@ The first line is `tool TOKEN FIELDS` or `tractor TOKEN FIELDS`, as in:
 
 A side is silent once it has sent only pongs, or nothing, for the shorter `silence`. If the other side has no `idle` timer, that time only counts for a tractor, and only from when it has a request to answer. A `cancel` or another request doesn't start the count again.
 
+A whole reply that's exactly the tractor's "still here" is no answer, and the request stays open. Sent on one line, it counts just as `here` does, even between two pieces of a reading. It only answers a request with the same first byte as the tool's "still here".
+
 A leg's delay is the slowest of its last 16 pings, which go twice a second, or the age of an unanswered one. The relay adds a quarter to it. Each of a side's timers has to outlast that side's leg. A step needs both legs, its `work`, its reply's gaps plus a quarter, and the tool's leg again for each pause between blocks.
 
 ## What's proved

@@ -33,6 +33,11 @@ pub fn Vocabulary.wait_for(self, request: Bytes) -> List<u8> {
   })
 }
 
+// The tractor's "still here" only answers a request for the same service as the tool's.
+pub fn Vocabulary.is_stray_here(self, reply: [u8], request: Bytes) -> Bool {
+  reply == @tractor_here and request[0] != @tool_here[0]
+}
+
 pub fn Vocabulary.here_from(self, side: Side) -> read Bytes {
   if side is :tool { @tool_here } else { @tractor_here }
 }

@@ -196,6 +196,7 @@ test "only what the tractor says about the open request extends its cover" {
     ("reply 1 3 7f3178", "7s failed 7 silent"),
     ("reply 1 9 71", "7s failed 7 silent"),
     ("reply 0 3 7f3178", "4s failed 7 silent"),
+    ("reply 1 2 7e00", "4s failed 7 silent"),
   )
   var bench = Bench.started()
   bench.say(:tool, "request 7 3101")
@@ -211,6 +212,7 @@ test "nothing that the tool doesn't hear puts off its next \"please wait\"" {
   (side, line) = each(
     (Side.tractor, "reply 1 3 7f2278"),
     (Side.tractor, "reply 1 9 62"),
+    (Side.tractor, "reply 1 2 7e00"),
     (Side.tractor, "here"),
     (Side.tool, "here"),
     (Side.tool, "next 7"),
@@ -234,7 +236,33 @@ test "a piece of a reading that looks like \"please wait\" is kept" {
   expect bench.lines(:tool) == ["reply 7 6 7f22787f2278"]
 }
 
-test "a reply that's the tractor's \"still here\" is an answer, and its `here` isn't" {
+test "only a whole reply that's exactly the tractor's \"still here\" is dropped" {
+  (pieces, heard) = each(
+    ("reply 1 4 7e00,part 1 7e00", "reply 7 4 7e007e00"),
+    ("reply 1 3 7e0000", "reply 7 3 7e0000"),
+    ("reply 1 1 7e", "reply 7 1 7e"),
+    ("reply 1 2 7e,reply 1 2 7e00,part 1 01", "reply 7 2 7e01"),
+    ("reply 1 2 3e80", "reply 7 2 3e80"),
+    ("reply 1 1 7e00", "failed 7 garbled"),
+  )
+  var bench = Bench.started()
+  bench.say(:tool, "request 7 22f190")
+  for line in pieces.split(',') { bench.say(:tractor, line) }
+  expect bench.lines(:tool) == [heard]
+}
+
+// Guessing whose each `part` is could hand the tool 62 41 00 for 62 00 41.
+test "a \"still here\" in pieces inside a reading fails it, and is never mixed into it" {
+  var bench = Bench.started()
+  bench.say(:tool, "request 7 22f190")
+  for line in ["reply 1 3 62", "reply 1 2 7e", "part 1 00", "part 1 41", "part 1 00"] {
+    bench.say(:tractor, line)
+  }
+
+  expect bench.lines(:tool) == ["failed 7 garbled"]
+}
+
+test "a reply that's the tractor's \"still here\" answers that service, and its `here` doesn't" {
   var bench = Bench.started()
   bench.say(:tool, "request 7 3e00")
   bench.say(:tractor, "here")

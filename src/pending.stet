@@ -1,5 +1,5 @@
 // A request that the tractor hasn't finished answering.
-import ./description { Expectations }
+import ./description { Expectations, Vocabulary }
 import ./fields { Bytes, ReplySize }
 import ./protocol { Piece }
 import ./timing { cover_interval }
@@ -44,15 +44,21 @@ pub fn Pending.cover_time(self, tool: Expectations, delay: Duration) -> Monotoni
 
 pub fn Pending.mark_covered(edit self, now: MonotonicTime) { @covered_at = now }
 
-pub type Progress = incomplete | complete | asked_to_wait | garbled
+pub type Progress = incomplete | complete | no_result | garbled
 
 // Buffers a piece of the reply. It's garbled if it's out of order or runs past the announced size.
-// Only a whole message can be `please_wait`, since a piece of a reading may have the same bytes.
-pub fn Pending.add(edit self, piece: Piece, please_wait: [u8], now: MonotonicTime) -> Progress {
+// Only a whole message can be "please wait" or "still here", since a piece of a reading may have
+// the same bytes.
+pub fn Pending.add(edit self, piece: Piece, words: Vocabulary, now: MonotonicTime) -> Progress {
   claim if result is :incomplete | :complete { @received == old @received + piece.bytes() }
-  claim if result is :complete { @reply_size == @received.size and @received != please_wait }
+  claim if result is :complete {
+    @reply_size == @received.size and @received != words.wait_for(@request)
+  }
 
   size = match piece {
+    // On one line, it can't be mixed up with the pieces around it, and says nothing of the request.
+    :first(announced, bytes) if announced == bytes.size and words.is_stray_here(bytes, @request) =>
+      return :no_result
     :first(announced, _) if @reply_size is none => announced
     :first(_, _) => return :garbled
     :next(_) => @reply_size else return :garbled
@@ -63,8 +69,11 @@ pub fn Pending.add(edit self, piece: Piece, please_wait: [u8], now: MonotonicTim
   @reply_size = size
   @received.extend(piece.bytes())
   if @received.size < size { return :incomplete }
-  if @received != please_wait { return :complete }
+  if @received != words.wait_for(@request) and not words.is_stray_here(@received, @request) {
+    return :complete
+  }
+
   @reply_size = none
   @received.clear()
-  :asked_to_wait
+  :no_result
 }

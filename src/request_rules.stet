@@ -104,7 +104,8 @@ spec fn Link.has_opened(self, before: Link, tag: Int, bytes: [u8], now: Monotoni
 }
 
 // A piece that answers the open request is added to its reply, unless it's out of order or too
-// long. Playing begins just when that has the announced size, and only a "please wait" is dropped.
+// long. Playing begins just when that has the announced size, and only a "please wait" or a stray
+// "still here" is dropped.
 spec fn Link.has_taken_piece(
   self,
   before: Link,
@@ -115,6 +116,10 @@ spec fn Link.has_taken_piece(
   tool = before.tool else return @tool is none
   earlier = before.pending() else return @has_ignored_command(before)
   if number != earlier.number or not earlier.is_forwarded { return @has_ignored_command(before) }
+  if piece is :first(whole, bytes) and whole == bytes.size and before.is_stray_here(bytes) {
+    return @has_ignored_command(before)
+  }
+
   so_far = earlier.received + piece.bytes()
   announced: ReplySize? = if piece is :first(size, _) { size } else { earlier.reply_size }
   is_in_order = (piece is :first(_, _)) == (earlier.reply_size is none)
@@ -123,15 +128,16 @@ spec fn Link.has_taken_piece(
   @told_tool(before).is_empty()
     and if so_far.size < size {
       @still_awaits(earlier, size, so_far, now)
-    } else if so_far == tool.end.description.vocabulary.wait_for(earlier.request) {
-      @still_awaits(earlier, none, [], now)
-    } else {
-      @playback() is some(playback)
-        and playback.tag == earlier.tag
-        and playback.reply == so_far
-        and playback.sent == 0
-        and playback.sent_at is none
-    }
+    } else if so_far == tool.end.description.vocabulary.wait_for(earlier.request)
+        or before.is_stray_here(so_far) {
+          @still_awaits(earlier, none, [], now)
+        } else {
+          @playback() is some(playback)
+            and playback.tag == earlier.tag
+            and playback.reply == so_far
+            and playback.sent == 0
+            and playback.sent_at is none
+        }
 }
 
 spec fn Link.still_awaits(

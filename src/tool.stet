@@ -172,8 +172,8 @@ pub fn Tool.forward_request(edit self) -> Message? {
 // Drops a piece that answers anything but the open request, such as one that was canceled.
 pub fn Tool.buffer_reply(edit self, number: Int, piece: Piece, now: MonotonicTime) {
   if edit @exchange is :awaiting(pending) and pending.is_answered_by(number) {
-    match pending.add(piece, @end.description.vocabulary.wait_for(pending.request), now) {
-      :incomplete | :asked_to_wait => {}
+    match pending.add(piece, @end.description.vocabulary, now) {
+      :incomplete | :no_result => {}
       :complete =>
         @exchange = :playing(Playback.new(pending.tag, pending.received, @expectations.pace))
       :garbled => @fail_request(:garbled)
