@@ -666,3 +666,47 @@ test "the tractor's \"still here\" answers a request that begins as the tool's d
     hellos: (talking_tool.replace("3e00", "3e80"), talking_tractor.replace("3e00", "3e80")),
   )
 }
+
+// Has the tool try each of `starts`, with a tractor that's 300 ms away.
+fn expect_verdicts(tractor_fields: Str, starts: [Str], verdicts: [Text]) {
+  with_talking_pair(
+    tool => {
+      expect tool.measured_ms == 304  // The simulation's 4 ms adds 5 to what's needed.
+      for steps in starts { tool.say("start {steps}") }
+      expect tool.listen_for(2s) == verdicts
+    },
+    _ => {},
+    hellos: (talking_tool, "{talking_tractor} {tractor_fields}"),
+    tractor_delay: 300ms,
+  )
+}
+
+test "a step is refused if its reply can't cross the tractor's leg in time" {
+  starts = ["log,deadline=1000,bytes=40000", "log,deadline=7000,bytes=40000"]
+  if each(true, false) {
+    expect_verdicts("rate=8000", starts, [
+      "too-slow step log {6626 + 5} 1000",
+      "not-started slow",
+      "started",
+    ])
+  } else {
+    expect_verdicts("", starts, ["started", "started"])
+  }
+}
+
+test "a step is refused if its request can't cross the tractor's leg in time" {
+  expect_verdicts(
+    "rate=2000",
+    ["block,deadline=2000,sends=4096", "block,deadline=2000", "block,sends=4096"],
+    ["too-slow step block {2936 + 5} 2000", "not-started slow", "started", "started"],
+  )
+}
+
+test "only a tractor gives a rate, and it and a request's size have limits" {
+  with_relay(() => {
+    expect first_reply("thin", "{talking_tractor} rate=0") == "bye bad rate"
+    expect first_reply("wrong side", "{talking_tool} rate=8000") == "bye bad field"
+    expect first_reply("tool", talking_tool) == "welcome"
+    expect first_reply("tool", "start a,sends=4097") == "bye bad sends"
+  })
+}
