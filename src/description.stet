@@ -5,6 +5,7 @@ const shortest_timer = 20ms
 const shortest_silence = 1s
 const max_block = 65_535
 const max_pattern_size = 64
+const max_rate = 1_000_000_000
 
 pub type Side = tool | tractor
 
@@ -42,11 +43,15 @@ pub fn Vocabulary.here_from(self, side: Side) -> read Bytes {
   if side is :tool { @tool_here } else { @tractor_here }
 }
 
-// What both sides describe.
+// The message bytes a second that a leg carries in its slower direction.
+pub type Rate = Int where 1 <= it <= max_rate
+
+// What a side describes of itself and of its leg.
 pub data Description {
   vocabulary: Vocabulary,
   idle: Span?,    // It drops its session if it gets no message for this long.
   silence: Span,  // A side that's silent for this long is no longer covered for.
+  rate: Rate?,    // Only a tractor may give one.
 }
 
 // How long either side of a link may be silent and still be covered for.
@@ -89,15 +94,15 @@ pub fn Hello.description(self) -> read Description {
 pub fn Hello.parse(side: Side, words: [Str]) -> Hello {
   var given = Fields.parse(words)
   hello: Hello = match side {
-    :tool => :tool(read_description(edit given), read_expectations(edit given))
-    :tractor => :tractor(read_description(edit given))
+    :tool => :tool(read_description(side, edit given), read_expectations(edit given))
+    :tractor => :tractor(read_description(side, edit given))
   }
 
   given.finish()
   hello
 }
 
-fn read_description(edit given: Fields) -> Description {
+fn read_description(side: Side, edit given: Fields) -> Description {
   Description {
     vocabulary: Vocabulary {
       please_wait: parse_pattern(given.text("wait")),
@@ -106,6 +111,11 @@ fn read_description(edit given: Fields) -> Description {
     },
     idle: if given.has("idle") { given.span("idle", shortest_timer) } else { none },
     silence: given.span("silence", shortest_silence),
+    rate: if side is :tractor and given.has("rate") {
+      given.number("rate", 1, max_rate)
+    } else {
+      none
+    },
   }
 }
 

@@ -23,6 +23,8 @@ test "a description that's wrong is refused, with the part that's at fault" {
     ("silence=4000", "silence=4000 idle=19", "idle"),
     ("silence=4000", "silence=4000 idel=5000", "field"),
     ("silence=4000", "silence=4000 answer=50", "field"),
+    ("silence=4000", "silence=4000 rate=0", "rate"),
+    ("silence=4000", "silence=4000 rate=1000000001", "rate"),
     ("silence=4000", "silence", "field"),
     ("7fss78", "", "wait"),
     ("7fss78", "7fs", "wait"),
@@ -48,6 +50,12 @@ test "a tool's fields are taken up to their limits, and no further" {
   others = words.filter(word => not word.starts_with("{key}=")).join(" ")
   expect parse(:tool, "{others} {key}={each(least, most)}") succeeds
   expect parse(:tool, "{others} {key}={each(least - 1, most + 1)}") fails Malformed { part: key }
+}
+
+test "a tractor may give the rate of its leg" {
+  rate = each(1, 8000, 1_000_000_000)
+  expect parse(:tractor, "{tractor_fields} rate={rate}").description().rate == rate
+  expect parse(:tractor, tractor_fields).description().rate is none
 }
 
 test "a \"please wait\" may have 64 bytes, and only `ss` stands for the service" {

@@ -14,6 +14,7 @@ pub type Bytes = List<u8> where 1 <= it.size <= max_message_size
 // A length of time that a side gave.
 pub type Span = Duration where 0s <= it <= Duration.from_ms(max_ms)
 
+pub type RequestSize = Int where 1 <= it <= max_message_size
 pub type ReplySize = Int where 1 <= it <= max_reply_size
 pub type Reply = List<u8> where 1 <= it.size <= max_reply_size
 

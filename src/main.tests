@@ -671,7 +671,7 @@ test "the tractor's \"still here\" answers a request that begins as the tool's d
 fn expect_verdicts(tractor_fields: Str, starts: [Str], verdicts: [Text]) {
   with_talking_pair(
     tool => {
-      expect tool.measured_ms == 304  // The simulation's 4 ms adds 5 to what's needed.
+      expect tool.measured_ms == 303  // The simulation's 3 ms adds 3.75 to what's needed.
       for steps in starts { tool.say("start {steps}") }
       expect tool.listen_for(2s) == verdicts
     },
@@ -685,7 +685,7 @@ test "a step is refused if its reply can't cross the tractor's leg in time" {
   starts = ["log,deadline=1000,bytes=40000", "log,deadline=7000,bytes=40000"]
   if each(true, false) {
     expect_verdicts("rate=8000", starts, [
-      "too-slow step log {6626 + 5} 1000",
+      "too-slow step log 6629 1000",
       "not-started slow",
       "started",
     ])
@@ -698,7 +698,7 @@ test "a step is refused if its request can't cross the tractor's leg in time" {
   expect_verdicts(
     "rate=2000",
     ["block,deadline=2000,sends=4096", "block,deadline=2000", "block,sends=4096"],
-    ["too-slow step block {2936 + 5} 2000", "not-started slow", "started", "started"],
+    ["too-slow step block 2940 2000", "not-started slow", "started", "started"],
   )
 }
 

@@ -1,6 +1,8 @@
 // Decides whether a procedure can meet its deadlines over the link as it was measured.
 import ./description { Description, Expectations }
-import ./fields { Fields, Malformed, ReplySize, Span, max_reply_size }
+import ./fields {
+  Fields, Malformed, ReplySize, RequestSize, Span, max_message_size, max_reply_size,
+}
 import ./timing { with_margin }
 
 const max_name_size = 32
@@ -11,6 +13,7 @@ pub data Step {
   name: Text,
   deadline: Span?,  // for the whole exchange. No "please wait" extends it.
   work: Span,       // how much of that the devices themselves take
+  request_size: RequestSize,
   reply_size: ReplySize,
 }
 
@@ -27,6 +30,7 @@ pub fn Step.parse(word: Str) -> Step {
     name,
     deadline: if given.has("deadline") { given.span("deadline", 1ms) } else { none },
     work: if given.has("work") { given.span("work", 0s) } else { 0s },
+    request_size: if given.has("sends") { given.number("sends", 1, max_message_size) } else { 1 },
     reply_size: if given.has("bytes") { given.number("bytes", 1, max_reply_size) } else { 1 },
   }
 
@@ -65,17 +69,19 @@ pub fn Conditions.time_for(self, step: Step) -> Duration {
   }
 
   claim if @has_real_delays() {
-    result.micros() == @micros_for(
-      step,
-      with_margin(@tool_delay),
-      with_margin(@tractor_delay),
-      with_margin(@expectations.pace.gap),
-    )
+    result.micros()
+      == @micros_for(
+        step,
+        with_margin(@tool_delay),
+        with_margin(@tractor_delay),
+        with_margin(@expectations.pace.gap),
+      ) + @transfer_micros(step) * 5 / 4
   }
 
   // The harms: a step that starts and is late, and one that's refused with a quarter to spare.
   claim if @has_real_delays() {
     bare = @micros_for(step, @tool_delay, @tractor_delay, @expectations.pace.gap)
+      + @transfer_micros(step)
     bare <= result.micros() and 4 * result.micros() <= 5 * bare
   }
 
@@ -110,6 +116,18 @@ spec fn Conditions.micros_for(
     + step.work.micros()
     + tool_trip.micros() * blocks
     + gap.micros() * (frames - 1)
+}
+
+// The time for both of a step's messages at the tractor's rate, in whole microseconds.
+spec fn Conditions.transfer_micros(self, step: Step) -> Int {
+  rate = @tractor.rate else return 0
+  ((step.request_size + step.reply_size) * 1_000_000).ceil_div(rate)
+}
+
+// The tractor's leg, as it was described, carries both of the step's messages within `time`.
+pub spec fn Step.crosses_within(self, time: Duration, tractor: Description) -> Bool {
+  rate = tractor.rate else return time >= 0s
+  time.micros() * rate >= (@request_size + @reply_size) * 1_000_000
 }
 
 pub spec fn Conditions.allow(self, steps: [Step]) -> Bool {

@@ -49,6 +49,11 @@ test "a step whose deadline can't be read is never taken for one without any" {
 
 test "a step's name has up to 32 letters, digits, hyphens and underscores" {
   name = "Az09-_" + "a".repeat(26)
-  expect Step.parse(name) == Step { name, deadline: none, work: 0s, reply_size: 1 }
+  expect Step.parse(name) == Step { name, deadline: none, work: 0s, request_size: 1, reply_size: 1 }
   expect Step.parse(each(name + "a", "a.b", "é")) fails Malformed { part: "step" }
+}
+
+test "a step's request has from 1 to 4,096 bytes" {
+  expect Step.parse("a,sends=4096").request_size == 4096
+  expect Step.parse(each("a,sends=0", "a,sends=4097")) fails Malformed { part: "sends" }
 }

@@ -1,3 +1,5 @@
+import ./fields { RequestSize }
+
 test "each command is read from its own side, and refused from the other" {
   (owner, line, command) = each(
     (Side.tool, "start a", Command.start([Step.parse("a")])),
@@ -73,11 +75,12 @@ test "a message that's made up is written whole" (tag: Size, bytes: Bytes) {
 type DeadlineMs = Int where 1 <= it <= 600_000
 type WorkMs = Int where 0 <= it <= 600_000
 
-data GivenStep { deadline: DeadlineMs?, work: WorkMs?, bytes: ReplySize? }
+data GivenStep { deadline: DeadlineMs?, work: WorkMs?, sends: RequestSize?, bytes: ReplySize? }
 
 fn GivenStep.word(self, name: Str) -> Text {
   var word: Text = name
   if @work is some(work) { word.add(",work={work}") }
+  if @sends is some(sends) { word.add(",sends={sends}") }
   if @bytes is some(bytes) { word.add(",bytes={bytes}") }
   if @deadline is some(deadline) { word.add(",deadline={deadline}") }
   word
@@ -91,5 +94,6 @@ test "no step of a procedure is lost or misread" (first: GivenStep, rest: List<G
   for i, step in steps {
     expect step.name == "step-{i}" and step.deadline?.ms() == given[i].deadline
     expect step.work.ms() == (given[i].work else 0) and step.reply_size == (given[i].bytes else 1)
+    expect step.request_size == (given[i].sends else 1)
   }
 }

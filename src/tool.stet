@@ -53,13 +53,15 @@ pub fn Tool.start_procedure(edit self, steps: [Step], tractor: End, now: Monoton
     @has_listed_limits(old self, :not_started(:slow))
   }
 
-  // The harm: a step that some recent pair of round trips would have made late.
+  // The harm: a step that some recent pair of round trips would have made late, or would have left
+  // too little time for its bytes.
   claim if @procedure is not none {
     every step in steps {
       every near in @end.leg.samples {
         every far in tractor.leg.samples {
           if step.deadline is some(deadline) and near >= 0s and far >= 0s {
             near + far + step.work <= deadline
+              and step.crosses_within(deadline - (near + far + step.work), tractor.description)
           }
         }
       }
