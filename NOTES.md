@@ -22,17 +22,17 @@ SPEC.md is a brief, so these are my decisions, for the owner to confirm.
   unseat each other in the middle of a flash.
 - **What if the link slows down after a procedure has started?** The tool is warned, but its requests
   still go through, since the next one may be the one that stops an actuator or finishes a flash.
-- **Is bandwidth part of "the measured delay"?** Only round trips are measured. A step that moves a lot
-  of data over a thin link has to count that time in its `work`, or it's started and misses its deadline.
-  The tractor could describe its link's rate.
+- **Should the `rate` count against the timers too?** It only counts against a step's deadline. So a step
+  starts even if one of its lines takes longer to cross than the tractor's `idle` or the `silence`, and
+  4,096 bytes take 8 s at `rate=500`. A reply can go in short pieces, but a request is one line.
 
 ## Rules that must always hold
 1. Every reading or success that my tool gets is what the tractor said, whole, in answer to that very
    request.
 2. The relay only makes up messages that both sides called "still here" or "please wait".
 3. Once the other side has been silent too long, the relay stops pretending that it's there, and says so.
-4. A procedure that the link is too slow for is refused before any of it reaches the tractor, and one
-   that fits isn't.
+4. A procedure that the link, as measured and described, is too slow for is refused before any of it
+   reaches the tractor, and one that fits isn't.
 5. While the other side is there and the link is as measured, none of my timers runs out.
 6. A long reply never comes faster than my tool asked for.
 7. Only someone with the token for my tractor's link can talk to it, or answer in its name.

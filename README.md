@@ -48,6 +48,7 @@ The first line is `tool TOKEN FIELDS` or `tractor TOKEN FIELDS`, as in:
 | `tool-here`, `tractor-here` | both | Each side's "still here" message. The sides have to agree on these and on `wait` |
 | `silence` | both | How long a silent side may be covered for, from 1,000. The shorter of the two applies |
 | `idle` | both, optional | It drops its session if it gets no message for this long, from 20 |
+| `rate` | tractor, optional | The message bytes a second that its leg carries in its slower direction, from 1 to 1,000,000,000 |
 | `answer`, `patience` | tool | How long it waits after a request, and after each "please wait", from 20 |
 | `frame`, `gap`, `block` | tool, optional | The most bytes in a frame (4,096), the least time between frames (0), and how many frames it takes before each `next` (all) |
 
@@ -55,7 +56,7 @@ The first line is `tool TOKEN FIELDS` or `tractor TOKEN FIELDS`, as in:
 |-|-|
 | `pong N` | Answers `ping N`, at once. A side is hung up on once its own `silence` has passed since its last line and since the last `ping` |
 | `here` | Its device is still here. Send this twice a second for as long as it is, even during a long reply, since a side isn't told the other's timers. Any line but `pong` counts as one |
-| tool: `start STEP…` | Starts a procedure if the link allows it. A step is `NAME[,deadline=MS][,work=MS][,bytes=N]`: a hard limit on the whole exchange, the time that the devices take, and the reply's size |
+| tool: `start STEP…` | Starts a procedure if the link allows it. A step is `NAME[,deadline=MS][,work=MS][,sends=N][,bytes=N]`: a hard limit on the whole exchange, the time that the devices take, and the sizes of the request and the reply (1 each) |
 | tool: `end` | Ends the procedure |
 | tool: `request TAG HEX` | Asks the tractor, within a procedure and one at a time. TAG is any number. Use another after a `cancel`, since the old reply may already be on its way |
 | tool: `next TAG`, `cancel TAG` | Asks for the next block of a reply, or drops the request |
@@ -80,7 +81,9 @@ A side is silent once it has sent only pongs, or nothing, for the shorter `silen
 
 A whole reply that's exactly the tractor's "still here" is no answer, and the request stays open. Sent on one line, it counts just as `here` does, even between two pieces of a reading. It only answers a request with the same first byte as the tool's "still here".
 
-A leg's delay is the slowest of its last 16 pings, which go twice a second, or the age of an unanswered one. The relay adds a quarter to it. Each of a side's timers has to outlast that side's leg. A step needs both legs, its `work`, its reply's gaps plus a quarter, and the tool's leg again for each pause between blocks.
+A leg's delay is the slowest of its last 16 pings, which go twice a second, or the age of an unanswered one. The relay adds a quarter to it. Each of a side's timers has to outlast that side's leg. A step needs both legs, its `work`, its reply's gaps plus a quarter, and the tool's leg again for each pause between blocks. If the tractor gave a `rate`, it also needs the time for `sends` plus `bytes` at that rate, plus a quarter.
+
+Bandwidth is described and never measured, so without a `rate` a step's bytes are taken to cross at once. Hex doubles each byte on the wire, so a leg that carries 16,000 bytes a second has a `rate` of 8,000 at most. A pong that's held up behind a long reply counts as delay, and can bring a `slow` or a refusal until it's no longer among the last 16.
 
 ## What's proved
 

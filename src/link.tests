@@ -429,6 +429,16 @@ test "a running procedure is warned when the link slows down, and isn't cut off"
   ]
 }
 
+test "a running procedure is judged again with the time for its bytes" {
+  var bench = Bench.linked(tractor: "rate=8000")
+  bench.say(:tool, "start log,deadline=6500,bytes=39999")
+  bench.stalled = :tractor
+  bench.wait(800ms)
+  bench.end_stall()
+  bench.wait(10s)
+  expect bench.lines(:tool) == ["started", "too-slow step log 6625 6500", "slow", "recovered"]
+}
+
 test "a warning about one procedure doesn't carry over to the next" {
   var bench = Bench.linked()
   bench.say(:tool, "start jog,deadline=900")

@@ -1,4 +1,5 @@
-// Decides whether a procedure can meet its deadlines over the link as it was measured.
+// Decides whether a procedure can meet its deadlines over the link as it was measured and
+// described.
 import ./description { Description, Expectations }
 import ./fields {
   Fields, Malformed, ReplySize, RequestSize, Span, max_message_size, max_reply_size,
@@ -61,11 +62,22 @@ pub Subject is Shown {
 // A limit that the link is too slow for.
 pub data Shortfall { subject: Subject, needed: Duration, allowed: Duration }
 
-// A step takes a round trip on each leg, its own work, and the playing of its reply. The gaps get a
-// margin too, since the relay never cuts one short and so each runs a little over.
+// A step takes a round trip on each leg, its own work, the time for its bytes on the tractor's leg,
+// and the playing of its reply. The gaps get a margin too, since the relay never cuts one short and
+// so each runs a little over.
 pub fn Conditions.time_for(self, step: Step) -> Duration {
   claim if 0s <= @tool_delay and 0s <= @tractor_delay {
     result >= @tool_delay + @tractor_delay + step.work
+  }
+
+  // What's left after the round trips and the work is enough for the step's bytes.
+  claim every time: Duration {
+    if 0s <= @tool_delay
+        and 0s <= @tractor_delay
+        and result <= 24h
+        and time >= result - (@tool_delay + @tractor_delay + step.work) {
+      step.crosses_within(time, @tractor)
+    }
   }
 
   claim if @has_real_delays() {
@@ -92,8 +104,15 @@ pub fn Conditions.time_for(self, step: Step) -> Duration {
   tool_trip
     + with_margin(@tractor_delay)
     + step.work
+    + with_margin(@transfer_time(step))
     + with_margin(pace.gap) * gaps
     + tool_trip * pauses
+}
+
+// It's rounded up, so that a leg never seems wider than it was described.
+fn Conditions.transfer_time(self, step: Step) -> Duration {
+  rate = @tractor.rate else return 0s
+  (1s * (step.request_size + step.reply_size)).micros().ceil_div(rate) * 1us
 }
 
 // Durations stop growing at 36,000 years. No step reaches that with round trips of up to a day.

@@ -3,10 +3,16 @@ import ./description { Hello }
 const vocabulary = "wait=7fss78 tool-here=3e80 tractor-here=7e00"
 
 // Returns what a procedure would miss, as "SUBJECT NEEDED ALLOWED".
-fn missed(tool_delay: Duration, tractor_delay: Duration, steps: Str) -> List<Text> {
+fn missed(
+  tool_delay: Duration,
+  tractor_delay: Duration,
+  steps: Str,
+  tractor_fields: Str = "",
+) -> List<Text> {
   tool_fields = "answer=50 patience=500 idle=1000 frame=8 gap=5 block=4 silence=4000 {vocabulary}"
   :tool(tool, expectations) = Hello.parse(:tool, tool_fields.words().list()) else panic("no tool")
-  tractor = Hello.parse(:tractor, "idle=2000 silence=5000 {vocabulary}".words().list())
+  tractor =
+    Hello.parse(:tractor, "idle=2000 silence=5000 {vocabulary} {tractor_fields}".words().list())
   conditions = Conditions {
     tool,
     expectations,
@@ -28,6 +34,19 @@ test "a step needs both legs, with a margin, and its own work" {
 test "each pause between blocks costs another round trip to the tool" {
   expect missed(8ms, 0s, "one,deadline=1,bytes=32 two,deadline=1,bytes=33")
     == ["step one 28.75ms 1ms", "step two 45ms 1ms"]
+}
+
+test "with a rate, a step also needs the time for both of its messages, and a quarter more" {
+  expect missed(8ms, 400ms, "key,deadline=655,work=20,sends=92,bytes=8", "rate=1000").is_empty()
+  expect missed(8ms, 400ms, "key,deadline=654,work=20,sends=92,bytes=8", "rate=1000")
+    == ["step key 655ms 654ms"]
+  expect missed(8ms, 400ms, "key,deadline=530,work=20,sends=4096,bytes=8").is_empty()
+}
+
+test "no time is lost at the highest rate, or at the lowest" {
+  expect missed(0s, 0s, "key,deadline=20,work=20", "rate=1000000000") == ["step key 20.001ms 20ms"]
+  expect missed(0s, 0s, "dump,deadline=600000,sends=4096,bytes=1048576", "rate=1")
+    == ["step dump 1316659.19375s 600s"]
 }
 
 test "a procedure with no deadlines still needs every timer to be kept" {

@@ -1,8 +1,9 @@
 // How a measured round trip bears on a side's timer.
 
-// Adds a quarter, since the next round trip may be slower than any that was measured.
+// Adds a quarter, since the link may be slower next time than it was measured or described.
 pub fn with_margin(delay: Duration) -> Duration {
-  claim if 0s <= delay <= 24h { result.micros() == delay.micros() * 5 / 4 }
+  // The longest reply takes over 12 days at the lowest rate.
+  claim if 0s <= delay <= 13 * 24h { result.micros() == delay.micros() * 5 / 4 }
 
   delay + delay / 4
 }
