@@ -74,6 +74,7 @@ pub data Expectations {
   answer: Span,    // How long it waits after a request.
   patience: Span,  // How long it waits after each "please wait".
   pace: Pace,
+  answer_here: Bool,  // Its "still here" is a question, which the tractor's has to answer.
 }
 
 pub type Hello = tool(Description, Expectations) | tractor(Description)
@@ -132,6 +133,7 @@ fn read_expectations(edit given: Fields) -> Expectations {
       gap: if given.has("gap") { given.span("gap", 0s) } else { 0s },
       block: if given.has("block") { given.number("block", 1, max_block) } else { none },
     },
+    answer_here: given.flag("answer-here"),
   }
 }
 

@@ -52,6 +52,14 @@ test "a tool's fields are taken up to their limits, and no further" {
   expect parse(:tool, "{others} {key}={each(least - 1, most + 1)}") fails Malformed { part: key }
 }
 
+test "`answer-here` has no value but 1" {
+  value = each("0", "2", "01", "", "true")
+  expect parse(
+    :tool,
+    "answer=50 patience=2000 {tractor_fields} answer-here={value}",
+  ) fails Malformed { part: "answer-here" }
+}
+
 test "a tractor may give the rate of its leg" {
   rate = each(1, 8000, 1_000_000_000)
   expect parse(:tractor, "{tractor_fields} rate={rate}").description().rate == rate
@@ -83,6 +91,7 @@ data Given {
   frame: FrameSize?,
   gap: GapMs?,
   block: BlockSize?,
+  answer_here: Bool,
 }
 
 fn Given.words(self) -> List<Text> {
@@ -99,6 +108,7 @@ fn Given.words(self) -> List<Text> {
   if @frame is some(frame) { words.push("frame={frame}") }
   if @gap is some(gap) { words.push("gap={gap}") }
   if @block is some(block) { words.push("block={block}") }
+  if @answer_here { words.push("answer-here=1") }
   words
 }
 
@@ -115,4 +125,5 @@ test "each field is read as it was given, in any order" (given: Given, is_revers
   expect expectations.answer.ms() == given.answer and expectations.patience.ms() == given.patience
   expect expectations.pace.frame == (given.frame else 4096)
   expect expectations.pace.gap.ms() == (given.gap else 0) and expectations.pace.block == given.block
+  expect expectations.answer_here == given.answer_here and description.rate is none
 }

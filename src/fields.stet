@@ -64,6 +64,13 @@ pub fn Fields.span(edit self, key: Str, shortest: Span) -> Span {
   Duration.from_ms(@number(key, shortest.ms(), max_ms))
 }
 
+// Reads a field that's either left out or given as 1.
+pub fn Fields.flag(edit self, key: Str) -> Bool {
+  if not @has(key) { return false }
+  if @text(key) != "1" { fail Malformed { part: key } }
+  true
+}
+
 // Refuses a field that nothing read, since a misspelled timer would otherwise go unkept.
 pub fn Fields.finish(self) {
   if not @unread.is_empty() { fail Malformed { part: "field" } }

@@ -7,6 +7,7 @@ type Pause = blink | moment | ages
 
 type Event =
   | ask(tag: Few)
+  | ask_if_here(tag: Few)
   | cancel(tag: Few)
   | next(tag: Few)
   | answer(requests_back: Few, is_split: Bool)
@@ -24,6 +25,7 @@ const silence = 4s
 type Run {
   bench: Bench,
   has_tool_idle: Bool,
+  answer_here: Bool,
   spoke_at: Map<Side, MonotonicTime>,
   owes_since: MonotonicTime? = none,  // The tractor has left a request unanswered since then.
   idle_ends: Map<Side, MonotonicTime> = Map(),  // when each side would drop its session
@@ -47,9 +49,9 @@ fn Run.idle_limit(self, side: Side) -> Duration {
   if side is :tractor { 2s } else if @has_tool_idle { 1s } else { forever }
 }
 
-// If the tool has no session to keep alive, the tractor may be quiet until it's asked something.
+// If the tool needs no "still here", the tractor may be quiet until it's asked something.
 fn Run.silent_from(self, side: Side) -> MonotonicTime {
-  if side is :tractor and not @has_tool_idle {
+  if side is :tractor and not @has_tool_idle and not @answer_here {
     return (@owes_since else return MonotonicTime.distant_future()) + silence
   }
 
@@ -99,6 +101,7 @@ fn Run.apply(edit self, event: Event) {
 
       @say(:tool, "request {tag} 22{count}")
     }
+    :ask_if_here(tag) => @say(:tool, "request {tag} 3e80")
     :cancel(tag) => @say(:tool, "cancel {tag}")
     :next(tag) => {
       if edit @open is some(open) and open.tag == tag and open.frames_left == 0 {
@@ -125,7 +128,10 @@ fn Run.apply(edit self, event: Event) {
       if side is :tool { @open = none } else { @owes_since = none }
       @may_ask = false
       @spoke_at[side] = @bench.now
-      @bench.join(side, if side is :tool { tool_fields(@has_tool_idle) } else { tractor_fields })
+      @bench.join(
+        side,
+        if side is :tool { tool_fields(@has_tool_idle, @answer_here) } else { tractor_fields },
+      )
       @bench.wait(1s)
       for each_side in Side.all { @owe_message(each_side) }
     }
@@ -145,6 +151,15 @@ fn Run.check_timers(self, side: Side, at: MonotonicTime) {
   if side is :tool and @open is some(open) and open.reading.is_empty() {
     expect min(at, @silent_from(:tractor)) <= open.wait_ends
   }
+}
+
+// Each "still here" that's a question has had its one answer, and there are no others but for a
+// timer.
+fn Run.check_heres(self, event: Event) {
+  is_asked = event is :ask_if_here(_)
+  if @has_tool_idle and not is_asked { return }
+  is_due = is_asked and @answer_here and @bench.now < @silent_from(:tractor)
+  expect @bench.heard.count(each => each.2 == "here 7e00") == if is_due { 1 } else { 0 }
 }
 
 fn Run.check(edit self, side: Side, at: MonotonicTime, line: Str) {
@@ -189,8 +204,11 @@ fn Run.check(edit self, side: Side, at: MonotonicTime, line: Str) {
   }
 }
 
-fn tool_fields(has_idle: Bool) -> Text {
-  "frame=4 gap=20 block=2 {if has_idle { "idle=1000" } else { "" }}"
+fn tool_fields(has_idle: Bool, answer_here: Bool) -> Text {
+  var fields = "frame=4 gap=20 block=2"
+  if has_idle { fields.add(" idle=1000") }
+  if answer_here { fields.add(" answer-here=1") }
+  fields
 }
 
 const tractor_fields = "idle=2000"
@@ -199,10 +217,12 @@ test "nothing is invented, misdelivered, late, too fast or covered for too long"
   events: List<Event>,
 ) {
   has_tool_idle = each(true, false)
-  bench = Bench.started(tool_fields(has_tool_idle), tractor_fields)
+  answer_here = each(false, true)
+  bench = Bench.started(tool_fields(has_tool_idle, answer_here), tractor_fields)
   var run = Run {
     bench,
     has_tool_idle,
+    answer_here,
     spoke_at: Map.of_pairs([(Side.tool, bench.now), (Side.tractor, bench.now - 1s)]),
   }
 
@@ -212,6 +232,7 @@ test "nothing is invented, misdelivered, late, too fast or covered for too long"
   ending: List<Event> = [:pause(:blink), :next(0), :next(1), :next(2), :pause(:ages)]
   for event in events + ending {
     run.apply(event)
+    run.check_heres(event)
     for (side, at, line) in replace(edit run.bench.heard, []) { run.check(side, at, line) }
     for side in Side.all { run.check_timers(side, run.bench.now) }
   }

@@ -144,7 +144,7 @@ spec fn Link.keeps_debt(self, before: Link) -> Bool {
 }
 
 // When the other side will have been silent too long, if `side` needs a word from it: to keep its
-// session alive, or because the tractor has been sent a request.
+// session alive, to answer its "still here", or because the tractor has been sent a request.
 spec fn Link.cover_limit(self, side: Side) -> MonotonicTime? {
   tool = @tool else return none
   tractor = @tractor else return none
@@ -152,7 +152,8 @@ spec fn Link.cover_limit(self, side: Side) -> MonotonicTime? {
   limit = min(listener.description.silence, speaker.description.silence)
   if not @is_linked or listener.is_uncovered {
     none
-  } else if listener.description.idle is not none {
+  } else if listener.description.idle is not none
+      or (side is :tool and tool.expectations.answer_here) {
     speaker.spoke_at + limit
   } else if side is :tool and tractor.owes_since is some(since) {
     since + limit
