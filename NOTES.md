@@ -12,8 +12,6 @@ SPEC.md is a brief, so these are my decisions, for the owner to confirm.
 - **Should a step be refused if its `work` and the tractor's leg are longer than that limit?** It starts,
   since the tractor may say "please wait" as it works. If the tractor doesn't, even if it says `here`, the
   request ends in `failed TAG silent`. Refusing it would rule out long erases that do work.
-- **Is "still here" ever a question?** A request that is the tool's "still here" gets no answer, so a
-  tool that describes `3e00` and expects `7e00` times out.
 - **May a "still here" in several pieces come in the middle of a reading?** The request ends in
   `failed TAG garbled`, as for any two replies that overlap. A `part` doesn't say which of them it
   belongs to, and a wrong guess would break rule 1. So an adapter has to send it on one line.
@@ -31,6 +29,7 @@ SPEC.md is a brief, so these are my decisions, for the owner to confirm.
    request.
 2. The relay only makes up messages that both sides called "still here" or "please wait".
 3. Once the other side has been silent too long, the relay stops pretending that it's there, and says so.
+   Nothing is made up for a tractor that's silent or gone.
 4. A procedure that the link, as measured and described, is too slow for is refused before any of it
    reaches the tractor, and one that fits isn't.
 5. While the other side is there and the link is as measured, none of my timers runs out.
@@ -48,8 +47,10 @@ SPEC.md is a brief, so these are my decisions, for the owner to confirm.
   wait" until the tractor speaks, so the tool's own timer may run out first.
 - A "please wait" or a keep-alive goes when half of its timer's slack is used, but never sooner than a
   tenth of the timer. Any other message to a side puts its keep-alive off.
-- A side's `here` and the tractor's own "please wait" aren't passed on, since the relay sends its own. A
-  request that is the tool's "still here" counts as `here`.
+- A side's `here` and the tractor's own "please wait" aren't passed on, since the relay sends its own.
+- The answer to a tool's "still here" goes ahead of a reply's remaining frames, and takes no part in their
+  `gap` or `block`. If it's waiting for room to be written when the tool is due `silent tractor` or
+  `unlinked`, it's dropped.
 - A stray "still here" in several pieces puts off the request's limit, since its first piece could begin
   the answer. One on a single line doesn't, even if the same bytes are also the "please wait".
 - A `start` ends the running procedure even if it's refused, and so does either side leaving. An open

@@ -50,6 +50,7 @@ The first line is `tool TOKEN FIELDS` or `tractor TOKEN FIELDS`, as in:
 | `idle` | both, optional | It drops its session if it gets no message for this long, from 20 |
 | `rate` | tractor, optional | The message bytes a second that its leg carries in its slower direction, from 1 to 1,000,000,000 |
 | `answer`, `patience` | tool | How long it waits after a request, and after each "please wait", from 20 |
+| `answer-here` | tool, optional | Given as 1, it has the relay answer the tool's "still here" |
 | `frame`, `gap`, `block` | tool, optional | The most bytes in a frame (4,096), the least time between frames (0), and how many frames it takes before each `next` (all) |
 
 | A side sends | Meaning |
@@ -77,7 +78,9 @@ The first line is `tool TOKEN FIELDS` or `tractor TOKEN FIELDS`, as in:
 | `silent tool`, `silent tractor` | The relay makes up nothing more for that side, until it speaks again |
 | `bye REASON` | The relay hangs up: `bad PART`, `denied`, `later`, `taken`, `disagree`, `silent`, `full` or `shutdown` |
 
-A side is silent once it has sent only pongs, or nothing, for the shorter `silence`. If the other side has no `idle` timer, that time only counts for a tractor, and only from when it has a request to answer. A `cancel` or another request doesn't start the count again.
+A side is silent once it has sent only pongs, or nothing, for the shorter `silence`. If the other side gave neither `idle` nor `answer-here`, that time only counts for a tractor, and only from when it has a request to answer. A `cancel` or another request doesn't start the count again.
+
+A request that is the tool's "still here" counts as `here`, and is never forwarded or refused. With `answer-here=1`, each gets one `here HEX` at once, with the tractor's "still here", procedure or not, and even while another request is open. It gets none, then or later, if the sides aren't linked or the tractor is silent.
 
 A whole reply that's exactly the tractor's "still here" is no answer, and the request stays open. Sent on one line, it counts just as `here` does, even between two pieces of a reading. It only answers a request with the same first byte as the tool's "still here".
 

@@ -61,9 +61,16 @@ pub fn Bench.leave(edit self, side: Side) {
 }
 
 pub fn Bench.say(edit self, side: Side, line: Str) {
-  @link.receive(side, Command.parse(side, line), @now)
+  @say_unserved(side, line)
   @wait(0s)
 }
+
+// Neither side is served yet, as when its connection has no room to write.
+pub fn Bench.say_unserved(edit self, side: Side, line: Str) {
+  @link.receive(side, Command.parse(side, line), @now)
+}
+
+pub fn Bench.wait_unserved(edit self, time: Duration) { @now += time }
 
 // Has the stalled side answer its ping at last.
 pub fn Bench.end_stall(edit self) {

@@ -78,6 +78,14 @@ pub type Link {
     }
   }
 
+  // An answer to the tool's "still here" is kept until it's sent, or the tractor is silent or gone.
+  claim if @heres_due() > 0 {
+    @tool?.expectations.answer_here == true and @is_linked and not @is_uncovered(:tool)
+  }
+  claim every pub method except [receive, next_message] {
+    @heres_due() == if @is_linked and not @is_uncovered(:tool) { old @heres_due() } else { 0 }
+  }
+
   // No request counts as forwarded until it has been, and no notice is lost before it's sent.
   claim every pub method except [next_message] { @forwards_nothing(old self) }
   claim every pub method except [take_notices] {
@@ -237,6 +245,9 @@ pub fn Link.receive(edit self, side: Side, command: Command, now: MonotonicTime)
     @tool?.is_slow == not @allows(steps, now)
   }
 
+  // A "still here" earns one answer as it arrives, or never does.
+  claim @heres_due() == old @heres_due() + if (old self).earns_here(command, now) { 1 } else { 0 }
+
   // A request is opened or refused, and no command ends one without the tool being told.
   claim match command {
     :request(tag, bytes) => @has_taken_request(old self, tag, bytes, now)
@@ -284,8 +295,13 @@ fn Link.start_procedure(edit self, steps: [Step], now: MonotonicTime) {
 }
 
 fn Link.ask(edit self, tag: Int, request: Bytes, now: MonotonicTime) {
+  is_tractor_here = @cover_end(:tool) is some(cover_end) and now < cover_end
   edit tool = @tool else return
-  if request == tool.end.description.vocabulary.tool_here { return }  // It only means `here`.
+  if request == tool.end.description.vocabulary.tool_here {
+    if tool.expectations.answer_here and is_tractor_here { tool.heres_due += 1 }
+    return
+  }
+
   tractor = @tractor else return tool.end.tell(:refused(tag, :no_procedure))
   @request_count += 1
   tool.ask(
@@ -300,18 +316,21 @@ fn Link.ask(edit self, tag: Int, request: Bytes, now: MonotonicTime) {
 // ## Covering for a side
 
 // When `side` is to be told that the other is silent. It's none if it has been, or if it needs no
-// word from the other, because it has no session to keep alive and is owed no answer.
+// word from the other, because it takes no "still here" and is owed no answer.
 fn Link.cover_end(self, side: Side) -> MonotonicTime? {
   end = try @end(side)
   other = try @end(side.other())
   if not @is_linked or end.is_uncovered { return none }
-  quiet_since = if end.description.idle is none { try other.owes_since } else { other.spoke_at }
+  takes_heres =
+    end.description.idle is not none or (side is :tool and (try @tool).expectations.answer_here)
+  quiet_since = if takes_heres { other.spoke_at } else { try other.owes_since }
   quiet_since + end.description.silence_with(other.description)
 }
 
 fn Link.uncover_if_silent(edit self, side: Side, now: MonotonicTime) {
   if now < (@cover_end(side) else return) { return }
   if edit @end(side) is some(end) { end.is_uncovered = true }
+  if side is :tool and edit @tool is some(tool) { tool.heres_due = 0 }
   @tell_both(:silent(side.other()))
 }
 
@@ -390,10 +409,19 @@ pub fn Link.next_message(edit self, side: Side, now: MonotonicTime) -> Message? 
       and pending.is_forwarded
   }
 
+  // Each answer to the tool's "still here" goes out once, ahead of all else. Any other "still here"
+  // is for an idle timer.
+  claim if side is :tool and old @heres_due() > 0 and (old self).is_covered(:tool, now) {
+    result is some(:here(_)) and @heres_due() == old @heres_due() - 1
+  } else {
+    @heres_due() == old @heres_due()
+      and (result is not some(:here(_)) or @end(side)?.description.idle is not none)
+  }
+
   // A request goes out at once, and so does each frame that the tool is ready for.
   claim if side is :tractor and (old self).has_unsent_request() { result is some(:request(_, _)) }
   claim if side is :tool and (old self).next_frame_time() is some(time) and now >= time {
-    result is some(:reply(_, _))
+    result is some(:reply(_, _)) or @heres_due() < old @heres_due()
   }
 
   // Only the last frame of its reply ends a request here.
@@ -455,7 +483,8 @@ pub fn Link.wake_time(self, side: Side) -> MonotonicTime {
   claim if side is :tool and @last_moment_to_wait() is some(moment) { result <= moment }
   claim if @last_moment_to_keep_alive(side) is some(moment) { result <= moment }
 
-  // It's woken as soon as a request or a frame can go.
+  // It's woken as soon as a request, a frame or an answer to "still here" can go.
+  claim if side is :tool and @heres_due() > 0 { result == MonotonicTime.distant_past() }
   claim if side is :tractor and @has_unsent_request() { result == MonotonicTime.distant_past() }
   claim if side is :tool and @next_frame_time() is some(time) { result <= time }
 

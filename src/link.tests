@@ -411,6 +411,53 @@ test "a tractor that only says that it's here doesn't keep a request open" {
   expect bench.timed_lines(:tool).last() == "4s failed 7 silent"
 }
 
+test "each \"still here\" gets its own answer, ahead of a reply whose pace it leaves alone" {
+  var bench = Bench.started(tool: "answer-here=1 frame=2 gap=20")
+  bench.say(:tool, "request 7 22f190")
+  bench.say_unserved(:tractor, "reply 1 3 010203")
+  for _ in 0..2 { bench.say_unserved(:tool, "request 7 3e80") }
+  bench.wait(10ms)
+  bench.say(:tool, "request 8 3e80")
+  bench.wait(1s)
+  expect bench.timed_lines(:tool)
+    == ["0s here 7e00", "0s here 7e00", "0s reply 7 3 0102", "10ms here 7e00", "20ms part 7 03"]
+  expect bench.lines(:tractor) == ["request 1 22f190"]
+}
+
+test "an answer to \"still here\" stands in for a keep-alive" {
+  var bench = Bench.started(tool: "answer-here=1 idle=3000")
+  bench.wait(1s)
+  bench.say(:tool, "request 7 3e80")
+  bench.wait(1600ms)
+  expect bench.timed_lines(:tool) == ["1s here 7e00", "2.5s here 7e00"]
+}
+
+test "a \"still here\" isn't answered from the moment of silence, even if that's not yet announced" {
+  (quiet, heard) = each((4s - 1us, "here 7e00"), (4s, ""))
+  var bench = Bench.linked(tool: "answer-here=1")
+  bench.say(:tractor, "here")
+  bench.wait_unserved(quiet)
+  bench.say_unserved(:tool, "request 7 3e80")
+  bench.say(:tractor, "here")
+  expect bench.lines(:tool).join(", ") == heard
+}
+
+test "an answer that's still unsent when the tractor falls silent or leaves is never sent" {
+  var bench = Bench.linked(tool: "answer-here=1")
+  bench.say_unserved(:tool, "request 7 3e80")
+  if each(true, false) {
+    bench.wait_unserved(3s)
+    bench.wait(1s)
+    bench.say(:tractor, "here")
+    expect bench.lines(:tool) == ["silent tractor"]
+  } else {
+    bench.leave(:tractor)
+    bench.join(:tractor)
+    bench.wait(1s)
+    expect bench.lines(:tool) == ["unlinked", "linked 0 0"]
+  }
+}
+
 test "a running procedure is warned when the link slows down, and isn't cut off" {
   var bench = Bench.linked()
   bench.say(:tool, "start jog,deadline=900")

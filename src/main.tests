@@ -754,7 +754,7 @@ test "a tool's \"still here\" gets no answer, then or later, unless the tractor 
     _ = tasks.all(
       () => {
         var tool = Device.dial(asking_tool, 0s)
-        expect tool.ask_each_second(3) == ["welcome", "", "linked 1 1"]
+        expect tool.ask_each_second(3) == ["welcome", "", "linked 2 2"]
         expect tool.ask_each_second(4) == List.filled(4, "here 7e00")
         expect tool.ask_each_second(3) == ["here 7e00, silent tractor", "", ""]
         expect tool.ask_each_second(3) == ["here 7e00", "here 7e00, unlinked", ""]

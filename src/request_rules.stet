@@ -169,6 +169,20 @@ spec fn Link.has_taken_next(self, before: Link, tag: Int) -> Bool {
     and playback.frames_in_block == 0
 }
 
+// ## Answering the tool's "still here"
+
+spec fn Link.heres_due(self) -> Int { @tool?.heres_due else 0 }
+
+// The command is the "still here" of a tool that wants it answered, and the tractor is there.
+spec fn Link.earns_here(self, command: Command, now: MonotonicTime) -> Bool {
+  tool = @tool else return false
+  command is :request(_, bytes)
+    and bytes == tool.end.description.vocabulary.tool_here
+    and tool.expectations.answer_here
+    and @is_linked
+    and @is_covered(:tool, now)
+}
+
 // ## Playing a reply
 
 // When the tool is ready for another frame. It's none at the end of a block.

@@ -15,6 +15,7 @@ pub type Tool {
   pub readonly procedure: List<Step>? = none,  // the one that's running
   pub readonly is_slow: Bool = false,          // The tool has been warned that it no longer fits.
   pub readonly exchange: Exchange = :idle,
+  pub heres_due: Size = 0,  // how many of its "still here" are about to be answered
 }
   claim if @exchange is :playing(playback) {
     playback.pace == @expectations.pace and playback.sent < playback.reply.size
@@ -112,6 +113,7 @@ pub fn Tool.end_procedure(edit self) { @procedure = none }
 // comes over a leg that it wasn't judged for.
 pub fn Tool.lose_tractor(edit self) {
   @procedure = none
+  @heres_due = 0
   @fail_request(:unlinked)
 }
 
@@ -187,8 +189,14 @@ pub fn Tool.resume(edit self, tag: Int) {
   if edit @exchange is :playing(playback) and playback.tag == tag { playback.resume() }
 }
 
-// Returns what's due to the tool about its open request.
+// Returns what's due to the tool about its requests. A "still here" is answered first, or it would
+// wait behind all of a long reply.
 pub fn Tool.next_answer(edit self, is_tractor_silent: Bool, now: MonotonicTime) -> Message? {
+  if @heres_due > 0 and not is_tractor_silent {
+    @heres_due -= 1
+    return :here(@end.description.vocabulary.tractor_here)
+  }
+
   match edit @exchange {
     :idle => none
     :awaiting(_) if is_tractor_silent => none
@@ -208,8 +216,9 @@ pub fn Tool.next_answer(edit self, is_tractor_silent: Bool, now: MonotonicTime) 
   }
 }
 
-// When the tool is next due something about its open request.
+// When the tool is next due something about its requests.
 pub fn Tool.answer_time(self) -> MonotonicTime {
+  if @heres_due > 0 { return MonotonicTime.distant_past() }
   match @exchange {
     :idle => MonotonicTime.distant_future()
     :awaiting(pending) if @end.is_uncovered => pending.give_up_time()
