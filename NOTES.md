@@ -1,25 +1,9 @@
 # Notes
 
 ## Open questions
-SPEC.md is a brief, so these are my decisions, for the owner to confirm.
-
-- **Which wire format?** It names none. The relay speaks lines over TCP to an adapter at each end, and
-  treats the diagnostic messages as opaque bytes. It doesn't speak CAN, DoIP or J1939 itself.
-- **Who says that a message is harmless?** Both sides have to, in the same words, or they aren't linked.
-  If both call a real success "please wait", the relay can't know better.
-- **How long is "too long"?** Each side names a limit, and the shorter one applies. Neither is told the
-  other's, so an adapter has to say `here` twice a second to be safe. `linked` could name the limit.
-- **Should a step be refused if its `work` and the tractor's leg are longer than that limit?** It starts,
-  since the tractor may say "please wait" as it works. If the tractor doesn't, even if it says `here`, the
-  request ends in `failed TAG silent`. Refusing it would rule out long erases that do work.
 - **May a "still here" in several pieces come in the middle of a reading?** The request ends in
   `failed TAG garbled`, as for any two replies that overlap. A `part` doesn't say which of them it
   belongs to, and a wrong guess would break rule 1. So an adapter has to send it on one line.
-- **May a side that redials push out its old connection?** It gets `bye taken` until that has ended or run
-  out its `silence`, which delays a tractor after a dropout. Otherwise two holders of one token could
-  unseat each other in the middle of a flash.
-- **What if the link slows down after a procedure has started?** The tool is warned, but its requests
-  still go through, since the next one may be the one that stops an actuator or finishes a flash.
 - **Should the `rate` count against the timers too?** It only counts against a step's deadline. So a step
   starts even if one of its lines takes longer to cross than the tractor's `idle` or the `silence`, and
   4,096 bytes take 8 s at `rate=500`. A reply can go in short pieces, but a request is one line.
@@ -39,7 +23,9 @@ SPEC.md is a brief, so these are my decisions, for the owner to confirm.
    the real answer.
 
 ## Other rules
-- Of two sides that disagree, the later one is turned away.
+- Of two sides that disagree, the later one is turned away. If both call a real success "please wait",
+  the relay can't know better.
+- A side that redials gets `bye taken` until its old connection has ended or run out its `silence`.
 - The sides are linked once each has answered three pings. A pong with the wrong number is ignored.
 - Keep-alives begin when the sides are linked, procedure or not. A side that's already silent by then
   is reported as `silent` at once.
@@ -55,6 +41,8 @@ SPEC.md is a brief, so these are my decisions, for the owner to confirm.
   the answer. One on a single line doesn't, even if the same bytes are also the "please wait".
 - A `start` ends the running procedure even if it's refused, and so does either side leaving. An open
   request outlives `start` and `end`.
+- Requests still go through after `slow`, since the next may be the one that stops an actuator. A
+  procedure may start while the tractor is silent, since it may be the one that revives it.
 - Steps are only judged, and not matched to requests or timed as they run. A step's name has up to 32
   letters, digits, hyphens and underscores.
 - A reply to anything but the open request is dropped, and the tractor isn't told of a `cancel`. Request
