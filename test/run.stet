@@ -41,9 +41,14 @@ fn sample(link: Int, size: Int) -> List<u8> { List.filled_by(size, i => u8((link
 
 fn play_tool(port: net.Port, link: Int, frame: Int) {
   socket = net.connect("127.0.0.1", port)
-  var tool = sign_in(socket, "tool", link, "answer=30000 patience=30000 frame={frame} block=1000")
-  tool.send("start dump\nrequest 9 {codec.hex(sample(link, longest_request))}\n")
+  own_fields = "answer=30000 patience=30000 frame={frame} block=1000 answer-here=1"
+  var tool = sign_in(socket, "tool", link, own_fields)
+  tool.send("start dump,deadline=600000,sends={longest_request},bytes={longest_reply}\n")
+  _ = expect_line(edit tool, "too-slow step dump ")
+  _ = expect_line(edit tool, "not-started slow")
+  tool.send("start dump\nrequest 8 3e80\nrequest 9 {codec.hex(sample(link, longest_request))}\n")
   _ = expect_line(edit tool, "started")
+  _ = expect_line(edit tool, "here 7e00")
   var hex = expect_line(edit tool, "reply 9 {longest_reply} ")
   for frame_count in 1..longest_reply.ceil_div(frame) {
     if frame_count % 1000 == 0 { tool.send("next 9\n") }
@@ -55,7 +60,7 @@ fn play_tool(port: net.Port, link: Int, frame: Int) {
 
 fn play_tractor(port: net.Port, link: Int) {
   socket = net.connect("127.0.0.1", port)
-  var tractor = sign_in(socket, "tractor", link, "")
+  var tractor = sign_in(socket, "tractor", link, "rate=1")
   request = expect_line(edit tractor, "request 1 ")
   if request != codec.hex(sample(link, longest_request)) {
     panic("link {link} got the wrong request")
@@ -64,6 +69,8 @@ fn play_tractor(port: net.Port, link: Int) {
   var start = "reply 1 {longest_reply}"
   reply = sample(link, longest_reply)
   for piece in reply.chunks(4096) {
+    // One link's request begins as the tool's "still here" does, so this would be its answer.
+    if not request.starts_with("3e") { tractor.send("reply 1 2 7e00\n") }
     tractor.send("{start} {codec.hex(piece)}\n")
     start = "part 1"
   }
