@@ -82,7 +82,7 @@ A side is silent once it has sent only pongs, or nothing, for the shorter `silen
 
 A request that is the tool's "still here" counts as `here`, and is never forwarded or refused. With `answer-here=1`, each gets one `here HEX` at once, with the tractor's "still here", procedure or not, and even while another request is open. It gets none, then or later, if the sides aren't linked or the tractor is silent.
 
-A whole reply that's exactly the tractor's "still here" is no answer, and the request stays open. Sent on one line, it counts just as `here` does, even between two pieces of a reading. Sent in pieces there, it garbles the reading. It only answers a request with the same first byte as the tool's "still here".
+A whole reply that's exactly the tractor's "still here" is no answer, and the request stays open. Sent on one line, it counts just as `here` does, even between two pieces of a reading. Sent in pieces there, it garbles the reading. The exception is a request with the same first byte as the tool's "still here", which it does answer.
 
 A leg's delay is the slowest of its last 16 pings, which go twice a second, or the age of an unanswered one. The relay adds a quarter to it. Each of a side's timers has to outlast that side's leg. A step needs both legs, its `work`, its reply's gaps plus a quarter, and the tool's leg again for each pause between blocks. If the tractor gave a `rate`, it also needs the time for `sends` plus `bytes` at that rate, plus a quarter.
 
@@ -98,7 +98,7 @@ The numbers are those of the rules in NOTES.md. These hold for any order of comm
 2. **Made-up messages.** The relay only makes up the "please wait" and "still here" that both sides described, and never writes one as a `reply` or a `part`.
 3. **Silence.** It makes up nothing for a side that's silent, as the protocol defines that above. Nor does it send "please wait" once the shorter `silence` has passed since the request, and since the tractor last said anything about it. It doesn't give up any sooner, and it asks to be woken then to say `silent` to both sides, or `failed` to the tool.
 4. **Procedures.** A procedure starts exactly when the sides are linked, every timer outlasts its leg, and each step's estimate is within its deadline. A leg's delay is what the protocol says above. So is the estimate, for round trips of up to a day, and it's between the step's time, over those delays and at the described `rate`, and a quarter more. A request is only taken within a procedure. At each new measurement, the tool is told if the running procedure has stopped fitting or fits again, and a warning never carries over to the next procedure.
-5. **Timers.** Each timer is counted from the request or message that really restarted it. While the relay is covering for a side, it asks to be woken early enough for the next message to cross the measured leg in time, if that leg is fast enough for the timer, and never holds that message back until it's too late. With `answer-here`, each of the tool's "still here" gets exactly one answer, ahead of any other message, and the relay asks to be woken for it at once. It gets none if the sides aren't linked or the tractor is silent when it arrives, and none once either is announced. The answer leaves an open request, its timer and its reply as they were.
+5. **Timers.** Each timer is counted from the request or message that really restarted it. While the relay is covering for a side, it asks to be woken early enough for the next message to cross the measured leg in time, if that leg is fast enough for the timer, and never holds that message back until it's too late. With `answer-here`, each of the tool's "still here" gets exactly one answer, ahead of any other message, and the relay asks to be woken for it at once. It gets none if the sides aren't linked or the tractor is silent when it arrives, or if `unlinked` or `silent tractor` comes before the answer has gone. The answer leaves an open request, its timer and its reply as they were.
 6. **Pace.** A reply's frames are never released larger or closer together than the tool asked, or beyond a block without the tool's own `next`.
 7. **Tokens.** A connection only reaches a link once the library has accepted its token, and then only acts in the seat that the token names, if that was free. What it does changes no other link, and what it's handed comes from its own. It frees that seat, and no other, when it hangs up or its connection fails.
 8. **A stray "still here".** The tractor's "still here" is never played as a whole reply, unless the request has the same first byte as the tool's. For any other request, one on a single line leaves the request, its limit and the reply so far just as they were. One in pieces leaves the request open, unless it overlaps another reply.
