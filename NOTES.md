@@ -1,12 +1,9 @@
 # Notes
 
 ## Open questions
-- **May a "still here" in several pieces come in the middle of a reading?** The request ends in
-  `failed TAG garbled`, as for any two replies that overlap. A `part` doesn't say which of them it
-  belongs to, and a wrong guess would break rule 1. So an adapter has to send it on one line.
-- **Should the `rate` count against the timers too?** It only counts against a step's deadline. So a step
-  starts even if one of its lines takes longer to cross than the tractor's `idle` or the `silence`, and
-  4,096 bytes take 8 s at `rate=500`. A reply can go in short pieces, but a request is one line.
+- **Is a tractor hung up on if the tool leaves between its redial and `back`?** An away tractor "leaves at
+  once if the tool does", but no `bye` is named for that. So only a hold ends. One that has redialed gets
+  `unlinked` and keeps its seat, like any connected tractor, and the request and the procedure are gone.
 
 ## Rules that must always hold
 1. Every reading or success that my tool gets is what the tractor said, whole, in answer to that very
@@ -20,12 +17,25 @@
 6. A long reply never comes faster than my tool asked for.
 7. Only someone with the token for my tractor's link can talk to it, or answer in its name.
 8. A tractor's "still here" never reaches my tool as the answer to something else, and never costs me
-   the real answer.
+   the real answer, so long as one in the middle of a reading comes on one line.
+9. However often its connection drops, my tractor gets each request at most once, and my tool gets the
+   reply whole and unchanged, or `failed`.
+10. A drop that's mended within the limits costs me neither the procedure nor the reply.
+11. Dropping and redialing never prolong the cover for a silent tractor.
 
 ## Other rules
 - Of two sides that disagree, the later one is turned away. If both call a real success "please wait",
   the relay can't know better.
-- A side that redials gets `bye taken` until its old connection has ended or run out its `silence`.
+- A side with no session that dials again gets `bye taken` until its old connection has ended or run out
+  its `silence`. Its `quit` gets `bye bad command`.
+- A redial's fields are compared by what they mean, so their order and the case of their hex may differ.
+- A tractor's connection is lost when it's closed or reset from the far end. One that only hangs is still
+  open, so the tool gets no `away` until the redial, and `unlinked` if `bye silent` comes first.
+- After `resumed`, a tractor is told `silent tractor` or `silent tool` if that holds then, even if it was
+  told before. Any other notice that it missed is dropped. Ping numbers carry on from the old connection.
+- A request that goes out after `resumed` stands in for the first keep-alive.
+- A limit that runs out no later than a hold does is announced first, so that request fails as `silent`.
+- At `back`, the tool only gets `slow` or `recovered` if the verdict has changed.
 - The sides are linked once each has answered three pings. A pong with the wrong number is ignored.
 - Keep-alives begin when the sides are linked, procedure or not. A side that's already silent by then
   is reported as `silent` at once.
@@ -46,7 +56,7 @@
 - Steps are only judged, and not matched to requests or timed as they run. A step's name has up to 32
   letters, digits, hyphens and underscores.
 - A reply to anything but the open request is dropped, and the tractor isn't told of a `cancel`. Request
-  numbers start again when the relay does, so an adapter mustn't answer one from an earlier connection.
+  numbers start again when the relay does, so an adapter mustn't answer one from before a `welcome`.
 - A reply that has arrived whole is still played after `unlinked`, and waits for `next` for as long as
   the tool stays.
 - The `gap` is kept between the frames of one reply, and not before its first.
