@@ -1,5 +1,5 @@
 // What a side says about itself when it dials in.
-import ./fields { Bytes, Fields, Malformed, Span, max_message_size, parse_bytes }
+import ./fields { Bytes, Fields, Malformed, Span, max_message_size, parse_bytes, parse_name }
 
 const shortest_timer = 20ms
 const shortest_silence = 1s
@@ -49,9 +49,10 @@ pub type Rate = Int where 1 <= it <= max_rate
 // What a side describes of itself and of its leg.
 pub data Description {
   vocabulary: Vocabulary,
-  idle: Span?,    // It drops its session if it gets no message for this long.
-  silence: Span,  // A side that's silent for this long is no longer covered for.
-  rate: Rate?,    // Only a tractor may give one.
+  idle: Span?,     // It drops its session if it gets no message for this long.
+  silence: Span,   // A side that's silent for this long is no longer covered for.
+  rate: Rate?,     // Only a tractor may give one.
+  session: Text?,  // Nor this, which lets it redial and carry on.
 }
 
 // How long either side of a link may be silent and still be covered for.
@@ -77,18 +78,19 @@ pub data Expectations {
   answer_here: Bool,  // Its "still here" is a question, which the tractor's has to answer.
 }
 
-pub type Hello = tool(Description, Expectations) | tractor(Description)
+// `got` is the number of the last request that the tractor received whole, or 0.
+pub type Hello = tool(Description, Expectations) | tractor(description: Description, got: Int)
 
 pub fn Hello.side(self) -> Side {
   match self {
     :tool(_, _) => :tool
-    :tractor(_) => :tractor
+    :tractor(_, _) => :tractor
   }
 }
 
 pub fn Hello.description(self) -> read Description {
   match self {
-    :tool(description, _) | :tractor(description) => description
+    :tool(description, _) | :tractor(description, _) => description
   }
 }
 
@@ -96,7 +98,11 @@ pub fn Hello.parse(side: Side, words: [Str]) -> Hello {
   var given = Fields.parse(words)
   hello: Hello = match side {
     :tool => :tool(read_description(side, edit given), read_expectations(edit given))
-    :tractor => :tractor(read_description(side, edit given))
+    :tractor => {
+      description = read_description(side, edit given)
+      got = if description.session is none { 0 } else { given.number("got", 0, Int.max_value()) }
+      :tractor(description, got)
+    }
   }
 
   given.finish()
@@ -114,6 +120,11 @@ fn read_description(side: Side, edit given: Fields) -> Description {
     silence: given.span("silence", shortest_silence),
     rate: if side is :tractor and given.has("rate") {
       given.number("rate", 1, max_rate)
+    } else {
+      none
+    },
+    session: if side is :tractor and (given.has("session") or given.has("got")) {
+      parse_name(given.text("session"), "session")
     } else {
       none
     },

@@ -25,6 +25,12 @@ test "a description that's wrong is refused, with the part that's at fault" {
     ("silence=4000", "silence=4000 answer=50", "field"),
     ("silence=4000", "silence=4000 rate=0", "rate"),
     ("silence=4000", "silence=4000 rate=1000000001", "rate"),
+    ("silence=4000", "silence=4000 session=a", "got"),
+    ("silence=4000", "silence=4000 session=a got=-1", "got"),
+    ("silence=4000", "silence=4000 session=a got=9223372036854775808", "got"),
+    ("silence=4000", "silence=4000 got=0", "session"),
+    ("silence=4000", "silence=4000 session= got=0", "session"),
+    ("silence=4000", "silence=4000 session=a.b got=0", "session"),
     ("silence=4000", "silence", "field"),
     ("7fss78", "", "wait"),
     ("7fss78", "7fs", "wait"),
@@ -64,6 +70,15 @@ test "a tractor may give the rate of its leg" {
   rate = each(1, 8000, 1_000_000_000)
   expect parse(:tractor, "{tractor_fields} rate={rate}").description().rate == rate
   expect parse(:tractor, tractor_fields).description().rate is none
+}
+
+test "a tractor may give a session, and the last request that it got" {
+  session = each("a", "Boot_7-".pad_end(32, 'x'))
+  got = each(0, 7, Int.max_value())
+  :tractor(description, read_got) =
+    parse(:tractor, "got={got} {tractor_fields} session={session}") else panic("not a tractor")
+  expect description.session == session and read_got == got
+  expect parse(:tractor, tractor_fields).description().session is none
 }
 
 test "a \"please wait\" may have 64 bytes, and only `ss` stands for the service" {

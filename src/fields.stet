@@ -7,6 +7,8 @@ pub data Malformed { part: Text }
 pub const max_message_size = 4096
 pub const max_reply_size = 1 << 20
 const max_ms = 600_000
+const max_name_size = 32
+const name_chars = ascii_set_where(c => c is 'a'..='z' | 'A'..='Z' | '0'..='9' | '-' | '_')
 
 // A diagnostic message, or a piece of a long one.
 pub type Bytes = List<u8> where 1 <= it.size <= max_message_size
@@ -29,6 +31,15 @@ pub fn parse_number(digits: Str, part: Str, low: Int, high: Int) -> Int {
   number = digits.parse_digits(10) else fail Malformed { part }
   if number < low or number > high { fail Malformed { part } }
   Int(number)
+}
+
+// Reads the name of a step or of a session.
+pub fn parse_name(name: Str, part: Str) -> Text {
+  if not 1 <= name.size <= max_name_size or not name.bytes.all(c => name_chars.has(c)) {
+    fail Malformed { part }
+  }
+
+  name
 }
 
 // The fields of a line that haven't been read yet.

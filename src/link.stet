@@ -133,7 +133,7 @@ pub fn Link.join(edit self, hello: Hello, now: MonotonicTime) -> Goodbye? {
       if @tractor is some(tractor) and not tractor.agrees_with(description) { return :disagree }
       @tool = Tool.new(description, expectations, now)
     }
-    :tractor(description) => {
+    :tractor(description, _) => {
       if @tractor is not none { return :taken }
       if @tool is some(tool) and not tool.end.agrees_with(description) { return :disagree }
       @tractor = End.new(description, now)

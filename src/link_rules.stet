@@ -47,7 +47,7 @@ spec fn Link.keeps_leg(self, before: Link, side: Side) -> Bool {
 spec fn Link.reason_to_refuse(self, hello: Hello) -> Goodbye? {
   (own, other, words) = match hello {
     :tool(description, _) => (@tool?.end, @tractor, description.vocabulary)
-    :tractor(description) => (@tractor, @tool?.end, description.vocabulary)
+    :tractor(description, _) => (@tractor, @tool?.end, description.vocabulary)
   }
 
   if own is not none { return :taken }
@@ -63,7 +63,7 @@ spec fn Link.has_seated(self, before: Link, hello: Hello, now: MonotonicTime) ->
       and tool.end.description == description
       and tool.end.spoke_at == now
       and tool.expectations == expectations
-    :tractor(description) => before.tractor is none
+    :tractor(description, _) => before.tractor is none
       and identical(@tool, before.tool)
       and @tractor is some(tractor)
       and tractor.description == description

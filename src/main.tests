@@ -779,3 +779,21 @@ test "only a tool gives `answer-here`, and only as 1" {
     expect first_reply("tractor", "{talking_tractor} answer-here=1") == "bye bad field"
   })
 }
+
+// ## A tractor with a session
+
+fn session_hello(got: Int = 0) -> Text { "{talking_tractor} session=a got={got}" }
+
+test "only a tractor gives a session, and only with `got`" {
+  with_relay(() => {
+    (hello, goodbye) = each(
+      ("{talking_tractor} session=a", "bye bad got"),
+      ("{talking_tractor} got=0", "bye bad session"),
+      ("{talking_tractor} session={"a".repeat(33)} got=0", "bye bad session"),
+      ("{talking_tool} session=a", "bye bad field"),
+      ("{talking_tool} session=a got=0", "bye bad field"),
+    )
+    expect first_reply("wrong", hello) == goodbye
+    expect first_reply("right", session_hello()) == "welcome"
+  })
+}

@@ -2,12 +2,9 @@
 // described.
 import ./description { Description, Expectations }
 import ./fields {
-  Fields, Malformed, ReplySize, RequestSize, Span, max_message_size, max_reply_size,
+  Fields, Malformed, ReplySize, RequestSize, Span, max_message_size, max_reply_size, parse_name,
 }
 import ./timing { with_margin }
-
-const max_name_size = 32
-const name_chars = ascii_set_where(c => c is 'a'..='z' | 'A'..='Z' | '0'..='9' | '-' | '_')
 
 // One exchange between the tool and the tractor.
 pub data Step {
@@ -21,11 +18,8 @@ pub data Step {
 // Reads a step such as "unlock,deadline=500,work=20".
 pub fn Step.parse(word: Str) -> Step {
   parts = word.split(',').list()
-  [name, ..] = parts else fail Malformed { part: "step" }
-  if not 1 <= name.size <= max_name_size or not name.bytes.all(c => name_chars.has(c)) {
-    fail Malformed { part: "step" }
-  }
-
+  [first, ..] = parts else fail Malformed { part: "step" }
+  name = parse_name(first, "step")
   var given = Fields.parse(parts[1..])
   step = Step {
     name,
