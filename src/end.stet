@@ -6,6 +6,7 @@ import ./timing { cover_interval }
 
 pub type End {
   pub readonly description: Description,
+  pub readonly connection: Int,  // the number of its latest connection
   pub leg: Leg = Leg.new(),
   pub readonly notices: List<Notice> = [:welcome],  // not sent yet
 
@@ -19,12 +20,17 @@ pub type End {
   pub is_uncovered: Bool = false,  // It has been told that the other side is silent.
 }
 
-pub fn End.new(description: Description, now: MonotonicTime) -> End {
-  End { description, spoke_at: now }
+pub fn End.new(description: Description, connection: Int, now: MonotonicTime) -> End {
+  End { description, connection, spoke_at: now }
 }
 
 pub fn End.agrees_with(self, other: Description) -> Bool {
   @description.vocabulary == other.vocabulary
+}
+
+// A redial names the same session, and describes all else in the same way too.
+pub fn End.is_redialed_by(self, other: Description) -> Bool {
+  other.session is not none and other == @description
 }
 
 pub fn End.tell(edit self, take notice: Notice) { @notices.push(notice) }

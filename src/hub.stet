@@ -25,8 +25,21 @@ pub fn Seat.parse(name: Str) -> Seat? {
 // Wakes both of a link's connections whenever one of them may have something new to send.
 pub fn Seat.changed(self) -> tasks.Notify { link_changed.derive_from_text(@link) }
 
+// What one connection acts in its seat by. It does nothing once a redial has taken the seat.
+pub data Pass { seat: Seat, connection: Int }
+
+pub type Admission = seated(Pass) | refused(Goodbye)
+
 // These are edited in place, since a draft would copy a buffered reply for each of its frames.
-pub shared port Hub = Links { join, leave, receive, take_notices, next_message, wake_time }
+pub shared port Hub = Links {
+  join,
+  is_seated,
+  leave,
+  receive,
+  take_notices,
+  next_message,
+  wake_time,
+}
 
 pub type Links { by_name: Map<Text, Link> = Map() }
   // No link is forgotten, which would unseat its sides and start its request numbers again.
@@ -48,12 +61,20 @@ spec fn Links.keeps_other_links(self, before: Links, seat: Seat) -> Bool {
   }
 }
 
-// A call is made on the seat's own link, and as the seat's own side.
-spec fn Links.is_own(self, seat: Seat, link: Link, side: Side) -> Bool {
-  side == seat.side and @by_name.get(seat.link) is some(own) and identical(link, own)
+// The pass is that of the connection which has the seat.
+spec fn Links.honors(self, pass: Pass) -> Bool {
+  @by_name.get(pass.seat.link) is some(link) and link.is_seated(pass.seat.side, pass.connection)
 }
 
-pub fn Links.join(edit self, seat: Seat, hello: Hello, now: MonotonicTime) -> Goodbye? {
+// A call is made on the seat's own link, as the seat's own side, and by the connection that has it.
+spec fn Links.is_own(self, pass: Pass, link: Link, side: Side) -> Bool {
+  side == pass.seat.side
+    and @by_name.get(pass.seat.link) is some(own)
+    and identical(link, own)
+    and @honors(pass)
+}
+
+pub fn Links.join(edit self, seat: Seat, hello: Hello, now: MonotonicTime) -> Admission {
   claim @keeps_other_links(old self, seat)
   claim before Link.join(link, described, at) {
     described == hello
@@ -62,69 +83,95 @@ pub fn Links.join(edit self, seat: Seat, hello: Hello, now: MonotonicTime) -> Go
   }
 
   claim if (hello is :tool(_, _)) == (seat.side is :tool) {
-    last Link.join returned answer and answer == result
+    last Link.join returned answer
+      and if answer is some(reason) { result == :refused(reason) } else { result is :seated(_) }
   } else {
-    result == :denied and identical(self, old self)
+    result == :refused(:denied) and identical(self, old self)
   }
 
-  if hello.side() != seat.side { return :denied }
-  @by_name.get_or_insert(seat.link, Link.new()).join(hello, now)
+  claim if result is :seated(pass) { pass.seat == seat and @honors(pass) }
+
+  if hello.side() != seat.side { return :refused(:denied) }
+  edit link = @by_name.get_or_insert(seat.link, Link.new())
+  if link.join(hello, now) is some(reason) { return :refused(reason) }
+  seat.changed().wake_all()
+  :seated(Pass { seat, connection: link.connection_count })
 }
 
-pub fn Links.leave(edit self, seat: Seat) {
-  claim @keeps_other_links(old self, seat)
-  claim before Link.leave(link, side) { (old self).is_own(seat, link, side) }
-  claim Link.leave called
+pub fn Links.is_seated(self, pass: Pass) -> Bool {
+  @link(pass.seat).is_seated(pass.seat.side, pass.connection)
+}
 
-  @link(seat).leave(seat.side)
-  seat.changed().wake_all()
+pub fn Links.leave(edit self, pass: Pass) {
+  claim @keeps_other_links(old self, pass.seat)
+  claim before Link.leave(link, side) { (old self).is_own(pass, link, side) }
+  claim if (old self).honors(pass) { Link.leave called } else { identical(self, old self) }
+
+  if not @is_seated(pass) { return }
+  @link(pass.seat).leave(pass.seat.side)
+  pass.seat.changed().wake_all()
 }
 
 // The line is read here, so that it can only be a command of the seat's own side.
-pub fn Links.receive(edit self, seat: Seat, line: [u8], now: MonotonicTime) fails Malformed {
-  claim @keeps_other_links(old self, seat)
-  claim before Link.receive(link, side, _, at) { (old self).is_own(seat, link, side) and at == now }
+pub fn Links.receive(edit self, pass: Pass, line: [u8], now: MonotonicTime) fails Malformed {
+  claim @keeps_other_links(old self, pass.seat)
+  claim before Link.receive(link, side, _, at) { (old self).is_own(pass, link, side) and at == now }
   claim before Command.parse(_, given) { given == line }
   claim Link.receive.calls.size <= 1
-  claim if succeeds {
+  claim if not (old self).honors(pass) {
+    identical(self, old self)
+  } else if succeeds {
     last Command.parse returned parsed and Link.receive(command: parsed) called
   }
 
-  command = Command.parse(seat.side, line)
-  @link(seat).receive(seat.side, command, now)
-  seat.changed().wake_all()
+  if not @is_seated(pass) { return }
+  command = Command.parse(pass.seat.side, line)
+  @link(pass.seat).receive(pass.seat.side, command, now)
+  pass.seat.changed().wake_all()
 }
 
-pub fn Links.take_notices(edit self, seat: Seat, now: MonotonicTime) -> List<Notice> {
-  claim @keeps_other_links(old self, seat)
+pub fn Links.take_notices(edit self, pass: Pass, now: MonotonicTime) -> List<Notice> {
+  claim @keeps_other_links(old self, pass.seat)
   claim before Link.take_notices(link, side, at) {
-    (old self).is_own(seat, link, side) and at == now
+    (old self).is_own(pass, link, side) and at == now
   }
 
-  claim Link.take_notices.calls.size == 1
-    and last Link.take_notices returned taken
-    and taken == result
+  claim if (old self).honors(pass) {
+    Link.take_notices.calls.size == 1 and last Link.take_notices returned taken and taken == result
+  } else {
+    result.is_empty() and identical(self, old self)
+  }
 
-  notices = @link(seat).take_notices(seat.side, now)
-  seat.changed().wake_all()
+  if not @is_seated(pass) { return [] }
+  notices = @link(pass.seat).take_notices(pass.seat.side, now)
+  pass.seat.changed().wake_all()
   notices
 }
 
-pub fn Links.next_message(edit self, seat: Seat, now: MonotonicTime) -> Message? {
-  claim @keeps_other_links(old self, seat)
+pub fn Links.next_message(edit self, pass: Pass, now: MonotonicTime) -> Message? {
+  claim @keeps_other_links(old self, pass.seat)
   claim before Link.next_message(link, side, at) {
-    (old self).is_own(seat, link, side) and at == now
+    (old self).is_own(pass, link, side) and at == now
   }
 
-  claim Link.next_message.calls.size == 1
-    and last Link.next_message returned taken
-    and taken == result
+  claim if (old self).honors(pass) {
+    Link.next_message.calls.size == 1 and last Link.next_message returned taken and taken == result
+  } else {
+    result is none and identical(self, old self)
+  }
 
-  @link(seat).next_message(seat.side, now)
+  if not @is_seated(pass) { return none }
+  @link(pass.seat).next_message(pass.seat.side, now)
 }
 
-pub fn Links.wake_time(self, seat: Seat) -> MonotonicTime {
-  claim if @by_name.get(seat.link) is some(link) { result == link.wake_time(seat.side) }
+// A connection that has been replaced is woken at once, to say goodbye.
+pub fn Links.wake_time(self, pass: Pass) -> MonotonicTime {
+  claim if @honors(pass) and @by_name.get(pass.seat.link) is some(link) {
+    result == link.wake_time(pass.seat.side)
+  } else {
+    result == MonotonicTime.distant_past()
+  }
 
-  @link(seat).wake_time(seat.side)
+  if not @is_seated(pass) { return MonotonicTime.distant_past() }
+  @link(pass.seat).wake_time(pass.seat.side)
 }

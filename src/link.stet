@@ -16,6 +16,7 @@ pub type Link {
   tractor: End? = none,
   is_linked: Bool = false,  // Both sides are here, and have been told that both legs are measured.
   request_count: Int = 0,
+  pub readonly connection_count: Int = 0,  // the number of the latest connection to take a seat
 }
   // Both sides mean the same by each message that the relay may make up.
   claim if @tool is some(tool) and @tractor is some(tractor) {
@@ -122,6 +123,11 @@ fn Link.tell_both(edit self, notice: Notice) {
 
 // ## Coming and going
 
+// Returns false once another connection has taken this one's seat.
+pub fn Link.is_seated(self, side: Side, connection: Int) -> Bool {
+  @end(side)?.connection == connection
+}
+
 // Seats a side that has dialed in, or returns why it can't.
 pub fn Link.join(edit self, hello: Hello, now: MonotonicTime) -> Goodbye? {
   claim if result is none { @has_seated(old self, hello, now) } else { identical(self, old self) }
@@ -131,12 +137,15 @@ pub fn Link.join(edit self, hello: Hello, now: MonotonicTime) -> Goodbye? {
     :tool(description, expectations) => {
       if @tool is not none { return :taken }
       if @tractor is some(tractor) and not tractor.agrees_with(description) { return :disagree }
-      @tool = Tool.new(description, expectations, now)
+      @connection_count += 1
+      @tool = Tool.new(End.new(description, @connection_count, now), expectations)
     }
     :tractor(description, _) => {
-      if @tractor is not none { return :taken }
+      if @tractor is some(seated) and not seated.is_redialed_by(description) { return :taken }
       if @tool is some(tool) and not tool.end.agrees_with(description) { return :disagree }
-      @tractor = End.new(description, now)
+      @leave(:tractor)
+      @connection_count += 1
+      @tractor = End.new(description, @connection_count, now)
     }
   }
 

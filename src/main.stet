@@ -19,10 +19,10 @@ import ./talk
 claim never uses Hub except [talk.handle_connection]
 claim never uses Hub.join except [talk.take_seat]
 
-// Each of a link's methods has one caller, whose claims tie it to the seat and to the line.
+// Each of a link's methods has one caller outside it, whose claims tie it to the seat and the line.
 claim never uses Link.new except [Links.join]
 claim never uses Link.join except [Links.join]
-claim never uses Link.leave except [Links.leave]
+claim never uses Link.leave except [Links.leave, Link.join]
 claim never uses Link.receive except [Links.receive]
 claim never uses Link.take_notices except [Links.take_notices]
 claim never uses Link.next_message except [Links.next_message]

@@ -797,3 +797,52 @@ test "only a tractor gives a session, and only with `got`" {
     expect first_reply("right", session_hello()) == "welcome"
   })
 }
+
+// Returns all that has come on the named connection, after it has sent `text`.
+fn rest_of(connection: Str, text: Str = "") -> Text {
+  write_bytes(connection, text, 200ms).bytes().utf8_lossy()
+}
+
+test "with no tool there, a redial is a new tractor, and its old connection is replaced" {
+  with_relay(() => {
+    expect first_reply("old", session_hello()) == "welcome"
+    expect first_reply("new", session_hello(got: each(0, 7))) == "welcome"
+    expect rest_of("old") == "bye replaced\n"
+    close("old")
+    wait(10ms)
+    expect first_reply("other", talking_tractor) == "bye taken"
+  })
+}
+
+test "only the same session with the same fields takes a seat that's in use" {
+  with_relay(() => {
+    expect first_reply("owner", session_hello()) == "welcome"
+    rival = each(
+      talking_tractor,
+      session_hello().replace("session=a", "session=A"),
+      session_hello().replace("silence=5000", "silence=5001"),
+      "{session_hello()} idle=2000",
+    )
+    expect first_reply("rival", rival) == "bye taken"
+    expect rest_of("owner") == ""
+    expect first_reply("redial", session_hello().replace("3e00", "3E00")) == "welcome"
+  })
+}
+
+test "a tractor with no session can't take its own seat" {
+  with_relay(() => {
+    expect first_reply("old", talking_tractor) == "welcome"
+    expect first_reply("new", talking_tractor) == "bye taken"
+  })
+}
+
+test "of the redials that come at once, one keeps the seat" {
+  with_relay(() => {
+    heard = simulate(only: [], () => tasks.map_index(3, i => {
+      rest_of("tractor-{i}", "{session_hello()}\n") + rest_of("tractor-{i}")
+    }))
+
+    expect heard.sorted()
+      == ["welcome\nping 1\n", "welcome\nping 1\nbye replaced\n", "welcome\nping 1\nbye replaced\n"]
+  })
+}

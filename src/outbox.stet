@@ -2,7 +2,7 @@
 // Nothing here waits, so the side's connection can go on listening however slowly the side reads.
 import net
 import server/listener { EndReason }
-import ./hub { Hub, Seat }
+import ./hub { Hub, Pass }
 import ./protocol { Message }
 
 // A long reply stays in its link, where it can still be canceled, but for about this much.
@@ -21,8 +21,8 @@ spec fn message_lines(taken: [Message?]) -> [u8] {
   taken.flat_map(each => if each is some(message) { message.line().bytes } else { [] })
 }
 
-// Takes what's due to the seat's side, and returns whether that included a ping.
-pub fn Outbox.fill(edit self, seat: Seat, now: MonotonicTime) -> Bool {
+// Takes what's due to the side, and returns whether that included a ping.
+pub fn Outbox.fill(edit self, pass: Pass, now: MonotonicTime) -> Bool {
   // All that's taken from the link is kept, in order and with nothing added.
   claim Hub.take_notices.calls.size == 1
     and last Hub.take_notices returned notices
@@ -34,9 +34,9 @@ pub fn Outbox.fill(edit self, seat: Seat, now: MonotonicTime) -> Bool {
   claim before Hub.take_notices(_, at) { at == now }
   claim before Hub.next_message(_, at) { at == now }
 
-  notices = Hub.take_notices(seat, now)
+  notices = Hub.take_notices(pass, now)
   @unsent.extend(notices.map(notice => notice.line()).join(""))
-  while @unsent.size < batch_size and Hub.next_message(seat, now) is some(message) {
+  while @unsent.size < batch_size and Hub.next_message(pass, now) is some(message) {
     @unsent.extend(message.line())
   }
 

@@ -153,7 +153,16 @@ pub fn Notice.line(self) -> Text {
 }
 
 // Why the relay hangs up on a side.
-pub type Goodbye = bad(part: Text) | denied | later | taken | disagree | silent | full | shutdown
+pub type Goodbye =
+  | bad(part: Text)
+  | denied
+  | later
+  | taken
+  | disagree
+  | replaced
+  | silent
+  | full
+  | shutdown
 
 pub fn Goodbye.line(self) -> Text {
   if self is :bad(part) { "bye bad {part}\n" } else { "bye {self}\n" }

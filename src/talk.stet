@@ -6,7 +6,7 @@ import server/config
 import server/listener { Connection }
 import ./description { Hello }
 import ./fields { Malformed }
-import ./hub { Hub, Seat }
+import ./hub { Admission, Hub, Pass, Seat }
 import ./outbox { Outbox }
 import ./protocol { Goodbye, max_line_size }
 
@@ -16,12 +16,12 @@ pub const options: listener.Options = listener.Options {
 }
 
 // Frees the seat however the connection ends.
-unique type Occupant { seat: Seat } cleanup Hub.leave(seat)
+unique type Occupant { pass: Pass } cleanup Hub.leave(pass)
 
 spec fn frees_its_seat() -> Bool {
-  after Hub.join(taken) returned none { Hub.leave(taken) called }
+  after Hub.join returned :seated(given) { Hub.leave(given) called }
     and Hub.leave.calls.size <= 1
-    and (Hub.leave never called or Hub.join returned none)
+    and (Hub.leave never called or Hub.join returned :seated(_))
 }
 
 pub fn handle_connection(edit connection: Connection, tokens: config.Tokens) {
@@ -38,10 +38,10 @@ pub fn handle_connection(edit connection: Connection, tokens: config.Tokens) {
   }
 
   // It only acts in the seat that it was given.
-  claim before Hub.receive(used, _, _) { Hub.join(used) returned none }
-  claim before Hub.take_notices(used, _) { Hub.join(used) returned none }
-  claim before Hub.next_message(used, _) { Hub.join(used) returned none }
-  claim before Hub.wake_time(used) { Hub.join(used) returned none }
+  claim before Hub.receive(used, _, _) { Hub.join returned :seated(used) }
+  claim before Hub.take_notices(used, _) { Hub.join returned :seated(used) }
+  claim before Hub.next_message(used, _) { Hub.join returned :seated(used) }
+  claim before Hub.wake_time(used) { Hub.join returned :seated(used) }
 
   // It frees that seat and no other, whether it hangs up or the connection fails.
   claim if succeeds { frees_its_seat() }
@@ -58,21 +58,25 @@ pub fn handle_connection(edit connection: Connection, tokens: config.Tokens) {
     :try_later => return hang_up(edit connection, :later)
   }
 
-  if take_seat(seat, hello) is some(reason) { return hang_up(edit connection, reason) }
-  occupant = Occupant { seat }
+  occupant = match take_seat(seat, hello) {
+    :seated(pass) => Occupant { pass }
+    :refused(reason) => return hang_up(edit connection, reason)
+  }
+
   var outbox = Outbox.new()
-  converse(edit connection, edit outbox, occupant.seat, hello.description().silence) catch e {
+  converse(edit connection, edit outbox, occupant.pass, hello.description().silence) catch e {
     // A goodbye could land in the middle of a line, and there's no room for one anyway.
     if not outbox.is_empty() { fail listener.EndReason.aborted }
     match e {
       Malformed(malformed) => hang_up(edit connection, :bad(malformed.part))
+      Goodbye(reason) => hang_up(edit connection, reason)
       listener.EndReason(reason) => fail reason
     }
   }
 }
 
 // This claim can't be in `handle_connection`, where the token throttle reads the clock too.
-fn take_seat(seat: Seat, hello: Hello) -> Goodbye? {
+fn take_seat(seat: Seat, hello: Hello) -> Admission {
   claim before Hub.join(_, _, at) { last Clock.monotonic returned at }
 
   Hub.join(seat, hello, Clock.monotonic())
@@ -80,7 +84,7 @@ fn take_seat(seat: Seat, hello: Hello) -> Goodbye? {
 
 // Serves a side until its connection ends. Only this task writes to it, and it takes messages from
 // the link only as they're sent, so they don't pile up or go stale behind a side that reads slowly.
-fn converse(edit connection: Connection, edit outbox: Outbox, seat: Seat, silence: Duration) {
+fn converse(edit connection: Connection, edit outbox: Outbox, pass: Pass, silence: Duration) {
   // The link gets each line as it was read, with the time at which it was.
   claim before Hub.receive(_, given, at) {
     last Connection.read_line returned line and line == given and last Clock.monotonic returned at
@@ -114,27 +118,28 @@ fn converse(edit connection: Connection, edit outbox: Outbox, seat: Seat, silenc
   var hang_up_time = Clock.monotonic() + silence
   loop {
     // The side has all of its silence to answer a ping, since the wait for one isn't its doing.
-    if outbox.fill(seat, Clock.monotonic()) { hang_up_time = Clock.monotonic() + silence }
+    if outbox.fill(pass, Clock.monotonic()) { hang_up_time = Clock.monotonic() + silence }
     outbox.send(connection.socket)
     connection.mark_idle()
     if listener.is_draining() { fail listener.EndReason.draining }
-    var wake_time = min(Hub.wake_time(seat), hang_up_time)
+    var wake_time = min(Hub.wake_time(pass), hang_up_time)
     if not outbox.is_empty() {
       wait_for_room_or_input(connection, hang_up_time)
       wake_time = MonotonicTime.distant_past()
     }
 
     event = connection.wait_for_more_input_or(
-      seat.changed(),
+      pass.seat.changed(),
       wake_time - Clock.monotonic(),
-      () => Hub.wake_time(seat) < wake_time,
+      () => Hub.wake_time(pass) < wake_time,
     )
     if event is :input and has_line(connection) {
       line = connection.read_line(max_line_size)
-      Hub.receive(seat, line, Clock.monotonic())
+      Hub.receive(pass, line, Clock.monotonic())
       hang_up_time = Clock.monotonic() + silence
     }
 
+    if not Hub.is_seated(pass) { fail Goodbye.replaced }
     if Clock.monotonic() >= hang_up_time { fail listener.EndReason.idle }
   }
 }

@@ -1,5 +1,5 @@
 // The tool's side of a link: its procedure, and the one request that it may have open.
-import ./description { Description, Expectations }
+import ./description { Expectations }
 import ./end { End }
 import ./fields { Bytes }
 import ./pending { Pending }
@@ -23,9 +23,7 @@ pub type Tool {
 
   claim every method except [start_procedure, review_procedure] { @is_slow == old @is_slow }
 
-pub fn Tool.new(description: Description, expectations: Expectations, now: MonotonicTime) -> Tool {
-  Tool { end: End.new(description, now), expectations }
-}
+pub fn Tool.new(take end: End, expectations: Expectations) -> Tool { Tool { end, expectations } }
 
 // ## Procedures
 
