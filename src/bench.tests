@@ -55,6 +55,11 @@ pub fn Bench.join(edit self, side: Side, more_fields: Str = "") {
   @wait(0s)
 }
 
+// Has a tractor with session a dial in again.
+pub fn Bench.redial(edit self, got: Int, more_fields: Str = "") {
+  @join(:tractor, "session=a got={got} {more_fields}")
+}
+
 pub fn Bench.leave(edit self, side: Side) {
   @link.leave(side)
   @wait(0s)

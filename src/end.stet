@@ -33,6 +33,15 @@ pub fn End.is_redialed_by(self, other: Description) -> Bool {
   other.session is not none and other == @description
 }
 
+// Moves a tractor to a new connection, where `greeting` takes the place of any unsent notices. How
+// long it has been silent is left alone, since an adapter redials even if its device has hung.
+pub fn End.reconnect(edit self, connection: Int, take greeting: Notice) {
+  @connection = connection
+  @notices = [greeting]
+  @leg.restart()
+  @messaged_at = MonotonicTime.distant_past()
+}
+
 pub fn End.tell(edit self, take notice: Notice) { @notices.push(notice) }
 
 // The notices that have been added since `before`.

@@ -14,6 +14,10 @@ pub type Leg {
 
 pub fn Leg.new() -> Leg { Leg {} }
 
+// Forgets all that was measured. The numbers go on, so that a pong left over from before can't
+// count.
+pub fn Leg.restart(edit self) { self = Leg { ping_count: @ping_count } }
+
 pub fn Leg.ping_time(self) -> MonotonicTime {
   if @awaits_pong { MonotonicTime.distant_future() } else { @pinged_at + ping_interval }
 }

@@ -11,10 +11,14 @@ import ./procedure { Step }
 import ./protocol { Command, Failure, Goodbye, Message, Notice, Piece }
 import ./tool { Tool }
 
+// A linked tractor is away from when it redials until its new leg is measured.
+type Presence = present | returning
+
 pub type Link {
   tool: Tool? = none,
   tractor: End? = none,
   is_linked: Bool = false,  // Both sides are here, and have been told that both legs are measured.
+  presence: Presence = :present,  // the tractor's
   request_count: Int = 0,
   pub readonly connection_count: Int = 0,  // the number of the latest connection to take a seat
 }
@@ -140,16 +144,33 @@ pub fn Link.join(edit self, hello: Hello, now: MonotonicTime) -> Goodbye? {
       @connection_count += 1
       @tool = Tool.new(End.new(description, @connection_count, now), expectations)
     }
-    :tractor(description, _) => {
+    :tractor(description, got) => {
       if @tractor is some(seated) and not seated.is_redialed_by(description) { return :taken }
       if @tool is some(tool) and not tool.end.agrees_with(description) { return :disagree }
-      @leave(:tractor)
       @connection_count += 1
-      @tractor = End.new(description, @connection_count, now)
+      if @is_linked {
+        @resume(got)
+      } else {
+        @leave(:tractor)
+        @tractor = End.new(description, @connection_count, now)
+      }
     }
   }
 
   none
+}
+
+// Carries on with the linked tractor, over the latest connection.
+fn Link.resume(edit self, got: Int) {
+  edit tool = @tool else return
+  edit tractor = @tractor else return
+  if @presence is :present { tool.end.tell(:away) }
+  @presence = :returning
+  tractor.reconnect(@connection_count, tool.resume_request(got))
+
+  // It may have missed these.
+  if tool.end.is_uncovered { tractor.tell(:silent(:tractor)) }
+  if tractor.is_uncovered { tractor.tell(:silent(:tool)) }
 }
 
 pub fn Link.leave(edit self, side: Side) {
@@ -169,6 +190,7 @@ pub fn Link.leave(edit self, side: Side) {
   if @is_linked { @tell_both(:unlinked) }
   if edit @end(side.other()) is some(other) { other.is_uncovered = false }
   @is_linked = false
+  @presence = :present
   match side {
     :tool => @tool = none
     :tractor => {
@@ -291,12 +313,22 @@ fn Link.measure(edit self, side: Side, number: Int, now: MonotonicTime) {
   edit end = @end(side) else return
   if not end.leg.pong(number, now) { return }
   @link_if_measured()
-  if edit @tool is some(tool) and @tractor is some(tractor) { tool.review_procedure(tractor, now) }
+  edit tool = @tool else return
+  tractor = @tractor else return
+  if @presence is :returning and tractor.leg.is_measured() {
+    @presence = :present
+    tool.end.tell(:back(tractor.leg.slowest()))
+  }
+
+  if @presence is :present { tool.review_procedure(tractor, now) }
 }
 
 fn Link.start_procedure(edit self, steps: [Step], now: MonotonicTime) {
   edit tool = @tool else return
-  if @is_linked and @tractor is some(tractor) {
+  if @presence is not :present {
+    tool.end_procedure()
+    tool.end.tell(:not_started(:away))
+  } else if @is_linked and @tractor is some(tractor) {
     tool.start_procedure(steps, tractor, now)
   } else {
     tool.end.tell(:not_started(:unlinked))

@@ -504,3 +504,137 @@ test "a warning about one procedure doesn't carry over to the next" {
   bench.wait(3s)
   expect bench.lines(:tool) == ["too-slow step read 3125 2500", "slow"]
 }
+
+// ## A tractor that redials
+
+const session = "session=a got=0"
+
+test "a request goes out again only if the tractor neither got it nor has answered any of it" {
+  (got, line, heard) = each(
+    (0, "here", "resumed 2 0, request 2 3101"),
+    (1, "here", "resumed 2 0, request 2 3101"),
+    (3, "here", "resumed 2 0, request 2 3101"),
+    (1, "reply 1 1 62", "resumed 2 0, request 2 3101"),
+    (2, "here", "resumed 2 0"),
+    (0, "reply 2 3 7f3178", "resumed 2 1"),
+    (0, "reply 2 2 7e00", "resumed 2 1"),
+  )
+  var bench = Bench.started(tractor: session)
+  for command in ["request 6 22f190", "cancel 6", "request 7 3101"] { bench.say(:tool, command) }
+  bench.say(:tractor, line)
+  bench.forget()
+  bench.redial(got)
+  expect bench.lines(:tractor).join(", ") == heard
+  bench.say(:tractor, "reply 2 2 7101")
+  expect bench.lines(:tool) == ["away", "reply 7 2 7101"]
+}
+
+test "a reply's lines are counted over all of its connections" {
+  var bench = Bench.started(tractor: session)
+  bench.say(:tool, "request 7 22f190")
+  for line in ["reply 1 3 62", "reply 1 2 7e00", "part 1 f1", "part 1 90"] {
+    bench.say(:tractor, line)
+    bench.redial(got: 1)
+  }
+
+  expect bench.lines(:tractor)
+    == ["request 1 22f190", "resumed 1 1", "resumed 1 2", "resumed 1 3", "resumed"]
+  expect bench.lines(:tool) == ["away", "reply 7 3 62f190"]
+}
+
+test "a reply that's being played isn't asked for again" {
+  var bench = Bench.started(tool: "frame=2 gap=20", tractor: session)
+  bench.say(:tool, "request 7 22f190")
+  bench.say(:tractor, "reply 1 3 010203")
+  bench.redial(got: 0)
+  bench.wait(1s)
+  expect bench.lines(:tractor) == ["request 1 22f190", "resumed"]
+  expect bench.lines(:tool) == ["reply 7 3 0102", "away", "part 7 03", "back 0"]
+}
+
+test "a tractor is back after three pongs on one connection" {
+  var bench = Bench.started(tractor: session)
+  bench.redial(got: 0)
+  bench.wait(900ms)
+  bench.redial(got: 0)
+  bench.wait(5s)
+  bench.redial(got: 0)
+  expect bench.timed_lines(:tool) == ["0s away", "1.9s back 0", "5.9s away"]
+}
+
+test "a pong that's left over from the old connection doesn't measure the new one" {
+  var bench = Bench.started(tractor: session)
+  bench.stalled = :tractor
+  bench.redial(got: 0)
+  bench.say(:tractor, "pong {each(1..=3)}")
+  bench.wait(400ms)
+  bench.end_stall()
+  bench.wait(1s)
+  expect bench.lines(:tool) == ["away", "back 400"]
+}
+
+test "a procedure isn't judged while its tractor is away, and is once it's back" {
+  var bench = Bench.linked(tractor: session)
+  bench.say(:tool, "start jog,deadline=900")
+  bench.stalled = :tractor
+  bench.redial(got: 0)
+  bench.wait(2s)
+  bench.end_stall()
+  bench.wait(1s)
+  bench.redial(got: 0)
+  bench.wait(1s)
+  expect bench.timed_lines(:tool) == [
+    "0s started",
+    "0s away",
+    "2.5s back 2000",
+    "2.5s too-slow step jog 2500 900",
+    "2.5s slow",
+    "3s away",
+    "4s back 0",
+    "4s recovered",
+  ]
+}
+
+test "a redial doesn't count as a word from the tractor, or put off a request's limit" {
+  var bench = Bench.started(tractor: session)
+  bench.say(:tool, "request 7 22f190")
+  bench.wait(3500ms)
+  bench.forget()
+  bench.redial(got: each(0, 1))
+  bench.wait(10s)
+  expect bench.timed_lines(:tool)
+    == ["0s away", "500ms failed 7 silent", "500ms silent tractor", "1s back 0"]
+}
+
+test "a redial is told who is still silent, and gets no keep-alive for a silent tool" {
+  var bench = Bench.started(tool: "idle=3000", tractor: "idle=3000 {session}")
+  bench.wait(5s)
+  (speaker, heard) =
+    each((Side.tractor, "resumed, silent tool"), (Side.tool, "resumed, silent tractor, here 3e80"))
+  bench.say(speaker, "here")
+  bench.forget()
+  bench.redial(got: 0, "idle=3000")
+  expect bench.lines(:tractor).join(", ") == heard
+}
+
+test "a tractor that has redialed keeps its seat if the tool leaves before it's back" {
+  var bench = Bench.started(tractor: session)
+  bench.redial(got: 0)
+  bench.leave(:tool)
+  bench.join(:tool)
+  bench.wait(1s)
+  bench.say(:tool, "start read")
+  expect bench.lines(:tractor) == ["resumed", "unlinked", "linked 0 0"]
+  expect bench.lines(:tool) == ["away", "welcome", "linked 0 0", "started"]
+}
+
+test "a redial before the sides are linked is measured afresh, and the tool hears nothing of it" {
+  var bench = Bench.new()
+  bench.join(:tool)
+  bench.join(:tractor, session)
+  bench.wait(900ms)
+  bench.redial(got: 0)
+  bench.wait(1s)
+  expect bench.lines(:tractor) == ["welcome", "welcome", "linked 0 0"]
+  expect bench.timed_lines(:tool) == ["0s welcome", "1.9s linked 0 0"]
+}

@@ -846,3 +846,65 @@ test "of the redials that come at once, one keeps the seat" {
       == ["welcome\nping 1\n", "welcome\nping 1\nbye replaced\n", "welcome\nping 1\nbye replaced\n"]
   })
 }
+
+// Runs a tool beside a tractor with a session, once a procedure has started. The tool leaves first.
+fn with_session(
+  tool: concurrent fn(edit Device),
+  tractor: concurrent fn(edit Device),
+  more_fields: (Str, Str) = ("", ""),
+  steps: Str = "p",
+) {
+  with_talking_pair(
+    device => {
+      device.say("start {steps}")
+      expect device.hear() == "started"
+      tool(edit device)
+    },
+    device => {
+      _ = tasks.sleep(100ms)
+      tractor(edit device)
+    },
+    hellos: ("{talking_tool} {more_fields.0}", "{session_hello()} {more_fields.1}"),
+  )
+}
+
+// Returns the tractor's new connection, on which it says `here` twice a second.
+fn redial(got: Int, more_fields: Str = "", delay: Duration = 0s) -> Device {
+  var device = Device.dial("{session_hello(got)} {more_fields}", delay)
+  device.next_here = Clock.monotonic()
+  device
+}
+
+// Returns what the tool hears, apart from "please wait". The simulated network's own delay makes a
+// leg that takes no time 1 or 2 ms long.
+fn Device.news_for(edit self, time: Duration) -> List<Text> {
+  @listen_for(time)
+    .filter(line => not line.starts_with("wait "))
+    .map(line => if line is "back 1" | "back 2" { "back" } else { line })
+}
+
+test "a redial replaces a connection that's still open, and nothing more from that counts" {
+  with_session(
+    tool => {
+      tool.say("request 1 22f190")
+      expect tool.news_for(4s) == ["away", "reply 1 2 6202", "back"]
+    },
+    tractor => {
+      expect tractor.hear() == "request 1 22f190"
+      other_session = session_hello().replace("session=a", "session=b")
+      for rival in [other_session, talking_tractor, "{session_hello(got: 1)} rate=8000"] {
+        expect first_reply(rival, rival) == "bye taken"
+      }
+
+      guess = session_hello(got: 1).replace("token-of", "guess-at")
+      expect first_reply("guess", guess) == "bye denied"
+      var fresh = redial(got: 1)
+      expect fresh.hear() == "resumed 1 0"
+      expect tractor.hear() == "bye replaced"
+      tractor.say_at_once("reply 1 2 6201")
+      tractor = fresh
+      expect tractor.listen_for(100ms).is_empty()
+      tractor.say("reply 1 2 6202")
+    },
+  )
+}

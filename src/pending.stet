@@ -8,7 +8,9 @@ pub type Pending {
   pub readonly tag: Int,     // the tool's name for it, which the tool may reuse
   pub readonly number: Int,  // the relay's name for it, which is all that the tractor sees
   pub readonly request: Bytes,
-  pub readonly is_forwarded: Bool = false,
+  pub readonly is_forwarded: Bool = false,     // It has been sent at least once.
+  pub readonly is_lost: Bool = false,          // A redial has shown that it didn't arrive.
+  pub readonly line_count: Int = 0,            // the tractor's `reply` and `part` lines for it
   pub readonly reply_size: ReplySize? = none,  // as the tractor announced it
   pub readonly received: List<u8> = [],
   pub readonly silence: Duration,
@@ -30,7 +32,18 @@ pub fn Pending.new(
   Pending { tag, number, request, silence, progress_at: now, asked_at: now }
 }
 
-pub fn Pending.mark_forwarded(edit self) { @is_forwarded = true }
+pub fn Pending.needs_forwarding(self) -> Bool { not @is_forwarded or @is_lost }
+
+pub fn Pending.mark_forwarded(edit self) {
+  @is_forwarded = true
+  @is_lost = false
+}
+
+// Takes a redial's word for the last request that arrived, unless the tractor has answered this
+// one.
+pub fn Pending.check_arrival(edit self, got: Int) {
+  @is_lost = @is_forwarded and got != @number and @line_count == 0
+}
 
 pub fn Pending.is_answered_by(self, number: Int) -> Bool { @is_forwarded and number == @number }
 
@@ -55,6 +68,8 @@ pub fn Pending.add(edit self, piece: Piece, words: Vocabulary, now: MonotonicTim
     @reply_size == @received.size and @received != words.wait_for(@request)
   }
 
+  @line_count += 1
+  @is_lost = false
   size = match piece {
     // On one line, it can't be mixed up with the pieces around it, and says nothing of the request.
     :first(announced, bytes) if announced == bytes.size and words.is_stray_here(bytes, @request) =>

@@ -105,7 +105,7 @@ pub fn Message.line(self) -> Text {
   }
 }
 
-pub type StartRefusal = unlinked | slow
+pub type StartRefusal = unlinked | away | slow
 
 // Why a request wasn't taken. The tractor never sees it.
 pub table Refusal | word: Str {
@@ -122,6 +122,10 @@ pub type Notice =
   | ping(number: Int)
   | linked(tool_delay: Duration, tractor_delay: Duration)
   | unlinked
+  | away
+  | back(tractor_delay: Duration)
+  | resumed
+  | resumed_request(number: Int, line_count: Int)
   | silent(Side)
   | too_slow(Shortfall)
   | started
@@ -140,6 +144,10 @@ pub fn Notice.line(self) -> Text {
     :linked(tool_delay, tractor_delay) =>
       "linked {whole_ms(tool_delay)} {whole_ms(tractor_delay)}\n"
     :unlinked => "unlinked\n"
+    :away => "away\n"
+    :back(tractor_delay) => "back {whole_ms(tractor_delay)}\n"
+    :resumed => "resumed\n"
+    :resumed_request(number, line_count) => "resumed {number} {line_count}\n"
     :silent(side) => "silent {side}\n"
     :too_slow(Shortfall { subject, needed, allowed }) =>
       "too-slow {subject} {whole_ms(needed)} {whole_ms(allowed)}\n"

@@ -153,7 +153,7 @@ pub fn Tool.give_up_if_silent(edit self, now: MonotonicTime) {
 }
 
 pub fn Tool.has_request_to_forward(self) -> Bool {
-  @exchange is :awaiting(pending) and not pending.is_forwarded
+  @exchange is :awaiting(pending) and pending.needs_forwarding()
 }
 
 pub fn Tool.awaits_tractor(self) -> Bool {
@@ -161,12 +161,22 @@ pub fn Tool.awaits_tractor(self) -> Bool {
 }
 
 pub fn Tool.forward_request(edit self) -> Message? {
-  if edit @exchange is :awaiting(pending) and not pending.is_forwarded {
+  if edit @exchange is :awaiting(pending) and pending.needs_forwarding() {
     pending.mark_forwarded()
     return :request(pending.number, pending.request)
   }
 
   none
+}
+
+// Returns what a tractor that has redialed is told of where to carry on.
+pub fn Tool.resume_request(edit self, got: Int) -> Notice {
+  if edit @exchange is :awaiting(pending) {
+    pending.check_arrival(got)
+    return :resumed_request(pending.number, pending.line_count)
+  }
+
+  :resumed
 }
 
 // ## Replies
