@@ -14,6 +14,7 @@ pub type Bench {
   pub stalled: Side? = none,
   pub tractor_silence: Duration = 5s,  // The tool's is 4 s.
   owed_pong: Int = 0,
+  connections: Map<Side, Int> = Map(),  // each side's latest
 }
 
 pub fn Bench.new() -> Bench { Bench { began: Clock.monotonic(), now: Clock.monotonic() } }
@@ -52,6 +53,16 @@ pub fn Bench.join(edit self, side: Side, more_fields: Str = "") {
 
   expect @link.join(Hello.parse(side, "{own} {vocabulary} {more_fields}".words().list()), @now)
     is none
+  @connections[side] = @link.connection_count
+  @wait(0s)
+}
+
+pub fn Bench.is_connected(self, side: Side) -> Bool {
+  @connections.get(side) is some(connection) and @link.is_seated(side, connection)
+}
+
+pub fn Bench.disconnect(edit self, side: Side) {
+  @link.disconnect(side, @now)
   @wait(0s)
 }
 
@@ -85,13 +96,16 @@ pub fn Bench.end_stall(edit self) {
 // Lets time pass, and serves each side only when the link asks to be woken for it.
 pub fn Bench.wait(edit self, time: Duration) {
   until = @now + time
-  while Side.all.min_by(side => @link.wake_time(side)) is some(side)
-      and @link.wake_time(side) <= until {
-    @now = max(@now, @link.wake_time(side))
+  while Side.all.min_by(side => @wake_time(side)) is some(side) and @wake_time(side) <= until {
+    @now = max(@now, @wake_time(side))
     @serve(side)
   }
 
   @now = until
+}
+
+fn Bench.wake_time(self, side: Side) -> MonotonicTime {
+  if @is_connected(side) { @link.wake_time(side) } else { MonotonicTime.distant_future() }
 }
 
 fn Bench.serve(edit self, side: Side) {

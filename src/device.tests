@@ -31,6 +31,13 @@ pub fn Device.send(edit self, text: Str) {
 // Says it without waiting for the device's next read.
 pub fn Device.say_at_once(edit self, line: Str) { _ = Net.write(@socket, "{line}\n") }
 
+// Ends the connection, once all that it has said is on its way.
+pub fn Device.close(edit self, is_reset: Bool = false) {
+  while @in_flight.pop_front() is some((_, text)) { _ = Net.write(@socket, text) }
+  if is_reset { Net.reset_on_close(@socket) }
+  Net.close(@socket)
+}
+
 // Returns the next line that isn't a ping, or none if there's none by `deadline`.
 pub fn Device.hear_by(edit self, deadline: MonotonicTime) -> Heard? {
   loop {

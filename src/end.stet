@@ -42,6 +42,9 @@ pub fn End.reconnect(edit self, connection: Int, take greeting: Notice) {
   @messaged_at = MonotonicTime.distant_past()
 }
 
+// A tractor has a request to answer. One that it already owed keeps the earlier time.
+pub fn End.owe_answer(edit self, now: MonotonicTime) { @owes_since = @owes_since else now }
+
 pub fn End.tell(edit self, take notice: Notice) { @notices.push(notice) }
 
 // The notices that have been added since `before`.

@@ -25,7 +25,7 @@ pub fn Seat.parse(name: Str) -> Seat? {
 // Wakes both of a link's connections whenever one of them may have something new to send.
 pub fn Seat.changed(self) -> tasks.Notify { link_changed.derive_from_text(@link) }
 
-// What one connection acts in its seat by. It does nothing once a redial has taken the seat.
+// What one connection acts in its seat by. It does nothing once that's lost or replaced.
 pub data Pass { seat: Seat, connection: Int }
 
 pub type Admission = seated(Pass) | refused(Goodbye)
@@ -34,6 +34,7 @@ pub type Admission = seated(Pass) | refused(Goodbye)
 pub shared port Hub = Links {
   join,
   is_seated,
+  disconnect,
   leave,
   receive,
   take_notices,
@@ -100,6 +101,16 @@ pub fn Links.join(edit self, seat: Seat, hello: Hello, now: MonotonicTime) -> Ad
 
 pub fn Links.is_seated(self, pass: Pass) -> Bool {
   @link(pass.seat).is_seated(pass.seat.side, pass.connection)
+}
+
+pub fn Links.disconnect(edit self, pass: Pass, now: MonotonicTime) {
+  claim @keeps_other_links(old self, pass.seat)
+  claim before Link.disconnect(link, side, at) { (old self).is_own(pass, link, side) and at == now }
+  claim if (old self).honors(pass) { Link.disconnect called } else { identical(self, old self) }
+
+  if not @is_seated(pass) { return }
+  @link(pass.seat).disconnect(pass.seat.side, now)
+  pass.seat.changed().wake_all()
 }
 
 pub fn Links.leave(edit self, pass: Pass) {

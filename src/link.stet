@@ -11,8 +11,9 @@ import ./procedure { Step }
 import ./protocol { Command, Failure, Goodbye, Message, Notice, Piece }
 import ./tool { Tool }
 
-// A linked tractor is away from when it redials until its new leg is measured.
-type Presence = present | returning
+// A linked tractor with a session is away from when it loses its connection or redials, until its
+// new leg is measured.
+type Presence = present | held(until: MonotonicTime) | returning
 
 pub type Link {
   tool: Tool? = none,
@@ -127,9 +128,9 @@ fn Link.tell_both(edit self, notice: Notice) {
 
 // ## Coming and going
 
-// Returns false once another connection has taken this one's seat.
+// Returns false once the connection has been lost, or another has taken its seat.
 pub fn Link.is_seated(self, side: Side, connection: Int) -> Bool {
-  @end(side)?.connection == connection
+  @end(side)?.connection == connection and (side is :tool or @presence is not :held(_))
 }
 
 // Seats a side that has dialed in, or returns why it can't.
@@ -145,10 +146,11 @@ pub fn Link.join(edit self, hello: Hello, now: MonotonicTime) -> Goodbye? {
       @tool = Tool.new(End.new(description, @connection_count, now), expectations)
     }
     :tractor(description, got) => {
-      if @tractor is some(seated) and not seated.is_redialed_by(description) { return :taken }
+      is_redial = @tractor is some(seated) and seated.is_redialed_by(description)
+      if @tractor is not none and not is_redial and @presence is not :held(_) { return :taken }
       if @tool is some(tool) and not tool.end.agrees_with(description) { return :disagree }
       @connection_count += 1
-      if @is_linked {
+      if is_redial and @is_linked and not @is_hold_over(now) {
         @resume(got)
       } else {
         @leave(:tractor)
@@ -160,12 +162,42 @@ pub fn Link.join(edit self, hello: Hello, now: MonotonicTime) -> Goodbye? {
   none
 }
 
+// A side has lost its connection. Only a linked tractor with a session keeps its seat.
+pub fn Link.disconnect(edit self, side: Side, now: MonotonicTime) {
+  if side is :tractor
+      and @is_linked
+      and @tractor is some(tractor)
+      and tractor.description.session is not none {
+    @go_away(:held(now + tractor.description.silence))
+    @count_held_request(now)
+  } else {
+    @leave(side)
+  }
+}
+
+fn Link.go_away(edit self, presence: Presence) {
+  if @presence is :present and edit @tool is some(tool) { tool.end.tell(:away) }
+  @presence = presence
+}
+
+fn Link.is_hold_over(self, now: MonotonicTime) -> Bool {
+  @presence is :held(until) and now >= until
+}
+
+// For the tractor's silence, a request that's held for it counts as sent.
+fn Link.count_held_request(edit self, now: MonotonicTime) {
+  if @presence is :held(_)
+      and @tool?.exchange is some(:awaiting(_))
+      and edit @tractor is some(tractor) {
+    tractor.owe_answer(now)
+  }
+}
+
 // Carries on with the linked tractor, over the latest connection.
 fn Link.resume(edit self, got: Int) {
+  @go_away(:returning)
   edit tool = @tool else return
   edit tractor = @tractor else return
-  if @presence is :present { tool.end.tell(:away) }
-  @presence = :returning
   tractor.reconnect(@connection_count, tool.resume_request(got))
 
   // It may have missed these.
@@ -189,6 +221,7 @@ pub fn Link.leave(edit self, side: Side) {
 
   if @is_linked { @tell_both(:unlinked) }
   if edit @end(side.other()) is some(other) { other.is_uncovered = false }
+  if @presence is :held(_) { @tractor = none }
   @is_linked = false
   @presence = :present
   match side {
@@ -352,6 +385,7 @@ fn Link.ask(edit self, tag: Int, request: Bytes, now: MonotonicTime) {
     tool.end.description.silence_with(tractor.description),
     now,
   )
+  @count_held_request(now)
 }
 
 // ## Covering for a side
@@ -419,8 +453,14 @@ pub fn Link.take_notices(edit self, side: Side, now: MonotonicTime) -> List<Noti
     }
   }
 
-  if edit @tool is some(tool) { tool.give_up_if_silent(now) }
-  @uncover_if_silent(side, now)
+  // However late this is, a limit only counts if it ran out before the tractor left.
+  at = if @presence is :held(until) { min(now, until) } else { now }
+  if edit @tool is some(tool) { tool.give_up_if_silent(at) }
+  @uncover_if_silent(side, at)
+
+  // A tractor that's held has no connection to do this for it.
+  if @presence is :held(_) { @uncover_if_silent(:tractor, at) }
+  if @is_hold_over(now) { @leave(:tractor) }
   edit end = @end(side) else return []
   end.take_notices(now)
 }
@@ -515,7 +555,7 @@ pub fn Link.next_message(edit self, side: Side, now: MonotonicTime) -> Message? 
   message = try (relayed else @keep_alive(side, now))
   edit end = @end(side) else return message
   end.messaged_at = now
-  if message is :request(_, _) { end.owes_since = end.owes_since else now }
+  if message is :request(_, _) { end.owe_answer(now) }
   message
 }
 
@@ -552,5 +592,11 @@ pub fn Link.wake_time(self, side: Side) -> MonotonicTime {
   }
 
   cover_time = @cover_wake_time(side) else MonotonicTime.distant_future()
-  min(end.notice_time(), min(exchange_time, cover_time))
+  hold_time = if @presence is :held(until) {
+    min(until, @cover_end(:tractor) else until)
+  } else {
+    MonotonicTime.distant_future()
+  }
+
+  min(min(end.notice_time(), exchange_time), min(cover_time, hold_time))
 }

@@ -638,3 +638,106 @@ test "a redial before the sides are linked is measured afresh, and the tool hear
   expect bench.lines(:tractor) == ["welcome", "welcome", "linked 0 0"]
   expect bench.timed_lines(:tool) == ["0s welcome", "1.9s linked 0 0"]
 }
+
+// ## A tractor whose seat is held
+
+test "a seat is held for the tractor's own silence, each time that it has no connection" {
+  var bench = Bench.started(tractor: session)
+  bench.disconnect(:tractor)
+  bench.wait(5s - 1us)
+  bench.redial(got: 0)
+  bench.disconnect(:tractor)
+  bench.wait(10s)
+  bench.redial(got: 0)
+  expect bench.timed_lines(:tool) == ["0s away", "9.999999s unlinked"]
+  expect bench.lines(:tractor) == ["resumed", "welcome"]
+}
+
+test "a hold is over on time, even if that's not yet announced" {
+  var bench = Bench.started(tractor: session)
+  bench.disconnect(:tractor)
+  bench.wait_unserved(5s)
+  bench.redial(got: 0)
+  expect bench.lines(:tool) == ["away", "unlinked"]
+  expect bench.lines(:tractor) == ["welcome"]
+}
+
+test "a request fails for whichever came first, however late the tool is told" {
+  (asked_after, heard) = each(
+    (1s, "failed 7 silent, silent tractor, unlinked"),
+    (1s + 1us, "unlinked, failed 7 unlinked"),
+  )
+  var bench = Bench.started(tractor: session)
+  bench.disconnect(:tractor)
+  bench.wait(asked_after)
+  bench.say(:tool, "request 7 22f190")
+  bench.forget()
+  bench.wait_unserved(1m)
+  bench.wait(0s)
+  expect bench.lines(:tool).join(", ") == heard
+}
+
+test "a held request counts as sent, so asking again doesn't renew the cover" {
+  var bench = Bench.started(tractor: session)
+  is_asked_first = each(false, true)
+  if is_asked_first { bench.say_unserved(:tool, "request 7 22f190") }
+  bench.disconnect(:tractor)
+  if not is_asked_first { bench.say(:tool, "request 7 22f190") }
+  bench.wait(3s)
+  bench.say(:tool, "cancel 7")
+  bench.say(:tool, "request 8 22f191")
+  bench.wait(500ms)
+  bench.forget()
+  bench.redial(got: each(0, 2))
+  bench.wait(1m)
+  expect bench.timed_lines(:tractor)
+    == ["0s resumed 2 0", "0s request 2 22f191", "500ms silent tractor"]
+  expect bench.timed_lines(:tool) == ["500ms silent tractor", "1s back 0", "3.5s failed 8 silent"]
+}
+
+test "a request that fails during a hold is never sent" {
+  var bench = Bench.started(tractor: session)
+  bench.disconnect(:tractor)
+  bench.say(:tool, "request 7 2f010203")
+  bench.wait(4s)
+  expect bench.lines(:tool).has("failed 7 silent")
+  bench.redial(got: 0)
+  bench.say(:tractor, "here")
+  bench.wait(1m)
+  expect bench.lines(:tractor) == ["resumed", "silent tractor"]
+}
+
+test "a tool that falls silent during a hold is told so on time" {
+  var bench = Bench.started(tractor: "idle=3000 {session}")
+  bench.wait(250ms)
+  bench.say(:tool, "here")
+  bench.forget()
+  bench.disconnect(:tractor)
+  bench.wait(4500ms)
+  bench.redial(got: 0, "idle=3000")
+  expect bench.timed_lines(:tool) == ["0s away", "4s silent tool"]
+  expect bench.lines(:tractor) == ["resumed", "silent tool"]
+}
+
+test "a hold ends when the tool leaves, and there's none before the sides are linked" {
+  var bench = Bench.started(tractor: session)
+  order = each([Side.tractor, Side.tool], [Side.tool, Side.tractor])
+  for side in order { bench.disconnect(side) }
+  bench.forget()
+  bench.join(:tool)
+  bench.wait(2s)
+  bench.redial(got: 0)
+  bench.wait(1s)
+  expect bench.lines(:tool) == ["welcome", "linked 0 0"]
+  expect bench.lines(:tractor) == ["welcome", "linked 0 0"]
+}
+
+test "a tractor that differs in any way takes over a held seat as a new one" {
+  var bench = Bench.started(tractor: session)
+  bench.disconnect(:tractor)
+  bench.say(:tool, "request 7 22f190")
+  bench.join(:tractor, each("", "session=b got=0", "{session} rate=8000"))
+  bench.wait(10s)
+  expect bench.lines(:tool) == ["away", "unlinked", "failed 7 unlinked", "linked 0 0"]
+  expect bench.lines(:tractor) == ["welcome", "linked 0 0"]
+}

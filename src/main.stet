@@ -22,7 +22,8 @@ claim never uses Hub.join except [talk.take_seat]
 // Each of a link's methods has one caller outside it, whose claims tie it to the seat and the line.
 claim never uses Link.new except [Links.join]
 claim never uses Link.join except [Links.join]
-claim never uses Link.leave except [Links.leave, Link.join]
+claim never uses Link.disconnect except [Links.disconnect]
+claim never uses Link.leave except [Links.leave, Link.join, Link.disconnect, Link.take_notices]
 claim never uses Link.receive except [Links.receive]
 claim never uses Link.take_notices except [Links.take_notices]
 claim never uses Link.next_message except [Links.next_message]

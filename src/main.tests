@@ -851,7 +851,7 @@ test "of the redials that come at once, one keeps the seat" {
 fn with_session(
   tool: concurrent fn(edit Device),
   tractor: concurrent fn(edit Device),
-  more_fields: (Str, Str) = ("", ""),
+  more_fields: Str = "",  // the tractor's
   steps: Str = "p",
 ) {
   with_talking_pair(
@@ -864,7 +864,7 @@ fn with_session(
       _ = tasks.sleep(100ms)
       tractor(edit device)
     },
-    hellos: ("{talking_tool} {more_fields.0}", "{session_hello()} {more_fields.1}"),
+    hellos: (talking_tool, "{session_hello()} {more_fields}"),
   )
 }
 
@@ -907,4 +907,174 @@ test "a redial replaces a connection that's still open, and nothing more from th
       tractor.say("reply 1 2 6202")
     },
   )
+}
+
+test "a request that's open when the connection is reset is answered after the redial" {
+  has_read = each(false, true)
+  with_session(
+    tool => {
+      tool.say("request 1 3101ff00")
+      expect tool.listen_for(50ms) == ["wait 1 7f3178"]
+      expect tool.news_for(1s) == ["away"]
+      expect tool.news_for(1s) == ["reply 1 2 7101"]
+      expect tool.news_for(200ms) == ["back"]
+      tool.say("request 2 22f190")
+      expect tool.news_for(6s) == ["reply 2 1 62"]
+    },
+    tractor => {
+      if has_read { expect tractor.hear() == "request 1 3101ff00" }
+      tractor.close(is_reset: true)
+      _ = tasks.sleep(1s)
+      tractor = redial(got: if has_read { 1 } else { 0 })
+      expect tractor.hear() == "resumed 1 0"
+      expect tractor.listen_for(100ms).join("") == if has_read { "" } else { "request 1 3101ff00" }
+      tractor.say("reply 1 2 7101")
+      expect tractor.hear() == "request 2 22f190"
+      tractor.say("reply 2 1 62")
+    },
+  )
+}
+
+test "a reply goes on from its last whole line, over one drop after another" {
+  got = each(1, 0)
+  with_session(
+    tool => {
+      tool.say("request 1 22f190")
+      expect tool.news_for(7s) == ["away", "reply 1 6 62f190414243", "back"]
+    },
+    tractor => {
+      expect tractor.hear() == "request 1 22f190"
+      tractor.send("reply 1 3 7f2278\nreply 1 2 7e00\nreply 1 6 62f1\npart 1 9041\npart 1 42")
+      tractor.close()
+      _ = tasks.sleep(100ms)
+      tractor = redial(got)
+      expect tractor.listen_without_pongs(100ms) == ["resumed 1 4"]
+      tractor.say("part 1 4243")
+      tractor.close()
+      _ = tasks.sleep(100ms)
+      tractor = redial(got)
+      expect tractor.hear() == "resumed"
+    },
+  )
+}
+
+test "requests are taken as usual during a hold, and one that's canceled never goes out" {
+  with_session(
+    tool => {
+      expect tool.hear() == "away"
+      tool.say("request 1 2f010203\ncancel 1\nrequest 2 22f190\nrequest 3 22f191")
+      expect tool.news_for(3s) == ["failed 1 canceled", "refused 3 busy", "back"]
+    },
+    tractor => {
+      tractor.close()
+      _ = tasks.sleep(1s)
+      tractor = redial(got: 0)
+      expect tractor.listen_for(1500ms) == ["resumed 2 0", "request 2 22f190"]
+    },
+  )
+}
+
+// Returns what the tool hears until `end` ms after `start`, each with its time to the nearest 100
+// ms.
+fn Device.timeline(edit self, start: MonotonicTime, end: Int) -> List<Text> {
+  var lines = List<Text>()
+  while @hear_by(start + Duration.from_ms(end)) is some(heard) {
+    lines.push("{((heard.at - start).ms() + 50) / 100 * 100} {heard.line}")
+  }
+
+  lines
+}
+
+test "a tractor that's away is covered for no longer than one that's there" {
+  is_redialing = each(false, true)
+  hello = asking_tool.replace("silence=5000", "silence=2000")
+  with_relay(() => {
+    _ = tasks.all(
+      () => {
+        var tool = dial_and_talk(hello, 0s)
+        tool.say("start p")
+        expect tool.hear() == "started" and tool.hear() == "away"
+        start = Clock.monotonic()
+        var heard = List<Text>()
+        for (at, line) in [
+          (500, "request 1 22f190"),
+          (1000, "request 2 3e00"),
+          (2200, "request 3 3e00"),
+        ] {
+          heard.append(tool.timeline(start, at))
+          tool.say(line)
+        }
+
+        heard.append(tool.timeline(start, 6500))
+        expect heard == [
+          "500 wait 1 7f2278",
+          "1000 here 7e00",
+          "2000 silent tractor",
+          "2500 failed 1 silent",
+          if is_redialing { "2500 back 1" } else { "5000 unlinked" },
+        ]
+      },
+      () => {
+        var tractor = dial_and_talk(session_hello(), 0s)
+        expect tractor.listen_for(100ms).is_empty()
+        tractor.say("here")
+        tractor.close()
+        _ = tasks.sleep(if is_redialing { 1500ms } else { 6s })
+        tractor = Device.dial(session_hello(), 0s)
+        expect tractor.hear() == if is_redialing { "resumed 1 0" } else { "welcome" }
+        _ = tractor.listen_for(6s)
+      },
+    )
+  })
+}
+
+test "a procedure is judged again over the new leg, and none starts until then" {
+  starts_again = each(false, true)
+  with_session(
+    tool => {
+      expect tool.hear() == "away"
+      if starts_again {
+        tool.say("start p\nrequest 1 22f190")
+        expect tool.news_for(4s) == ["not-started away", "refused 1 no-procedure", "back 601"]
+      } else {
+        expect tool.news_for(4s) == ["back 601", "too-slow step key 753 500", "slow"]
+      }
+    },
+    tractor => {
+      tractor.close()
+      tractor = redial(got: 0, "idle=2000", delay: 600ms)
+      expect tractor.listen_for(610ms) == ["resumed", "here 3e00"]
+
+      // Each goes when half of the 1,400 ms of slack on the new leg is used.
+      expect tractor.listen_for(3100ms) == List.filled(4, "here 3e00")
+    },
+    more_fields: "idle=2000",
+    steps: "key,deadline=500",
+  )
+}
+
+test "a tractor with a session leaves at once if the relay hangs up on it" {
+  (line, goodbye) = each(
+    ("dance\n", "bye bad command"),
+    ("a".repeat(9000), "bye bad length"),
+    ("", "bye silent"),
+    ("her", "bye silent"),
+  )
+  with_relay(() => {
+    (told_at, hung_up_at) = tasks.all(
+      () => {
+        var tool = dial_and_talk(talking_tool, 0s)
+        expect tool.hear() == "unlinked"
+        Clock.monotonic()
+      },
+      () => {
+        var tractor = Device.dial_and_link(session_hello(), 0s)
+        expect tractor.listen_for(100ms).is_empty()
+        tractor.send(line)
+        expect tractor.listen_without_pongs(10s) == [goodbye]
+        Clock.monotonic()
+      },
+    )
+    expect told_at <= hung_up_at + 1ms
+  })
 }

@@ -11,6 +11,8 @@ const batch_size = 4096
 // Only a side that keeps giving commands, and doesn't read what they bring, gets this far behind.
 const max_unsent_size = 1 << 20
 
+pub data TooFarBehind {}
+
 pub unique type Outbox { unsent: List<u8> = [] }
 
 pub fn Outbox.new() -> Outbox { Outbox {} }
@@ -57,5 +59,5 @@ pub fn Outbox.send(edit self, socket: net.Conn) {
   if @unsent.is_empty() { return }
   :sent(count) = Net.write_some(socket, @unsent) else fail EndReason.aborted
   @unsent.remove_range(0, count)
-  if @unsent.size > max_unsent_size { fail EndReason.aborted }
+  if @unsent.size > max_unsent_size { fail TooFarBehind {} }
 }

@@ -7,7 +7,7 @@ import server/listener { Connection }
 import ./description { Hello }
 import ./fields { Malformed }
 import ./hub { Admission, Hub, Pass, Seat }
-import ./outbox { Outbox }
+import ./outbox { Outbox, TooFarBehind }
 import ./protocol { Goodbye, max_line_size }
 
 pub const options: listener.Options = listener.Options {
@@ -15,7 +15,7 @@ pub const options: listener.Options = listener.Options {
   files_per_connection: 0,
 }
 
-// Frees the seat however the connection ends.
+// Frees the seat however the connection ends, unless it's being held or a redial has taken it.
 unique type Occupant { pass: Pass } cleanup Hub.leave(pass)
 
 spec fn frees_its_seat() -> Bool {
@@ -41,6 +41,7 @@ pub fn handle_connection(edit connection: Connection, tokens: config.Tokens) {
   claim before Hub.receive(used, _, _) { Hub.join returned :seated(used) }
   claim before Hub.take_notices(used, _) { Hub.join returned :seated(used) }
   claim before Hub.next_message(used, _) { Hub.join returned :seated(used) }
+  claim before Hub.disconnect(used, _) { Hub.join returned :seated(used) }
   claim before Hub.wake_time(used) { Hub.join returned :seated(used) }
 
   // It frees that seat and no other, whether it hangs up or the connection fails.
@@ -65,11 +66,17 @@ pub fn handle_connection(edit connection: Connection, tokens: config.Tokens) {
 
   var outbox = Outbox.new()
   converse(edit connection, edit outbox, occupant.pass, hello.description().silence) catch e {
+    // Any other ending is the relay's own doing.
+    if e is listener.EndReason(:closed | :aborted) {
+      Hub.disconnect(occupant.pass, Clock.monotonic())
+    }
+
     // A goodbye could land in the middle of a line, and there's no room for one anyway.
     if not outbox.is_empty() { fail listener.EndReason.aborted }
     match e {
       Malformed(malformed) => hang_up(edit connection, :bad(malformed.part))
       Goodbye(reason) => hang_up(edit connection, reason)
+      TooFarBehind(_) => fail listener.EndReason.aborted
       listener.EndReason(reason) => fail reason
     }
   }
