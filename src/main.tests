@@ -1078,3 +1078,48 @@ test "a tractor with a session leaves at once if the relay hangs up on it" {
     expect told_at <= hung_up_at + 1ms
   })
 }
+
+test "another tractor ends a hold once it's admitted, and one that quits isn't held" {
+  other = session_hello().replace("session=a", "session=b")
+  with_relay(() => {
+    _ = tasks.all(
+      () => {
+        var tool = dial_and_talk(talking_tool, 0s)
+        tool.say("start p\nrequest 1 22f190")
+        expect tool.news_for(1s) == ["started", "away"]
+        expect tool.news_for(500ms) == ["unlinked", "failed 1 unlinked"]
+        expect tool.hear().starts_with("linked ")
+        expect tool.listen_for(110ms) == ["unlinked"]
+      },
+      () => {
+        var tractor = dial_and_talk(session_hello(), 0s)
+        expect tractor.hear() == "request 1 22f190"
+        tractor.close()
+        expect first_reply("stranger", other.replace("7fss78", "7fss79")) == "bye disagree"
+        _ = tasks.sleep(1s)
+        has_session = each(true, false)
+        tractor = dial_and_talk(if has_session { other } else { talking_tractor }, 0s)
+        expect tractor.listen_for(100ms).is_empty()
+        if has_session {
+          tractor.say("quit")
+          expect tractor.hear() == "bye quit"
+        }
+
+        tractor.close()
+      },
+    )
+  })
+}
+
+test "only a tractor with a session may quit" {
+  with_relay(() => {
+    (hello, line, goodbye) = each(
+      (session_hello(), "quit\r", "bye quit"),
+      (session_hello(), "quit now", "bye bad command"),
+      (talking_tractor, "quit", "bye bad command"),
+      (talking_tool, "quit", "bye bad command"),
+    )
+    expect first_reply("side", hello) == "welcome"
+    expect first_reply("side", line) == goodbye
+  })
+}

@@ -73,6 +73,9 @@ pub fn Command.parse(side: Side, line: [u8]) -> Command {
   }
 }
 
+// This is said to the connection and not to the link, and only by a tractor with a session.
+pub fn is_quit(line: [u8]) -> Bool { line.trim() == "quit" }
+
 fn words_of(line: [u8]) -> List<Str> {
   (line.utf8() else fail Malformed { part: "command" }).words().list()
 }
@@ -168,6 +171,7 @@ pub type Goodbye =
   | taken
   | disagree
   | replaced
+  | quit
   | silent
   | full
   | shutdown

@@ -4,7 +4,7 @@ import tasks
 import server/auth_throttle
 import server/config
 import server/listener { Connection }
-import ./description { Hello }
+import ./description { Description, Hello }
 import ./fields { Malformed }
 import ./hub { Admission, Hub, Pass, Seat }
 import ./outbox { Outbox, TooFarBehind }
@@ -65,7 +65,7 @@ pub fn handle_connection(edit connection: Connection, tokens: config.Tokens) {
   }
 
   var outbox = Outbox.new()
-  converse(edit connection, edit outbox, occupant.pass, hello.description().silence) catch e {
+  converse(edit connection, edit outbox, occupant.pass, hello.description()) catch e {
     // Any other ending is the relay's own doing.
     if e is listener.EndReason(:closed | :aborted) {
       Hub.disconnect(occupant.pass, Clock.monotonic())
@@ -91,7 +91,12 @@ fn take_seat(seat: Seat, hello: Hello) -> Admission {
 
 // Serves a side until its connection ends. Only this task writes to it, and it takes messages from
 // the link only as they're sent, so they don't pile up or go stale behind a side that reads slowly.
-fn converse(edit connection: Connection, edit outbox: Outbox, pass: Pass, silence: Duration) {
+fn converse(
+  edit connection: Connection,
+  edit outbox: Outbox,
+  pass: Pass,
+  description: Description,
+) {
   // The link gets each line as it was read, with the time at which it was.
   claim before Hub.receive(_, given, at) {
     last Connection.read_line returned line and line == given and last Clock.monotonic returned at
@@ -120,6 +125,7 @@ fn converse(edit connection: Connection, edit outbox: Outbox, pass: Pass, silenc
       and timeout <= asked - now
   }
 
+  silence = description.silence
   connection.read_timeout = silence
   connection.write_timeout = silence
   var hang_up_time = Clock.monotonic() + silence
@@ -142,6 +148,10 @@ fn converse(edit connection: Connection, edit outbox: Outbox, pass: Pass, silenc
     )
     if event is :input and has_line(connection) {
       line = connection.read_line(max_line_size)
+      if description.session is not none and protocol.is_quit(line) and Hub.is_seated(pass) {
+        fail Goodbye.quit
+      }
+
       Hub.receive(pass, line, Clock.monotonic())
       hang_up_time = Clock.monotonic() + silence
     }
