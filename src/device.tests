@@ -29,7 +29,9 @@ pub fn Device.send(edit self, text: Str) {
 }
 
 // Says it without waiting for the device's next read.
-pub fn Device.say_at_once(edit self, line: Str) { _ = Net.write(@socket, "{line}\n") }
+pub fn Device.say_at_once(edit self, line: Str) { @send_at_once("{line}\n") }
+
+pub fn Device.send_at_once(edit self, text: Str) { _ = Net.write(@socket, text) }
 
 // Ends the connection, once all that it has said is on its way.
 pub fn Device.close(edit self, is_reset: Bool = false) {

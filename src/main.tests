@@ -1123,3 +1123,63 @@ test "only a tractor with a session may quit" {
     expect first_reply("side", line) == goodbye
   })
 }
+
+type CutSize = Int where 0 <= it <= 40
+type Ending = close | reset | hang
+
+test "wherever its bytes are cut, and however each connection ends, the reply comes whole" (
+  cuts: [(CutSize, Ending); 4],
+) {
+  lines = [
+    "reply 1 3 7f2278\n", "reply 1 6 62f1\n", "reply 1 2 7e00\n", "part 1 90\n", "part 1 414243\n",
+  ]
+  with_session(
+    tool => {
+      tool.say("request 1 22f190")
+      expect tool.news_for(3s).sorted() == ["away", "back", "reply 1 6 62f190414243"]
+    },
+    tractor => {
+      expect tractor.hear() == "request 1 22f190"
+      var unsent = lines.join(""), abandoned = List<Device>()
+      for (size, ending) in cuts {
+        tractor.send_at_once(unsent.first_bytes(size))
+        if ending is not :hang { tractor.close(is_reset: ending is :reset) }
+        abandoned.push(replace(edit tractor, redial(got: 1)))
+        unsent = match tractor.hear().words().list() {
+          ["resumed", "1", count] => lines[(count.to_int() else panic("no count"))..].join("")
+          ["resumed"] => ""
+          else => panic("the tractor wasn't resumed")
+        }
+      }
+
+      tractor.send(unsent)
+      expect tractor.listen_for(2s).is_empty()
+    },
+  )
+}
+
+test "a replaced connection that's behind doesn't disturb the link when it ends" {
+  with_session(
+    tool => {
+      // These are more than the network will hold for a tractor that has stopped reading.
+      for _ in 0..20 {
+        tool.say("request 1 {"36".repeat(4096)}")
+        _ = tool.listen_for(5ms)
+        tool.say("cancel 1")
+        _ = tool.listen_for(5ms)
+      }
+
+      tool.say("request 2 22f190")
+      expect tool.news_for(10s) == ["away", "reply 2 1 62", "back"]
+    },
+    tractor => {
+      _ = tasks.sleep(1s)
+      var stuck = replace(edit tractor, redial(got: 0))
+      expect tractor.listen_for(10ms) == ["resumed 21 0", "request 21 22f190"]
+      stuck.say_at_once("reply 21 1 7f\nquit")
+      tractor.say("reply 21 1 62")
+      expect tractor.listen_for(6s).is_empty()
+      expect not stuck.listen_for(100ms).has("request 21 22f190")
+    },
+  )
+}

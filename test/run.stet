@@ -1,4 +1,5 @@
 // Runs the built relay over real sockets, with the largest messages and many links at once.
+// Half of the tractors drop their connections as they answer.
 import codec
 import exec
 import net
@@ -11,13 +12,13 @@ const description = "silence=60000 wait=7fss78 tool-here=3e80 tractor-here=7e00"
 const longest_request = 4096
 const longest_reply = 1 << 20
 
-// Returns the next line that isn't a ping or a "please wait".
+// Returns the next line that isn't a ping, a "please wait", or news of a tractor that's away.
 fn hear(edit connection: Connection) -> Text {
   loop {
     line = connection.read_line(10_000).utf8_lossy()
     if line.strip_prefix("ping ") is some(number) {
       connection.send("pong {number}\n")
-    } else if not line.starts_with("wait ") {
+    } else if line.cut(' ').0 is not "wait" | "away" | "back" {
       return line
     }
   }
@@ -28,9 +29,14 @@ fn expect_line(edit connection: Connection, start: Str) -> Text {
   line.strip_prefix(start) else panic("expected {start}, and got {line.first_bytes(80)}")
 }
 
-fn sign_in(socket: net.Conn, side: Str, link: Int, own_fields: Str) -> Connection {
+fn dial(socket: net.Conn, side: Str, link: Int, own_fields: Str) -> Connection {
   var connection = listener.wrap_outgoing(socket.id(), 60s)
   connection.send("{side} the-token-of-{side}-{link} {description} {own_fields}\n")
+  connection
+}
+
+fn sign_in(socket: net.Conn, side: Str, link: Int, own_fields: Str) -> Connection {
+  var connection = dial(socket, side, link, own_fields)
   _ = expect_line(edit connection, "welcome")
   _ = expect_line(edit connection, "linked ")
   connection
@@ -58,23 +64,42 @@ fn play_tool(port: net.Port, link: Int, frame: Int) {
   if hex != codec.hex(sample(link, longest_reply)) { panic("link {link} got the wrong reply") }
 }
 
-fn play_tractor(port: net.Port, link: Int) {
-  socket = net.connect("127.0.0.1", port)
-  var tractor = sign_in(socket, "tractor", link, "rate=1")
+// The lines of the longest reply.
+fn reply_lines(link: Int, request: Str) -> List<Text> {
+  var lines = List<Text>(), start = "reply 1 {longest_reply}"
+  reply = sample(link, longest_reply)
+  for piece in reply.chunks(4096) {
+    // One link's request begins as the tool's "still here" does, so this would be its answer.
+    if not request.starts_with("3e") { lines.push("reply 1 2 7e00\n") }
+    lines.push("{start} {codec.hex(piece)}\n")
+    start = "part 1"
+  }
+
+  lines
+}
+
+fn play_tractor(port: net.Port, link: Int, drop_count: Int) {
+  var socket = net.connect("127.0.0.1", port)
+  session = if drop_count > 0 { "session=a got=0" } else { "" }
+  var tractor = sign_in(socket, "tractor", link, "rate=1 {session}")
   request = expect_line(edit tractor, "request 1 ")
   if request != codec.hex(sample(link, longest_request)) {
     panic("link {link} got the wrong request")
   }
 
-  var start = "reply 1 {longest_reply}"
-  reply = sample(link, longest_reply)
-  for piece in reply.chunks(4096) {
-    // One link's request begins as the tool's "still here" does, so this would be its answer.
-    if not request.starts_with("3e") { tractor.send("reply 1 2 7e00\n") }
-    tractor.send("{start} {codec.hex(piece)}\n")
-    start = "part 1"
+  lines = reply_lines(link, request)
+  var had = 0
+  for drop in 0..drop_count {
+    tractor.send(lines[had..had + 50].join("") + "part 1 0")
+    tractor.flush()
+    if drop % 2 == 0 { Net.reset_on_close(socket) }
+    Net.close(socket)
+    socket = net.connect("127.0.0.1", port)
+    tractor = dial(socket, "tractor", link, "rate=1 session=a got=1")
+    had = expect_line(edit tractor, "resumed 1 ").to_int() else panic("no count")
   }
 
+  for line in lines[had..] { tractor.send(line) }
   _ = expect_line(edit tractor, "unlinked")
 }
 
@@ -99,7 +124,7 @@ fn main() {
   tasks.each_index(link_count, link => {
     _ = tasks.all(
       () => play_tool(port, link, if link == 0 { 1 } else { 4096 }),
-      () => play_tractor(port, link),
+      () => play_tractor(port, link, drop_count: if link % 2 == 0 { 0 } else { 4 }),
     )
   })
 
