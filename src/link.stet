@@ -1,5 +1,5 @@
 // One tool, one tractor, and all that passes between them. Nothing here waits or reads the clock.
-part link_rules, request_rules
+part link_rules, request_rules, away_rules
 
 import ./description { Hello, Side }
 import ./end { End }
@@ -39,11 +39,34 @@ pub type Link {
     @tool is some(tool)
       and @tractor is some(tractor)
       and tool.end.leg.is_measured()
-      and tractor.leg.is_measured()
+      and (tractor.leg.is_measured() or @presence is not :present)
   }
   claim if @tool?.procedure is not none or @pending() is not none { @is_linked }
   claim every method except [receive, start_procedure, end] {
     if @tool?.procedure is not none { old @tool?.procedure is not none }
+  }
+
+  // Only a linked tractor with a session is ever away, and only its connection changes that.
+  claim if @presence is not :present { @is_linked and @tractor?.description.session is not none }
+  claim if @presence is :returning and @tractor is some(tractor) { not tractor.leg.is_measured() }
+  claim every pub method except [join, disconnect, receive] {
+    @presence == old @presence or not @is_linked
+  }
+
+  // The harm: a connection that was lost or replaced, and gets its seat back.
+  claim every pub method {
+    @connection_count >= old @connection_count and every side: Side {
+      every number in 1..=(old @connection_count) {
+        if @is_seated(side, number) { (old self).is_seated(side, number) }
+      }
+    }
+  }
+
+  // Only a redial moves a side to another connection.
+  claim every pub method except [join] {
+    every side: Side {
+      if @end(side) is some(end) { (old self).end(side)?.connection == end.connection }
+    }
   }
 
   // No two requests get the same number.
@@ -51,7 +74,9 @@ pub type Link {
   claim every method except [end] { @request_count >= old @request_count }
 
   // Only a side's command opens a request or adds to its reply.
-  claim every method except [receive, ask, end] { @adds_nothing_to(old self) }
+  claim every method except [receive, ask, end] {
+    @adds_nothing_to(old self) and @keeps_line_count(old self)
+  }
 
   // Nothing else moves a reply along or drops it, or makes a side seem to have spoken.
   claim every pub method except [receive, next_message] {
@@ -63,21 +88,23 @@ pub type Link {
     }
   }
 
-  // A tractor owes a word from when it's sent a request, and only its own line changes that.
+  // A tractor owes a word from when a request is sent to it or held for it, and only its own line
+  // changes that.
   claim @tool?.end.owes_since is none
-  claim if @pending() is some(pending) and pending.is_forwarded { @tractor?.owes_since is not none }
-  claim every pub method except [receive, next_message] { @keeps_debt(old self) }
+  claim if @pending() is some(pending) and (pending.is_forwarded or @hold_end() is not none) {
+    @tractor?.owes_since is not none
+  }
+  claim every pub method except [join, disconnect, receive, next_message] { @keeps_debt(old self) }
 
   // A timer is the one that its side described, and only a message to that side restarts it.
   claim every method except [join, end] { @keeps_descriptions(old self) }
-  claim every method except [next_message, end] {
-    @keeps_request_timer(old self) and every side: Side { @keeps_idle_timer(old self, side) }
+  claim every method except [next_message, end] { @keeps_request_timer(old self) }
+  claim every method except [join, resume, next_message, end] {
+    every side: Side { @keeps_idle_timer(old self, side) }
   }
 
   // Cover only stops when a side leaves, or when its silence is announced.
-  claim every pub method except [leave] {
-    if old @is_linked { @is_linked }
-  }
+  claim if @is_uncovered(:tool) or @is_uncovered(:tractor) { @is_linked }
   claim every pub method except [take_notices] {
     every side: Side {
       if @is_uncovered(side) { (old self).is_uncovered(side) }
@@ -92,25 +119,28 @@ pub type Link {
     @heres_due() == if @is_linked and not @is_uncovered(:tool) { old @heres_due() } else { 0 }
   }
 
-  // No request counts as forwarded until it has been, and no notice is lost before it's sent.
+  // No request counts as forwarded until it has been, and only a redial has one sent again.
   claim every pub method except [next_message] { @forwards_nothing(old self) }
-  claim every pub method except [take_notices] {
+  claim every pub method except [join, receive, next_message] {
+    if @pending() is not none { @has_unsent_request() == (old self).has_unsent_request() }
+  }
+
+  // No notice is lost before it's sent, unless its connection is.
+  claim every pub method except [join, take_notices] {
     every side: Side { @keeps_notices(old self, side) }
   }
 
   // Only a ping and its pong change what's known of a leg.
-  claim every pub method except [receive, take_notices] {
+  claim every pub method except [join, receive, take_notices] {
     every side: Side { @keeps_leg(old self, side) }
   }
 
-  // Nobody loses a seat but by leaving, and a procedure is never cut off.
-  claim every pub method except [leave] {
-    every side: Side {
-      if (old self).end(side) is not none { @end(side) is not none }
-    }
+  // Nobody loses a seat but by leaving, and a procedure is never cut off. The methods that are left
+  // out here say when a side leaves.
+  claim every pub method except [join, disconnect, leave, take_notices] { @keeps_seats(old self) }
+  claim every pub method except [join, disconnect, leave, take_notices, receive] {
+    @tool?.procedure == old @tool?.procedure
   }
-
-  claim every pub method except [receive, leave] { @tool?.procedure == old @tool?.procedure }
 
 pub fn Link.new() -> Link { Link {} }
 
@@ -135,8 +165,27 @@ pub fn Link.is_seated(self, side: Side, connection: Int) -> Bool {
 
 // Seats a side that has dialed in, or returns why it can't.
 pub fn Link.join(edit self, hello: Hello, now: MonotonicTime) -> Goodbye? {
-  claim if result is none { @has_seated(old self, hello, now) } else { identical(self, old self) }
   claim result == (old self).reason_to_refuse(hello)
+  claim if result is not none {
+    identical(self, old self)
+  } else if hello is :tractor(_, got)
+      and (old self).is_redial(hello)
+      and old @is_linked
+      and not (old self).has_hold_ended(now) {
+    @has_resumed(old self, got)
+  } else {
+    @has_seated(old self, hello, now)
+  }
+
+  // The seat goes to a connection with a new number and to no other, and the other side is left
+  // alone.
+  claim if result is none {
+    @connection_count > old @connection_count
+      and @keeps_side(old self, hello.side().other())
+      and every number: Int {
+        @is_seated(hello.side(), number) == (number == @connection_count)
+      }
+  }
 
   match hello {
     :tool(description, expectations) => {
@@ -162,42 +211,14 @@ pub fn Link.join(edit self, hello: Hello, now: MonotonicTime) -> Goodbye? {
   none
 }
 
-// A side has lost its connection. Only a linked tractor with a session keeps its seat.
-pub fn Link.disconnect(edit self, side: Side, now: MonotonicTime) {
-  if side is :tractor
-      and @is_linked
-      and @tractor is some(tractor)
-      and tractor.description.session is not none {
-    @go_away(:held(now + tractor.description.silence))
-    @count_held_request(now)
-  } else {
-    @leave(side)
-  }
-}
-
-fn Link.go_away(edit self, presence: Presence) {
-  if @presence is :present and edit @tool is some(tool) { tool.end.tell(:away) }
-  @presence = presence
-}
-
-fn Link.is_hold_over(self, now: MonotonicTime) -> Bool {
-  @presence is :held(until) and now >= until
-}
-
-// For the tractor's silence, a request that's held for it counts as sent.
-fn Link.count_held_request(edit self, now: MonotonicTime) {
-  if @presence is :held(_)
-      and @tool?.exchange is some(:awaiting(_))
-      and edit @tractor is some(tractor) {
-    tractor.owe_answer(now)
-  }
-}
-
 // Carries on with the linked tractor, over the latest connection.
 fn Link.resume(edit self, got: Int) {
-  @go_away(:returning)
+  proved require @is_linked and @tractor?.description.session is not none
+
   edit tool = @tool else return
   edit tractor = @tractor else return
+  if @presence is :present { tool.end.tell(:away) }
+  @presence = :returning
   tractor.reconnect(@connection_count, tool.resume_request(got))
 
   // It may have missed these.
@@ -205,19 +226,40 @@ fn Link.resume(edit self, got: Int) {
   if tractor.is_uncovered { tractor.tell(:silent(:tool)) }
 }
 
+// A side has lost its connection. Only a linked tractor with a session keeps its seat.
+pub fn Link.disconnect(edit self, side: Side, now: MonotonicTime) {
+  proved require @may_serve(side)
+
+  claim if side is :tractor
+      and old @is_linked
+      and old @tractor is some(tractor)
+      and tractor.description.session is not none {
+    @has_gone_away(old self)
+      and @hold_end() == now + tractor.description.silence
+      and @keeps_exchange(old self)
+  } else {
+    @has_unseated(old self, side)
+  }
+
+  claim @has_counted_held_request(old self, now)
+
+  if side is :tool or not @is_linked or @tractor?.description.session is none {
+    return @leave(side)
+  }
+
+  edit tool = @tool else return
+  edit tractor = @tractor else return
+  if @presence is :present { tool.end.tell(:away) }
+  @presence = :held(now + tractor.description.silence)
+  if tool.exchange is :awaiting(_) { tractor.owe_answer(now) }
+}
+
+fn Link.is_hold_over(self, now: MonotonicTime) -> Bool {
+  @presence is :held(until) and now >= until
+}
+
 pub fn Link.leave(edit self, side: Side) {
-  claim @end(side) is none and not @is_linked
-
-  // The other side keeps its seat, is told, and will be covered for again once it's linked.
-  claim if (old self).end(side.other()) is some(earlier) {
-    @end(side.other()) is some(other)
-      and other.told_since(earlier).has(:unlinked) == old @is_linked
-      and not other.is_uncovered
-  }
-
-  claim if side is :tractor and old @pending() is some(pending) {
-    @told_tool(old self) == [:unlinked, :failed(pending.tag, :unlinked)]
-  }
+  claim @has_unseated(old self, side)
 
   if @is_linked { @tell_both(:unlinked) }
   if edit @end(side.other()) is some(other) { other.is_uncovered = false }
@@ -244,7 +286,7 @@ fn Link.link_if_measured(edit self) {
 // ## From a side
 
 pub fn Link.receive(edit self, side: Side, command: Command, now: MonotonicTime) {
-  proved require command.may_come_from(side)
+  proved require command.may_come_from(side) and @may_serve(side)
 
   // The harm: a tool that writes its own reading, or a tractor that acts as the tool.
   claim if side is :tool {
@@ -261,7 +303,17 @@ pub fn Link.receive(edit self, side: Side, command: Command, now: MonotonicTime)
   // real answer. No other method adds to a reply.
   claim if @playback() is some(playback) { not (old self).is_stray_here(playback.reply) }
   claim if command is :reply(_, :first(size, bytes)) and size == bytes.size {
-    if (old self).is_stray_here(bytes) { @has_ignored_command(old self) }
+    if (old self).is_stray_here(bytes) { @keeps_reply_so_far(old self) }
+  }
+
+  // Each line of the reply is counted, and shows that the request needn't be sent again.
+  claim if @pending() is some(pending) and old @pending() is some(earlier) {
+    if (old self).is_answered_by(command) {
+      pending.line_count == earlier.line_count + 1 and not @has_unsent_request()
+    } else {
+      pending.line_count == earlier.line_count
+        and @has_unsent_request() == (old self).has_unsent_request()
+    }
   }
 
   // Only a side's own line shows that it's there, and a pong doesn't.
@@ -274,7 +326,7 @@ pub fn Link.receive(edit self, side: Side, command: Command, now: MonotonicTime)
   }
 
   claim if side is :tool or command is :pong(_) {
-    @keeps_debt(old self)
+    @has_counted_held_request(old self, now)
   } else if @pending() is some(pending) and pending.is_forwarded {
     @tractor?.owes_since == now
   } else {
@@ -296,17 +348,35 @@ pub fn Link.receive(edit self, side: Side, command: Command, now: MonotonicTime)
   claim if (old self).is_measured_by(side, command) and @has_measured_legs() { @is_linked }
   claim if command is not :pong(_) { not @is_uncovered(side.other()) }
 
+  // A tractor is back at its third pong, and no other command changes whether it's away.
+  claim if (old self).is_brought_back_by(side, command) {
+    @presence is :present
+      and @tractor is some(tractor)
+      and @told_tool(old self).first() == :back(tractor.leg.slowest())
+  } else {
+    @presence == old @presence
+  }
+
+  claim if command is :start(_) and @presence is not :present {
+    @told_tool(old self) == [:not_started(:away)]
+  }
+
   claim if command is :start(steps) {
     (@tool?.procedure is not none) == (old self).allows(steps, now)
   } else {
     @tool?.procedure is none or old @tool?.procedure is not none
   }
 
-  // A running procedure is judged again at each new measurement, and only `end` or `start` ends it.
+  // A running procedure is judged again at each new measurement, unless the tractor is away, and
+  // only `end` or `start` ends it.
   claim if command is :end { @tool?.procedure is none }
   claim if command is not :start(_) | :end { @tool?.procedure == old @tool?.procedure }
   claim if (old self).is_measured_by(side, command) and @tool?.procedure is some(steps) {
-    @tool?.is_slow == not @allows(steps, now)
+    if @presence is :present {
+      @tool?.is_slow == not @allows(steps, now)
+    } else {
+      @tool?.is_slow == old @tool?.is_slow and @told_tool(old self).is_empty()
+    }
   }
 
   // A "still here" earns one answer as it arrives, or never does.
@@ -345,7 +415,6 @@ pub fn Link.receive(edit self, side: Side, command: Command, now: MonotonicTime)
 fn Link.measure(edit self, side: Side, number: Int, now: MonotonicTime) {
   edit end = @end(side) else return
   if not end.leg.pong(number, now) { return }
-  @link_if_measured()
   edit tool = @tool else return
   tractor = @tractor else return
   if @presence is :returning and tractor.leg.is_measured() {
@@ -354,6 +423,7 @@ fn Link.measure(edit self, side: Side, number: Int, now: MonotonicTime) {
   }
 
   if @presence is :present { tool.review_procedure(tractor, now) }
+  @link_if_measured()
 }
 
 fn Link.start_procedure(edit self, steps: [Step], now: MonotonicTime) {
@@ -376,7 +446,7 @@ fn Link.ask(edit self, tag: Int, request: Bytes, now: MonotonicTime) {
     return
   }
 
-  tractor = @tractor else return tool.end.tell(:refused(tag, :no_procedure))
+  edit tractor = @tractor else return tool.end.tell(:refused(tag, :no_procedure))
   @request_count += 1
   tool.ask(
     tag,
@@ -385,7 +455,9 @@ fn Link.ask(edit self, tag: Int, request: Bytes, now: MonotonicTime) {
     tool.end.description.silence_with(tractor.description),
     now,
   )
-  @count_held_request(now)
+
+  // For the tractor's silence, a request that's held for it counts as sent.
+  if @presence is :held(_) and tool.exchange is :awaiting(_) { tractor.owe_answer(now) }
 }
 
 // ## Covering for a side
@@ -423,10 +495,19 @@ fn Link.cover_wake_time(self, side: Side) -> MonotonicTime? {
 // ## To a side
 
 pub fn Link.take_notices(edit self, side: Side, now: MonotonicTime) -> List<Notice> {
-  // Cover stops at the limit and no sooner, and that's announced.
-  claim @is_uncovered(side) == ((old self).is_uncovered(side) or (old self).loses_cover(side, now))
-  claim @is_uncovered(side.other()) == (old self).is_uncovered(side.other())
-  claim (@pending() is none) == (old @pending() is none or (old self).is_overdue(now))
+  proved require @may_serve(side)
+
+  // A hold ends at its limit and no sooner. So does cover, and each is announced.
+  claim if (old self).has_hold_ended(now) {
+    @tractor is none and not @is_linked and @tool is not none
+  } else {
+    @keeps_seats(old self)
+      and @tool?.procedure == old @tool?.procedure
+      and (@pending() is none) == (old @pending() is none or (old self).is_overdue(now))
+      and every to: Side {
+        @is_uncovered(to) == ((old self).is_uncovered(to) or (old self).uncovers(to, side, now))
+      }
+  }
 
   // Each notice is handed over once and in order, and only a ping is added to them.
   claim if @end(side) is some(end) {
@@ -467,6 +548,8 @@ pub fn Link.take_notices(edit self, side: Side, now: MonotonicTime) -> List<Noti
 
 // Returns the next diagnostic message that's due to `side`.
 pub fn Link.next_message(edit self, side: Side, now: MonotonicTime) -> Message? {
+  proved require @may_serve(side)
+
   claim if result is some(:here(bytes)) { (old self).may_say_here(side, bytes, now) }
   claim if result is some(:wait(tag, bytes)) {
     side is :tool and (old self).may_say_wait(tag, bytes, now)
@@ -483,11 +566,12 @@ pub fn Link.next_message(edit self, side: Side, now: MonotonicTime) -> Message? 
   claim if result is some(:request(number, bytes)) {
     side is :tractor
       and (old self).pending() is some(asked)
-      and not asked.is_forwarded
+      and (old self).has_unsent_request()
       and number == asked.number
       and bytes == asked.request
       and @pending() is some(pending)
       and pending.is_forwarded
+      and not @has_unsent_request()
   }
 
   // Each answer to the tool's "still here" goes out once, ahead of all else. Any other "still here"
@@ -506,7 +590,10 @@ pub fn Link.next_message(edit self, side: Side, now: MonotonicTime) -> Message? 
   }
 
   // Only the last frame of its reply ends a request here.
-  claim if result is not some(:request(_, _)) { @forwards_nothing(old self) }
+  claim if result is not some(:request(_, _)) {
+    @forwards_nothing(old self) and @has_unsent_request() == (old self).has_unsent_request()
+  }
+
   claim if result is not some(:reply(_, _)) {
     @open_tag() == old @open_tag() and @playback() == old @playback()
   }
@@ -573,6 +660,11 @@ pub fn Link.wake_time(self, side: Side) -> MonotonicTime {
   claim if @cover_limit(side) is some(limit) { result <= limit }
   claim if side is :tool and @pending() is some(pending) {
     result <= pending.progress_at + pending.silence
+  }
+
+  // The tool's connection is also woken for a tractor that's held.
+  claim if side is :tool and @hold_end() is some(end) {
+    result <= end and result <= (@cover_limit(:tractor) else end)
   }
 
   claim if @end(side) is some(end) and not end.notices.is_empty() {

@@ -33,42 +33,95 @@ spec fn Link.may_say_wait(self, tag: Int, bytes: [u8], now: MonotonicTime) -> Bo
 spec fn Link.allows(self, steps: [Step], now: MonotonicTime) -> Bool {
   tool = @tool else return false
   tractor = @tractor else return false
-  @is_linked and tool.conditions(tractor, now).allow(steps)
+  @is_linked and @presence is :present and tool.conditions(tractor, now).allow(steps)
 }
 
-// Nothing is known of the leg of a side that has just dialed in.
 spec fn Link.keeps_leg(self, before: Link, side: Side) -> Bool {
-  end = @end(side) else return true
-  earlier = before.end(side) else return end.leg.samples.is_empty() and not end.leg.awaits_pong
-  end.leg == earlier.leg
+  if @end(side) is some(end) { before.end(side)?.leg == end.leg }
 }
 
-// A side is only turned away if its seat is taken, or if the other side has different words.
+// ## Coming and going
+
+// A side is only turned away if another's connection has its seat, or if the other side has
+// different words.
 spec fn Link.reason_to_refuse(self, hello: Hello) -> Goodbye? {
-  (own, other, words) = match hello {
-    :tool(description, _) => (@tool?.end, @tractor, description.vocabulary)
-    :tractor(description, _) => (@tractor, @tool?.end, description.vocabulary)
+  (is_taken, other, words) = match hello {
+    :tool(description, _) => (@tool is not none, @tractor, description.vocabulary)
+    :tractor(description, _) => (
+      @tractor is not none and @hold_end() is none and not @is_redial(hello),
+      @tool?.end,
+      description.vocabulary,
+    )
   }
 
-  if own is not none { return :taken }
+  if is_taken { return :taken }
   if other is some(end) and end.description.vocabulary != words { :disagree } else { none }
 }
 
-// The side's seat was free, and now has what the side described. The other seat is as it was.
+// The seat has a new side, as it described itself. The other seat is as it was, unless a tractor
+// that it was linked to has had to leave.
 spec fn Link.has_seated(self, before: Link, hello: Hello, now: MonotonicTime) -> Bool {
-  match hello {
+  not @is_linked and @is_fresh(hello.side()) and match hello {
     :tool(description, expectations) => before.tool is none
       and identical(@tractor, before.tractor)
       and @tool is some(tool)
       and tool.end.description == description
       and tool.end.spoke_at == now
       and tool.expectations == expectations
-    :tractor(description, _) => before.tractor is none
-      and identical(@tool, before.tool)
+    :tractor(description, _) => (identical(@tool, before.tool) or before.is_linked)
+      and @has_told_of_leaving(before, :tractor)
       and @tractor is some(tractor)
       and tractor.description == description
       and tractor.spoke_at == now
+      and tractor.owes_since is none
   }
+}
+
+// Nothing is known of the leg of a side that has just dialed in, and it's due a message at once.
+spec fn Link.is_fresh(self, side: Side) -> Bool {
+  @end(side) is some(end)
+    and end.leg.samples.is_empty()
+    and not end.leg.awaits_pong
+    and end.messaged_at == MonotonicTime.distant_past()
+}
+
+// A tractor that's held leaves with the tool.
+spec fn Link.has_unseated(self, before: Link, side: Side) -> Bool {
+  @end(side) is none
+    and not @is_linked
+    and if side is :tool and before.hold_end() is not none {
+      @tractor is none
+    } else {
+      @has_told_of_leaving(before, side)
+    }
+}
+
+// The other side keeps its seat, is told, and will be covered for again once it's linked.
+spec fn Link.has_told_of_leaving(self, before: Link, side: Side) -> Bool {
+  earlier = before.end(side.other()) else return true
+  other = @end(side.other()) else return false
+  other.told_since(earlier).has(:unlinked) == before.is_linked
+    and not other.is_uncovered
+    and if side is :tractor and before.pending() is some(pending) {
+      @told_tool(before) == [:unlinked, :failed(pending.tag, :unlinked)]
+    }
+}
+
+spec fn Link.keeps_seats(self, before: Link) -> Bool {
+  (@is_linked or not before.is_linked) and every side: Side {
+    if before.end(side) is not none { @end(side) is not none }
+  }
+}
+
+// The side's connection, its timers and its leg are as they were, and it has lost no notice.
+spec fn Link.keeps_side(self, before: Link, side: Side) -> Bool {
+  @end(side)?.connection == before.end(side)?.connection
+    and @end(side)?.description == before.end(side)?.description
+    and (side is :tractor or @tool?.expectations == before.tool?.expectations)
+    and @spoke_at(side) == before.spoke_at(side)
+    and @keeps_idle_timer(before, side)
+    and @keeps_leg(before, side)
+    and @keeps_notices(before, side)
 }
 
 // ## Timers
@@ -86,11 +139,9 @@ spec fn Link.keeps_request_timer(self, before: Link) -> Bool {
   }
 }
 
-// The same, of a side's idle timer. A side that has just dialed in is due a message at once.
+// The same, of a side's idle timer.
 spec fn Link.keeps_idle_timer(self, before: Link, side: Side) -> Bool {
-  if @end(side) is some(end) {
-    end.messaged_at == (before.end(side)?.messaged_at else MonotonicTime.distant_past())
-  }
+  if @end(side) is some(end) { before.end(side)?.messaged_at == end.messaged_at }
 }
 
 // The last moment to restart a timer that began at `start`. It's none if the leg is too slow for
@@ -138,7 +189,6 @@ spec fn Link.is_measured_by(self, side: Side, command: Command) -> Bool {
 
 spec fn Link.is_uncovered(self, side: Side) -> Bool { @end(side) is some(end) and end.is_uncovered }
 
-// A tractor that has just dialed in owes nothing.
 spec fn Link.keeps_debt(self, before: Link) -> Bool {
   @tractor is none or @tractor?.owes_since == before.tractor?.owes_since
 }
@@ -181,15 +231,31 @@ spec fn Link.keeps_notices(self, before: Link, side: Side) -> Bool {
   }
 }
 
+// Turning to the side `served` finds that `to` has lost its cover. The tool's turn also serves a
+// tractor that's held.
+spec fn Link.uncovers(self, to: Side, served: Side, now: MonotonicTime) -> Bool {
+  (to == served or @hold_end() is not none) and @loses_cover(to, @capped_by_hold(now))
+}
+
 // What `to` has to be told, once the relay has turned to the side `served`.
 spec fn Link.notices_for(self, to: Side, served: Side, now: MonotonicTime) -> [Notice] {
   end = @end(to) else return []
-  failure: [Notice] = if to is :tool and @is_overdue(now) and @pending() is some(pending) {
+  is_overdue = @is_overdue(@capped_by_hold(now))
+  failure: [Notice] = if to is :tool and is_overdue and @pending() is some(pending) {
     [:failed(pending.tag, :silent)]
   } else {
     []
   }
 
-  silence: [Notice] = if @loses_cover(served, now) { [:silent(served.other())] } else { [] }
-  end.notices + failure + silence
+  of_tractor: [Notice] = if @uncovers(:tool, served, now) { [:silent(:tractor)] } else { [] }
+  of_tool: [Notice] = if @uncovers(:tractor, served, now) { [:silent(:tool)] } else { [] }
+  leaving: [Notice] = if not @has_hold_ended(now) {
+    []
+  } else if not is_overdue and @pending() is some(pending) {
+    [:unlinked, :failed(pending.tag, :unlinked)]
+  } else {
+    [:unlinked]
+  }
+
+  end.notices + failure + of_tractor + of_tool + leaving
 }

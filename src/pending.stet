@@ -21,6 +21,8 @@ pub type Pending {
   pub readonly asked_at: MonotonicTime,
   pub readonly covered_at: MonotonicTime? = none,  // the relay's latest "please wait"
 }
+  // The harm: a request that goes out again although the tractor has answered it.
+  claim @line_count >= 0 and if @is_lost { @is_forwarded and @line_count == 0 }
 
 pub fn Pending.new(
   tag: Int,

@@ -36,7 +36,7 @@ spec fn is_same_request(pending: Pending, earlier: Pending) -> Bool {
 }
 
 spec fn Link.has_unsent_request(self) -> Bool {
-  @pending() is some(pending) and not pending.is_forwarded
+  @pending() is some(pending) and (not pending.is_forwarded or pending.is_lost)
 }
 
 spec fn Link.forwards_nothing(self, before: Link) -> Bool {
@@ -63,6 +63,11 @@ spec fn Link.keeps_exchange(self, before: Link) -> Bool { @tool?.exchange == bef
 
 spec fn Link.has_ignored_command(self, before: Link) -> Bool {
   @keeps_exchange(before) and @told_tool(before).is_empty()
+}
+
+// The line may have been counted, but the request, its limit and its reply are as they were.
+spec fn Link.keeps_reply_so_far(self, before: Link) -> Bool {
+  @pending() is not none and @adds_nothing_to(before) and @told_tool(before).is_empty()
 }
 
 spec fn Link.has_failed(self, before: Link, reason: Failure) -> Bool {
@@ -96,6 +101,8 @@ spec fn Link.has_opened(self, before: Link, tag: Int, bytes: [u8], now: Monotoni
   pending.tag == tag
     and pending.request == bytes
     and pending.number > before.request_count
+    and not pending.is_forwarded
+    and pending.line_count == 0
     and pending.received.is_empty()
     and pending.reply_size is none
     and pending.progress_at == now
@@ -117,7 +124,7 @@ spec fn Link.has_taken_piece(
   earlier = before.pending() else return @has_ignored_command(before)
   if number != earlier.number or not earlier.is_forwarded { return @has_ignored_command(before) }
   if piece is :first(whole, bytes) and whole == bytes.size and before.is_stray_here(bytes) {
-    return @has_ignored_command(before)
+    return @keeps_reply_so_far(before)
   }
 
   so_far = earlier.received + piece.bytes()
