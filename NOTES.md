@@ -53,8 +53,8 @@
   request outlives `start` and `end`.
 - Requests still go through after `slow`, since the next may be the one that stops an actuator. A
   procedure may start while the tractor is silent, since it may be the one that revives it.
-- Steps are only judged, and not matched to requests or timed as they run. A step's name has up to 32
-  letters, digits, hyphens and underscores.
+- Steps are only judged, and not matched to requests or timed as they run. A step's name is spelled like a
+  session ID.
 - A reply to anything but the open request is dropped, and the tractor isn't told of a `cancel`. Request
   numbers start again when the relay does, so an adapter mustn't answer one from before a `welcome`.
 - A reply that has arrived whole is still played after `unlinked`, and waits for `next` for as long as

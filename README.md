@@ -2,7 +2,7 @@
 
 A diagnostic relay that satisfies a tractor's and a service tool's tight timers across a slow link, without ever inventing a result.
 
-Both sides dial in and describe their timers. The relay measures each leg, refuses a procedure that the link is too slow for, supplies "please wait" and "still here" in time, and plays long replies at the tool's pace. It stops covering for a side that has been silent too long.
+Both sides dial in and describe their timers. The relay measures each leg, refuses a procedure that the link is too slow for, supplies "please wait" and "still here" in time, and plays long replies at the tool's pace. It stops covering for a side that has been silent too long. A tractor whose connection drops can redial and carry on.
 
 ## Running it
 
@@ -49,6 +49,7 @@ The first line is `tool TOKEN FIELDS` or `tractor TOKEN FIELDS`, as in:
 | `silence` | both | How long a silent side may be covered for, from 1,000. The shorter of the two applies |
 | `idle` | both, optional | It drops its session if it gets no message for this long, from 20 |
 | `rate` | tractor, optional | The message bytes a second that its leg carries in its slower direction, from 1 to 1,000,000,000 |
+| `session`, `got` | tractor, optional | Both or neither. They let it [redial and carry on](#riding-out-a-dropped-connection) |
 | `answer`, `patience` | tool | How long it waits after a request, and after each "please wait", from 20 |
 | `answer-here` | tool, optional | Given as 1, it has the relay answer the tool's "still here" |
 | `frame`, `gap`, `block` | tool, optional | The most bytes in a frame (4,096), the least time between frames (0), and how many frames it takes before each `next` (all) |
@@ -62,12 +63,15 @@ The first line is `tool TOKEN FIELDS` or `tractor TOKEN FIELDS`, as in:
 | tool: `request TAG HEX` | Asks the tractor, within a procedure and one at a time. TAG is any number. Use another after a `cancel`, since the old reply may already be on its way |
 | tool: `next TAG`, `cancel TAG` | Asks for the next block of a reply, or drops the request |
 | tractor: `reply N SIZE HEX`, `part N HEX` | Answers request N with SIZE bytes, in as many pieces as it likes. Its own "please wait" is sent this way too |
+| tractor with a session: `quit` | Leaves at once, so that its seat isn't held |
 
 | The relay sends | Meaning |
 |-|-|
 | `welcome`, `ping N` | The side is signed in, and its leg is being measured |
 | `linked TOOL_MS TRACTOR_MS`, `unlinked` | Both sides are here, with these round trips. The other side has left |
-| `started`, `not-started slow`, `not-started unlinked` | The verdict on a procedure |
+| `away`, `back MS` | To the tool: the tractor has lost its connection or redialed. It's here again, with this round trip |
+| `resumed`, `resumed N K` | To a redial, in place of `welcome`. Request N awaits its reply, and the relay has had K lines for it |
+| `started`, `not-started slow`, `… unlinked`, `… away` | The verdict on a procedure |
 | `slow`, `recovered` | The running procedure no longer fits the link, or fits again |
 | `too-slow step NAME NEEDED ALLOWED`, `too-slow timer …` | One for each limit that would be missed, before `not-started slow` or `slow` |
 | `request N HEX` | The tool's request |
@@ -76,13 +80,13 @@ The first line is `tool TOKEN FIELDS` or `tractor TOKEN FIELDS`, as in:
 | `refused TAG no-procedure`, `… busy` | The request wasn't taken, and the tractor never sees it |
 | `failed TAG silent`, `… unlinked`, `… garbled`, `… canceled` | No whole reply will come. **The tractor may still have acted on the request** |
 | `silent tool`, `silent tractor` | The relay makes up nothing more for that side, until it speaks again |
-| `bye REASON` | The relay hangs up: `bad PART`, `denied`, `later`, `taken`, `disagree`, `silent`, `full` or `shutdown` |
+| `bye REASON` | The relay hangs up: `bad PART`, `denied`, `later`, `taken`, `disagree`, `replaced`, `quit`, `silent`, `full` or `shutdown` |
 
 A side is silent once it has sent only pongs, or nothing, for the shorter `silence`. If the other side gave neither `idle` nor `answer-here`, that time only counts for a tractor, and only from when it has a request to answer. A `cancel` or another request doesn't start the count again.
 
 A request that is the tool's "still here" counts as `here`, and is never forwarded or refused. With `answer-here=1`, each gets one `here HEX` at once, with the tractor's "still here", procedure or not, and even while another request is open. It gets none, then or later, if the sides aren't linked or the tractor is silent.
 
-A whole reply that's exactly the tractor's "still here" is no answer, and the request stays open. Sent on one line, it counts just as `here` does, even between two pieces of a reading. Sent in pieces there, it garbles the reading. The exception is a request with the same first byte as the tool's "still here", which it does answer.
+A whole reply that's exactly the tractor's "still here" is no answer, and the request stays open. Sent on one line, it counts just as `here` does, even between two pieces of a reading. Sent in pieces there, it garbles the reading, so **in the middle of a reading it has to come on one line.** The exception is a request with the same first byte as the tool's "still here", which it does answer.
 
 A leg's delay is the slowest of its last 16 pings, which go twice a second, or the age of an unanswered one. The relay adds a quarter to it. Each of a side's timers has to outlast that side's leg. A step needs both legs, its `work`, its reply's gaps plus a quarter, and the tool's leg again for each pause between blocks. If the tractor gave a `rate`, it also needs the time for `sends` plus `bytes` at that rate, plus a quarter.
 
@@ -90,18 +94,51 @@ A step whose `work` outlasts the shorter `silence` still starts, so **its tracto
 
 Bandwidth is described and never measured, so without a `rate` a step's bytes are taken to cross at once. Hex doubles each byte on the wire, so a leg that carries 16,000 bytes a second has a `rate` of 8,000 at most. A pong that's held up behind a long reply counts as delay, and can bring a `slow` or a refusal until it's no longer among the last 16.
 
+**`rate` only counts against deadlines.** A request is one line, which also has to cross within the tractor's `idle` and the `silence`, and 4,096 bytes take 8 s at `rate=500`. To have that checked, give its step `sends` and a `deadline` no longer than those timers.
+
+### Riding out a dropped connection
+
+A redial repeats the seated tractor's token and fields, apart from `got`, and takes the seat at once. If the old connection is still open, it gets `bye replaced`, and nothing more from it counts. If the sides aren't linked, the redial is a new tractor.
+
+A linked tractor with a session is away from when it loses its connection or redials, until it has answered three pings on one connection. The tool gets one `away` and then `back`, when the running procedure is judged again. Meanwhile:
+
+- The procedure, the open request and the reply so far are kept. `start` gets `not-started away`, and like any `start` it ends the running procedure.
+- Each time that the tractor has no connection, its seat is held for its own `silence`, and then it leaves. The hold ends sooner if the tool leaves or another tractor is admitted. There's no hold after any `bye`.
+- Requests are taken as usual, and held while there's no connection. For the tractor's silence, a held request counts as sent.
+- The tool's timers are served within the usual limits. A drop or a redial isn't a line from the tractor, and doesn't put off a request's limit.
+
+A tractor's adapter has to remember three things:
+
+- **Its session ID,** of up to 32 letters, digits, hyphens and underscores. Choose a new one whenever the adapter or its device has lost its state, as when the device's `idle` runs out during a drop.
+- **`got`,** the number of the last request that it received whole since `welcome`, or 0.
+- **Each `reply` and `part` line for that request,** in order, including "please wait" and "still here", and any that the device gives while there's no connection.
+
+When the connection fails or goes quiet, stop reading it, drop any half line, and only then dial with the same fields and the current `got`. A working leg brings a `ping` twice a second, or once a round trip if that's longer. Don't wait for the old connection to time out, since `bye silent` ends the procedure. Then go by the first line:
+
+| First line | What to do |
+|-|-|
+| `resumed N K`, where N is `got` | Send the lines for N that follow the first K, each from its beginning. Don't ask the device again |
+| `resumed N K`, for another N | Forget the old lines. `request N` follows, unless it fails or is canceled first |
+| `resumed` | Forget the old lines, since no request awaits a reply |
+| `welcome` | Forget the old lines, and set `got` to 0. The link and any procedure start over |
+
+`resumed` also means that the sides are linked. Answer pings and say `here` again at once, and send `quit` before hanging up for good.
+
 ## What's proved
 
 The numbers are those of the rules in NOTES.md. These hold for any order of commands and any times.
 
-1. **Replies.** A reply's frames are the bytes that the tractor's side sent in answer to that request's number, in order, and begin only once all of the announced size has arrived. A link never uses a number twice. Each request, other than the tool's "still here", is refused or opened, and is forwarded at most once. While the tool stays, an open one only ends with the last frame of its reply or with `failed`. The relay asks to be woken for each of those, except while it waits for `next`.
+1. **Replies.** A reply's frames are the bytes that the tractor's side sent in answer to that request's number, in order, and begin only once all of the announced size has arrived. A link never uses a number twice. Each request, other than the tool's "still here", is refused or opened, and is forwarded at most once, apart from 9 below. While the tool stays, an open one only ends with the last frame of its reply or with `failed`. The relay asks to be woken for each of those, except while it waits for `next`.
 2. **Made-up messages.** The relay only makes up the "please wait" and "still here" that both sides described, and never writes one as a `reply` or a `part`.
 3. **Silence.** It makes up nothing for a side that's silent, as the protocol defines that above. Nor does it send "please wait" once the shorter `silence` has passed since the request, and since the tractor last said anything about it. It doesn't give up any sooner, and it asks to be woken then to say `silent` to both sides, or `failed` to the tool.
-4. **Procedures.** A procedure starts exactly when the sides are linked, every timer outlasts its leg, and each step's estimate is within its deadline. A leg's delay is what the protocol says above. So is the estimate, for round trips of up to a day, and it's between the step's time, over those delays and at the described `rate`, and a quarter more. A request is only taken within a procedure. At each new measurement, the tool is told if the running procedure has stopped fitting or fits again, and a warning never carries over to the next procedure.
+4. **Procedures.** A procedure starts exactly when the sides are linked, the tractor isn't away, every timer outlasts its leg, and each step's estimate is within its deadline. A leg's delay is what the protocol says above. So is the estimate, for round trips of up to a day, and it's between the step's time, over those delays and at the described `rate`, and a quarter more. A request is only taken within a procedure. At each new measurement, unless the tractor is away, the tool is told if the running procedure has stopped fitting or fits again, and a warning never carries over to the next procedure.
 5. **Timers.** Each timer is counted from the request or message that really restarted it. While the relay is covering for a side, it asks to be woken early enough for the next message to cross the measured leg in time, if that leg is fast enough for the timer, and never holds that message back until it's too late. With `answer-here`, each of the tool's "still here" gets exactly one answer, ahead of any other message, and the relay asks to be woken for it at once. It gets none if the sides aren't linked or the tractor is silent when it arrives, or if `unlinked` or `silent tractor` comes before the answer has gone. The answer leaves an open request, its timer and its reply as they were.
 6. **Pace.** A reply's frames are never released larger or closer together than the tool asked, or beyond a block without the tool's own `next`.
-7. **Tokens.** A connection only reaches a link once the library has accepted its token, and then only acts in the seat that the token names, if that was free. What it does changes no other link, and what it's handed comes from its own. It frees that seat, and no other, when it hangs up or its connection fails.
+7. **Tokens.** A connection only reaches a link once the library has accepted its token, and then only acts in the seat that the token names, if that was free or held, or if it's a redial. What it does changes no other link, and what it's handed comes from its own. It gives up that seat, and no other, when it hangs up or its connection fails. Once it has been lost or replaced, nothing that it does reaches the link, and it's handed nothing more.
 8. **A stray "still here".** The tractor's "still here" is never played as a whole reply, unless the request has the same first byte as the tool's. For any other request, one on a single line leaves the request, its limit and the reply so far just as they were. One in pieces leaves the request open, unless it overlaps another reply.
+9. **Sending again.** Only a redial has a request sent again, under the same number, and just when its `got` is another number and no line of the reply has come. So "at most once" rests on the adapter's `got`. A request is only handed over while it's open and the tractor has a connection. A redial is first told `resumed`, with the open request's number and the count of its lines.
+10. **Carrying on.** Losing the connection of a linked tractor with a session, or its redial within the hold, keeps the link, the procedure, the request and the reply so far. A hold lasts for the tractor's own `silence`, unless the tool leaves or another tractor is admitted, and the relay asks to be woken to end it. The tool gets one `away`, and `back` at the third pong on one connection.
+11. **Cover while away.** Neither of those moves the tractor's last line, the time since which it has owed an answer, or a request's limit. A held request starts the count as a sent one does. So 3 and 5 hold for the tool while the tractor is away.
 
 A connection writes what its link hands over, in order, and otherwise only a goodbye. It never waits for a write while it serves a side, and only asks to sleep past the time that the link asked for when the network has no room for more. No index, sum or range check in the relay's own code can fail, short of a 64-bit count running out.
 
@@ -112,10 +149,11 @@ These are only tested:
 - **Reading and writing lines.** It's proved that a side can only give its own commands, but not that the numbers, bytes, fields and steps are read as they were written, or written as they were meant.
 - **Tokens.** The library compares them. That the right one is accepted is tested, and so is what a stranger's goodbye says.
 - **Waking.** That one side's line wakes the other's connection, that a connection really wakes on time, doesn't spin and hands on every line, even from a side that reads slowly, and that a side is hung up on just when it has sent nothing or is far behind. So it's only tested that no timer runs out from end to end.
-- **Some notices.** `welcome`, `linked`, `not-started unlinked`, the names and numbers in `too-slow`, and that no notice comes without cause.
+- **Endings.** That a closed or reset connection counts as lost, that a `bye` or a `quit` leaves no hold, and that a replaced connection is hung up on. That an adapter which follows the steps above gets each request once, and its reply through whole, is tested with a model of one.
+- **Some notices.** `welcome`, `linked`, `not-started unlinked`, a `silent` that's repeated after `resumed`, the names and numbers in `too-slow`, and that no notice comes without cause.
 
-The tests include generated orders of events, devices with strict timers on a simulated network, outsiders beside a link that's in use, and the largest messages on 100 real links. Two things are checked at run time: that a token's name is a seat, and that a seated connection's link exists. Nothing can promise that the network stays as it was measured or described, or that it keeps the gaps between frames.
+The tests include generated orders of events, devices with strict timers on a simulated network, connections that are cut at any byte, outsiders beside a link that's in use, and the largest messages on 100 real links, half of which drop as they answer. Two things are checked at run time: that a token's name is a seat, and that a seated connection's link exists. Nothing can promise that the network stays as it was measured or described, or that it keeps the gaps between frames.
 
 ## The code
 
-src/talk.stet runs each connection, src/outbox.stet writes to it, and src/hub.stet holds the links. link.stet has the rules between two sides, built on tool.stet and end.stet, and its claims' terms are in link_rules.stet and request_rules.stet. A request is in pending.stet until its reply is whole, and then in playback.stet. leg.stet, timing.stet and procedure.stet measure and judge delay. protocol.stet, description.stet and fields.stet have the lines.
+src/talk.stet runs each connection, src/outbox.stet writes to it, and src/hub.stet holds the links. link.stet has the rules between two sides, built on tool.stet and end.stet, and its claims' terms are in link_rules.stet, request_rules.stet and away_rules.stet. A request is in pending.stet until its reply is whole, and then in playback.stet. leg.stet, timing.stet and procedure.stet measure and judge delay. protocol.stet, description.stet and fields.stet have the lines.
