@@ -875,12 +875,12 @@ fn redial(got: Int, more_fields: Str = "", delay: Duration = 0s) -> Device {
   device
 }
 
-// Returns what the tool hears, apart from "please wait". The simulated network's own delay makes a
-// leg that takes no time 1 or 2 ms long.
+// Returns what the tool hears, apart from "please wait". The simulated network delays each line by
+// 0 or 1 ms, so a round trip that takes no time is measured as up to 2 ms.
 fn Device.news_for(edit self, time: Duration) -> List<Text> {
   @listen_for(time)
     .filter(line => not line.starts_with("wait "))
-    .map(line => if line is "back 1" | "back 2" { "back" } else { line })
+    .map(line => if line is "back 0" | "back 1" | "back 2" { "back" } else { line })
 }
 
 test "a redial replaces a connection that's still open, and nothing more from that counts" {
