@@ -87,6 +87,14 @@ fn play_tractor(port: net.Port, link: Int, drop_count: Int) {
     panic("link {link} got the wrong request")
   }
 
+  // As if the request had been lost on the way.
+  if drop_count > 0 {
+    socket = net.connect("127.0.0.1", port)
+    tractor = dial(socket, "tractor", link, "rate=1 {session}")
+    _ = expect_line(edit tractor, "resumed 1 0")
+    if hear(edit tractor) != "request 1 {request}" { panic("link {link} lost its request") }
+  }
+
   lines = reply_lines(link, request)
   var had = 0
   for drop in 0..drop_count {
