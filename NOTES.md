@@ -33,6 +33,8 @@
   open, so the tool gets no `away` until the redial, and `unlinked` if `bye silent` comes first.
 - After `resumed`, a tractor is told `silent tractor` or `silent tool` if that holds then, even if it was
   told before. Any other notice that it missed is dropped. Ping numbers carry on from the old connection.
+- A request counts as sent once it's queued for a connection, so a `cancel` can't call it back from a
+  tractor that reads slowly.
 - A request that goes out after `resumed` stands in for the first keep-alive.
 - A limit that runs out no later than a hold does is announced first, so that request fails as `silent`.
 - At `back`, the tool only gets `slow` or `recovered` if the verdict has changed.
