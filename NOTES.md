@@ -1,9 +1,11 @@
 # Notes
 
 ## Open questions
-- **Is a tractor hung up on if the tool leaves between its redial and `back`?** An away tractor "leaves at
-  once if the tool does", but no `bye` is named for that. So only a hold ends. One that has redialed gets
-  `unlinked` and keeps its seat, like any connected tractor, and the request and the procedure are gone.
+- **Should a `send` of the tool's own "still here" get `sent`?** A `send` is "taken or refused just as" a
+  `request` is, and such a request is neither. So it counts as `here`, is answered under `answer-here=1`,
+  and gets no `sent`, since it never goes out. An adapter mustn't wait for one.
+- **Should the tractor's "still here" ever come as `late`?** The ticket only leaves out "please wait", but
+  rule 8 outranks it. So a stray one is dropped too, and the real answer can still follow.
 
 ## Rules that must always hold
 1. Every reading or success that my tool gets is what the tractor said, whole, in answer to that very
@@ -19,9 +21,12 @@
 8. A tractor's "still here" never reaches my tool as the answer to something else, and never costs me
    the real answer, so long as one in the middle of a reading comes on one line.
 9. However often its connection drops, my tractor gets each request at most once, and my tool gets the
-   reply whole and unchanged, or `failed`.
-10. A drop that's mended within the limits costs me neither the procedure nor the reply.
+   reply to a `request` whole and unchanged, or `failed`.
+10. A drop that's mended within the limits costs me neither the procedure nor the reply to a `request`.
+    It may lose a `send` that has gone out, or its answer.
 11. Dropping and redialing never prolong the cover for a silent tractor.
+12. Each `send` that's taken ends in one `sent` or one `failed`, so long as my tool stays.
+13. A `late` has the tractor's bytes unchanged, and leaves any open request and its reply as they were.
 
 ## Other rules
 - Of two sides that disagree, the later one is turned away. If both call a real success "please wait",
@@ -33,8 +38,12 @@
   open, so the tool gets no `away` until the redial, and `unlinked` if `bye silent` comes first.
 - After `resumed`, a tractor is told `silent tractor` or `silent tool` if that holds then, even if it was
   told before. Any other notice that it missed is dropped. Ping numbers carry on from the old connection.
-- A request counts as sent once it's queued for a connection, so a `cancel` can't call it back from a
-  tractor that reads slowly.
+- If the tool leaves between a redial and `back`, the tractor gets `unlinked` and keeps its seat.
+- A request or a `send` has gone out once it's queued for a connection, so a `cancel` can't call it back
+  from a tractor that reads slowly.
+- A `send` that can't go out within the shorter `silence` fails as `silent`. That brings no `silent tractor`.
+- A `send` that has had its `late` still counts among the last eight. They're remembered through `start`,
+  `end`, `cancel`, a hold and a redial.
 - A request that goes out after `resumed` stands in for the first keep-alive.
 - A limit that runs out no later than a hold does is announced first, so that request fails as `silent`.
 - At `back`, the tool only gets `slow` or `recovered` if the verdict has changed.
@@ -57,8 +66,9 @@
   procedure may start while the tractor is silent, since it may be the one that revives it.
 - Steps are only judged, and not matched to requests or timed as they run. A step's name is spelled like a
   session ID.
-- A reply to anything but the open request is dropped, and the tractor isn't told of a `cancel`. Request
-  numbers start again when the relay does, so an adapter mustn't answer one from before a `welcome`.
+- A reply to anything but the open request or a remembered `send` is dropped, and the tractor isn't told
+  of a `cancel`. Request numbers start again when the relay does, so an adapter mustn't answer one from
+  before a `welcome`.
 - A reply that has arrived whole is still played after `unlinked`, and waits for `next` for as long as
   the tool stays.
 - The `gap` is kept between the frames of one reply, and not before its first.
