@@ -172,7 +172,11 @@ pub fn Links.next_message(edit self, pass: Pass, now: MonotonicTime) -> Message?
   }
 
   if not @is_seated(pass) { return none }
-  @link(pass.seat).next_message(pass.seat.side, now)
+  message = @link(pass.seat).next_message(pass.seat.side, now)
+
+  // The tool may now be due `sent`.
+  if message is some(:request(_, _)) { pass.seat.changed().wake_all() }
+  message
 }
 
 // A connection that has been replaced is woken at once, to say goodbye.

@@ -251,7 +251,7 @@ pub fn Link.disconnect(edit self, side: Side, now: MonotonicTime) {
   edit tractor = @tractor else return
   if @presence is :present { tool.end.tell(:away) }
   @presence = :held(now + tractor.description.silence)
-  if tool.exchange is :awaiting(_) { tractor.owe_answer(now) }
+  if tool.expects_answer() { tractor.owe_answer(now) }
 }
 
 fn Link.is_hold_over(self, now: MonotonicTime) -> Bool {
@@ -401,7 +401,8 @@ pub fn Link.receive(edit self, side: Side, command: Command, now: MonotonicTime)
     :pong(number) => @measure(side, number, now)
     :start(steps) => @start_procedure(steps, now)
     :end => if edit @tool is some(tool) { tool.end_procedure() }
-    :request(tag, bytes) => @ask(tag, bytes, now)
+    :request(tag, bytes) => @ask(tag, bytes, expects_answer: true, now: now)
+    :send(tag, bytes) => @ask(tag, bytes, expects_answer: false, now: now)
     :next(tag) => if edit @tool is some(tool) { tool.resume(tag) }
     :cancel(tag) => if edit @tool is some(tool) { tool.cancel(tag) }
     :reply(number, piece) => if edit @tool is some(tool) { tool.buffer_reply(number, piece, now) }
@@ -438,7 +439,7 @@ fn Link.start_procedure(edit self, steps: [Step], now: MonotonicTime) {
   }
 }
 
-fn Link.ask(edit self, tag: Int, request: Bytes, now: MonotonicTime) {
+fn Link.ask(edit self, tag: Int, request: Bytes, expects_answer: Bool, now: MonotonicTime) {
   is_tractor_here = @cover_end(:tool) is some(cover_end) and now < cover_end
   edit tool = @tool else return
   if request == tool.end.description.vocabulary.tool_here {
@@ -452,12 +453,13 @@ fn Link.ask(edit self, tag: Int, request: Bytes, now: MonotonicTime) {
     tag,
     @request_count,
     request,
+    expects_answer,
     tool.end.description.silence_with(tractor.description),
     now,
   )
 
   // For the tractor's silence, a request that's held for it counts as sent.
-  if @presence is :held(_) and tool.exchange is :awaiting(_) { tractor.owe_answer(now) }
+  if @presence is :held(_) and tool.expects_answer() { tractor.owe_answer(now) }
 }
 
 // ## Covering for a side
@@ -634,6 +636,7 @@ pub fn Link.next_message(edit self, side: Side, now: MonotonicTime) -> Message? 
 
   is_cover_over = @cover_end(:tool) is some(cover_end) and now >= cover_end
   edit tool = try @tool
+  expects_answer = tool.expects_answer()
   relayed = match side {
     :tool => tool.next_answer(is_cover_over or tool.end.is_uncovered, now)
     :tractor => tool.forward_request()
@@ -642,7 +645,7 @@ pub fn Link.next_message(edit self, side: Side, now: MonotonicTime) -> Message? 
   message = try (relayed else @keep_alive(side, now))
   edit end = @end(side) else return message
   end.messaged_at = now
-  if message is :request(_, _) { end.owe_answer(now) }
+  if message is :request(_, _) and expects_answer { end.owe_answer(now) }
   message
 }
 

@@ -741,3 +741,66 @@ test "a tractor that differs in any way takes over a held seat as a new one" {
   expect bench.lines(:tool) == ["away", "unlinked", "failed 7 unlinked", "linked 0 0"]
   expect bench.lines(:tractor) == ["welcome", "linked 0 0"]
 }
+
+// ## A message that expects no answer
+
+test "a `send` is open until it goes out, and then closed" {
+  var bench = Bench.started()
+  bench.say_unserved(:tool, "send 7 1083")
+  bench.say(:tool, each("send 8 8582", "request 8 22f190"))
+  bench.say(:tool, "cancel 7")
+  bench.wait(1m)
+  expect bench.timed_lines(:tool) == ["0s refused 8 busy", "0s sent 7"]
+  expect bench.lines(:tractor) == ["request 1 1083"]
+}
+
+test "a `send` that's held fails as a request does, with no \"please wait\" and no silent tractor" {
+  (sent_after, heard) =
+    each((0s, "4s failed 7 silent, 5s unlinked"), (2s, "5s unlinked, 5s failed 7 unlinked"))
+  var bench = Bench.started(tractor: session)
+  bench.disconnect(:tractor)
+  bench.wait(sent_after)
+  bench.say(:tool, "send 7 1083")
+  bench.say(:tool, "request 8 22f190")
+  bench.wait(1m)
+  expect bench.timed_lines(:tool).join(", ") == "0s away, {sent_after} refused 8 busy, {heard}"
+}
+
+test "a `send` that's caught by a drop doesn't start the count of the tractor's silence" {
+  var bench = Bench.started(tractor: session)
+  bench.say_unserved(:tool, "send 7 1083")
+  bench.disconnect(:tractor)
+  bench.wait(3s)
+  bench.redial(got: 0)
+  bench.wait(1m)
+  expect bench.timed_lines(:tool) == ["0s away", "3s sent 7", "4s back 0"]
+  expect bench.lines(:tractor) == ["resumed 1 0", "request 1 1083"]
+}
+
+test "a `send` doesn't stop or renew a count of the tractor's silence that has begun" {
+  var bench = Bench.started()
+  for line in ["request 6 22f190", "cancel 6"] { bench.say(:tool, line) }
+  bench.wait(3s)
+  bench.say(:tool, "send 7 1083")
+  bench.wait(2s)
+  bench.say(:tool, "send 8 8582")
+  expect bench.timed_lines(:tool)
+    == ["0s failed 6 canceled", "3s sent 7", "4s silent tractor", "5s sent 8"]
+}
+
+test "a `send` stands in for the tractor's keep-alive, and `sent` doesn't for the tool's" {
+  var bench = Bench.started(tool: "idle=3000", tractor: "idle=3000")
+  bench.wait(1s)
+  bench.say(:tool, "send 7 1083")
+  bench.wait(1600ms)
+  expect bench.timed_lines(:tractor) == ["1s request 1 1083", "2.5s here 3e80"]
+  expect bench.timed_lines(:tool) == ["1s sent 7", "1.5s here 7e00"]
+}
+
+test "a `send` of the tool's \"still here\" is taken as that, and never goes out" {
+  (fields, heard) = each(("", ""), ("answer-here=1", "here 7e00"))
+  var bench = Bench.started(tool: fields)
+  bench.say(:tool, "send 7 3e80")
+  expect bench.lines(:tool).join(", ") == heard
+  expect bench.lines(:tractor).is_empty()
+}

@@ -1183,3 +1183,90 @@ test "a replaced connection that's behind doesn't disturb the link when it ends"
     },
   )
 }
+
+// ## A message that expects no answer
+
+const flashing_tool = talking_tool.replace("silence=5000", "silence=2000")
+const flashing_tractor = talking_tractor.replace("silence=5000", "silence=2000")
+
+// Runs a tool beside a tractor once a procedure has started. Neither says `here` by itself.
+fn with_flash(
+  tool: concurrent fn(edit Device),
+  tractor: concurrent fn(edit Device),
+  hellos: (Str, Str) = (flashing_tool, flashing_tractor),
+) {
+  with_relay(() => {
+    _ = tasks.all(
+      () => {
+        var device = Device.dial_and_link(hellos.0, 0s)
+        device.say("start p")
+        expect device.hear() == "started"
+        tool(edit device)
+      },
+      () => {
+        var device = Device.dial_and_link(hellos.1, 0s)
+        tractor(edit device)
+      },
+    )
+  })
+}
+
+// Gives a `send`, whose `sent` has to come at once.
+fn Device.send_message(edit self, tag: Int, hex: Str) {
+  @say("send {tag} {hex}")
+  expect @hear_by(Clock.monotonic() + 5ms)?.line == "sent {tag}"
+}
+
+test "a `send` brings no \"please wait\" and no failure from a tractor that only answers pings" {
+  with_flash(
+    tool => {
+      tool.send_message(1, "1083")
+      expect tool.listen_for(5s).is_empty()
+    },
+    tractor => {
+      expect tractor.listen_for(6s) == ["request 1 1083", "unlinked"]
+    },
+  )
+}
+
+test "a `send` is refused just as a request is, and only a tool gives one" {
+  with_flash(
+    tool => {
+      tool.say("end\nsend 1 1083\nstart p\nrequest 2 22f190\nsend 3 1083")
+      expect tool.news_for(100ms) == ["refused 1 no-procedure", "started", "refused 3 busy"]
+      tool.say("send 4")
+      expect tool.hear() == "bye bad command"
+    },
+    tractor => {
+      expect tractor.listen_for(1s) == ["request 2 22f190", "unlinked"]
+      tractor.say("send 4 1083")
+      expect tractor.hear() == "bye bad command"
+    },
+  )
+}
+
+test "a `send` that's held goes out once after the redial, unless it's canceled" {
+  is_canceled = each(false, true)
+  hello = "{flashing_tractor} session=a got=0"
+  with_flash(
+    tool => {
+      expect tool.hear() == "away"
+      tool.say("send 1 1083\nrequest 2 22f190")
+      expect tool.listen_for(300ms) == ["refused 2 busy"]
+      if is_canceled { tool.say("cancel 1") }
+      expect tool.listen_for(210ms) == [if is_canceled { "failed 1 canceled" } else { "sent 1" }]
+      expect tool.news_for(5s) == ["back"]
+    },
+    tractor => {
+      expect tractor.listen_for(100ms).is_empty()
+      tractor.close()
+      _ = tasks.sleep(500ms)
+      tractor = Device.dial(hello, 0s)
+      expect tractor.listen_for(100ms).join(", ")
+        == if is_canceled { "resumed" } else { "resumed 1 0, request 1 1083" }
+      tractor = Device.dial(hello, 0s)
+      expect tractor.listen_for(6s) == ["resumed", "unlinked"]
+    },
+    hellos: (flashing_tool, hello),
+  )
+}

@@ -1,4 +1,4 @@
-// A request that the tractor hasn't finished answering.
+// A request that the tractor hasn't finished answering, or a `send` that hasn't gone out.
 import ./description { Expectations, Vocabulary }
 import ./fields { Bytes, ReplySize }
 import ./protocol { Piece }
@@ -8,6 +8,7 @@ pub type Pending {
   pub readonly tag: Int,     // the tool's name for it, which the tool may reuse
   pub readonly number: Int,  // the relay's name for it, which is all that the tractor sees
   pub readonly request: Bytes,
+  pub readonly expects_answer: Bool,           // It's false for a `send`.
   pub readonly is_forwarded: Bool = false,     // It has been sent at least once.
   pub readonly is_lost: Bool = false,          // A redial has shown that it didn't arrive.
   pub readonly line_count: Int = 0,            // the tractor's `reply` and `part` lines for it
@@ -28,10 +29,11 @@ pub fn Pending.new(
   tag: Int,
   number: Int,
   request: Bytes,
+  expects_answer: Bool,
   silence: Duration,
   now: MonotonicTime,
 ) -> Pending {
-  Pending { tag, number, request, silence, progress_at: now, asked_at: now }
+  Pending { tag, number, request, expects_answer, silence, progress_at: now, asked_at: now }
 }
 
 pub fn Pending.needs_forwarding(self) -> Bool { not @is_forwarded or @is_lost }
@@ -53,6 +55,7 @@ pub fn Pending.give_up_time(self) -> MonotonicTime { @progress_at + @silence }
 
 // When the tool next has to be told to wait.
 pub fn Pending.cover_time(self, tool: Expectations, delay: Duration) -> MonotonicTime {
+  if not @expects_answer { return MonotonicTime.distant_future() }
   covered_at = @covered_at else return @asked_at + cover_interval(tool.answer, delay)
   covered_at + cover_interval(tool.patience, delay)
 }

@@ -28,6 +28,7 @@ pub type Command =
   | start(List<Step>)
   | end
   | request(tag: Int, bytes: Bytes)
+  | send(tag: Int, bytes: Bytes)  // a request that expects no answer
   | next(tag: Int)
   | cancel(tag: Int)
   | reply(number: Int, piece: Piece)
@@ -36,7 +37,7 @@ pub type Command =
 pub spec fn Command.may_come_from(self, side: Side) -> Bool {
   match self {
     :pong(_) | :here => true
-    :start(_) | :end | :request(_, _) | :next(_) | :cancel(_) => side is :tool
+    :start(_) | :end | :request(_, _) | :send(_, _) | :next(_) | :cancel(_) => side is :tool
     :reply(_, _) => side is :tractor
   }
 }
@@ -59,6 +60,7 @@ pub fn Command.parse(side: Side, line: [u8]) -> Command {
     ["start", _, ..] if side is :tool => :start(words[1..].map(word => Step.parse(word)))
     ["end"] if side is :tool => :end
     ["request", tag, hex] if side is :tool => :request(parse_id(tag), parse_bytes(hex, "bytes"))
+    ["send", tag, hex] if side is :tool => :send(parse_id(tag), parse_bytes(hex, "bytes"))
     ["next", tag] if side is :tool => :next(parse_id(tag))
     ["cancel", tag] if side is :tool => :cancel(parse_id(tag))
     ["reply", number, size, hex] if side is :tractor => {
@@ -137,6 +139,7 @@ pub type Notice =
   | recovered
   | refused(tag: Int, reason: Refusal)
   | failed(tag: Int, reason: Failure)
+  | sent(tag: Int)
 
 pub fn Notice.line(self) -> Text {
   claim not reads_as_reply(result)
@@ -160,6 +163,7 @@ pub fn Notice.line(self) -> Text {
     :recovered => "recovered\n"
     :refused(tag, reason) => "refused {tag} {reason.word}\n"
     :failed(tag, reason) => "failed {tag} {reason}\n"
+    :sent(tag) => "sent {tag}\n"
   }
 }
 

@@ -5,6 +5,7 @@ test "each command is read from its own side, and refused from the other" {
     (Side.tool, "start a", Command.start([Step.parse("a")])),
     (Side.tool, "end", Command.end),
     (Side.tool, "request 7 22f1", Command.request(7, [0x22, 0xf1])),
+    (Side.tool, "send 7 1083", Command.send(7, [0x10, 0x83])),
     (Side.tool, "next 7", Command.next(7)),
     (Side.tool, "cancel 7", Command.cancel(7)),
     (Side.tractor, "reply 7 3 62f1", Command.reply(7, :first(3, [0x62, 0xf1]))),

@@ -122,12 +122,13 @@ pub fn Tool.ask(
   tag: Int,
   number: Int,
   request: Bytes,
+  expects_answer: Bool,
   silence: Duration,
   now: MonotonicTime,
 ) {
   if @procedure is none { return @end.tell(:refused(tag, :no_procedure)) }
   if @exchange is not :idle { return @end.tell(:refused(tag, :busy)) }
-  @exchange = :awaiting(Pending.new(tag, number, request, silence, now))
+  @exchange = :awaiting(Pending.new(tag, number, request, expects_answer, silence, now))
 }
 
 pub fn Tool.cancel(edit self, tag: Int) {
@@ -156,14 +157,26 @@ pub fn Tool.has_request_to_forward(self) -> Bool {
   @exchange is :awaiting(pending) and pending.needs_forwarding()
 }
 
+pub fn Tool.expects_answer(self) -> Bool {
+  @exchange is :awaiting(pending) and pending.expects_answer
+}
+
 pub fn Tool.awaits_tractor(self) -> Bool {
   @exchange is :awaiting(pending) and pending.is_forwarded
 }
 
+// A `send` is closed as it goes out, so that no redial can have it sent again.
 pub fn Tool.forward_request(edit self) -> Message? {
   if edit @exchange is :awaiting(pending) and pending.needs_forwarding() {
-    pending.mark_forwarded()
-    return :request(pending.number, pending.request)
+    message = Message.request(pending.number, pending.request)
+    if pending.expects_answer {
+      pending.mark_forwarded()
+    } else {
+      @end.tell(:sent(pending.tag))
+      @exchange = :idle
+    }
+
+    return message
   }
 
   none
