@@ -804,3 +804,104 @@ test "a `send` of the tool's \"still here\" is taken as that, and never goes out
   expect bench.lines(:tool).join(", ") == heard
   expect bench.lines(:tractor).is_empty()
 }
+
+test "only the first answer to a `send` that's whole on one line comes as `late`" {
+  (lines, heard) = each(
+    ("reply 1 2 5003,reply 1 3 7f1022", "late 7 5003"),
+    ("reply 1 3 7f1078,reply 1 3 7f1078,reply 1 3 7f1022", "late 7 7f1022"),
+    ("reply 1 3 7f2278", "late 7 7f2278"),
+    ("reply 1 3 7f10,part 1 22", ""),
+    ("reply 1 3 7f10,reply 1 3 7f1012,part 1 22", "late 7 7f1012"),
+    ("reply 1 2 7f1022,part 1 7f1022,reply 1 1 50", "late 7 50"),
+    ("reply 0 1 50,reply 2 1 50", ""),
+  )
+  var bench = Bench.started()
+  bench.say(:tool, "send 7 1083")
+  bench.forget()
+  for line in lines.split(',') { bench.say(:tractor, line) }
+  expect bench.lines(:tool).join(", ") == heard
+}
+
+test "a stray \"still here\" never comes as `late`, and doesn't cost the real answer" {
+  (message, heard) = each(("1083", "late 7 7f1022"), ("3e00", "late 7 7e00"))
+  var bench = Bench.started()
+  bench.say(:tool, "send 7 {message}")
+  for line in ["reply 1 2 7e00", "reply 1 3 7f1022"] { bench.say(:tractor, line) }
+  expect bench.lines(:tool) == ["sent 7", heard]
+}
+
+test "a `send` isn't answered before it has gone out, or if it never does" {
+  var bench = Bench.started()
+  bench.say_unserved(:tool, "send 7 1083")
+  bench.say_unserved(:tractor, "reply 1 1 50")
+  bench.say(:tool, "cancel 7")
+  bench.say(:tractor, "reply 1 1 50")
+  expect bench.lines(:tool) == ["failed 7 canceled"]
+}
+
+test "a `send` that has been answered still counts among the last eight" {
+  var bench = Bench.started()
+  for tag in 1..=9 {
+    bench.say(:tool, "send {tag} 1083")
+    if tag > 2 { bench.say(:tractor, "reply {tag} 1 50") }
+  }
+
+  bench.forget()
+  for number in 1..=9 { bench.say(:tractor, "reply {number} 3 7f1022") }
+  expect bench.lines(:tool) == ["late 2 7f1022"]
+}
+
+test "a `late` moves none of the tool's timers, nor the open request's limit" {
+  var bench = Bench.started(tool: "idle=1500")
+  for line in ["send 7 1083", "request 7 22f190"] { bench.say(:tool, line) }
+  bench.wait(500ms)
+  bench.say(:tractor, "reply 1 3 7f1022")
+  bench.wait(3500ms)
+  lines = bench.timed_lines(:tool)
+  expect lines[..5] == [
+    "0s sent 7",
+    "25ms wait 7 7f2278",
+    "500ms late 7 7f1022",
+    "775ms here 7e00",
+    "1.025s wait 7 7f2278",
+  ]
+  expect lines.last() == "4s failed 7 silent"
+}
+
+test "a `late` comes whole and at once, and takes no part in a reply's pace" {
+  var bench = Bench.started(tool: "frame=1 gap=20 block=2")
+  for line in ["send 5 1083", "send 6 8582", "request 7 22f190"] { bench.say(:tool, line) }
+  bench.forget()
+  bench.say(:tractor, "reply 3 3 010203")
+  bench.wait(10ms)
+  bench.say(:tractor, "reply 2 3 7f8522")
+  bench.wait(90ms)
+  bench.say(:tractor, "reply 1 3 7f1022")
+  bench.wait(1s)
+  expect bench.timed_lines(:tool)
+    == ["0s reply 7 3 01", "10ms late 6 7f8522", "20ms part 7 02", "100ms late 5 7f1022"]
+}
+
+test "a `send` is remembered through a drop, and its lines aren't counted as a request's" {
+  var bench = Bench.started(tractor: session)
+  for line in ["send 6 1083", "request 7 22f190"] { bench.say(:tool, line) }
+  bench.say(:tractor, "reply 1 3 7f1078")
+  bench.disconnect(:tractor)
+  bench.forget()
+  bench.redial(got: 1)
+  bench.say(:tractor, "reply 1 3 7f1022")
+  expect bench.lines(:tractor) == ["resumed 2 0", "request 2 22f190"]
+  expect bench.lines(:tool) == ["late 6 7f1022"]
+}
+
+test "a tractor can't answer what was sent to the one before it" {
+  var bench = Bench.started(tractor: session)
+  bench.say(:tool, "send 7 1083")
+  if each(true, false) { bench.leave(:tractor) } else { bench.disconnect(:tractor) }
+  bench.wait(each(0s, 5s))
+  bench.join(:tractor)
+  bench.wait(1s)
+  bench.forget()
+  bench.say(:tractor, "reply 1 3 7f1022")
+  expect bench.lines(:tool).is_empty()
+}

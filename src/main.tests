@@ -1270,3 +1270,82 @@ test "a `send` that's held goes out once after the redial, unless it's canceled"
     hellos: (flashing_tool, hello),
   )
 }
+
+fn Device.begin_flash(edit self) {
+  @send_message(1, "1083")
+  @send_message(2, "8582")
+  @say("request 3 22f190")
+}
+
+fn Device.hear_flash_begin(edit self) {
+  for line in ["request 1 1083", "request 2 8582", "request 3 22f190"] { expect @hear() == line }
+}
+
+test "a tool may ask again as soon as a `send` has gone out, and can't cancel it then" {
+  with_flash(
+    tool => {
+      tool.begin_flash()
+      expect tool.news_for(100ms) == ["reply 3 2 6201"]
+      tool.say("cancel 1")
+      expect tool.listen_for(1s).is_empty()
+    },
+    tractor => {
+      tractor.hear_flash_begin()
+      tractor.say("reply 3 2 6201")
+      expect tractor.listen_for(2s) == ["unlinked"]
+    },
+  )
+}
+
+test "an objection to a `send` comes as `late`, and leaves the open request's reply whole" {
+  (fields, reply) =
+    each(("", "reply 3 4 62f19041"), ("frame=1", "reply 3 4 62, part 3 f1, part 3 90, part 3 41"))
+  with_flash(
+    tool => {
+      tool.begin_flash()
+      expect tool.news_for(3s).join(", ") == "late 1 7f1022, {reply}"
+    },
+    tractor => {
+      tractor.hear_flash_begin()
+      tractor.say("reply 3 4 62f1\nreply 1 3 7f1078\nreply 1 3 7f1022\nreply 1 2 5003")
+      tractor.say("reply 2 3 7f85\npart 2 22\npart 3 9041")
+      expect tractor.listen_for(4s) == ["unlinked"]
+    },
+    hellos: ("{flashing_tool} {fields}", flashing_tractor),
+  )
+}
+
+test "the last eight that have gone out are remembered, even after `end`" {
+  with_flash(
+    tool => {
+      for tag in 1..=9 { tool.send_message(tag, "1083") }
+      tool.say("end")
+      expect tool.listen_for(110ms) == ["late 2 7f1012"]
+      expect tool.listen_for(1s).is_empty()
+    },
+    tractor => {
+      for number in 1..=9 { expect tractor.hear() == "request {number} 1083" }
+      expect tractor.listen_for(100ms).is_empty()
+      tractor.say("reply 1 3 7f1022\nreply 2 3 7f1012")
+      expect tractor.hear() == "unlinked"
+    },
+  )
+}
+
+test "a new tool gets no `late` for what the one before it sent" {
+  with_flash(
+    tool => {
+      tool.send_message(1, "1083")
+      tool.close()
+      _ = tasks.sleep(10ms)
+      tool = Device.dial_and_link(flashing_tool, 0s)
+      expect tool.listen_for(1s).is_empty()
+    },
+    tractor => {
+      expect tractor.hear() == "request 1 1083" and tractor.hear() == "unlinked"
+      expect tractor.hear().starts_with("linked ")
+      tractor.say("reply 1 3 7f1022")
+      expect tractor.hear() == "unlinked"
+    },
+  )
+}

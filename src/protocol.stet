@@ -121,7 +121,8 @@ pub table Refusal | word: Str {
 // Why a request gets no whole reply. The tractor may or may not have acted on it.
 pub type Failure = canceled | unlinked | garbled | silent
 
-// What the relay says in its own name. None of these can hold a diagnostic message.
+// What the relay says in its own name. Only `late` holds a diagnostic message, which is the
+// tractor's.
 pub type Notice =
   | welcome
   | ping(number: Int)
@@ -140,6 +141,7 @@ pub type Notice =
   | refused(tag: Int, reason: Refusal)
   | failed(tag: Int, reason: Failure)
   | sent(tag: Int)
+  | late(tag: Int, bytes: Bytes)
 
 pub fn Notice.line(self) -> Text {
   claim not reads_as_reply(result)
@@ -164,6 +166,7 @@ pub fn Notice.line(self) -> Text {
     :refused(tag, reason) => "refused {tag} {reason.word}\n"
     :failed(tag, reason) => "failed {tag} {reason}\n"
     :sent(tag) => "sent {tag}\n"
+    :late(tag, bytes) => "late {tag} {codec.hex(bytes)}\n"
   }
 }
 

@@ -1,4 +1,5 @@
-// The tool's side of a link: its procedure, and the one request that it may have open.
+// The tool's side of a link: its procedure, the one request that it may have open, and its latest
+// sends.
 import ./description { Expectations }
 import ./end { End }
 import ./fields { Bytes }
@@ -6,6 +7,7 @@ import ./pending { Pending }
 import ./playback { Playback }
 import ./procedure { Conditions, Step }
 import ./protocol { Failure, Message, Notice, Piece }
+import ./sends { Sends }
 
 pub type Exchange = idle | awaiting(Pending) | playing(Playback)
 
@@ -15,6 +17,7 @@ pub type Tool {
   pub readonly procedure: List<Step>? = none,  // the one that's running
   pub readonly is_slow: Bool = false,          // The tool has been warned that it no longer fits.
   pub readonly exchange: Exchange = :idle,
+  pub readonly sends: Sends = Sends.new(),
   pub heres_due: Size = 0,  // how many of its "still here" are about to be answered
 }
   claim if @exchange is :playing(playback) {
@@ -112,6 +115,7 @@ pub fn Tool.end_procedure(edit self) { @procedure = none }
 pub fn Tool.lose_tractor(edit self) {
   @procedure = none
   @heres_due = 0
+  @sends = Sends.new()
   @fail_request(:unlinked)
 }
 
@@ -172,6 +176,7 @@ pub fn Tool.forward_request(edit self) -> Message? {
     if pending.expects_answer {
       pending.mark_forwarded()
     } else {
+      @sends.remember(pending)
       @end.tell(:sent(pending.tag))
       @exchange = :idle
     }
@@ -194,7 +199,7 @@ pub fn Tool.resume_request(edit self, got: Int) -> Notice {
 
 // ## Replies
 
-// Drops a piece that answers anything but the open request, such as one that was canceled.
+// Drops a piece that answers neither the open request nor a `send`, such as one that was canceled.
 pub fn Tool.buffer_reply(edit self, number: Int, piece: Piece, now: MonotonicTime) {
   if edit @exchange is :awaiting(pending) and pending.is_answered_by(number) {
     match pending.add(piece, @end.description.vocabulary, now) {
@@ -203,6 +208,8 @@ pub fn Tool.buffer_reply(edit self, number: Int, piece: Piece, now: MonotonicTim
         @exchange = :playing(Playback.new(pending.tag, pending.received, @expectations.pace))
       :garbled => @fail_request(:garbled)
     }
+  } else if @sends.take_answer(number, piece, @end.description.vocabulary) is some(late) {
+    @end.tell(late)
   }
 }
 
