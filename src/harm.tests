@@ -8,6 +8,8 @@ type Pause = blink | moment | ages
 type Event =
   | ask(tag: Few)
   | ask_if_here(tag: Few)
+  | send(tag: Few)
+  | object(sends_back: Few)
   | cancel(tag: Few)
   | next(tag: Few)
   | answer(requests_back: Few, is_split: Bool)
@@ -32,6 +34,7 @@ type Run {
   may_ask: Bool = true,
   ask_count: Int = 0,
   forwarded: List<(Text, Text)> = [],  // each request's number and count
+  sent: List<Text> = [],               // each `send`'s number
   open: OpenRequest? = none,
 }
 
@@ -102,6 +105,11 @@ fn Run.apply(edit self, event: Event) {
       @say(:tool, "request {tag} 22{count}")
     }
     :ask_if_here(tag) => @say(:tool, "request {tag} 3e80")
+    :send(tag) => @say(:tool, "send {tag} 1083")
+    :object(back) => if @sent.get(@sent.size - 1 - back) is some(number) {
+      @say(:tractor, "reply {number} 3 7f1022")
+      expect not @bench.heard.any(each => each.2.starts_with("failed "))
+    }
     :cancel(tag) => @say(:tool, "cancel {tag}")
     :next(tag) => {
       if edit @open is some(open) and open.tag == tag and open.frames_left == 0 {
@@ -172,6 +180,10 @@ fn Run.check(edit self, side: Side, at: MonotonicTime, line: Str) {
     ["here", hex] => {
       expect hex == if side is :tool { "7e00" } else { "3e80" }
       expect at < @silent_from(side.other())
+    }
+    ["request", number, "1083"] => {
+      expect @may_ask and @open is none
+      @sent.push(number)
     }
     ["request", number, hex] => {
       expect hex == "22{@open?.count else "none"}"

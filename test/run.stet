@@ -11,6 +11,7 @@ const link_count = 100
 const description = "silence=60000 wait=7fss78 tool-here=3e80 tractor-here=7e00"
 const longest_request = 4096
 const longest_reply = 1 << 20
+const send_count = 9
 
 // Returns the next line that isn't a ping, a "please wait", or news of a tractor that's away.
 fn hear(edit connection: Connection) -> Text {
@@ -62,6 +63,35 @@ fn play_tool(port: net.Port, link: Int, frame: Int) {
   }
 
   if hex != codec.hex(sample(link, longest_reply)) { panic("link {link} got the wrong reply") }
+  send_longest(edit tool, link)
+}
+
+// Sends one more than the relay remembers, and gets the longest answer to each of the others.
+fn send_longest(edit tool: Connection, link: Int) {
+  for tag in 0..send_count {
+    tool.send("send {tag} {codec.hex(sample(link + tag, longest_request))}\n")
+    _ = expect_line(edit tool, "sent {tag}")
+  }
+
+  for tag in 1..send_count {
+    hex = expect_line(edit tool, "late {tag} ")
+    if hex != codec.hex(sample(link + tag, longest_request).reversed()) {
+      panic("link {link} got the wrong late answer")
+    }
+  }
+}
+
+// Answers each `send` with its own bytes in reverse, once all of them have come.
+fn answer_sends(edit tractor: Connection, link: Int) {
+  var answers = ""
+  for tag in 0..send_count {
+    message = sample(link + tag, longest_request)
+    (number, hex) = expect_line(edit tractor, "request ").cut(' ')
+    if hex != codec.hex(message) { panic("link {link} got the wrong message") }
+    answers.add("reply {number} {message.size} {codec.hex(message.reversed())}\n")
+  }
+
+  tractor.send(answers)
 }
 
 // The lines of the longest reply.
@@ -108,6 +138,7 @@ fn play_tractor(port: net.Port, link: Int, drop_count: Int) {
   }
 
   for line in lines[had..] { tractor.send(line) }
+  answer_sends(edit tractor, link)
   _ = expect_line(edit tractor, "unlinked")
 }
 
