@@ -31,9 +31,10 @@ spec fn Link.has_gone_away(self, before: Link) -> Bool {
   @keeps_seats(before) and @tool?.procedure == before.tool?.procedure and @told_tool(before) == news
 }
 
-// The tractor owes a word from when a request is held for it, unless it owed one already.
+// The tractor owes a word from when a request is held for it, unless it owed one already. A `send`
+// doesn't count.
 spec fn Link.has_counted_held_request(self, before: Link, now: MonotonicTime) -> Bool {
-  if @hold_end() is not none and @pending() is not none {
+  if @hold_end() is not none and @pending()?.expects_answer == true {
     @tractor?.owes_since == (before.tractor?.owes_since else now)
   } else {
     @keeps_debt(before)

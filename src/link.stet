@@ -1,5 +1,5 @@
 // One tool, one tractor, and all that passes between them. Nothing here waits or reads the clock.
-part link_rules, request_rules, away_rules
+part link_rules, request_rules, away_rules, send_rules
 
 import ./description { Hello, Side }
 import ./end { End }
@@ -9,6 +9,7 @@ import ./pending { Pending }
 import ./playback { Playback }
 import ./procedure { Step }
 import ./protocol { Command, Failure, Goodbye, Message, Notice, Piece }
+import ./sends { Sent }
 import ./tool { Tool }
 
 // A linked tractor with a session is away from when it loses its connection or redials, until its
@@ -73,6 +74,23 @@ pub type Link {
   claim if @pending() is some(pending) { pending.number <= @request_count }
   claim every method except [end] { @request_count >= old @request_count }
 
+  // A `send` that has gone out is never open again, and no line can answer two of them.
+  claim every i, sent in @sends() {
+    sent.number <= @request_count
+      and (if @pending() is some(pending) { sent.number < pending.number })
+      and every j in 0..i { @sends()[j].number < sent.number }
+  }
+
+  // It's remembered until either side leaves.
+  claim @is_linked or @sends().is_empty()
+  claim every pub method except [receive, next_message] {
+    if @is_linked { @sends() == old @sends() }
+  }
+
+  // The harms: a `sent` for what the tractor wasn't handed, or a `late` that it didn't say.
+  claim every pub method except [next_message] { @tells_no_sent(old self) }
+  claim every pub method except [receive] { @tells_no_late(old self) }
+
   // Only a side's command opens a request or adds to its reply.
   claim every method except [receive, ask, end] {
     @adds_nothing_to(old self) and @keeps_line_count(old self)
@@ -92,7 +110,7 @@ pub type Link {
   // changes that.
   claim @tool?.end.owes_since is none
   claim if @pending() is some(pending) and (pending.is_forwarded or @hold_end() is not none) {
-    @tractor?.owes_since is not none
+    @tractor?.owes_since is not none or not pending.expects_answer
   }
   claim every pub method except [join, disconnect, receive, next_message] { @keeps_debt(old self) }
 
@@ -302,8 +320,11 @@ pub fn Link.receive(edit self, side: Side, command: Command, now: MonotonicTime)
   // The harms: a "still here" that's played as the answer to something else, or that costs the
   // real answer. No other method adds to a reply.
   claim if @playback() is some(playback) { not (old self).is_stray_here(playback.reply) }
-  claim if command is :reply(_, :first(size, bytes)) and size == bytes.size {
-    if (old self).is_stray_here(bytes) { @keeps_reply_so_far(old self) }
+  claim if command is :reply(number, :first(size, bytes)) and size == bytes.size {
+    if (old self).is_stray_here(bytes) {
+      @keeps_reply_so_far(old self)
+        or ((old self).has_sent_here(number) and @keeps_exchange(old self))
+    }
   }
 
   // Each line of the reply is counted, and shows that the request needn't be sent again.
@@ -384,12 +405,20 @@ pub fn Link.receive(edit self, side: Side, command: Command, now: MonotonicTime)
 
   // A request is opened or refused, and no command ends one without the tool being told.
   claim match command {
-    :request(tag, bytes) => @has_taken_request(old self, tag, bytes, now)
+    :request(tag, bytes) => @has_taken_request(old self, tag, bytes, expects_answer: true, now: now)
+    :send(tag, bytes) => @has_taken_request(old self, tag, bytes, expects_answer: false, now: now)
     :reply(number, piece) => @has_taken_piece(old self, number, piece, now)
     :next(tag) => @has_taken_next(old self, tag)
     :cancel(tag) if (old self).open_tag() == tag => @has_failed(old self, :canceled)
     else => @keeps_exchange(old self)
   }
+
+  // A `send` is answered at most once, and only by the tractor's reply.
+  claim @has_marked_answer(old self, command)
+  claim command is :reply(_, _) or @tells_no_late(old self)
+
+  // The harm: a `late` that disturbs the open request or its reply.
+  claim @tells_no_late(old self) or @keeps_exchange(old self)
 
   if command is not :pong(_) {
     if edit @end(side) is some(end) { end.spoke_at = now }
@@ -571,10 +600,16 @@ pub fn Link.next_message(edit self, side: Side, now: MonotonicTime) -> Message? 
       and (old self).has_unsent_request()
       and number == asked.number
       and bytes == asked.request
-      and @pending() is some(pending)
-      and pending.is_forwarded
       and not @has_unsent_request()
+      and if asked.expects_answer {
+        @pending()?.is_forwarded == true
+      } else {
+        @has_sent(old self, asked)
+      }
   }
+
+  spec is_send = side is :tractor and (old self).has_open_send()
+  claim if not is_send { @sends() == old @sends() and @told_tool(old self).is_empty() }
 
   // Each answer to the tool's "still here" goes out once, ahead of all else. Any other "still here"
   // is for an idle timer.
@@ -591,16 +626,16 @@ pub fn Link.next_message(edit self, side: Side, now: MonotonicTime) -> Message? 
     result is some(:reply(_, _)) or @heres_due() < old @heres_due()
   }
 
-  // Only the last frame of its reply ends a request here.
+  // Only the last frame of its reply ends a request here, unless it's a `send` that goes out.
   claim if result is not some(:request(_, _)) {
     @forwards_nothing(old self) and @has_unsent_request() == (old self).has_unsent_request()
   }
 
-  claim if result is not some(:reply(_, _)) {
+  claim if result is not some(:reply(_, _)) and not is_send {
     @open_tag() == old @open_tag() and @playback() == old @playback()
   }
 
-  claim if result is some(:request(_, _)) {
+  claim if result is some(:request(_, _)) and not is_send {
     @tractor?.owes_since == (old @tractor?.owes_since else now)
   } else {
     @keeps_debt(old self)

@@ -830,6 +830,13 @@ test "a stray \"still here\" never comes as `late`, and doesn't cost the real an
   expect bench.lines(:tool) == ["sent 7", heard]
 }
 
+test "a \"still here\" that answers a `send` comes as `late`, even in the middle of a reading" {
+  var bench = Bench.started()
+  for line in ["send 6 3e00", "request 7 22f190"] { bench.say(:tool, line) }
+  for line in ["reply 2 2 62", "reply 1 2 7e00", "part 2 f1"] { bench.say(:tractor, line) }
+  expect bench.lines(:tool) == ["sent 6", "late 6 7e00", "reply 7 2 62f1"]
+}
+
 test "a `send` isn't answered before it has gone out, or if it never does" {
   var bench = Bench.started()
   bench.say_unserved(:tool, "send 7 1083")

@@ -24,10 +24,12 @@ spec fn Link.may_say_wait(self, tag: Int, bytes: [u8], now: MonotonicTime) -> Bo
   tool = @tool else return false
   tractor = @tractor else return false
   :awaiting(pending) = tool.exchange else return false
-  tag == pending.tag and every description in [tool.end.description, tractor.description] {
-    bytes == description.vocabulary.wait_for(pending.request)
-      and now < pending.progress_at + description.silence
-  }
+  pending.expects_answer
+    and tag == pending.tag
+    and every description in [tool.end.description, tractor.description] {
+      bytes == description.vocabulary.wait_for(pending.request)
+        and now < pending.progress_at + description.silence
+    }
 }
 
 spec fn Link.allows(self, steps: [Step], now: MonotonicTime) -> Bool {
@@ -158,7 +160,7 @@ spec fn last_moment(start: MonotonicTime, timer: Duration, leg: Leg) -> Monotoni
 spec fn Link.last_moment_to_wait(self) -> MonotonicTime? {
   tool = @tool else return none
   pending = @pending() else return none
-  if tool.end.is_uncovered { return none }
+  if tool.end.is_uncovered or not pending.expects_answer { return none }
   if pending.covered_at is some(covered_at) {
     last_moment(covered_at, tool.expectations.patience, tool.end.leg)
   } else {

@@ -24,6 +24,7 @@ pub type Pending {
 }
   // The harm: a request that goes out again although the tractor has answered it.
   claim @line_count >= 0 and if @is_lost { @is_forwarded and @line_count == 0 }
+  claim if @is_forwarded { @expects_answer }
 
 pub fn Pending.new(
   tag: Int,
@@ -39,6 +40,8 @@ pub fn Pending.new(
 pub fn Pending.needs_forwarding(self) -> Bool { not @is_forwarded or @is_lost }
 
 pub fn Pending.mark_forwarded(edit self) {
+  proved require @expects_answer
+
   @is_forwarded = true
   @is_lost = false
 }

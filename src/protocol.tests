@@ -73,6 +73,11 @@ test "a message that's made up is written whole" (tag: Size, bytes: Bytes) {
   expect Message.here(bytes).line() == "here {hex}\n"
 }
 
+test "a late answer is written whole, on one line" (tag: Size, bytes: Bytes) {
+  hex = bytes.map(byte => Int(byte).hex(2)).join("")
+  expect Notice.late(tag, bytes).line() == "late {tag} {hex}\n"
+}
+
 type DeadlineMs = Int where 1 <= it <= 600_000
 type WorkMs = Int where 0 <= it <= 600_000
 

@@ -32,6 +32,7 @@ spec fn is_same_request(pending: Pending, earlier: Pending) -> Bool {
   pending.tag == earlier.tag
     and pending.number == earlier.number
     and pending.request == earlier.request
+    and pending.expects_answer == earlier.expects_answer
     and (pending.is_forwarded or not earlier.is_forwarded)
 }
 
@@ -81,6 +82,7 @@ spec fn Link.has_taken_request(
   before: Link,
   tag: Int,
   bytes: [u8],
+  expects_answer: Bool,
   now: MonotonicTime,
 ) -> Bool {
   tool = before.tool else return @tool is none
@@ -91,7 +93,9 @@ spec fn Link.has_taken_request(
   } else if before.open_tag() is not none {
     @keeps_exchange(before) and @told_tool(before) == [:refused(tag, :busy)]
   } else {
-    @has_opened(before, tag, bytes, now) and @told_tool(before).is_empty()
+    @has_opened(before, tag, bytes, now)
+      and @pending()?.expects_answer == expects_answer
+      and @told_tool(before).is_empty()
   }
 }
 
@@ -121,8 +125,11 @@ spec fn Link.has_taken_piece(
   now: MonotonicTime,
 ) -> Bool {
   tool = before.tool else return @tool is none
-  earlier = before.pending() else return @has_ignored_command(before)
-  if number != earlier.number or not earlier.is_forwarded { return @has_ignored_command(before) }
+  earlier = before.pending() else return @has_taken_other_piece(before, number, piece)
+  if number != earlier.number or not earlier.is_forwarded {
+    return @has_taken_other_piece(before, number, piece)
+  }
+
   if piece is :first(whole, bytes) and whole == bytes.size and before.is_stray_here(bytes) {
     return @keeps_reply_so_far(before)
   }
@@ -183,7 +190,7 @@ spec fn Link.heres_due(self) -> Int { @tool?.heres_due else 0 }
 // The command is the "still here" of a tool that wants it answered, and the tractor is there.
 spec fn Link.earns_here(self, command: Command, now: MonotonicTime) -> Bool {
   tool = @tool else return false
-  command is :request(_, bytes)
+  command is :request(_, bytes) | :send(_, bytes)
     and bytes == tool.end.description.vocabulary.tool_here
     and tool.expectations.answer_here
     and @is_linked

@@ -10,6 +10,7 @@ const max_remembered = 8
 pub data Sent { tag: Int, number: Int, request: Bytes, is_answered: Bool = false }
 
 pub type Sends { pub readonly latest: List<Sent> = [] }  // oldest first
+  claim @latest.size <= max_remembered
 
 pub fn Sends.new() -> Sends { Sends {} }
 

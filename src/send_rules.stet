@@ -1,0 +1,74 @@
+// The terms that a link's claims about messages that expect no answer are stated in.
+part of link
+
+spec fn Link.sends(self) -> [Sent] {
+  tool = @tool else return []
+  tool.sends.latest
+}
+
+spec fn Link.has_open_send(self) -> Bool {
+  @pending() is some(pending) and not pending.expects_answer
+}
+
+// The `send` is closed with one `sent`, and is remembered along with the seven before it.
+spec fn Link.has_sent(self, before: Link, send: Pending) -> Bool {
+  earlier = before.sends()
+  sent = Sent { tag: send.tag, number: send.number, request: send.request, is_answered: false }
+  @open_tag() is none
+    and @told_tool(before) == [:sent(send.tag)]
+    and @sends() == earlier[max(earlier.size - 7, 0)..] + [sent]
+}
+
+// The number is that of a `send` which the tractor's "still here" really answers.
+spec fn Link.has_sent_here(self, number: Int) -> Bool {
+  tool = @tool else return false
+  service = tool.end.description.vocabulary.tool_here[0]
+  any sent in @sends() { sent.number == number and sent.request[0] == service }
+}
+
+// The line is a whole answer to `sent`, which has had none yet.
+spec fn Link.is_first_answer(self, sent: Sent, number: Int, piece: Piece) -> Bool {
+  tractor = @tractor else return false
+  :first(size, bytes) = piece else return false
+  words = tractor.description.vocabulary
+  number == sent.number
+    and not sent.is_answered
+    and size == bytes.size
+    and bytes != words.wait_for(sent.request)
+    and (bytes != words.tractor_here or sent.request[0] == words.tool_here[0])
+}
+
+// A line that isn't for the open request leaves that alone. The tool hears of it just if it's the
+// first answer to a `send` that's remembered.
+spec fn Link.has_taken_other_piece(self, before: Link, number: Int, piece: Piece) -> Bool {
+  told = @told_tool(before)
+  @keeps_exchange(before)
+    and if any sent in before.sends() { before.is_first_answer(sent, number, piece) } {
+      every sent in before.sends() {
+        if sent.number == number {
+          told is [:late(tag, bytes)] and tag == sent.tag and bytes == piece.bytes()
+        }
+      }
+    } else {
+      told.is_empty()
+    }
+}
+
+// The same sends are remembered, and only one that the command answers has been marked.
+spec fn Link.has_marked_answer(self, before: Link, command: Command) -> Bool {
+  @sends().size == before.sends().size and every i, sent in before.sends() {
+    if command is :reply(number, piece) and before.is_first_answer(sent, number, piece) {
+      @sends()[i] == Sent { ..sent, is_answered: true }
+    } else {
+      @sends()[i] == sent
+    }
+  }
+}
+
+spec fn Link.tells_no_sent(self, before: Link) -> Bool {
+  every notice in @told_tool(before) { notice is not :sent(_) }
+}
+
+spec fn Link.tells_no_late(self, before: Link) -> Bool {
+  every notice in @told_tool(before) { notice is not :late(_, _) }
+}
