@@ -41,7 +41,8 @@
 - If the tool leaves between a redial and `back`, the tractor gets `unlinked` and keeps its seat.
 - A request or a `send` has gone out once it's queued for a connection, so a `cancel` can't call it back
   from a tractor that reads slowly.
-- A `send` that can't go out within the shorter `silence` fails as `silent`. That brings no `silent tractor`.
+- A `send` that can't go out within the shorter `silence` fails as `silent`, which by itself brings no
+  `silent tractor`.
 - A `send` that has had its `late` still counts among the last eight. They're remembered through `start`,
   `end`, `cancel`, a hold and a redial.
 - A request that goes out after `resumed` stands in for the first keep-alive.

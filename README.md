@@ -2,7 +2,7 @@
 
 A diagnostic relay that satisfies a tractor's and a service tool's tight timers across a slow link, without ever inventing a result.
 
-Both sides dial in and describe their timers. The relay measures each leg, refuses a procedure that the link is too slow for, supplies "please wait" and "still here" in time, and plays long replies at the tool's pace. It stops covering for a side that has been silent too long. A tractor whose connection drops can redial and carry on.
+Both sides dial in and describe their timers. The relay measures each leg, refuses a procedure that the link is too slow for, supplies "please wait" and "still here" in time, and plays long replies at the tool's pace. It stops covering for a side that has been silent too long. A tractor whose connection drops can redial and carry on. A tool can also send a message that expects no answer.
 
 ## Running it
 
@@ -61,6 +61,7 @@ The first line is `tool TOKEN FIELDS` or `tractor TOKEN FIELDS`, as in:
 | tool: `start STEP…` | Starts a procedure if the link allows it. A step is `NAME[,deadline=MS][,work=MS][,sends=N][,bytes=N]`: a hard limit on the whole exchange, the time that the devices take, and the sizes of the request and the reply (1 each) |
 | tool: `end` | Ends the procedure |
 | tool: `request TAG HEX` | Asks the tractor, within a procedure and one at a time. TAG is any number. Use another after a `cancel`, since the old reply may already be on its way |
+| tool: `send TAG HEX` | The same, for a [message that expects no answer](#sending-a-message-that-expects-no-answer) |
 | tool: `next TAG`, `cancel TAG` | Asks for the next block of a reply, or drops the request |
 | tractor: `reply N SIZE HEX`, `part N HEX` | Answers request N with SIZE bytes, in as many pieces as it likes. Its own "please wait" is sent this way too |
 | tractor with a session: `quit` | Leaves at once, so that its seat isn't held |
@@ -74,8 +75,9 @@ The first line is `tool TOKEN FIELDS` or `tractor TOKEN FIELDS`, as in:
 | `started`, `not-started slow`, `… unlinked`, `… away` | The verdict on a procedure |
 | `slow`, `recovered` | The running procedure no longer fits the link, or fits again |
 | `too-slow step NAME NEEDED ALLOWED`, `too-slow timer …` | One for each limit that would be missed, before `not-started slow` or `slow` |
-| `request N HEX` | The tool's request |
+| `request N HEX` | The tool's `request` or `send` |
 | `reply TAG SIZE HEX`, `part TAG HEX` | The tractor's reply, in frames |
+| `sent TAG`, `late TAG HEX` | The `send` has gone out, which doesn't say that it arrived. The tractor has answered it after all |
 | `wait TAG HEX`, `here HEX` | The only messages that the relay makes up. The adapter hands them to its device |
 | `refused TAG no-procedure`, `… busy` | The request wasn't taken, and the tractor never sees it |
 | `failed TAG silent`, `… unlinked`, `… garbled`, `… canceled` | No whole reply will come. **The tractor may still have acted on the request** |
@@ -96,6 +98,18 @@ Bandwidth is described and never measured, so without a `rate` a step's bytes ar
 
 **`rate` only counts against deadlines.** A request is one line, which also has to cross within the tractor's `idle` and the `silence`, and 4,096 bytes take 8 s at `rate=500`. To have that checked, give its step `sends` and a `deadline` no longer than those timers.
 
+### Sending a message that expects no answer
+
+`send TAG HEX` is for messages such as `1083` and `8582`, which the tractor only answers to object. It's taken or refused just as a `request` is, and the tractor gets an ordinary `request N HEX`.
+
+Until it goes out it's the open request, so it can be held, be canceled or fail, and another gets `busy`. It never gets "please wait", and never starts the count of the tractor's silence. Once it has gone out, the tool gets `sent TAG` and may ask again at once. It's closed then, and never goes out again. A `send` of the tool's own "still here" counts as `here`, as such a `request` does, so **it gets no `sent`.**
+
+**`sent` doesn't say that the message arrived. A drop may lose it or its answer, even if the tractor redials in time,** so hearing no objection doesn't show that the tractor agreed. Where that matters, use a `request` that the tractor has to answer.
+
+The relay remembers the last eight that have gone out, until either side leaves. For each, the tractor's first reply that's whole on one line reaches the tool at once as `late TAG HEX`, even while another request is open. That leaves out its "please wait" and a stray "still here". Other lines under that number are dropped, so **an objection has to come on one line.** Give those eight different tags, to tell which one a `late` is for.
+
+`sent` and `late` are notices for the tool's adapter. They take no part in the pace or the tool's timers, so a `late` is never split into frames, and may come between two frames of a reply.
+
 ### Riding out a dropped connection
 
 A redial repeats the seated tractor's token and fields, apart from `got`, and takes the seat at once. If the old connection is still open, it gets `bye replaced`, and nothing more from it counts. If the sides aren't linked, the redial is a new tractor.
@@ -104,14 +118,14 @@ A linked tractor with a session is away from when it loses its connection or red
 
 - The procedure, the open request and the reply so far are kept. `start` gets `not-started away`, and like any `start` it ends the running procedure.
 - Each time that the tractor has no connection, its seat is held for its own `silence`, and then it leaves. The hold ends sooner if the tool leaves or another tractor is admitted. There's no hold after any `bye`.
-- Requests are taken as usual, and held while there's no connection. For the tractor's silence, a held request counts as sent.
+- Requests are taken as usual, and held while there's no connection. For the tractor's silence, a held `request` counts as sent.
 - The tool's timers are served within the usual limits. A drop or a redial isn't a line from the tractor, and doesn't put off a request's limit.
 
 A tractor's adapter has to remember three things:
 
 - **Its session ID,** of up to 32 letters, digits, hyphens and underscores. Choose a new one whenever the adapter or its device has lost its state, as when the device's `idle` runs out during a drop.
 - **`got`,** the number of the last request that it received whole since `welcome`, or 0.
-- **Each `reply` and `part` line for that request,** in order, including "please wait" and "still here", and any that the device gives while there's no connection.
+- **Each `reply` and `part` line for that request,** in order, including "please wait" and "still here", and any that the device gives while there's no connection. Lines under an earlier number aren't among them, and aren't counted in K.
 
 When the connection fails or goes quiet, stop reading it, drop any half line, and only then dial with the same fields and the current `got`. A working leg brings a `ping` twice a second, or once a round trip if that's longer. Don't wait for the old connection to time out, since `bye silent` ends the procedure. Then go by the first line:
 
@@ -128,17 +142,19 @@ When the connection fails or goes quiet, stop reading it, drop any half line, an
 
 The numbers are those of the rules in NOTES.md. These hold for any order of commands and any times.
 
-1. **Replies.** A reply's frames are the bytes that the tractor's side sent in answer to that request's number, in order, and begin only once all of the announced size has arrived. A link never uses a number twice. Each request, other than the tool's "still here", is refused or opened, and is forwarded at most once, apart from 9 below. While the tool stays, an open one only ends with the last frame of its reply or with `failed`. The relay asks to be woken for each of those, except while it waits for `next`.
-2. **Made-up messages.** The relay only makes up the "please wait" and "still here" that both sides described, and never writes one as a `reply` or a `part`.
+1. **Replies.** A reply's frames are the bytes that the tractor's side sent in answer to that request's number, in order, and begin only once all of the announced size has arrived. A link never uses a number twice. Each request, other than the tool's "still here", is refused or opened, and is forwarded at most once, apart from 9 below. While the tool stays, an open one only ends with the last frame of its reply, with `failed`, or for a `send` with `sent`. The relay asks to be woken for each of those, except while it waits for `next`.
+2. **Made-up messages.** The relay only makes up the "please wait" and "still here" that both sides described, and never writes one as a `reply` or a `part`, or hands one over as `late`.
 3. **Silence.** It makes up nothing for a side that's silent, as the protocol defines that above. Nor does it send "please wait" once the shorter `silence` has passed since the request, and since the tractor last said anything about it. It doesn't give up any sooner, and it asks to be woken then to say `silent` to both sides, or `failed` to the tool.
 4. **Procedures.** A procedure starts exactly when the sides are linked, the tractor isn't away, every timer outlasts its leg, and each step's estimate is within its deadline. A leg's delay is what the protocol says above. So is the estimate, for round trips of up to a day, and it's between the step's time, over those delays and at the described `rate`, and a quarter more. A request is only taken within a procedure. At each new measurement, unless the tractor is away, the tool is told if the running procedure has stopped fitting or fits again, and a warning never carries over to the next procedure.
-5. **Timers.** Each timer is counted from the request or message that really restarted it. While the relay is covering for a side, it asks to be woken early enough for the next message to cross the measured leg in time, if that leg is fast enough for the timer, and never holds that message back until it's too late. With `answer-here`, each of the tool's "still here" gets exactly one answer, ahead of any other message, and the relay asks to be woken for it at once. It gets none if the sides aren't linked or the tractor is silent when it arrives, or if `unlinked` or `silent tractor` comes before the answer has gone. The answer leaves an open request, its timer and its reply as they were.
+5. **Timers.** Each timer is counted from the `request` or message that really restarted it. While the relay is covering for a side, it asks to be woken early enough for the next message to cross the measured leg in time, if that leg is fast enough for the timer, and never holds that message back until it's too late. With `answer-here`, each of the tool's "still here" gets exactly one answer, ahead of any other message, and the relay asks to be woken for it at once. It gets none if the sides aren't linked or the tractor is silent when it arrives, or if `unlinked` or `silent tractor` comes before the answer has gone. The answer leaves an open request, its timer and its reply as they were.
 6. **Pace.** A reply's frames are never released larger or closer together than the tool asked, or beyond a block without the tool's own `next`.
 7. **Tokens.** A connection only reaches a link once the library has accepted its token, and then only acts in the seat that the token names, if that was free or held, or if it's a redial. What it does changes no other link, and what it's handed comes from its own. It gives up that seat, and no other, when it hangs up or its connection fails. Once it has been lost or replaced, nothing that it does reaches the link, and it's handed nothing more.
 8. **A stray "still here".** The tractor's "still here" is never played as a whole reply, unless the request has the same first byte as the tool's. For any other request, one on a single line leaves the request, its limit and the reply so far just as they were. One in pieces leaves the request open, unless it overlaps another reply.
 9. **Sending again.** Only a redial has a request sent again, under the same number, and just when its `got` is another number and no line of the reply has come. So "at most once" rests on the adapter's `got`. A request is only handed over while it's open and the tractor has a connection. A redial is first told `resumed`, with the open request's number and the count of its lines.
 10. **Carrying on.** Losing the connection of a linked tractor with a session, or its redial within the hold, keeps the link, the procedure, the request and the reply so far. A hold lasts for the tractor's own `silence`, unless the tool leaves or another tractor is admitted, and the relay asks to be woken to end it. The tool gets one `away`, and `back` at the third pong on one connection.
-11. **Cover while away.** Neither of those moves the tractor's last line, the time since which it has owed an answer, or a request's limit. A held request starts the count as a sent one does. So 3 and 5 hold for the tool while the tractor is away.
+11. **Cover while away.** Neither of those moves the tractor's last line, the time since which it has owed an answer, or a request's limit. A held `request` starts the count as a sent one does. So 3 and 5 hold for the tool while the tractor is away.
+12. **Sends.** A `send` is taken or refused as a `request` is. While the tool stays, one that's taken is open until it gets `failed`, or is handed over for the tractor and gets one `sent`. It's never open again, and no other `sent` comes. It gets no "please wait", and neither holding it nor handing it over starts or moves the count of the tractor's silence.
+13. **Late answers.** The last eight that were handed over are remembered until either side leaves. A `late` comes just for the first reply to one of them that's whole on one line, and is neither its "please wait" nor a stray "still here". It has that `send`'s tag and the tractor's bytes, and leaves any open request, its limit and its reply as they were. Neither `sent` nor `late` restarts a timer of the tool's.
 
 A connection writes what its link hands over, in order, and otherwise only a goodbye. It never waits for a write while it serves a side, and only asks to sleep past the time that the link asked for when the network has no room for more. No index, sum or range check in the relay's own code can fail, short of a 64-bit count running out.
 
@@ -150,10 +166,10 @@ These are only tested:
 - **Tokens.** The library compares them. That the right one is accepted is tested, and so is what a stranger's goodbye says.
 - **Waking.** That one side's line wakes the other's connection, that a connection really wakes on time, doesn't spin and hands on every line, even from a side that reads slowly, and that a side is hung up on just when it has sent nothing or is far behind. So it's only tested that no timer runs out from end to end.
 - **Endings.** That a closed or reset connection counts as lost, that a `bye` or a `quit` leaves no hold, and that a replaced connection is hung up on. That an adapter which follows the steps above gets each request once, and its reply through whole, is tested with a model of one.
-- **Some notices.** `welcome`, `linked`, `not-started unlinked`, a `silent` that's repeated after `resumed`, the names and numbers in `too-slow`, and that no notice comes without cause.
+- **Some notices.** `welcome`, `linked`, `not-started unlinked`, a `silent` that's repeated after `resumed`, the names and numbers in `too-slow`, and that no notice other than `sent` and `late` comes without cause.
 
 The tests include generated orders of events, devices with strict timers on a simulated network, connections that are cut at any byte, outsiders beside a link that's in use, and the largest messages on 100 real links, half of which drop as they answer. Two things are checked at run time: that a token's name is a seat, and that a seated connection's link exists. Nothing can promise that the network stays as it was measured or described, or that it keeps the gaps between frames.
 
 ## The code
 
-src/talk.stet runs each connection, src/outbox.stet writes to it, and src/hub.stet holds the links. link.stet has the rules between two sides, built on tool.stet and end.stet, and its claims' terms are in link_rules.stet, request_rules.stet and away_rules.stet. A request is in pending.stet until its reply is whole, and then in playback.stet. leg.stet, timing.stet and procedure.stet measure and judge delay. protocol.stet, description.stet and fields.stet have the lines.
+src/talk.stet runs each connection, src/outbox.stet writes to it, and src/hub.stet holds the links. link.stet has the rules between two sides, built on tool.stet and end.stet, and its claims' terms are in link_rules.stet, request_rules.stet, away_rules.stet and send_rules.stet. A request is in pending.stet until its reply is whole, and then in playback.stet. A `send` is in pending.stet until it goes out, and then in sends.stet. leg.stet, timing.stet and procedure.stet measure and judge delay. protocol.stet, description.stet and fields.stet have the lines.
