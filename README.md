@@ -92,7 +92,7 @@ A whole reply that's exactly the tractor's "still here" is no answer, and the re
 
 A leg's delay is the slowest of its last 16 pings, which go twice a second, or the age of an unanswered one. The relay adds a quarter to it. Each of a side's timers has to outlast that side's leg. A step needs both legs, its `work`, its reply's gaps plus a quarter, and the tool's leg again for each pause between blocks. If the tractor gave a `rate`, it also needs the time for `sends` plus `bytes` at that rate, plus a quarter.
 
-A step whose `work` outlasts the shorter `silence` still starts, so **its tractor has to say "please wait" as it works.** Otherwise the request ends in `failed TAG silent`, even if the tractor says `here`.
+A step whose `work` and the tractor's round trip together outlast the shorter `silence` still starts, so **its tractor has to say "please wait" as it works.** Otherwise the request ends in `failed TAG silent`, even if the tractor says `here`.
 
 Bandwidth is described and never measured, so without a `rate` a step's bytes are taken to cross at once. Hex doubles each byte on the wire, so a leg that carries 16,000 bytes a second has a `rate` of 8,000 at most. A pong that's held up behind a long reply counts as delay, and can bring a `slow` or a refusal until it's no longer among the last 16.
 
@@ -140,31 +140,33 @@ When the connection fails or goes quiet, stop reading it, drop any half line, an
 
 ## What's proved
 
-The numbers are those of the rules in NOTES.md. These hold for any order of commands and any times.
+The numbers are those of the rules in NOTES.md. These hold for any order of commands and any times. They're about what the relay hands over to a side's connection, which doesn't say that it arrives. A `request` or `send` of the tool's own "still here" only counts as `here`, so 1 and 12 leave it out.
 
-1. **Replies.** A reply's frames are the bytes that the tractor's side sent in answer to that request's number, in order, and begin only once all of the announced size has arrived. A link never uses a number twice. Each request, other than the tool's "still here", is refused or opened, and is forwarded at most once, apart from 9 below. While the tool stays, an open one only ends with the last frame of its reply, with `failed`, or for a `send` with `sent`. The relay asks to be woken for each of those, except while it waits for `next`.
-2. **Made-up messages.** The relay only makes up the "please wait" and "still here" that both sides described, and never writes one as a `reply` or a `part`, or hands one over as `late`.
+1. **Replies.** A reply's frames are the bytes that the tractor's side sent in answer to that request's number, in order, and begin only once all of the announced size has arrived. A link never uses a number twice. Each request is refused or opened, and is forwarded at most once, apart from 9 below. While the tool stays, an open one only ends with the last frame of its reply, with `failed`, or for a `send` with `sent`. The relay asks to be woken for each of those, except while it waits for `next`.
+2. **Made-up messages.** The relay only makes up the "please wait" and "still here" that both sides described. What it makes up never comes as a `reply`, a `part` or a `late`.
 3. **Silence.** It makes up nothing for a side that's silent, as the protocol defines that above. Nor does it send "please wait" once the shorter `silence` has passed since the request, and since the tractor last said anything about it. It doesn't give up any sooner, and it asks to be woken then to say `silent` to both sides, or `failed` to the tool.
-4. **Procedures.** A procedure starts exactly when the sides are linked, the tractor isn't away, every timer outlasts its leg, and each step's estimate is within its deadline. A leg's delay is what the protocol says above. So is the estimate, for round trips of up to a day, and it's between the step's time, over those delays and at the described `rate`, and a quarter more. A request is only taken within a procedure. At each new measurement, unless the tractor is away, the tool is told if the running procedure has stopped fitting or fits again, and a warning never carries over to the next procedure.
+4. **Procedures.** A procedure starts exactly when the sides are linked, the tractor isn't away, every timer outlasts its leg, and each step's estimate is within its deadline. Delays and estimates are worked out as the protocol says above, for round trips of up to a day. An estimate is at least the time that the step takes by itself, over those delays and at the described `rate`, and at most a quarter more. A request is only taken within a procedure. At each new measurement, unless the tractor is away, the tool is told if the running procedure has stopped fitting or fits again, and a warning never carries over to the next procedure.
 5. **Timers.** Each timer is counted from the `request` or message that really restarted it. While the relay is covering for a side, it asks to be woken early enough for the next message to cross the measured leg in time, if that leg is fast enough for the timer, and never holds that message back until it's too late. With `answer-here`, each of the tool's "still here" gets exactly one answer, ahead of any other message, and the relay asks to be woken for it at once. It gets none if the sides aren't linked or the tractor is silent when it arrives, or if `unlinked` or `silent tractor` comes before the answer has gone. The answer leaves an open request, its timer and its reply as they were.
 6. **Pace.** A reply's frames are never released larger or closer together than the tool asked, or beyond a block without the tool's own `next`.
 7. **Tokens.** A connection only reaches a link once the library has accepted its token, and then only acts in the seat that the token names, if that was free or held, or if it's a redial. What it does changes no other link, and what it's handed comes from its own. It gives up that seat, and no other, when it hangs up or its connection fails. Once it has been lost or replaced, nothing that it does reaches the link, and it's handed nothing more.
 8. **A stray "still here".** The tractor's "still here" is never played as a whole reply, unless the request has the same first byte as the tool's. For any other request, one on a single line leaves the request, its limit and the reply so far just as they were. One in pieces leaves the request open, unless it overlaps another reply.
 9. **Sending again.** Only a redial has a `request` sent again, under the same number, and just when its `got` is another number and no line of the reply has come. So "at most once" rests on the adapter's `got`. A request is only handed over while it's open and the tractor has a connection. A redial is first told `resumed`, with the open request's number and the count of its lines.
 10. **Carrying on.** Losing the connection of a linked tractor with a session, or its redial within the hold, keeps the link, the procedure, the request and the reply so far. A hold lasts for the tractor's own `silence`, unless the tool leaves or another tractor is admitted, and the relay asks to be woken to end it. The tool gets one `away`, and `back` at the third pong on one connection.
-11. **Cover while away.** Neither of those moves the tractor's last line, the time since which it has owed an answer, or a request's limit. A held `request` starts the count as a sent one does. So 3 and 5 hold for the tool while the tractor is away.
-12. **Sends.** A `send` is taken or refused as a `request` is. While the tool stays, one that's taken is open until it gets `failed`, or is handed over for the tractor and gets one `sent`. It's never open again, and no other `sent` comes. It gets no "please wait", and neither holding it nor handing it over starts or moves the count of the tractor's silence.
-13. **Late answers.** The last eight that were handed over are remembered until either side leaves. A `late` comes just for the first reply to one of them that's whole on one line, and is neither its "please wait" nor a stray "still here". It has that `send`'s tag and the tractor's bytes, and leaves any open request, its limit and its reply as they were. Neither `sent` nor `late` restarts a timer of the tool's.
+11. **Cover while away.** Neither a drop nor a redial counts as a line from the tractor, starts the count of its silence again, or puts off a request's limit. A held `request` starts the count as a sent one does. So 3 and 5 hold for the tool while the tractor is away.
+12. **Sends.** A `send` is taken or refused as a `request` is. While the tool stays, one that's taken ends in one `failed`, or in one `sent` as it's handed over for the tractor. It never goes out again, and `sent` comes at no other time. It gets no "please wait", and neither holding it nor handing it over starts or moves the count of the tractor's silence.
+13. **Late answers.** The last eight sends that were handed over are remembered until either side leaves. For each, the first reply that's whole on one line comes as `late`, not counting its "please wait" or a stray "still here". Nothing else does. A `late` has that `send`'s tag and the tractor's bytes, and leaves any open request, its limit and its reply as they were. Neither `sent` nor `late` restarts a timer of the tool's.
 
-A connection writes what its link hands over, in order, and otherwise only a goodbye. It never waits for a write while it serves a side, and only asks to sleep past the time that the link asked for when the network has no room for more. No index, sum or range check in the relay's own code can fail, short of a 64-bit count running out.
+Until it ends, a connection writes what its link hands over, in order, and otherwise only a goodbye. It never waits for a write while it serves a side, and only asks to sleep past the time that the link asked for when the network has no room for more. No index, sum or range check in the relay's own code can fail, short of a 64-bit count running out.
 
 ### Where the proofs stop
+
+**It isn't proved that a procedure which starts will meet its deadlines.** Each step is judged by itself, as if nothing else were crossing the leg. A step that follows long sends waits behind their bytes, so it can be late with no `slow`, or fail as `silent`. REVIEWS.md has the cases.
 
 These are only tested:
 
 - **Reading and writing lines.** It's proved that a side can only give its own commands, but not that the numbers, bytes, fields and steps are read as they were written, or written as they were meant.
 - **Tokens.** The library compares them. That the right one is accepted is tested, and so is what a stranger's goodbye says.
-- **Waking.** That one side's line wakes the other's connection, that a connection really wakes on time, doesn't spin and hands on every line, even from a side that reads slowly, and that a side is hung up on just when it has sent nothing or is far behind. So it's only tested that no timer runs out from end to end.
+- **Waking.** That one side's line wakes the other's connection, that a `send` going out wakes the tool's, that a connection really wakes on time, doesn't spin and hands on every line, even from a side that reads slowly, and that a side is hung up on just when it has sent nothing or is far behind. So it's only tested that no timer runs out from end to end.
 - **Endings.** That a closed or reset connection counts as lost, that a `bye` or a `quit` leaves no hold, and that a replaced connection is hung up on. That an adapter which follows the steps above gets each request once, and its reply through whole, is tested with a model of one.
 - **Some notices.** `welcome`, `linked`, `not-started unlinked`, a `silent` that's repeated after `resumed`, the names and numbers in `too-slow`, and that no notice other than `sent` and `late` comes without cause.
 
