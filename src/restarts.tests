@@ -1,6 +1,6 @@
 // Restarts the real main under a tractor that still owes answers from before.
 import tasks
-import server/scenarios { kill, send_sigterm, start }
+import server/scenarios { kill, move_clock, send_sigterm, start }
 import ./device { Device }
 import ./main
 
@@ -57,5 +57,41 @@ test "the success of an erase from before a restart doesn't pass for that of one
     pair.tractor.say_at_once("reply {old_number} 4 7101ff00\nreply {number} 3 7f3172")
     expect pair.news() == ["reply 7 3 7f3172"]
     expect number != old_number
+  })
+}
+
+type Few = Int where 0 <= it <= 3
+type ClockChange = unchanged | set_back | set_to_last_start
+
+// What happens between one start of the relay and the next.
+data Life { sends: Few, requests: Few, is_killed: Bool, clock: ClockChange }
+
+test "however the relay is restarted, the tool only gets the answers to its own messages" (
+  lives: [Life; 4],
+) {
+  with_relay(() => {
+    var old_numbers = List<Int>()
+    for life in lives {
+      started_at = Clock.now()
+      var pair = Pair.dial(), numbers = List<Int>()
+      for tag in 0..life.sends + life.requests {
+        is_send = tag < life.sends
+        number = pair.ask("{if is_send { "send" } else { "request" }} {tag}", "3101")
+        numbers.push(number)
+        for old_number in old_numbers { pair.tractor.say_at_once("reply {old_number} 2 7101") }
+        pair.tractor.say_at_once("reply {number} 3 7f3172")
+        expect pair.news().join(", ")
+          == if is_send { "sent {tag}, late {tag} 7f3172" } else { "reply {tag} 3 7f3172" }
+      }
+
+      old_numbers.append(numbers)
+      match life.clock {
+        :unchanged => {}
+        :set_back => move_clock(-1h)
+        :set_to_last_start => move_clock(started_at - Clock.now())
+      }
+
+      restart(life.is_killed)
+    }
   })
 }
