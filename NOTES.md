@@ -27,6 +27,8 @@
 11. Dropping and redialing never prolong the cover for a silent tractor.
 12. Each `send` that's taken ends in one `sent` or one `failed`, so long as my tool stays.
 13. A `late` has the tractor's bytes unchanged, and leaves any open request and its reply as they were.
+14. My tool never gets the answer to a request from before a restart in place of its own, within the
+    limit that README.md gives.
 
 ## Other rules
 - Of two sides that disagree, the later one is turned away. If both call a real success "please wait",
@@ -68,8 +70,7 @@
 - Steps are only judged, and not matched to requests or timed as they run. A step's name is spelled like a
   session ID.
 - A reply to anything but the open request or a remembered `send` is dropped, and the tractor isn't told
-  of a `cancel`. Request numbers start again when the relay does, so an adapter mustn't answer one from
-  before a `welcome`.
+  of a `cancel`.
 - A reply that has arrived whole is still played after `unlinked`, and waits for `next` for as long as
   the tool stays.
 - The `gap` is kept between the frames of one reply, and not before its first.

@@ -84,6 +84,8 @@ The first line is `tool TOKEN FIELDS` or `tractor TOKEN FIELDS`, as in:
 | `silent tool`, `silent tractor` | The relay makes up nothing more for that side, until it speaks again |
 | `bye REASON` | The relay hangs up: `bad PART`, `denied`, `later`, `taken`, `disagree`, `replaced`, `quit`, `silent`, `full` or `shutdown` |
 
+N is positive and fits in `got`. Each time that the relay starts, it numbers requests upward from a random point below 10^15, so an answer under a number from before a restart is dropped like any other that isn't awaited. **That rests on chance,** since nothing is saved: an old number is a given new one at most once in 10^15 times, whatever the clock says. Numbers from before a `welcome` may be higher or lower than those after it.
+
 A side is silent once it has sent only pongs, or nothing, for the shorter `silence`. If the other side gave neither `idle` nor `answer-here`, that time only counts for a tractor, and only from when it has a request to answer. A `cancel` or another request doesn't start the count again.
 
 A request that is the tool's "still here" counts as `here`, and is never forwarded or refused. With `answer-here=1`, each gets one `here HEX` at once, with the tractor's "still here", procedure or not, and even while another request is open. It gets none, then or later, if the sides aren't linked or the tractor is silent.
@@ -142,7 +144,7 @@ When the connection fails or goes quiet, stop reading it, drop any half line, an
 
 The numbers are those of the rules in NOTES.md. These hold for any order of commands and any times. They're about what the relay hands over to a side's connection, which doesn't say that it arrives. A `request` or `send` of the tool's own "still here" only counts as `here`, so 1 and 12 leave it out.
 
-1. **Replies.** A reply's frames are the bytes that the tractor's side sent in answer to that request's number, in order, and begin only once all of the announced size has arrived. A link never uses a number twice. Each request is refused or opened, and is forwarded at most once, apart from 9 below. While the tool stays, an open one only ends with the last frame of its reply, with `failed`, or for a `send` with `sent`. The relay asks to be woken for each of those, except while it waits for `next`.
+1. **Replies.** A reply's frames are the bytes that the tractor's side sent in answer to that request's number, in order, and begin only once all of the announced size has arrived. While the relay runs, a link never uses a number twice. Each request is refused or opened, and is forwarded at most once, apart from 9 below. While the tool stays, an open one only ends with the last frame of its reply, with `failed`, or for a `send` with `sent`. The relay asks to be woken for each of those, except while it waits for `next`.
 2. **Made-up messages.** The relay only makes up the "please wait" and "still here" that both sides described. What it makes up never comes as a `reply`, a `part` or a `late`.
 3. **Silence.** It makes up nothing for a side that's silent, as the protocol defines that above. Nor does it send "please wait" once the shorter `silence` has passed since the request, and since the tractor last said anything about it. It doesn't give up any sooner, and it asks to be woken then to say `silent` to both sides, or `failed` to the tool.
 4. **Procedures.** A procedure starts exactly when the sides are linked, the tractor isn't away, every timer outlasts its leg, and each step's estimate is within its deadline. Delays and estimates are worked out as the protocol says above, for round trips of up to a day. An estimate is at least the time that the step takes by itself, over those delays and at the described `rate`, and at most a quarter more. A request is only taken within a procedure. At each new measurement, unless the tractor is away, the tool is told if the running procedure has stopped fitting or fits again, and a warning never carries over to the next procedure.
@@ -165,6 +167,7 @@ Until it ends, a connection writes what its link hands over, in order, and other
 These are only tested:
 
 - **Reading and writing lines.** It's proved that a side can only give its own commands, but not that the numbers, bytes, fields and steps are read as they were written, or written as they were meant.
+- **Restarts.** That numbers begin at a random point, and so that an answer from before a restart is dropped.
 - **Tokens.** The library compares them. That the right one is accepted is tested, and so is what a stranger's goodbye says.
 - **Waking.** That one side's line wakes the other's connection, that a `send` going out wakes the tool's, that a connection really wakes on time, doesn't spin and hands on every line, even from a side that reads slowly, and that a side is hung up on just when it has sent nothing or is far behind. So it's only tested that no timer runs out from end to end.
 - **Endings.** That a closed or reset connection counts as lost, that a `bye` or a `quit` leaves no hold, and that a replaced connection is hung up on. That an adapter which follows the steps above gets each request once, and its reply through whole, is tested with a model of one.

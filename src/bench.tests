@@ -7,7 +7,7 @@ const vocabulary = "wait=7fss78 tool-here=3e80 tractor-here=7e00"
 
 // Both legs answer pings at once, unless a test stalls them.
 pub type Bench {
-  link: Link = Link.new(),
+  link: Link = Link.new(last_number: 0),
   began: MonotonicTime,
   pub readonly now: MonotonicTime,
   pub heard: List<(Side, MonotonicTime, Text)> = [],

@@ -42,7 +42,10 @@ pub shared port Hub = Links {
   wake_time,
 }
 
-pub type Links { by_name: Map<Text, Link> = Map() }
+pub type Links {
+  by_name: Map<Text, Link> = Map(),
+  number_base: Int,  // Each link numbers its requests from the one after this.
+}
   // No link is forgotten, which would unseat its sides and start its request numbers again.
   claim every method except [link] {
     every name: Text {
@@ -50,7 +53,7 @@ pub type Links { by_name: Map<Text, Link> = Map() }
     }
   }
 
-pub fn new() -> Links { Links {} }
+pub fn new(number_base: Int) -> Links { Links { number_base } }
 
 fn Links.link(self, seat: Seat) -> edit Link {
   @by_name.get(seat.link) else panic("a link is kept from its first join on")
@@ -80,7 +83,7 @@ pub fn Links.join(edit self, seat: Seat, hello: Hello, now: MonotonicTime) -> Ad
   claim before Link.join(link, described, at) {
     described == hello
       and at == now
-      and identical(link, old @by_name.get(seat.link) else Link.new())
+      and identical(link, old @by_name.get(seat.link) else Link.new(old @number_base))
   }
 
   claim if (hello is :tool(_, _)) == (seat.side is :tool) {
@@ -93,7 +96,7 @@ pub fn Links.join(edit self, seat: Seat, hello: Hello, now: MonotonicTime) -> Ad
   claim if result is :seated(pass) { pass.seat == seat and @honors(pass) }
 
   if hello.side() != seat.side { return :refused(:denied) }
-  edit link = @by_name.get_or_insert(seat.link, Link.new())
+  edit link = @by_name.get_or_insert(seat.link, Link.new(@number_base))
   if link.join(hello, now) is some(reason) { return :refused(reason) }
   seat.changed().wake_all()
   :seated(Pass { seat, connection: link.connection_count })

@@ -21,7 +21,7 @@ pub type Link {
   tractor: End? = none,
   is_linked: Bool = false,  // Both sides are here, and have been told that both legs are measured.
   presence: Presence = :present,  // the tractor's
-  request_count: Int = 0,
+  last_number: Int,  // The next request gets the one after this.
   pub readonly connection_count: Int = 0,  // the number of the latest connection to take a seat
 }
   // Both sides mean the same by each message that the relay may make up.
@@ -71,12 +71,12 @@ pub type Link {
   }
 
   // No two requests get the same number.
-  claim if @pending() is some(pending) { pending.number <= @request_count }
-  claim every method except [end] { @request_count >= old @request_count }
+  claim if @pending() is some(pending) { pending.number <= @last_number }
+  claim every method except [end] { @last_number >= old @last_number }
 
   // A `send` that has gone out is never open again, and no line can answer two of them.
   claim every i, sent in @sends() {
-    sent.number <= @request_count
+    sent.number <= @last_number
       and (if @pending() is some(pending) { sent.number < pending.number })
       and every j in 0..i { @sends()[j].number < sent.number }
   }
@@ -160,7 +160,7 @@ pub type Link {
     @tool?.procedure == old @tool?.procedure
   }
 
-pub fn Link.new() -> Link { Link {} }
+pub fn Link.new(last_number: Int) -> Link { Link { last_number } }
 
 fn Link.end(self, side: Side) -> edit End? {
   match side {
@@ -313,7 +313,7 @@ pub fn Link.receive(edit self, side: Side, command: Command, now: MonotonicTime)
 
   claim if side is :tractor {
     @tool?.procedure == old @tool?.procedure
-      and @request_count == old @request_count
+      and @last_number == old @last_number
       and (old @playback() is none or @playback() == old @playback())
   }
 
@@ -477,10 +477,10 @@ fn Link.ask(edit self, tag: Int, request: Bytes, expects_answer: Bool, now: Mono
   }
 
   edit tractor = @tractor else return tool.end.tell(:refused(tag, :no_procedure))
-  @request_count += 1
+  @last_number += 1
   tool.ask(
     tag,
-    @request_count,
+    @last_number,
     request,
     expects_answer,
     tool.end.description.silence_with(tractor.description),

@@ -44,6 +44,11 @@ claim never uses Net.write except [
   talk.send_goodbye,
 ]
 
+// Requests are numbered from a random point below this, so that a tractor's answer to an earlier
+// run of the relay fits none of them. A clock could be set back, and a larger number might not fit
+// the floats that some adapters count in.
+const number_bases = 1_000_000_000_000_000
+
 data Options is cli.Cli {
   listen: net.Address,  // where tools and tractors dial in
 }
@@ -56,7 +61,7 @@ fn main() {
     fail config.exit_error(2, "each name in TOKENS has to be tool/LINK or tractor/LINK")
   }
 
-  with Hub = hub.new() {
+  with Hub = hub.new(Random.below(number_bases)) {
     has_listened = listener.serve(
       address.host,
       address.port,

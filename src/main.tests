@@ -9,7 +9,9 @@ with scenarios
 const tokens = "TOKENS=tool/a:token-of-the-tool-a,tractor/a:token-of-the-tractor-a,"
   + "tool/b:token-of-the-tool-b,tractor/b:token-of-the-tractor-b"
 
+// The relay numbers its requests from 1 here. restarts.tests leaves that to chance.
 fn with_relay(scenario: fn()) {
+  Random.below.answer_next(0)
   scenarios.run(main, settings: [tokens, "--listen", "127.0.0.1:8090"], scenario)
 }
 

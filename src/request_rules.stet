@@ -104,7 +104,7 @@ spec fn Link.has_opened(self, before: Link, tag: Int, bytes: [u8], now: Monotoni
   pending = @pending() else return false
   pending.tag == tag
     and pending.request == bytes
-    and pending.number > before.request_count
+    and pending.number > before.last_number
     and not pending.is_forwarded
     and pending.line_count == 0
     and pending.received.is_empty()

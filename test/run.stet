@@ -95,14 +95,14 @@ fn answer_sends(edit tractor: Connection, link: Int) {
 }
 
 // The lines of the longest reply.
-fn reply_lines(link: Int, request: Str) -> List<Text> {
-  var lines = List<Text>(), start = "reply 1 {longest_reply}"
+fn reply_lines(link: Int, number: Str, request: Str) -> List<Text> {
+  var lines = List<Text>(), start = "reply {number} {longest_reply}"
   reply = sample(link, longest_reply)
   for piece in reply.chunks(4096) {
     // One link's request begins as the tool's "still here" does, so this would be its answer.
-    if not request.starts_with("3e") { lines.push("reply 1 2 7e00\n") }
+    if not request.starts_with("3e") { lines.push("reply {number} 2 7e00\n") }
     lines.push("{start} {codec.hex(piece)}\n")
-    start = "part 1"
+    start = "part {number}"
   }
 
   lines
@@ -112,29 +112,28 @@ fn play_tractor(port: net.Port, link: Int, drop_count: Int) {
   var socket = net.connect("127.0.0.1", port)
   session = if drop_count > 0 { "session=a got=0" } else { "" }
   var tractor = sign_in(socket, "tractor", link, "rate=1 {session}")
-  request = expect_line(edit tractor, "request 1 ")
-  if request != codec.hex(sample(link, longest_request)) {
-    panic("link {link} got the wrong request")
-  }
+  request = codec.hex(sample(link, longest_request))
+  (number, hex) = expect_line(edit tractor, "request ").cut(' ')
+  if hex != request { panic("link {link} got the wrong request") }
 
   // As if the request had been lost on the way.
   if drop_count > 0 {
     socket = net.connect("127.0.0.1", port)
     tractor = dial(socket, "tractor", link, "rate=1 {session}")
-    _ = expect_line(edit tractor, "resumed 1 0")
-    if hear(edit tractor) != "request 1 {request}" { panic("link {link} lost its request") }
+    _ = expect_line(edit tractor, "resumed {number} 0")
+    if hear(edit tractor) != "request {number} {request}" { panic("link {link} lost its request") }
   }
 
-  lines = reply_lines(link, request)
+  lines = reply_lines(link, number, request)
   var had = 0
   for drop in 0..drop_count {
-    tractor.send(lines[had..had + 50].join("") + "part 1 0")
+    tractor.send(lines[had..had + 50].join("") + "part {number} 0")
     tractor.flush()
     if drop % 2 == 0 { Net.reset_on_close(socket) }
     Net.close(socket)
     socket = net.connect("127.0.0.1", port)
-    tractor = dial(socket, "tractor", link, "rate=1 session=a got=1")
-    had = expect_line(edit tractor, "resumed 1 ").to_int() else panic("no count")
+    tractor = dial(socket, "tractor", link, "rate=1 session=a got={number}")
+    had = expect_line(edit tractor, "resumed {number} ").to_int() else panic("no count")
   }
 
   for line in lines[had..] { tractor.send(line) }
