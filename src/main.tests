@@ -669,6 +669,44 @@ test "the tractor's \"still here\" answers a request that begins as the tool's d
   )
 }
 
+test "an objection to a keep-alive doesn't take the place of an answer, a `late` or a reading" {
+  with_talking_pair(
+    tool => {
+      expect tool.start_and_ask("request 1 3101ff00") == "reply 1 3 7f3172"
+      tool.say("send 2 1083")
+      expect tool.news_for(100ms) == ["sent 2", "late 2 7f1022"]
+      tool.say("request 3 22f190")
+      expect tool.news_for(1s) == ["reply 3 4 62f19041"]
+    },
+    tractor => {
+      expect tractor.hear() == "request 1 3101ff00"
+      tractor.say("reply 1 3 7f3e21\nreply 1 3 7f3e78\nreply 1 3 7f3172")
+      expect tractor.hear() == "request 2 1083"
+      tractor.say("reply 2 3 7f3e21\nreply 2 3 7f1022")
+      expect tractor.hear() == "request 3 22f190"
+      tractor.say("reply 3 4 62f1\nreply 3 3 7f3e21\npart 3 9041")
+    },
+  )
+}
+
+test "what only looks like an objection to a keep-alive is still an answer" {
+  (pattern, request, answer) = each(
+    ("7fss78", "3e01", "3 7f3e12"),
+    ("7fss78", "22f190", "4 7f3e2100"),
+    ("7f0078", "22f190", "3 7f0021"),
+  )
+  with_talking_pair(
+    tool => {
+      expect tool.start_and_ask("request 1 {request}") == "reply 1 {answer}"
+    },
+    tractor => {
+      expect tractor.hear() == "request 1 {request}"
+      tractor.say("reply 1 {answer}")
+    },
+    hellos: (talking_tool.replace("7fss78", pattern), talking_tractor.replace("7fss78", pattern)),
+  )
+}
+
 // Has the tool try each of `starts`, with a tractor that's 300 ms away.
 fn expect_verdicts(tractor_fields: Str, starts: [Str], verdicts: [Text]) {
   with_talking_pair(
