@@ -34,8 +34,22 @@ pub fn Vocabulary.wait_for(self, request: Bytes) -> List<u8> {
   })
 }
 
+// All that a tractor can be seen to say to the tool's "still here": its own, or a "please wait" for
+// that service with any last byte. The rest of a "please wait" has to name the service.
+pub spec fn Vocabulary.may_answer_here(self, reply: [u8]) -> Bool {
+  last = @please_wait.size - 1
+  reply == @tractor_here
+    or (reply.size == @please_wait.size
+      and (any i in 0..last { @please_wait[i] is :service })
+      and every i in 0..last {
+        reply[i] == if @please_wait[i] is :fixed(value) { value } else { @tool_here[0] }
+      })
+}
+
 // The tractor's "still here" only answers a request for the same service as the tool's.
 pub fn Vocabulary.is_stray_here(self, reply: [u8], request: Bytes) -> Bool {
+  claim result == (@may_answer_here(reply) and request[0] != @tool_here[0])
+
   reply == @tractor_here and request[0] != @tool_here[0]
 }
 

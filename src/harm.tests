@@ -16,6 +16,7 @@ type Event =
   | finish_answer(requests_back: Few)
   | ask_to_wait
   | stray_here(is_split: Bool)
+  | object_to_here(reason: u8, is_split: Bool)
   | here(Side)
   | redial(Side)
   | start(fits: Bool)
@@ -93,6 +94,16 @@ fn Run.answer(edit self, requests_back: Int, line: fn(Str, Str) -> Text) {
   @say(:tractor, line(number, count))
 }
 
+fn Run.answer_keep_alive(edit self, hex: Str, is_split: Bool) {
+  if is_split {
+    @answer(0, (number, _) => "reply {number} {hex.size / 2} {hex[..2]}")
+    @answer(0, (number, _) => "part {number} {hex[2..]}")
+  } else {
+    @say(:tractor, "reply {@forwarded.last()?.0 else "0"} {hex.size / 2} {hex}")
+    expect not @bench.heard.any(each => each.2.starts_with("failed "))
+  }
+}
+
 fn Run.apply(edit self, event: Event) {
   match event {
     :ask(tag) => {
@@ -122,14 +133,8 @@ fn Run.apply(edit self, event: Event) {
     :answer(back, true) => @answer(back, (number, count) => "reply {number} 9 62{count}")
     :finish_answer(back) => @answer(back, (number, count) => "part {number} {count.repeat(3)}")
     :ask_to_wait => @answer(0, (number, _) => "reply {number} 3 7f2278")
-    :stray_here(false) => {
-      @say(:tractor, "reply {@forwarded.last()?.0 else "0"} 2 7e00")
-      expect not @bench.heard.any(each => each.2.starts_with("failed "))
-    }
-    :stray_here(true) => {
-      @answer(0, (number, _) => "reply {number} 2 7e")
-      @answer(0, (number, _) => "part {number} 00")
-    }
+    :stray_here(is_split) => @answer_keep_alive("7e00", is_split)
+    :object_to_here(reason, is_split) => @answer_keep_alive("7f3e{reason.hex(2)}", is_split)
     :here(side) => @say(side, "here")
     :redial(side) => {
       @bench.leave(side)

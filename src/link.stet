@@ -317,8 +317,8 @@ pub fn Link.receive(edit self, side: Side, command: Command, now: MonotonicTime)
       and (old @playback() is none or @playback() == old @playback())
   }
 
-  // The harms: a "still here" that's played as the answer to something else, or that costs the
-  // real answer. No other method adds to a reply.
+  // The harms: the answer to a keep-alive that's played as the answer to something else, or that
+  // costs the real answer. No other method adds to a reply.
   claim if @playback() is some(playback) { not (old self).is_stray_here(playback.reply) }
   claim if command is :reply(number, :first(size, bytes)) and size == bytes.size {
     if (old self).is_stray_here(bytes) {

@@ -44,12 +44,12 @@ spec fn Link.forwards_nothing(self, before: Link) -> Bool {
   if @pending() is some(pending) and pending.is_forwarded { before.pending()?.is_forwarded == true }
 }
 
-// The message is the tractor's "still here", and the request that's waiting doesn't ask for that.
+// The message answers a keep-alive, and the request that's waiting is for another service.
 spec fn Link.is_stray_here(self, message: [u8]) -> Bool {
   pending = @pending() else return false
   tractor = @tractor else return false
   words = tractor.description.vocabulary
-  message == words.tractor_here and pending.request[0] != words.tool_here[0]
+  words.may_answer_here(message) and pending.request[0] != words.tool_here[0]
 }
 
 // ## What a command does to the open request

@@ -19,7 +19,7 @@ spec fn Link.has_sent(self, before: Link, send: Pending) -> Bool {
     and @sends() == earlier[max(earlier.size - 7, 0)..] + [sent]
 }
 
-// The number is that of a `send` which the tractor's "still here" really answers.
+// The number is that of a `send` for the same service as a keep-alive.
 spec fn Link.has_sent_here(self, number: Int) -> Bool {
   tool = @tool else return false
   service = tool.end.description.vocabulary.tool_here[0]
@@ -35,7 +35,7 @@ spec fn Link.is_first_answer(self, sent: Sent, number: Int, piece: Piece) -> Boo
     and not sent.is_answered
     and size == bytes.size
     and bytes != words.wait_for(sent.request)
-    and (bytes != words.tractor_here or sent.request[0] == words.tool_here[0])
+    and (not words.may_answer_here(bytes) or sent.request[0] == words.tool_here[0])
 }
 
 // A line that isn't for the open request leaves that alone. The tool hears of it just if it's the

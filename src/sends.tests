@@ -4,7 +4,7 @@ import ./description { Side }
 
 type Recent = Int where 0 <= it <= 9
 type Times = Int where 1 <= it <= 9
-type Line = objection | success | please_wait | still_here | beginning | rest
+type Line = objection | success | please_wait | still_here | objection_to_here | beginning | rest
 
 type Event =
   | send(Times)
@@ -43,6 +43,7 @@ fn Run.answer(edit self, sends_back: Int, line: Line) -> Text? {
     :objection | :success => "reply {number} 3 {hex}"
     :please_wait => "reply {number} 3 7f1078"
     :still_here => "reply {number} 2 7e00"
+    :objection_to_here => "reply {number} 3 7f3e21"
     :beginning => "reply {number} 4 {hex}"
     :rest => "part {number} 22"
   })
