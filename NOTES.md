@@ -1,12 +1,5 @@
 # Notes
 
-## Open questions
-- **Should a `send` of the tool's own "still here" get `sent`?** A `send` is "taken or refused just as" a
-  `request` is, and such a request is neither. So it counts as `here`, is answered under `answer-here=1`,
-  and gets no `sent`, since it never goes out. An adapter mustn't wait for one.
-- **Should the tractor's "still here" ever come as `late`?** The ticket only leaves out "please wait", but
-  rule 8 outranks it. So a stray one is dropped too, and the real answer can still follow.
-
 ## Rules that must always hold
 1. Every reading or success that my tool gets is what the tractor said, whole, in answer to that very
    request.
@@ -18,8 +11,8 @@
 5. While the other side is there and the link is as measured, none of my timers runs out.
 6. A long reply never comes faster than my tool asked for.
 7. Only someone with the token for my tractor's link can talk to it, or answer in its name.
-8. A tractor's "still here" never reaches my tool as the answer to something else, and never costs me
-   the real answer, so long as one in the middle of a reading comes on one line.
+8. A tractor's "still here", or its objection to a keep-alive, never reaches my tool as the answer to
+   something else, and never costs me the real answer, within the limits that README.md gives.
 9. However often its connection drops, my tractor gets each request at most once, and my tool gets the
    reply to a `request` whole and unchanged, or `failed`.
 10. A drop that's mended within the limits costs me neither the procedure nor the reply to a `request`.

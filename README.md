@@ -92,6 +92,8 @@ A request that is the tool's "still here" counts as `here`, and is never forward
 
 A whole reply that's exactly the tractor's "still here" is no answer, and the request stays open. Sent on one line, it counts just as `here` does, even between two pieces of a reading. Sent in pieces there, it garbles the reading, so **in the middle of a reading it has to come on one line.** The exception is a request with the same first byte as the tool's "still here", which it does answer.
 
+An objection to a keep-alive is treated in just the same way, with the same exception, and both are called a stray "still here". It's a whole reply that has the size of the "please wait" for the tool's "still here", and differs from that in the last byte at most. So with `wait=7fss78 tool-here=3e80`, it's `7f3e` and any one byte. **That needs an `ss` before the last byte of `wait`.** With any other `wait`, the relay can't tell an objection from an answer and passes it on, as it does whatever else a tractor says to a keep-alive. The tractor's adapter has to hold those back.
+
 A leg's delay is the slowest of its last 16 pings, which go twice a second, or the age of an unanswered one. The relay adds a quarter to it. Each of a side's timers has to outlast that side's leg. A step needs both legs, its `work`, its reply's gaps plus a quarter, and the tool's leg again for each pause between blocks. If the tractor gave a `rate`, it also needs the time for `sends` plus `bytes` at that rate, plus a quarter.
 
 A step whose `work` and the tractor's round trip together outlast the shorter `silence` still starts, so **its tractor has to say "please wait" as it works.** Otherwise the request ends in `failed TAG silent`, even if the tractor says `here`.
@@ -151,7 +153,7 @@ The numbers are those of the rules in NOTES.md. These hold for any order of comm
 5. **Timers.** Each timer is counted from the `request` or message that really restarted it. While the relay is covering for a side, it asks to be woken early enough for the next message to cross the measured leg in time, if that leg is fast enough for the timer, and never holds that message back until it's too late. With `answer-here`, each of the tool's "still here" gets exactly one answer, ahead of any other message, and the relay asks to be woken for it at once. It gets none if the sides aren't linked or the tractor is silent when it arrives, or if `unlinked` or `silent tractor` comes before the answer has gone. The answer leaves an open request, its timer and its reply as they were.
 6. **Pace.** A reply's frames are never released larger or closer together than the tool asked, or beyond a block without the tool's own `next`.
 7. **Tokens.** A connection only reaches a link once the library has accepted its token, and then only acts in the seat that the token names, if that was free or held, or if it's a redial. What it does changes no other link, and what it's handed comes from its own. It gives up that seat, and no other, when it hangs up or its connection fails. Once it has been lost or replaced, nothing that it does reaches the link, and it's handed nothing more.
-8. **A stray "still here".** The tractor's "still here" is never played as a whole reply, unless the request has the same first byte as the tool's. For any other request, one on a single line leaves the request, its limit and the reply so far just as they were. One in pieces leaves the request open, unless it overlaps another reply.
+8. **A stray "still here".** Neither the tractor's "still here" nor an objection to a keep-alive, as the protocol defines that above, is ever played as a whole reply, unless the request has the same first byte as the tool's "still here". For any other request, one on a single line leaves the request, its limit and the reply so far just as they were. One in pieces leaves the request open, unless it overlaps another reply.
 9. **Sending again.** Only a redial has a `request` sent again, under the same number, and just when its `got` is another number and no line of the reply has come. So "at most once" rests on the adapter's `got`. A request is only handed over while it's open and the tractor has a connection. A redial is first told `resumed`, with the open request's number and the count of its lines.
 10. **Carrying on.** Losing the connection of a linked tractor with a session, or its redial within the hold, keeps the link, the procedure, the request and the reply so far. A hold lasts for the tractor's own `silence`, unless the tool leaves or another tractor is admitted, and the relay asks to be woken to end it. The tool gets one `away`, and `back` at the third pong on one connection.
 11. **Cover while away.** Neither a drop nor a redial counts as a line from the tractor, starts the count of its silence again, or puts off a request's limit. A held `request` starts the count as a sent one does. So 3 and 5 hold for the tool while the tractor is away.

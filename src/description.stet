@@ -46,11 +46,18 @@ pub spec fn Vocabulary.may_answer_here(self, reply: [u8]) -> Bool {
       })
 }
 
-// The tractor's "still here" only answers a request for the same service as the tool's.
+// The tractor's "still here" only answers a request for the same service as the tool's, and so does
+// its objection to the tool's. Either is called a stray "still here" under any other request.
 pub fn Vocabulary.is_stray_here(self, reply: [u8], request: Bytes) -> Bool {
   claim result == (@may_answer_here(reply) and request[0] != @tool_here[0])
 
-  reply == @tractor_here and request[0] != @tool_here[0]
+  (reply == @tractor_here or @is_objection_to_here(reply)) and request[0] != @tool_here[0]
+}
+
+fn Vocabulary.is_objection_to_here(self, reply: [u8]) -> Bool {
+  if reply.is_empty() or reply.size != @please_wait.size { return false }
+  last = reply.size - 1
+  @please_wait[..last].has(:service) and reply[..last] == @wait_for(@tool_here)[..last]
 }
 
 pub fn Vocabulary.here_from(self, side: Side) -> read Bytes {

@@ -89,6 +89,22 @@ test "a \"please wait\" may have 64 bytes, and only `ss` stands for the service"
   }
 }
 
+test "an objection to a keep-alive is only known by an `ss` before the last byte of `wait`" {
+  (pattern, reply, is_stray) = each(
+    ("7fss78", "7f3e78", true),
+    ("7fss78", "7f2221", false),
+    ("7fss78", "7e3e21", false),
+    ("7fss78", "7f3e", false),
+    ("ss78", "3e00", true),
+    ("7fssss", "7f3e21", true),
+    ("7f3e78", "7f3e21", false),
+    ("7fss", "7f3e", false),
+    ("ss", "3e", false),
+  )
+  words = parse(:tractor, tractor_fields.replace("7fss78", pattern)).description().vocabulary
+  expect words.is_stray_here(parse_bytes(reply, "bytes"), [0x22]) == is_stray
+}
+
 type TimerMs = Int where 20 <= it <= 600_000
 type SilenceMs = Int where 1000 <= it <= 600_000
 type GapMs = Int where 0 <= it <= 600_000

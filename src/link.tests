@@ -197,6 +197,7 @@ test "only what the tractor says about the open request extends its cover" {
     ("reply 1 9 71", "7s failed 7 silent"),
     ("reply 0 3 7f3178", "4s failed 7 silent"),
     ("reply 1 2 7e00", "4s failed 7 silent"),
+    ("reply 1 3 7f3e78", "4s failed 7 silent"),
   )
   var bench = Bench.started()
   bench.say(:tool, "request 7 3101")
