@@ -5,11 +5,13 @@ import tasks
 // A line from the relay, and when it arrived.
 pub data Heard { line: Text, at: MonotonicTime }
 
-// All of its leg's delay is on the way to the relay.
+// All of its leg's delay is on the way to the relay, and only the way back has a width.
 pub type Device {
   socket: net.Conn,
   pub delay: Duration,
   in_flight: Deque<(MonotonicTime, Text)> = Deque(),
+  pub width: Int? = none,  // the bytes of lines that its leg carries in a second
+  arriving: Deque<(MonotonicTime, Text)> = Deque(),
   unread: List<u8> = [],
   answers_pings: Bool = true,
   pub next_here: MonotonicTime = MonotonicTime.distant_future(),  // and twice a second from then
@@ -44,8 +46,14 @@ pub fn Device.close(edit self, is_reset: Bool = false) {
 pub fn Device.hear_by(edit self, deadline: MonotonicTime) -> Heard? {
   loop {
     while @unread.find('\n') is some(end) {
-      line = @unread[..end].utf8_lossy()
+      start = max(Clock.monotonic(), @arriving.last()?.0 else Clock.monotonic())
+      crossing = if @width is some(width) { 1s * (end + 1) / width } else { 0s }
+      @arriving.push_back((start + crossing, @unread[..end].utf8_lossy()))
       @unread.remove_range(0, end + 1)
+    }
+
+    while @arriving.first() is some((arrival, _)) and arrival <= Clock.monotonic() {
+      (_, line) = @arriving.pop_front() else panic("it was just there")
       number = line.strip_prefix("ping ") else return Heard { line, at: Clock.monotonic() }
       if @answers_pings { @say("pong {number}") }
     }
@@ -61,7 +69,8 @@ pub fn Device.hear_by(edit self, deadline: MonotonicTime) -> Heard? {
     }
 
     if Clock.monotonic() >= deadline { return none }
-    until = min(min(deadline, @next_here), @in_flight.first()?.0 else deadline)
+    next_line = min(@in_flight.first()?.0 else deadline, @arriving.first()?.0 else deadline)
+    until = min(min(deadline, @next_here), next_line)
     outcome =
       tasks.limit_waits(until - Clock.monotonic(), () => Net.read(@socket, edit @unread, 65536))
     if outcome is :closed { return none }

@@ -1389,3 +1389,89 @@ test "a new tool gets no `late` for what the one before it sent" {
     },
   )
 }
+
+// ## A thin leg
+
+const block = "36".repeat(4096)
+
+// Returns what the tool hears next, apart from "please wait" and new verdicts on its procedure.
+fn Device.hear_news(edit self) -> Text {
+  loop {
+    line = @hear()
+    if line.cut(' ').0 is not "wait" | "too-slow" | "slow" | "recovered" { return line }
+  }
+}
+
+// Plays a tractor whose leg has just that rate, and whose session drops after `idle`. It answers
+// what begins with 22 at once, and returns each request's bytes when the tool has left.
+fn Device.serve_at(edit self, rate: Int, idle: Duration = forever) -> List<Text> {
+  @width = 2 * rate
+  var requests = List<Text>(), idle_end = Clock.monotonic() + idle
+  loop {
+    heard = @hear_by(idle_end) else panic("the tractor's session ran out")
+    if heard.line == "unlinked" { return requests }
+    expect heard.line == "here 3e00" or heard.line.starts_with("request ")
+    idle_end = heard.at + idle
+    ["request", number, hex] = heard.line.words().list() else continue
+    requests.push(hex)
+    if hex.starts_with("22") { @say("reply {number} 2 6201") }
+  }
+}
+
+// Runs a tool beside such a tractor, and returns the requests that arrived.
+fn with_thin_leg(
+  rate: Int,
+  idle: Duration?,
+  tool: concurrent fn(edit Device),
+  hellos: (Str, Str) = (talking_tool, talking_tractor),
+) -> List<Text> {
+  idle_field = if idle is some(limit) { "idle={limit.ms()}" } else { "" }
+  var requests = List<Text>()
+  with_relay(() => {
+    (_, arrived) = tasks.all(
+      () => {
+        var device = dial_and_talk(hellos.0, 0s)
+        tool(edit device)
+      },
+      () => {
+        var device = dial_and_talk("{hellos.1} rate={rate} {idle_field}", 0s)
+        device.serve_at(rate, idle else forever)
+      },
+    )
+    requests = arrived
+  })
+
+  requests
+}
+
+test "a long request doesn't let the tractor's session drop, however late after a keep-alive" {
+  (command, pause) = (each("request", "send"), each(50ms, 600ms, 900ms))
+  requests = with_thin_leg(2800, 2s, tool => {
+    // The first keep-alive goes as the sides are linked.
+    tool.say("start block,deadline=2000,sends=4096,bytes=2")
+    expect tool.listen_for(pause) == ["started"]
+    tool.say("{command} 1 {block}")
+    _ = tool.listen_for(4s)
+  })
+
+  expect requests == [block]
+}
+
+test "a procedure is refused if a request can't cross within the tractor's timers, deadline or not" {
+  (rate, verdicts) = each(
+    (
+      "rate=500",
+      "too-slow timer tractor-idle 10240 2000, too-slow timer silence 10240 5000, "
+        + "not-started slow, too-slow timer tractor-idle 2003 2000, not-started slow, started",
+    ),
+    ("", "started, started, started"),
+  )
+  with_talking_pair(
+    tool => {
+      tool.say("start a block,sends=4096\nstart block,sends=801\nstart block,sends=800")
+      expect tool.listen_for(100ms).join(", ") == verdicts
+    },
+    tractor => { expect tractor.hear() == "here 3e00" },
+    hellos: (talking_tool, "{talking_tractor} idle=2000 {rate}"),
+  )
+}
