@@ -81,6 +81,12 @@ pub fn Description.silence_with(self, other: Description) -> Duration {
   min(@silence, other.silence)
 }
 
+// The side's leg, as it was described, carries `size` bytes within `time`.
+pub spec fn Description.carries(self, size: Int, time: Duration) -> Bool {
+  rate = @rate else return time >= 0s
+  time.micros() * rate >= size * 1_000_000
+}
+
 pub type FrameSize = Int where 1 <= it <= max_message_size
 pub type BlockSize = Int where 1 <= it <= max_block
 

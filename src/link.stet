@@ -608,6 +608,9 @@ pub fn Link.next_message(edit self, side: Side, now: MonotonicTime) -> Message? 
       }
   }
 
+  // The harm: a request that's still crossing the leg when the tractor's idle timer runs out.
+  claim if result is some(:request(_, _)) { (old self).leaves_time_to_cross(now) }
+
   spec is_send = side is :tractor and (old self).has_open_send()
   claim if not is_send { @sends() == old @sends() and @told_tool(old self).is_empty() }
 

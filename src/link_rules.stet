@@ -178,6 +178,19 @@ spec fn Link.last_moment_to_keep_alive(self, side: Side) -> MonotonicTime? {
   }
 }
 
+// The open request can cross the tractor's leg in what's left of its idle timer, or in the tenth
+// that keep-alives always leave. If not, the timer has been restarted since the tool asked, or may
+// not be.
+spec fn Link.leaves_time_to_cross(self, now: MonotonicTime) -> Bool {
+  pending = @pending() else return true
+  tractor = @tractor else return true
+  idle = tractor.description.idle else return true
+  left = idle - (pending.asked_at - tractor.messaged_at) - tractor.leg.slowest()
+  tractor.description.carries(pending.request.size, max(left, idle / 10))
+    or tractor.messaged_at >= pending.asked_at
+    or not @is_covered(:tractor, now)
+}
+
 // ## Silence
 
 spec fn Link.has_measured_legs(self) -> Bool {

@@ -1475,3 +1475,49 @@ test "a procedure is refused if a request can't cross within the tractor's timer
     hellos: (talking_tool, "{talking_tractor} idle=2000 {rate}"),
   )
 }
+
+type ThinRate = Int where 500 <= it <= 10_000
+type IdleMs = Int where 500 <= it <= 4000
+type Tenths = Int where 0 <= it <= 10
+type Asking = request | send | canceled_request
+
+// The tool is quiet for some tenths of the tractor's `idle`, and then asks with a message that's
+// some tenths short of the longest.
+data Turn { quiet: Tenths, asking: Asking, short_by: Tenths }
+
+// Starts a procedure with nearly the longest `sends` that the link allows, and returns that.
+fn Device.start_longest(edit self) -> Int {
+  var longest = 4096
+  loop {
+    @say("start a b,sends={longest} c")
+    if @hear_news() == "started" { return longest }
+    longest = longest * 19 / 20
+  }
+}
+
+test "whenever the tool asks, in a procedure that starts, the tractor's session never drops" (
+  rate: ThinRate,
+  idle_ms: IdleMs,
+  turns: [Turn; 4],
+) {
+  idle = Duration.from_ms(idle_ms)
+  requests = with_thin_leg(rate, idle, tool => {
+    longest = tool.start_longest()
+    for turn in turns {
+      _ = tool.listen_for(idle * turn.quiet / 10)
+      hex = "22".repeat(max(longest * (10 - turn.short_by) / 10, 1))
+      tool.say("{if turn.asking is :send { "send" } else { "request" }} 1 {hex}")
+      if turn.asking is :canceled_request {
+        _ = tool.listen_for(5ms)
+        tool.say("cancel 1")
+        _ = tool.listen_for(5ms)
+      } else {
+        while tool.hear_news().cut(' ').0 is not "sent" | "reply" | "failed" {}
+      }
+    }
+
+    _ = tool.listen_for(idle)
+  })
+
+  expect requests.size == turns.size
+}

@@ -139,8 +139,7 @@ spec fn Conditions.transfer_micros(self, step: Step) -> Int {
 
 // The tractor's leg, as it was described, carries both of the step's messages within `time`.
 pub spec fn Step.crosses_within(self, time: Duration, tractor: Description) -> Bool {
-  rate = tractor.rate else return time >= 0s
-  time.micros() * rate >= (@request_size + @reply_size) * 1_000_000
+  tractor.carries(@request_size + @reply_size, time)
 }
 
 pub spec fn Conditions.allow(self, steps: [Step]) -> Bool {

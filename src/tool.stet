@@ -70,6 +70,16 @@ pub fn Tool.start_procedure(edit self, steps: [Step], tractor: End, now: Monoton
     }
   }
 
+  // The harm: a request that takes longer to cross than the tractor can go without a message, or
+  // than it may be silent.
+  claim if @procedure is not none {
+    every step in steps {
+      far = tractor.description
+      far.carries(step.request_size, min(far.silence, @end.description.silence))
+        and if far.idle is some(idle) { far.carries(step.request_size, idle) }
+    }
+  }
+
   @procedure = none
   shortfalls = @conditions(tractor, now).shortfalls(steps)
   for shortfall in shortfalls { @end.tell(:too_slow(shortfall)) }
