@@ -22,6 +22,8 @@
 13. A `late` has the tractor's bytes unchanged, and leaves any open request and its reply as they were.
 14. My tool never gets the answer to a request from before a restart in place of its own, within the
     limit that README.md gives.
+15. On a link that's as measured and described, a started procedure's declared bytes never let the
+    tractor's `idle` run out, whenever my tool asks.
 
 ## Other rules
 - Of two sides that disagree, the later one is turned away. If both call a real success "please wait",
@@ -40,7 +42,10 @@
   `silent tractor`.
 - A `send` that has had its `late` still counts among the last eight. They're remembered through `start`,
   `end`, `cancel`, a hold and a redial.
-- A request that goes out after `resumed` stands in for the first keep-alive.
+- A request that goes out after `resumed` stands in for the first keep-alive, unless it's long.
+- A request or a `send` is long if its bytes' time at the `rate`, plus a quarter, is over a tenth of the
+  tractor's `idle`. One keep-alive goes ahead of it if it's asked once over half of the slack is used,
+  counting that time as delay.
 - A limit that runs out no later than a hold does is announced first, so that request fails as `silent`.
 - At `back`, the tool only gets `slow` or `recovered` if the verdict has changed.
 - The sides are linked once each has answered three pings. A pong with the wrong number is ignored.

@@ -1,5 +1,7 @@
 // What a side says about itself when it dials in.
-import ./fields { Bytes, Fields, Malformed, Span, max_message_size, parse_bytes, parse_name }
+import ./fields {
+  Bytes, Fields, Malformed, Span, max_message_size, max_reply_size, parse_bytes, parse_name,
+}
 
 const shortest_timer = 20ms
 const shortest_silence = 1s
@@ -79,6 +81,22 @@ pub data Description {
 // How long either side of a link may be silent and still be covered for.
 pub fn Description.silence_with(self, other: Description) -> Duration {
   min(@silence, other.silence)
+}
+
+// The time for `size` bytes on the side's leg. It's rounded up, so that a leg never seems wider
+// than it was described.
+pub fn Description.transfer_time(self, size: Int) -> Duration {
+  claim if 0 <= size <= max_message_size + max_reply_size {
+    result.micros() == @transfer_micros(size) and @carries(size, result)
+  }
+
+  rate = @rate else return 0s
+  (1s * size).micros().ceil_div(rate) * 1us
+}
+
+pub spec fn Description.transfer_micros(self, size: Int) -> Int {
+  rate = @rate else return 0
+  (size * 1_000_000).ceil_div(rate)
 }
 
 // The side's leg, as it was described, carries `size` bytes within `time`.

@@ -1,8 +1,9 @@
 // What the relay keeps for either side of a link.
 import ./description { Description }
+import ./fields { RequestSize }
 import ./leg { Leg }
 import ./protocol { Notice }
-import ./timing { cover_interval }
+import ./timing { cover_interval, with_margin }
 
 pub type End {
   pub readonly description: Description,
@@ -66,4 +67,14 @@ pub fn End.notice_time(self) -> MonotonicTime {
 // When its idle timer next needs a message, or none if it has no such timer.
 pub fn End.keep_alive_time(self) -> MonotonicTime? {
   @messaged_at + cover_interval(try @description.idle, @leg.slowest())
+}
+
+// A request only restarts the idle timer once all of it has crossed, so the timer may have to be
+// restarted just ahead of it. Keep-alives leave a tenth of the timer, which is enough for a short
+// one. Going by when it was asked means that it's never held up by a second keep-alive.
+pub fn End.needs_keep_alive_before(self, size: RequestSize, asked_at: MonotonicTime) -> Bool {
+  idle = @description.idle else return false
+  crossing = with_margin(@description.transfer_time(size))
+  slack = max(idle - @leg.slowest() - crossing, 0s)
+  crossing > idle / 10 and asked_at > @messaged_at + slack / 2
 }

@@ -514,8 +514,21 @@ fn Link.uncover_if_silent(edit self, side: Side, now: MonotonicTime) {
 
 fn Link.keep_alive(self, side: Side, now: MonotonicTime) -> Message? {
   end = try @end(side)
-  if not (try end.keep_alive_time()) <= now < (try @cover_end(side)) { return none }
+  is_due = now >= (try end.keep_alive_time()) or @is_keep_alive_first(side, now)
+  if not is_due or now >= (try @cover_end(side)) { return none }
   :here(end.description.vocabulary.here_from(side.other()))
+}
+
+// Returns true if a request is waiting for `side`, and a keep-alive has to go ahead of it.
+fn Link.is_keep_alive_first(self, side: Side, now: MonotonicTime) -> Bool {
+  side is :tractor
+    and @tool is some(tool)
+    and tool.exchange is :awaiting(pending)
+    and pending.needs_forwarding()
+    and @tractor is some(tractor)
+    and tractor.needs_keep_alive_before(pending.request.size, pending.asked_at)
+    and @cover_end(:tractor) is some(cover_end)
+    and now < cover_end
 }
 
 fn Link.cover_wake_time(self, side: Side) -> MonotonicTime? {
@@ -611,7 +624,7 @@ pub fn Link.next_message(edit self, side: Side, now: MonotonicTime) -> Message? 
   // The harm: a request that's still crossing the leg when the tractor's idle timer runs out.
   claim if result is some(:request(_, _)) { (old self).leaves_time_to_cross(now) }
 
-  spec is_send = side is :tractor and (old self).has_open_send()
+  spec is_send = result is some(:request(_, _)) and (old self).has_open_send()
   claim if not is_send { @sends() == old @sends() and @told_tool(old self).is_empty() }
 
   // Each answer to the tool's "still here" goes out once, ahead of all else. Any other "still here"
@@ -623,8 +636,12 @@ pub fn Link.next_message(edit self, side: Side, now: MonotonicTime) -> Message? 
       and (result is not some(:here(_)) or @end(side)?.description.idle is not none)
   }
 
-  // A request goes out at once, and so does each frame that the tool is ready for.
-  claim if side is :tractor and (old self).has_unsent_request() { result is some(:request(_, _)) }
+  // A request goes out at once, behind one keep-alive at most, and so does each frame that the tool
+  // is ready for.
+  claim if side is :tractor and (old self).has_unsent_request() {
+    result is some(:request(_, _)) or (result is some(:here(_)) and (old self).may_go_first())
+  }
+
   claim if side is :tool and (old self).next_frame_time() is some(time) and now >= time {
     result is some(:reply(_, _)) or @heres_due() < old @heres_due()
   }
@@ -673,10 +690,12 @@ pub fn Link.next_message(edit self, side: Side, now: MonotonicTime) -> Message? 
   }
 
   is_cover_over = @cover_end(:tool) is some(cover_end) and now >= cover_end
+  is_keep_alive_first = @is_keep_alive_first(side, now)
   edit tool = try @tool
   expects_answer = tool.expects_answer()
   relayed = match side {
     :tool => tool.next_answer(is_cover_over or tool.end.is_uncovered, now)
+    :tractor if is_keep_alive_first => none
     :tractor => tool.forward_request()
   }
 

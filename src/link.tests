@@ -386,6 +386,22 @@ test "a real request stands in for a keep-alive" {
   expect bench.timed_lines(:tractor) == ["1s request 1 3e00", "2.5s here 3e80"]
 }
 
+test "a keep-alive only goes ahead of a request that's long, and has too little time left" {
+  (rate, size, pause, heard) = each(
+    ("rate=1000", 800, 500ms, "request"),
+    ("rate=1000", 800, 500ms + 1us, "here request"),
+    ("rate=1000", 4096, 0s, "request"),
+    ("rate=1000", 4096, 1us, "here request"),
+    ("rate=1000", 160, 999ms, "request"),
+    ("rate=1000", 161, 999ms, "here request"),
+    ("", 4096, 999ms, "request"),
+  )
+  var bench = Bench.started(tractor: "idle=2000 {rate}")
+  bench.wait(pause)
+  bench.say(:tool, "request 7 {"36".repeat(size)}")
+  expect bench.lines(:tractor).map(line => "{line.cut(' ').0}").join(" ") == heard
+}
+
 test "a notice doesn't stand in for a keep-alive, since the device never sees it" {
   var bench = Bench.started(tool: "idle=3000")
   bench.wait(1s)
@@ -616,6 +632,17 @@ test "a redial is told who is still silent, and gets no keep-alive for a silent 
   bench.forget()
   bench.redial(got: 0, "idle=3000")
   expect bench.lines(:tractor).join(", ") == heard
+}
+
+test "a long request that goes out after a redial has a keep-alive ahead of it" {
+  fields = "idle=2000 rate=1000"
+  request = "36".repeat(800)
+  var bench = Bench.started(tractor: "{fields} {session}")
+  bench.say(:tool, "request 7 {request}")
+  bench.wait(500ms)
+  bench.forget()
+  bench.redial(got: 0, fields)
+  expect bench.lines(:tractor) == ["resumed 1 0", "here 3e80", "request 1 {request}"]
 }
 
 test "a tractor that has redialed keeps its seat if the tool leaves before it's back" {

@@ -191,6 +191,16 @@ spec fn Link.leaves_time_to_cross(self, now: MonotonicTime) -> Bool {
     or not @is_covered(:tractor, now)
 }
 
+// A keep-alive only goes ahead of a request that's long for the tractor's rate, and only as the
+// first message since the tool asked.
+spec fn Link.may_go_first(self) -> Bool {
+  pending = @pending() else return false
+  tractor = @tractor else return false
+  idle = tractor.description.idle else return false
+  tractor.description.transfer_micros(pending.request.size) * 5 / 4 > idle.micros() / 10
+    and tractor.messaged_at < pending.asked_at
+}
+
 // ## Silence
 
 spec fn Link.has_measured_legs(self) -> Bool {

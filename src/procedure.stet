@@ -98,15 +98,9 @@ pub fn Conditions.time_for(self, step: Step) -> Duration {
   tool_trip
     + with_margin(@tractor_delay)
     + step.work
-    + with_margin(@transfer_time(step))
+    + with_margin(@tractor.transfer_time(step.request_size + step.reply_size))
     + with_margin(pace.gap) * gaps
     + tool_trip * pauses
-}
-
-// It's rounded up, so that a leg never seems wider than it was described.
-fn Conditions.transfer_time(self, step: Step) -> Duration {
-  rate = @tractor.rate else return 0s
-  (1s * (step.request_size + step.reply_size)).micros().ceil_div(rate) * 1us
 }
 
 // Durations stop growing at 36,000 years. No step reaches that with round trips of up to a day.
@@ -133,8 +127,7 @@ spec fn Conditions.micros_for(
 
 // The time for both of a step's messages at the tractor's rate, in whole microseconds.
 spec fn Conditions.transfer_micros(self, step: Step) -> Int {
-  rate = @tractor.rate else return 0
-  ((step.request_size + step.reply_size) * 1_000_000).ceil_div(rate)
+  @tractor.transfer_micros(step.request_size + step.reply_size)
 }
 
 // The tractor's leg, as it was described, carries both of the step's messages within `time`.
@@ -151,7 +144,10 @@ pub spec fn Conditions.allow(self, steps: [Step]) -> Bool {
     and (if @tractor.idle is some(idle) { tractor_trip <= idle })
     and max(tool_trip, tractor_trip) <= min(@tool.silence, @tractor.silence)
     and every step in steps {
-      if step.deadline is some(deadline) { @time_for(step) <= deadline }
+      crossing = @tractor.transfer_micros(step.request_size) * 5 / 4
+      crossing <= min(@tool.silence, @tractor.silence).micros()
+        and (if @tractor.idle is some(idle) { crossing <= idle.micros() })
+        and if step.deadline is some(deadline) { @time_for(step) <= deadline }
     }
 }
 
@@ -159,20 +155,23 @@ pub spec fn Conditions.allow(self, steps: [Step]) -> Bool {
 pub fn Conditions.shortfalls(self, steps: [Step]) -> List<Shortfall> {
   claim result.is_empty() == @allow(steps)
 
-  @timer_shortfalls()
+  @timer_shortfalls(steps)
     + steps.filter_map(step => shortfall(:step(step.name), @time_for(step), step.deadline))
 }
 
-// The relay keeps a side's timers itself, so each of them only has to outlast that side's leg.
-fn Conditions.timer_shortfalls(self) -> List<Shortfall> {
+// The relay keeps a side's timers itself, so each of them only has to outlast that side's leg. No
+// other message reaches the tractor while a request crosses, so its timers have to outlast that
+// too.
+fn Conditions.timer_shortfalls(self, steps: [Step]) -> List<Shortfall> {
   tool_trip = with_margin(@tool_delay)
-  tractor_trip = with_margin(@tractor_delay)
+  crossings = steps.map(step => with_margin(@tractor.transfer_time(step.request_size)))
+  tractor_time = max(with_margin(@tractor_delay), crossings.max() else 0s)
   [
     shortfall(:timer("answer"), tool_trip, @expectations.answer),
     shortfall(:timer("patience"), tool_trip, @expectations.patience),
     shortfall(:timer("tool-idle"), tool_trip, @tool.idle),
-    shortfall(:timer("tractor-idle"), tractor_trip, @tractor.idle),
-    shortfall(:timer("silence"), max(tool_trip, tractor_trip), @tool.silence_with(@tractor)),
+    shortfall(:timer("tractor-idle"), tractor_time, @tractor.idle),
+    shortfall(:timer("silence"), max(tool_trip, tractor_time), @tool.silence_with(@tractor)),
   ].filter_map(found => found)
 }
 

@@ -46,7 +46,7 @@ test "with a rate, a step also needs the time for both of its messages, and a qu
 test "no time is lost at the highest rate, or at the lowest" {
   expect missed(0s, 0s, "key,deadline=20,work=20", "rate=1000000000") == ["step key 20.001ms 20ms"]
   expect missed(0s, 0s, "dump,deadline=600000,sends=4096,bytes=1048576", "rate=1")
-    == ["step dump 1316659.19375s 600s"]
+    == ["timer tractor-idle 5120s 2s", "timer silence 5120s 4s", "step dump 1316659.19375s 600s"]
 }
 
 test "a procedure with no deadlines still needs every timer to be kept" {
@@ -58,6 +58,13 @@ test "a procedure with no deadlines still needs every timer to be kept" {
     "timer tool-idle 5s 1s",
     "timer silence 5s 4s",
   ]
+}
+
+test "the tractor's timers need the longer of its leg and the longest request, and not both" {
+  expect missed(0s, 1600ms, "a,sends=800 b,sends=800,bytes=4096", "rate=500").is_empty()
+  expect missed(0s, 1604ms, "a,sends=801", "rate=500") == ["timer tractor-idle 2.005s 2s"]
+  expect missed(0s, 1604ms, "a,sends=1 b,sends=804 c,sends=803", "rate=500")
+    == ["timer tractor-idle 2.01s 2s"]
 }
 
 test "a step whose deadline can't be read is never taken for one without any" {

@@ -51,6 +51,7 @@ fn play_tool(port: net.Port, link: Int, frame: Int) {
   own_fields = "answer=30000 patience=30000 frame={frame} block=1000 answer-here=1"
   var tool = sign_in(socket, "tool", link, own_fields)
   tool.send("start dump,deadline=600000,sends={longest_request},bytes={longest_reply}\n")
+  _ = expect_line(edit tool, "too-slow timer silence ")
   _ = expect_line(edit tool, "too-slow step dump ")
   _ = expect_line(edit tool, "not-started slow")
   tool.send("start dump\nrequest 8 3e80\nrequest 9 {codec.hex(sample(link, longest_request))}\n")
