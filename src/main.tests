@@ -1521,3 +1521,69 @@ test "whenever the tool asks, in a procedure that starts, the tractor's session 
 
   expect requests.size == turns.size
 }
+
+test "a step meets its deadline after long sends, each of whose `sent` waits for its bytes" {
+  count = each(1, 8)
+  requests = with_thin_leg(
+    8000,
+    none,
+    tool => {
+      tool.say("start {"block,sends=4096 ".repeat(count)} check,deadline=300,sends=3,bytes=2")
+      expect tool.hear() == "started"
+      var waits = List<Duration>()
+      for tag in 1..=count {
+        sent_at = Clock.monotonic()
+        tool.say("send {tag} {block}")
+        expect tool.hear_news() == "sent {tag}"
+        waits.push(Clock.monotonic() - sent_at)
+      }
+
+      asked_at = Clock.monotonic()
+      tool.say("request 9 22f190")
+      expect tool.hear_news() == "reply 9 2 6201"
+      expect Clock.monotonic() - asked_at <= 300ms
+      expect waits.all(time => 640ms <= time <= 643ms)
+    },
+    hellos: (flashing_tool, flashing_tractor),
+  )
+
+  expect requests == List.filled(count, block) + ["22f190"]
+}
+
+type Interruption = by_tool | objection | quit | redial
+
+test "a `send` that's crossing only ends in `sent`, which is only early for its `late` or `unlinked`" {
+  (interruption, heard) = each(
+    (Interruption.by_tool, "100 refused 2 busy, 600 sent 1"),
+    (Interruption.objection, "100 sent 1, 100 late 1 7f3671"),
+    (Interruption.quit, "100 sent 1, 100 unlinked"),
+    (Interruption.redial, "100 away, 600 sent 1"),
+  )
+  with_flash(
+    tool => {
+      start = Clock.monotonic()
+      tool.say("send 1 {block}")
+      var lines = tool.timeline(start, 100)
+      if interruption is :by_tool { tool.say("request 2 22f190\ncancel 1") }
+      lines.append(tool.timeline(start, 1000))
+      expect lines.join(", ") == heard
+    },
+    tractor => {
+      expect tractor.hear() == "request 1 {block}"
+      expect tractor.listen_for(100ms).is_empty()
+      match interruption {
+        :by_tool => {}
+        :objection => tractor.say("reply 1 3 7f3671")
+        :quit => tractor.say("quit")
+        :redial => {
+          tractor.close()
+          tractor = redial(got: 0, "rate=8000")
+          expect tractor.hear() == "resumed"
+        }
+      }
+
+      expect tractor.hear() == if interruption is :quit { "bye quit" } else { "unlinked" }
+    },
+    hellos: (talking_tool, "{session_hello()} rate=8000"),
+  )
+}
