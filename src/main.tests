@@ -1550,6 +1550,33 @@ test "a step meets its deadline after long sends, each of whose `sent` waits for
   expect requests == List.filled(count, block) + ["22f190"]
 }
 
+type SendingRate = Int where 2000 <= it <= 100_000
+type SendSize = Int where 1 <= it <= 4096
+
+test "whatever is sent before it, a step of a procedure that started meets its deadline" (
+  rate: SendingRate,
+  has_idle: Bool,
+  rounds: [[SendSize; 3]; 2],
+) {
+  requests = with_thin_leg(rate, if has_idle { 3s } else { none }, tool => {
+    tool.say("start block,sends=4096 check,deadline=50,sends=3,bytes=2")
+    expect tool.hear() == "started"
+    for sizes in rounds {
+      for size in sizes {
+        tool.say("send 1 {"36".repeat(size)}")
+        expect tool.hear_news() == "sent 1"
+      }
+
+      asked_at = Clock.monotonic()
+      tool.say("request 2 22f190")
+      expect tool.hear_news() == "reply 2 2 6201"
+      expect Clock.monotonic() - asked_at <= 50ms
+    }
+  })
+
+  expect requests.size == 8
+}
+
 type Interruption = by_tool | objection | quit | redial
 
 test "a `send` that's crossing only ends in `sent`, which is only early for its `late` or `unlinked`" {

@@ -21,11 +21,19 @@ type Event =
 // Each `send` has a tag of its own, and is 10 and that tag. A request's tag is 0.
 type Run {
   bench: Bench,
+  rate: Text,  // the tractor's field
   last_tag: Int = 0,
   unended: Set<Int> = Set(),
   gone_out: List<(Int, Text)> = [],  // each one's tag and number
   forgotten_count: Int = 0,          // how many of those went out before a side left
   answered: Set<Int> = Set(),
+  // the tag of one that has gone out, and when `sent` is due
+  crossing: (Int, MonotonicTime)? = none,
+}
+
+// Three bytes at three a second, plus a quarter.
+fn Run.crossing_time(self) -> Duration {
+  if @rate.is_empty() { 0s } else { 1250ms }
 }
 
 fn Run.next_send(edit self) -> Text {
@@ -56,55 +64,74 @@ fn Run.answer(edit self, sends_back: Int, line: Line) -> Text? {
 fn Run.apply(edit self, event: Event) {
   var late: Text? = none
   match event {
-    :send(times) => for _ in 0..times { @bench.say(:tool, @next_send()) }
+    :send(times) => for i in 0..times {
+      if i > 0 { @bench.wait(@crossing_time()) }
+      @bench.say(:tool, @next_send())
+    }
     :send_unserved => @bench.say_unserved(:tool, @next_send())
     :ask => @bench.say(:tool, "request 0 22f190")
     :cancel => for tag in [@last_tag, 0] { @bench.say(:tool, "cancel {tag}") }
     :answer(back, line) => if @bench.is_connected(:tractor) { late = @answer(back, line) }
     :drop => if @bench.is_connected(:tractor) { @bench.disconnect(:tractor) }
-    :redial => @bench.redial(got: 0)
+    :redial => @bench.redial(got: 0, @rate)
     :leave(side) => {
       @bench.leave(side)
-      if side is :tool { @bench.join(:tool) } else { @bench.redial(got: 0) }
+      if side is :tool { @crossing = none }
+      if side is :tool { @bench.join(:tool) } else { @bench.redial(got: 0, @rate) }
       @bench.wait(1s)
     }
     :start => @bench.say(:tool, "start flash")
     :pause(is_long) => @bench.wait(if is_long { 3s } else { 30ms })
   }
 
+  @check(@bench.heard)
   told = @bench.lines(:tool)
+  @bench.forget()
   expect told.filter(line => line.starts_with("late ")).join(", ") == (late else "")
-  @check(told)
   if event is :leave(:tool) { @unended.clear() }
   if event is :leave(_) or told.has("unlinked") { @forgotten_count = @gone_out.size }
 }
 
-// Each `send` ends once, and the tractor gets just those that end in `sent`.
-fn Run.check(edit self, told: [Text]) {
-  var arrived = @bench.lines(:tractor).filter(line => line.words().list() is ["request", _, _])
-  arrived.retain(line => not line.ends_with(" 22f190"))
-  for line in told {
-    [word, digits, ..] = line.words().list() else continue
-    if word is not "sent" | "failed" | "refused" | "wait" | "reply" { continue }
-    tag = digits.to_int() else panic("no tag")
-    expect word is not "reply" and line != "failed 0 garbled"  // The request is never answered.
-    if tag == 0 { continue }
-    expect word is not "wait" and @unended.has(tag)
-    @unended.swap_remove(tag)
-    if word is not "sent" { continue }
-    request = arrived.remove(0)
-    [_, number, hex] = request.words().list() else panic("not a request")
-    expect hex == "10{tag.hex(4)}" and not @gone_out.any(each => each.1 == number)
-    @gone_out.push((tag, number))
+// Each `send` ends once, and the tractor gets just those that end in `sent`. It gets nothing else
+// from the tool in between.
+fn Run.check(edit self, heard: [(Side, MonotonicTime, Text)]) {
+  for i, (side, at, line) in heard {
+    if side is :tool {
+      next = heard[i + 1..].first_where(each => each.0 is :tool)?.2 else ""
+      @check_told(at, line, next)
+    } else if line.words().list() is ["request", number, hex] {
+      expect @crossing is none
+      if hex == "22f190" { continue }
+      tag = @unended.keys().first_where(each => hex == "10{each.hex(4)}") else panic("not sent")
+      expect not @gone_out.any(each => each.0 == tag or each.1 == number)
+      @gone_out.push((tag, number))
+      @crossing = (tag, at + @crossing_time())
+    }
   }
 
-  expect arrived.is_empty()
+  if @crossing is some((_, due)) { expect @bench.now < due }
 }
 
-test "each `send` ends once and goes out at most once, and gets just the `late` that it's due" (
+fn Run.check_told(edit self, at: MonotonicTime, line: Str, next: Str) {
+  if line == "unlinked" { expect @crossing is none }
+  [word, digits, ..] = line.words().list() else return
+  if word is not "sent" | "late" | "failed" | "refused" | "wait" | "reply" { return }
+  tag = digits.to_int() else panic("no tag")
+  expect word is not "reply" and line != "failed 0 garbled"  // The request is never answered.
+  expect (word is "sent") == (@crossing?.0 == tag)
+  if tag == 0 or word is "late" { return }
+  expect word is not "wait" and @unended.has(tag)
+  @unended.swap_remove(tag)
+  if word is not "sent" { return }
+  (_, due) = @crossing.take() else panic("it was just there")
+  expect at == due or (at < due and (next == "unlinked" or next.starts_with("late {tag} ")))
+}
+
+test "each `send` ends once and on time, goes out at most once, and gets just the `late` that it's due" (
   events: List<Event>,
 ) {
-  var run = Run { bench: Bench.started(tractor: "session=a got=0") }
+  rate = each("", "rate=3")
+  var run = Run { bench: Bench.started(tractor: "session=a got=0 {rate}"), rate }
   run.apply(:send(each(1, 9)))
   for event in events { run.apply(event) }
   for _ in 0..2 { run.apply(:pause(true)) }
