@@ -24,6 +24,7 @@
     limit that README.md gives.
 15. On a link that's as measured and described, a started procedure's declared bytes never let the
     tractor's `idle` run out, whenever my tool asks.
+16. On such a link, a `send`'s bytes never make the next step late.
 
 ## Other rules
 - Of two sides that disagree, the later one is turned away. If both call a real success "please wait",
@@ -40,6 +41,8 @@
   from a tractor that reads slowly.
 - A `send` that can't go out within the shorter `silence` fails as `silent`, which by itself brings no
   `silent tractor`.
+- A `send` that's waiting for its `sent` outlives `start` and `end`, as an open request does. The wait
+  isn't handed on to the next tool.
 - A `send` that has had its `late` still counts among the last eight. They're remembered through `start`,
   `end`, `cancel`, a hold and a redial.
 - A request that goes out after `resumed` stands in for the first keep-alive, unless it's long.

@@ -108,7 +108,9 @@ A request is one line, and 4,096 bytes take 8 s at `rate=500`. So with a `rate`,
 
 `send TAG HEX` is for messages such as `1083` and `8582`, which the tractor only answers to object. It's taken or refused just as a `request` is, and the tractor gets an ordinary `request N HEX`.
 
-Until it goes out it's the open request, so it can be held, be canceled or fail, and another gets `busy`. It never gets "please wait", and never starts the count of the tractor's silence. Once it has gone out, the tool gets `sent TAG` and may ask again at once. It's closed then, and never goes out again. A `send` of the tool's own "still here" counts as `here`, as such a `request` does, so **it gets no `sent`.**
+Until it goes out it's the open request, so it can be held, be canceled or fail, and another gets `busy`. It never gets "please wait", and never starts the count of the tractor's silence. Once it has gone out, it can't be canceled, fail or go out again. The tool gets `sent TAG`, and may then ask again at once. A `send` of the tool's own "still here" counts as `here`, as such a `request` does, so **it gets no `sent`.**
+
+Without a `rate`, `sent` comes as the `send` goes out. With one, it waits from then for the bytes' time at that rate, plus a quarter, so that the next step doesn't queue behind them. Until then, another `request` or `send` gets `busy`. It only comes early if its own `late` or `unlinked` is due, and then comes just before that.
 
 **`sent` doesn't say that the message arrived. A drop may lose it or its answer, even if the tractor redials in time,** so hearing no objection doesn't show that the tractor agreed. Where that matters, use a `request` that the tractor has to answer.
 
@@ -159,14 +161,14 @@ The numbers are those of the rules in NOTES.md. These hold for any order of comm
 9. **Sending again.** Only a redial has a `request` sent again, under the same number, and just when its `got` is another number and no line of the reply has come. So "at most once" rests on the adapter's `got`. A request is only handed over while it's open and the tractor has a connection. A redial is first told `resumed`, with the open request's number and the count of its lines.
 10. **Carrying on.** Losing the connection of a linked tractor with a session, or its redial within the hold, keeps the link, the procedure, the request and the reply so far. A hold lasts for the tractor's own `silence`, unless the tool leaves or another tractor is admitted, and the relay asks to be woken to end it. The tool gets one `away`, and `back` at the third pong on one connection.
 11. **Cover while away.** Neither a drop nor a redial counts as a line from the tractor, starts the count of its silence again, or puts off a request's limit. A held `request` starts the count as a sent one does. So 3 and 5 hold for the tool while the tractor is away.
-12. **Sends.** A `send` is taken or refused as a `request` is. While the tool stays, one that's taken ends in one `failed`, or in one `sent` as it's handed over for the tractor. It never goes out again, and `sent` comes at no other time. It gets no "please wait", and neither holding it nor handing it over starts or moves the count of the tractor's silence.
+12. **Sends.** A `send` is taken or refused as a `request` is. While the tool stays, one that's taken ends in one `failed`, or in one `sent` once it has been handed over for the tractor. Without a `rate` that's at once. With one, it's when the bytes' time and a quarter more has passed, which the relay asks to be woken for, or else just before its `late` or `unlinked`. No request or `send` is taken until then. Once handed over, it never fails or goes out again, and `sent` comes at no other time. It gets no "please wait", and neither holding it nor handing it over starts or moves the count of the tractor's silence.
 13. **Late answers.** The last eight sends that were handed over are remembered until either side leaves. For each, the first reply that's whole on one line comes as `late`, not counting its "please wait" or a stray "still here". Nothing else does. A `late` has that `send`'s tag and the tractor's bytes, and leaves any open request, its limit and its reply as they were. Neither `sent` nor `late` restarts a timer of the tool's.
 
 Until it ends, a connection writes what its link hands over, in order, and otherwise only a goodbye. It never waits for a write while it serves a side, and only asks to sleep past the time that the link asked for when the network has no room for more. No index, sum or range check in the relay's own code can fail, short of a 64-bit count running out.
 
 ### Where the proofs stop
 
-**It isn't proved that a procedure which starts will meet its deadlines.** Each step is judged by itself, as if nothing else were crossing the leg. A step that follows long sends waits behind their bytes, so it can be late with no `slow`, or fail as `silent`. REVIEWS.md has the cases.
+**It isn't proved that a procedure which starts will meet its deadlines.** Each step is judged by itself, as if nothing else were crossing the leg. That no `send` makes the next step late, and that the tractor's `idle` is kept on a leg of the described `rate`, are tested on simulated thin legs. A step can still wait behind the bytes of a long `request` that was canceled, or of a message whose tool has left.
 
 These are only tested:
 
@@ -177,8 +179,8 @@ These are only tested:
 - **Endings.** That a closed or reset connection counts as lost, that a `bye` or a `quit` leaves no hold, and that a replaced connection is hung up on. That an adapter which follows the steps above gets each request once, and its reply through whole, is tested with a model of one.
 - **Some notices.** `welcome`, `linked`, `not-started unlinked`, a `silent` that's repeated after `resumed`, the names and numbers in `too-slow`, and that no notice other than `sent` and `late` comes without cause.
 
-The tests include generated orders of events, devices with strict timers on a simulated network, connections that are cut at any byte, outsiders beside a link that's in use, and the largest messages on 100 real links, half of which drop as they answer. Two things are checked at run time: that a token's name is a seat, and that a seated connection's link exists. Nothing can promise that the network stays as it was measured or described, or that it keeps the gaps between frames.
+The tests include generated orders of events, devices with strict timers on a simulated network, thin legs, restarts, connections that are cut at any byte, outsiders beside a link that's in use, and the largest messages on 100 real links, half of which drop as they answer. Two things are checked at run time: that a token's name is a seat, and that a seated connection's link exists. Nothing can promise that the network stays as it was measured or described, or that it keeps the gaps between frames.
 
 ## The code
 
-src/talk.stet runs each connection, src/outbox.stet writes to it, and src/hub.stet holds the links. link.stet has the rules between two sides, built on tool.stet and end.stet, and its claims' terms are in link_rules.stet, request_rules.stet, away_rules.stet and send_rules.stet. A request is in pending.stet until its reply is whole, and then in playback.stet. A `send` is in pending.stet until it goes out, and then in sends.stet. leg.stet, timing.stet and procedure.stet measure and judge delay. protocol.stet, description.stet and fields.stet have the lines.
+src/talk.stet runs each connection, src/outbox.stet writes to it, and src/hub.stet holds the links. link.stet has the rules between two sides, built on tool.stet and end.stet, and its claims' terms are in link_rules.stet, request_rules.stet, away_rules.stet and send_rules.stet. A request is in pending.stet until its reply is whole, and then in playback.stet. A `send` is in pending.stet until it goes out, and then in sends.stet, where it's crossing until its `sent`. leg.stet, timing.stet and procedure.stet measure and judge delay. protocol.stet, description.stet and fields.stet have the lines.

@@ -9,7 +9,8 @@ import ./pending { Pending }
 import ./playback { Playback }
 import ./procedure { Step }
 import ./protocol { Command, Failure, Goodbye, Message, Notice, Piece }
-import ./sends { Sent }
+import ./sends { Crossing, Sent }
+import ./timing { with_margin }
 import ./tool { Tool }
 
 // A linked tractor with a session is away from when it loses its connection or redials, until its
@@ -87,8 +88,22 @@ pub type Link {
     if @is_linked { @sends() == old @sends() }
   }
 
+  // One that's crossing is the last that went out. The methods that are left out here say when it
+  // begins and ends.
+  claim if @crossing() is some(crossing) {
+    @sends().last() is some(sent)
+      and sent.tag == crossing.tag
+      and sent.number == crossing.number
+      and not sent.is_answered
+  }
+  claim every pub method except [receive, take_notices, next_message] {
+    if @is_linked { @crossing() == old @crossing() }
+  }
+
   // The harms: a `sent` for what the tractor wasn't handed, or a `late` that it didn't say.
-  claim every pub method except [next_message] { @tells_no_sent(old self) }
+  claim every pub method except [next_message] {
+    @tells_no_sent(old self) or (old @crossing() is not none and @crossing() is none)
+  }
   claim every pub method except [receive] { @tells_no_late(old self) }
 
   // Only a side's command opens a request or adds to its reply.
@@ -279,6 +294,7 @@ fn Link.is_hold_over(self, now: MonotonicTime) -> Bool {
 pub fn Link.leave(edit self, side: Side) {
   claim @has_unseated(old self, side)
 
+  if edit @tool is some(tool) { tool.finish_send() }
   if @is_linked { @tell_both(:unlinked) }
   if edit @end(side.other()) is some(other) { other.is_uncovered = false }
   if @presence is :held(_) { @tractor = none }
@@ -418,7 +434,8 @@ pub fn Link.receive(edit self, side: Side, command: Command, now: MonotonicTime)
   claim command is :reply(_, _) or @tells_no_late(old self)
 
   // The harm: a `late` that disturbs the open request or its reply.
-  claim @tells_no_late(old self) or @keeps_exchange(old self)
+  claim @tells_no_late(old self)
+    or (@pending() == old @pending() and @playback() == old @playback())
 
   if command is not :pong(_) {
     if edit @end(side) is some(end) { end.spoke_at = now }
@@ -553,6 +570,10 @@ pub fn Link.take_notices(edit self, side: Side, now: MonotonicTime) -> List<Noti
       }
   }
 
+  // A `send` is crossing until its time is up, unless the tractor leaves.
+  claim @crossing()
+    == if (old self).has_crossed(now) or not @is_linked { none } else { old @crossing() }
+
   // Each notice is handed over once and in order, and only a ping is added to them.
   claim if @end(side) is some(end) {
     due = (old self).notices_for(side, side, now)
@@ -580,7 +601,11 @@ pub fn Link.take_notices(edit self, side: Side, now: MonotonicTime) -> List<Noti
 
   // However late this is, a limit only counts if it ran out before the tractor left.
   at = if @presence is :held(until) { min(now, until) } else { now }
-  if edit @tool is some(tool) { tool.give_up_if_silent(at) }
+  if edit @tool is some(tool) {
+    tool.finish_send_if_crossed(at)
+    tool.give_up_if_silent(at)
+  }
+
   @uncover_if_silent(side, at)
 
   // A tractor that's held has no connection to do this for it.
@@ -617,7 +642,7 @@ pub fn Link.next_message(edit self, side: Side, now: MonotonicTime) -> Message? 
       and if asked.expects_answer {
         @pending()?.is_forwarded == true
       } else {
-        @has_sent(old self, asked)
+        @has_sent(old self, asked, now)
       }
   }
 
@@ -625,7 +650,16 @@ pub fn Link.next_message(edit self, side: Side, now: MonotonicTime) -> Message? 
   claim if result is some(:request(_, _)) { (old self).leaves_time_to_cross(now) }
 
   spec is_send = result is some(:request(_, _)) and (old self).has_open_send()
-  claim if not is_send { @sends() == old @sends() and @told_tool(old self).is_empty() }
+  claim if not is_send {
+    @sends() == old @sends() and @crossing() == old @crossing() and @told_tool(old self).is_empty()
+  }
+
+  // The harm: a tool that's let go on while a `send`'s bytes are still in the way of its next step.
+  claim if is_send and result is some(:request(_, bytes)) and @tractor is some(tractor) {
+    free_at = @crossing()?.until else now
+    free_at == MonotonicTime.distant_future()
+      or tractor.description.carries(bytes.size, free_at - now)
+  }
 
   // Each answer to the tool's "still here" goes out once, ahead of all else. Any other "still here"
   // is for an idle timer.
@@ -696,7 +730,7 @@ pub fn Link.next_message(edit self, side: Side, now: MonotonicTime) -> Message? 
   relayed = match side {
     :tool => tool.next_answer(is_cover_over or tool.end.is_uncovered, now)
     :tractor if is_keep_alive_first => none
-    :tractor => tool.forward_request()
+    :tractor => tool.forward_request((try @tractor).description, now)
   }
 
   message = try (relayed else @keep_alive(side, now))
@@ -711,7 +745,8 @@ pub fn Link.wake_time(self, side: Side) -> MonotonicTime {
   claim if side is :tool and @last_moment_to_wait() is some(moment) { result <= moment }
   claim if @last_moment_to_keep_alive(side) is some(moment) { result <= moment }
 
-  // It's woken as soon as a request, a frame or an answer to "still here" can go.
+  // It's woken as soon as a request, a frame, a `sent` or an answer to "still here" can go.
+  claim if side is :tool and @crossing() is some(crossing) { result <= crossing.until }
   claim if side is :tool and @heres_due() > 0 { result == MonotonicTime.distant_past() }
   claim if side is :tractor and @has_unsent_request() { result == MonotonicTime.distant_past() }
   claim if side is :tool and @next_frame_time() is some(time) { result <= time }

@@ -940,3 +940,33 @@ test "a tractor can't answer what was sent to the one before it" {
   bench.say(:tractor, "reply 1 3 7f1022")
   expect bench.lines(:tool).is_empty()
 }
+
+test "with a rate, `sent` waits for the bytes from when they go out, whatever else is said" {
+  (side, line, heard) = each(
+    (Side.tool, "send 8 1083", "1.1s refused 8 busy, 1.64s sent 7"),
+    (Side.tool, "end", "1.64s sent 7"),
+    (Side.tractor, "reply 2 3 7f3678", "1.64s sent 7"),
+    (Side.tractor, "reply 2 3 7f3e21", "1.64s sent 7"),
+    (Side.tractor, "reply 1 3 7f1022", "1.1s late 7 7f1022, 1.64s sent 7"),
+    (Side.tractor, "reply 2 3 7f3671", "1.1s sent 7, 1.1s late 7 7f3671"),
+  )
+  var bench = Bench.started(tractor: "rate=8000")
+  bench.say(:tool, "send 7 1083")
+  bench.wait(1s)
+  bench.forget()
+  bench.say_unserved(:tool, "send 7 {"36".repeat(4096)}")
+  bench.wait_unserved(1s)
+  bench.wait(100ms)
+  bench.say(side, line)
+  bench.wait(1m)
+  expect bench.timed_lines(:tool).join(", ") == heard
+}
+
+test "a `send` that's crossing has its `sent` before a hold ends, however late the tool is told" {
+  var bench = Bench.started(tractor: "rate=500 {session}")
+  bench.say(:tool, "send 7 {"36".repeat(each(1, 4096))}")
+  bench.disconnect(:tractor)
+  if each(true, false) { bench.wait_unserved(1m) }
+  bench.wait(5s)
+  expect bench.lines(:tool) == ["away", "sent 7", "unlinked"]
+}

@@ -104,6 +104,9 @@ spec fn Link.has_told_of_leaving(self, before: Link, side: Side) -> Bool {
   other = @end(side.other()) else return false
   other.told_since(earlier).has(:unlinked) == before.is_linked
     and not other.is_uncovered
+    and (if side is :tractor and before.crossing() is some(crossing) {
+      @told_tool(before) == [:sent(crossing.tag), :unlinked]
+    })
     and if side is :tractor and before.pending() is some(pending) {
       @told_tool(before) == [:unlinked, :failed(pending.tag, :unlinked)]
     }
@@ -266,8 +269,11 @@ spec fn Link.uncovers(self, to: Side, served: Side, now: MonotonicTime) -> Bool 
 spec fn Link.notices_for(self, to: Side, served: Side, now: MonotonicTime) -> [Notice] {
   end = @end(to) else return []
   is_overdue = @is_overdue(@capped_by_hold(now))
-  failure: [Notice] = if to is :tool and is_overdue and @pending() is some(pending) {
+  has_crossed = @has_crossed(@capped_by_hold(now))
+  ending: [Notice] = if to is :tool and is_overdue and @pending() is some(pending) {
     [:failed(pending.tag, :silent)]
+  } else if to is :tool and has_crossed and @crossing() is some(crossing) {
+    [:sent(crossing.tag)]
   } else {
     []
   }
@@ -278,9 +284,11 @@ spec fn Link.notices_for(self, to: Side, served: Side, now: MonotonicTime) -> [N
     []
   } else if not is_overdue and @pending() is some(pending) {
     [:unlinked, :failed(pending.tag, :unlinked)]
+  } else if not has_crossed and @crossing() is some(crossing) {
+    [:sent(crossing.tag), :unlinked]
   } else {
     [:unlinked]
   }
 
-  end.notices + failure + of_tractor + of_tool + leaving
+  end.notices + ending + of_tractor + of_tool + leaving
 }

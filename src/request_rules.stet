@@ -90,7 +90,7 @@ spec fn Link.has_taken_request(
     @has_ignored_command(before)
   } else if tool.procedure is none {
     @keeps_exchange(before) and @told_tool(before) == [:refused(tag, :no_procedure)]
-  } else if before.open_tag() is not none {
+  } else if before.open_tag() is not none or before.crossing() is not none {
     @keeps_exchange(before) and @told_tool(before) == [:refused(tag, :busy)]
   } else {
     @has_opened(before, tag, bytes, now)

@@ -10,13 +10,29 @@ spec fn Link.has_open_send(self) -> Bool {
   @pending() is some(pending) and not pending.expects_answer
 }
 
-// The `send` is closed with one `sent`, and is remembered along with the seven before it.
-spec fn Link.has_sent(self, before: Link, send: Pending) -> Bool {
+spec fn Link.crossing(self) -> Crossing? {
+  if @tool is some(tool) and tool.exchange is :crossing(crossing) { crossing } else { none }
+}
+
+spec fn Link.has_crossed(self, now: MonotonicTime) -> Bool {
+  @crossing() is some(crossing) and now >= crossing.until
+}
+
+// The `send` is remembered along with the seven before it. With a rate, it's crossing for its
+// bytes' time and a quarter more. Without one, it's closed with one `sent`.
+spec fn Link.has_sent(self, before: Link, send: Pending, now: MonotonicTime) -> Bool {
+  tractor = @tractor else return false
+  until = now + with_margin(tractor.description.transfer_time(send.request.size))
   earlier = before.sends()
   sent = Sent { tag: send.tag, number: send.number, request: send.request, is_answered: false }
   @open_tag() is none
-    and @told_tool(before) == [:sent(send.tag)]
     and @sends() == earlier[max(earlier.size - 7, 0)..] + [sent]
+    and if tractor.description.rate is none {
+      @crossing() is none and @told_tool(before) == [:sent(send.tag)]
+    } else {
+      @crossing() == Crossing { tag: send.tag, number: send.number, until }
+        and @told_tool(before).is_empty()
+    }
 }
 
 // The number is that of a `send` for the same service as a keep-alive.
@@ -39,19 +55,24 @@ spec fn Link.is_first_answer(self, sent: Sent, number: Int, piece: Piece) -> Boo
 }
 
 // A line that isn't for the open request leaves that alone. The tool hears of it just if it's the
-// first answer to a `send` that's remembered.
+// first answer to a `send` that's remembered. If that one is crossing, its `sent` comes first.
 spec fn Link.has_taken_other_piece(self, before: Link, number: Int, piece: Piece) -> Bool {
   told = @told_tool(before)
-  @keeps_exchange(before)
-    and if any sent in before.sends() { before.is_first_answer(sent, number, piece) } {
-      every sent in before.sends() {
-        if sent.number == number {
-          told is [:late(tag, bytes)] and tag == sent.tag and bytes == piece.bytes()
-        }
+  if not any sent in before.sends() { before.is_first_answer(sent, number, piece) } {
+    @has_ignored_command(before)
+  } else if before.crossing() is some(crossing) and crossing.number == number {
+    @tool?.exchange == :idle
+      and told is [:sent(sent_tag), :late(tag, bytes)]
+      and sent_tag == crossing.tag
+      and tag == crossing.tag
+      and bytes == piece.bytes()
+  } else {
+    @keeps_exchange(before) and every sent in before.sends() {
+      if sent.number == number {
+        told is [:late(tag, bytes)] and tag == sent.tag and bytes == piece.bytes()
       }
-    } else {
-      told.is_empty()
     }
+  }
 }
 
 // The same sends are remembered, and only one that the command answers has been marked.

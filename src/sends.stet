@@ -9,6 +9,9 @@ const max_remembered = 8
 // One that has been answered keeps its place, or an older one would be remembered for too long.
 pub data Sent { tag: Int, number: Int, request: Bytes, is_answered: Bool = false }
 
+// One whose bytes may still be on the tractor's leg, where the next step would wait behind them.
+pub data Crossing { tag: Int, number: Int, until: MonotonicTime }
+
 pub type Sends { pub readonly latest: List<Sent> = [] }  // oldest first
   claim @latest.size <= max_remembered
 

@@ -1,15 +1,16 @@
 // The tool's side of a link: its procedure, the one request that it may have open, and its latest
 // sends.
-import ./description { Expectations }
+import ./description { Description, Expectations }
 import ./end { End }
 import ./fields { Bytes }
 import ./pending { Pending }
 import ./playback { Playback }
 import ./procedure { Conditions, Step }
 import ./protocol { Failure, Message, Notice, Piece }
-import ./sends { Sends }
+import ./sends { Crossing, Sends }
+import ./timing { with_margin }
 
-pub type Exchange = idle | awaiting(Pending) | playing(Playback)
+pub type Exchange = idle | awaiting(Pending) | playing(Playback) | crossing(Crossing)
 
 pub type Tool {
   pub end: End,
@@ -147,7 +148,7 @@ pub fn Tool.ask(
 
 pub fn Tool.cancel(edit self, tag: Int) {
   open_tag = match @exchange {
-    :idle => return
+    :idle | :crossing(_) => return
     :awaiting(pending) => pending.tag
     :playing(playback) => playback.tag
   }
@@ -179,22 +180,34 @@ pub fn Tool.awaits_tractor(self) -> Bool {
   @exchange is :awaiting(pending) and pending.is_forwarded
 }
 
-// A `send` is closed as it goes out, so that no redial can have it sent again.
-pub fn Tool.forward_request(edit self) -> Message? {
+// A `send` stops being pending as it goes out, so that it can't fail, and no redial can have it
+// sent again.
+pub fn Tool.forward_request(edit self, tractor: Description, now: MonotonicTime) -> Message? {
   if edit @exchange is :awaiting(pending) and pending.needs_forwarding() {
     message = Message.request(pending.number, pending.request)
     if pending.expects_answer {
       pending.mark_forwarded()
     } else {
       @sends.remember(pending)
-      @end.tell(:sent(pending.tag))
-      @exchange = :idle
+      until = now + with_margin(tractor.transfer_time(pending.request.size))
+      @exchange = :crossing(Crossing { tag: pending.tag, number: pending.number, until })
+      if tractor.rate is none { @finish_send() }
     }
 
     return message
   }
 
   none
+}
+
+pub fn Tool.finish_send(edit self) {
+  :crossing(crossing) = @exchange else return
+  @end.tell(:sent(crossing.tag))
+  @exchange = :idle
+}
+
+pub fn Tool.finish_send_if_crossed(edit self, now: MonotonicTime) {
+  if @exchange is :crossing(crossing) and now >= crossing.until { @finish_send() }
 }
 
 // Returns what a tractor that has redialed is told of where to carry on.
@@ -219,6 +232,7 @@ pub fn Tool.buffer_reply(edit self, number: Int, piece: Piece, now: MonotonicTim
       :garbled => @fail_request(:garbled)
     }
   } else if @sends.take_answer(number, piece, @end.description.vocabulary) is some(late) {
+    if @exchange is :crossing(crossing) and crossing.number == number { @finish_send() }
     @end.tell(late)
   }
 }
@@ -236,7 +250,7 @@ pub fn Tool.next_answer(edit self, is_tractor_silent: Bool, now: MonotonicTime) 
   }
 
   match edit @exchange {
-    :idle => none
+    :idle | :crossing(_) => none
     :awaiting(_) if is_tractor_silent => none
     :awaiting(pending) => {
       if not pending.cover_time(@expectations, @end.leg.slowest()) <= now < pending.give_up_time() {
@@ -263,5 +277,6 @@ pub fn Tool.answer_time(self) -> MonotonicTime {
     :awaiting(pending) =>
       min(pending.cover_time(@expectations, @end.leg.slowest()), pending.give_up_time())
     :playing(playback) => playback.frame_time() else MonotonicTime.distant_future()
+    :crossing(crossing) => crossing.until
   }
 }

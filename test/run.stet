@@ -12,6 +12,8 @@ const description = "silence=60000 wait=7fss78 tool-here=3e80 tractor-here=7e00"
 const longest_request = 4096
 const longest_reply = 1 << 20
 const send_count = 9
+const rate = 100_000
+const send_time = 51200us  // for the longest request at that rate, plus a quarter
 
 // Returns the next line that isn't a ping, a "please wait", or news of a tractor that's away.
 fn hear(edit connection: Connection) -> Text {
@@ -50,8 +52,7 @@ fn play_tool(port: net.Port, link: Int, frame: Int) {
   socket = net.connect("127.0.0.1", port)
   own_fields = "answer=30000 patience=30000 frame={frame} block=1000 answer-here=1"
   var tool = sign_in(socket, "tool", link, own_fields)
-  tool.send("start dump,deadline=600000,sends={longest_request},bytes={longest_reply}\n")
-  _ = expect_line(edit tool, "too-slow timer silence ")
+  tool.send("start dump,deadline=10000,sends={longest_request},bytes={longest_reply}\n")
   _ = expect_line(edit tool, "too-slow step dump ")
   _ = expect_line(edit tool, "not-started slow")
   tool.send("start dump\nrequest 8 3e80\nrequest 9 {codec.hex(sample(link, longest_request))}\n")
@@ -70,10 +71,13 @@ fn play_tool(port: net.Port, link: Int, frame: Int) {
 // Sends one more than the relay remembers, and gets the longest answer to each of the others.
 fn send_longest(edit tool: Connection, link: Int) {
   for tag in 0..send_count {
+    sent_at = Clock.monotonic()
     tool.send("send {tag} {codec.hex(sample(link + tag, longest_request))}\n")
     _ = expect_line(edit tool, "sent {tag}")
+    if Clock.monotonic() - sent_at < send_time { panic("link {link} got `sent` too soon") }
   }
 
+  tool.send("request 99 22\n")
   for tag in 1..send_count {
     hex = expect_line(edit tool, "late {tag} ")
     if hex != codec.hex(sample(link + tag, longest_request).reversed()) {
@@ -82,7 +86,7 @@ fn send_longest(edit tool: Connection, link: Int) {
   }
 }
 
-// Answers each `send` with its own bytes in reverse, once all of them have come.
+// Answers each `send` with its own bytes in reverse, once the tool has gone on to a request.
 fn answer_sends(edit tractor: Connection, link: Int) {
   var answers = ""
   for tag in 0..send_count {
@@ -92,6 +96,7 @@ fn answer_sends(edit tractor: Connection, link: Int) {
     answers.add("reply {number} {message.size} {codec.hex(message.reversed())}\n")
   }
 
+  _ = expect_line(edit tractor, "request ")
   tractor.send(answers)
 }
 
@@ -112,7 +117,7 @@ fn reply_lines(link: Int, number: Str, request: Str) -> List<Text> {
 fn play_tractor(port: net.Port, link: Int, drop_count: Int) {
   var socket = net.connect("127.0.0.1", port)
   session = if drop_count > 0 { "session=a got=0" } else { "" }
-  var tractor = sign_in(socket, "tractor", link, "rate=1 {session}")
+  var tractor = sign_in(socket, "tractor", link, "rate={rate} {session}")
   request = codec.hex(sample(link, longest_request))
   (number, hex) = expect_line(edit tractor, "request ").cut(' ')
   if hex != request { panic("link {link} got the wrong request") }
@@ -120,7 +125,7 @@ fn play_tractor(port: net.Port, link: Int, drop_count: Int) {
   // As if the request had been lost on the way.
   if drop_count > 0 {
     socket = net.connect("127.0.0.1", port)
-    tractor = dial(socket, "tractor", link, "rate=1 {session}")
+    tractor = dial(socket, "tractor", link, "rate={rate} {session}")
     _ = expect_line(edit tractor, "resumed {number} 0")
     if hear(edit tractor) != "request {number} {request}" { panic("link {link} lost its request") }
   }
@@ -133,7 +138,7 @@ fn play_tractor(port: net.Port, link: Int, drop_count: Int) {
     if drop % 2 == 0 { Net.reset_on_close(socket) }
     Net.close(socket)
     socket = net.connect("127.0.0.1", port)
-    tractor = dial(socket, "tractor", link, "rate=1 session=a got={number}")
+    tractor = dial(socket, "tractor", link, "rate={rate} session=a got={number}")
     had = expect_line(edit tractor, "resumed {number} ").to_int() else panic("no count")
   }
 
