@@ -8,8 +8,9 @@ fn missed(
   tractor_delay: Duration,
   steps: Str,
   tractor_fields: Str = "",
+  pace: Str = "frame=8 gap=5 block=4",
 ) -> List<Text> {
-  tool_fields = "answer=50 patience=500 idle=1000 frame=8 gap=5 block=4 silence=4000 {vocabulary}"
+  tool_fields = "answer=50 patience=500 idle=1000 {pace} silence=4000 {vocabulary}"
   :tool(tool, expectations) = Hello.parse(:tool, tool_fields.words().list()) else panic("no tool")
   tractor =
     Hello.parse(:tractor, "idle=2000 silence=5000 {vocabulary} {tractor_fields}".words().list())
@@ -34,6 +35,13 @@ test "a step needs both legs, with a margin, and its own work" {
 test "each pause between blocks costs another round trip to the tool" {
   expect missed(8ms, 0s, "one,deadline=1,bytes=32 two,deadline=1,bytes=33")
     == ["step one 28.75ms 1ms", "step two 45ms 1ms"]
+}
+
+test "between two blocks, a step needs the longer of the gap and the tool's leg, and not both" {
+  (tool_delay, block, needed_ms) = each((24ms, 1, 3000), (24ms, 8, 2565), (8ms, 1, 2485))
+  steps = "fits,deadline={needed_ms},bytes=700 read,deadline={needed_ms - 1},bytes=700"
+  expect missed(tool_delay, 0s, steps, pace: "frame=7 gap=20 block={block}")
+    == ["step read {Duration.from_ms(needed_ms)} {Duration.from_ms(needed_ms - 1)}"]
 }
 
 test "with a rate, a step also needs the time for both of its messages, and a quarter more" {
