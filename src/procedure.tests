@@ -1,4 +1,5 @@
-import ./description { Hello }
+import ./description { Hello, Pace }
+import ./playback { Playback }
 
 const vocabulary = "wait=7fss78 tool-here=3e80 tractor-here=7e00"
 
@@ -42,6 +43,43 @@ test "between two blocks, a step needs the longer of the gap and the tool's leg,
   steps = "fits,deadline={needed_ms},bytes=700 read,deadline={needed_ms - 1},bytes=700"
   expect missed(tool_delay, 0s, steps, pace: "frame=7 gap=20 block={block}")
     == ["step read {Duration.from_ms(needed_ms)} {Duration.from_ms(needed_ms - 1)}"]
+}
+
+// Plays a reply to a tool that says `next` as each frame reaches it. Returns the time from when the
+// tool asked until it had the last frame.
+fn time_to_play(size: ReplySize, pace: Pace, round_trip: Duration) -> Duration {
+  var playback = Playback.new(1, List.filled(size, u8(0)), pace)
+  start = Clock.monotonic()
+  var now = start
+  while not playback.is_done() {
+    if playback.frame_time() is some(time) {
+      now = max(now, time)
+      expect playback.next_frame(now) is not none
+    } else {
+      now += round_trip
+      playback.resume()
+    }
+  }
+
+  now - start + round_trip
+}
+
+type Small = Int where 1 <= it <= 10
+type Ms = Int where 0 <= it <= 40
+type ReadingSize = Int where 1 <= it <= 700
+
+test "a step needs a quarter more than its reply really takes to play, at any pace" (
+  size: ReadingSize,
+  frame: Small,
+  block: Small?,
+  gap_ms: Ms,
+  trip_ms: Ms,
+) {
+  trip = Duration.from_ms(trip_ms)
+  needed = time_to_play(size, Pace { frame, gap: Duration.from_ms(gap_ms), block }, trip) * 5 / 4
+  pace = "frame={frame} gap={gap_ms} {if block is some(count) { "block={count}" } else { "" }}"
+  expect missed(trip, 0s, "read,deadline=1,bytes={size}", pace: pace).join("")
+    == if needed > 1ms { "step read {needed} 1ms" } else { "" }
 }
 
 test "with a rate, a step also needs the time for both of its messages, and a quarter more" {
