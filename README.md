@@ -94,7 +94,7 @@ A whole reply that's exactly the tractor's "still here" is no answer, and the re
 
 An objection to a keep-alive is treated in just the same way, with the same exception, and both are called a stray "still here". It's a whole reply that has the size of the "please wait" for the tool's "still here", and differs from that in the last byte at most. So with `wait=7fss78 tool-here=3e80`, it's `7f3e` and any one byte. **That needs an `ss` before the last byte of `wait`.** With any other `wait`, the relay can't tell an objection from an answer and passes it on, as it does whatever else a tractor says to a keep-alive. The tractor's adapter has to hold those back.
 
-A leg's delay is the slowest of its last 16 pings, which go twice a second, or the age of an unanswered one. The relay adds a quarter to it. Each of a side's timers has to outlast that side's leg. A step needs both legs, its `work`, its reply's gaps plus a quarter, and the tool's leg again for each pause between blocks. If the tractor gave a `rate`, it also needs the time for `sends` plus `bytes` at that rate, plus a quarter.
+A leg's delay is the slowest of its last 16 pings, which go twice a second, or the age of an unanswered one. The relay adds a quarter to it. Each of a side's timers has to outlast that side's leg. A step needs both legs, its `work`, and its reply's gaps plus a quarter. Between two blocks, it needs the longer of the `gap` and the tool's leg, plus a quarter, and not both. If the tractor gave a `rate`, it also needs the time for `sends` plus `bytes` at that rate, plus a quarter.
 
 A step whose `work`, the tractor's round trip and the time for its request's bytes together outlast the shorter `silence` still starts, so **its tractor has to say "please wait" as it works.** Otherwise the request ends in `failed TAG silent`, even if the tractor says `here`.
 

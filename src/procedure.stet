@@ -93,14 +93,26 @@ pub fn Conditions.time_for(self, step: Step) -> Duration {
 
   tool_trip = with_margin(@tool_delay)
   pace = @expectations.pace
+  gap = with_margin(pace.gap)
   gaps = (step.reply_size - 1) / pace.frame
   pauses = if pace.block is some(block) { gaps / block } else { 0 }
+  proof margin_adds_up(pace.gap, gaps - pauses)
+  proof margin_adds_up(max(pace.gap, @tool_delay), pauses)
   tool_trip
     + with_margin(@tractor_delay)
     + step.work
     + with_margin(@tractor.transfer_time(step.request_size + step.reply_size))
-    + with_margin(pace.gap) * gaps
-    + tool_trip * pauses
+    + gap * (gaps - pauses)
+    + max(gap, tool_trip) * pauses
+}
+
+// A quarter more on each of many waits is at most a quarter more on all of them.
+proof fn margin_adds_up(wait: Duration, count: Int) {
+  claim if 0s <= wait <= 24h and count >= 0 {
+    bare = wait.micros() * count
+    padded = with_margin(wait).micros() * count
+    bare <= padded and 4 * padded <= 5 * bare
+  }
 }
 
 // Durations stop growing at 36,000 years. No step reaches that with round trips of up to a day.
@@ -108,7 +120,8 @@ spec fn Conditions.has_real_delays(self) -> Bool {
   0s <= @tool_delay <= 24h and 0s <= @tractor_delay <= 24h
 }
 
-// A step takes a trip to the tractor, a trip to the tool for each block, and a gap between frames.
+// A step takes a trip to each side, and a gap between the frames of a block. Between two blocks,
+// the gap runs while the tool's `next` is on its way.
 spec fn Conditions.micros_for(
   self,
   step: Step,
@@ -121,8 +134,9 @@ spec fn Conditions.micros_for(
   blocks = if pace.block is some(block) { frames.ceil_div(block) } else { 1 }
   tractor_trip.micros()
     + step.work.micros()
-    + tool_trip.micros() * blocks
-    + gap.micros() * (frames - 1)
+    + tool_trip.micros()
+    + gap.micros() * (frames - blocks)
+    + max(gap, tool_trip).micros() * (blocks - 1)
 }
 
 // The time for both of a step's messages at the tractor's rate, in whole microseconds.

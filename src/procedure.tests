@@ -33,9 +33,9 @@ test "a step needs both legs, with a margin, and its own work" {
     == ["step key 530ms 529ms", "step jog 510ms 100ms"]
 }
 
-test "each pause between blocks costs another round trip to the tool" {
+test "a pause between blocks costs a round trip to the tool, in place of a shorter gap" {
   expect missed(8ms, 0s, "one,deadline=1,bytes=32 two,deadline=1,bytes=33")
-    == ["step one 28.75ms 1ms", "step two 45ms 1ms"]
+    == ["step one 28.75ms 1ms", "step two 38.75ms 1ms"]
 }
 
 test "between two blocks, a step needs the longer of the gap and the tool's leg, and not both" {
