@@ -1,5 +1,10 @@
 # Notes
 
+## Open questions
+- **Should a new tool wait for the bytes of a `send` whose tool has left?** It doesn't, since it has no
+  `sent` to wait for. If it links and asks before those bytes have crossed, its first step waits behind
+  them, and the verdict only sees the ping that's held up. I read rule 16 as being about one tool's steps.
+
 ## Rules that must always hold
 1. Every reading or success that my tool gets is what the tractor said, whole, in answer to that very
    request.
@@ -41,8 +46,7 @@
   from a tractor that reads slowly.
 - A `send` that can't go out within the shorter `silence` fails as `silent`, which by itself brings no
   `silent tractor`.
-- A `send` that's waiting for its `sent` outlives `start` and `end`, as an open request does. The wait
-  isn't handed on to the next tool.
+- A `send` that's waiting for its `sent` outlives `start` and `end`, as an open request does.
 - A `send` that has had its `late` still counts among the last eight. They're remembered through `start`,
   `end`, `cancel`, a hold and a redial.
 - A request that goes out after `resumed` stands in for the first keep-alive, unless it's long.

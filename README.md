@@ -98,7 +98,7 @@ A leg's delay is the slowest of its last 16 pings, which go twice a second, or t
 
 A step whose `work`, the tractor's round trip and the time for its request's bytes together outlast the shorter `silence` still starts, so **its tractor has to say "please wait" as it works.** Otherwise the request ends in `failed TAG silent`, even if the tractor says `here`.
 
-Bandwidth is described and never measured, so without a `rate` a step's bytes are taken to cross at once. Hex doubles each byte on the wire, so a leg that carries 16,000 bytes a second has a `rate` of 8,000 at most.
+Bandwidth is described and never measured, so without a `rate` a step's bytes are taken to cross at once. Hex doubles each byte on the wire, so a leg that carries 16,000 bytes a second has a `rate` of 8,000 at most. Each line also has some 25 bytes of words and numbers, which only the added quarter allows for, so give a lower `rate` if many short messages go in a row.
 
 **A ping that waits behind a long request or `send` counts as delay,** and so does a pong behind a long reply. That can bring a `slow`, or have the same procedure refused, until it's no longer among the last 16, which takes 8 s or more.
 
@@ -153,8 +153,8 @@ The numbers are those of the rules in NOTES.md. These hold for any order of comm
 1. **Replies.** A reply's frames are the bytes that the tractor's side sent in answer to that request's number, in order, and begin only once all of the announced size has arrived. While the relay runs, a link never uses a number twice. Each request is refused or opened, and is forwarded at most once, apart from 9 below. While the tool stays, an open one only ends with the last frame of its reply, with `failed`, or for a `send` with `sent`. The relay asks to be woken for each of those, except while it waits for `next`.
 2. **Made-up messages.** The relay only makes up the "please wait" and "still here" that both sides described. What it makes up never comes as a `reply`, a `part` or a `late`.
 3. **Silence.** It makes up nothing for a side that's silent, as the protocol defines that above. Nor does it send "please wait" once the shorter `silence` has passed since the request, and since the tractor last said anything about it. It doesn't give up any sooner, and it asks to be woken then to say `silent` to both sides, or `failed` to the tool.
-4. **Procedures.** A procedure starts exactly when the sides are linked, the tractor isn't away, every timer outlasts its leg, the tractor's `idle` and the `silence` outlast each step's `sends`, and each step's estimate is within its deadline. Delays and estimates are worked out as the protocol says above, for round trips of up to a day. An estimate is at least the time that the step takes by itself, over those delays and at the described `rate`, and at most a quarter more. A request is only taken within a procedure. At each new measurement, unless the tractor is away, the tool is told if the running procedure has stopped fitting or fits again, and a warning never carries over to the next procedure.
-5. **Timers.** Each timer is counted from the `request` or message that really restarted it. While the relay is covering for a side, it asks to be woken early enough for the next message to cross the measured leg in time, if that leg is fast enough for the timer, and never holds that message back until it's too late. While it's covering for the tool, it only hands over a request that can cross at the `rate` in what's left of the tractor's `idle`, or in a tenth of it, or that follows a keep-alive at once. With `answer-here`, each of the tool's "still here" gets exactly one answer, ahead of any other message, and the relay asks to be woken for it at once. It gets none if the sides aren't linked or the tractor is silent when it arrives, or if `unlinked` or `silent tractor` comes before the answer has gone. The answer leaves an open request, its timer and its reply as they were.
+4. **Procedures.** A procedure starts exactly when the sides are linked, the tractor isn't away, every timer outlasts its leg, the tractor's `idle` and the `silence` outlast each step's `sends`, and each step's estimate is within its deadline. Delays and estimates are worked out as the protocol says above, for round trips of up to a day. An estimate is at least the time that the step takes by itself, over those delays and at the described `rate`, and at most a quarter more. That time is a sum of legs, gaps and bytes, and it's only tested that playing a reply really takes that long. A request is only taken within a procedure. At each new measurement, unless the tractor is away, the tool is told if the running procedure has stopped fitting or fits again, and a warning never carries over to the next procedure.
+5. **Timers.** Each timer is counted from the `request` or message that really restarted it. While the relay is covering for a side, it asks to be woken early enough for the next message to cross the measured leg in time, if that leg is fast enough for the timer, and never holds that message back until it's too late. While it's covering for the tool, it only hands over a request that can cross at the `rate` in what was left of the tractor's `idle` when the tool asked, or in a tenth of `idle`, unless the tractor has been handed a message since. With `answer-here`, each of the tool's "still here" gets exactly one answer, ahead of any other message, and the relay asks to be woken for it at once. It gets none if the sides aren't linked or the tractor is silent when it arrives, or if `unlinked` or `silent tractor` comes before the answer has gone. The answer leaves an open request, its timer and its reply as they were.
 6. **Pace.** A reply's frames are never released larger or closer together than the tool asked, or beyond a block without the tool's own `next`.
 7. **Tokens.** A connection only reaches a link once the library has accepted its token, and then only acts in the seat that the token names, if that was free or held, or if it's a redial. What it does changes no other link, and what it's handed comes from its own. It gives up that seat, and no other, when it hangs up or its connection fails. Once it has been lost or replaced, nothing that it does reaches the link, and it's handed nothing more.
 8. **A stray "still here".** Neither the tractor's "still here" nor an objection to a keep-alive, as the protocol defines that above, is ever played as a whole reply, unless the request has the same first byte as the tool's "still here". For any other request, one on a single line leaves the request, its limit and the reply so far just as they were. One in pieces leaves the request open, unless it overlaps another reply.
