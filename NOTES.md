@@ -1,35 +1,29 @@
 # Notes
 
-## Open questions
-- **Should a new tool wait for the bytes of a `send` whose tool has left?** It doesn't, since it has no
-  `sent` to wait for. If it links and asks before those bytes have crossed, its first step waits behind
-  them, and the verdict only sees the ping that's held up. I read rule 16 as being about one tool's steps.
-
 ## Rules that must always hold
-1. Every reading or success that my tool gets is what the tractor said, whole, in answer to that very
-   request.
-2. The relay only makes up messages that both sides called "still here" or "please wait".
-3. Once the other side has been silent too long, the relay stops pretending that it's there, and says so.
-   Nothing is made up for a tractor that's silent or gone.
-4. A procedure that the link, as measured and described, is too slow for is refused before any of it
-   reaches the tractor, and one that fits isn't.
-5. While the other side is there and the link is as measured, none of my timers runs out.
-6. A long reply never comes faster than my tool asked for.
-7. Only someone with the token for my tractor's link can talk to it, or answer in its name.
-8. A tractor's "still here", or its objection to a keep-alive, never reaches my tool as the answer to
-   something else, and never costs me the real answer, within the limits that README.md gives.
-9. However often its connection drops, my tractor gets each request at most once, and my tool gets the
-   reply to a `request` whole and unchanged, or `failed`.
-10. A drop that's mended within the limits costs me neither the procedure nor the reply to a `request`.
-    It may lose a `send` that has gone out, or its answer.
-11. Dropping and redialing never prolong the cover for a silent tractor.
-12. Each `send` that's taken ends in one `sent` or one `failed`, so long as my tool stays.
-13. A `late` has the tractor's bytes unchanged, and leaves any open request and its reply as they were.
-14. My tool never gets the answer to a request from before a restart in place of its own, within the
-    limit that README.md gives.
-15. On a link that's as measured and described, a started procedure's declared bytes never let the
-    tractor's `idle` run out, whenever my tool asks.
-16. On such a link, a `send`'s bytes never make the next step late.
+1. **Replies.** Every reading or success that my tool gets is what the tractor said, whole, in answer to
+   that very request. Within the limits that README.md gives, neither what the tractor says to a keep-alive
+   nor an answer from before a restart takes its place, or costs me the real answer.
+2. **Made-up messages.** The relay only makes up messages that both sides called "still here" or "please
+   wait".
+3. **Silence.** Once the other side has been silent too long, the relay stops pretending that it's there,
+   and says so. Nothing is made up for a tractor that's silent or gone, and dropping and redialing never
+   prolong its cover.
+4. **Procedures.** A procedure that the link, as measured and described, is too slow for is refused before
+   any of it reaches the tractor, and one that fits isn't.
+5. **Timers.** While the other side is there and the link is as measured and described, none of my timers
+   runs out. That includes the tractor's `idle` while a started procedure's declared bytes cross, whenever
+   my tool asks.
+6. **Pace.** A long reply never comes faster than my tool asked for.
+7. **Seats.** Only someone with the token for my tractor's link can talk to it, or answer in its name.
+8. **Drops.** However often its connection drops, my tractor gets each request at most once, and my tool
+   gets the reply to a `request` whole and unchanged, or `failed`. A drop that's mended within the limits
+   costs me neither the procedure nor that reply. It may lose a `send` that has gone out, or its answer.
+9. **Sends.** Each `send` that's taken ends in one `sent` or one `failed`, so long as my tool stays.
+10. **Late answers.** A `late` has the tractor's bytes unchanged, and leaves any open request and its reply
+    as they were.
+11. **The step after a send.** On a link that's as measured and described, a `send`'s bytes never make the
+    next step late, within the limits that README.md gives.
 
 ## Other rules
 - Of two sides that disagree, the later one is turned away. If both call a real success "please wait",

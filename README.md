@@ -104,6 +104,8 @@ Bandwidth is described and never measured, so without a `rate` a step's bytes ar
 
 A request is one line, and 4,096 bytes take 8 s at `rate=500`. So with a `rate`, the tractor's `idle` and the shorter `silence` each also have to outlast the procedure's longest `sends` at that rate, plus a quarter, deadline or not. `too-slow timer` gives the larger of that and the leg. If a long request would use up too much of what's left of `idle`, a keep-alive goes just ahead of it. **Only the sizes that a procedure declares are checked,** so give each long step its `sends`.
 
+A step can still wait behind the bytes of a long `request` that was canceled, or of a message whose tool has left, since a new tool doesn't wait for those. Nothing can promise that the network stays as it was measured or described, or that it keeps the gaps between frames.
+
 ### Sending a message that expects no answer
 
 `send TAG HEX` is for messages such as `1083` and `8582`, which the tractor only answers to object. It's taken or refused just as a `request` is, and the tractor gets an ordinary `request N HEX`.
@@ -146,40 +148,31 @@ When the connection fails or goes quiet, stop reading it, drop any half line, an
 
 `resumed` also means that the sides are linked. Answer pings and say `here` again at once, and send `quit` before hanging up for good.
 
-## What's proved
+## What's proved and what's only tested
 
-The numbers are those of the rules in NOTES.md. These hold for any order of commands and any times. They're about what the relay hands over to a side's connection, which doesn't say that it arrives. A `request` or `send` of the tool's own "still here" only counts as `here`, so 1 and 12 leave it out.
+The numbers are those of the rules in NOTES.md. The proofs hold for any order of commands and any times. They're about what the relay hands over to a side's connection, which doesn't say that it arrives. Rules 1 and 9 leave out the tool's own "still here", which only counts as `here`.
 
-1. **Replies.** A reply's frames are the bytes that the tractor's side sent in answer to that request's number, in order, and begin only once all of the announced size has arrived. While the relay runs, a link never uses a number twice. Each request is refused or opened, and is forwarded at most once, apart from 9 below. While the tool stays, an open one only ends with the last frame of its reply, with `failed`, or for a `send` with `sent`. The relay asks to be woken for each of those, except while it waits for `next`.
-2. **Made-up messages.** The relay only makes up the "please wait" and "still here" that both sides described. What it makes up never comes as a `reply`, a `part` or a `late`.
-3. **Silence.** It makes up nothing for a side that's silent, as the protocol defines that above. Nor does it send "please wait" once the shorter `silence` has passed since the request, and since the tractor last said anything about it. It doesn't give up any sooner, and it asks to be woken then to say `silent` to both sides, or `failed` to the tool.
-4. **Procedures.** A procedure starts exactly when the sides are linked, the tractor isn't away, every timer outlasts its leg, the tractor's `idle` and the `silence` outlast each step's `sends`, and each step's estimate is within its deadline. Delays and estimates are worked out as the protocol says above, for round trips of up to a day. An estimate is at least the time that the step takes by itself, over those delays and at the described `rate`, and at most a quarter more. That time is a sum of legs, gaps and bytes, and it's only tested that playing a reply really takes that long. A request is only taken within a procedure. At each new measurement, unless the tractor is away, the tool is told if the running procedure has stopped fitting or fits again, and a warning never carries over to the next procedure.
-5. **Timers.** Each timer is counted from the `request` or message that really restarted it. While the relay is covering for a side, it asks to be woken early enough for the next message to cross the measured leg in time, if that leg is fast enough for the timer, and never holds that message back until it's too late. While it's covering for the tool, it only hands over a request that can cross at the `rate` in what was left of the tractor's `idle` when the tool asked, or in a tenth of `idle`, unless the tractor has been handed a message since. With `answer-here`, each of the tool's "still here" gets exactly one answer, ahead of any other message, and the relay asks to be woken for it at once. It gets none if the sides aren't linked or the tractor is silent when it arrives, or if `unlinked` or `silent tractor` comes before the answer has gone. The answer leaves an open request, its timer and its reply as they were.
-6. **Pace.** A reply's frames are never released larger or closer together than the tool asked, or beyond a block without the tool's own `next`.
-7. **Tokens.** A connection only reaches a link once the library has accepted its token, and then only acts in the seat that the token names, if that was free or held, or if it's a redial. What it does changes no other link, and what it's handed comes from its own. It gives up that seat, and no other, when it hangs up or its connection fails. Once it has been lost or replaced, nothing that it does reaches the link, and it's handed nothing more.
-8. **A stray "still here".** Neither the tractor's "still here" nor an objection to a keep-alive, as the protocol defines that above, is ever played as a whole reply, unless the request has the same first byte as the tool's "still here". For any other request, one on a single line leaves the request, its limit and the reply so far just as they were. One in pieces leaves the request open, unless it overlaps another reply.
-9. **Sending again.** Only a redial has a `request` sent again, under the same number, and just when its `got` is another number and no line of the reply has come. So "at most once" rests on the adapter's `got`. A request is only handed over while it's open and the tractor has a connection. A redial is first told `resumed`, with the open request's number and the count of its lines.
-10. **Carrying on.** Losing the connection of a linked tractor with a session, or its redial within the hold, keeps the link, the procedure, the request and the reply so far. A hold lasts for the tractor's own `silence`, unless the tool leaves or another tractor is admitted, and the relay asks to be woken to end it. The tool gets one `away`, and `back` at the third pong on one connection.
-11. **Cover while away.** Neither a drop nor a redial counts as a line from the tractor, starts the count of its silence again, or puts off a request's limit. A held `request` starts the count as a sent one does. So 3 and 5 hold for the tool while the tractor is away.
-12. **Sends.** A `send` is taken or refused as a `request` is. While the tool stays, one that's taken ends in one `failed`, or in one `sent` once it has been handed over for the tractor. Without a `rate` that's at once. With one, it's when the bytes' time and a quarter more has passed, which the relay asks to be woken for, or else just before its `late` or `unlinked`. No request or `send` is taken until then. Once handed over, it never fails or goes out again, and `sent` comes at no other time. It gets no "please wait", and neither holding it nor handing it over starts or moves the count of the tractor's silence.
-13. **Late answers.** The last eight sends that were handed over are remembered until either side leaves. For each, the first reply that's whole on one line comes as `late`, not counting its "please wait" or a stray "still here". Nothing else does. A `late` has that `send`'s tag and the tractor's bytes, and leaves any open request, its limit and its reply as they were. Neither `sent` nor `late` restarts a timer of the tool's.
+1. **Replies.** It's proved that a reply's frames are the bytes that the tractor's side sent under that request's number, in order, and begin only once all of them have arrived. A stray "still here" is never played as a reply, and one on a single line leaves the request just as it was. Each request is refused or opened, and while the tool stays, an open one only ends with its last frame or with `failed`. While the relay runs, a link never uses a number twice. It's only tested that an answer from before a restart is dropped.
+2. **Made-up messages.** It's proved that the relay only makes up the "please wait" and "still here" that both sides described, and that these never come as a `reply`, a `part` or a `late`.
+3. **Silence.** It's proved that the relay makes up nothing for a side that's silent, and no "please wait" for a request that has run out its limit. It doesn't give up any sooner, and it asks to be woken then to say `silent` or `failed`. Neither a drop nor a redial puts that off.
+4. **Procedures.** It's proved that a procedure starts exactly when the sides are linked, the tractor isn't away, and its timers and steps pass the checks above. A request is only taken within a procedure, and the tool is told whenever a new measurement changes the verdict, unless the tractor is away. For round trips of up to a day, a step's estimate is at least the sum of its legs, work, gaps and bytes, and at most a quarter more. It's only tested that playing a reply really takes that long. **It isn't proved that a procedure which starts will meet its deadlines,** since each step is judged as if nothing else were crossing the leg.
+5. **Timers.** It's proved that each timer is counted from what really restarted it. While the relay covers for a side whose leg is fast enough, it asks to be woken in time for the next message, and never holds that back until it's too late. While it covers for the tool, a request only goes out if it can cross in what was left of the tractor's `idle` when the tool asked, or in a tenth of `idle`, or if the tractor has had a message since. With `answer-here`, each "still here" that earns an answer gets just one, ahead of any other message, unless the tractor falls silent or leaves first. It's only tested that no timer runs out from end to end, on slow legs and on thin ones.
+6. **Pace.** It's proved that a reply's frames are never released larger or closer together than the tool asked, or beyond a block without the tool's own `next`. The relay asks to be woken for each frame.
+7. **Seats.** It's proved that a connection only reaches a link once its token is accepted, and then only acts in the seat that the token names, if that was free or held, or if it's a redial. It neither changes nor hears from another link. It gives up that seat and no other, and does nothing more once it's lost or replaced. It's only tested that the library accepts just the right token, and what a stranger's goodbye says.
+8. **Drops.** It's proved that a drop, or a redial within the hold, keeps the link, the procedure, the request and the reply so far, and that the hold, `away`, `back` and `resumed` are as described above. Only a redial has a request sent again, and just when its `got` is another number and no line of the reply has come. So "at most once" rests on the adapter's `got`. It's only tested that a closed or reset connection counts as lost, that a `bye` or a `quit` leaves no hold, and that an adapter which follows the steps above gets each request once and its reply through whole.
+9. **Sends.** It's proved that a `send` is taken or refused as a `request` is. While the tool stays, one that's taken ends in one `failed`, or in one `sent` at just the time given above. Once it has gone out, it never fails or goes out again. It gets no "please wait", and doesn't touch the count of the tractor's silence.
+10. **Late answers.** It's proved that a `late` comes for just the replies given above, with that `send`'s tag and the tractor's bytes, and leaves any open request, its reply and the tool's timers as they were.
+11. **The step after a send.** It's proved that a tool can't ask again until its `send` has had time to cross at the `rate`, unless the tractor has answered it or left. It's only tested, on simulated thin legs, that the next step is then on time.
 
-Until it ends, a connection writes what its link hands over, in order, and otherwise only a goodbye. It never waits for a write while it serves a side, and only asks to sleep past the time that the link asked for when the network has no room for more. No index, sum or range check in the relay's own code can fail, short of a 64-bit count running out.
+It's also proved that a connection writes what its link hands over, in order, and otherwise only a goodbye. It never waits for a write while it serves a side, and only asks to sleep past the time that the link asked for when the network has no room for more. No index, sum or range check in the relay's own code can fail, short of a 64-bit count running out. Two things are checked at run time: that a token's name is a seat, and that a seated connection's link exists.
 
-### Where the proofs stop
-
-**It isn't proved that a procedure which starts will meet its deadlines.** Each step is judged by itself, as if nothing else were crossing the leg. That no `send` makes the next step late, and that the tractor's `idle` is kept on a leg of the described `rate`, are tested on simulated thin legs. A step can still wait behind the bytes of a long `request` that was canceled, or of a message whose tool has left.
-
-These are only tested:
+All of the rules also rest on three jobs that are only tested:
 
 - **Reading and writing lines.** It's proved that a side can only give its own commands, but not that the numbers, bytes, fields and steps are read as they were written, or written as they were meant.
-- **Restarts.** That numbers begin at a random point, and so that an answer from before a restart is dropped.
-- **Tokens.** The library compares them. That the right one is accepted is tested, and so is what a stranger's goodbye says.
-- **Waking.** That one side's line wakes the other's connection, that a `send` going out wakes the tool's, that a connection really wakes on time, doesn't spin and hands on every line, even from a side that reads slowly, and that a side is hung up on just when it has sent nothing or is far behind. So it's only tested that no timer runs out from end to end.
-- **Endings.** That a closed or reset connection counts as lost, that a `bye` or a `quit` leaves no hold, and that a replaced connection is hung up on. That an adapter which follows the steps above gets each request once, and its reply through whole, is tested with a model of one.
-- **Some notices.** `welcome`, `linked`, `not-started unlinked`, a `silent` that's repeated after `resumed`, the names and numbers in `too-slow`, and that no notice other than `sent` and `late` comes without cause.
+- **Waking and hanging up.** Tests show that one side's connection wakes the other's, and that a connection wakes on time, doesn't spin and hands on every line, even from a side that reads slowly. They also show that a side is hung up on just when it has sent nothing, is far behind or has been replaced.
+- **Some notices.** Only tests cover `welcome`, `linked`, `not-started unlinked`, a `silent` that's repeated after `resumed`, and the names and numbers in `too-slow`. The same goes for no notice coming without cause, apart from `sent` and `late`.
 
-The tests include generated orders of events, devices with strict timers on a simulated network, thin legs, restarts, connections that are cut at any byte, outsiders beside a link that's in use, and the largest messages on 100 real links, half of which drop as they answer. Two things are checked at run time: that a token's name is a seat, and that a seated connection's link exists. Nothing can promise that the network stays as it was measured or described, or that it keeps the gaps between frames.
+The tests include generated orders of events, devices with strict timers on a simulated network, thin legs, restarts, connections that are cut at any byte, outsiders beside a link that's in use, and the largest messages on 100 real links, half of which drop as they answer.
 
 ## The code
 
