@@ -1,22 +1,24 @@
 # Patient Link to a Tractor
 
-A diagnostic relay that satisfies a tractor's and a service tool's tight timers across a slow link, without ever inventing a result.
+A dealer's diagnostic tool expects a tractor to answer within moments, which fails over a rural connection. This relay sits between the two and satisfies the tight timers of both, without ever inventing a result.
 
-Both sides dial in and describe their timers. The relay measures each leg, refuses a procedure that the link is too slow for, supplies "please wait" and "still here" in time, and plays long replies at the tool's pace. It stops covering for a side that has been silent too long. A tractor whose connection drops can redial and carry on. A tool can also send a message that expects no answer.
+The tool and the tractor each dial in through an adapter, which describes the device's timers. The relay measures each side's connection, which is called its *leg*, and refuses a procedure that the link is too slow for. It supplies "please wait" and "still here" in time, and plays long replies at the tool's pace. It stops covering for a side that has been silent too long. A tractor whose connection drops can redial and carry on.
+
+To write an adapter, read [the protocol](#the-protocol) and then [its limits](#limits).
 
 ## Running it
+
+Build the relay and start it:
 
     stet build
     TOKENS=tool/combine-7:demo-token-for-the-tool,tractor/combine-7:demo-token-for-the-tractor \
       tmp/main --listen 127.0.0.1:7400
 
-Each token opens one side of one link, so list a pair for each tractor, made from 16 random bytes each. Lines aren't encrypted, so carry them over a VPN or a TLS tunnel. Run the relay near the tool, since even a "please wait" has to cross the tool's own leg in time. It saves nothing.
-
 In a second terminal, this plays a tool with a 50 ms timer and a tractor that's 600 ms away:
 
     ./demo.py 7400 demo-token-for-the-tool demo-token-for-the-tractor
 
-It prints what the tool sends and hears:
+It prints what the tool sends and hears, with times that differ a little from run to run. The first procedure is refused, since one of its steps has only 500 ms. The second starts, and the relay has the tool wait until the tractor's reading has arrived.
 
     0.000 > here
     0.000 < welcome
@@ -34,9 +36,11 @@ It prints what the tool sends and hears:
     3.028 < part 1 34303052434c44
     3.049 < part 1 313233343536
 
+Each token opens one side of one link, which is called a *seat*. So for real use, list a pair for each tractor, made from 16 random bytes each. Lines aren't encrypted, so carry them over a VPN or a TLS tunnel. Run the relay near the tool, since even a "please wait" has to cross the tool's own leg in time. It saves nothing.
+
 ## The protocol
 
-Each side has an adapter that speaks lines over TCP. Times are in milliseconds, up to 600,000. Diagnostic messages are in hex, up to 4,096 bytes on a line, and a reply may have 1 MiB in all.
+Each side's adapter speaks lines over TCP. Times are in milliseconds, and diagnostic messages are in hex.
 
 The first line is `tool TOKEN FIELDS` or `tractor TOKEN FIELDS`, as in:
 
@@ -58,12 +62,12 @@ The first line is `tool TOKEN FIELDS` or `tractor TOKEN FIELDS`, as in:
 |-|-|
 | `pong N` | Answers `ping N`, at once. A side is hung up on once its own `silence` has passed since its last line and since the last `ping` |
 | `here` | Its device is still here. Send this twice a second for as long as it is, even during a long reply, since a side isn't told the other's timers. Any line but `pong` counts as one |
-| tool: `start STEP…` | Starts a procedure if the link allows it. A step is `NAME[,deadline=MS][,work=MS][,sends=N][,bytes=N]`: a hard limit on the whole exchange, the time that the devices take, and the sizes of the request and the reply (1 each) |
+| tool: `start STEP…` | Ends any running procedure, and starts this one if the link allows it. A step is `NAME[,deadline=MS][,work=MS][,sends=N][,bytes=N]`: a hard limit on the whole exchange, the time that the devices take, and the sizes of the request and the reply (1 each) |
 | tool: `end` | Ends the procedure |
 | tool: `request TAG HEX` | Asks the tractor, within a procedure and one at a time. TAG is any number. Use another after a `cancel`, since the old reply may already be on its way |
 | tool: `send TAG HEX` | The same, for a [message that expects no answer](#sending-a-message-that-expects-no-answer) |
 | tool: `next TAG`, `cancel TAG` | Asks for the next block of a reply, or drops the request |
-| tractor: `reply N SIZE HEX`, `part N HEX` | Answers request N with SIZE bytes, in as many pieces as it likes. Its own "please wait" is sent this way too |
+| tractor: `reply N SIZE HEX`, `part N HEX` | Answers request N with SIZE bytes, in one piece or [several](#limits). Its own "please wait" is sent this way too |
 | tractor with a session: `quit` | Leaves at once, so that its seat isn't held |
 
 | The relay sends | Meaning |
@@ -73,9 +77,9 @@ The first line is `tool TOKEN FIELDS` or `tractor TOKEN FIELDS`, as in:
 | `away`, `back MS` | To the tool: the tractor has lost its connection or redialed. It's here again, with this round trip |
 | `resumed`, `resumed N K` | To a redial, in place of `welcome`. Request N awaits its reply, and the relay has had K lines for it |
 | `started`, `not-started slow`, `… unlinked`, `… away` | The verdict on a procedure |
-| `slow`, `recovered` | The running procedure no longer fits the link, or fits again |
+| `slow`, `recovered` | The verdict on the running procedure has changed: it no longer fits the link, or fits again |
 | `too-slow step NAME NEEDED ALLOWED`, `too-slow timer …` | One for each limit that would be missed, before `not-started slow` or `slow` |
-| `request N HEX` | The tool's `request` or `send` |
+| `request N HEX` | The tool's `request` or `send`, under the relay's own number. N is positive and fits in `got` |
 | `reply TAG SIZE HEX`, `part TAG HEX` | The tractor's reply, in frames |
 | `sent TAG`, `late TAG HEX` | The `send` has gone out, which doesn't say that it arrived. The tractor has answered it after all |
 | `wait TAG HEX`, `here HEX` | The only messages that the relay makes up. The adapter hands them to its device |
@@ -84,39 +88,41 @@ The first line is `tool TOKEN FIELDS` or `tractor TOKEN FIELDS`, as in:
 | `silent tool`, `silent tractor` | The relay makes up nothing more for that side, until it speaks again |
 | `bye REASON` | The relay hangs up: `bad PART`, `denied`, `later`, `taken`, `disagree`, `replaced`, `quit`, `silent`, `full` or `shutdown` |
 
-N is positive and fits in `got`. Each time that the relay starts, it numbers requests upward from a random point below 10^15, so an answer under a number from before a restart is dropped like any other that isn't awaited. **That rests on chance,** since nothing is saved: an old number is a given new one at most once in 10^15 times, whatever the clock says. Numbers from before a `welcome` may be higher or lower than those after it.
+### Judging a procedure
+
+A leg's delay is the slowest of its last 16 pings, which go twice a second, or the age of an unanswered one. The relay adds a quarter to each delay, to each `gap`, and to the time that bytes take at the `rate`. Bandwidth is described and never measured, so without a `rate`, bytes are taken to cross at once.
+
+A procedure starts if it passes three checks:
+
+- Each of a side's timers outlasts that side's leg.
+- The tractor's `idle` and the shorter `silence` each outlast the time for the longest `sends`, deadline or not. That's because a request is one line, and 4,096 bytes take 8 s at `rate=500`. `too-slow timer` gives the larger of that time and the leg.
+- Each step fits its `deadline`. It needs both legs, its `work`, the time for its `sends` and `bytes`, and its reply's gaps. Between two blocks, it needs the longer of the `gap` and the tool's leg, and not both.
+
+### Silence
 
 A side is silent once it has sent only pongs, or nothing, for the shorter `silence`. If the other side gave neither `idle` nor `answer-here`, that time only counts for a tractor, and only from when it has a request to answer. A `cancel` or another request doesn't start the count again.
 
+A request has a limit of its own. It ends in `failed TAG silent` once the shorter `silence` has passed since it was asked, and since the tractor last said anything about it.
+
+### "Still here"
+
+A keep-alive is the other side's "still here", which the relay sends to a side that gave `idle`. If a long request would use up too much of what's left of the tractor's `idle`, one goes just ahead of it.
+
 A request that is the tool's "still here" counts as `here`, and is never forwarded or refused. With `answer-here=1`, each gets one `here HEX` at once, with the tractor's "still here", procedure or not, and even while another request is open. It gets none, then or later, if the sides aren't linked or the tractor is silent.
 
-A whole reply that's exactly the tractor's "still here" is no answer, and the request stays open. Sent on one line, it counts just as `here` does, even between two pieces of a reading. Sent in pieces there, it garbles the reading, so **in the middle of a reading it has to come on one line.** The exception is a request with the same first byte as the tool's "still here", which it does answer.
+A tractor may answer a keep-alive in the middle of a request, and the relay knows two such answers. One is exactly the tractor's "still here". The other is an objection, which has the size of the "please wait" for the tool's "still here", and differs from that in the last byte at most. So with `wait=7fss78 tool-here=3e80`, it's `7f3e` and any one byte.
 
-An objection to a keep-alive is treated in just the same way, with the same exception, and both are called a stray "still here". It's a whole reply that has the size of the "please wait" for the tool's "still here", and differs from that in the last byte at most. So with `wait=7fss78 tool-here=3e80`, it's `7f3e` and any one byte. **That needs an `ss` before the last byte of `wait`.** With any other `wait`, the relay can't tell an objection from an answer and passes it on, as it does whatever else a tractor says to a keep-alive. The tractor's adapter has to hold those back.
-
-A leg's delay is the slowest of its last 16 pings, which go twice a second, or the age of an unanswered one. The relay adds a quarter to it. Each of a side's timers has to outlast that side's leg. A step needs both legs, its `work`, and its reply's gaps plus a quarter. Between two blocks, it needs the longer of the `gap` and the tool's leg, plus a quarter, and not both. If the tractor gave a `rate`, it also needs the time for `sends` plus `bytes` at that rate, plus a quarter.
-
-A step whose `work`, the tractor's round trip and the time for its request's bytes together outlast the shorter `silence` still starts, so **its tractor has to say "please wait" as it works.** Otherwise the request ends in `failed TAG silent`, even if the tractor says `here`.
-
-Bandwidth is described and never measured, so without a `rate` a step's bytes are taken to cross at once. Hex doubles each byte on the wire, so a leg that carries 16,000 bytes a second has a `rate` of 8,000 at most. Each line also has some 25 bytes of words and numbers, which only the added quarter allows for, so give a lower `rate` if many short messages go in a row.
-
-**A ping that waits behind a long request or `send` counts as delay,** and so does a pong behind a long reply. That can bring a `slow`, or have the same procedure refused, until it's no longer among the last 16, which takes 8 s or more.
-
-A request is one line, and 4,096 bytes take 8 s at `rate=500`. So with a `rate`, the tractor's `idle` and the shorter `silence` each also have to outlast the procedure's longest `sends` at that rate, plus a quarter, deadline or not. `too-slow timer` gives the larger of that and the leg. If a long request would use up too much of what's left of `idle`, a keep-alive goes just ahead of it. **Only the sizes that a procedure declares are checked,** so give each long step its `sends`.
-
-A step can still wait behind the bytes of a long `request` that was canceled, or of a message whose tool has left, since a new tool doesn't wait for those. Nothing can promise that the network stays as it was measured or described, or that it keeps the gaps between frames.
+Either is called a stray "still here", unless the request has the same first byte as the tool's "still here", which it does answer. A stray "still here" is dropped, and the request stays open. Sent on one line, it counts just as `here` does, even between two pieces of a reading.
 
 ### Sending a message that expects no answer
 
 `send TAG HEX` is for messages such as `1083` and `8582`, which the tractor only answers to object. It's taken or refused just as a `request` is, and the tractor gets an ordinary `request N HEX`.
 
-Until it goes out it's the open request, so it can be held, be canceled or fail, and another gets `busy`. It never gets "please wait", and never starts the count of the tractor's silence. Once it has gone out, it can't be canceled, fail or go out again. The tool gets `sent TAG`, and may then ask again at once. A `send` of the tool's own "still here" counts as `here`, as such a `request` does, so **it gets no `sent`.**
+Until it goes out it's the open request, so it can be held, be canceled or fail, and another gets `busy`. It never gets "please wait", and never starts the count of the tractor's silence. Once it has gone out, it can't be canceled, fail or go out again. The tool gets `sent TAG`, and may then ask again at once.
 
 Without a `rate`, `sent` comes as the `send` goes out. With one, it waits from then for the bytes' time at that rate, plus a quarter, so that the next step doesn't queue behind them. Until then, another `request` or `send` gets `busy`. It only comes early if its own `late` or `unlinked` is due, and then comes just before that.
 
-**`sent` doesn't say that the message arrived. A drop may lose it or its answer, even if the tractor redials in time,** so hearing no objection doesn't show that the tractor agreed. Where that matters, use a `request` that the tractor has to answer.
-
-The relay remembers the last eight that have gone out, until either side leaves. For each, the tractor's first reply that's whole on one line reaches the tool at once as `late TAG HEX`, even while another request is open. That leaves out its "please wait" and a stray "still here". Other lines under that number are dropped, so **an objection has to come on one line.** Give those eight different tags, to tell which one a `late` is for.
+The relay remembers the last eight that have gone out, until either side leaves. For each, the tractor's first reply that's whole on one line reaches the tool at once as `late TAG HEX`, even while another request is open. That leaves out its "please wait" and a stray "still here". Give those eight different tags, to tell which one a `late` is for.
 
 `sent` and `late` are notices for the tool's adapter. They take no part in the pace or the tool's timers, so a `late` is never split into frames, and may come between two frames of a reply.
 
@@ -147,6 +153,41 @@ When the connection fails or goes quiet, stop reading it, drop any half line, an
 | `welcome` | Forget the old lines, and set `got` to 0. The link and any procedure start over |
 
 `resumed` also means that the sides are linked. Answer pings and say `here` again at once, and send `quit` before hanging up for good.
+
+## Limits
+
+### Sizes
+
+- A time may be up to 600,000 ms. A line carries up to 4,096 bytes of a message, and a reply may have 1 MiB in all.
+- A line has 8,256 bytes at most before its newline, so a `start` with 256 steps can get `bye bad length`. One step may stand for many requests.
+
+### Choosing `silence` and `rate`
+
+- `silence` has to outlast the half second between two `here` lines plus the leg's worst stall.
+- Hex doubles each byte on the wire, so a leg that carries 16,000 bytes a second has a `rate` of 8,000 at most.
+- Each line also has some 25 bytes of words and numbers, which only the added quarter allows for. So give a lower `rate` if many short messages go in a row, or if replies come in small pieces. At `rate=8000`, 40,000 bytes in pieces of 7 took 13 s, against a deadline of 6.3 s.
+
+### What a tractor's adapter has to do
+
+- It has to split a reply whose one line would take longer than the `silence` to cross.
+- It has to say "please wait" as it works, if a step's `work`, the tractor's round trip and the time for the request's bytes together outlast the shorter `silence`. Such a step still starts, but would end in `failed TAG silent`, even if the tractor says `here`.
+- It must not say "please wait" between two pieces of a reading, since that garbles the reading.
+- It has to put a stray "still here" on one line in the middle of a reading, since one in pieces garbles it too.
+- It has to put an objection to a `send` on one line, since other lines under that number are dropped.
+- It has to hold back the answers to a keep-alive that the relay can't tell from real ones. The relay only knows an objection if `wait` has an `ss` before its last byte. It passes on any other, as it does whatever else a tractor says to a keep-alive.
+
+### What a verdict leaves out
+
+- Only the sizes that a procedure declares are checked, so give each long step its `sends`.
+- A step can still wait behind the bytes of a long `request` that was canceled, or of a message whose tool has left. A new tool doesn't wait for those, so its first step can be late.
+- A ping that waits behind a long request or `send` counts as delay, and so does a pong behind a long reply. That can bring a `slow`, or have the same procedure refused, until it's no longer among the last 16, which takes 8 s or more.
+- Nothing can promise that the network stays as it was measured or described, or that it keeps the gaps between frames.
+
+### What a tool can't be sure of
+
+- **`sent` doesn't say that the message arrived.** A drop may lose it or its answer, even if the tractor redials in time, so hearing no objection doesn't show that the tractor agreed. Where that matters, use a `request` that the tractor has to answer.
+- A `send` of the tool's own "still here" counts as `here`, as such a `request` does, so it gets no `sent`.
+- Dropping an answer from before a restart rests on chance, since nothing is saved. Each time that the relay starts, it numbers requests upward from a random point below 10^15. So an old number is a given new one at most once in 10^15 times, whatever the clock says. Numbers from before a `welcome` may be higher or lower than those after it.
 
 ## What's proved and what's only tested
 
