@@ -2,7 +2,7 @@
 import codec
 import tasks
 import server/scenarios { checkpoint, close, run_command, send_sigterm, wait, write_bytes }
-import ./device { Device }
+import ./scenes/device { Device }
 
 with scenarios
 

@@ -2,8 +2,14 @@
 import net
 import tasks
 
+// The first words of the lines that a tool may pass over, by giving them as `skip`.
+pub const waits: List<Text> = ["wait"]
+pub const warnings: List<Text> = ["too-slow", "slow", "recovered"]
+
 // A line from the relay, and when it arrived.
 pub data Heard { line: Text, at: MonotonicTime }
+
+pub fn Heard.is_any_of(self, first_words: [Text]) -> Bool { first_words.has(@line.cut(' ').0) }
 
 // All of its leg's delay is on the way to the relay, and only the way back has a width.
 pub type Device {
@@ -22,6 +28,10 @@ pub fn Device.dial(hello: Str, delay: Duration) -> Device {
   var device = Device { socket: net.connect("127.0.0.1", 8090), delay }
   device.say(hello)
   device
+}
+
+pub fn Device.set_saying_here(edit self, says_here: Bool) {
+  @next_here = if says_here { Clock.monotonic() } else { MonotonicTime.distant_future() }
 }
 
 pub fn Device.say(edit self, line: Str) { @send("{line}\n") }
@@ -77,10 +87,23 @@ pub fn Device.hear_by(edit self, deadline: MonotonicTime) -> Heard? {
   }
 }
 
-pub fn Device.listen_for(edit self, time: Duration) -> List<Text> {
+pub fn Device.hear(edit self, skip: [Text] = []) -> Text {
+  loop {
+    heard = @hear_by(Clock.monotonic() + 10s) else panic("the relay said nothing")
+    if not heard.is_any_of(skip) { return heard.line }
+  }
+}
+
+// The simulated network delays each line by 0 or 1 ms, so a round trip that takes no time is
+// measured as up to 2 ms. Such a `back` is returned without its number.
+pub fn Device.listen_for(edit self, time: Duration, skip: [Text] = []) -> List<Text> {
   deadline = Clock.monotonic() + time
   var lines = List<Text>()
-  while @hear_by(deadline) is some(heard) { lines.push(heard.line) }
+  while @hear_by(deadline) is some(heard) {
+    if heard.is_any_of(skip) { continue }
+    lines.push(if heard.line is "back 0" | "back 1" | "back 2" { "back" } else { heard.line })
+  }
+
   lines
 }
 
@@ -107,6 +130,7 @@ pub fn Device.dial_and_link(hello: Str, delay: Duration) -> Device {
   panic("the sides weren't linked")
 }
 
-pub fn Device.hear(edit self) -> Text {
-  (@hear_by(Clock.monotonic() + 10s) else panic("the relay said nothing")).line
+pub fn Device.start(edit self, steps: Str) {
+  @say("start {steps}")
+  expect @hear() == "started"
 }
