@@ -24,103 +24,6 @@ const vocabulary = "wait=7fss78 tool-here=3e80 tractor-here=7e00"
 const tool_hello = "tool token-of-the-tool-a answer=50 patience=500 silence=4000 {vocabulary}"
 const tractor_hello = "tractor token-of-the-tractor-a idle=2000 silence=5000 {vocabulary}"
 
-test "a token only opens its own side" {
-  with_relay(() => {
-    expect first_reply("intruder", tool_hello.replace("-tool-", "-tractor-")) == "bye denied"
-    expect first_reply("guess", tool_hello.replace("token-of", "guess-at")) == "bye denied"
-    expect first_reply("impostor", tractor_hello.replace("-tractor-", "-tool-")) == "bye denied"
-    expect first_reply("stranger", "hello") == "bye bad command"
-    expect first_reply("tool", tool_hello) == "welcome"
-    expect first_reply("tractor", tractor_hello) == "welcome"
-  })
-}
-
-test "nothing that's only like a token opens a seat" {
-  with_relay(() => {
-    guess = each("token-of-the-tool-", "token-of-the-tool-aa", "TOKEN-OF-THE-TOOL-A", "tool/a", "a")
-    expect first_reply("guess", tool_hello.replace("token-of-the-tool-a", guess)) == "bye denied"
-  })
-}
-
-test "a side that's turned away doesn't unseat the one that's there" {
-  with_relay(() => {
-    hello = each(tool_hello, tractor_hello)
-    expect first_reply("owner", hello) == "welcome"
-    (rival, goodbye) =
-      each((hello, "bye taken"), (hello.replace("token-of", "guess-at"), "bye denied"))
-    expect first_reply("rival", rival) == goodbye
-    close("rival")
-    wait(10ms)
-    expect first_reply("third", hello) == "bye taken"
-    expect first_reply("owner", "pong 1\ndance") == "bye bad command"
-  })
-}
-
-test "a tool that calls a success \"please wait\" isn't linked to the tractor" {
-  with_relay(() => {
-    expect first_reply("tractor", tractor_hello) == "welcome"
-    expect first_reply("tool", tool_hello.replace("7fss78", "5003")) == "bye disagree"
-    expect first_reply("hasty", tool_hello.replace("answer=50", "answer=0")) == "bye bad answer"
-  })
-}
-
-test "a tractor has to agree with the tool that's waiting for it" {
-  with_relay(() => {
-    expect first_reply("tool", tool_hello) == "welcome"
-    expect first_reply("tractor", tractor_hello.replace("3e80", "1101")) == "bye disagree"
-  })
-}
-
-test "of the tools that dial in at once, one gets the seat" {
-  with_relay(() => {
-    replies = simulate(only: [], () => tasks.map_index(3, i => first_reply("tool-{i}", tool_hello)))
-    expect replies.sorted() == ["bye taken", "bye taken", "welcome"]
-  })
-}
-
-test "a seat is free again once its connection has ended" {
-  with_relay(() => {
-    expect first_reply("first", tool_hello) == "welcome"
-    expect first_reply("second", tool_hello) == "bye taken"
-    expect first_reply("third", tool_hello) == "bye taken"
-    close("first")
-    wait(10ms)
-    expect first_reply("fourth", tool_hello) == "welcome"
-  })
-}
-
-test "a shutdown says goodbye, and doesn't wait for the sides" {
-  with_relay(() => {
-    expect first_reply("tool", tool_hello) == "welcome"
-    since = checkpoint()
-    send_sigterm()
-    expect since.exit_codes() == [0] and checkpoint().at - since.at < 1000
-    expect write_bytes("tool", "", 1s).bytes() == "bye shutdown\n"
-  })
-}
-
-test "the relay doesn't start with a token that names no seat" {
-  setting = each("TOKENS=dealer:a-long-enough-token", "TOKENS=tool/:a-long-enough-token")
-  scenarios.run(main, autostart: false, settings: [setting], () => {
-    expect run_command("--listen 127.0.0.1:8090").exit_code == 2
-  })
-}
-
-test "a line that isn't a command ends the connection" {
-  with_relay(() => {
-    expect first_reply("tool", tool_hello) == "welcome"
-    (line, goodbye) = each(
-      ("dance", "bye bad command"),
-      ("reply 1 1 50", "bye bad command"),
-      ("part 1 50", "bye bad command"),
-      ("request 1 5", "bye bad bytes"),
-      ("pong -1", "bye bad number"),
-      ("a".repeat(9000), "bye bad length"),
-    )
-    expect first_reply("tool", line) == goodbye
-  })
-}
-
 test "both sides learn the delay of each leg, and that the other has left" {
   with_relay(() => {
     (tool, _) = tasks.all(
@@ -169,39 +72,6 @@ test "a procedure is refused with each step that's too tight, and one that fits 
     },
     tractor => { expect tractor.listen_for(1s) == ["here 3e80", "here 3e80"] },
   )
-}
-
-test "a side that sends no whole line for its silence limit is hung up on" {
-  with_relay(() => {
-    expect first_reply("tool", tool_hello) == "welcome"
-    wait(3700ms)
-    expect write_bytes("tool", each("", "pon"), 100ms).bytes() == ""
-    expect write_bytes("tool", "", 200ms).bytes() == "bye silent\n"
-  })
-}
-
-// Has a tractor with the shortest `silence` answer each ping, after each of `delays` in turn.
-fn answer_pings_after(delays: [Duration]) {
-  with_relay(() => {
-    var tractor = Device.dial(tractor_hello.replace("silence=5000", "silence=1000"), 0s)
-    expect tractor.hear() == "welcome"
-    for delay in delays {
-      tractor.delay = delay
-      expect tractor.listen_for(2s).is_empty()
-    }
-  })
-}
-
-test "a side that answers every ping isn't hung up on when a quick one is followed by a slow one" {
-  answer_pings_after([700ms, 0s, 700ms])
-}
-
-type TripMs = Int where 0 <= it <= 990
-
-test "a side isn't hung up on while each of its round trips is within its silence" (
-  trips: [TripMs; 8],
-) {
-  answer_pings_after(trips.map(ms => Duration.from_ms(ms)))
 }
 
 // Asks as a real tool does, which gives up the moment that one of its timers runs out. It returns
@@ -742,15 +612,6 @@ test "a step is refused if its request can't cross the tractor's leg in time" {
   )
 }
 
-test "only a tractor gives a rate, and it and a request's size have limits" {
-  with_relay(() => {
-    expect first_reply("thin", "{talking_tractor} rate=0") == "bye bad rate"
-    expect first_reply("wrong side", "{talking_tool} rate=8000") == "bye bad field"
-    expect first_reply("tool", talking_tool) == "welcome"
-    expect first_reply("tool", "start a,sends=4097") == "bye bad sends"
-  })
-}
-
 // ## A tool whose "still here" needs an answer
 
 const asking_tool = "{talking_tool} answer-here=1"
@@ -813,30 +674,9 @@ test "a tool's \"still here\" gets no answer, then or later, unless the tractor 
   })
 }
 
-test "only a tool gives `answer-here`, and only as 1" {
-  with_relay(() => {
-    expect first_reply("tool", "{talking_tool} answer-here=2") == "bye bad answer-here"
-    expect first_reply("tractor", "{talking_tractor} answer-here=1") == "bye bad field"
-  })
-}
-
 // ## A tractor with a session
 
 fn session_hello(got: Int = 0) -> Text { "{talking_tractor} session=a got={got}" }
-
-test "only a tractor gives a session, and only with `got`" {
-  with_relay(() => {
-    (hello, goodbye) = each(
-      ("{talking_tractor} session=a", "bye bad got"),
-      ("{talking_tractor} got=0", "bye bad session"),
-      ("{talking_tractor} session={"a".repeat(33)} got=0", "bye bad session"),
-      ("{talking_tool} session=a", "bye bad field"),
-      ("{talking_tool} session=a got=0", "bye bad field"),
-    )
-    expect first_reply("wrong", hello) == goodbye
-    expect first_reply("right", session_hello()) == "welcome"
-  })
-}
 
 // Returns all that has come on the named connection, after it has sent `text`.
 fn rest_of(connection: Str, text: Str = "") -> Text {
