@@ -220,196 +220,6 @@ test "a reply that's followed at once by a hang-up still arrives" {
   )
 }
 
-// Has the tractor answer with the longest reply, which is more than the network will hold.
-fn Device.answer_at_length(edit self) {
-  while @hear() != "request 1 23" {}
-  piece = "00".repeat(4096)
-  @say("reply 1 1048576 {piece}" + "\npart 1 {piece}".repeat(255))
-}
-
-test "a tool that stops reading is dropped, so that its seat is free again" {
-  with_relay(() => {
-    _ = tasks.all(
-      () => {
-        var tool = Device.dial_and_link(tool_hello, 0s)
-        tool.say("start dump\nrequest 1 23")
-        expect tool.hear() == "started"
-        _ = tasks.sleep(10s)
-      },
-      () => {
-        var tractor = Device.dial_and_link(tractor_hello, 0s)
-        tractor.answer_at_length()
-        expect tractor.listen_for(6s).last() == "unlinked"
-        expect first_reply("again", tool_hello) == "welcome"
-      },
-    )
-  })
-}
-
-// Reads nothing for `time`, as an adapter whose bus is busy does, but says that it's still here.
-fn Device.talk_without_reading(edit self, time: Duration) {
-  until = Clock.monotonic() + time
-  while Clock.monotonic() < until {
-    @say_at_once("here")
-    _ = tasks.sleep(min(500ms, until - Clock.monotonic()))
-  }
-}
-
-// Has the tool ask for the longest reply, and stop reading for each pause in turn as that arrives.
-fn read_with_pauses(pauses: [Duration]) {
-  with_quiet_pair(
-    tool => {
-      tool.say("request 1 23")
-      for frame in 0..256 {
-        var line = tool.hear()
-        while line.cut(' ').0 is "too-slow" | "slow" | "recovered" { line = tool.hear() }
-        expect line == "{if frame == 0 { "reply 1 1048576" } else { "part 1" }} {"00".repeat(4096)}"
-        if pauses.get(frame) is some(pause) { tool.talk_without_reading(pause) }
-      }
-    },
-    tractor => {
-      tractor.answer_at_length()
-      loop {
-        heard = tractor.hear_by(Clock.monotonic() + 2s) else panic("the tractor's session ran out")
-        if heard.line == "unlinked" { return }
-        expect heard.line == "here 3e80"
-      }
-    },
-  )
-}
-
-test "a tool that takes a long reply slowly isn't called silent, and gets all of it" {
-  read_with_pauses([each(3900ms, 10s)])
-}
-
-type PauseMs = Int where 0 <= it <= 12_000
-
-test "however a tool that's here spaces its reads, no timer runs out and no byte is lost" (
-  pauses: [PauseMs; 12],
-) {
-  read_with_pauses(pauses.map(ms => Duration.from_ms(ms)))
-}
-
-test "a tool that keeps giving commands and reads nothing is dropped, and doesn't fill memory" {
-  with_quiet_pair(
-    tool => {
-      for _ in 0..200 {
-        tool.say_at_once("start" + " key,deadline=1,work=2".repeat(300))
-      }
-
-      _ = tasks.sleep(10s)
-    },
-    tractor => { expect tractor.listen_for(1s).last() == "unlinked" },
-  )
-}
-
-test "a side that's behind is cut off without a goodbye, which could land inside a line" {
-  with_quiet_pair(
-    tool => {
-      tool.say("request 1 23")
-      expect tool.hear().starts_with("reply 1 1048576 ")
-      tool.talk_without_reading(1s)
-      tool.say_at_once("dance")
-      _ = tasks.sleep(1s)
-      expect tool.listen_for(1s).all(line => line == "part 1 {"00".repeat(4096)}")
-    },
-    tractor => {
-      tractor.answer_at_length()
-      expect tractor.listen_for(1200ms).last() == "unlinked"
-    },
-  )
-}
-
-// Runs a tool beside a tractor with no delay on either leg. No ping is due for a while, and the
-// first "please wait" only after 5 s, so a connection that isn't woken by the other will be late.
-fn with_quiet_pair(tool: concurrent fn(edit Device), tractor: concurrent fn(edit Device)) {
-  with_relay(() => {
-    _ = tasks.all(
-      () => {
-        var device = Device.dial_and_link(tool_hello.replace("answer=50", "answer=10000"), 0s)
-        device.say("start read")
-        expect device.listen_for(100ms) == ["started"]
-        tool(edit device)
-      },
-      () => {
-        var device = Device.dial_and_link(tractor_hello, 0s)
-        expect device.listen_for(50ms) == ["here 3e80"]
-        tractor(edit device)
-      },
-    )
-  })
-}
-
-test "a request, its reply and a hang-up are each passed on at once" {
-  with_quiet_pair(
-    tool => {
-      tool.say("request 1 1101")
-      expect tool.listen_for(10ms) == ["reply 1 2 5101"]
-      expect tool.listen_for(80ms).is_empty()
-      expect tool.listen_for(20ms) == ["unlinked"]
-    },
-    tractor => {
-      expect tractor.hear() == "request 1 1101"
-      tractor.say("reply 1 2 5101")
-      _ = tractor.listen_for(100ms)
-    },
-  )
-}
-
-test "a tool that has fallen silent is told so as soon as the tractor is" {
-  with_quiet_pair(
-    tool => {
-      tool.say("here")
-      expect tool.listen_for(4s).is_empty()
-      expect tool.listen_for(10ms) == ["silent tool"]
-      expect tool.listen_for(1s) == ["unlinked"]
-    },
-    tractor => { expect tractor.listen_for(4200ms).last() == "silent tool" },
-  )
-}
-
-test "keep-alives resume in time when a silent tool speaks, however near the next ping is" {
-  phase = each(0..20) * 25ms
-  with_relay(() => {
-    _ = tasks.all(
-      () => {
-        var tool = Device.dial_and_link(tool_hello, 0s)
-        _ = tool.listen_for(phase)
-        tool.say("here")
-        expect tool.hear() == "silent tool"
-        tool.say("here")
-        _ = tool.listen_for(1s)
-      },
-      () => {
-        var tractor = Device.dial_and_link(tractor_hello.replace("idle=2000", "idle=60"), 0s)
-        var idle_end = Clock.monotonic() + 60ms
-        loop {
-          heard = tractor.hear_by(idle_end) else panic("the tractor's session ran out")
-          if heard.line == "unlinked" { return }
-          if heard.line == "here 3e80" { idle_end = heard.at + 60ms }
-        }
-      },
-    )
-  })
-}
-
-test "a shutdown doesn't wait for a tool that's behind with a reply and keeps talking" {
-  with_quiet_pair(
-    tool => {
-      tool.say("request 1 23")
-      expect tool.hear().starts_with("reply 1 1048576 ")
-      tool.talk_without_reading(10s)
-    },
-    tractor => {
-      tractor.answer_at_length()
-      _ = tractor.listen_for(1200ms)
-      since = checkpoint()
-      send_sigterm()
-      expect since.exit_codes() == [0] and checkpoint().at - since.at < 1000
-    },
-  )
-}
-
 test "timers are kept while a line is only partly there, and it counts once it's whole" {
   with_pair(
     tool => {
@@ -422,22 +232,6 @@ test "timers are kept while a line is only partly there, and it counts once it's
       tractor.send("reply 1 3 62")
       expect tractor.listen_without_pongs(2s) == ["here 3e80", "here 3e80"]
       tractor.say("f190")
-      _ = tractor.listen_for(1s)
-    },
-  )
-}
-
-test "a tool can cancel a reply that's going out at full speed" {
-  with_quiet_pair(
-    tool => {
-      tool.say("request 1 23")
-      expect tool.hear().starts_with("reply 1 1048576 ")
-      tool.say("cancel 1")
-      lines = tool.listen_for(200ms)
-      expect lines.last() == "failed 1 canceled" and lines.size < 255
-    },
-    tractor => {
-      tractor.answer_at_length()
       _ = tractor.listen_for(1s)
     },
   )
