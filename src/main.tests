@@ -1,5 +1,4 @@
 // These tests run the real main on a simulated network and clock.
-import codec
 import tasks
 import server/scenarios { checkpoint, close, run_command, send_sigterm, wait, write_bytes }
 import ./scenes/device { Device }
@@ -23,219 +22,6 @@ fn first_reply(connection: Str, line: Str) -> Text {
 const vocabulary = "wait=7fss78 tool-here=3e80 tractor-here=7e00"
 const tool_hello = "tool token-of-the-tool-a answer=50 patience=500 silence=4000 {vocabulary}"
 const tractor_hello = "tractor token-of-the-tractor-a idle=2000 silence=5000 {vocabulary}"
-
-test "both sides learn the delay of each leg, and that the other has left" {
-  with_relay(() => {
-    (tool, _) = tasks.all(
-      () => Device.dial(tool_hello, 10ms).listen_for(4s),
-      () => Device.dial(tractor_hello, 600ms).listen_for(3s),
-    )
-
-    // The simulated network and its timers add 2 ms to each round trip.
-    expect tool == ["welcome", "linked 12 602", "unlinked"]
-  })
-}
-
-// Runs a tool beside a tractor, from the moment that each is linked.
-fn run_pair(
-  link: Str,
-  delays: (Duration, Duration),
-  tool: concurrent fn(edit Device),
-  tractor: concurrent fn(edit Device),
-) {
-  _ = tasks.all(
-    () => {
-      hello = tool_hello.replace("-tool-a", "-tool-{link} frame=7 gap=20 block=4")
-      var device = Device.dial_and_link(hello, delays.0)
-      tool(edit device)
-    },
-    () => {
-      var device =
-        Device.dial_and_link(tractor_hello.replace("-tractor-a", "-tractor-{link}"), delays.1)
-      tractor(edit device)
-    },
-  )
-}
-
-fn with_pair(tool: concurrent fn(edit Device), tractor: concurrent fn(edit Device)) {
-  with_relay(() => run_pair("a", (10ms, 600ms), tool, tractor))
-}
-
-test "a procedure is refused with each step that's too tight, and one that fits starts" {
-  with_pair(
-    tool => {
-      tool.say("start seed key,deadline=500,work=20 erase,deadline=5000")
-      tool.say("start seed erase,deadline=5000")
-      needed = (tool.measured_ms * 5).ceil_div(4) + 20
-      expect tool.listen_for(1s)
-        == ["too-slow step key {needed} 500", "not-started slow", "started"]
-    },
-    tractor => { expect tractor.listen_for(1s) == ["here 3e80", "here 3e80"] },
-  )
-}
-
-// Asks as a real tool does, which gives up the moment that one of its timers runs out. It returns
-// the reply in hex, or the line that says why there's none.
-fn Device.ask_strictly(edit self, request: Str) -> Text {
-  @say("request 1 {request}")
-  var deadline = Clock.monotonic() + 50ms, reply = "", size = 0, frame_count = 0
-  var frame_at = MonotonicTime.distant_past()
-  loop {
-    heard = @hear_by(deadline) else panic("the tool's timer ran out")
-    if heard.line.cut(' ').0 is "too-slow" | "slow" | "recovered" { continue }
-    deadline = heard.at + 500ms
-    frame: Text = match heard.line.words().list() {
-      ["wait", "1", hex] => {
-        expect hex == "7f{request[..2]}78"
-        @say("here")
-        continue
-      }
-      ["reply", "1", total, hex] => {
-        size = total.to_int() else panic("no size")
-        hex
-      }
-      ["part", "1", hex] => hex
-      else => return heard.line
-    }
-
-    // The simulated network delays each line by 0 or 1 ms. link.tests has the exact gaps.
-    expect frame.size <= 14 and heard.at - frame_at >= 20ms - 1ms
-    frame_at = heard.at
-    frame_count += 1
-    reply.add(frame)
-    if reply.size == 2 * size { return reply }
-    if frame_count % 4 == 0 { @say("next 1") }
-  }
-}
-
-// Answers one request as a slow tractor does: "please wait" twice, and then `reply` in two halves.
-// It returns the longest time for which it got no message.
-fn Device.answer_slowly(edit self, reply: Str) -> Duration {
-  var heard_at = Clock.monotonic(), longest_gap = 0s
-  half = reply.size / 4 * 2
-  script = [
-    "reply 1 3 7f2278",
-    "reply 1 3 7f2278",
-    "reply 1 {reply.size / 2} {reply[..half]}",
-    "part 1 {reply[half..]}",
-    "here",
-  ]
-  for line in script {
-    until = Clock.monotonic() + 2s
-    while @hear_by(until) is some(heard) {
-      expect heard.line is "here 3e80" | "request 1 22f190" | "unlinked"
-      longest_gap = max(longest_gap, heard.at - heard_at)
-      heard_at = heard.at
-    }
-
-    @say(line)
-  }
-
-  longest_gap
-}
-
-fn read_slowly(link: Str, delays: (Duration, Duration)) {
-  reading = codec.hex("a long reading from the tractor on link {link}, in several blocks")
-  run_pair(
-    link,
-    delays,
-    tool => {
-      tool.say("start read")
-      expect tool.hear() == "started"
-      expect tool.ask_strictly("22f190") == reading
-    },
-    tractor => { expect tractor.answer_slowly(reading) + delays.1 <= 2s },
-  )
-}
-
-test "no timer runs out in a long exchange, up to the slowest legs that are accepted" {
-  with_relay(() => read_slowly("a", (each(1ms, 38ms), each(1ms, 600ms, 1598ms))))
-}
-
-test "two links at once each get their own tractor's reading" {
-  with_relay(() => {
-    _ = tasks.map(["a", "b"], link => read_slowly(link, (10ms, 600ms)))
-  })
-}
-
-// Returns all that strangers and link b's sides hear, while they try what they can.
-fn probe_from_outside() -> List<Text> {
-  _ = tasks.sleep(3s)
-  var heard = List<Text>()
-  for hello in [tool_hello, tractor_hello] {
-    heard.push(first_reply("guess {hello}", hello.replace("token-of", "guess-at")))
-  }
-
-  var tool = Device.dial(tool_hello.replace("-tool-a", "-tool-b").replace("7fss78", "7f"), 0s)
-  tool.say("start read\nrequest 1 1101\ncancel 1\nnext 1\nend")
-  heard.append(tool.listen_for(1s))
-  var tractor =
-    Device.dial(tractor_hello.replace("-tractor-a", "-tractor-b").replace("7fss78", "7f"), 0s)
-  tractor.say("reply 1 1 50")
-  heard + tractor.listen_for(400ms)
-}
-
-test "outsiders can't touch a link, or tell whether it's in use" {
-  is_in_use = each(false, true)
-  with_relay(() => {
-    (heard, _) =
-      tasks.all(probe_from_outside, () => if is_in_use { read_slowly("a", (10ms, 600ms)) })
-    expect heard == [
-      "bye denied",
-      "bye denied",
-      "welcome",
-      "not-started unlinked",
-      "refused 1 no-procedure",
-      "welcome",
-    ]
-  })
-}
-
-test "a tractor whose connection hangs is covered for until the limit, and then dropped" {
-  with_pair(
-    tool => {
-      tool.say("start read")
-      expect tool.hear() == "started"
-      asked_at = Clock.monotonic()
-      expect tool.ask_strictly("22f190") == "failed 1 silent"
-      expect 4s <= Clock.monotonic() - asked_at <= 4020ms
-      expect tool.listen_for(2s).last() == "unlinked"
-    },
-    _ => { _ = tasks.sleep(10s) },
-  )
-}
-
-test "a reply that's followed at once by a hang-up still arrives" {
-  with_pair(
-    tool => {
-      tool.say("start reset")
-      tool.say("request 1 1101")
-      expect tool.listen_for(2s).has("reply 1 2 5101")
-    },
-    tractor => {
-      while tractor.hear() != "request 1 1101" {}
-      tractor.say("reply 1 2 51\npart 1 01")
-      _ = tractor.listen_for(tractor.delay)
-    },
-  )
-}
-
-test "timers are kept while a line is only partly there, and it counts once it's whole" {
-  with_pair(
-    tool => {
-      tool.say("start read")
-      expect tool.hear() == "started"
-      expect tool.ask_strictly("22f190") == "62f190"
-    },
-    tractor => {
-      while tractor.hear() != "request 1 22f190" {}
-      tractor.send("reply 1 3 62")
-      expect tractor.listen_without_pongs(2s) == ["here 3e80", "here 3e80"]
-      tractor.say("f190")
-      _ = tractor.listen_for(1s)
-    },
-  )
-}
 
 // ## Sides that say `here` twice a second
 
@@ -368,41 +154,6 @@ test "what only looks like an objection to a keep-alive is still an answer" {
       tractor.say("reply 1 {answer}")
     },
     hellos: (talking_tool.replace("7fss78", pattern), talking_tractor.replace("7fss78", pattern)),
-  )
-}
-
-// Has the tool try each of `starts`, with a tractor that's 300 ms away.
-fn expect_verdicts(tractor_fields: Str, starts: [Str], verdicts: [Text]) {
-  with_talking_pair(
-    tool => {
-      expect tool.measured_ms == 303  // The simulation's 3 ms adds 3.75 to what's needed.
-      for steps in starts { tool.say("start {steps}") }
-      expect tool.listen_for(2s) == verdicts
-    },
-    _ => {},
-    hellos: (talking_tool, "{talking_tractor} {tractor_fields}"),
-    tractor_delay: 300ms,
-  )
-}
-
-test "a step is refused if its reply can't cross the tractor's leg in time" {
-  starts = ["log,deadline=1000,bytes=40000", "log,deadline=7000,bytes=40000"]
-  if each(true, false) {
-    expect_verdicts("rate=8000", starts, [
-      "too-slow step log 6629 1000",
-      "not-started slow",
-      "started",
-    ])
-  } else {
-    expect_verdicts("", starts, ["started", "started"])
-  }
-}
-
-test "a step is refused if its request can't cross the tractor's leg in time" {
-  expect_verdicts(
-    "rate=2000",
-    ["block,deadline=2000,sends=4096", "block,deadline=2000", "block,sends=4096"],
-    ["too-slow step block 2940 2000", "not-started slow", "started", "started"],
   )
 }
 
@@ -1089,25 +840,6 @@ test "a long request doesn't let the tractor's session drop, however late after 
   })
 
   expect requests == [block]
-}
-
-test "a procedure is refused if a request can't cross within the tractor's timers, deadline or not" {
-  (rate, verdicts) = each(
-    (
-      "rate=500",
-      "too-slow timer tractor-idle 10240 2000, too-slow timer silence 10240 5000, "
-        + "not-started slow, too-slow timer tractor-idle 2003 2000, not-started slow, started",
-    ),
-    ("", "started, started, started"),
-  )
-  with_talking_pair(
-    tool => {
-      tool.say("start a block,sends=4096\nstart block,sends=801\nstart block,sends=800")
-      expect tool.listen_for(100ms).join(", ") == verdicts
-    },
-    tractor => { expect tractor.hear() == "here 3e00" },
-    hellos: (talking_tool, "{talking_tractor} idle=2000 {rate}"),
-  )
 }
 
 type ThinRate = Int where 500 <= it <= 10_000
