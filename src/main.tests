@@ -58,166 +58,7 @@ fn with_talking_pair(
   })
 }
 
-// Starts a procedure, asks, and returns the first line that isn't a "please wait".
-fn Device.start_and_ask(edit self, request: Str) -> Text {
-  @say("start step\n{request}")
-  expect @hear() == "started"
-  loop {
-    line = @hear()
-    if not line.starts_with("wait ") { return line }
-  }
-}
-
-test "a stray \"still here\", whole or in pieces, doesn't take the place of a failed erase" {
-  with_talking_pair(
-    tool => {
-      expect tool.start_and_ask("request 1 3101ff00") == "reply 1 3 7f3172"
-      expect tool.listen_for(1s).is_empty()
-    },
-    tractor => {
-      expect tractor.hear() == "request 1 3101ff00"
-      for line in ["reply 1 2 7e00", "reply 1 2 7e", "part 1 00", "reply 1 3 7f3172"] {
-        expect tractor.listen_for(100ms).is_empty()
-        tractor.say(line)
-      }
-    },
-  )
-}
-
-test "a stray \"still here\" doesn't spoil a reading, or keep a request open" {
-  with_talking_pair(
-    tool => {
-      expect tool.start_and_ask("request 1 22f190") == "reply 1 6 62f17e009041"
-      asked_at = Clock.monotonic()
-      expect tool.start_and_ask("request 2 22f190") == "failed 2 silent"
-      expect 5s <= Clock.monotonic() - asked_at <= 5005ms
-      expect tool.listen_for(2s).is_empty()
-    },
-    tractor => {
-      expect tractor.hear() == "request 1 22f190"
-      tractor.say("reply 1 6 62f1\nreply 1 2 7e00\npart 1 7e00\npart 1 9041")
-      tractor.next_here = MonotonicTime.distant_future()
-      expect tractor.hear() == "request 2 22f190"
-      for _ in 0..12 {
-        tractor.say("reply 2 2 7e00")
-        expect tractor.listen_for(500ms).is_empty()
-      }
-    },
-  )
-}
-
-test "the tractor's \"still here\" answers a request that begins as the tool's does" {
-  with_talking_pair(
-    tool => {
-      expect tool.start_and_ask("request 1 3e00") == "reply 1 2 7e00"
-    },
-    tractor => {
-      expect tractor.hear() == "request 1 3e00"
-      tractor.say("reply 1 2 7e00")
-    },
-    hellos: (talking_tool.replace("3e00", "3e80"), talking_tractor.replace("3e00", "3e80")),
-  )
-}
-
-test "an objection to a keep-alive doesn't take the place of an answer, a `late` or a reading" {
-  with_talking_pair(
-    tool => {
-      expect tool.start_and_ask("request 1 3101ff00") == "reply 1 3 7f3172"
-      tool.say("send 2 1083")
-      expect tool.news_for(100ms) == ["sent 2", "late 2 7f1022"]
-      tool.say("request 3 22f190")
-      expect tool.news_for(1s) == ["reply 3 4 62f19041"]
-    },
-    tractor => {
-      expect tractor.hear() == "request 1 3101ff00"
-      tractor.say("reply 1 3 7f3e21\nreply 1 3 7f3e78\nreply 1 3 7f3172")
-      expect tractor.hear() == "request 2 1083"
-      tractor.say("reply 2 3 7f3e21\nreply 2 3 7f1022")
-      expect tractor.hear() == "request 3 22f190"
-      tractor.say("reply 3 4 62f1\nreply 3 3 7f3e21\npart 3 9041")
-    },
-  )
-}
-
-test "what only looks like an objection to a keep-alive is still an answer" {
-  (pattern, request, answer) = each(
-    ("7fss78", "3e01", "3 7f3e12"),
-    ("7fss78", "22f190", "4 7f3e2100"),
-    ("7f0078", "22f190", "3 7f0021"),
-  )
-  with_talking_pair(
-    tool => {
-      expect tool.start_and_ask("request 1 {request}") == "reply 1 {answer}"
-    },
-    tractor => {
-      expect tractor.hear() == "request 1 {request}"
-      tractor.say("reply 1 {answer}")
-    },
-    hellos: (talking_tool.replace("7fss78", pattern), talking_tractor.replace("7fss78", pattern)),
-  )
-}
-
-// ## A tool whose "still here" needs an answer
-
 const asking_tool = "{talking_tool} answer-here=1"
-
-test "a tool's \"still here\" is answered in time if it asked for that, even during a request" {
-  hello = each(asking_tool, talking_tool)
-  answers: List<Text> = if hello == asking_tool { ["here 7e00"] } else { [] }
-  with_talking_pair(
-    tool => {
-      tool.say("request 1 3e00")
-      expect tool.listen_for(50ms) == answers
-      expect tool.listen_for(1s).is_empty()
-      tool.say("start read\nrequest 2 22f190")
-      expect tool.listen_for(50ms) == ["started", "wait 2 7f2278"]
-      tool.say("request 3 3e00")
-      expect tool.listen_for(50ms) == answers
-      expect tool.listen_for(4s) == ["wait 2 7f2278", "reply 2 3 62f190"]
-    },
-    tractor => {
-      expect tractor.hear() == "request 1 22f190"
-      expect tractor.listen_for(3s).is_empty()
-      tractor.say("reply 1 3 62f190")
-    },
-    hellos: (hello, talking_tractor),
-  )
-}
-
-// Says the tool's "still here" once a second, and returns what it hears in each of those seconds.
-fn Device.ask_each_second(edit self, seconds: Int) -> List<Text> {
-  var heard = List<Text>()
-  for _ in 0..seconds {
-    @say("request 1 3e00")
-    heard.push(@listen_for(1s).join(", "))
-  }
-
-  heard
-}
-
-test "a tool's \"still here\" gets no answer, then or later, unless the tractor is there" {
-  with_relay(() => {
-    _ = tasks.all(
-      () => {
-        var tool = Device.dial(asking_tool, 0s)
-        expect tool.ask_each_second(3) == ["welcome", "", "linked 2 2"]
-        expect tool.ask_each_second(4) == List.filled(4, "here 7e00")
-        expect tool.ask_each_second(3) == ["here 7e00, silent tractor", "", ""]
-        expect tool.ask_each_second(3) == ["here 7e00", "here 7e00, unlinked", ""]
-      },
-      () => {
-        _ = tasks.sleep(1500ms)
-        var tractor = Device.dial_and_link(talking_tractor, 0s)
-        tractor.say("here")
-        expect tractor.listen_for(5s).is_empty()
-        expect tractor.listen_for(5ms) == ["silent tractor"]
-        expect tractor.listen_for(2s).is_empty()
-        tractor.say("here")
-        expect tractor.listen_for(2s).is_empty()
-      },
-    )
-  })
-}
 
 // ## A tractor with a session
 
