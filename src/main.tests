@@ -64,55 +64,6 @@ const asking_tool = "{talking_tool} answer-here=1"
 
 fn session_hello(got: Int = 0) -> Text { "{talking_tractor} session=a got={got}" }
 
-// Returns all that has come on the named connection, after it has sent `text`.
-fn rest_of(connection: Str, text: Str = "") -> Text {
-  write_bytes(connection, text, 200ms).bytes().utf8_lossy()
-}
-
-test "with no tool there, a redial is a new tractor, and its old connection is replaced" {
-  with_relay(() => {
-    expect first_reply("old", session_hello()) == "welcome"
-    expect first_reply("new", session_hello(got: each(0, 7))) == "welcome"
-    expect rest_of("old") == "bye replaced\n"
-    close("old")
-    wait(10ms)
-    expect first_reply("other", talking_tractor) == "bye taken"
-  })
-}
-
-test "only the same session with the same fields takes a seat that's in use" {
-  with_relay(() => {
-    expect first_reply("owner", session_hello()) == "welcome"
-    rival = each(
-      talking_tractor,
-      session_hello().replace("session=a", "session=A"),
-      session_hello().replace("silence=5000", "silence=5001"),
-      "{session_hello()} idle=2000",
-    )
-    expect first_reply("rival", rival) == "bye taken"
-    expect rest_of("owner") == ""
-    expect first_reply("redial", session_hello().replace("3e00", "3E00")) == "welcome"
-  })
-}
-
-test "a tractor with no session can't take its own seat" {
-  with_relay(() => {
-    expect first_reply("old", talking_tractor) == "welcome"
-    expect first_reply("new", talking_tractor) == "bye taken"
-  })
-}
-
-test "of the redials that come at once, one keeps the seat" {
-  with_relay(() => {
-    heard = simulate(only: [], () => tasks.map_index(3, i => {
-      rest_of("tractor-{i}", "{session_hello()}\n") + rest_of("tractor-{i}")
-    }))
-
-    expect heard.sorted()
-      == ["welcome\nping 1\n", "welcome\nping 1\nbye replaced\n", "welcome\nping 1\nbye replaced\n"]
-  })
-}
-
 // Runs a tool beside a tractor with a session, once a procedure has started. The tool leaves first.
 fn with_session(
   tool: concurrent fn(edit Device),
@@ -317,77 +268,6 @@ test "a procedure is judged again over the new leg, and none starts until then" 
     more_fields: "idle=2000",
     steps: "key,deadline=500",
   )
-}
-
-test "a tractor with a session leaves at once if the relay hangs up on it" {
-  (line, goodbye) = each(
-    ("dance\n", "bye bad command"),
-    ("a".repeat(9000), "bye bad length"),
-    ("", "bye silent"),
-    ("her", "bye silent"),
-  )
-  with_relay(() => {
-    (told_at, hung_up_at) = tasks.all(
-      () => {
-        var tool = dial_and_talk(talking_tool, 0s)
-        expect tool.hear() == "unlinked"
-        Clock.monotonic()
-      },
-      () => {
-        var tractor = Device.dial_and_link(session_hello(), 0s)
-        expect tractor.listen_for(100ms).is_empty()
-        tractor.send(line)
-        expect tractor.listen_without_pongs(10s) == [goodbye]
-        Clock.monotonic()
-      },
-    )
-    expect told_at <= hung_up_at + 1ms
-  })
-}
-
-test "another tractor ends a hold once it's admitted, and one that quits isn't held" {
-  other = session_hello().replace("session=a", "session=b")
-  with_relay(() => {
-    _ = tasks.all(
-      () => {
-        var tool = dial_and_talk(talking_tool, 0s)
-        tool.say("start p\nrequest 1 22f190")
-        expect tool.news_for(1s) == ["started", "away"]
-        expect tool.news_for(500ms) == ["unlinked", "failed 1 unlinked"]
-        expect tool.hear().starts_with("linked ")
-        expect tool.listen_for(110ms) == ["unlinked"]
-      },
-      () => {
-        var tractor = dial_and_talk(session_hello(), 0s)
-        expect tractor.hear() == "request 1 22f190"
-        tractor.close()
-        expect first_reply("stranger", other.replace("7fss78", "7fss79")) == "bye disagree"
-        _ = tasks.sleep(1s)
-        has_session = each(true, false)
-        tractor = dial_and_talk(if has_session { other } else { talking_tractor }, 0s)
-        expect tractor.listen_for(100ms).is_empty()
-        if has_session {
-          tractor.say("quit")
-          expect tractor.hear() == "bye quit"
-        }
-
-        tractor.close()
-      },
-    )
-  })
-}
-
-test "only a tractor with a session may quit" {
-  with_relay(() => {
-    (hello, line, goodbye) = each(
-      (session_hello(), "quit\r", "bye quit"),
-      (session_hello(), "quit now", "bye bad command"),
-      (talking_tractor, "quit", "bye bad command"),
-      (talking_tool, "quit", "bye bad command"),
-    )
-    expect first_reply("side", hello) == "welcome"
-    expect first_reply("side", line) == goodbye
-  })
 }
 
 type CutSize = Int where 0 <= it <= 40

@@ -21,6 +21,7 @@ pub fn with_relay(scene: fn(), is_numbered_from_one: Bool = true) {
 
 const usual_fields = "silence=5000 wait=7fss78 tool-here=3e00 tractor-here=7e00"
 const usual_tool_fields = "answer=50 patience=5000 {usual_fields}"
+pub const session = "session=a got=0"
 
 // Each of `changes` takes the place of the usual field with its name, or is added.
 pub fn hello(side: Side, changes: Str = "", link: Str = "a") -> Text {
