@@ -36,54 +36,9 @@ fn dial_and_talk(hello: Str, delay: Duration) -> Device {
   device
 }
 
-// Runs a tool beside a tractor, from the moment that each is linked. The tool leaves first.
-fn with_talking_pair(
-  tool: concurrent fn(edit Device),
-  tractor: concurrent fn(edit Device),
-  hellos: (Str, Str) = (talking_tool, talking_tractor),
-  tractor_delay: Duration = 0s,
-) {
-  with_relay(() => {
-    _ = tasks.all(
-      () => {
-        var device = dial_and_talk(hellos.0, 0s)
-        tool(edit device)
-      },
-      () => {
-        var device = dial_and_talk(hellos.1, tractor_delay)
-        tractor(edit device)
-        expect device.hear() == "unlinked"
-      },
-    )
-  })
-}
-
 const asking_tool = "{talking_tool} answer-here=1"
 
-// ## A tractor with a session
-
 fn session_hello(got: Int = 0) -> Text { "{talking_tractor} session=a got={got}" }
-
-// Runs a tool beside a tractor with a session, once a procedure has started. The tool leaves first.
-fn with_session(
-  tool: concurrent fn(edit Device),
-  tractor: concurrent fn(edit Device),
-  more_fields: Str = "",  // the tractor's
-  steps: Str = "p",
-) {
-  with_talking_pair(
-    device => {
-      device.say("start {steps}")
-      expect device.hear() == "started"
-      tool(edit device)
-    },
-    device => {
-      _ = tasks.sleep(100ms)
-      tractor(edit device)
-    },
-    hellos: (talking_tool, "{session_hello()} {more_fields}"),
-  )
-}
 
 // Returns the tractor's new connection, on which it says `here` twice a second.
 fn redial(got: Int, more_fields: Str = "", delay: Duration = 0s) -> Device {
@@ -98,236 +53,6 @@ fn Device.news_for(edit self, time: Duration) -> List<Text> {
   @listen_for(time)
     .filter(line => not line.starts_with("wait "))
     .map(line => if line is "back 0" | "back 1" | "back 2" { "back" } else { line })
-}
-
-test "a redial replaces a connection that's still open, and nothing more from that counts" {
-  with_session(
-    tool => {
-      tool.say("request 1 22f190")
-      expect tool.news_for(4s) == ["away", "reply 1 2 6202", "back"]
-    },
-    tractor => {
-      expect tractor.hear() == "request 1 22f190"
-      other_session = session_hello().replace("session=a", "session=b")
-      for rival in [other_session, talking_tractor, "{session_hello(got: 1)} rate=8000"] {
-        expect first_reply(rival, rival) == "bye taken"
-      }
-
-      guess = session_hello(got: 1).replace("token-of", "guess-at")
-      expect first_reply("guess", guess) == "bye denied"
-      var fresh = redial(got: 1)
-      expect fresh.hear() == "resumed 1 0"
-      expect tractor.hear() == "bye replaced"
-      tractor.say_at_once("reply 1 2 6201")
-      tractor = fresh
-      expect tractor.listen_for(100ms).is_empty()
-      tractor.say("reply 1 2 6202")
-    },
-  )
-}
-
-test "a request that's open when the connection is reset is answered after the redial" {
-  has_read = each(false, true)
-  with_session(
-    tool => {
-      tool.say("request 1 3101ff00")
-      expect tool.listen_for(50ms) == ["wait 1 7f3178"]
-      expect tool.news_for(1s) == ["away"]
-      expect tool.news_for(1s) == ["reply 1 2 7101"]
-      expect tool.news_for(200ms) == ["back"]
-      tool.say("request 2 22f190")
-      expect tool.news_for(6s) == ["reply 2 1 62"]
-    },
-    tractor => {
-      if has_read { expect tractor.hear() == "request 1 3101ff00" }
-      tractor.close(is_reset: true)
-      _ = tasks.sleep(1s)
-      tractor = redial(got: if has_read { 1 } else { 0 })
-      expect tractor.hear() == "resumed 1 0"
-      expect tractor.listen_for(100ms).join("") == if has_read { "" } else { "request 1 3101ff00" }
-      tractor.say("reply 1 2 7101")
-      expect tractor.hear() == "request 2 22f190"
-      tractor.say("reply 2 1 62")
-    },
-  )
-}
-
-test "a reply goes on from its last whole line, over one drop after another" {
-  got = each(1, 0)
-  with_session(
-    tool => {
-      tool.say("request 1 22f190")
-      expect tool.news_for(7s) == ["away", "reply 1 6 62f190414243", "back"]
-    },
-    tractor => {
-      expect tractor.hear() == "request 1 22f190"
-      tractor.send("reply 1 3 7f2278\nreply 1 2 7e00\nreply 1 6 62f1\npart 1 9041\npart 1 42")
-      tractor.close()
-      _ = tasks.sleep(100ms)
-      tractor = redial(got)
-      expect tractor.listen_without_pongs(100ms) == ["resumed 1 4"]
-      tractor.say("part 1 4243")
-      tractor.close()
-      _ = tasks.sleep(100ms)
-      tractor = redial(got)
-      expect tractor.hear() == "resumed"
-    },
-  )
-}
-
-test "requests are taken as usual during a hold, and one that's canceled never goes out" {
-  with_session(
-    tool => {
-      expect tool.hear() == "away"
-      tool.say("request 1 2f010203\ncancel 1\nrequest 2 22f190\nrequest 3 22f191")
-      expect tool.news_for(3s) == ["failed 1 canceled", "refused 3 busy", "back"]
-    },
-    tractor => {
-      tractor.close()
-      _ = tasks.sleep(1s)
-      tractor = redial(got: 0)
-      expect tractor.listen_for(1500ms) == ["resumed 2 0", "request 2 22f190"]
-    },
-  )
-}
-
-// Returns what the tool hears until `end` ms after `start`, each with its time to the nearest 100
-// ms.
-fn Device.timeline(edit self, start: MonotonicTime, end: Int) -> List<Text> {
-  var lines = List<Text>()
-  while @hear_by(start + Duration.from_ms(end)) is some(heard) {
-    lines.push("{((heard.at - start).ms() + 50) / 100 * 100} {heard.line}")
-  }
-
-  lines
-}
-
-test "a tractor that's away is covered for no longer than one that's there" {
-  is_redialing = each(false, true)
-  hello = asking_tool.replace("silence=5000", "silence=2000")
-  with_relay(() => {
-    _ = tasks.all(
-      () => {
-        var tool = dial_and_talk(hello, 0s)
-        tool.say("start p")
-        expect tool.hear() == "started" and tool.hear() == "away"
-        start = Clock.monotonic()
-        var heard = List<Text>()
-        for (at, line) in [
-          (500, "request 1 22f190"),
-          (1000, "request 2 3e00"),
-          (2200, "request 3 3e00"),
-        ] {
-          heard.append(tool.timeline(start, at))
-          tool.say(line)
-        }
-
-        heard.append(tool.timeline(start, 6500))
-        expect heard == [
-          "500 wait 1 7f2278",
-          "1000 here 7e00",
-          "2000 silent tractor",
-          "2500 failed 1 silent",
-          if is_redialing { "2500 back 1" } else { "5000 unlinked" },
-        ]
-      },
-      () => {
-        var tractor = dial_and_talk(session_hello(), 0s)
-        expect tractor.listen_for(100ms).is_empty()
-        tractor.say("here")
-        tractor.close()
-        _ = tasks.sleep(if is_redialing { 1500ms } else { 6s })
-        tractor = Device.dial(session_hello(), 0s)
-        expect tractor.hear() == if is_redialing { "resumed 1 0" } else { "welcome" }
-        _ = tractor.listen_for(6s)
-      },
-    )
-  })
-}
-
-test "a procedure is judged again over the new leg, and none starts until then" {
-  starts_again = each(false, true)
-  with_session(
-    tool => {
-      expect tool.hear() == "away"
-      if starts_again {
-        tool.say("start p\nrequest 1 22f190")
-        expect tool.news_for(4s) == ["not-started away", "refused 1 no-procedure", "back 601"]
-      } else {
-        expect tool.news_for(4s) == ["back 601", "too-slow step key 753 500", "slow"]
-      }
-    },
-    tractor => {
-      tractor.close()
-      tractor = redial(got: 0, "idle=2000", delay: 600ms)
-      expect tractor.listen_for(610ms) == ["resumed", "here 3e00"]
-
-      // Each goes when half of the 1,400 ms of slack on the new leg is used.
-      expect tractor.listen_for(3100ms) == List.filled(4, "here 3e00")
-    },
-    more_fields: "idle=2000",
-    steps: "key,deadline=500",
-  )
-}
-
-type CutSize = Int where 0 <= it <= 40
-type Ending = close | reset | hang
-
-test "wherever its bytes are cut, and however each connection ends, the reply comes whole" (
-  cuts: [(CutSize, Ending); 4],
-) {
-  lines = [
-    "reply 1 3 7f2278\n", "reply 1 6 62f1\n", "reply 1 2 7e00\n", "part 1 90\n", "part 1 414243\n",
-  ]
-  with_session(
-    tool => {
-      tool.say("request 1 22f190")
-      expect tool.news_for(3s).sorted() == ["away", "back", "reply 1 6 62f190414243"]
-    },
-    tractor => {
-      expect tractor.hear() == "request 1 22f190"
-      var unsent = lines.join(""), abandoned = List<Device>()
-      for (size, ending) in cuts {
-        tractor.send_at_once(unsent.first_bytes(size))
-        if ending is not :hang { tractor.close(is_reset: ending is :reset) }
-        abandoned.push(replace(edit tractor, redial(got: 1)))
-        unsent = match tractor.hear().words().list() {
-          ["resumed", "1", count] => lines[(count.to_int() else panic("no count"))..].join("")
-          ["resumed"] => ""
-          else => panic("the tractor wasn't resumed")
-        }
-      }
-
-      tractor.send(unsent)
-      expect tractor.listen_for(2s).is_empty()
-    },
-  )
-}
-
-test "a replaced connection that's behind doesn't disturb the link when it ends" {
-  with_session(
-    tool => {
-      // These are more than the network will hold for a tractor that has stopped reading.
-      for _ in 0..20 {
-        tool.say("request 1 {"36".repeat(4096)}")
-        _ = tool.listen_for(5ms)
-        tool.say("cancel 1")
-        _ = tool.listen_for(5ms)
-      }
-
-      tool.say("request 2 22f190")
-      expect tool.news_for(10s) == ["away", "reply 2 1 62", "back"]
-    },
-    tractor => {
-      _ = tasks.sleep(1s)
-      var stuck = replace(edit tractor, redial(got: 0))
-      expect tractor.listen_for(10ms) == ["resumed 21 0", "request 21 22f190"]
-      stuck.say_at_once("reply 21 1 7f\nquit")
-      tractor.say("reply 21 1 62")
-      expect tractor.listen_for(6s).is_empty()
-      expect not stuck.listen_for(100ms).has("request 21 22f190")
-    },
-  )
 }
 
 // ## A message that expects no answer

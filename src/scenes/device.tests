@@ -115,6 +115,16 @@ pub fn Device.listen_without_pongs(edit self, time: Duration) -> List<Text> {
   lines
 }
 
+// Returns the lines until `last_ms` after `start`, each with its time to the nearest 100 ms.
+pub fn Device.timeline(edit self, start: MonotonicTime, last_ms: Int) -> List<Text> {
+  var lines = List<Text>()
+  while @hear_by(start + Duration.from_ms(last_ms)) is some(heard) {
+    lines.push("{((heard.at - start).ms() + 50) / 100 * 100} {heard.line}")
+  }
+
+  lines
+}
+
 // Dials in, and waits until the other side has too and both legs are measured.
 pub fn Device.dial_and_link(hello: Str, delay: Duration) -> Device {
   var device = Device.dial(hello, delay)

@@ -66,6 +66,13 @@ pub fn Pair.link_up(self, side: Side) -> Device {
   device
 }
 
+// Returns a new connection for a tractor that gave `session`.
+pub fn Pair.redial(self, got: Int) -> Device {
+  var device = Device.dial(@hello(:tractor).replace("got=0", "got={got}"), @tractor_delay)
+  device.set_saying_here(@says_here)
+  device
+}
+
 // Plays both sides through a relay that's running. Each hangs up as its function returns.
 pub fn Pair.play<A: Owned, B: Owned>(
   self,
