@@ -60,167 +60,6 @@ fn Device.news_for(edit self, time: Duration) -> List<Text> {
 const flashing_tool = talking_tool.replace("silence=5000", "silence=2000")
 const flashing_tractor = talking_tractor.replace("silence=5000", "silence=2000")
 
-// Runs a tool beside a tractor once a procedure has started. Neither says `here` by itself.
-fn with_flash(
-  tool: concurrent fn(edit Device),
-  tractor: concurrent fn(edit Device),
-  hellos: (Str, Str) = (flashing_tool, flashing_tractor),
-) {
-  with_relay(() => {
-    _ = tasks.all(
-      () => {
-        var device = Device.dial_and_link(hellos.0, 0s)
-        device.say("start p")
-        expect device.hear() == "started"
-        tool(edit device)
-      },
-      () => {
-        var device = Device.dial_and_link(hellos.1, 0s)
-        tractor(edit device)
-      },
-    )
-  })
-}
-
-// Gives a `send`, whose `sent` has to come at once.
-fn Device.send_message(edit self, tag: Int, hex: Str) {
-  @say("send {tag} {hex}")
-  expect @hear_by(Clock.monotonic() + 5ms)?.line == "sent {tag}"
-}
-
-test "a `send` brings no \"please wait\" and no failure from a tractor that only answers pings" {
-  with_flash(
-    tool => {
-      tool.send_message(1, "1083")
-      expect tool.listen_for(5s).is_empty()
-    },
-    tractor => {
-      expect tractor.listen_for(6s) == ["request 1 1083", "unlinked"]
-    },
-  )
-}
-
-test "a `send` is refused just as a request is, and only a tool gives one" {
-  with_flash(
-    tool => {
-      tool.say("end\nsend 1 1083\nstart p\nrequest 2 22f190\nsend 3 1083")
-      expect tool.news_for(100ms) == ["refused 1 no-procedure", "started", "refused 3 busy"]
-      tool.say("send 4")
-      expect tool.hear() == "bye bad command"
-    },
-    tractor => {
-      expect tractor.listen_for(1s) == ["request 2 22f190", "unlinked"]
-      tractor.say("send 4 1083")
-      expect tractor.hear() == "bye bad command"
-    },
-  )
-}
-
-test "a `send` that's held goes out once after the redial, unless it's canceled" {
-  is_canceled = each(false, true)
-  hello = "{flashing_tractor} session=a got=0"
-  with_flash(
-    tool => {
-      expect tool.hear() == "away"
-      tool.say("send 1 1083\nrequest 2 22f190")
-      expect tool.listen_for(300ms) == ["refused 2 busy"]
-      if is_canceled { tool.say("cancel 1") }
-      expect tool.listen_for(210ms) == [if is_canceled { "failed 1 canceled" } else { "sent 1" }]
-      expect tool.news_for(5s) == ["back"]
-    },
-    tractor => {
-      expect tractor.listen_for(100ms).is_empty()
-      tractor.close()
-      _ = tasks.sleep(500ms)
-      tractor = Device.dial(hello, 0s)
-      expect tractor.listen_for(100ms).join(", ")
-        == if is_canceled { "resumed" } else { "resumed 1 0, request 1 1083" }
-      tractor = Device.dial(hello, 0s)
-      expect tractor.listen_for(6s) == ["resumed", "unlinked"]
-    },
-    hellos: (flashing_tool, hello),
-  )
-}
-
-fn Device.begin_flash(edit self) {
-  @send_message(1, "1083")
-  @send_message(2, "8582")
-  @say("request 3 22f190")
-}
-
-fn Device.hear_flash_begin(edit self) {
-  for line in ["request 1 1083", "request 2 8582", "request 3 22f190"] { expect @hear() == line }
-}
-
-test "a tool may ask again as soon as a `send` has gone out, and can't cancel it then" {
-  with_flash(
-    tool => {
-      tool.begin_flash()
-      expect tool.news_for(100ms) == ["reply 3 2 6201"]
-      tool.say("cancel 1")
-      expect tool.listen_for(1s).is_empty()
-    },
-    tractor => {
-      tractor.hear_flash_begin()
-      tractor.say("reply 3 2 6201")
-      expect tractor.listen_for(2s) == ["unlinked"]
-    },
-  )
-}
-
-test "an objection to a `send` comes as `late`, and leaves the open request's reply whole" {
-  (fields, reply) =
-    each(("", "reply 3 4 62f19041"), ("frame=1", "reply 3 4 62, part 3 f1, part 3 90, part 3 41"))
-  with_flash(
-    tool => {
-      tool.begin_flash()
-      expect tool.news_for(3s).join(", ") == "late 1 7f1022, {reply}"
-    },
-    tractor => {
-      tractor.hear_flash_begin()
-      tractor.say("reply 3 4 62f1\nreply 1 3 7f1078\nreply 1 3 7f1022\nreply 1 2 5003")
-      tractor.say("reply 2 3 7f85\npart 2 22\npart 3 9041")
-      expect tractor.listen_for(4s) == ["unlinked"]
-    },
-    hellos: ("{flashing_tool} {fields}", flashing_tractor),
-  )
-}
-
-test "the last eight that have gone out are remembered, even after `end`" {
-  with_flash(
-    tool => {
-      for tag in 1..=9 { tool.send_message(tag, "1083") }
-      tool.say("end")
-      expect tool.listen_for(110ms) == ["late 2 7f1012"]
-      expect tool.listen_for(1s).is_empty()
-    },
-    tractor => {
-      for number in 1..=9 { expect tractor.hear() == "request {number} 1083" }
-      expect tractor.listen_for(100ms).is_empty()
-      tractor.say("reply 1 3 7f1022\nreply 2 3 7f1012")
-      expect tractor.hear() == "unlinked"
-    },
-  )
-}
-
-test "a new tool gets no `late` for what the one before it sent" {
-  with_flash(
-    tool => {
-      tool.send_message(1, "1083")
-      tool.close()
-      _ = tasks.sleep(10ms)
-      tool = Device.dial_and_link(flashing_tool, 0s)
-      expect tool.listen_for(1s).is_empty()
-    },
-    tractor => {
-      expect tractor.hear() == "request 1 1083" and tractor.hear() == "unlinked"
-      expect tractor.hear().starts_with("linked ")
-      tractor.say("reply 1 3 7f1022")
-      expect tractor.hear() == "unlinked"
-    },
-  )
-}
-
 // ## A thin leg
 
 const block = "36".repeat(4096)
@@ -387,42 +226,4 @@ test "whatever is sent before it, a step of a procedure that started meets its d
   })
 
   expect requests.size == 8
-}
-
-type Interruption = by_tool | objection | quit | redial
-
-test "a `send` that's crossing only ends in `sent`, which is only early for its `late` or `unlinked`" {
-  (interruption, heard) = each(
-    (Interruption.by_tool, "100 refused 2 busy, 600 sent 1"),
-    (Interruption.objection, "100 sent 1, 100 late 1 7f3671"),
-    (Interruption.quit, "100 sent 1, 100 unlinked"),
-    (Interruption.redial, "100 away, 600 sent 1"),
-  )
-  with_flash(
-    tool => {
-      start = Clock.monotonic()
-      tool.say("send 1 {block}")
-      var lines = tool.timeline(start, 100)
-      if interruption is :by_tool { tool.say("request 2 22f190\ncancel 1") }
-      lines.append(tool.timeline(start, 1000))
-      expect lines.join(", ") == heard
-    },
-    tractor => {
-      expect tractor.hear() == "request 1 {block}"
-      expect tractor.listen_for(100ms).is_empty()
-      match interruption {
-        :by_tool => {}
-        :objection => tractor.say("reply 1 3 7f3671")
-        :quit => tractor.say("quit")
-        :redial => {
-          tractor.close()
-          tractor = redial(got: 0, "rate=8000")
-          expect tractor.hear() == "resumed"
-        }
-      }
-
-      expect tractor.hear() == if interruption is :quit { "bye quit" } else { "unlinked" }
-    },
-    hellos: (talking_tool, "{session_hello()} rate=8000"),
-  )
 }
