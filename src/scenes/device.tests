@@ -20,7 +20,7 @@ pub type Device {
   arriving: Deque<(MonotonicTime, Text)> = Deque(),
   unread: List<u8> = [],
   answers_pings: Bool = true,
-  pub next_here: MonotonicTime = MonotonicTime.distant_future(),  // and twice a second from then
+  next_here: MonotonicTime = MonotonicTime.distant_future(),  // and twice a second from then
   pub readonly measured_ms: Int = 0,  // both legs together, as the relay reported them
 }
 
