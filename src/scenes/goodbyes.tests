@@ -1,7 +1,7 @@
 // When the relay hangs up on a side, and when it doesn't.
 import server/scenarios { checkpoint, send_sigterm, wait, write_bytes }
 import ./device { Device }
-import ./relay { first_reply, hello, with_relay }
+import ./relay { Pair, first_reply, hello, with_pair, with_relay }
 
 with scenarios
 
@@ -18,6 +18,18 @@ test "a line that isn't a command ends the connection" {
     )
     expect first_reply("tool", line) == goodbye
   })
+}
+
+test "a line may have 8,256 bytes before its newline, and no more" {
+  (size, answer) = each((8256, "started"), (8257, "bye bad length"))
+  with_pair(
+    Pair {},
+    tool => {
+      tool.say("start p".pad_end(size))
+      expect tool.hear() == answer
+    },
+    tractor => { expect tractor.hear() == "unlinked" },
+  )
 }
 
 test "a side that sends no whole line for its silence limit is hung up on" {

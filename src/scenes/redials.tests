@@ -6,7 +6,7 @@ import ./relay { Pair, first_reply, hello, session, with_pair }
 
 with scenarios
 
-// In each scene, the tractor first leaves the tool 100 ms to start its procedure and ask.
+// A tractor that begins by waiting 100 ms is leaving the tool time to start its procedure and ask.
 const redialing = Pair { tractor: session }
 
 // ## Requests and replies
@@ -68,6 +68,24 @@ test "a request that's open when the connection is reset is answered after the r
   )
 }
 
+test "a write that fails is a drop too, and its request goes out after the redial" {
+  with_pair(
+    redialing,
+    tool => {
+      expect tool.listen_for(100ms).is_empty()
+      Net.write_some.answer_next(:closed)  // Only the relay calls this, and no ping is due.
+      tool.say("request 1 22f190")
+      expect tool.listen_for(2s, skip: waits) == ["away", "back"]
+    },
+    tractor => {
+      expect tractor.listen_for(200ms).is_empty()
+      expect Net.write_some(bytes: "request 1 22f190\n".bytes) returned :closed
+      tractor = redialing.redial(got: 0)
+      expect tractor.listen_for(3s) == ["resumed 1 0", "request 1 22f190", "unlinked"]
+    },
+  )
+}
+
 test "a reply goes on from its last whole line, over one drop after another" {
   got = each(1, 0)
   with_pair(
@@ -89,6 +107,47 @@ test "a reply goes on from its last whole line, over one drop after another" {
       _ = tasks.sleep(100ms)
       tractor = redialing.redial(got)
       expect tractor.hear() == "resumed"
+      expect tractor.hear() == "unlinked"
+    },
+  )
+}
+
+test "a redial is told the count of a reply's lines, even if that's more than a byte holds" {
+  with_pair(
+    redialing,
+    tool => {
+      tool.say("request 1 23")
+      expect tool.listen_for(2s, skip: waits)
+        == ["away", "reply 1 301 63{"00".repeat(299)}01", "back"]
+    },
+    tractor => {
+      expect tractor.hear() == "request 1 23"
+      tractor.say("reply 1 301 63" + "\npart 1 00".repeat(299))
+      tractor.close()
+      _ = tasks.sleep(100ms)
+      tractor = redialing.redial(got: 1)
+      expect tractor.hear() == "resumed 1 300"
+      tractor.say("part 1 01")
+      expect tractor.hear() == "unlinked"
+    },
+  )
+}
+
+test "an objection to a keep-alive counts among a reply's lines, and isn't the answer" {
+  with_pair(
+    redialing,
+    tool => {
+      tool.say("request 1 3101ff00")
+      expect tool.listen_for(2s, skip: waits) == ["away", "reply 1 3 7f3172", "back"]
+    },
+    tractor => {
+      expect tractor.hear() == "request 1 3101ff00"
+      tractor.say("reply 1 3 7f3e21")
+      tractor.close()
+      _ = tasks.sleep(100ms)
+      tractor = redialing.redial(got: 1)
+      expect tractor.listen_for(100ms) == ["resumed 1 1"]
+      tractor.say("reply 1 3 7f3172")
       expect tractor.hear() == "unlinked"
     },
   )

@@ -110,3 +110,18 @@ test "what only looks like an objection to a keep-alive is still an answer" {
     },
   )
 }
+
+test "a \"please wait\" between two pieces garbles a reading" {
+  with_pair(
+    Pair {},
+    tool => {
+      tool.say("request 1 22f190")
+      expect tool.listen_for(6s, skip: waits) == ["failed 1 garbled"]
+    },
+    tractor => {
+      expect tractor.hear() == "request 1 22f190"
+      tractor.say("reply 1 4 62f1\nreply 1 3 7f2278\npart 1 9041")
+      expect tractor.hear() == "unlinked"
+    },
+  )
+}

@@ -194,3 +194,29 @@ test "a `send` that's crossing only ends in `sent`, which is only early for its 
     },
   )
 }
+
+test "a new tool doesn't wait for the bytes of one that has left, or get its `sent`" {
+  pair = Pair { tractor: "rate=1000" }
+  with_pair(
+    pair,
+    tool => {
+      start = Clock.monotonic()
+      tool.say("send 1 {block}")  // Its `sent` is due in 5,120 ms.
+      expect tool.listen_for(5ms).is_empty()
+      tool.close()
+      _ = tasks.sleep(1ms)
+      tool = pair.link_up(:tool)
+      tool.say("request 2 22f190")
+      expect tool.hear_by(Clock.monotonic() + 5ms)?.line == "reply 2 2 6201"
+      expect Clock.monotonic() - start < 1100ms
+      expect tool.listen_for(6s).is_empty()
+    },
+    tractor => {
+      expect tractor.hear() == "request 1 {block}" and tractor.hear() == "unlinked"
+      expect tractor.hear().starts_with("linked ")
+      expect tractor.hear() == "request 2 22f190"
+      tractor.say("reply 2 2 6201")
+      expect tractor.hear() == "unlinked"
+    },
+  )
+}
