@@ -1,20 +1,20 @@
 // The terms that a link's claims about a tractor that's away are stated in.
 part of link
 
-pub spec fn Link.hold_end(self) -> MonotonicTime? {
+pub spec fn Link.held_until(self) -> MonotonicTime? {
   if @presence is :held(until) { until } else { none }
 }
 
 // Only a side that has a connection speaks, or is sent anything.
-pub spec fn Link.may_serve(self, side: Side) -> Bool { side is :tool or @hold_end() is none }
+pub spec fn Link.may_serve(self, side: Side) -> Bool { side is :tool or @held_until() is none }
 
 spec fn Link.has_hold_ended(self, now: MonotonicTime) -> Bool {
-  @hold_end() is some(end) and now >= end
+  @held_until() is some(until) and now >= until
 }
 
 // The time by which the tractor's limits are judged. They stop running when its hold ends.
 spec fn Link.capped_by_hold(self, now: MonotonicTime) -> MonotonicTime {
-  min(now, @hold_end() else now)
+  min(now, @held_until() else now)
 }
 
 spec fn Link.is_redial(self, hello: Hello) -> Bool {
@@ -34,7 +34,7 @@ spec fn Link.has_gone_away(self, before: Link) -> Bool {
 // The tractor owes a word from when a request is held for it, unless it owed one already. A `send`
 // doesn't count.
 spec fn Link.has_counted_held_request(self, before: Link, now: MonotonicTime) -> Bool {
-  if @hold_end() is not none and @pending()?.expects_answer == true {
+  if @held_until() is not none and @pending()?.expects_answer == true {
     @tractor?.owes_since == (before.tractor?.owes_since else now)
   } else {
     @keeps_debt(before)

@@ -169,9 +169,9 @@ test "a silent tractor that drops and redials is covered for just as long as one
     expected = steady.timed_lines(:tool)
     heard =
       dropping.timed_lines(:tool).filter(line => line.words().get(1) is not some("away" | "back"))
-    if heard.find_where(line => line.ends_with(" unlinked")) is some(end) {
-      expect expected.starts_with(heard[..end])
-      expect heard[end + 1..].all(line => line.ends_with(" failed 7 unlinked"))
+    if heard.find_where(line => line.ends_with(" unlinked")) is some(at) {
+      expect expected.starts_with(heard[..at])
+      expect heard[at + 1..].all(line => line.ends_with(" failed 7 unlinked"))
       return
     }
 

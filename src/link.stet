@@ -2,7 +2,7 @@
 part link_rules, request_rules, away_rules, send_rules
 
 import ./description { Hello, Side }
-import ./end { End }
+import ./party { Party }
 import ./fields { Bytes, ReplySize }
 import ./leg { Leg }
 import ./pending { Pending }
@@ -19,7 +19,7 @@ type Presence = present | held(until: MonotonicTime) | returning
 
 pub type Link {
   tool: Tool? = none,
-  tractor: End? = none,
+  tractor: Party? = none,
   is_linked: Bool = false,  // Both sides are here, and have been told that both legs are measured.
   presence: Presence = :present,  // the tractor's
   last_number: Int,  // The next request gets the one after this.
@@ -27,24 +27,24 @@ pub type Link {
 }
   // Both sides mean the same by each message that the relay may make up.
   claim if @tool is some(tool) and @tractor is some(tractor) {
-    tool.end.description.vocabulary == tractor.description.vocabulary
+    tool.party.description.vocabulary == tractor.description.vocabulary
   }
 
   // A request only waits while there's a tractor to answer it, and by the shorter silence limit.
   claim if @tool is some(tool) and tool.exchange is :awaiting(pending) {
     @tractor is some(tractor)
-      and pending.silence == min(tool.end.description.silence, tractor.description.silence)
+      and pending.silence == min(tool.party.description.silence, tractor.description.silence)
   }
 
   // A procedure only runs between two sides whose legs are measured, and only `start` begins one.
   claim if @is_linked {
     @tool is some(tool)
       and @tractor is some(tractor)
-      and tool.end.leg.is_measured()
+      and tool.party.leg.is_measured()
       and (tractor.leg.is_measured() or @presence is not :present)
   }
   claim if @tool?.procedure is not none or @pending() is not none { @is_linked }
-  claim every method except [receive, start_procedure, end] {
+  claim every method except [receive, start_procedure, party] {
     if @tool?.procedure is not none { old @tool?.procedure is not none }
   }
 
@@ -67,13 +67,13 @@ pub type Link {
   // Only a redial moves a side to another connection.
   claim every pub method except [join] {
     every side: Side {
-      if @end(side) is some(end) { (old self).end(side)?.connection == end.connection }
+      if @party(side) is some(party) { (old self).party(side)?.connection == party.connection }
     }
   }
 
   // No two requests get the same number.
   claim if @pending() is some(pending) { pending.number <= @last_number }
-  claim every method except [end] { @last_number >= old @last_number }
+  claim every method except [party] { @last_number >= old @last_number }
 
   // A `send` that has gone out is never open again, and no line can answer two of them.
   claim every i, sent in @sends() {
@@ -107,7 +107,7 @@ pub type Link {
   claim every pub method except [receive] { @tells_no_late(old self) }
 
   // Only a side's command opens a request or adds to its reply.
-  claim every method except [receive, ask, end] {
+  claim every method except [receive, ask, party] {
     @adds_nothing_to(old self) and @keeps_line_count(old self)
   }
 
@@ -115,7 +115,7 @@ pub type Link {
   claim every pub method except [receive, next_message] {
     @tool is none or @playback() == old @playback()
   }
-  claim every method except [receive, join, end] {
+  claim every method except [receive, join, party] {
     every side: Side {
       @spoke_at(side) is none or @spoke_at(side) == (old self).spoke_at(side)
     }
@@ -123,16 +123,16 @@ pub type Link {
 
   // A tractor owes a word from when a request is sent to it or held for it, and only its own line
   // changes that.
-  claim @tool?.end.owes_since is none
-  claim if @pending() is some(pending) and (pending.is_forwarded or @hold_end() is not none) {
+  claim @tool?.party.owes_since is none
+  claim if @pending() is some(pending) and (pending.is_forwarded or @held_until() is not none) {
     @tractor?.owes_since is not none or not pending.expects_answer
   }
   claim every pub method except [join, disconnect, receive, next_message] { @keeps_debt(old self) }
 
   // A timer is the one that its side described, and only a message to that side restarts it.
-  claim every method except [join, end] { @keeps_descriptions(old self) }
-  claim every method except [next_message, end] { @keeps_request_timer(old self) }
-  claim every method except [join, resume, next_message, end] {
+  claim every method except [join, party] { @keeps_descriptions(old self) }
+  claim every method except [next_message, party] { @keeps_request_timer(old self) }
+  claim every method except [join, resume, next_message, party] {
     every side: Side { @keeps_idle_timer(old self, side) }
   }
 
@@ -177,15 +177,17 @@ pub type Link {
 
 pub fn Link.new(last_number: Int) -> Link { Link { last_number } }
 
-fn Link.end(self, side: Side) -> edit End? {
+// This only finds a side's state, and changes nothing. Since it lends that to its caller, it has to
+// be left out of each claim on every method. The caller is still held to those.
+fn Link.party(self, side: Side) -> edit Party? {
   match side {
-    :tool => (try @tool).end
+    :tool => (try @tool).party
     :tractor => try @tractor
   }
 }
 
 fn Link.tell_both(edit self, notice: Notice) {
-  if edit @tool is some(tool) { tool.end.tell(notice) }
+  if edit @tool is some(tool) { tool.party.tell(notice) }
   if edit @tractor is some(tractor) { tractor.tell(notice) }
 }
 
@@ -193,7 +195,7 @@ fn Link.tell_both(edit self, notice: Notice) {
 
 // Returns false once the connection has been lost, or another has taken its seat.
 pub fn Link.is_seated(self, side: Side, connection: Int) -> Bool {
-  @end(side)?.connection == connection and (side is :tool or @presence is not :held(_))
+  @party(side)?.connection == connection and (side is :tool or @presence is not :held(_))
 }
 
 // Seats a side that has dialed in, or returns why it can't.
@@ -225,18 +227,18 @@ pub fn Link.join(edit self, hello: Hello, now: MonotonicTime) -> Goodbye? {
       if @tool is not none { return :taken }
       if @tractor is some(tractor) and not tractor.agrees_with(description) { return :disagree }
       @connection_count += 1
-      @tool = Tool.new(End.new(description, @connection_count, now), expectations)
+      @tool = Tool.new(Party.new(description, @connection_count, now), expectations)
     }
     :tractor(description, got) => {
       is_redial = @tractor is some(seated) and seated.is_redialed_by(description)
       if @tractor is not none and not is_redial and @presence is not :held(_) { return :taken }
-      if @tool is some(tool) and not tool.end.agrees_with(description) { return :disagree }
+      if @tool is some(tool) and not tool.party.agrees_with(description) { return :disagree }
       @connection_count += 1
       if is_redial and @is_linked and not @is_hold_over(now) {
         @resume(got)
       } else {
         @leave(:tractor)
-        @tractor = End.new(description, @connection_count, now)
+        @tractor = Party.new(description, @connection_count, now)
       }
     }
   }
@@ -250,12 +252,12 @@ fn Link.resume(edit self, got: Int) {
 
   edit tool = @tool else return
   edit tractor = @tractor else return
-  if @presence is :present { tool.end.tell(:away) }
+  if @presence is :present { tool.party.tell(:away) }
   @presence = :returning
   tractor.reconnect(@connection_count, tool.resume_request(got))
 
   // It may have missed these.
-  if tool.end.is_uncovered { tractor.tell(:silent(:tractor)) }
+  if tool.party.is_uncovered { tractor.tell(:silent(:tractor)) }
   if tractor.is_uncovered { tractor.tell(:silent(:tool)) }
 }
 
@@ -268,7 +270,7 @@ pub fn Link.disconnect(edit self, side: Side, now: MonotonicTime) {
       and old @tractor is some(tractor)
       and tractor.description.session is not none {
     @has_gone_away(old self)
-      and @hold_end() == now + tractor.description.silence
+      and @held_until() == now + tractor.description.silence
       and @keeps_exchange(old self)
   } else {
     @has_unseated(old self, side)
@@ -282,7 +284,7 @@ pub fn Link.disconnect(edit self, side: Side, now: MonotonicTime) {
 
   edit tool = @tool else return
   edit tractor = @tractor else return
-  if @presence is :present { tool.end.tell(:away) }
+  if @presence is :present { tool.party.tell(:away) }
   @presence = :held(now + tractor.description.silence)
   if tool.expects_answer() { tractor.owe_answer(now) }
 }
@@ -296,7 +298,7 @@ pub fn Link.leave(edit self, side: Side) {
 
   if edit @tool is some(tool) { tool.finish_send() }
   if @is_linked { @tell_both(:unlinked) }
-  if edit @end(side.other()) is some(other) { other.is_uncovered = false }
+  if edit @party(side.other()) is some(other) { other.is_uncovered = false }
   if @presence is :held(_) { @tractor = none }
   @is_linked = false
   @presence = :present
@@ -312,8 +314,8 @@ pub fn Link.leave(edit self, side: Side) {
 fn Link.link_if_measured(edit self) {
   tool = @tool else return
   tractor = @tractor else return
-  if @is_linked or not tool.end.leg.is_measured() or not tractor.leg.is_measured() { return }
-  @tell_both(:linked(tool.end.leg.slowest(), tractor.leg.slowest()))
+  if @is_linked or not tool.party.leg.is_measured() or not tractor.leg.is_measured() { return }
+  @tell_both(:linked(tool.party.leg.slowest(), tractor.leg.slowest()))
   @is_linked = true
 }
 
@@ -373,9 +375,9 @@ pub fn Link.receive(edit self, side: Side, command: Command, now: MonotonicTime)
   // Only the pong that a leg is waiting for measures it.
   claim every each_side: Side {
     if each_side == side and (old self).is_measured_by(side, command) {
-      @end(side) is some(end)
-        and (old self).end(side) is some(earlier)
-        and end.leg.has_measured(earlier.leg, now)
+      @party(side) is some(party)
+        and (old self).party(side) is some(earlier)
+        and party.leg.has_measured(earlier.leg, now)
     } else {
       @keeps_leg(old self, each_side)
     }
@@ -438,8 +440,8 @@ pub fn Link.receive(edit self, side: Side, command: Command, now: MonotonicTime)
     or (@pending() == old @pending() and @playback() == old @playback())
 
   if command is not :pong(_) {
-    if edit @end(side) is some(end) { end.spoke_at = now }
-    if edit @end(side.other()) is some(other) { other.is_uncovered = false }
+    if edit @party(side) is some(party) { party.spoke_at = now }
+    if edit @party(side.other()) is some(other) { other.is_uncovered = false }
   }
 
   match command {
@@ -460,13 +462,13 @@ pub fn Link.receive(edit self, side: Side, command: Command, now: MonotonicTime)
 }
 
 fn Link.measure(edit self, side: Side, number: Int, now: MonotonicTime) {
-  edit end = @end(side) else return
-  if not end.leg.pong(number, now) { return }
+  edit party = @party(side) else return
+  if not party.leg.pong(number, now) { return }
   edit tool = @tool else return
   tractor = @tractor else return
   if @presence is :returning and tractor.leg.is_measured() {
     @presence = :present
-    tool.end.tell(:back(tractor.leg.slowest()))
+    tool.party.tell(:back(tractor.leg.slowest()))
   }
 
   if @presence is :present { tool.review_procedure(tractor, now) }
@@ -477,30 +479,30 @@ fn Link.start_procedure(edit self, steps: [Step], now: MonotonicTime) {
   edit tool = @tool else return
   if @presence is not :present {
     tool.end_procedure()
-    tool.end.tell(:not_started(:away))
+    tool.party.tell(:not_started(:away))
   } else if @is_linked and @tractor is some(tractor) {
     tool.start_procedure(steps, tractor, now)
   } else {
-    tool.end.tell(:not_started(:unlinked))
+    tool.party.tell(:not_started(:unlinked))
   }
 }
 
 fn Link.ask(edit self, tag: Int, request: Bytes, expects_answer: Bool, now: MonotonicTime) {
   is_tractor_here = @cover_end(:tool) is some(cover_end) and now < cover_end
   edit tool = @tool else return
-  if request == tool.end.description.vocabulary.tool_here {
+  if request == tool.party.description.vocabulary.tool_here {
     if tool.expectations.answer_here and is_tractor_here { tool.heres_due += 1 }
     return
   }
 
-  edit tractor = @tractor else return tool.end.tell(:refused(tag, :no_procedure))
+  edit tractor = @tractor else return tool.party.tell(:refused(tag, :no_procedure))
   @last_number += 1
   tool.ask(
     tag,
     @last_number,
     request,
     expects_answer,
-    tool.end.description.silence_with(tractor.description),
+    tool.party.description.silence_with(tractor.description),
     now,
   )
 
@@ -513,27 +515,27 @@ fn Link.ask(edit self, tag: Int, request: Bytes, expects_answer: Bool, now: Mono
 // When `side` is to be told that the other is silent. It's none if it has been, or if it needs no
 // word from the other, because it takes no "still here" and is owed no answer.
 fn Link.cover_end(self, side: Side) -> MonotonicTime? {
-  end = try @end(side)
-  other = try @end(side.other())
-  if not @is_linked or end.is_uncovered { return none }
+  party = try @party(side)
+  other = try @party(side.other())
+  if not @is_linked or party.is_uncovered { return none }
   takes_heres =
-    end.description.idle is not none or (side is :tool and (try @tool).expectations.answer_here)
+    party.description.idle is not none or (side is :tool and (try @tool).expectations.answer_here)
   quiet_since = if takes_heres { other.spoke_at } else { try other.owes_since }
-  quiet_since + end.description.silence_with(other.description)
+  quiet_since + party.description.silence_with(other.description)
 }
 
 fn Link.uncover_if_silent(edit self, side: Side, now: MonotonicTime) {
   if now < (@cover_end(side) else return) { return }
-  if edit @end(side) is some(end) { end.is_uncovered = true }
+  if edit @party(side) is some(party) { party.is_uncovered = true }
   if side is :tool and edit @tool is some(tool) { tool.heres_due = 0 }
   @tell_both(:silent(side.other()))
 }
 
 fn Link.keep_alive(self, side: Side, now: MonotonicTime) -> Message? {
-  end = try @end(side)
-  is_due = now >= (try end.keep_alive_time()) or @is_keep_alive_first(side, now)
+  party = try @party(side)
+  is_due = now >= (try party.keep_alive_time()) or @is_keep_alive_first(side, now)
   if not is_due or now >= (try @cover_end(side)) { return none }
-  :here(end.description.vocabulary.here_from(side.other()))
+  :here(party.description.vocabulary.here_from(side.other()))
 }
 
 // Returns true if a request is waiting for `side`, and a keep-alive has to go ahead of it.
@@ -550,7 +552,7 @@ fn Link.is_keep_alive_first(self, side: Side, now: MonotonicTime) -> Bool {
 
 fn Link.cover_wake_time(self, side: Side) -> MonotonicTime? {
   cover_end = try @cover_end(side)
-  min(cover_end, (try @end(side)).keep_alive_time() else cover_end)
+  min(cover_end, (try @party(side)).keep_alive_time() else cover_end)
 }
 
 // ## To a side
@@ -575,27 +577,27 @@ pub fn Link.take_notices(edit self, side: Side, now: MonotonicTime) -> List<Noti
     == if (old self).has_crossed(now) or not @is_linked { none } else { old @crossing() }
 
   // Each notice is handed over once and in order, and only a ping is added to them.
-  claim if @end(side) is some(end) {
+  claim if @party(side) is some(party) {
     due = (old self).notices_for(side, side, now)
-    end.notices.is_empty()
+    party.notices.is_empty()
       and (result == due
         or (result.last() is some(:ping(number)) and result == due + [:ping(number)]))
   }
 
-  claim if @end(side.other()) is some(other) {
+  claim if @party(side.other()) is some(other) {
     other.notices == (old self).notices_for(side.other(), side, now)
   }
 
   // A ping is timed from when it's handed over.
   claim @keeps_leg(old self, side.other())
-  claim if @end(side) is some(end) and (old self).end(side) is some(earlier) {
+  claim if @party(side) is some(party) and (old self).party(side) is some(earlier) {
     if not earlier.leg.awaits_pong and now >= earlier.leg.pinged_at + 500ms {
       result.last() is some(:ping(number))
-        and end.leg.awaits(number)
-        and end.leg.pinged_at == now
-        and end.leg.samples == earlier.leg.samples
+        and party.leg.awaits(number)
+        and party.leg.pinged_at == now
+        and party.leg.samples == earlier.leg.samples
     } else {
-      end.leg == earlier.leg
+      party.leg == earlier.leg
     }
   }
 
@@ -611,8 +613,8 @@ pub fn Link.take_notices(edit self, side: Side, now: MonotonicTime) -> List<Noti
   // A tractor that's held has no connection to do this for it.
   if @presence is :held(_) { @uncover_if_silent(:tractor, at) }
   if @is_hold_over(now) { @leave(:tractor) }
-  edit end = @end(side) else return []
-  end.take_notices(now)
+  edit party = @party(side) else return []
+  party.take_notices(now)
 }
 
 // Returns the next diagnostic message that's due to `side`.
@@ -667,7 +669,7 @@ pub fn Link.next_message(edit self, side: Side, now: MonotonicTime) -> Message? 
     result is some(:here(_)) and @heres_due() == old @heres_due() - 1
   } else {
     @heres_due() == old @heres_due()
-      and (result is not some(:here(_)) or @end(side)?.description.idle is not none)
+      and (result is not some(:here(_)) or @party(side)?.description.idle is not none)
   }
 
   // A request goes out at once, behind one keep-alive at most, and so does each frame that the tool
@@ -704,7 +706,7 @@ pub fn Link.next_message(edit self, side: Side, now: MonotonicTime) -> Message? 
 
   claim every to: Side {
     if to == side and result is not none {
-      @end(to) is some(end) and end.messaged_at == now
+      @party(to) is some(party) and party.messaged_at == now
     } else {
       @keeps_idle_timer(old self, to)
     }
@@ -728,15 +730,15 @@ pub fn Link.next_message(edit self, side: Side, now: MonotonicTime) -> Message? 
   edit tool = try @tool
   expects_answer = tool.expects_answer()
   relayed = match side {
-    :tool => tool.next_answer(is_cover_over or tool.end.is_uncovered, now)
+    :tool => tool.next_answer(is_cover_over or tool.party.is_uncovered, now)
     :tractor if is_keep_alive_first => none
     :tractor => tool.forward_request((try @tractor).description, now)
   }
 
   message = try (relayed else @keep_alive(side, now))
-  edit end = @end(side) else return message
-  end.messaged_at = now
-  if message is :request(_, _) and expects_answer { end.owe_answer(now) }
+  edit party = @party(side) else return message
+  party.messaged_at = now
+  if message is :request(_, _) and expects_answer { party.owe_answer(now) }
   message
 }
 
@@ -758,20 +760,20 @@ pub fn Link.wake_time(self, side: Side) -> MonotonicTime {
   }
 
   // The tool's connection is also woken for a tractor that's held.
-  claim if side is :tool and @hold_end() is some(end) {
-    result <= end and result <= (@cover_limit(:tractor) else end)
+  claim if side is :tool and @held_until() is some(until) {
+    result <= until and result <= (@cover_limit(:tractor) else until)
   }
 
-  claim if @end(side) is some(end) and not end.notices.is_empty() {
+  claim if @party(side) is some(party) and not party.notices.is_empty() {
     result == MonotonicTime.distant_past()
   }
 
-  claim if @end(side) is some(end) and not end.leg.awaits_pong {
-    result <= end.leg.pinged_at + 500ms
+  claim if @party(side) is some(party) and not party.leg.awaits_pong {
+    result <= party.leg.pinged_at + 500ms
   }
 
-  end = @end(side) else return MonotonicTime.distant_future()
-  tool = @tool else return end.notice_time()
+  party = @party(side) else return MonotonicTime.distant_future()
+  tool = @tool else return party.notice_time()
   exchange_time = match side {
     :tool => tool.answer_time()
     :tractor if tool.has_request_to_forward() => MonotonicTime.distant_past()
@@ -785,5 +787,5 @@ pub fn Link.wake_time(self, side: Side) -> MonotonicTime {
     MonotonicTime.distant_future()
   }
 
-  min(min(end.notice_time(), exchange_time), min(cover_time, hold_time))
+  min(min(party.notice_time(), exchange_time), min(cover_time, hold_time))
 }

@@ -2,7 +2,7 @@
 part of link
 
 spec fn Link.spoke_at(self, side: Side) -> MonotonicTime? {
-  if side is :tool { @tool?.end.spoke_at } else { @tractor?.spoke_at }
+  if side is :tool { @tool?.party.spoke_at } else { @tractor?.spoke_at }
 }
 
 // Both sides call these bytes "still here", and the side that they speak for has really spoken
@@ -10,8 +10,8 @@ spec fn Link.spoke_at(self, side: Side) -> MonotonicTime? {
 spec fn Link.may_say_here(self, to: Side, bytes: [u8], now: MonotonicTime) -> Bool {
   tool = @tool else return false
   tractor = @tractor else return false
-  spoke_at = if to is :tool { tractor.spoke_at } else { tool.end.spoke_at }
-  every description in [tool.end.description, tractor.description] {
+  spoke_at = if to is :tool { tractor.spoke_at } else { tool.party.spoke_at }
+  every description in [tool.party.description, tractor.description] {
     words = description.vocabulary
     bytes == (if to is :tool { words.tractor_here } else { words.tool_here })
       and now < spoke_at + description.silence
@@ -26,7 +26,7 @@ spec fn Link.may_say_wait(self, tag: Int, bytes: [u8], now: MonotonicTime) -> Bo
   :awaiting(pending) = tool.exchange else return false
   pending.expects_answer
     and tag == pending.tag
-    and every description in [tool.end.description, tractor.description] {
+    and every description in [tool.party.description, tractor.description] {
       bytes == description.vocabulary.wait_for(pending.request)
         and now < pending.progress_at + description.silence
     }
@@ -39,7 +39,7 @@ spec fn Link.allows(self, steps: [Step], now: MonotonicTime) -> Bool {
 }
 
 spec fn Link.keeps_leg(self, before: Link, side: Side) -> Bool {
-  if @end(side) is some(end) { before.end(side)?.leg == end.leg }
+  if @party(side) is some(party) { before.party(side)?.leg == party.leg }
 }
 
 // ## Coming and going
@@ -50,14 +50,14 @@ spec fn Link.reason_to_refuse(self, hello: Hello) -> Goodbye? {
   (is_taken, other, words) = match hello {
     :tool(description, _) => (@tool is not none, @tractor, description.vocabulary)
     :tractor(description, _) => (
-      @tractor is not none and @hold_end() is none and not @is_redial(hello),
-      @tool?.end,
+      @tractor is not none and @held_until() is none and not @is_redial(hello),
+      @tool?.party,
       description.vocabulary,
     )
   }
 
   if is_taken { return :taken }
-  if other is some(end) and end.description.vocabulary != words { :disagree } else { none }
+  if other is some(party) and party.description.vocabulary != words { :disagree } else { none }
 }
 
 // The seat has a new side, as it described itself. The other seat is as it was, unless a tractor
@@ -67,8 +67,8 @@ spec fn Link.has_seated(self, before: Link, hello: Hello, now: MonotonicTime) ->
     :tool(description, expectations) => before.tool is none
       and identical(@tractor, before.tractor)
       and @tool is some(tool)
-      and tool.end.description == description
-      and tool.end.spoke_at == now
+      and tool.party.description == description
+      and tool.party.spoke_at == now
       and tool.expectations == expectations
     :tractor(description, _) => (identical(@tool, before.tool) or before.is_linked)
       and @has_told_of_leaving(before, :tractor)
@@ -81,17 +81,17 @@ spec fn Link.has_seated(self, before: Link, hello: Hello, now: MonotonicTime) ->
 
 // Nothing is known of the leg of a side that has just dialed in, and it's due a message at once.
 spec fn Link.is_fresh(self, side: Side) -> Bool {
-  @end(side) is some(end)
-    and end.leg.samples.is_empty()
-    and not end.leg.awaits_pong
-    and end.messaged_at == MonotonicTime.distant_past()
+  @party(side) is some(party)
+    and party.leg.samples.is_empty()
+    and not party.leg.awaits_pong
+    and party.messaged_at == MonotonicTime.distant_past()
 }
 
 // A tractor that's held leaves with the tool.
 spec fn Link.has_unseated(self, before: Link, side: Side) -> Bool {
-  @end(side) is none
+  @party(side) is none
     and not @is_linked
-    and if side is :tool and before.hold_end() is not none {
+    and if side is :tool and before.held_until() is not none {
       @tractor is none
     } else {
       @has_told_of_leaving(before, side)
@@ -100,8 +100,8 @@ spec fn Link.has_unseated(self, before: Link, side: Side) -> Bool {
 
 // The other side keeps its seat, is told, and will be covered for again once it's linked.
 spec fn Link.has_told_of_leaving(self, before: Link, side: Side) -> Bool {
-  earlier = before.end(side.other()) else return true
-  other = @end(side.other()) else return false
+  earlier = before.party(side.other()) else return true
+  other = @party(side.other()) else return false
   other.told_since(earlier).has(:unlinked) == before.is_linked
     and not other.is_uncovered
     and (if side is :tractor and before.crossing() is some(crossing) {
@@ -114,14 +114,14 @@ spec fn Link.has_told_of_leaving(self, before: Link, side: Side) -> Bool {
 
 spec fn Link.keeps_seats(self, before: Link) -> Bool {
   (@is_linked or not before.is_linked) and every side: Side {
-    if before.end(side) is not none { @end(side) is not none }
+    if before.party(side) is not none { @party(side) is not none }
   }
 }
 
 // The side's connection, its timers and its leg are as they were, and it has lost no notice.
 spec fn Link.keeps_side(self, before: Link, side: Side) -> Bool {
-  @end(side)?.connection == before.end(side)?.connection
-    and @end(side)?.description == before.end(side)?.description
+  @party(side)?.connection == before.party(side)?.connection
+    and @party(side)?.description == before.party(side)?.description
     and (side is :tractor or @tool?.expectations == before.tool?.expectations)
     and @spoke_at(side) == before.spoke_at(side)
     and @keeps_idle_timer(before, side)
@@ -133,7 +133,7 @@ spec fn Link.keeps_side(self, before: Link, side: Side) -> Bool {
 
 spec fn Link.keeps_descriptions(self, before: Link) -> Bool {
   (@tool is none or @tool?.expectations == before.tool?.expectations)
-    and (@tool is none or @tool?.end.description == before.tool?.end.description)
+    and (@tool is none or @tool?.party.description == before.tool?.party.description)
     and (@tractor is none or @tractor?.description == before.tractor?.description)
 }
 
@@ -146,7 +146,7 @@ spec fn Link.keeps_request_timer(self, before: Link) -> Bool {
 
 // The same, of a side's idle timer.
 spec fn Link.keeps_idle_timer(self, before: Link, side: Side) -> Bool {
-  if @end(side) is some(end) { before.end(side)?.messaged_at == end.messaged_at }
+  if @party(side) is some(party) { before.party(side)?.messaged_at == party.messaged_at }
 }
 
 // The last moment to restart a timer that began at `start`. It's none if the leg is too slow for
@@ -163,19 +163,19 @@ spec fn last_moment(start: MonotonicTime, timer: Duration, leg: Leg) -> Monotoni
 spec fn Link.last_moment_to_wait(self) -> MonotonicTime? {
   tool = @tool else return none
   pending = @pending() else return none
-  if tool.end.is_uncovered or not pending.expects_answer { return none }
+  if tool.party.is_uncovered or not pending.expects_answer { return none }
   if pending.covered_at is some(covered_at) {
-    last_moment(covered_at, tool.expectations.patience, tool.end.leg)
+    last_moment(covered_at, tool.expectations.patience, tool.party.leg)
   } else {
-    last_moment(pending.asked_at, tool.expectations.answer, tool.end.leg)
+    last_moment(pending.asked_at, tool.expectations.answer, tool.party.leg)
   }
 }
 
 spec fn Link.last_moment_to_keep_alive(self, side: Side) -> MonotonicTime? {
-  end = @end(side) else return none
-  idle = end.description.idle else return none
-  if @is_linked and not end.is_uncovered {
-    last_moment(end.messaged_at, idle, end.leg)
+  party = @party(side) else return none
+  idle = party.description.idle else return none
+  if @is_linked and not party.is_uncovered {
+    last_moment(party.messaged_at, idle, party.leg)
   } else {
     none
   }
@@ -207,15 +207,19 @@ spec fn Link.may_go_first(self) -> Bool {
 // ## Silence
 
 spec fn Link.has_measured_legs(self) -> Bool {
-  every side in [Side.tool, Side.tractor] { @end(side) is some(end) and end.leg.samples.size >= 3 }
+  every side in [Side.tool, Side.tractor] {
+    @party(side) is some(party) and party.leg.samples.size >= 3
+  }
 }
 
 // The command is the pong that the side's leg is waiting for.
 spec fn Link.is_measured_by(self, side: Side, command: Command) -> Bool {
-  command is :pong(number) and @end(side) is some(end) and end.leg.awaits(number)
+  command is :pong(number) and @party(side) is some(party) and party.leg.awaits(number)
 }
 
-spec fn Link.is_uncovered(self, side: Side) -> Bool { @end(side) is some(end) and end.is_uncovered }
+spec fn Link.is_uncovered(self, side: Side) -> Bool {
+  @party(side) is some(party) and party.is_uncovered
+}
 
 spec fn Link.keeps_debt(self, before: Link) -> Bool {
   @tractor is none or @tractor?.owes_since == before.tractor?.owes_since
@@ -226,7 +230,7 @@ spec fn Link.keeps_debt(self, before: Link) -> Bool {
 spec fn Link.cover_limit(self, side: Side) -> MonotonicTime? {
   tool = @tool else return none
   tractor = @tractor else return none
-  (listener, speaker) = if side is :tool { (tool.end, tractor) } else { (tractor, tool.end) }
+  (listener, speaker) = if side is :tool { (tool.party, tractor) } else { (tractor, tool.party) }
   limit = min(listener.description.silence, speaker.description.silence)
   if not @is_linked or listener.is_uncovered {
     none
@@ -254,20 +258,20 @@ spec fn Link.is_overdue(self, now: MonotonicTime) -> Bool {
 }
 
 spec fn Link.keeps_notices(self, before: Link, side: Side) -> Bool {
-  if @end(side) is some(end) and before.end(side) is some(earlier) {
-    earlier.notices.is_prefix_of(end.notices)
+  if @party(side) is some(party) and before.party(side) is some(earlier) {
+    earlier.notices.is_prefix_of(party.notices)
   }
 }
 
 // Turning to the side `served` finds that `to` has lost its cover. The tool's turn also serves a
 // tractor that's held.
 spec fn Link.uncovers(self, to: Side, served: Side, now: MonotonicTime) -> Bool {
-  (to == served or @hold_end() is not none) and @loses_cover(to, @capped_by_hold(now))
+  (to == served or @held_until() is not none) and @loses_cover(to, @capped_by_hold(now))
 }
 
 // What `to` has to be told, once the relay has turned to the side `served`.
 spec fn Link.notices_for(self, to: Side, served: Side, now: MonotonicTime) -> [Notice] {
-  end = @end(to) else return []
+  party = @party(to) else return []
   is_overdue = @is_overdue(@capped_by_hold(now))
   has_crossed = @has_crossed(@capped_by_hold(now))
   ending: [Notice] = if to is :tool and is_overdue and @pending() is some(pending) {
@@ -290,5 +294,5 @@ spec fn Link.notices_for(self, to: Side, served: Side, now: MonotonicTime) -> [N
     [:unlinked]
   }
 
-  end.notices + ending + of_tractor + of_tool + leaving
+  party.notices + ending + of_tractor + of_tool + leaving
 }

@@ -57,7 +57,7 @@ spec fn Link.is_stray_here(self, message: [u8]) -> Bool {
 spec fn Link.told_tool(self, before: Link) -> [Notice] {
   tool = @tool else return []
   earlier = before.tool else return []
-  tool.end.told_since(earlier.end)
+  tool.party.told_since(earlier.party)
 }
 
 spec fn Link.keeps_exchange(self, before: Link) -> Bool { @tool?.exchange == before.tool?.exchange }
@@ -86,7 +86,7 @@ spec fn Link.has_taken_request(
   now: MonotonicTime,
 ) -> Bool {
   tool = before.tool else return @tool is none
-  if bytes == tool.end.description.vocabulary.tool_here {
+  if bytes == tool.party.description.vocabulary.tool_here {
     @has_ignored_command(before)
   } else if tool.procedure is none {
     @keeps_exchange(before) and @told_tool(before) == [:refused(tag, :no_procedure)]
@@ -142,7 +142,7 @@ spec fn Link.has_taken_piece(
   @told_tool(before).is_empty()
     and if so_far.size < size {
       @still_awaits(earlier, size, so_far, now)
-    } else if so_far == tool.end.description.vocabulary.wait_for(earlier.request)
+    } else if so_far == tool.party.description.vocabulary.wait_for(earlier.request)
         or before.is_stray_here(so_far) {
           @still_awaits(earlier, none, [], now)
         } else {
@@ -191,7 +191,7 @@ spec fn Link.heres_due(self) -> Int { @tool?.heres_due else 0 }
 spec fn Link.earns_here(self, command: Command, now: MonotonicTime) -> Bool {
   tool = @tool else return false
   command is :request(_, bytes) | :send(_, bytes)
-    and bytes == tool.end.description.vocabulary.tool_here
+    and bytes == tool.party.description.vocabulary.tool_here
     and tool.expectations.answer_here
     and @is_linked
     and @is_covered(:tool, now)

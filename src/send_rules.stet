@@ -38,7 +38,7 @@ spec fn Link.has_sent(self, before: Link, send: Pending, now: MonotonicTime) -> 
 // The number is that of a `send` for the same service as a keep-alive.
 spec fn Link.has_sent_here(self, number: Int) -> Bool {
   tool = @tool else return false
-  service = tool.end.description.vocabulary.tool_here[0]
+  service = tool.party.description.vocabulary.tool_here[0]
   any sent in @sends() { sent.number == number and sent.request[0] == service }
 }
 

@@ -1,7 +1,7 @@
 // The tool's side of a link: its procedure, the one request that it may have open, and its latest
 // sends.
 import ./description { Description, Expectations }
-import ./end { End }
+import ./party { Party }
 import ./fields { Bytes }
 import ./pending { Pending }
 import ./playback { Playback }
@@ -13,7 +13,7 @@ import ./timing { with_margin }
 pub type Exchange = idle | awaiting(Pending) | playing(Playback) | crossing(Crossing)
 
 pub type Tool {
-  pub end: End,
+  pub party: Party,
   pub readonly expectations: Expectations,
   pub readonly procedure: List<Step>? = none,  // the one that's running
   pub readonly is_slow: Bool = false,          // The tool has been warned that it no longer fits.
@@ -27,31 +27,33 @@ pub type Tool {
 
   claim every method except [start_procedure, review_procedure] { @is_slow == old @is_slow }
 
-pub fn Tool.new(take end: End, expectations: Expectations) -> Tool { Tool { end, expectations } }
+pub fn Tool.new(take party: Party, expectations: Expectations) -> Tool {
+  Tool { party, expectations }
+}
 
 // ## Procedures
 
-pub fn Tool.conditions(self, tractor: End, now: MonotonicTime) -> Conditions {
-  claim result.tool == @end.description and result.tool_delay == @end.leg.delay(now)
+pub fn Tool.conditions(self, tractor: Party, now: MonotonicTime) -> Conditions {
+  claim result.tool == @party.description and result.tool_delay == @party.leg.delay(now)
   claim result.tractor == tractor.description and result.tractor_delay == tractor.leg.delay(now)
   claim result.expectations == @expectations
 
   Conditions {
-    tool: @end.description,
+    tool: @party.description,
     expectations: @expectations,
-    tool_delay: @end.leg.delay(now),
+    tool_delay: @party.leg.delay(now),
     tractor: tractor.description,
     tractor_delay: tractor.leg.delay(now),
   }
 }
 
 // The last procedure ends even if this one is refused, or this one's requests would pass as its.
-pub fn Tool.start_procedure(edit self, steps: [Step], tractor: End, now: MonotonicTime) {
+pub fn Tool.start_procedure(edit self, steps: [Step], tractor: Party, now: MonotonicTime) {
   claim (@procedure is not none) == (old self).conditions(tractor, now).allow(steps)
 
   // The tool is told the verdict, and a warning about the last procedure doesn't carry over.
   claim if @procedure is some(running) {
-    running == steps and not @is_slow and @end.notices == old @end.notices + [:started]
+    running == steps and not @is_slow and @party.notices == old @party.notices + [:started]
   } else {
     @has_listed_limits(old self, :not_started(:slow))
   }
@@ -60,7 +62,7 @@ pub fn Tool.start_procedure(edit self, steps: [Step], tractor: End, now: Monoton
   // too little time for its bytes.
   claim if @procedure is not none {
     every step in steps {
-      every near in @end.leg.samples {
+      every near in @party.leg.samples {
         every far in tractor.leg.samples {
           if step.deadline is some(deadline) and near >= 0s and far >= 0s {
             near + far + step.work <= deadline
@@ -76,44 +78,44 @@ pub fn Tool.start_procedure(edit self, steps: [Step], tractor: End, now: Monoton
   claim if @procedure is not none {
     every step in steps {
       far = tractor.description
-      far.carries(step.request_size, min(far.silence, @end.description.silence))
+      far.carries(step.request_size, min(far.silence, @party.description.silence))
         and if far.idle is some(idle) { far.carries(step.request_size, idle) }
     }
   }
 
   @procedure = none
   shortfalls = @conditions(tractor, now).shortfalls(steps)
-  for shortfall in shortfalls { @end.tell(:too_slow(shortfall)) }
-  if not shortfalls.is_empty() { return @end.tell(:not_started(:slow)) }
+  for shortfall in shortfalls { @party.tell(:too_slow(shortfall)) }
+  if not shortfalls.is_empty() { return @party.tell(:not_started(:slow)) }
   @procedure = copy steps
   @is_slow = false
-  @end.tell(:started)
+  @party.tell(:started)
 }
 
 // Tells the tool when the running procedure stops fitting the link, and when it fits again. It
 // isn't cut off, since its next request may be the one that makes the machine safe.
-pub fn Tool.review_procedure(edit self, tractor: End, now: MonotonicTime) {
+pub fn Tool.review_procedure(edit self, tractor: Party, now: MonotonicTime) {
   claim if @procedure is some(steps) { @is_slow == not @conditions(tractor, now).allow(steps) }
   claim if @is_slow == old @is_slow {
-    @end.notices == old @end.notices
+    @party.notices == old @party.notices
   } else if @is_slow {
     @has_listed_limits(old self, :slow)
   } else {
-    @end.notices == old @end.notices + [:recovered]
+    @party.notices == old @party.notices + [:recovered]
   }
 
   shortfalls = @conditions(tractor, now).shortfalls(@procedure else return)
   is_slow = not shortfalls.is_empty()
   if is_slow == @is_slow { return }
   @is_slow = is_slow
-  for shortfall in shortfalls { @end.tell(:too_slow(shortfall)) }
-  @end.tell(if is_slow { :slow } else { :recovered })
+  for shortfall in shortfalls { @party.tell(:too_slow(shortfall)) }
+  @party.tell(if is_slow { :slow } else { :recovered })
 }
 
 // The tool has been told of at least one limit that would be missed, and then `verdict`.
 spec fn Tool.has_listed_limits(self, before: Tool, verdict: Notice) -> Bool {
-  told = @end.told_since(before.end)
-  before.end.notices.is_prefix_of(@end.notices)
+  told = @party.told_since(before.party)
+  before.party.notices.is_prefix_of(@party.notices)
     and told.size >= 2
     and told.last() == verdict
     and every i in 0..told.size - 1 { told[i] is :too_slow(_) }
@@ -141,8 +143,8 @@ pub fn Tool.ask(
   silence: Duration,
   now: MonotonicTime,
 ) {
-  if @procedure is none { return @end.tell(:refused(tag, :no_procedure)) }
-  if @exchange is not :idle { return @end.tell(:refused(tag, :busy)) }
+  if @procedure is none { return @party.tell(:refused(tag, :no_procedure)) }
+  if @exchange is not :idle { return @party.tell(:refused(tag, :busy)) }
   @exchange = :awaiting(Pending.new(tag, number, request, expects_answer, silence, now))
 }
 
@@ -155,12 +157,12 @@ pub fn Tool.cancel(edit self, tag: Int) {
 
   if tag != open_tag { return }
   @exchange = :idle
-  @end.tell(:failed(tag, :canceled))
+  @party.tell(:failed(tag, :canceled))
 }
 
 fn Tool.fail_request(edit self, failure: Failure) {
   :awaiting(pending) = @exchange else return
-  @end.tell(:failed(pending.tag, failure))
+  @party.tell(:failed(pending.tag, failure))
   @exchange = :idle
 }
 
@@ -202,7 +204,7 @@ pub fn Tool.forward_request(edit self, tractor: Description, now: MonotonicTime)
 
 pub fn Tool.finish_send(edit self) {
   :crossing(crossing) = @exchange else return
-  @end.tell(:sent(crossing.tag))
+  @party.tell(:sent(crossing.tag))
   @exchange = :idle
 }
 
@@ -225,15 +227,15 @@ pub fn Tool.resume_request(edit self, got: Int) -> Notice {
 // Drops a piece that answers neither the open request nor a `send`, such as one that was canceled.
 pub fn Tool.buffer_reply(edit self, number: Int, piece: Piece, now: MonotonicTime) {
   if edit @exchange is :awaiting(pending) and pending.is_answered_by(number) {
-    match pending.add(piece, @end.description.vocabulary, now) {
+    match pending.add(piece, @party.description.vocabulary, now) {
       :incomplete | :no_result => {}
       :complete =>
         @exchange = :playing(Playback.new(pending.tag, pending.received, @expectations.pace))
       :garbled => @fail_request(:garbled)
     }
-  } else if @sends.take_answer(number, piece, @end.description.vocabulary) is some(late) {
+  } else if @sends.take_answer(number, piece, @party.description.vocabulary) is some(late) {
     if @exchange is :crossing(crossing) and crossing.number == number { @finish_send() }
-    @end.tell(late)
+    @party.tell(late)
   }
 }
 
@@ -246,19 +248,21 @@ pub fn Tool.resume(edit self, tag: Int) {
 pub fn Tool.next_answer(edit self, is_tractor_silent: Bool, now: MonotonicTime) -> Message? {
   if @heres_due > 0 and not is_tractor_silent {
     @heres_due -= 1
-    return :here(@end.description.vocabulary.tractor_here)
+    return :here(@party.description.vocabulary.tractor_here)
   }
 
   match edit @exchange {
     :idle | :crossing(_) => none
     :awaiting(_) if is_tractor_silent => none
     :awaiting(pending) => {
-      if not pending.cover_time(@expectations, @end.leg.slowest()) <= now < pending.give_up_time() {
+      if not pending.cover_time(@expectations, @party.leg.slowest())
+          <= now
+          < pending.give_up_time() {
         return none
       }
 
       pending.mark_covered(now)
-      :wait(pending.tag, @end.description.vocabulary.wait_for(pending.request))
+      :wait(pending.tag, @party.description.vocabulary.wait_for(pending.request))
     }
     :playing(playback) => {
       message = Message.reply(playback.tag, try playback.next_frame(now))
@@ -273,9 +277,9 @@ pub fn Tool.answer_time(self) -> MonotonicTime {
   if @heres_due > 0 { return MonotonicTime.distant_past() }
   match @exchange {
     :idle => MonotonicTime.distant_future()
-    :awaiting(pending) if @end.is_uncovered => pending.give_up_time()
+    :awaiting(pending) if @party.is_uncovered => pending.give_up_time()
     :awaiting(pending) =>
-      min(pending.cover_time(@expectations, @end.leg.slowest()), pending.give_up_time())
+      min(pending.cover_time(@expectations, @party.leg.slowest()), pending.give_up_time())
     :playing(playback) => playback.frame_time() else MonotonicTime.distant_future()
     :crossing(crossing) => crossing.until
   }

@@ -55,11 +55,11 @@ pub fn Device.close(edit self, is_reset: Bool = false) {
 // Returns the next line that isn't a ping, or none if there's none by `deadline`.
 pub fn Device.hear_by(edit self, deadline: MonotonicTime) -> Heard? {
   loop {
-    while @unread.find('\n') is some(end) {
+    while @unread.find('\n') is some(newline) {
       start = max(Clock.monotonic(), @arriving.last()?.0 else Clock.monotonic())
-      crossing = if @width is some(width) { 1s * (end + 1) / width } else { 0s }
-      @arriving.push_back((start + crossing, @unread[..end].utf8_lossy()))
-      @unread.remove_range(0, end + 1)
+      crossing = if @width is some(width) { 1s * (newline + 1) / width } else { 0s }
+      @arriving.push_back((start + crossing, @unread[..newline].utf8_lossy()))
+      @unread.remove_range(0, newline + 1)
     }
 
     while @arriving.first() is some((arrival, _)) and arrival <= Clock.monotonic() {

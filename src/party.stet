@@ -5,7 +5,7 @@ import ./leg { Leg }
 import ./protocol { Notice }
 import ./timing { cover_interval, with_margin }
 
-pub type End {
+pub type Party {
   pub readonly description: Description,
   pub readonly connection: Int,  // the number of its latest connection
   pub leg: Leg = Leg.new(),
@@ -21,22 +21,22 @@ pub type End {
   pub is_uncovered: Bool = false,  // It has been told that the other side is silent.
 }
 
-pub fn End.new(description: Description, connection: Int, now: MonotonicTime) -> End {
-  End { description, connection, spoke_at: now }
+pub fn Party.new(description: Description, connection: Int, now: MonotonicTime) -> Party {
+  Party { description, connection, spoke_at: now }
 }
 
-pub fn End.agrees_with(self, other: Description) -> Bool {
+pub fn Party.agrees_with(self, other: Description) -> Bool {
   @description.vocabulary == other.vocabulary
 }
 
 // A redial names the same session, and describes all else in the same way too.
-pub fn End.is_redialed_by(self, other: Description) -> Bool {
+pub fn Party.is_redialed_by(self, other: Description) -> Bool {
   other.session is not none and other == @description
 }
 
 // Moves a tractor to a new connection, where `greeting` takes the place of any unsent notices. How
 // long it has been silent is left alone, since an adapter redials even if its device has hung.
-pub fn End.reconnect(edit self, connection: Int, take greeting: Notice) {
+pub fn Party.reconnect(edit self, connection: Int, take greeting: Notice) {
   @connection = connection
   @notices = [greeting]
   @leg.restart()
@@ -44,35 +44,35 @@ pub fn End.reconnect(edit self, connection: Int, take greeting: Notice) {
 }
 
 // A tractor has a request to answer. One that it already owed keeps the earlier time.
-pub fn End.owe_answer(edit self, now: MonotonicTime) { @owes_since = @owes_since else now }
+pub fn Party.owe_answer(edit self, now: MonotonicTime) { @owes_since = @owes_since else now }
 
-pub fn End.tell(edit self, take notice: Notice) { @notices.push(notice) }
+pub fn Party.tell(edit self, take notice: Notice) { @notices.push(notice) }
 
 // The notices that have been added since `before`.
-pub spec fn End.told_since(self, before: End) -> [Notice] {
+pub spec fn Party.told_since(self, before: Party) -> [Notice] {
   @notices[min(before.notices.size, @notices.size)..]
 }
 
 // Returns the notices to send now. A ping is made here, so that it's timed from when it's sent.
-pub fn End.take_notices(edit self, now: MonotonicTime) -> List<Notice> {
+pub fn Party.take_notices(edit self, now: MonotonicTime) -> List<Notice> {
   if @leg.ping(now) is some(number) { @tell(:ping(number)) }
   replace(edit @notices, [])
 }
 
 // When `take_notices` next has something to return.
-pub fn End.notice_time(self) -> MonotonicTime {
+pub fn Party.notice_time(self) -> MonotonicTime {
   if @notices.is_empty() { @leg.ping_time() } else { MonotonicTime.distant_past() }
 }
 
 // When its idle timer next needs a message, or none if it has no such timer.
-pub fn End.keep_alive_time(self) -> MonotonicTime? {
+pub fn Party.keep_alive_time(self) -> MonotonicTime? {
   @messaged_at + cover_interval(try @description.idle, @leg.slowest())
 }
 
 // A request only restarts the idle timer once all of it has crossed, so the timer may have to be
 // restarted just ahead of it. Keep-alives leave a tenth of the timer, which is enough for a short
 // one. Going by when it was asked means that it's never held up by a second keep-alive.
-pub fn End.needs_keep_alive_before(self, size: RequestSize, asked_at: MonotonicTime) -> Bool {
+pub fn Party.needs_keep_alive_before(self, size: RequestSize, asked_at: MonotonicTime) -> Bool {
   idle = @description.idle else return false
   crossing = with_margin(@description.transfer_time(size))
   slack = max(idle - @leg.slowest() - crossing, 0s)
