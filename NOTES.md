@@ -53,7 +53,7 @@
 - A `send` that can't go out within the shorter `silence` fails as `silent`, which by itself brings no
   `silent tractor`.
 - A reply to anything but the open request or a remembered `send` is dropped.
-- A stray "still here" in several pieces puts off the request's limit, since its first piece could begin
+- A stray reply in several pieces puts off the request's limit, since its first piece could begin
   the answer. One on a single line doesn't, even if the same bytes are also the "please wait".
 - A reply that has arrived whole is still played after `unlinked`, and waits for `next` for as long as
   the tool stays.

@@ -112,7 +112,7 @@ A request that is the tool's "still here" counts as `here`, and is never forward
 
 A tractor may answer a keep-alive in the middle of a request, and the relay knows two such answers. One is exactly the tractor's "still here". The other is an objection, which has the size of the "please wait" for the tool's "still here", and differs from that in the last byte at most. So with `wait=7fss78 tool-here=3e80`, it's `7f3e` and any one byte.
 
-Either is called a stray "still here", unless the request has the same first byte as the tool's "still here", which it does answer. A stray "still here" is dropped, and the request stays open. Sent on one line, it counts just as `here` does, even between two pieces of a reading.
+Either is called a *stray reply*, unless the request has the same first byte as the tool's "still here", which it does answer. A stray reply is dropped, and the request stays open. Sent on one line, it counts just as `here` does, even between two pieces of a reading.
 
 ### Sending a message that expects no answer
 
@@ -122,7 +122,7 @@ Until it goes out it's the open request, so it can be held, be canceled or fail,
 
 Without a `rate`, `sent` comes as the `send` goes out. With one, it waits from then for the bytes' time at that rate, plus a quarter, so that the next step doesn't queue behind them. Until then, another `request` or `send` gets `busy`. It only comes early if its own `late` or `unlinked` is due, and then comes just before that.
 
-The relay remembers the last eight that have gone out, until either side leaves. For each, the tractor's first reply that's whole on one line reaches the tool at once as `late TAG HEX`, even while another request is open. That leaves out its "please wait" and a stray "still here". Give those eight different tags, to tell which one a `late` is for.
+The relay remembers the last eight that have gone out, until either side leaves. For each, the tractor's first reply that's whole on one line reaches the tool at once as `late TAG HEX`, even while another request is open. That leaves out its "please wait" and a stray reply. Give those eight different tags, to tell which one a `late` is for.
 
 `sent` and `late` are notices for the tool's adapter. They take no part in the pace or the tool's timers, so a `late` is never split into frames, and may come between two frames of a reply.
 
@@ -172,7 +172,7 @@ When the connection fails or goes quiet, stop reading it, drop any half line, an
 - It has to split a reply whose one line would take longer than the `silence` to cross.
 - It has to say "please wait" as it works, if a step's `work`, the tractor's round trip and the time for the request's bytes together outlast the shorter `silence`. Such a step still starts, but would end in `failed TAG silent`, even if the tractor says `here`.
 - It must not say "please wait" between two pieces of a reading, since that garbles the reading.
-- It has to put a stray "still here" on one line in the middle of a reading, since one in pieces garbles it too.
+- It has to put a stray reply on one line in the middle of a reading, since one in pieces garbles it too.
 - It has to put an objection to a `send` on one line, since other lines under that number are dropped.
 - It has to hold back the answers to a keep-alive that the relay can't tell from real ones. The relay only knows an objection if `wait` has an `ss` before its last byte. It passes on any other, as it does whatever else a tractor says to a keep-alive.
 
@@ -193,7 +193,7 @@ When the connection fails or goes quiet, stop reading it, drop any half line, an
 
 The numbers are those of the rules in NOTES.md. The proofs hold for any order of commands and any times. They're about what the relay hands over to a side's connection, which doesn't say that it arrives. Rules 1 and 9 leave out the tool's own "still here", which only counts as `here`.
 
-1. **Replies.** It's proved that a reply's frames are the bytes that the tractor's side sent under that request's number, in order, and begin only once all of them have arrived. A stray "still here" is never played as a reply, and one on a single line leaves the request just as it was. Each request is refused or opened, and while the tool stays, an open one only ends with its last frame or with `failed`. While the relay runs, a link never uses a number twice. It's only tested that an answer from before a restart is dropped.
+1. **Replies.** It's proved that a reply's frames are the bytes that the tractor's side sent under that request's number, in order, and begin only once all of them have arrived. A stray reply is never played, and one on a single line leaves the request just as it was. Each request is refused or opened, and while the tool stays, an open one only ends with its last frame or with `failed`. While the relay runs, a link never uses a number twice. It's only tested that an answer from before a restart is dropped.
 2. **Made-up messages.** It's proved that the relay only makes up the "please wait" and "still here" that both sides described, and that these never come as a `reply`, a `part` or a `late`.
 3. **Silence.** It's proved that the relay makes up nothing for a side that's silent, and no "please wait" for a request that has run out its limit. It doesn't give up any sooner, and it asks to be woken then to say `silent` or `failed`. Neither a drop nor a redial puts that off.
 4. **Procedures.** It's proved that a procedure starts exactly when the sides are linked, the tractor isn't away, and its timers and steps pass the checks above. A request is only taken within a procedure, and the tool is told whenever a new measurement changes the verdict, unless the tractor is away. For round trips of up to a day, a step's estimate is at least the sum of its legs, work, gaps and bytes, and at most a quarter more. It's only tested that playing a reply really takes that long. **It isn't proved that a procedure which starts will meet its deadlines,** since each step is judged as if nothing else were crossing the leg.

@@ -38,7 +38,7 @@ pub fn Vocabulary.wait_for(self, request: Bytes) -> List<u8> {
 
 // All that a tractor can be seen to say to the tool's "still here": its own, or a "please wait" for
 // that service with any last byte. The rest of a "please wait" has to name the service.
-pub spec fn Vocabulary.may_answer_here(self, reply: [u8]) -> Bool {
+pub spec fn Vocabulary.may_answer_keep_alive(self, reply: [u8]) -> Bool {
   last = @please_wait.size - 1
   reply == @tractor_here
     or (reply.size == @please_wait.size
@@ -49,14 +49,14 @@ pub spec fn Vocabulary.may_answer_here(self, reply: [u8]) -> Bool {
 }
 
 // The tractor's "still here" only answers a request for the same service as the tool's, and so does
-// its objection to the tool's. Either is called a stray "still here" under any other request.
-pub fn Vocabulary.is_stray_here(self, reply: [u8], request: Bytes) -> Bool {
-  claim result == (@may_answer_here(reply) and request[0] != @tool_here[0])
+// its objection to the tool's. Either is called a stray reply under any other request.
+pub fn Vocabulary.is_stray_reply(self, reply: [u8], request: Bytes) -> Bool {
+  claim result == (@may_answer_keep_alive(reply) and request[0] != @tool_here[0])
 
-  (reply == @tractor_here or @is_objection_to_here(reply)) and request[0] != @tool_here[0]
+  (reply == @tractor_here or @is_objection_to_keep_alive(reply)) and request[0] != @tool_here[0]
 }
 
-fn Vocabulary.is_objection_to_here(self, reply: [u8]) -> Bool {
+fn Vocabulary.is_objection_to_keep_alive(self, reply: [u8]) -> Bool {
   if reply.is_empty() or reply.size != @please_wait.size { return false }
   last = reply.size - 1
   @please_wait[..last].has(:service) and reply[..last] == @wait_for(@tool_here)[..last]

@@ -102,7 +102,7 @@ test "an objection to a keep-alive is only known by an `ss` before the last byte
     ("ss", "3e", false),
   )
   words = parse(:tractor, tractor_fields.replace("7fss78", pattern)).description().vocabulary
-  expect words.is_stray_here(parse_bytes(reply, "bytes"), [0x22]) == is_stray
+  expect words.is_stray_reply(parse_bytes(reply, "bytes"), [0x22]) == is_stray
 }
 
 type TimerMs = Int where 20 <= it <= 600_000

@@ -18,7 +18,7 @@ type Event =
   | stray_here(is_split: Bool)
   | object_to_here(reason: u8, is_split: Bool)
   | here(Side)
-  | redial(Side)
+  | leave_and_join(Side)
   | start(fits: Bool)
   | pause(Pause)
 
@@ -136,7 +136,7 @@ fn Run.apply(edit self, event: Event) {
     :stray_here(is_split) => @answer_keep_alive("7e00", is_split)
     :object_to_here(reason, is_split) => @answer_keep_alive("7f3e{reason.hex(2)}", is_split)
     :here(side) => @say(side, "here")
-    :redial(side) => {
+    :leave_and_join(side) => {
       @bench.leave(side)
       if side is :tool { @open = none } else { @owes_since = none }
       @may_ask = false

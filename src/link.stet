@@ -337,11 +337,11 @@ pub fn Link.receive(edit self, side: Side, command: Command, now: MonotonicTime)
 
   // The harms: the answer to a keep-alive that's played as the answer to something else, or that
   // costs the real answer. No other method adds to a reply.
-  claim if @playback() is some(playback) { not (old self).is_stray_here(playback.reply) }
+  claim if @playback() is some(playback) { not (old self).is_stray_reply(playback.reply) }
   claim if command is :reply(number, :first(size, bytes)) and size == bytes.size {
-    if (old self).is_stray_here(bytes) {
+    if (old self).is_stray_reply(bytes) {
       @keeps_reply_so_far(old self)
-        or ((old self).has_sent_here(number) and @keeps_exchange(old self))
+        or ((old self).is_send_for_keep_alive_service(number) and @keeps_exchange(old self))
     }
   }
 
@@ -451,7 +451,7 @@ pub fn Link.receive(edit self, side: Side, command: Command, now: MonotonicTime)
     :end => if edit @tool is some(tool) { tool.end_procedure() }
     :request(tag, bytes) => @ask(tag, bytes, expects_answer: true, now: now)
     :send(tag, bytes) => @ask(tag, bytes, expects_answer: false, now: now)
-    :next(tag) => if edit @tool is some(tool) { tool.resume(tag) }
+    :next(tag) => if edit @tool is some(tool) { tool.allow_next_block(tag) }
     :cancel(tag) => if edit @tool is some(tool) { tool.cancel(tag) }
     :reply(number, piece) => if edit @tool is some(tool) { tool.buffer_reply(number, piece, now) }
   }

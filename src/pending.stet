@@ -80,7 +80,7 @@ pub fn Pending.add(edit self, piece: Piece, words: Vocabulary, now: MonotonicTim
   @is_lost = false
   size = match piece {
     // On one line, it can't be mixed up with the pieces around it, and says nothing of the request.
-    :first(announced, bytes) if announced == bytes.size and words.is_stray_here(bytes, @request) =>
+    :first(announced, bytes) if announced == bytes.size and words.is_stray_reply(bytes, @request) =>
       return :no_result
     :first(announced, _) if @reply_size is none => announced
     :first(_, _) => return :garbled
@@ -92,7 +92,7 @@ pub fn Pending.add(edit self, piece: Piece, words: Vocabulary, now: MonotonicTim
   @reply_size = size
   @received.extend(piece.bytes())
   if @received.size < size { return :incomplete }
-  if @received != words.wait_for(@request) and not words.is_stray_here(@received, @request) {
+  if @received != words.wait_for(@request) and not words.is_stray_reply(@received, @request) {
     return :complete
   }
 

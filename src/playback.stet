@@ -21,8 +21,8 @@ pub fn Playback.is_done(self) -> Bool { @sent == @reply.size }
 
 fn Playback.is_paused(self) -> Bool { @pace.block is some(block) and @frames_in_block >= block }
 
-// Lets the next block go. A `next` that comes before the block has ended isn't saved up.
-pub fn Playback.resume(edit self) {
+// A `next` that comes before the block has ended isn't saved up.
+pub fn Playback.allow_next_block(edit self) {
   if @is_paused() { @frames_in_block = 0 }
 }
 

@@ -57,7 +57,7 @@ fn time_to_play(size: ReplySize, pace: Pace, round_trip: Duration) -> Duration {
       expect playback.next_frame(now) is not none
     } else {
       now += round_trip
-      playback.resume()
+      playback.allow_next_block()
     }
   }
 

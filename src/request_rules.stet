@@ -45,11 +45,11 @@ spec fn Link.forwards_nothing(self, before: Link) -> Bool {
 }
 
 // The message answers a keep-alive, and the request that's waiting is for another service.
-spec fn Link.is_stray_here(self, message: [u8]) -> Bool {
+spec fn Link.is_stray_reply(self, message: [u8]) -> Bool {
   pending = @pending() else return false
   tractor = @tractor else return false
   words = tractor.description.vocabulary
-  words.may_answer_here(message) and pending.request[0] != words.tool_here[0]
+  words.may_answer_keep_alive(message) and pending.request[0] != words.tool_here[0]
 }
 
 // ## What a command does to the open request
@@ -116,7 +116,7 @@ spec fn Link.has_opened(self, before: Link, tag: Int, bytes: [u8], now: Monotoni
 
 // A piece that answers the open request is added to its reply, unless it's out of order or too
 // long. Playing begins just when that has the announced size, and only a "please wait" or a stray
-// "still here" is dropped.
+// reply is dropped.
 spec fn Link.has_taken_piece(
   self,
   before: Link,
@@ -130,7 +130,7 @@ spec fn Link.has_taken_piece(
     return @has_taken_other_piece(before, number, piece)
   }
 
-  if piece is :first(whole, bytes) and whole == bytes.size and before.is_stray_here(bytes) {
+  if piece is :first(whole, bytes) and whole == bytes.size and before.is_stray_reply(bytes) {
     return @keeps_reply_so_far(before)
   }
 
@@ -143,7 +143,7 @@ spec fn Link.has_taken_piece(
     and if so_far.size < size {
       @still_awaits(earlier, size, so_far, now)
     } else if so_far == tool.party.description.vocabulary.wait_for(earlier.request)
-        or before.is_stray_here(so_far) {
+        or before.is_stray_reply(so_far) {
           @still_awaits(earlier, none, [], now)
         } else {
           @playback() is some(playback)

@@ -36,7 +36,7 @@ spec fn Link.has_sent(self, before: Link, send: Pending, now: MonotonicTime) -> 
 }
 
 // The number is that of a `send` for the same service as a keep-alive.
-spec fn Link.has_sent_here(self, number: Int) -> Bool {
+spec fn Link.is_send_for_keep_alive_service(self, number: Int) -> Bool {
   tool = @tool else return false
   service = tool.party.description.vocabulary.tool_here[0]
   any sent in @sends() { sent.number == number and sent.request[0] == service }
@@ -51,7 +51,7 @@ spec fn Link.is_first_answer(self, sent: Sent, number: Int, piece: Piece) -> Boo
     and not sent.is_answered
     and size == bytes.size
     and bytes != words.wait_for(sent.request)
-    and (not words.may_answer_here(bytes) or sent.request[0] == words.tool_here[0])
+    and (not words.may_answer_keep_alive(bytes) or sent.request[0] == words.tool_here[0])
 }
 
 // A line that isn't for the open request leaves that alone. The tool hears of it just if it's the

@@ -239,8 +239,8 @@ pub fn Tool.buffer_reply(edit self, number: Int, piece: Piece, now: MonotonicTim
   }
 }
 
-pub fn Tool.resume(edit self, tag: Int) {
-  if edit @exchange is :playing(playback) and playback.tag == tag { playback.resume() }
+pub fn Tool.allow_next_block(edit self, tag: Int) {
+  if edit @exchange is :playing(playback) and playback.tag == tag { playback.allow_next_block() }
 }
 
 // Returns what's due to the tool about its requests. A "still here" is answered first, or it would
