@@ -2,6 +2,7 @@
 import ./fields {
   Bytes, Fields, Malformed, Span, max_message_size, max_reply_size, parse_bytes, parse_name,
 }
+import ./timing { with_margin }
 
 const shortest_timer = 20ms
 const shortest_silence = 1s
@@ -56,6 +57,11 @@ pub fn Vocabulary.is_stray_reply(self, reply: [u8], request: Bytes) -> Bool {
   (reply == @tractor_here or @is_objection_to_keep_alive(reply)) and request[0] != @tool_here[0]
 }
 
+// A whole reply that leaves `request` unanswered.
+pub fn Vocabulary.is_no_answer(self, reply: [u8], request: Bytes) -> Bool {
+  reply == @wait_for(request) or @is_stray_reply(reply, request)
+}
+
 fn Vocabulary.is_objection_to_keep_alive(self, reply: [u8]) -> Bool {
   if reply.is_empty() or reply.size != @please_wait.size { return false }
   last = reply.size - 1
@@ -93,6 +99,9 @@ pub fn Description.transfer_time(self, size: Int) -> Duration {
   rate = @rate else return 0s
   (1s * size).micros().ceil_div(rate) * 1us
 }
+
+// How long the relay allows for `size` bytes to cross the side's leg.
+pub fn Description.crossing_time(self, size: Int) -> Duration { with_margin(@transfer_time(size)) }
 
 pub spec fn Description.transfer_micros(self, size: Int) -> Int {
   rate = @rate else return 0

@@ -2,9 +2,9 @@
 part link_rules, request_rules, away_rules, send_rules
 
 import ./description { Hello, Side }
-import ./party { Party }
 import ./fields { Bytes, ReplySize }
 import ./leg { Leg }
+import ./party { Party }
 import ./pending { Pending }
 import ./playback { Playback }
 import ./procedure { Step }

@@ -3,7 +3,7 @@ import ./description { Description }
 import ./fields { RequestSize }
 import ./leg { Leg }
 import ./protocol { Notice }
-import ./timing { cover_interval, with_margin }
+import ./timing { cover_interval }
 
 pub type Party {
   pub readonly description: Description,
@@ -74,7 +74,7 @@ pub fn Party.keep_alive_time(self) -> MonotonicTime? {
 // one. Going by when it was asked means that it's never held up by a second keep-alive.
 pub fn Party.needs_keep_alive_before(self, size: RequestSize, asked_at: MonotonicTime) -> Bool {
   idle = @description.idle else return false
-  crossing = with_margin(@description.transfer_time(size))
+  crossing = @description.crossing_time(size)
   slack = max(idle - @leg.slowest() - crossing, 0s)
   crossing > idle / 10 and asked_at > @messaged_at + slack / 2
 }

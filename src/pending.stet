@@ -92,10 +92,7 @@ pub fn Pending.add(edit self, piece: Piece, words: Vocabulary, now: MonotonicTim
   @reply_size = size
   @received.extend(piece.bytes())
   if @received.size < size { return :incomplete }
-  if @received != words.wait_for(@request) and not words.is_stray_reply(@received, @request) {
-    return :complete
-  }
-
+  if not words.is_no_answer(@received, @request) { return :complete }
   @reply_size = none
   @received.clear()
   :no_result

@@ -101,7 +101,7 @@ pub fn Conditions.time_for(self, step: Step) -> Duration {
   tool_trip
     + with_margin(@tractor_delay)
     + step.work
-    + with_margin(@tractor.transfer_time(step.request_size + step.reply_size))
+    + @tractor.crossing_time(step.request_size + step.reply_size)
     + gap * (gaps - pauses)
     + max(gap, tool_trip) * pauses
 }
@@ -178,7 +178,7 @@ pub fn Conditions.shortfalls(self, steps: [Step]) -> List<Shortfall> {
 // too.
 fn Conditions.timer_shortfalls(self, steps: [Step]) -> List<Shortfall> {
   tool_trip = with_margin(@tool_delay)
-  crossings = steps.map(step => with_margin(@tractor.transfer_time(step.request_size)))
+  crossings = steps.map(step => @tractor.crossing_time(step.request_size))
   tractor_time = max(with_margin(@tractor_delay), crossings.max() else 0s)
   [
     shortfall(:timer("answer"), tool_trip, @expectations.answer),

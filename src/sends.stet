@@ -27,10 +27,7 @@ pub fn Sends.take_answer(edit self, number: Int, piece: Piece, words: Vocabulary
   :first(size, bytes) = piece else return none
   edit sent = try @latest.first_where(each => each.number == number)
   if sent.is_answered or size != bytes.size { return none }
-  if bytes == words.wait_for(sent.request) or words.is_stray_reply(bytes, sent.request) {
-    return none
-  }
-
+  if words.is_no_answer(bytes, sent.request) { return none }
   sent.is_answered = true
   :late(sent.tag, bytes)
 }

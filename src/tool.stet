@@ -1,14 +1,13 @@
 // The tool's side of a link: its procedure, the one request that it may have open, and its latest
 // sends.
 import ./description { Description, Expectations }
-import ./party { Party }
 import ./fields { Bytes }
+import ./party { Party }
 import ./pending { Pending }
 import ./playback { Playback }
 import ./procedure { Conditions, Step }
 import ./protocol { Failure, Message, Notice, Piece }
 import ./sends { Crossing, Sends }
-import ./timing { with_margin }
 
 pub type Exchange = idle | awaiting(Pending) | playing(Playback) | crossing(Crossing)
 
@@ -191,7 +190,7 @@ pub fn Tool.forward_request(edit self, tractor: Description, now: MonotonicTime)
       pending.mark_forwarded()
     } else {
       @sends.remember(pending)
-      until = now + with_margin(tractor.transfer_time(pending.request.size))
+      until = now + tractor.crossing_time(pending.request.size)
       @exchange = :crossing(Crossing { tag: pending.tag, number: pending.number, until })
       if tractor.rate is none { @finish_send() }
     }
