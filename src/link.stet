@@ -1,6 +1,7 @@
 // One tool, one tractor, and all that passes between them. Nothing here waits or reads the clock.
 part link_rules, request_rules, away_rules, send_rules
 
+import ./cover { Cover }
 import ./description { Hello, Side }
 import ./fields { Bytes, ReplySize }
 import ./leg { Leg }
@@ -488,7 +489,7 @@ fn Link.start_procedure(edit self, steps: [Step], now: MonotonicTime) {
 }
 
 fn Link.ask(edit self, tag: Int, request: Bytes, expects_answer: Bool, now: MonotonicTime) {
-  is_tractor_here = @cover_end(:tool) is some(cover_end) and now < cover_end
+  is_tractor_here = @cover(:tool).holds(now)
   edit tool = @tool else return
   if request == tool.party.description.vocabulary.tool_here {
     if tool.expectations.answer_here and is_tractor_here { tool.heres_due += 1 }
@@ -512,20 +513,20 @@ fn Link.ask(edit self, tag: Int, request: Bytes, expects_answer: Bool, now: Mono
 
 // ## Covering for a side
 
-// When `side` is to be told that the other is silent. It's none if it has been, or if it needs no
-// word from the other, because it takes no "still here" and is owed no answer.
-fn Link.cover_end(self, side: Side) -> MonotonicTime? {
-  party = try @party(side)
-  other = try @party(side.other())
-  if not @is_linked or party.is_uncovered { return none }
-  takes_heres =
-    party.description.idle is not none or (side is :tool and (try @tool).expectations.answer_here)
-  quiet_since = if takes_heres { other.spoke_at } else { try other.owes_since }
-  quiet_since + party.description.silence_with(other.description)
+// A side needs a word from the other if it takes "still here", or if it's owed an answer.
+fn Link.cover(self, side: Side) -> Cover {
+  party = @party(side) else return :unneeded
+  other = @party(side.other()) else return :unneeded
+  if not @is_linked { return :unneeded }
+  if party.is_uncovered { return :withdrawn }
+  takes_heres = party.description.idle is not none
+    or (side is :tool and @tool?.expectations.answer_here == true)
+  quiet_since = if takes_heres { other.spoke_at } else { other.owes_since else return :unneeded }
+  :until(quiet_since + party.description.silence_with(other.description))
 }
 
 fn Link.uncover_if_silent(edit self, side: Side, now: MonotonicTime) {
-  if now < (@cover_end(side) else return) { return }
+  if now < (@cover(side).announcement_time() else return) { return }
   if edit @party(side) is some(party) { party.is_uncovered = true }
   if side is :tool and edit @tool is some(tool) { tool.heres_due = 0 }
   @tell_both(:silent(side.other()))
@@ -534,7 +535,7 @@ fn Link.uncover_if_silent(edit self, side: Side, now: MonotonicTime) {
 fn Link.keep_alive(self, side: Side, now: MonotonicTime) -> Message? {
   party = try @party(side)
   is_due = now >= (try party.keep_alive_time()) or @is_keep_alive_first(side, now)
-  if not is_due or now >= (try @cover_end(side)) { return none }
+  if not is_due or not @cover(side).holds(now) { return none }
   :here(party.description.vocabulary.here_from(side.other()))
 }
 
@@ -546,13 +547,12 @@ fn Link.is_keep_alive_first(self, side: Side, now: MonotonicTime) -> Bool {
     and pending.needs_forwarding()
     and @tractor is some(tractor)
     and tractor.needs_keep_alive_before(pending.request.size, pending.asked_at)
-    and @cover_end(:tractor) is some(cover_end)
-    and now < cover_end
+    and @cover(:tractor).holds(now)
 }
 
 fn Link.cover_wake_time(self, side: Side) -> MonotonicTime? {
-  cover_end = try @cover_end(side)
-  min(cover_end, (try @party(side)).keep_alive_time() else cover_end)
+  limit = try @cover(side).announcement_time()
+  min(limit, (try @party(side)).keep_alive_time() else limit)
 }
 
 // ## To a side
@@ -725,12 +725,12 @@ pub fn Link.next_message(edit self, side: Side, now: MonotonicTime) -> Message? 
     if @last_moment_to_keep_alive(side) is some(moment) { now < moment }
   }
 
-  is_cover_over = @cover_end(:tool) is some(cover_end) and now >= cover_end
+  is_tractor_silent = @cover(:tool).is_over(now)
   is_keep_alive_first = @is_keep_alive_first(side, now)
   edit tool = try @tool
   expects_answer = tool.expects_answer()
   relayed = match side {
-    :tool => tool.next_answer(is_cover_over or tool.party.is_uncovered, now)
+    :tool => tool.next_answer(is_tractor_silent, now)
     :tractor if is_keep_alive_first => none
     :tractor => tool.forward_request((try @tractor).description, now)
   }
@@ -782,7 +782,7 @@ pub fn Link.wake_time(self, side: Side) -> MonotonicTime {
 
   cover_time = @cover_wake_time(side) else MonotonicTime.distant_future()
   hold_time = if @presence is :held(until) {
-    min(until, @cover_end(:tractor) else until)
+    min(until, @cover(:tractor).announcement_time() else until)
   } else {
     MonotonicTime.distant_future()
   }
