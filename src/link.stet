@@ -287,7 +287,7 @@ pub fn Link.disconnect(edit self, side: Side, now: MonotonicTime) {
   edit tractor = @tractor else return
   if @presence is :present { tool.party.tell(:away) }
   @presence = :held(now + tractor.description.silence)
-  if tool.expects_answer() { tractor.owe_answer(now) }
+  count_owed_answer(edit tractor, tool, @presence, now)
 }
 
 fn Link.is_hold_over(self, now: MonotonicTime) -> Bool {
@@ -458,7 +458,8 @@ pub fn Link.receive(edit self, side: Side, command: Command, now: MonotonicTime)
   }
 
   if side is :tractor and command is not :pong(_) and edit @tractor is some(tractor) {
-    tractor.owes_since = if @tool is some(tool) and tool.awaits_tractor() { now } else { none }
+    tractor.owes_since = none
+    if @tool is some(tool) { count_owed_answer(edit tractor, tool, @presence, now) }
   }
 }
 
@@ -507,11 +508,19 @@ fn Link.ask(edit self, tag: Int, request: Bytes, expects_answer: Bool, now: Mono
     now,
   )
 
-  // For the tractor's silence, a request that's held for it counts as sent.
-  if @presence is :held(_) and tool.expects_answer() { tractor.owe_answer(now) }
+  count_owed_answer(edit tractor, tool, @presence, now)
 }
 
 // ## Covering for a side
+
+// Starts the count of the tractor's silence if it owes an answer, and isn't being counted already.
+// It does once a request has been sent to it or is held for it, but never for a `send`. This takes
+// the link's fields, since the link's claims don't hold until it has run.
+fn count_owed_answer(edit tractor: Party, tool: Tool, presence: Presence, now: MonotonicTime) {
+  :awaiting(pending) = tool.exchange else return
+  is_owed = pending.expects_answer and (pending.is_forwarded or presence is :held(_))
+  if is_owed and tractor.owes_since is none { tractor.owes_since = now }
+}
 
 // A side needs a word from the other if it takes "still here", or if it's owed an answer.
 fn Link.cover(self, side: Side) -> Cover {
@@ -728,7 +737,6 @@ pub fn Link.next_message(edit self, side: Side, now: MonotonicTime) -> Message? 
   is_tractor_silent = @cover(:tool).is_over(now)
   is_keep_alive_first = @is_keep_alive_first(side, now)
   edit tool = try @tool
-  expects_answer = tool.expects_answer()
   relayed = match side {
     :tool => tool.next_answer(is_tractor_silent, now)
     :tractor if is_keep_alive_first => none
@@ -738,7 +746,10 @@ pub fn Link.next_message(edit self, side: Side, now: MonotonicTime) -> Message? 
   message = try (relayed else @keep_alive(side, now))
   edit party = @party(side) else return message
   party.messaged_at = now
-  if message is :request(_, _) and expects_answer { party.owe_answer(now) }
+  if side is :tractor and edit @tractor is some(tractor) and @tool is some(asker) {
+    count_owed_answer(edit tractor, asker, @presence, now)
+  }
+
   message
 }
 

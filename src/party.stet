@@ -43,9 +43,6 @@ pub fn Party.reconnect(edit self, connection: Int, take greeting: Notice) {
   @messaged_at = MonotonicTime.distant_past()
 }
 
-// A tractor has a request to answer. One that it already owed keeps the earlier time.
-pub fn Party.owe_answer(edit self, now: MonotonicTime) { @owes_since = @owes_since else now }
-
 pub fn Party.tell(edit self, take notice: Notice) { @notices.push(notice) }
 
 // The notices that have been added since `before`.

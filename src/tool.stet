@@ -173,14 +173,6 @@ pub fn Tool.has_request_to_forward(self) -> Bool {
   @exchange is :awaiting(pending) and pending.needs_forwarding()
 }
 
-pub fn Tool.expects_answer(self) -> Bool {
-  @exchange is :awaiting(pending) and pending.expects_answer
-}
-
-pub fn Tool.awaits_tractor(self) -> Bool {
-  @exchange is :awaiting(pending) and pending.is_forwarded
-}
-
 // A `send` stops being pending as it goes out, so that it can't fail, and no redial can have it
 // sent again.
 pub fn Tool.forward_request(edit self, tractor: Description, now: MonotonicTime) -> Message? {
