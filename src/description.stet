@@ -68,10 +68,6 @@ fn Vocabulary.is_objection_to_keep_alive(self, reply: [u8]) -> Bool {
   @please_wait[..last].has(:service) and reply[..last] == @wait_for(@tool_here)[..last]
 }
 
-pub fn Vocabulary.here_from(self, side: Side) -> read Bytes {
-  if side is :tool { @tool_here } else { @tractor_here }
-}
-
 // The message bytes a second that a leg carries in its slower direction.
 pub type Rate = Int where 1 <= it <= max_rate
 

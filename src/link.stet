@@ -541,24 +541,6 @@ fn Link.uncover_if_silent(edit self, side: Side, now: MonotonicTime) {
   @tell_both(:silent(side.other()))
 }
 
-fn Link.keep_alive(self, side: Side, now: MonotonicTime) -> Message? {
-  party = try @party(side)
-  is_due = now >= (try party.keep_alive_time()) or @is_keep_alive_first(side, now)
-  if not is_due or not @cover(side).holds(now) { return none }
-  :here(party.description.vocabulary.here_from(side.other()))
-}
-
-// Returns true if a request is waiting for `side`, and a keep-alive has to go ahead of it.
-fn Link.is_keep_alive_first(self, side: Side, now: MonotonicTime) -> Bool {
-  side is :tractor
-    and @tool is some(tool)
-    and tool.exchange is :awaiting(pending)
-    and pending.needs_forwarding()
-    and @tractor is some(tractor)
-    and tractor.needs_keep_alive_before(pending.request.size, pending.asked_at)
-    and @cover(:tractor).holds(now)
-}
-
 fn Link.cover_wake_time(self, side: Side) -> MonotonicTime? {
   limit = try @cover(side).announcement_time()
   min(limit, (try @party(side)).keep_alive_time() else limit)
@@ -734,23 +716,33 @@ pub fn Link.next_message(edit self, side: Side, now: MonotonicTime) -> Message? 
     if @last_moment_to_keep_alive(side) is some(moment) { now < moment }
   }
 
-  is_tractor_silent = @cover(:tool).is_over(now)
-  is_keep_alive_first = @is_keep_alive_first(side, now)
-  edit tool = try @tool
-  relayed = match side {
-    :tool => tool.next_answer(is_tractor_silent, now)
-    :tractor if is_keep_alive_first => none
-    :tractor => tool.forward_request((try @tractor).description, now)
+  cover = @cover(side)
+  message = try match side {
+    :tool => (try @tool).next_message(cover, now)
+    :tractor => @next_for_tractor(cover, now)
   }
 
-  message = try (relayed else @keep_alive(side, now))
-  edit party = @party(side) else return message
-  party.messaged_at = now
-  if side is :tractor and edit @tractor is some(tractor) and @tool is some(asker) {
-    count_owed_answer(edit tractor, asker, @presence, now)
-  }
-
+  if edit @party(side) is some(party) { party.messaged_at = now }
   message
+}
+
+// A request stands in for the tractor's keep-alive, unless it takes too long to cross.
+fn Link.next_for_tractor(edit self, cover: Cover, now: MonotonicTime) -> Message? {
+  edit tool = try @tool
+  edit tractor = try @tractor
+  needs_keep_alive = if tool.unsent_request() is some(pending) {
+    tractor.needs_keep_alive_before(pending.request.size, pending.asked_at)
+  } else {
+    tractor.needs_keep_alive(now)
+  }
+
+  if needs_keep_alive and cover.holds(now) {
+    return :here(tractor.description.vocabulary.tool_here)
+  }
+
+  request = try tool.forward_request(tractor.description, now)
+  count_owed_answer(edit tractor, tool, @presence, now)
+  request
 }
 
 // When there's next something to do for `side`, unless a command changes that.
@@ -787,7 +779,7 @@ pub fn Link.wake_time(self, side: Side) -> MonotonicTime {
   tool = @tool else return party.notice_time()
   exchange_time = match side {
     :tool => tool.answer_time()
-    :tractor if tool.has_request_to_forward() => MonotonicTime.distant_past()
+    :tractor if tool.unsent_request() is not none => MonotonicTime.distant_past()
     :tractor => MonotonicTime.distant_future()
   }
 

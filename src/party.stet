@@ -66,6 +66,10 @@ pub fn Party.keep_alive_time(self) -> MonotonicTime? {
   @messaged_at + cover_interval(try @description.idle, @leg.slowest())
 }
 
+pub fn Party.needs_keep_alive(self, now: MonotonicTime) -> Bool {
+  @keep_alive_time() is some(time) and now >= time
+}
+
 // A request only restarts the idle timer once all of it has crossed, so the timer may have to be
 // restarted just ahead of it. Keep-alives leave a tenth of the timer, which is enough for a short
 // one. Going by when it was asked means that it's never held up by a second keep-alive.

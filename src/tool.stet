@@ -1,5 +1,6 @@
 // The tool's side of a link: its procedure, the one request that it may have open, and its latest
 // sends.
+import ./cover { Cover }
 import ./description { Description, Expectations }
 import ./fields { Bytes }
 import ./party { Party }
@@ -169,28 +170,31 @@ pub fn Tool.give_up_if_silent(edit self, now: MonotonicTime) {
   if @exchange is :awaiting(pending) and now >= pending.give_up_time() { @fail_request(:silent) }
 }
 
-pub fn Tool.has_request_to_forward(self) -> Bool {
-  @exchange is :awaiting(pending) and pending.needs_forwarding()
+pub fn Tool.unsent_request(self) -> read Pending? {
+  if @exchange is :awaiting(pending) and pending.needs_forwarding() { pending } else { none }
 }
 
 // A `send` stops being pending as it goes out, so that it can't fail, and no redial can have it
-// sent again.
+// sent again. Without a rate, its bytes are taken to cross at once.
 pub fn Tool.forward_request(edit self, tractor: Description, now: MonotonicTime) -> Message? {
-  if edit @exchange is :awaiting(pending) and pending.needs_forwarding() {
-    message = Message.request(pending.number, pending.request)
-    if pending.expects_answer {
-      pending.mark_forwarded()
-    } else {
-      @sends.remember(pending)
-      until = now + tractor.crossing_time(pending.request.size)
-      @exchange = :crossing(Crossing { tag: pending.tag, number: pending.number, until })
-      if tractor.rate is none { @finish_send() }
-    }
-
+  :awaiting(pending) = edit @exchange else return none
+  if not pending.needs_forwarding() { return none }
+  message = Message.request(pending.number, pending.request)
+  if pending.expects_answer {
+    pending.mark_forwarded()
     return message
   }
 
-  none
+  @sends.remember(pending)
+  if tractor.rate is none {
+    @party.tell(:sent(pending.tag))
+    @exchange = :idle
+  } else {
+    until = now + tractor.crossing_time(pending.request.size)
+    @exchange = :crossing(Crossing { tag: pending.tag, number: pending.number, until })
+  }
+
+  message
 }
 
 pub fn Tool.finish_send(edit self) {
@@ -234,9 +238,16 @@ pub fn Tool.allow_next_block(edit self, tag: Int) {
   if edit @exchange is :playing(playback) and playback.tag == tag { playback.allow_next_block() }
 }
 
+// Any answer stands in for the tool's keep-alive.
+pub fn Tool.next_message(edit self, cover: Cover, now: MonotonicTime) -> Message? {
+  if @next_answer(cover.is_over(now), now) is some(answer) { return answer }
+  if not @party.needs_keep_alive(now) or not cover.holds(now) { return none }
+  :here(@party.description.vocabulary.tractor_here)
+}
+
 // Returns what's due to the tool about its requests. A "still here" is answered first, or it would
 // wait behind all of a long reply.
-pub fn Tool.next_answer(edit self, is_tractor_silent: Bool, now: MonotonicTime) -> Message? {
+fn Tool.next_answer(edit self, is_tractor_silent: Bool, now: MonotonicTime) -> Message? {
   if @heres_due > 0 and not is_tractor_silent {
     @heres_due -= 1
     return :here(@party.description.vocabulary.tractor_here)
