@@ -162,6 +162,9 @@ pub fn Links.take_notices(edit self, pass: Pass, now: MonotonicTime) -> List<Not
   notices
 }
 
+// A `send` that goes out may make `sent` due, but the tool's connection needs no waking here.
+// `Outbox.fill` has just called `take_notices`, and a task that's woken only looks at the link once
+// this one waits.
 pub fn Links.next_message(edit self, pass: Pass, now: MonotonicTime) -> Message? {
   claim @keeps_other_links(old self, pass.seat)
   claim before Link.next_message(link, side, at) {
@@ -175,11 +178,7 @@ pub fn Links.next_message(edit self, pass: Pass, now: MonotonicTime) -> Message?
   }
 
   if not @is_seated(pass) { return none }
-  message = @link(pass.seat).next_message(pass.seat.side, now)
-
-  // The tool may now be due `sent`.
-  if message is some(:request(_, _)) { pass.seat.changed().wake_all() }
-  message
+  @link(pass.seat).next_message(pass.seat.side, now)
 }
 
 // A connection that has been replaced is woken at once, to say goodbye.
