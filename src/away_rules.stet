@@ -63,10 +63,6 @@ spec fn Link.has_resumed(self, before: Link, got: Int) -> Bool {
     }
 }
 
-spec fn Link.keeps_line_count(self, before: Link) -> Bool {
-  if @pending() is some(pending) { before.pending()?.line_count == pending.line_count }
-}
-
 // The command is a line of the reply to the open request.
 spec fn Link.is_answered_by(self, command: Command) -> Bool {
   command is :reply(number, _)

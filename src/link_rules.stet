@@ -131,12 +131,6 @@ spec fn Link.keeps_side(self, before: Link, side: Side) -> Bool {
 
 // ## Timers
 
-spec fn Link.keeps_descriptions(self, before: Link) -> Bool {
-  (@tool is none or @tool?.expectations == before.tool?.expectations)
-    and (@tool is none or @tool?.party.description == before.tool?.party.description)
-    and (@tractor is none or @tractor?.description == before.tractor?.description)
-}
-
 // The tool's wait for an answer is counted from the same moment as before.
 spec fn Link.keeps_request_timer(self, before: Link) -> Bool {
   if @pending() is some(pending) and before.pending() is some(earlier) {

@@ -86,10 +86,6 @@ spec fn Link.has_marked_answer(self, before: Link, command: Command) -> Bool {
   }
 }
 
-spec fn Link.tells_no_sent(self, before: Link) -> Bool {
-  every notice in @told_tool(before) { notice is not :sent(_) }
-}
-
 spec fn Link.tells_no_late(self, before: Link) -> Bool {
   every notice in @told_tool(before) { notice is not :late(_, _) }
 }
