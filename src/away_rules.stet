@@ -1,13 +1,6 @@
 // The terms that a link's claims about a tractor that's away are stated in.
 part of link
 
-pub spec fn Link.held_until(self) -> MonotonicTime? {
-  if @presence is :held(until) { until } else { none }
-}
-
-// Only a side that has a connection speaks, or is sent anything.
-pub spec fn Link.may_serve(self, side: Side) -> Bool { side is :tool or @held_until() is none }
-
 spec fn Link.has_hold_ended(self, now: MonotonicTime) -> Bool {
   @held_until() is some(until) and now >= until
 }

@@ -1,6 +1,9 @@
 // One tool, one tractor, and all that passes between them. Nothing here waits or reads the clock.
-// The type and the claims that cover all of its methods are in link_state.stet.
+//
+// The type and the claims that cover all of its methods are in link_state.stet. Each claim here
+// gives the number of its rule in NOTES.md, and is spelled out in that rule's file in rules/.
 part link_state, link_rules, request_rules, away_rules, send_rules
+part rules/terms, rules/replies, rules/made_up
 
 import ./cover { Cover }
 import ./description { Hello, Side }
@@ -162,25 +165,15 @@ fn Link.link_if_measured(edit self) {
 pub fn Link.receive(edit self, side: Side, command: Command, now: MonotonicTime) {
   proved require command.may_come_from(side) and @may_serve(side)
 
-  // The harm: a tool that writes its own reading, or a tractor that acts as the tool.
-  claim if side is :tool {
-    @adds_nothing_to(old self) or (@pending() is some(pending) and pending.received.is_empty())
-  }
+  claim @has_taken_command(old self, command, now)        // Rules 1, 6, 9 and 10
+  claim @takes_no_reply_from_tool(old self, side)         // Rule 1
+  claim @plays_no_stray_reply(old self)                   // Rule 1
+  claim @loses_nothing_to_stray_reply(old self, command)  // Rule 1
 
   claim if side is :tractor {
     @tool?.procedure == old @tool?.procedure
       and @last_number == old @last_number
       and (old @playback() is none or @playback() == old @playback())
-  }
-
-  // The harms: the answer to a keep-alive that's played as the answer to something else, or that
-  // costs the real answer. No other method adds to a reply.
-  claim if @playback() is some(playback) { not (old self).is_stray_reply(playback.reply) }
-  claim if command is :reply(number, :first(size, bytes)) and size == bytes.size {
-    if (old self).is_stray_reply(bytes) {
-      @keeps_reply_so_far(old self)
-        or ((old self).is_send_for_keep_alive_service(number) and @keeps_exchange(old self))
-    }
   }
 
   // Each line of the reply is counted, and shows that the request needn't be sent again.
@@ -258,16 +251,6 @@ pub fn Link.receive(edit self, side: Side, command: Command, now: MonotonicTime)
 
   // A "still here" earns one answer as it arrives, or never does.
   claim @heres_due() == old @heres_due() + if (old self).earns_here(command, now) { 1 } else { 0 }
-
-  // A request is opened or refused, and no command ends one without the tool being told.
-  claim match command {
-    :request(tag, bytes) => @has_taken_request(old self, tag, bytes, expects_answer: true, now: now)
-    :send(tag, bytes) => @has_taken_request(old self, tag, bytes, expects_answer: false, now: now)
-    :reply(number, piece) => @has_taken_piece(old self, number, piece, now)
-    :next(tag) => @has_taken_next(old self, tag)
-    :cancel(tag) if (old self).open_tag() == tag => @has_failed(old self, :canceled)
-    else => @keeps_exchange(old self)
-  }
 
   // A `send` is answered at most once, and only by the tractor's reply.
   claim @has_marked_answer(old self, command)
@@ -449,10 +432,9 @@ pub fn Link.take_notices(edit self, side: Side, now: MonotonicTime) -> List<Noti
 pub fn Link.next_message(edit self, side: Side, now: MonotonicTime) -> Message? {
   proved require @may_serve(side)
 
-  claim if result is some(:here(bytes)) { (old self).may_say_here(side, bytes, now) }
-  claim if result is some(:wait(tag, bytes)) {
-    side is :tool and (old self).may_say_wait(tag, bytes, now)
-  }
+  claim @keeps_request_open(old self, result)                // Rule 1
+  claim (old self).says_only_agreed_here(side, result, now)  // Rules 2 and 3
+  claim (old self).says_only_agreed_wait(side, result, now)  // Rules 2 and 3
 
   // The harm: anything made up in the name of a side that's silent, or has been called so.
   claim if result is some(:here(_) | :wait(_, _)) { (old self).is_covered(side, now) }
@@ -510,13 +492,8 @@ pub fn Link.next_message(edit self, side: Side, now: MonotonicTime) -> Message? 
     result is some(:reply(_, _)) or @heres_due() < old @heres_due()
   }
 
-  // Only the last frame of its reply ends a request here, unless it's a `send` that goes out.
   claim if result is not some(:request(_, _)) {
     @forwards_nothing(old self) and @has_unsent_request() == (old self).has_unsent_request()
-  }
-
-  claim if result is not some(:reply(_, _)) and not is_send {
-    @open_tag() == old @open_tag() and @playback() == old @playback()
   }
 
   claim if result is some(:request(_, _)) and not is_send {

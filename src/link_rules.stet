@@ -5,33 +5,6 @@ spec fn Link.spoke_at(self, side: Side) -> MonotonicTime? {
   if side is :tool { @tool?.party.spoke_at } else { @tractor?.spoke_at }
 }
 
-// Both sides call these bytes "still here", and the side that they speak for has really spoken
-// within both sides' limits.
-spec fn Link.may_say_here(self, to: Side, bytes: [u8], now: MonotonicTime) -> Bool {
-  tool = @tool else return false
-  tractor = @tractor else return false
-  spoke_at = if to is :tool { tractor.spoke_at } else { tool.party.spoke_at }
-  every description in [tool.party.description, tractor.description] {
-    words = description.vocabulary
-    bytes == (if to is :tool { words.tractor_here } else { words.tool_here })
-      and now < spoke_at + description.silence
-  }
-}
-
-// Both sides call these bytes "please wait" for the open request, which was asked or has made
-// progress within both sides' limits.
-spec fn Link.may_say_wait(self, tag: Int, bytes: [u8], now: MonotonicTime) -> Bool {
-  tool = @tool else return false
-  tractor = @tractor else return false
-  :awaiting(pending) = tool.exchange else return false
-  pending.expects_answer
-    and tag == pending.tag
-    and every description in [tool.party.description, tractor.description] {
-      bytes == description.vocabulary.wait_for(pending.request)
-        and now < pending.progress_at + description.silence
-    }
-}
-
 spec fn Link.allows(self, steps: [Step], now: MonotonicTime) -> Bool {
   tool = @tool else return false
   tractor = @tractor else return false

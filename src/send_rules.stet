@@ -35,13 +35,6 @@ spec fn Link.has_sent(self, before: Link, send: Pending, now: MonotonicTime) -> 
     }
 }
 
-// The number is that of a `send` for the same service as a keep-alive.
-spec fn Link.is_send_for_keep_alive_service(self, number: Int) -> Bool {
-  tool = @tool else return false
-  service = tool.party.description.vocabulary.tool_here[0]
-  any sent in @sends() { sent.number == number and sent.request[0] == service }
-}
-
 // The line is a whole answer to `sent`, which has had none yet.
 spec fn Link.is_first_answer(self, sent: Sent, number: Int, piece: Piece) -> Bool {
   tractor = @tractor else return false
@@ -88,4 +81,9 @@ spec fn Link.has_marked_answer(self, before: Link, command: Command) -> Bool {
 
 spec fn Link.tells_no_late(self, before: Link) -> Bool {
   every notice in @told_tool(before) { notice is not :late(_, _) }
+}
+
+// The message that's handed over is the open `send`.
+spec fn Link.is_send(self, message: Message?) -> Bool {
+  message is some(:request(_, _)) and @has_open_send()
 }
