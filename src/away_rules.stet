@@ -24,16 +24,6 @@ spec fn Link.has_gone_away(self, before: Link) -> Bool {
   @keeps_seats(before) and @tool?.procedure == before.tool?.procedure and @told_tool(before) == news
 }
 
-// The tractor owes a word from when a request is held for it, unless it owed one already. A `send`
-// doesn't count.
-spec fn Link.has_counted_held_request(self, before: Link, now: MonotonicTime) -> Bool {
-  if @held_until() is not none and @pending()?.expects_answer == true {
-    @tractor?.owes_since == (before.tractor?.owes_since else now)
-  } else {
-    @keeps_debt(before)
-  }
-}
-
 // ## Carrying on
 
 // The tractor is told where to carry on, and its leg is measured afresh. Its silence runs on.

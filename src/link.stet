@@ -3,7 +3,7 @@
 // The type and the claims that cover all of its methods are in link_state.stet. Each claim here
 // gives the number of its rule in NOTES.md, and is spelled out in that rule's file in rules/.
 part link_state, link_rules, request_rules, away_rules, send_rules
-part rules/terms, rules/replies, rules/made_up
+part rules/terms, rules/replies, rules/made_up, rules/silence
 
 import ./cover { Cover }
 import ./description { Hello, Side }
@@ -106,6 +106,8 @@ fn Link.resume(edit self, got: Int) {
 pub fn Link.disconnect(edit self, side: Side, now: MonotonicTime) {
   proved require @may_serve(side)
 
+  claim @has_counted_held_request(old self, now)  // Rule 3
+
   claim if side is :tractor
       and old @is_linked
       and old @tractor is some(tractor)
@@ -116,8 +118,6 @@ pub fn Link.disconnect(edit self, side: Side, now: MonotonicTime) {
   } else {
     @has_unseated(old self, side)
   }
-
-  claim @has_counted_held_request(old self, now)
 
   if side is :tool or not @is_linked or @tractor?.description.session is none {
     return @leave(side)
@@ -165,10 +165,12 @@ fn Link.link_if_measured(edit self) {
 pub fn Link.receive(edit self, side: Side, command: Command, now: MonotonicTime) {
   proved require command.may_come_from(side) and @may_serve(side)
 
-  claim @has_taken_command(old self, command, now)        // Rules 1, 6, 9 and 10
-  claim @takes_no_reply_from_tool(old self, side)         // Rule 1
-  claim @plays_no_stray_reply(old self)                   // Rule 1
-  claim @loses_nothing_to_stray_reply(old self, command)  // Rule 1
+  claim @has_taken_command(old self, command, now)             // Rules 1, 6, 9 and 10
+  claim @takes_no_reply_from_tool(old self, side)              // Rule 1
+  claim @plays_no_stray_reply(old self)                        // Rule 1
+  claim @loses_nothing_to_stray_reply(old self, command)       // Rule 1
+  claim @has_noted_who_spoke(old self, side, command, now)     // Rule 3
+  claim @has_noted_what_is_owed(old self, side, command, now)  // Rule 3
 
   claim if side is :tractor {
     @tool?.procedure == old @tool?.procedure
@@ -184,23 +186,6 @@ pub fn Link.receive(edit self, side: Side, command: Command, now: MonotonicTime)
       pending.line_count == earlier.line_count
         and @has_unsent_request() == (old self).has_unsent_request()
     }
-  }
-
-  // Only a side's own line shows that it's there, and a pong doesn't.
-  claim every speaker: Side {
-    if speaker != side or command is :pong(_) {
-      @spoke_at(speaker) == (old self).spoke_at(speaker)
-    } else {
-      @spoke_at(speaker) is none or @spoke_at(speaker) == now
-    }
-  }
-
-  claim if side is :tool or command is :pong(_) {
-    @has_counted_held_request(old self, now)
-  } else if @pending() is some(pending) and pending.is_forwarded {
-    @tractor?.owes_since == now
-  } else {
-    @tractor?.owes_since is none
   }
 
   // Only the pong that a leg is waiting for measures it.
@@ -371,33 +356,13 @@ fn Link.cover_wake_time(self, side: Side) -> MonotonicTime? {
 pub fn Link.take_notices(edit self, side: Side, now: MonotonicTime) -> List<Notice> {
   proved require @may_serve(side)
 
-  // A hold ends at its limit and no sooner. So does cover, and each is announced.
-  claim if (old self).has_hold_ended(now) {
-    @tractor is none and not @is_linked and @tool is not none
-  } else {
-    @keeps_seats(old self)
-      and @tool?.procedure == old @tool?.procedure
-      and (@pending() is none) == (old @pending() is none or (old self).is_overdue(now))
-      and every to: Side {
-        @is_uncovered(to) == ((old self).is_uncovered(to) or (old self).uncovers(to, side, now))
-      }
-  }
+  claim @has_kept_each_limit(old self, side, now)              // Rules 3 and 8
+  claim @has_handed_over_notices(old self, side, result, now)  // Rule 3
+  claim @has_told_other_side(old self, side, now)              // Rule 3
 
   // A `send` is crossing until its time is up, unless the tractor leaves.
   claim @crossing()
     == if (old self).has_crossed(now) or not @is_linked { none } else { old @crossing() }
-
-  // Each notice is handed over once and in order, and only a ping is added to them.
-  claim if @party(side) is some(party) {
-    due = (old self).notices_for(side, side, now)
-    party.notices.is_empty()
-      and (result == due
-        or (result.last() is some(:ping(number)) and result == due + [:ping(number)]))
-  }
-
-  claim if @party(side.other()) is some(other) {
-    other.notices == (old self).notices_for(side.other(), side, now)
-  }
 
   // A ping is timed from when it's handed over.
   claim @keeps_leg(old self, side.other())
@@ -432,12 +397,11 @@ pub fn Link.take_notices(edit self, side: Side, now: MonotonicTime) -> List<Noti
 pub fn Link.next_message(edit self, side: Side, now: MonotonicTime) -> Message? {
   proved require @may_serve(side)
 
-  claim @keeps_request_open(old self, result)                // Rule 1
-  claim (old self).says_only_agreed_here(side, result, now)  // Rules 2 and 3
-  claim (old self).says_only_agreed_wait(side, result, now)  // Rules 2 and 3
-
-  // The harm: anything made up in the name of a side that's silent, or has been called so.
-  claim if result is some(:here(_) | :wait(_, _)) { (old self).is_covered(side, now) }
+  claim @keeps_request_open(old self, result)                    // Rule 1
+  claim (old self).says_only_agreed_here(side, result, now)      // Rules 2 and 3
+  claim (old self).says_only_agreed_wait(side, result, now)      // Rules 2 and 3
+  claim (old self).speaks_for_no_silent_side(side, result, now)  // Rule 3
+  claim @has_counted_sent_request(old self, result, now)         // Rule 3
 
   claim if result is some(:reply(tag, piece)) {
     side is :tool and (old self).may_play(tag, piece, now)
@@ -494,12 +458,6 @@ pub fn Link.next_message(edit self, side: Side, now: MonotonicTime) -> Message? 
 
   claim if result is not some(:request(_, _)) {
     @forwards_nothing(old self) and @has_unsent_request() == (old self).has_unsent_request()
-  }
-
-  claim if result is some(:request(_, _)) and not is_send {
-    @tractor?.owes_since == (old @tractor?.owes_since else now)
-  } else {
-    @keeps_debt(old self)
   }
 
   // A timer is counted from the message that restarted it, and from nothing else.
@@ -561,6 +519,10 @@ fn Link.next_for_tractor(edit self, cover: Cover, now: MonotonicTime) -> Message
 
 // When there's next something to do for `side`, unless a command changes that.
 pub fn Link.wake_time(self, side: Side) -> MonotonicTime {
+  claim @wakes_to_announce_silence(side, result)  // Rule 3
+  claim @wakes_to_fail_request(side, result)      // Rule 3
+  claim @wakes_for_notices(side, result)          // Rule 3
+
   claim if side is :tool and @last_moment_to_wait() is some(moment) { result <= moment }
   claim if @last_moment_to_keep_alive(side) is some(moment) { result <= moment }
 
@@ -570,19 +532,9 @@ pub fn Link.wake_time(self, side: Side) -> MonotonicTime {
   claim if side is :tractor and @has_unsent_request() { result == MonotonicTime.distant_past() }
   claim if side is :tool and @next_frame_time() is some(time) { result <= time }
 
-  // It's also woken to announce a silence, and for any notice that's waiting.
-  claim if @cover_limit(side) is some(limit) { result <= limit }
-  claim if side is :tool and @pending() is some(pending) {
-    result <= pending.progress_at + pending.silence
-  }
-
   // The tool's connection is also woken for a tractor that's held.
   claim if side is :tool and @held_until() is some(until) {
     result <= until and result <= (@cover_limit(:tractor) else until)
-  }
-
-  claim if @party(side) is some(party) and not party.notices.is_empty() {
-    result == MonotonicTime.distant_past()
   }
 
   claim if @party(side) is some(party) and not party.leg.awaits_pong {

@@ -1,10 +1,6 @@
 // The terms that a link's claims are stated in. They read its fields, and not the code's own rules.
 part of link
 
-spec fn Link.spoke_at(self, side: Side) -> MonotonicTime? {
-  if side is :tool { @tool?.party.spoke_at } else { @tractor?.spoke_at }
-}
-
 spec fn Link.allows(self, steps: [Step], now: MonotonicTime) -> Bool {
   tool = @tool else return false
   tractor = @tractor else return false
@@ -182,84 +178,4 @@ spec fn Link.has_measured_legs(self) -> Bool {
 // The command is the pong that the side's leg is waiting for.
 spec fn Link.is_measured_by(self, side: Side, command: Command) -> Bool {
   command is :pong(number) and @party(side) is some(party) and party.leg.awaits(number)
-}
-
-spec fn Link.is_uncovered(self, side: Side) -> Bool {
-  @party(side) is some(party) and party.is_uncovered
-}
-
-spec fn Link.keeps_debt(self, before: Link) -> Bool {
-  @tractor is none or @tractor?.owes_since == before.tractor?.owes_since
-}
-
-// When the other side will have been silent too long, if `side` needs a word from it: to keep its
-// session alive, to answer its "still here", or because the tractor has been sent a request.
-spec fn Link.cover_limit(self, side: Side) -> MonotonicTime? {
-  tool = @tool else return none
-  tractor = @tractor else return none
-  (listener, speaker) = if side is :tool { (tool.party, tractor) } else { (tractor, tool.party) }
-  limit = min(listener.description.silence, speaker.description.silence)
-  if not @is_linked or listener.is_uncovered {
-    none
-  } else if listener.description.idle is not none
-      or (side is :tool and tool.expectations.answer_here) {
-    speaker.spoke_at + limit
-  } else if side is :tool and tractor.owes_since is some(since) {
-    since + limit
-  } else {
-    none
-  }
-}
-
-spec fn Link.loses_cover(self, side: Side, now: MonotonicTime) -> Bool {
-  @cover_limit(side) is some(limit) and now >= limit
-}
-
-spec fn Link.is_covered(self, side: Side, now: MonotonicTime) -> Bool {
-  not @is_uncovered(side) and not @loses_cover(side, now)
-}
-
-// The tractor has said nothing about the open request for too long.
-spec fn Link.is_overdue(self, now: MonotonicTime) -> Bool {
-  @pending() is some(pending) and now >= pending.progress_at + pending.silence
-}
-
-spec fn Link.keeps_notices(self, before: Link, side: Side) -> Bool {
-  if @party(side) is some(party) and before.party(side) is some(earlier) {
-    earlier.notices.is_prefix_of(party.notices)
-  }
-}
-
-// Turning to the side `served` finds that `to` has lost its cover. The tool's turn also serves a
-// tractor that's held.
-spec fn Link.uncovers(self, to: Side, served: Side, now: MonotonicTime) -> Bool {
-  (to == served or @held_until() is not none) and @loses_cover(to, @capped_by_hold(now))
-}
-
-// What `to` has to be told, once the relay has turned to the side `served`.
-spec fn Link.notices_for(self, to: Side, served: Side, now: MonotonicTime) -> [Notice] {
-  party = @party(to) else return []
-  is_overdue = @is_overdue(@capped_by_hold(now))
-  has_crossed = @has_crossed(@capped_by_hold(now))
-  ending: [Notice] = if to is :tool and is_overdue and @pending() is some(pending) {
-    [:failed(pending.tag, :silent)]
-  } else if to is :tool and has_crossed and @crossing() is some(crossing) {
-    [:sent(crossing.tag)]
-  } else {
-    []
-  }
-
-  of_tractor: [Notice] = if @uncovers(:tool, served, now) { [:silent(:tractor)] } else { [] }
-  of_tool: [Notice] = if @uncovers(:tractor, served, now) { [:silent(:tool)] } else { [] }
-  leaving: [Notice] = if not @has_hold_ended(now) {
-    []
-  } else if not is_overdue and @pending() is some(pending) {
-    [:unlinked, :failed(pending.tag, :unlinked)]
-  } else if not has_crossed and @crossing() is some(crossing) {
-    [:sent(crossing.tag), :unlinked]
-  } else {
-    [:unlinked]
-  }
-
-  party.notices + ending + of_tractor + of_tool + leaving
 }
