@@ -4,6 +4,7 @@
 // gives the number of its rule in NOTES.md, and is spelled out in that rule's file in rules/.
 part link_state, link_rules, request_rules, away_rules, send_rules
 part rules/terms, rules/replies, rules/made_up, rules/silence
+part rules/procedures
 
 import ./cover { Cover }
 import ./description { Hello, Side }
@@ -171,6 +172,12 @@ pub fn Link.receive(edit self, side: Side, command: Command, now: MonotonicTime)
   claim @loses_nothing_to_stray_reply(old self, command)       // Rule 1
   claim @has_noted_who_spoke(old self, side, command, now)     // Rule 3
   claim @has_noted_what_is_owed(old self, side, command, now)  // Rule 3
+  claim @has_measured_by_pong(old self, side, command, now)    // Rule 4
+  claim @starts_just_what_fits(old self, command, now)         // Rule 4
+  claim @refuses_start_while_away(old self, command)           // Rule 4
+  claim @ends_procedure_when_told(command)                     // Rule 4
+  claim @keeps_procedure_running(old self, command)            // Rule 4
+  claim @has_judged_again(old self, side, command, now)        // Rule 4
 
   claim if side is :tractor {
     @tool?.procedure == old @tool?.procedure
@@ -188,17 +195,6 @@ pub fn Link.receive(edit self, side: Side, command: Command, now: MonotonicTime)
     }
   }
 
-  // Only the pong that a leg is waiting for measures it.
-  claim every each_side: Side {
-    if each_side == side and (old self).is_measured_by(side, command) {
-      @party(side) is some(party)
-        and (old self).party(side) is some(earlier)
-        and party.leg.has_measured(earlier.leg, now)
-    } else {
-      @keeps_leg(old self, each_side)
-    }
-  }
-
   // Cover begins once both legs are measured, and begins again when a silent side speaks.
   claim if (old self).is_measured_by(side, command) and @has_measured_legs() { @is_linked }
   claim if command is not :pong(_) { not @is_uncovered(side.other()) }
@@ -210,28 +206,6 @@ pub fn Link.receive(edit self, side: Side, command: Command, now: MonotonicTime)
       and @told_tool(old self).first() == :back(tractor.leg.slowest())
   } else {
     @presence == old @presence
-  }
-
-  claim if command is :start(_) and @presence is not :present {
-    @told_tool(old self) == [:not_started(:away)]
-  }
-
-  claim if command is :start(steps) {
-    (@tool?.procedure is not none) == (old self).allows(steps, now)
-  } else {
-    @tool?.procedure is none or old @tool?.procedure is not none
-  }
-
-  // A running procedure is judged again at each new measurement, unless the tractor is away, and
-  // only `end` or `start` ends it.
-  claim if command is :end { @tool?.procedure is none }
-  claim if command is not :start(_) | :end { @tool?.procedure == old @tool?.procedure }
-  claim if (old self).is_measured_by(side, command) and @tool?.procedure is some(steps) {
-    if @presence is :present {
-      @tool?.is_slow == not @allows(steps, now)
-    } else {
-      @tool?.is_slow == old @tool?.is_slow and @told_tool(old self).is_empty()
-    }
   }
 
   // A "still here" earns one answer as it arrives, or never does.
@@ -359,23 +333,12 @@ pub fn Link.take_notices(edit self, side: Side, now: MonotonicTime) -> List<Noti
   claim @has_kept_each_limit(old self, side, now)              // Rules 3 and 8
   claim @has_handed_over_notices(old self, side, result, now)  // Rule 3
   claim @has_told_other_side(old self, side, now)              // Rule 3
+  claim @keeps_leg(old self, side.other())                     // Rule 4
+  claim @has_timed_ping(old self, side, result, now)           // Rule 4
 
   // A `send` is crossing until its time is up, unless the tractor leaves.
   claim @crossing()
     == if (old self).has_crossed(now) or not @is_linked { none } else { old @crossing() }
-
-  // A ping is timed from when it's handed over.
-  claim @keeps_leg(old self, side.other())
-  claim if @party(side) is some(party) and (old self).party(side) is some(earlier) {
-    if not earlier.leg.awaits_pong and now >= earlier.leg.pinged_at + 500ms {
-      result.last() is some(:ping(number))
-        and party.leg.awaits(number)
-        and party.leg.pinged_at == now
-        and party.leg.samples == earlier.leg.samples
-    } else {
-      party.leg == earlier.leg
-    }
-  }
 
   // However late this is, a limit only counts if it ran out before the tractor left.
   at = if @presence is :held(until) { min(now, until) } else { now }
@@ -402,6 +365,7 @@ pub fn Link.next_message(edit self, side: Side, now: MonotonicTime) -> Message? 
   claim (old self).says_only_agreed_wait(side, result, now)      // Rules 2 and 3
   claim (old self).speaks_for_no_silent_side(side, result, now)  // Rule 3
   claim @has_counted_sent_request(old self, result, now)         // Rule 3
+  claim (old self).forwards_at_once(side, result)                // Rule 4
 
   claim if result is some(:reply(tag, piece)) {
     side is :tool and (old self).may_play(tag, piece, now)
@@ -444,12 +408,6 @@ pub fn Link.next_message(edit self, side: Side, now: MonotonicTime) -> Message? 
   } else {
     @heres_due() == old @heres_due()
       and (result is not some(:here(_)) or @party(side)?.description.idle is not none)
-  }
-
-  // A request goes out at once, behind one keep-alive at most, and so does each frame that the tool
-  // is ready for.
-  claim if side is :tractor and (old self).has_unsent_request() {
-    result is some(:request(_, _)) or (result is some(:here(_)) and (old self).may_go_first())
   }
 
   claim if side is :tool and (old self).next_frame_time() is some(time) and now >= time {
@@ -522,6 +480,8 @@ pub fn Link.wake_time(self, side: Side) -> MonotonicTime {
   claim @wakes_to_announce_silence(side, result)  // Rule 3
   claim @wakes_to_fail_request(side, result)      // Rule 3
   claim @wakes_for_notices(side, result)          // Rule 3
+  claim @wakes_to_forward(side, result)           // Rule 4
+  claim @wakes_to_ping(side, result)              // Rule 4
 
   claim if side is :tool and @last_moment_to_wait() is some(moment) { result <= moment }
   claim if @last_moment_to_keep_alive(side) is some(moment) { result <= moment }
@@ -529,16 +489,11 @@ pub fn Link.wake_time(self, side: Side) -> MonotonicTime {
   // It's woken as soon as a request, a frame, a `sent` or an answer to "still here" can go.
   claim if side is :tool and @crossing() is some(crossing) { result <= crossing.until }
   claim if side is :tool and @heres_due() > 0 { result == MonotonicTime.distant_past() }
-  claim if side is :tractor and @has_unsent_request() { result == MonotonicTime.distant_past() }
   claim if side is :tool and @next_frame_time() is some(time) { result <= time }
 
   // The tool's connection is also woken for a tractor that's held.
   claim if side is :tool and @held_until() is some(until) {
     result <= until and result <= (@cover_limit(:tractor) else until)
-  }
-
-  claim if @party(side) is some(party) and not party.leg.awaits_pong {
-    result <= party.leg.pinged_at + 500ms
   }
 
   party = @party(side) else return MonotonicTime.distant_future()

@@ -1,16 +1,6 @@
 // The terms that a link's claims are stated in. They read its fields, and not the code's own rules.
 part of link
 
-spec fn Link.allows(self, steps: [Step], now: MonotonicTime) -> Bool {
-  tool = @tool else return false
-  tractor = @tractor else return false
-  @is_linked and @presence is :present and tool.conditions(tractor, now).allow(steps)
-}
-
-spec fn Link.keeps_leg(self, before: Link, side: Side) -> Bool {
-  if @party(side) is some(party) { before.party(side)?.leg == party.leg }
-}
-
 // ## Coming and going
 
 // A side is only turned away if another's connection has its seat, or if the other side has
@@ -157,25 +147,10 @@ spec fn Link.leaves_time_to_cross(self, now: MonotonicTime) -> Bool {
     or not @is_covered(:tractor, now)
 }
 
-// A keep-alive only goes ahead of a request that's long for the tractor's rate, and only as the
-// first message since the tool asked.
-spec fn Link.may_go_first(self) -> Bool {
-  pending = @pending() else return false
-  tractor = @tractor else return false
-  idle = tractor.description.idle else return false
-  tractor.description.transfer_micros(pending.request.size) * 5 / 4 > idle.micros() / 10
-    and tractor.messaged_at < pending.asked_at
-}
-
 // ## Silence
 
 spec fn Link.has_measured_legs(self) -> Bool {
   every side in [Side.tool, Side.tractor] {
     @party(side) is some(party) and party.leg.samples.size >= 3
   }
-}
-
-// The command is the pong that the side's leg is waiting for.
-spec fn Link.is_measured_by(self, side: Side, command: Command) -> Bool {
-  command is :pong(number) and @party(side) is some(party) and party.leg.awaits(number)
 }
