@@ -4,7 +4,7 @@
 // gives the number of its rule in NOTES.md, and is spelled out in that rule's file in rules/.
 part link_state, link_rules, request_rules, away_rules, send_rules
 part rules/terms, rules/replies, rules/made_up, rules/silence
-part rules/procedures
+part rules/procedures, rules/timers, rules/pace
 
 import ./cover { Cover }
 import ./description { Hello, Side }
@@ -178,6 +178,9 @@ pub fn Link.receive(edit self, side: Side, command: Command, now: MonotonicTime)
   claim @ends_procedure_when_told(command)                     // Rule 4
   claim @keeps_procedure_running(old self, command)            // Rule 4
   claim @has_judged_again(old self, side, command, now)        // Rule 4
+  claim @links_once_measured(old self, side, command)          // Rule 5
+  claim @covers_again(side, command)                           // Rule 5
+  claim @has_counted_here(old self, command, now)              // Rule 5
 
   claim if side is :tractor {
     @tool?.procedure == old @tool?.procedure
@@ -195,10 +198,6 @@ pub fn Link.receive(edit self, side: Side, command: Command, now: MonotonicTime)
     }
   }
 
-  // Cover begins once both legs are measured, and begins again when a silent side speaks.
-  claim if (old self).is_measured_by(side, command) and @has_measured_legs() { @is_linked }
-  claim if command is not :pong(_) { not @is_uncovered(side.other()) }
-
   // A tractor is back at its third pong, and no other command changes whether it's away.
   claim if (old self).is_brought_back_by(side, command) {
     @presence is :present
@@ -207,9 +206,6 @@ pub fn Link.receive(edit self, side: Side, command: Command, now: MonotonicTime)
   } else {
     @presence == old @presence
   }
-
-  // A "still here" earns one answer as it arrives, or never does.
-  claim @heres_due() == old @heres_due() + if (old self).earns_here(command, now) { 1 } else { 0 }
 
   // A `send` is answered at most once, and only by the tractor's reply.
   claim @has_marked_answer(old self, command)
@@ -361,17 +357,21 @@ pub fn Link.next_message(edit self, side: Side, now: MonotonicTime) -> Message? 
   proved require @may_serve(side)
 
   claim @keeps_request_open(old self, result)                    // Rule 1
+  claim (old self).plays_at_tools_pace(side, result, now)        // Rules 1 and 6
+  claim @has_counted_frame(old self, result, now)                // Rules 1 and 6
   claim (old self).says_only_agreed_here(side, result, now)      // Rules 2 and 3
   claim (old self).says_only_agreed_wait(side, result, now)      // Rules 2 and 3
   claim (old self).speaks_for_no_silent_side(side, result, now)  // Rule 3
   claim @has_counted_sent_request(old self, result, now)         // Rule 3
   claim (old self).forwards_at_once(side, result)                // Rule 4
+  claim (old self).lets_request_cross(result, now)               // Rule 5
+  claim @answers_here_first(old self, side, result, now)         // Rule 5
+  claim @has_restarted_request_timer(old self, result, now)      // Rule 5
+  claim @has_restarted_idle_timer(old self, side, result, now)   // Rule 5
+  claim @says_here_in_time(side, result, now)                    // Rule 5
+  claim @says_wait_in_time(side, result, now)                    // Rule 5
+  claim @plays_when_ready(old self, side, result, now)           // Rule 6
 
-  claim if result is some(:reply(tag, piece)) {
-    side is :tool and (old self).may_play(tag, piece, now)
-  }
-
-  claim if result is some(:reply(_, piece)) { @has_played(old self, piece, now) }
   claim if result is some(:request(number, bytes)) {
     side is :tractor
       and (old self).pending() is some(asked)
@@ -386,9 +386,6 @@ pub fn Link.next_message(edit self, side: Side, now: MonotonicTime) -> Message? 
       }
   }
 
-  // The harm: a request that's still crossing the leg when the tractor's idle timer runs out.
-  claim if result is some(:request(_, _)) { (old self).leaves_time_to_cross(now) }
-
   spec is_send = result is some(:request(_, _)) and (old self).has_open_send()
   claim if not is_send {
     @sends() == old @sends() and @crossing() == old @crossing() and @told_tool(old self).is_empty()
@@ -401,49 +398,8 @@ pub fn Link.next_message(edit self, side: Side, now: MonotonicTime) -> Message? 
       or tractor.description.carries(bytes.size, free_at - now)
   }
 
-  // Each answer to the tool's "still here" goes out once, ahead of all else. Any other "still here"
-  // is for an idle timer.
-  claim if side is :tool and old @heres_due() > 0 and (old self).is_covered(:tool, now) {
-    result is some(:here(_)) and @heres_due() == old @heres_due() - 1
-  } else {
-    @heres_due() == old @heres_due()
-      and (result is not some(:here(_)) or @party(side)?.description.idle is not none)
-  }
-
-  claim if side is :tool and (old self).next_frame_time() is some(time) and now >= time {
-    result is some(:reply(_, _)) or @heres_due() < old @heres_due()
-  }
-
   claim if result is not some(:request(_, _)) {
     @forwards_nothing(old self) and @has_unsent_request() == (old self).has_unsent_request()
-  }
-
-  // A timer is counted from the message that restarted it, and from nothing else.
-  claim if result is some(:wait(_, _)) {
-    @pending()?.covered_at == now
-  } else {
-    @keeps_request_timer(old self)
-  }
-
-  claim every to: Side {
-    if to == side and result is not none {
-      @party(to) is some(party) and party.messaged_at == now
-    } else {
-      @keeps_idle_timer(old self, to)
-    }
-  }
-
-  // It never holds back a message that a timer can't wait any longer for.
-  claim if result is none
-      and side is :tool
-      and @is_covered(:tool, now)
-      and @pending() is some(pending)
-      and now < pending.progress_at + pending.silence {
-    if @last_moment_to_wait() is some(moment) { now < moment }
-  }
-
-  claim if result is none and @cover_limit(side) is some(limit) and now < limit {
-    if @last_moment_to_keep_alive(side) is some(moment) { now < moment }
   }
 
   cover = @cover(side)
@@ -482,14 +438,13 @@ pub fn Link.wake_time(self, side: Side) -> MonotonicTime {
   claim @wakes_for_notices(side, result)          // Rule 3
   claim @wakes_to_forward(side, result)           // Rule 4
   claim @wakes_to_ping(side, result)              // Rule 4
-
-  claim if side is :tool and @last_moment_to_wait() is some(moment) { result <= moment }
-  claim if @last_moment_to_keep_alive(side) is some(moment) { result <= moment }
+  claim @wakes_to_say_wait(side, result)          // Rule 5
+  claim @wakes_to_keep_alive(side, result)        // Rule 5
+  claim @wakes_to_answer_here(side, result)       // Rule 5
+  claim @wakes_to_play(side, result)              // Rule 6
 
   // It's woken as soon as a request, a frame, a `sent` or an answer to "still here" can go.
   claim if side is :tool and @crossing() is some(crossing) { result <= crossing.until }
-  claim if side is :tool and @heres_due() > 0 { result == MonotonicTime.distant_past() }
-  claim if side is :tool and @next_frame_time() is some(time) { result <= time }
 
   // The tool's connection is also woken for a tractor that's held.
   claim if side is :tool and @held_until() is some(until) {

@@ -90,67 +90,4 @@ spec fn Link.keeps_side(self, before: Link, side: Side) -> Bool {
 
 // ## Timers
 
-// The tool's wait for an answer is counted from the same moment as before.
-spec fn Link.keeps_request_timer(self, before: Link) -> Bool {
-  if @pending() is some(pending) and before.pending() is some(earlier) {
-    pending.asked_at == earlier.asked_at and pending.covered_at == earlier.covered_at
-  }
-}
-
-// The same, of a side's idle timer.
-spec fn Link.keeps_idle_timer(self, before: Link, side: Side) -> Bool {
-  if @party(side) is some(party) { before.party(side)?.messaged_at == party.messaged_at }
-}
-
-// The last moment to restart a timer that began at `start`. It's none if the leg is too slow for
-// it.
-spec fn last_moment(start: MonotonicTime, timer: Duration, leg: Leg) -> MonotonicTime? {
-  delay = leg.slowest()
-  if 0s <= delay and 20ms <= timer and delay + delay / 4 <= timer {
-    start + (timer - delay)
-  } else {
-    none
-  }
-}
-
-spec fn Link.last_moment_to_wait(self) -> MonotonicTime? {
-  tool = @tool else return none
-  pending = @pending() else return none
-  if tool.party.is_uncovered or not pending.expects_answer { return none }
-  if pending.covered_at is some(covered_at) {
-    last_moment(covered_at, tool.expectations.patience, tool.party.leg)
-  } else {
-    last_moment(pending.asked_at, tool.expectations.answer, tool.party.leg)
-  }
-}
-
-spec fn Link.last_moment_to_keep_alive(self, side: Side) -> MonotonicTime? {
-  party = @party(side) else return none
-  idle = party.description.idle else return none
-  if @is_linked and not party.is_uncovered {
-    last_moment(party.messaged_at, idle, party.leg)
-  } else {
-    none
-  }
-}
-
-// The open request can cross the tractor's leg in what's left of its idle timer, or in the tenth
-// that keep-alives always leave. If not, the timer has been restarted since the tool asked, or may
-// not be.
-spec fn Link.leaves_time_to_cross(self, now: MonotonicTime) -> Bool {
-  pending = @pending() else return true
-  tractor = @tractor else return true
-  idle = tractor.description.idle else return true
-  left = idle - (pending.asked_at - tractor.messaged_at) - tractor.leg.slowest()
-  tractor.description.carries(pending.request.size, max(left, idle / 10))
-    or tractor.messaged_at >= pending.asked_at
-    or not @is_covered(:tractor, now)
-}
-
 // ## Silence
-
-spec fn Link.has_measured_legs(self) -> Bool {
-  every side in [Side.tool, Side.tractor] {
-    @party(side) is some(party) and party.leg.samples.size >= 3
-  }
-}
