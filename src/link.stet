@@ -4,7 +4,8 @@
 // gives the number of its rule in NOTES.md, and is spelled out in that rule's file in rules/.
 part link_state, link_rules, request_rules, away_rules, send_rules
 part rules/terms, rules/replies, rules/made_up, rules/silence
-part rules/procedures, rules/timers, rules/pace
+part rules/procedures, rules/timers, rules/pace, rules/seats
+part rules/drops
 
 import ./cover { Cover }
 import ./description { Hello, Side }
@@ -42,27 +43,9 @@ pub fn Link.is_seated(self, side: Side, connection: Int) -> Bool {
 
 // Seats a side that has dialed in, or returns why it can't.
 pub fn Link.join(edit self, hello: Hello, now: MonotonicTime) -> Goodbye? {
-  claim result == (old self).reason_to_refuse(hello)
-  claim if result is not none {
-    identical(self, old self)
-  } else if hello is :tractor(_, got)
-      and (old self).is_redial(hello)
-      and old @is_linked
-      and not (old self).has_hold_ended(now) {
-    @has_resumed(old self, got)
-  } else {
-    @has_seated(old self, hello, now)
-  }
-
-  // The seat goes to a connection with a new number and to no other, and the other side is left
-  // alone.
-  claim if result is none {
-    @connection_count > old @connection_count
-      and @keeps_side(old self, hello.side().other())
-      and every number: Int {
-        @is_seated(hello.side(), number) == (number == @connection_count)
-      }
-  }
+  claim result == (old self).reason_to_refuse(hello)          // Rule 7
+  claim @has_seated_only_newcomer(old self, hello, result)    // Rule 7
+  claim @has_resumed_or_seated(old self, hello, result, now)  // Rules 7 and 8
 
   match hello {
     :tool(description, expectations) => {
@@ -107,18 +90,8 @@ fn Link.resume(edit self, got: Int) {
 pub fn Link.disconnect(edit self, side: Side, now: MonotonicTime) {
   proved require @may_serve(side)
 
-  claim @has_counted_held_request(old self, now)  // Rule 3
-
-  claim if side is :tractor
-      and old @is_linked
-      and old @tractor is some(tractor)
-      and tractor.description.session is not none {
-    @has_gone_away(old self)
-      and @held_until() == now + tractor.description.silence
-      and @keeps_exchange(old self)
-  } else {
-    @has_unseated(old self, side)
-  }
+  claim @has_counted_held_request(old self, now)    // Rule 3
+  claim @has_held_or_unseated(old self, side, now)  // Rules 7 and 8
 
   if side is :tool or not @is_linked or @tractor?.description.session is none {
     return @leave(side)
@@ -136,7 +109,7 @@ fn Link.is_hold_over(self, now: MonotonicTime) -> Bool {
 }
 
 pub fn Link.leave(edit self, side: Side) {
-  claim @has_unseated(old self, side)
+  claim @has_unseated(old self, side)  // Rule 7
 
   if edit @tool is some(tool) { tool.finish_send() }
   if @is_linked { @tell_both(:unlinked) }
@@ -181,31 +154,9 @@ pub fn Link.receive(edit self, side: Side, command: Command, now: MonotonicTime)
   claim @links_once_measured(old self, side, command)          // Rule 5
   claim @covers_again(side, command)                           // Rule 5
   claim @has_counted_here(old self, command, now)              // Rule 5
-
-  claim if side is :tractor {
-    @tool?.procedure == old @tool?.procedure
-      and @last_number == old @last_number
-      and (old @playback() is none or @playback() == old @playback())
-  }
-
-  // Each line of the reply is counted, and shows that the request needn't be sent again.
-  claim if @pending() is some(pending) and old @pending() is some(earlier) {
-    if (old self).is_answered_by(command) {
-      pending.line_count == earlier.line_count + 1 and not @has_unsent_request()
-    } else {
-      pending.line_count == earlier.line_count
-        and @has_unsent_request() == (old self).has_unsent_request()
-    }
-  }
-
-  // A tractor is back at its third pong, and no other command changes whether it's away.
-  claim if (old self).is_brought_back_by(side, command) {
-    @presence is :present
-      and @tractor is some(tractor)
-      and @told_tool(old self).first() == :back(tractor.leg.slowest())
-  } else {
-    @presence == old @presence
-  }
+  claim @keeps_tractor_from_asking(old self, side)             // Rule 7
+  claim @has_counted_line(old self, command)                   // Rule 8
+  claim @is_back_at_third_pong(old self, side, command)        // Rule 8
 
   // A `send` is answered at most once, and only by the tractor's reply.
   claim @has_marked_answer(old self, command)
@@ -356,35 +307,23 @@ pub fn Link.take_notices(edit self, side: Side, now: MonotonicTime) -> List<Noti
 pub fn Link.next_message(edit self, side: Side, now: MonotonicTime) -> Message? {
   proved require @may_serve(side)
 
-  claim @keeps_request_open(old self, result)                    // Rule 1
-  claim (old self).plays_at_tools_pace(side, result, now)        // Rules 1 and 6
-  claim @has_counted_frame(old self, result, now)                // Rules 1 and 6
-  claim (old self).says_only_agreed_here(side, result, now)      // Rules 2 and 3
-  claim (old self).says_only_agreed_wait(side, result, now)      // Rules 2 and 3
-  claim (old self).speaks_for_no_silent_side(side, result, now)  // Rule 3
-  claim @has_counted_sent_request(old self, result, now)         // Rule 3
-  claim (old self).forwards_at_once(side, result)                // Rule 4
-  claim (old self).lets_request_cross(result, now)               // Rule 5
-  claim @answers_here_first(old self, side, result, now)         // Rule 5
-  claim @has_restarted_request_timer(old self, result, now)      // Rule 5
-  claim @has_restarted_idle_timer(old self, side, result, now)   // Rule 5
-  claim @says_here_in_time(side, result, now)                    // Rule 5
-  claim @says_wait_in_time(side, result, now)                    // Rule 5
-  claim @plays_when_ready(old self, side, result, now)           // Rule 6
-
-  claim if result is some(:request(number, bytes)) {
-    side is :tractor
-      and (old self).pending() is some(asked)
-      and (old self).has_unsent_request()
-      and number == asked.number
-      and bytes == asked.request
-      and not @has_unsent_request()
-      and if asked.expects_answer {
-        @pending()?.is_forwarded == true
-      } else {
-        @has_sent(old self, asked, now)
-      }
-  }
+  claim @keeps_request_open(old self, result)                       // Rule 1
+  claim (old self).plays_at_tools_pace(side, result, now)           // Rules 1 and 6
+  claim @has_counted_frame(old self, result, now)                   // Rules 1 and 6
+  claim (old self).says_only_agreed_here(side, result, now)         // Rules 2 and 3
+  claim (old self).says_only_agreed_wait(side, result, now)         // Rules 2 and 3
+  claim (old self).speaks_for_no_silent_side(side, result, now)     // Rule 3
+  claim @has_counted_sent_request(old self, result, now)            // Rule 3
+  claim (old self).forwards_at_once(side, result)                   // Rule 4
+  claim (old self).lets_request_cross(result, now)                  // Rule 5
+  claim @answers_here_first(old self, side, result, now)            // Rule 5
+  claim @has_restarted_request_timer(old self, result, now)         // Rule 5
+  claim @has_restarted_idle_timer(old self, side, result, now)      // Rule 5
+  claim @says_here_in_time(side, result, now)                       // Rule 5
+  claim @says_wait_in_time(side, result, now)                       // Rule 5
+  claim @plays_when_ready(old self, side, result, now)              // Rule 6
+  claim @forwards_only_unsent_request(old self, side, result, now)  // Rules 8 and 9
+  claim @keeps_request_unsent(old self, result)                     // Rule 8
 
   spec is_send = result is some(:request(_, _)) and (old self).has_open_send()
   claim if not is_send {
@@ -396,10 +335,6 @@ pub fn Link.next_message(edit self, side: Side, now: MonotonicTime) -> Message? 
     free_at = @crossing()?.until else now
     free_at == MonotonicTime.distant_future()
       or tractor.description.carries(bytes.size, free_at - now)
-  }
-
-  claim if result is not some(:request(_, _)) {
-    @forwards_nothing(old self) and @has_unsent_request() == (old self).has_unsent_request()
   }
 
   cover = @cover(side)
@@ -436,6 +371,7 @@ pub fn Link.wake_time(self, side: Side) -> MonotonicTime {
   claim @wakes_to_announce_silence(side, result)  // Rule 3
   claim @wakes_to_fail_request(side, result)      // Rule 3
   claim @wakes_for_notices(side, result)          // Rule 3
+  claim @wakes_for_held_tractor(side, result)     // Rules 3 and 8
   claim @wakes_to_forward(side, result)           // Rule 4
   claim @wakes_to_ping(side, result)              // Rule 4
   claim @wakes_to_say_wait(side, result)          // Rule 5
@@ -445,11 +381,6 @@ pub fn Link.wake_time(self, side: Side) -> MonotonicTime {
 
   // It's woken as soon as a request, a frame, a `sent` or an answer to "still here" can go.
   claim if side is :tool and @crossing() is some(crossing) { result <= crossing.until }
-
-  // The tool's connection is also woken for a tractor that's held.
-  claim if side is :tool and @held_until() is some(until) {
-    result <= until and result <= (@cover_limit(:tractor) else until)
-  }
 
   party = @party(side) else return MonotonicTime.distant_future()
   tool = @tool else return party.notice_time()
