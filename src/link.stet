@@ -2,10 +2,10 @@
 //
 // The type and the claims that cover all of its methods are in link_state.stet. Each claim here
 // gives the number of its rule in NOTES.md, and is spelled out in that rule's file in rules/.
-part link_state, link_rules, request_rules, away_rules, send_rules
+part link_state
 part rules/terms, rules/replies, rules/made_up, rules/silence
 part rules/procedures, rules/timers, rules/pace, rules/seats
-part rules/drops
+part rules/drops, rules/sends, rules/late_answers
 
 import ./cover { Cover }
 import ./description { Hello, Side }
@@ -157,14 +157,9 @@ pub fn Link.receive(edit self, side: Side, command: Command, now: MonotonicTime)
   claim @keeps_tractor_from_asking(old self, side)             // Rule 7
   claim @has_counted_line(old self, command)                   // Rule 8
   claim @is_back_at_third_pong(old self, side, command)        // Rule 8
-
-  // A `send` is answered at most once, and only by the tractor's reply.
-  claim @has_marked_answer(old self, command)
-  claim command is :reply(_, _) or @tells_no_late(old self)
-
-  // The harm: a `late` that disturbs the open request or its reply.
-  claim @tells_no_late(old self)
-    or (@pending() == old @pending() and @playback() == old @playback())
+  claim @has_marked_answer(old self, command)                  // Rule 10
+  claim @takes_late_only_from_reply(old self, command)         // Rule 10
+  claim @keeps_request_through_late(old self)                  // Rule 10
 
   if command is not :pong(_) {
     if edit @party(side) is some(party) { party.spoke_at = now }
@@ -282,10 +277,7 @@ pub fn Link.take_notices(edit self, side: Side, now: MonotonicTime) -> List<Noti
   claim @has_told_other_side(old self, side, now)              // Rule 3
   claim @keeps_leg(old self, side.other())                     // Rule 4
   claim @has_timed_ping(old self, side, result, now)           // Rule 4
-
-  // A `send` is crossing until its time is up, unless the tractor leaves.
-  claim @crossing()
-    == if (old self).has_crossed(now) or not @is_linked { none } else { old @crossing() }
+  claim @has_finished_crossing_on_time(old self, now)          // Rules 9 and 11
 
   // However late this is, a limit only counts if it ran out before the tractor left.
   at = if @presence is :held(until) { min(now, until) } else { now }
@@ -324,18 +316,8 @@ pub fn Link.next_message(edit self, side: Side, now: MonotonicTime) -> Message? 
   claim @plays_when_ready(old self, side, result, now)              // Rule 6
   claim @forwards_only_unsent_request(old self, side, result, now)  // Rules 8 and 9
   claim @keeps_request_unsent(old self, result)                     // Rule 8
-
-  spec is_send = result is some(:request(_, _)) and (old self).has_open_send()
-  claim if not is_send {
-    @sends() == old @sends() and @crossing() == old @crossing() and @told_tool(old self).is_empty()
-  }
-
-  // The harm: a tool that's let go on while a `send`'s bytes are still in the way of its next step.
-  claim if is_send and result is some(:request(_, bytes)) and @tractor is some(tractor) {
-    free_at = @crossing()?.until else now
-    free_at == MonotonicTime.distant_future()
-      or tractor.description.carries(bytes.size, free_at - now)
-  }
+  claim @keeps_sends_otherwise(old self, result)                    // Rule 9
+  claim @lets_send_cross(old self, result, now)                     // Rule 11
 
   cover = @cover(side)
   message = try match side {
@@ -378,9 +360,7 @@ pub fn Link.wake_time(self, side: Side) -> MonotonicTime {
   claim @wakes_to_keep_alive(side, result)        // Rule 5
   claim @wakes_to_answer_here(side, result)       // Rule 5
   claim @wakes_to_play(side, result)              // Rule 6
-
-  // It's woken as soon as a request, a frame, a `sent` or an answer to "still here" can go.
-  claim if side is :tool and @crossing() is some(crossing) { result <= crossing.until }
+  claim @wakes_to_say_sent(side, result)          // Rule 9
 
   party = @party(side) else return MonotonicTime.distant_future()
   tool = @tool else return party.notice_time()
