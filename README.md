@@ -90,7 +90,7 @@ The first line is `tool TOKEN FIELDS` or `tractor TOKEN FIELDS`, as in:
 
 ### Judging a procedure
 
-A leg's delay is the slowest of its last 16 pings, which go twice a second, or the age of an unanswered one. The relay adds a quarter to each delay, to each `gap`, and to the time that bytes take at the `rate`. Bandwidth is described and never measured, so without a `rate`, bytes are taken to cross at once.
+A leg's delay is the slowest of its last 16 pings, which go twice a second, or the age of an unanswered one. When it judges a procedure, the relay adds a quarter to each delay, to each `gap`, and to the time that bytes take at the `rate`. Bandwidth is described and never measured, so without a `rate`, bytes are taken to cross at once.
 
 A procedure starts if it passes three checks:
 
@@ -217,4 +217,18 @@ The tests include generated orders of events, devices with strict timers on a si
 
 ## The code
 
-src/talk.stet runs each connection, src/outbox.stet writes to it, and src/hub.stet holds the links. link.stet has the rules between two sides, built on tool.stet and end.stet, and its claims' terms are in link_rules.stet, request_rules.stet, away_rules.stet and send_rules.stet. A request is in pending.stet until its reply is whole, and then in playback.stet. A `send` is in pending.stet until it goes out, and then in sends.stet, where it's crossing until its `sent`. leg.stet, timing.stet and procedure.stet measure and judge delay. protocol.stet, description.stet and fields.stet have the lines.
+All of these are in src/.
+
+| To find | Look in |
+|-|-|
+| How a connection is run | talk.stet reads from it, outbox.stet writes to it, and hub.stet holds the links |
+| What passes between two sides | link.stet, whose type is in link_state.stet. party.stet has what's kept for either side, and tool.stet has the rest for the tool. cover.stet says whether the relay may speak for a side |
+| A request | pending.stet until its reply is whole, and then playback.stet |
+| A `send` | pending.stet until it goes out, and then sends.stet |
+| How delay is measured and judged | leg.stet, timing.stet and procedure.stet |
+| The lines | protocol.stet, description.stet and fields.stet |
+| A rule's claims | Its file in rules/, which names any other module that has some, and under its number in link_state.stet |
+| Tests of one link, with no network | link.tests, and the generated ones in harm.tests, drops.tests and sends.tests. They share bench.tests |
+| Tests of the whole relay, on a simulated network | scenes/, which has a file for each subject. They share relay.tests and device.tests there |
+
+`stet prove` proves the claims. `stet test --scripts` runs the tests, and then test/run.stet, which drives the built relay over real sockets.

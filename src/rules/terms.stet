@@ -1,5 +1,5 @@
-// The terms that the claims of several rules share. Like all in this folder, they read a link's
-// fields and never call the code's own rules, or one slip would change both.
+// The terms that the claims of most rules share. Much in this folder looks like a copy of the code
+// that it checks. Keep the two apart, or one slip would change both.
 part of link
 
 spec fn Link.pending(self) -> Pending? {

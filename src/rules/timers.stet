@@ -11,7 +11,7 @@ spec fn Link.links_once_measured(self, before: Link, side: Side, command: Comman
   if before.is_measured_by(side, command) and @has_measured_legs() { @is_linked }
 }
 
-// It begins again when a silent side speaks.
+// Cover begins again when a silent side speaks.
 spec fn Link.covers_again(self, side: Side, command: Command) -> Bool {
   if command is not :pong(_) { not @is_uncovered(side.other()) }
 }
@@ -82,7 +82,7 @@ spec fn Link.says_here_in_time(self, side: Side, message: Message?, now: Monoton
   }
 }
 
-// Nor is such a "please wait".
+// No "please wait" is held back that the tool can't wait any longer for.
 spec fn Link.says_wait_in_time(self, side: Side, message: Message?, now: MonotonicTime) -> Bool {
   if message is none
       and side is :tool
