@@ -92,9 +92,9 @@ The first line is `tool TOKEN FIELDS` or `tractor TOKEN FIELDS`, as in:
 
 A leg's delay is the slowest of its last 16 pings, which go twice a second, or the age of an unanswered one. When it judges a procedure, the relay adds a quarter to each delay, to each `gap`, and to the time that bytes take at the `rate`. Bandwidth is described and never measured, so without a `rate`, bytes are taken to cross at once.
 
-A procedure starts if it passes three checks:
+If the sides are linked and the tractor isn't away, a procedure starts once it passes three checks:
 
-- Each of a side's timers outlasts that side's leg.
+- Each of a side's timers outlasts that side's leg, and the shorter `silence` outlasts both legs.
 - The tractor's `idle` and the shorter `silence` each outlast the time for the longest `sends`, deadline or not. That's because a request is one line, and 4,096 bytes take 8 s at `rate=500`. `too-slow timer` gives the larger of that time and the leg.
 - Each step fits its `deadline`. It needs both legs, its `work`, the time for its `sends` and `bytes`, and its reply's gaps. Between two blocks, it needs the longer of the `gap` and the tool's leg, and not both.
 
